@@ -1,0 +1,110 @@
+// Maps of the belt as seen from above, in square cells.
+
+import ./boxes { Spot, ticks_per_mm }
+
+pub const cell_mm = 10
+pub const cell_ticks = cell_mm * ticks_per_mm
+
+// The filters treat a grid as one long row. A border of this many cells, which no spot is in,
+// keeps one edge from affecting the other.
+const border = 2
+
+// Half the side of an area that's centered on the belt's origin, in ticks.
+pub type HalfSide = Int where 1 <= it <= 32_000
+
+// Which cell covers which place. Cells are numbered row by row, and a row runs along the belt.
+pub type Layout {
+  first_x: Int where -33_000 <= it <= 0,
+  first_y: Int where -33_000 <= it <= 0,
+  pub readonly columns: Int where 1 <= it <= 1000,
+  pub readonly rows: Int where 1 <= it <= 1000,
+}
+
+pub fn Layout.new(half_length: HalfSide, half_width: HalfSide) -> Layout {
+  Layout {
+    first_x: -half_length - border * cell_ticks,
+    first_y: -half_width - border * cell_ticks,
+    columns: (2 * half_length).ceil_div(cell_ticks) + 2 * border,
+    rows: (2 * half_width).ceil_div(cell_ticks) + 2 * border,
+  }
+}
+
+// The answer means nothing for a spot outside the area. This works in 32 bits, to suit vectors.
+pub inline fn Layout.cell_of(self, spot: Spot) -> i32 {
+  column = (i32(spot.x) - i32(@first_x)) / cell_ticks
+  row = (i32(spot.y) - i32(@first_y)) / cell_ticks
+  row * i32(@columns) + column
+}
+
+// The middle of a cell, on the belt's surface.
+pub fn Layout.middle_of(self, cell: Size) -> Spot {
+  Spot {
+    x: i16(@first_x + cell % @columns * cell_ticks + cell_ticks / 2),
+    y: i16(@first_y + cell / @columns * cell_ticks + cell_ticks / 2),
+    z: 0,
+  }
+}
+
+// A number for each cell, such as a height. 0 means that there's nothing there.
+pub data Grid { layout: Layout, cells: List<i16> }
+
+pub fn Grid.new(layout: Layout) -> Grid {
+  Grid { layout, cells: List.filled(layout.columns * layout.rows, i16(0)) }
+}
+
+// Fills each dip that's at most two cells wide, such as the gaps between a sensor's rays.
+pub fn Grid.fill_gaps(edit self) {
+  square = [1, @layout.columns]
+  @sweep(square, :greatest)
+  @sweep(square, :least)
+}
+
+// Lowers each cell to the highest level at which an octagon nine cells wide covers it and has the
+// grid under all of it. That removes whatever is thinner, and leaves the rest as it was.
+pub fn Grid.remove_thin_parts(edit self) {
+  row = @layout.columns
+  octagon = [1, 1, row, row, row - 1, row + 1]
+  @sweep(octagon, :least)
+  @sweep(octagon, :greatest)
+}
+
+type Pick = least | greatest
+
+// For each step in turn, replaces every cell with the least or greatest of itself and the cells a
+// step to either side. A few such lines add up to a square or an octagon.
+fn Grid.sweep(edit self, steps: [Int], pick: Pick) {
+  var before = copy @cells
+  for step in steps {
+    before.copy_from(@cells)
+    end = before.size - step
+    pick_of_three(before[..end - step], before[2 * step..], edit @cells[step..end], pick)
+  }
+}
+
+simd fn pick_of_three(behind: [i16], ahead: [i16], edit cells: [i16], pick: Pick) {
+  require behind.size == cells.size, ahead.size == cells.size
+
+  match pick {
+    :least => for i in 0..cells.size { cells[i] = min(cells[i], min(behind[i], ahead[i])) }
+    :greatest => for i in 0..cells.size { cells[i] = max(cells[i], max(behind[i], ahead[i])) }
+  }
+}
+
+// Clears the cells that aren't 0 and are joined to `start`, by sides or corners, and returns them.
+// `start` may itself be 0. Neither it nor they may be in the border.
+pub fn Grid.take_patch(edit self, start: Size) -> List<Size> {
+  row = @layout.columns
+  var patch = List<Size>(), from = start, visited = 0
+  loop {
+    for step in [0, -1, 1, -row - 1, -row, -row + 1, row - 1, row, row + 1] {
+      if @cells[from + step] != 0 {
+        @cells[from + step] = 0
+        patch.push(from + step)
+      }
+    }
+
+    if visited == patch.size { return patch }
+    from = patch[visited]
+    visited += 1
+  }
+}
