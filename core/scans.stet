@@ -20,7 +20,7 @@ pub data Belt {
 }
 
 // A Belt's surfaces and limits, in ticks.
-pub data Zone {
+internal data Zone {
   half_length: i32,
   half_width: i32,
   ceiling: i32,
@@ -29,7 +29,7 @@ pub data Zone {
   clearance: i32,
 }
 
-pub fn Belt.zone(self) -> Zone {
+internal fn Belt.zone(self) -> Zone {
   Zone {
     half_length: i32(@length * ticks_per_mm / 2),
     half_width: i32(@width * ticks_per_mm / 2 + @side_room * ticks_per_mm),
@@ -46,7 +46,7 @@ pub type Scan {
   // Whatever is neither belt nor rail.
   pub readonly spots: List<Spot>,
   // 1 where the belt's surface was seen. The first cell, which is in the border, means nothing.
-  pub readonly belt_seen: Grid,
+  internal readonly belt_seen: Grid,
 }
 
 pub fn Scan.new(belt: Belt = Belt {}) -> Scan {

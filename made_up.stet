@@ -1,0 +1,154 @@
+// Made-up bags, and made-up sensors to scan them, for demos and tests. Lengths are in millimeters.
+
+pub module
+
+import random
+import ./bagride { Belt, Point, Pose, Scan }
+
+pub data Vector { x: F64, y: F64, z: F64 }
+
+// A block with rounded edges. A large enough radius makes it a ball or a roll. A bag is a list of
+// them.
+pub data Solid {
+  length: F64,
+  width: F64,
+  height: F64,
+  radius: F64 = 0.0,
+  // Where its middle is, as seen from above, and how far above the belt its underside is.
+  x: F64 = 0.0,
+  y: F64 = 0.0,
+  lift: F64 = 0.0,
+  // How far it's turned counterclockwise.
+  degrees: F64 = 0.0,
+  // A dark solid stops a ray, and returns nothing.
+  is_dark: Bool = false,
+}
+
+// Turns a bag about the belt's origin, and then moves it.
+pub fn placed(bag: [Solid], degrees: F64, x: F64 = 0.0, y: F64 = 0.0) -> List<Solid> {
+  (cosine, sine) = (degrees.to_radians().cos(), degrees.to_radians().sin())
+  bag.map(solid => Solid {
+    ..solid,
+    x: solid.x * cosine - solid.y * sine + x,
+    y: solid.x * sine + solid.y * cosine + y,
+    degrees: solid.degrees + degrees,
+  })
+}
+
+// Four tilted sensors, 2 m above the belt.
+pub data Rig {
+  belt: Belt = Belt {},
+  // The distance between one sensor's rays, where they reach the belt.
+  spacing: F64 where it > 0.0 = 12.0,
+  // The standard deviation of the error in a ray's depth.
+  noise: F64 = 1.0,
+  // The chance that a ray returns from somewhere in the air.
+  dust: F64 = 0.0002,
+  seed: Int = 0,
+}
+
+// What one sensor saw.
+pub data Frame { pose: Pose, points: List<Point> }
+
+pub fn Rig.frames(self, bag: [Solid]) -> List<Frame> {
+  rail = Solid { length: 2.0 * F64(@belt.length), width: 30.0, height: F64(@belt.rail_height) }
+  rail_y = (F64(@belt.width) + rail.width) / 2.0
+  scene = (bag + [Solid { ..rail, y: rail_y }, Solid { ..rail, y: -rail_y }]).map(Obstacle.new)
+
+  var rng = random.new(@seed), frames = List<Frame>()
+  for x in [-0.4 * F64(@belt.length), 0.4 * F64(@belt.length)] {
+    for y in [-0.45 * F64(@belt.width), 0.45 * F64(@belt.width)] {
+      frames.push(@frame(scene, Vector { x, y, z: 2000.0 }, edit rng))
+    }
+  }
+
+  frames
+}
+
+pub fn Rig.scan(self, bag: [Solid]) -> Scan {
+  var scan = Scan(@belt)
+  for frame in @frames(bag) { scan.add(frame.pose, frame.points) }
+  scan
+}
+
+fn Rig.frame(self, scene: [Obstacle], sensor: Vector, edit rng: random.Rng) -> Frame {
+  // The sensor's z axis points down, and is tilted toward the middle of the belt.
+  tilt = sensor.x.atan2(sensor.z)
+  (cosine, sine) = (tilt.cos(), tilt.sin())
+  rotation = [[cosine, 0.0, -sine], [0.0, -1.0, 0.0], [-sine, 0.0, -cosine]]
+  pose = Pose(rotation, [sensor.x, sensor.y, sensor.z]) catch _ { panic("a rotation is rigid") }
+
+  half_length = F64(@belt.length) / 2.0 + 100.0
+  half_width = F64(@belt.width) / 2.0 + F64(@belt.side_room)
+  var points = List<Point>(), y = rng.float() * @spacing - half_width
+  while y < half_width {
+    var x = rng.float() * @spacing - half_length
+    while x < half_length {
+      // A depth of 1 reaches the belt.
+      ray = Vector { x: x - sensor.x, y: y - sensor.y, z: -sensor.z }
+      var depth = 1.0, is_dark = false
+      for obstacle in scene {
+        if obstacle.hit(sensor, ray) is some(nearer) and nearer < depth {
+          (depth, is_dark) = (nearer, obstacle.solid.is_dark)
+        }
+      }
+
+      depth = if is_dark { 0.0 } else { depth + rng.normal() * @noise / ray.length() }
+      if rng.float() < @dust { depth *= rng.float() }
+      points.push(Point {
+        x: F32(depth * (ray.x * cosine - ray.z * sine)),
+        y: F32(depth * -ray.y),
+        z: F32(depth * (-ray.x * sine - ray.z * cosine)),
+      })
+
+      x += @spacing
+    }
+
+    y += @spacing
+  }
+
+  Frame { pose, points }
+}
+
+fn Vector.length(self) -> F64 { (@x * @x + @y * @y + @z * @z).sqrt() }
+
+type Obstacle { solid: Solid, cosine: F64, sine: F64 }
+
+fn Obstacle.new(solid: Solid) -> Obstacle {
+  angle = solid.degrees.to_radians()
+  Obstacle { solid, cosine: angle.cos(), sine: angle.sin() }
+}
+
+// Returns the multiple of `ray` at which it meets the solid.
+fn Obstacle.hit(self, sensor: Vector, ray: Vector) -> F64? {
+  solid = @solid
+  half = [solid.length / 2.0, solid.width / 2.0, solid.height / 2.0]
+  from = @unturned(sensor.x - solid.x, sensor.y - solid.y, sensor.z - solid.lift - half[2])
+  step = @unturned(ray.x, ray.y, ray.z)
+
+  // This finds the stretch of the ray that's inside the block, as if its edges were sharp.
+  var depth = 0.0, exit = 1.0
+  for axis in 0..3 {
+    (a, b) = ((-half[axis] - from[axis]) / step[axis], (half[axis] - from[axis]) / step[axis])
+    (depth, exit) = (max(depth, min(a, b)), min(exit, max(a, b)))
+  }
+
+  // It's always safe to advance by the distance to the rounded surface.
+  while depth <= exit {
+    var squares = 0.0
+    for axis in 0..3 {
+      outside = max((from[axis] + depth * step[axis]).abs() - half[axis] + solid.radius, 0.0)
+      squares += outside * outside
+    }
+
+    distance = squares.sqrt() - solid.radius
+    if distance < 0.1 { return depth }
+    depth += distance / ray.length()
+  }
+
+  none
+}
+
+fn Obstacle.unturned(self, x: F64, y: F64, z: F64) -> [F64; 3] {
+  [x * @cosine + y * @sine, y * @cosine - x * @sine, z]
+}
