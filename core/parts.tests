@@ -1,0 +1,49 @@
+import ../made_up { Rig, Solid, placed }
+import ./snug
+
+const suitcase = Solid { length: 600.0, width: 400.0, height: 250.0, radius: 30.0 }
+
+fn parts_of(bag: [Solid], rig: Rig = Rig { dust: 0.0 }) -> Parts {
+  scan = rig.scan(bag)
+  separate(scan.spots, scan.belt_seen.layout)
+}
+
+test "a plain suitcase is nearly all body" {
+  // The rest are points at its edges, in cells that it only grazes.
+  parts = parts_of(placed([suitcase], each(0.0, 17.0, 45.0)))
+  expect parts.stragglers.size + parts.speck_count < parts.body.size / 50
+}
+
+test "a strap is left out of the body, on the belt or in the air" {
+  strap = Solid { length: 400.0, width: 30.0, height: 12.0, x: 480.0, lift: each(0.0, 150.0) }
+  parts = parts_of(placed([suitcase, strap], each(0.0, 17.0, 45.0), x: -100.0, y: -50.0))
+
+  // Filling gaps also fills the corners at the strap's root, so up to three cells of it are body.
+  size = snug.snug_box(parts.body).dimensions()
+  expect 600 <= size.length <= 632 and 400 <= size.width <= 408
+  expect parts.stragglers.size > 250
+}
+
+test "a raised handle is left out of the body" {
+  handle = Solid { length: 20.0, width: 150.0, height: 200.0, lift: 250.0 }
+  parts = parts_of([suitcase, handle])
+  expect 250 <= snug.snug_box(parts.body).dimensions().height <= 268
+  expect parts.stragglers.any(spot => spot.z > 445 * ticks_per_mm)
+}
+
+test "dust isn't body, and isn't a straggler" {
+  parts = parts_of([suitcase], Rig { dust: 0.002 })
+  size = snug.snug_box(parts.body + parts.stragglers).dimensions()
+  expect size.length <= 640 and size.width <= 440 and size.height <= 270
+  expect parts.speck_count > 30
+}
+
+test "a pole has no body" {
+  parts = parts_of([Solid { length: 1200.0, width: 40.0, height: 40.0, degrees: each(0.0, 30.0) }])
+  expect parts.body.is_empty() and parts.speck_count == 0
+}
+
+test "three spots in neighboring cubes are company, and two aren't" {
+  spots = [Spot { x: -1, y: 0, z: 900 }, Spot { x: 0, y: 0, z: 900 }, Spot { x: 0, y: 160, z: 900 }]
+  expect without_specks(spots).size == 3 and without_specks(spots[1..]).is_empty()
+}
