@@ -51,7 +51,12 @@ pub data Rig {
 pub data Frame { pose: Pose, points: List<Point> }
 
 pub fn Rig.frames(self, bag: [Solid]) -> List<Frame> {
-  rail = Solid { length: 2.0 * F64(@belt.length), width: 30.0, height: F64(@belt.rail_height) }
+  rail = Solid {
+    length: 2.0 * F64(@belt.length),
+    width: F64(@belt.rail_width),
+    height: F64(@belt.rail_height),
+  }
+
   rail_y = (F64(@belt.width) + rail.width) / 2.0
   scene = (bag + [Solid { ..rail, y: rail_y }, Solid { ..rail, y: -rail_y }]).map(Obstacle.new)
 
@@ -79,7 +84,7 @@ fn Rig.frame(self, scene: [Obstacle], sensor: Vector, edit rng: random.Rng) -> F
   pose = Pose(rotation, [sensor.x, sensor.y, sensor.z]) catch _ { panic("a rotation is rigid") }
 
   half_length = F64(@belt.length) / 2.0 + 100.0
-  half_width = F64(@belt.width) / 2.0 + F64(@belt.side_room)
+  half_width = F64(@belt.width) / 2.0 + F64(@belt.rail_width) + 100.0
   var points = List<Point>(), y = rng.float() * @spacing - half_width
   while y < half_width {
     var x = rng.float() * @spacing - half_length

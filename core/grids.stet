@@ -45,6 +45,12 @@ pub fn Layout.middle_of(self, cell: Size) -> Spot {
   }
 }
 
+// How many cells lie between this one and the border. It's negative for a cell in the border.
+pub fn Layout.cells_from_edge(self, cell: Size) -> Int {
+  (column, row) = (cell % @columns, cell / @columns)
+  min(min(column, @columns - 1 - column), min(row, @rows - 1 - row)) - border
+}
+
 // A number for each cell, such as a height. 0 means that there's nothing there.
 pub data Grid { layout: Layout, cells: List<i16> }
 

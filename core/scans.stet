@@ -11,8 +11,8 @@ pub data Belt {
   // Between the rails.
   width: Int where 1 <= it <= 7000 = 1000,
   rail_height: Int where 0 <= it <= 4000 = 100,
-  // How far to look beyond each rail, for a bag that hangs over it.
-  side_room: Int where 0 <= it <= 500 = 200,
+  // What's beyond the rails is ignored.
+  rail_width: Int where 0 <= it <= 500 = 30,
   // What's at least this high is ignored. It has to be below the sensors and their gantry.
   ceiling: Int where 1 <= it <= 4000 = 1000,
   // A point this close to the belt or a rail is part of it. This has to cover the sensors' noise.
@@ -32,7 +32,7 @@ internal data Zone {
 internal fn Belt.zone(self) -> Zone {
   Zone {
     half_length: i32(@length * ticks_per_mm / 2),
-    half_width: i32(@width * ticks_per_mm / 2 + @side_room * ticks_per_mm),
+    half_width: i32(@width * ticks_per_mm / 2 + @rail_width * ticks_per_mm),
     ceiling: i32(@ceiling * ticks_per_mm),
     belt_half_width: i32(@width * ticks_per_mm / 2 - @clearance * ticks_per_mm),
     rail_top: i32((@rail_height + @clearance) * ticks_per_mm),
@@ -45,7 +45,7 @@ pub type Scan {
   pub readonly belt: Belt,
   // Whatever is neither belt nor rail.
   pub readonly spots: List<Spot>,
-  // 1 where the belt's surface was seen. The first cell, which is in the border, means nothing.
+  // 1 where the belt or a rail was seen. The first cell, which is in the border, means nothing.
   internal readonly belt_seen: Grid,
 }
 
@@ -82,7 +82,7 @@ data Block {
   y: [i16; block_size] = [0; block_size],
   z: [i16; block_size] = [0; block_size],
   is_kept: [i16; block_size] = [0; block_size],
-  // This is 0 for a point that isn't on the belt.
+  // This is 0 for a point that isn't on the belt or a rail.
   belt_cell: [i32; block_size] = [0; block_size],
 }
 
@@ -101,12 +101,12 @@ simd fn sort_out(points: [Point], pose: Pose, zone: Zone, layout: Layout, edit b
       & (z < zone.ceiling)
       & (z + zone.clearance >= 0)
 
-    is_low = z <= zone.clearance
     is_rail = (y.abs() >= zone.belt_half_width) & (z <= zone.rail_top)
+    is_masked = is_rail | (z <= zone.clearance)
     block.x[k] = spot.x
     block.y[k] = spot.y
     block.z[k] = spot.z
-    block.is_kept[k] = if is_in_zone & (not is_low) & (not is_rail) { 1 } else { 0 }
-    block.belt_cell[k] = if is_in_zone & is_low { layout.cell_of(spot) } else { 0 }
+    block.is_kept[k] = if is_in_zone & (not is_masked) { 1 } else { 0 }
+    block.belt_cell[k] = if is_in_zone & is_masked { layout.cell_of(spot) } else { 0 }
   }
 }

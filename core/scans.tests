@@ -21,9 +21,9 @@ fn fate(x: F32, y: F32, z: F32) -> Fate {
 
 expect fate(0.0, 0.0, 6.0) == :belt and fate(0.0, 0.0, -6.0) == :belt
 expect fate(0.0, 0.0, 6.2) == :kept and fate(0.0, 0.0, -6.2) == :dropped
-expect fate(0.0, 493.8, 50.0) == :kept and fate(0.0, -494.0, 50.0) == :dropped
-expect fate(0.0, 520.0, 106.0) == :dropped and fate(0.0, 520.0, 106.2) == :kept
-expect fate(0.0, -699.8, 200.0) == :kept and fate(0.0, 700.0, 200.0) == :dropped
+expect fate(0.0, 493.8, 50.0) == :kept and fate(0.0, -494.0, 50.0) == :belt
+expect fate(0.0, 520.0, 106.0) == :belt and fate(0.0, 520.0, 106.2) == :kept
+expect fate(0.0, -529.8, 200.0) == :kept and fate(0.0, 530.0, 200.0) == :dropped
 expect fate(799.8, 0.0, 200.0) == :kept and fate(-800.0, 0.0, 200.0) == :dropped
 expect fate(0.0, 0.0, 999.8) == :kept and fate(0.0, 0.0, 1000.0) == :dropped
 expect fate(F32.nan(), 0.0, 50.0) == :dropped and fate(0.0, 0.0, F32.infinity()) == :dropped
@@ -42,11 +42,11 @@ fn plain_scan(belt: Belt, pose: Pose, points: [Point]) -> (List<Spot>, Grid) {
     (x, y, z) = (F64(spot.x).abs() / 8.0, F64(spot.y).abs() / 8.0, F64(spot.z) / 8.0)
     (half_width, clearance) = (F64(belt.width) / 2.0, F64(belt.clearance))
     if point == Point { x: 0.0, y: 0.0, z: 0.0 } { continue }
-    if x >= F64(belt.length) / 2.0 or y >= half_width + F64(belt.side_room) { continue }
+    if x >= F64(belt.length) / 2.0 or y >= half_width + F64(belt.rail_width) { continue }
     if z >= F64(belt.ceiling) or z < -clearance { continue }
-    if z <= clearance {
+    if z <= clearance or (y >= half_width - clearance and z <= F64(belt.rail_height) + clearance) {
       seen.cells[seen.layout.cell_of(spot)] = 1
-    } else if y < half_width - clearance or z > F64(belt.rail_height) + clearance {
+    } else {
       spots.push(spot)
     }
   }
@@ -59,7 +59,7 @@ test "blocks agree with a plain loop" (belt: Belt, odd: List<Point>, seed: u32) 
   for _ in 0..rng.below(3 * block_size) {
     points.push(Point {
       x: F32((rng.float() - 0.5) * 1.2 * F64(belt.length)),
-      y: F32((rng.float() - 0.5) * 1.2 * F64(belt.width + 2 * belt.side_room)),
+      y: F32((rng.float() - 0.5) * 1.2 * F64(belt.width + 2 * belt.rail_width)),
       z: F32((rng.float() - 0.2).powi(3) * 3.0 * F64(belt.ceiling) - 2000.0),
     })
   }

@@ -1,0 +1,59 @@
+// Finds where more of a bag could be than the sensors saw.
+//
+// A black or shiny part may return no points, and what's left then looks like a smaller bag. The
+// only sign of that is that the belt under it wasn't seen either.
+
+import ./boxes { Spot }
+import ./grids { Grid, cell_ticks }
+import ./parts { Parts }
+import ./shapes { Percent }
+
+pub data Sight {
+  // The corners of each cell where nothing was seen, in the patches that touch the bag.
+  unseen: List<Spot>,
+  seen_percent: Percent,
+  // Whether the bag or one of those patches comes to the edge of the scanned area.
+  reaches_edge: Bool,
+}
+
+pub fn survey(parts: Parts, belt_seen: Grid) -> Sight {
+  require not parts.body.is_empty()
+
+  layout = belt_seen.layout
+  var bag = copy parts.solid
+  for spot in parts.stragglers { bag.cells[layout.cell_of(spot)] = 1 }
+
+  var blind = blind_cells(bag, belt_seen), unseen = List<Size>()
+  var bag_area = 0, reaches_edge = false
+  for cell, value in bag.cells {
+    if value == 0 { continue }
+    bag_area += 1
+    if layout.cells_from_edge(cell) == 0 { reaches_edge = true }
+    unseen.append(blind.take_patch(cell))
+  }
+
+  Sight {
+    unseen: unseen.flat_map(cell => corners(layout.middle_of(cell))),
+    seen_percent: 100 * bag_area / (bag_area + unseen.size),
+    reaches_edge: reaches_edge or unseen.any(cell => layout.cells_from_edge(cell) == 0),
+  }
+}
+
+// Has a 1 where neither the bag nor the belt was seen, apart from the gaps between rays.
+fn blind_cells(bag: Grid, belt_seen: Grid) -> Grid {
+  var grid = copy belt_seen
+  grid.cells[0] = 0
+  for cell, value in bag.cells { grid.cells[cell] = max(grid.cells[cell], value) }
+  grid.fill_gaps()
+  for cell, edit value in grid.cells {
+    value = if value == 0 and bag.layout.cells_from_edge(cell) >= 0 { 1 } else { 0 }
+  }
+
+  grid
+}
+
+fn corners(middle: Spot) -> List<Spot> {
+  (back, front) = (middle.x - cell_ticks / 2, middle.x + cell_ticks / 2)
+  (right, left) = (middle.y - cell_ticks / 2, middle.y + cell_ticks / 2)
+  [(back, right), (back, left), (front, right), (front, left)].map(((x, y)) => Spot { x, y, z: 0 })
+}
