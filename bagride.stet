@@ -1,21 +1,76 @@
 // Measures a bag from scanned points, and decides whether it can ride the belt, needs a tub or
 // must go by hand.
+//
+// Make a Scan for each bag, `add` each sensor's points to it, and call `inspect`.
 
 pub module
 
 import ./core/boxes
+import ./core/decisions
+import ./core/measurements
 import ./core/poses
 import ./core/scans
+import ./core/shapes
 
-pub type HeadingIndex = boxes.HeadingIndex
-
-pub type Bounds = boxes.Bounds
-pub type Dimensions = boxes.Dimensions
-pub type Heading = boxes.Heading
-pub type Span = boxes.Span
-pub type Spot = boxes.Spot
+// What goes in.
 pub type BadPose = poses.BadPose
 pub type Belt = scans.Belt
+pub type Limits = decisions.Limits
 pub type Point = poses.Point
 pub type Pose = poses.Pose
 pub type Scan = scans.Scan
+
+// What comes out.
+pub type Bounds = boxes.Bounds
+pub type Decision = decisions.Decision
+pub type Dimensions = boxes.Dimensions
+pub type Findings = decisions.Findings
+pub type Handling = decisions.Handling
+pub type Heading = boxes.Heading
+pub type HeadingIndex = boxes.HeadingIndex
+pub type Measurement = measurements.Measurement
+pub type Percent = shapes.Percent
+pub type Reason = decisions.Reason
+pub type Span = boxes.Span
+pub type Spot = boxes.Spot
+
+// There's no measurement if nothing solid was seen.
+pub data Report { decision: Decision, measurement: Measurement? }
+
+// Every step only counts points, or takes their least or greatest, so their order can't matter.
+pub fn inspect(scan: Scan, limits: Limits = Limits {}) -> Report {
+  claim if result.measurement is some(bag) {
+    (result.decision.handling is :belt) == decisions.may_ride(bag.findings, limits)
+      and (result.decision.handling is :tub) == decisions.needs_tub(bag.findings, limits)
+  } else {
+    result.decision.handling is :by_hand
+  }
+
+  // Whatever the rule says, all of a bag that rides is inside a box that the belt can take.
+  claim if result.decision.handling is :belt {
+    result.measurement is some(bag)
+      and passes(bag.overall_box, limits.largest)
+      and (every spot in bag.body { bag.overall_box.holds(spot) })
+      and (every spot in bag.stragglers { bag.overall_box.holds(spot) })
+  }
+
+  claim if result.decision.handling is :tub {
+    result.measurement is some(bag) and passes(bag.box, limits.tub)
+  }
+
+  measurement = measurements.measure(scan)
+  decision = match measurement {
+    some(bag) => decisions.decide(bag.findings, limits)
+    none => decisions.by_hand(:no_body)
+  }
+
+  Report { decision, measurement }
+}
+
+// Says that a box fits in an upright space, one way around or the other.
+spec fn passes(box: Bounds, space: Dimensions) -> Bool {
+  (along, across) = (box.along.high - box.along.low, box.across.high - box.across.low)
+  box.up.high - box.up.low <= space.height
+    and ((along <= space.length and across <= space.width)
+      or (along <= space.width and across <= space.length))
+}

@@ -139,3 +139,34 @@ fn round_outward(exact: Span, scale: Int) -> Span {
     high: (exact.high + scale).ceil_div(millimeter),
   }
 }
+
+// Returns a box at the same heading that also holds these spots.
+pub fn Bounds.grown(self, spots: [Spot]) -> Bounds {
+  claim result.heading == @heading
+  claim result.along.covers(@along) and result.across.covers(@across) and result.up.covers(@up)
+  claim every spot in spots { result.holds(spot) }
+
+  if spots.is_empty() { return self }
+  other = enclose(spots, @heading)
+  Bounds {
+    heading: @heading,
+    along: @along.joined(other.along),
+    across: @across.joined(other.across),
+    up: @up.joined(other.up),
+  }
+}
+
+pub spec fn Span.covers(self, other: Span) -> Bool { @low <= other.low and other.high <= @high }
+
+fn Span.joined(self, other: Span) -> Span {
+  Span { low: min(@low, other.low), high: max(@high, other.high) }
+}
+
+// How far this box's sides or top reach past those of a box inside it, at most.
+pub fn Bounds.reach_past(self, inner: Bounds) -> Int {
+  require @heading == inner.heading
+
+  along = max(inner.along.low - @along.low, @along.high - inner.along.high)
+  across = max(inner.across.low - @across.low, @across.high - inner.across.high)
+  max(max(along, across), @up.high - inner.up.high)
+}

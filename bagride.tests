@@ -1,0 +1,75 @@
+import ./made_up { Rig, Solid, placed }
+
+const suitcase = Solid { length: 650.0, width: 430.0, height: 260.0, radius: 35.0 }
+const strap = Solid { length: 350.0, width: 30.0, height: 12.0, x: 480.0 }
+const ball = Solid { length: 350.0, width: 350.0, height: 350.0, radius: 175.0 }
+
+fn verdict(bag: [Solid], rig: Rig = Rig {}) -> (Handling, Reason) {
+  decision = inspect(rig.scan(bag)).decision
+  (decision.handling, decision.reason)
+}
+
+// The verdict at each of a few headings.
+fn turned(bag: [Solid]) -> (Handling, Reason) { verdict(placed(bag, each(0.0, 20.0, 185.0))) }
+
+expect turned([suitcase]) == (:belt, :fits)
+expect turned([suitcase, Solid { ..strap, x: 340.0, length: 40.0, height: 50.0 }]) == (:belt, :fits)
+
+expect turned([suitcase, strap]) == (:tub, :straggler)
+expect turned([suitcase, Solid { ..strap, width: 50.0 }]) == (:tub, :straggler)
+
+expect turned([suitcase, Solid { ..strap, x: 0.0, lift: 260.0, height: 150.0 }])
+  == (:tub, :straggler)
+
+expect turned([ball]) == (:tub, :round)
+expect turned([Solid { ..ball, length: 700.0 }]) == (:tub, :round)
+expect turned([Solid { length: 200.0, width: 140.0, height: 60.0 }]) == (:tub, :too_small)
+
+expect turned([Solid { ..suitcase, length: 1300.0 }]) == (:by_hand, :too_long)
+expect turned([Solid { ..suitcase, length: 800.0, width: 720.0 }]) == (:by_hand, :too_wide)
+expect turned([Solid { ..suitcase, height: 600.0 }]) == (:by_hand, :too_tall)
+expect turned([Solid { ..ball, length: 870.0 }]) == (:by_hand, :round)
+
+expect turned([Solid { ..ball, x: 250.0 }, Solid { ..ball, x: -250.0 }])
+  == (:by_hand, :several_pieces)
+
+test "a rod that sticks out a long way goes by hand" {
+  rod = Solid { length: 800.0, width: 20.0, height: 20.0, x: 700.0, lift: 150.0 }
+  expect verdict(placed([suitcase, rod], 0.0, x: -400.0)) == (:by_hand, :long_straggler)
+}
+
+test "wheels count toward the size" {
+  wheel = Solid { length: 50.0, width: 20.0, height: 50.0, x: 460.0 }
+  expect verdict([Solid { ..suitcase, length: 870.0 }]) == (:belt, :fits)
+  expect verdict([Solid { ..suitcase, length: 870.0 }, wheel]) == (:by_hand, :too_long)
+}
+
+test "nothing solid goes by hand" {
+  expect verdict([]) == (:by_hand, :no_body)
+  expect verdict([strap]) == (:by_hand, :no_body)
+  expect verdict([Solid { ..suitcase, is_dark: true }]) == (:by_hand, :no_body)
+  expect verdict([suitcase], Rig { spacing: 100.0 }) == (:by_hand, :no_body)
+  expect inspect(Scan()).measurement is none
+}
+
+test "a poor view goes by hand" {
+  dark_end = Solid { ..suitcase, length: 400.0, x: 450.0, is_dark: true }
+  expect verdict([suitcase, dark_end]) == (:by_hand, :partly_unseen)
+  expect verdict([Solid { ..suitcase, x: 600.0 }]) == (:by_hand, :cut_off)
+  expect verdict([suitcase], Rig { dust: 0.03 }) == (:by_hand, :too_noisy)
+  expect verdict([suitcase], Rig { belt: Belt { ceiling: 270 } }) == (:by_hand, :cut_off)
+}
+
+test "a scan without the belt's points goes by hand" {
+  var scan = Scan()
+  for frame in Rig {}.frames([suitcase]) {
+    scan.add(frame.pose, frame.points.filter(point => frame.pose.place(point).z > 100))
+  }
+
+  expect inspect(scan).decision.handling == :by_hand
+}
+
+test "the limits are the caller's" {
+  limits = Limits { largest: Dimensions { length: 600, width: 600, height: 600 } }
+  expect inspect(Rig {}.scan([suitcase]), limits).decision.reason == :too_long
+}

@@ -1,0 +1,68 @@
+// Measures a scanned bag.
+
+import ./boxes { Bounds, Span, Spot }
+import ./decisions { Findings }
+import ./grids { Grid }
+import ./parts { separate }
+import ./scans { Scan }
+import ./shapes
+import ./sight { survey }
+import ./snug
+
+pub type Measurement {
+  // The points that were accepted as the bag's solid body, and a snug box around them.
+  pub readonly body: List<Spot>,
+  pub readonly box: Bounds,
+  // The points of its thin parts, and a box at the same heading around both kinds.
+  pub readonly stragglers: List<Spot>,
+  pub readonly overall_box: Bounds,
+  pub readonly findings: Findings,
+}
+  claim every spot in @body { @box.holds(spot) and @overall_box.holds(spot) }
+  claim every spot in @stragglers { @overall_box.holds(spot) }
+  claim @findings.body == @box.dimensions() and @findings.overall == @overall_box.dimensions()
+
+// A bag that comes this close to the ceiling may go on above it.
+const headroom_mm = 20
+
+// Returns none if the scan shows nothing solid.
+pub fn measure(scan: Scan) -> Measurement? {
+  parts = separate(scan.spots, scan.belt_seen.layout)
+  if parts.body.is_empty() { return none }
+
+  sight = survey(parts, scan.belt_seen)
+  box = snug.snug_box(parts.body)
+  overall_box = box.grown(parts.stragglers)
+  possible_box = Bounds { ..overall_box.grown(sight.unseen), up: overall_box.up }
+  findings = Findings {
+    body: box.dimensions(),
+    overall: overall_box.dimensions(),
+    possible: possible_box.dimensions(),
+    straggler_reach: overall_box.reach_past(box),
+    unseen_reach: possible_box.reach_past(overall_box),
+    seen_percent: sight.seen_percent,
+    speck_percent: (100 * parts.speck_count).ceil_div(scan.spots.size),
+    roundness: shapes.roundness(parts.body, box),
+    piece_count: count_pieces(take parts.solid),
+    is_cut_off: sight.reaches_edge or overall_box.up.high >= scan.belt.ceiling - headroom_mm,
+  }
+
+  Measurement {
+    body: take parts.body,
+    box,
+    stragglers: take parts.stragglers,
+    overall_box,
+    findings,
+  }
+}
+
+fn count_pieces(take solid: Grid) -> Int {
+  var count = 0
+  for cell in 0..solid.cells.size {
+    if solid.cells[cell] == 0 { continue }
+    _ = solid.take_patch(cell)
+    count += 1
+  }
+
+  count
+}
