@@ -1,0 +1,175 @@
+// Tries the rules in NOTES.md on random bags, whose true shapes are known.
+
+import bagride { Point, Pose, Report, Scan, inspect }
+import random { Rng }
+import ../made_up { Rig, Solid, placed }
+
+fn between(edit rng: Rng, low: F64, high: F64) -> F64 { low + rng.float() * (high - low) }
+
+fn block(edit rng: Rng, least: [F64; 3], most: [F64; 3]) -> Solid {
+  Solid {
+    length: between(edit rng, least[0], most[0]),
+    width: between(edit rng, least[1], most[1]),
+    height: between(edit rng, least[2], most[2]),
+    radius: between(edit rng, 0.0, min(least[2] / 2.0, 40.0)),
+  }
+}
+
+// Puts a bag near the middle of the belt, at any heading.
+fn dropped(edit rng: Rng, bag: [Solid]) -> List<Solid> {
+  (x, y) = (between(edit rng, -150.0, 150.0), between(edit rng, -30.0, 30.0))
+  placed(bag, between(edit rng, 0.0, 360.0), x, y)
+}
+
+fn report_on(edit rng: Rng, bag: [Solid]) -> Report {
+  inspect(Rig { seed: rng.below(1 << 32) }.scan(dropped(edit rng, bag)))
+}
+
+// A block, with up to three other things that may be thin, dark or apart from it.
+fn odd_bag(edit rng: Rng) -> List<Solid> {
+  var bag: List<Solid> = [block(edit rng, [150.0, 120.0, 60.0], [950.0, 600.0, 520.0])]
+  for _ in 0..rng.below(4) {
+    bag.push(Solid {
+      ..block(edit rng, [20.0, 10.0, 10.0], [500.0, 120.0, 120.0]),
+      x: between(edit rng, -400.0, 400.0),
+      y: between(edit rng, -250.0, 250.0),
+      lift: between(edit rng, 0.0, 200.0),
+      degrees: between(edit rng, 0.0, 180.0),
+      is_dark: rng.chance(0.3),
+    })
+  }
+
+  dropped(edit rng, bag)
+}
+
+test "the order of points and sensors changes nothing" (seed: u32) {
+  var rng = random.new(seed)
+  rig = Rig { seed, dust: 0.004 * rng.float(), spacing: between(edit rng, 12.0, 30.0) }
+  frames = rig.frames(odd_bag(edit rng))
+  var in_order = Scan(), batches = List<(Pose, List<Point>)>()
+  for frame in frames {
+    in_order.add(frame.pose, frame.points)
+    var points = copy frame.points
+    rng.shuffle(edit points)
+    for batch in points.chunks(1 + rng.below(2000)) { batches.push((frame.pose, copy batch)) }
+  }
+
+  var shuffled = Scan()
+  rng.shuffle(edit batches)
+  for (pose, points) in batches { shuffled.add(pose, points) }
+
+  (a, b) = (inspect(in_order), inspect(shuffled))
+  expect a.decision == b.decision
+  expect a.measurement?.box == b.measurement?.box
+  expect a.measurement?.overall_box == b.measurement?.overall_box
+  expect a.measurement?.findings == b.measurement?.findings
+}
+
+test "the box holds the body's points as they were before rounding" (seed: u32) {
+  var rng = random.new(seed)
+  (cosine, sine) = (F64(seed).cos(), F64(seed).sin())
+  pose = Pose([[cosine, -sine, 0.0], [sine, cosine, 0.0], [0.0, 0.0, 1.0]], [0.3, 0.7, 2000.1])
+  points = List.filled_by(3000, _ => Point {
+    x: F32(between(edit rng, -150.0, 150.0)),
+    y: F32(between(edit rng, -100.0, 100.0)),
+    z: F32(between(edit rng, -1805.0, -1800.0)),
+  })
+
+  var scan = Scan()
+  scan.add(pose, points)
+  bag = inspect(scan).measurement else panic("there's a slab")
+  expect bag.body.size > 2800
+
+  body = Set.of(bag.body)
+  angle = bag.box.heading.degrees().to_radians()
+  for point in points.filter(point => body.has(pose.place(point))) {
+    x = F64(point.x) * cosine - F64(point.y) * sine + 0.3
+    y = F64(point.x) * sine + F64(point.y) * cosine + 0.7
+    expect F64(bag.box.along.low) < x * angle.cos() + y * angle.sin() < F64(bag.box.along.high)
+    expect F64(bag.box.across.low) < y * angle.cos() - x * angle.sin() < F64(bag.box.across.high)
+    expect F64(bag.box.up.low) < F64(point.z) + 2000.1 < F64(bag.box.up.high)
+  }
+}
+
+test "an ordinary suitcase rides, and is measured to within 8 mm" (seed: u32) {
+  var rng = random.new(seed)
+  suitcase = block(edit rng, [450.0, 300.0, 150.0], [750.0, 500.0, 350.0])
+  report = report_on(edit rng, [suitcase])
+  expect report.decision.reason == :fits
+
+  size = report.measurement?.findings.body else panic("it rides")
+  expect F64(size.length).is_near(suitcase.length, 8.0)
+  expect F64(size.width).is_near(suitcase.width, 8.0)
+  expect F64(size.height).is_near(suitcase.height, 8.0)
+}
+
+test "a block that's a millimeter or more oversized doesn't ride" (seed: u32) {
+  var rng = random.new(seed)
+  base = block(edit rng, [720.0, 150.0, 80.0], [890.0, 450.0, 490.0])
+  extra = 1.0 + 300.0 * rng.float().powi(3)
+  bag = match rng.below(3) {
+    0 => Solid { ..base, length: 900.0 + extra }
+    1 => Solid { ..base, width: 700.0 + extra }
+    else => Solid { ..base, height: 500.0 + extra }
+  }
+
+  expect report_on(edit rng, [bag]).decision.handling == :by_hand
+}
+
+test "a bag that's too long by a thin or a dark end doesn't ride" (seed: u32) {
+  var rng = random.new(seed)
+  seen = block(edit rng, [400.0, 250.0, 100.0], [890.0, 400.0, 300.0])
+
+  // A dark end has to be wider than the gaps between rays that are filled in.
+  length = 950.0 - seen.length + 300.0 * rng.float().powi(3)
+  dark = Solid {
+    ..seen,
+    length: length + 50.0,
+    x: (seen.length + length - 50.0) / 2.0,
+    is_dark: true,
+  }
+
+  thin = Solid { ..dark, width: 15.0, height: 15.0, radius: 7.0, lift: 50.0, is_dark: false }
+  expect report_on(edit rng, [seen, if rng.chance(0.5) { dark } else { thin }]).decision.handling
+    != :belt
+}
+
+test "a ball or a roll doesn't ride" (seed: u32) {
+  var rng = random.new(seed)
+  diameter = between(edit rng, 150.0, 490.0)
+  length = max(diameter, between(edit rng, 0.0, 850.0))
+  roll = Solid { length, width: diameter, height: diameter, radius: diameter / 2.0 }
+  expect report_on(edit rng, [roll]).decision.handling != :belt
+}
+
+test "a bag that trails 10 cm of strap or more doesn't ride" (seed: u32) {
+  var rng = random.new(seed)
+  suitcase = block(edit rng, [450.0, 300.0, 150.0], [700.0, 450.0, 350.0])
+  trailing = between(edit rng, 100.0, 400.0)
+  strap = Solid {
+    length: trailing + 50.0,
+    width: between(edit rng, 15.0, 50.0),
+    height: 10.0,
+    x: (suitcase.length + trailing - 50.0) / 2.0,
+    y: between(edit rng, -100.0, 100.0),
+  }
+
+  expect report_on(edit rng, [suitcase, strap]).decision.handling != :belt
+}
+
+test "any points on any belt get a report" (belt: bagride.Belt, points: List<Point>, seed: u32) {
+  var rng = random.new(seed), scan = Scan(belt)
+  pose = Pose([[1.0, 0.0, 0.0], [0.0, 1.0, 0.0], [0.0, 0.0, 1.0]], [0.0, 0.0, 0.0])
+  scan.add(pose, points)
+
+  // A lump in a corner of the scanned space.
+  (x, y) = (F64(belt.length) / 2.0, F64(belt.width) / 2.0 + F64(belt.rail_width))
+  side = if rng.chance(0.5) { 1.0 } else { -1.0 }
+  scan.add(pose, List.filled_by(1000, _ => Point {
+    x: F32(side * between(edit rng, x - 120.0, x + 5.0)),
+    y: F32(side * between(edit rng, y - 120.0, y + 5.0)),
+    z: F32(between(edit rng, F64(belt.ceiling) - 50.0, F64(belt.ceiling))),
+  }))
+
+  expect inspect(scan).decision.handling == :by_hand
+}
