@@ -73,3 +73,18 @@ test "the limits are the caller's" {
   limits = Limits { largest: Dimensions { length: 600, width: 600, height: 600 } }
   expect inspect(Rig {}.scan([suitcase]), limits).decision.reason == :too_long
 }
+
+test "a bag isn't shortened by what the rail's mask takes off it" {
+  rig = Rig { belt: Belt { clearance: 20 } }
+  crosswise = Solid {
+    length: 910.0,
+    width: 400.0,
+    height: 90.0,
+    degrees: 90.0,
+    y: each(45.0, -45.0),
+  }
+
+  expect verdict([crosswise], rig) == (:by_hand, :partly_unseen)
+  expect verdict([Solid { ..crosswise, length: 880.0, y: crosswise.y * 4.0 / 3.0 }], rig)
+    == (:belt, :fits)
+}

@@ -30,7 +30,7 @@ pub fn measure(scan: Scan) -> Measurement? {
   parts = separate(scan.spots, scan.belt_seen.layout)
   if parts.body.is_empty() { return none }
 
-  sight = survey(parts, scan.belt_seen)
+  sight = survey(parts, scan)
   box = snug.snug_box(parts.body)
   overall_box = box.grown(parts.stragglers)
   possible_box = Bounds { ..overall_box.grown(sight.unseen), up: overall_box.up }
