@@ -91,16 +91,32 @@ test "the box holds the body's points as they were before rounding" (seed: u32) 
   }
 }
 
-test "an ordinary suitcase rides, and is measured to within 8 mm" (seed: u32) {
+// Returns how much longer, wider and taller than the truth a suitcase that rides is measured.
+fn suitcase_errors(seed: u32, dust: F64) -> [F64; 3] {
   var rng = random.new(seed)
   suitcase = block(edit rng, [450.0, 300.0, 150.0], [750.0, 500.0, 350.0])
-  report = report_on(edit rng, [suitcase])
+  report = inspect(Rig { seed: rng.below(1 << 32), dust }.scan(dropped(edit rng, [suitcase])))
   expect report.decision.reason == :fits
 
   size = report.measurement?.findings.body else panic("it rides")
-  expect F64(size.length).is_near(suitcase.length, 8.0)
-  expect F64(size.width).is_near(suitcase.width, 8.0)
-  expect F64(size.height).is_near(suitcase.height, 8.0)
+  [
+    F64(size.length) - max(suitcase.length, suitcase.width),
+    F64(size.width) - min(suitcase.length, suitcase.width),
+    F64(size.height) - suitcase.height,
+  ]
+}
+
+test "an ordinary suitcase rides, and in clean air is measured to within 8 mm" (seed: u32) {
+  expect suitcase_errors(seed, 0.0).all(error => 0.0 <= error <= 8.0)
+}
+
+test "it rides in dusty air too, where a speck within three cells may count as body" (seed: u32) {
+  expect suitcase_errors(seed, 0.0002).all(error => 0.0 <= error <= 38.0)
+}
+
+test "a speck just above the lid is taken for body" {
+  expect suitcase_errors(161, 0.0)[2] < 8.0
+  expect 8.0 < suitcase_errors(161, 0.0002)[2] < 13.0
 }
 
 test "a block that's a millimeter or more oversized doesn't ride" (seed: u32) {
