@@ -88,3 +88,9 @@ test "a bag isn't shortened by what the rail's mask takes off it" {
   expect verdict([Solid { ..crosswise, length: 880.0, y: crosswise.y * 4.0 / 3.0 }], rig)
     == (:belt, :fits)
 }
+
+test "fine sensors see more dust, and can still tell it from a cord" {
+  rig = Rig { spacing: 3.0, dust: 0.001 }
+  expect verdict([suitcase], rig) == (:belt, :fits)
+  expect verdict([suitcase, Solid { ..strap, width: 4.0 }], rig) == (:tub, :straggler)
+}

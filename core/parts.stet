@@ -33,7 +33,7 @@ pub fn separate(spots: [Spot], layout: Layout) -> Parts {
     if top > 0 and spot.z <= top + skin_ticks { body.push(spot) } else { loose.push(spot) }
   }
 
-  stragglers = without_specks(loose)
+  stragglers = without_specks(loose, least_company(body.size, solid))
   speck_count = loose.size - stragglers.size
   Parts { body, stragglers, speck_count, solid }
 }
@@ -46,15 +46,20 @@ simd fn cells_of(spots: [Spot], layout: Layout) -> List<i32> {
 
 const cube_ticks = 20 * ticks_per_mm
 
-// A spot is a speck if its cube and the 26 around it have fewer spots than this, itself included.
-const least_company = 3
+// Finer sensors see more dust, so this is as many spots as half a cell of the body has, or else 3.
+fn least_company(body_size: Size, solid: Grid) -> Int {
+  area = solid.cells.count(top => top > 0)
+  if area == 0 { 3 } else { max(3, body_size / (2 * area)) }
+}
 
-fn without_specks(spots: [Spot]) -> List<Spot> {
+// A spot is a speck if its cube and the 26 around it have fewer than `least` spots, itself
+// included.
+fn without_specks(spots: [Spot], least: Int) -> List<Spot> {
   claim result.size <= spots.size
 
   var counts = Map<Cube, Int>()
   for spot in spots { counts.increment(cube_of(spot)) }
-  spots.filter(spot => has_company(counts, cube_of(spot)))
+  spots.filter(spot => has_company(counts, cube_of(spot), least))
 }
 
 data Cube { x: Int, y: Int, z: Int }
@@ -67,7 +72,7 @@ fn cube_of(spot: Spot) -> Cube {
   }
 }
 
-fn has_company(counts: Map<Cube, Int>, cube: Cube) -> Bool {
+fn has_company(counts: Map<Cube, Int>, cube: Cube, least: Int) -> Bool {
   // Its own cube comes first, since that's usually enough.
   steps = [0, -1, 1]
   var total = 0
@@ -75,7 +80,7 @@ fn has_company(counts: Map<Cube, Int>, cube: Cube) -> Bool {
     for dy in steps {
       for dx in steps {
         total += counts.get(Cube { x: cube.x + dx, y: cube.y + dy, z: cube.z + dz }) else 0
-        if total >= least_company { return true }
+        if total >= least { return true }
       }
     }
   }
