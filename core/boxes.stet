@@ -3,6 +3,9 @@
 // A tick is the unit of a Spot.
 pub const ticks_per_mm = 8
 
+// One of a Spot's coordinates, in 32 bits.
+pub type Ticks = i32 where -32_768 <= it <= 32_767
+
 // A point in the belt's frame, in ticks. x runs along the belt, y across it, and z up from it.
 pub data Spot { x: i16, y: i16, z: i16 }
 

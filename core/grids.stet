@@ -1,6 +1,6 @@
 // Maps of the belt as seen from above, in square cells.
 
-import ./boxes { Spot, ticks_per_mm }
+import ./boxes { Spot, Ticks, ticks_per_mm }
 
 pub const cell_mm = 10
 pub const cell_ticks = cell_mm * ticks_per_mm
@@ -29,11 +29,19 @@ pub fn Layout.new(half_length: HalfSide, half_width: HalfSide) -> Layout {
   }
 }
 
-// The answer means nothing for a spot outside the area. This works in 32 bits, to suit vectors.
-pub inline fn Layout.cell_of(self, spot: Spot) -> i32 {
-  column = (i32(spot.x) - i32(@first_x)) / cell_ticks
-  row = (i32(spot.y) - i32(@first_y)) / cell_ticks
-  row * i32(@columns) + column
+pub inline fn Layout.cell_of(self, spot: Spot) -> i32 { @cell_at(spot.x, spot.y) }
+
+// The answer means nothing for a place outside the area. This works in 32 bits, to suit vectors.
+pub inline fn Layout.cell_at(self, x: Ticks, y: Ticks) -> i32 {
+  whole_cells(y - i32(@first_y)) * i32(@columns) + whole_cells(x - i32(@first_x))
+}
+
+// Vectors have no division, so this multiplies by a fifth and shifts.
+inline fn whole_cells(ticks: i32) -> i32 {
+  require -70_000 <= ticks <= 70_000
+  claim if ticks >= 0 { result == ticks / cell_ticks }
+
+  ((ticks >> 4) * 13_108) >> 16
 }
 
 // The middle of a cell, on the belt's surface.

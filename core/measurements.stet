@@ -42,7 +42,7 @@ pub fn measure(scan: Scan) -> Measurement? {
     unseen_reach: possible_box.reach_past(overall_box),
     seen_percent: sight.seen_percent,
     speck_percent: (100 * parts.speck_count).ceil_div(scan.spots.size),
-    roundness: shapes.roundness(parts.body, box),
+    roundness: shapes.roundness(parts.solid, box),
     piece_count: count_pieces(take parts.solid),
     is_cut_off: sight.reaches_edge or overall_box.up.high >= scan.belt.ceiling - headroom_mm,
   }

@@ -1,6 +1,6 @@
 // Gathers what the sensors saw, and masks out the belt and the rails.
 
-import ./boxes { Spot, ticks_per_mm }
+import ./boxes { Spot, Ticks, ticks_per_mm }
 import ./grids { Grid, Layout }
 import ./poses { Point, Pose }
 
@@ -59,15 +59,19 @@ pub fn Scan.new(belt: Belt = Belt {}) -> Scan {
 pub fn Scan.add(edit self, pose: Pose, points: [Point]) {
   zone = @belt.zone()
   var block = Block {}, kept = [Spot { x: 0, y: 0, z: 0 }; block_size]
-  for chunk in points.chunks(block_size) {
-    sort_out(chunk, pose, zone, @belt_seen.layout, edit block)
+  for start in 0..points.size by block_size {
+    chunk = points[start..min(start + block_size, points.size)]
+    move_to_belt(chunk, pose, edit block)
+    mask(chunk.size, zone, @belt_seen.layout, edit block)
 
     // Vectors can't do this part. It has no branches, since points may come in any order.
     var count = 0
     for k in 0..chunk.size {
+      points.prefetch(start + block_size + k)
       @belt_seen.cells[block.belt_cell[k]] = 1
-      kept[count] = Spot { x: block.x[k], y: block.y[k], z: block.z[k] }
-      count += Int(block.is_kept[k] != 0)
+      kept[count] = Spot { x: i16(block.x[k]), y: i16(block.y[k]), z: i16(block.z[k]) }
+
+      count += block.is_kept[k]
     }
 
     @spots.extend(kept[..count])
@@ -77,36 +81,47 @@ pub fn Scan.add(edit self, pose: Pose, points: [Point]) {
 // A block of this many points stays in the processor's nearest cache.
 const block_size = 512
 
+type Bit = i32 where 0 <= it <= 1
+
 data Block {
-  x: [i16; block_size] = [0; block_size],
-  y: [i16; block_size] = [0; block_size],
-  z: [i16; block_size] = [0; block_size],
-  is_kept: [i16; block_size] = [0; block_size],
+  x: [Ticks; block_size] = [0; block_size],
+  y: [Ticks; block_size] = [0; block_size],
+  z: [Ticks; block_size] = [0; block_size],
+  is_kept: [Bit; block_size] = [0; block_size],
   // This is 0 for a point that isn't on the belt or a rail.
   belt_cell: [i32; block_size] = [0; block_size],
 }
 
-simd fn sort_out(points: [Point], pose: Pose, zone: Zone, layout: Layout, edit block: Block) {
+simd fn move_to_belt(points: [Point], pose: Pose, edit block: Block) {
   require points.size <= block_size
 
   for k, point in points {
-    spot = pose.place(point)
-    (x, y, z) = (i32(spot.x), i32(spot.y), i32(spot.z))
-    has_returned = (point.x != 0.0) | (point.y != 0.0) | (point.z != 0.0)
+    (x, y, z) = pose.coordinates(point)
+    has_returned = point.x.abs() + point.y.abs() + point.z.abs() > 0.0
+    block.x[k] = x
+    block.y[k] = y
 
-    // A point below the belt is a reflection, which doesn't show that the belt is clear.
-    is_in_zone = has_returned
-      & (x.abs() < zone.half_length)
-      & (y.abs() < zone.half_width)
-      & (z < zone.ceiling)
-      & (z + zone.clearance >= 0)
+    // This is below every zone.
+    block.z[k] = if has_returned { z } else { -32_768 }
+  }
+}
 
-    is_rail = (y.abs() >= zone.belt_half_width) & (z <= zone.rail_top)
-    is_masked = is_rail | (z <= zone.clearance)
-    block.x[k] = spot.x
-    block.y[k] = spot.y
-    block.z[k] = spot.z
+simd fn mask(count: Size, zone: Zone, layout: Layout, edit block: Block) {
+  require count <= block_size
+
+  // A point below the belt is a reflection, which doesn't show that the belt is clear.
+  floor = -zone.clearance
+  for k in 0..count {
+    (x, y, z) = (block.x[k], block.y[k], block.z[k])
+
+    // `abs` would widen these to 64 bits.
+    (from_middle_x, from_middle_y) = (max(x, -x), max(y, -y))
+    is_over_zone = (from_middle_x < zone.half_length) & (from_middle_y < zone.half_width)
+    is_in_zone = is_over_zone & (z >= floor) & (z < zone.ceiling)
+    is_over_rail = from_middle_y >= zone.belt_half_width
+    is_masked = z <= if is_over_rail { zone.rail_top } else { zone.clearance }
+    cell = layout.cell_at(x, y)
     block.is_kept[k] = if is_in_zone & (not is_masked) { 1 } else { 0 }
-    block.belt_cell[k] = if is_in_zone & is_masked { layout.cell_of(spot) } else { 0 }
+    block.belt_cell[k] = if is_in_zone & is_masked { cell } else { 0 }
   }
 }

@@ -1,9 +1,11 @@
 import ../made_up { Rig, Solid, placed }
+import ./parts { separate }
 import ./snug
 
 fn roundness_of(bag: [Solid]) -> Percent {
-  spots = Rig { dust: 0.0 }.scan(placed(bag, each(0.0, 25.0, 100.0), x: 50.0, y: -30.0)).spots
-  roundness(spots, snug.snug_box(spots))
+  scan = Rig { dust: 0.0 }.scan(placed(bag, each(0.0, 25.0, 100.0), x: 50.0, y: -30.0))
+  parts = separate(scan.spots, scan.belt_seen.layout)
+  roundness(parts.solid, snug.snug_box(parts.body))
 }
 
 test "a ball is round" {
@@ -26,5 +28,5 @@ test "a flat cushion is half as round as its edges" {
 test "one sharp shoulder is enough to stop a bag rolling" {
   low = Solid { length: 400.0, width: 400.0, height: 100.0 }
   high = Solid { length: 200.0, width: 200.0, height: 400.0, x: 100.0, y: -100.0 }
-  expect roundness_of([low, high]) <= 10
+  expect roundness_of([low, high]) <= 20
 }

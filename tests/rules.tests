@@ -189,3 +189,15 @@ test "any points on any belt get a report" (belt: bagride.Belt, points: List<Poi
 
   expect inspect(scan).decision.handling == :by_hand
 }
+
+fn dusty_roll_is_round(seed: u32) -> Bool {
+  var rng = random.new(seed)
+  diameter = between(edit rng, 150.0, 300.0)
+  roll = Solid { length: 800.0, width: diameter, height: diameter, radius: diameter / 2.0 }
+  scan = Rig { seed, dust: 0.005 }.scan(dropped(edit rng, [roll]))
+  inspect(scan).measurement?.findings.roundness is some(roundness) and roundness > 65
+}
+
+test "dust doesn't make a roll look square" (seed: u32) { expect dusty_roll_is_round(seed) }
+
+expect dusty_roll_is_round(133)  // This has a speck on its shoulder.
