@@ -15,3 +15,18 @@
 5. A round bag, or one with a trailing strap, is never sent directly onto the belt.
 6. A bag is only sent to a tub that its body fits in.
 7. An ordinary suitcase that's seen well rides the belt, whichever way it's turned.
+
+## Other rules
+- A bag is measured as it lies, and from the belt's surface up. Its length is its longer level side.
+- Of two headings whose boxes have the same floor area, the smaller turn is used.
+- A straggler's root counts as body for up to 30 mm, or 12 mm on top, and so may a speck that close.
+- The tips of a bag's sharp corners are listed as stragglers. They lie in or just outside its box.
+- Gaps of up to two cells are filled in. So two bags that close are one piece, and sensors whose
+  rays are much farther apart than that see nothing solid.
+- A speck is a point with fewer than 3 points in the 60 mm cube around it, itself included. With
+  finer sensors, it's fewer than half a cell of the body has.
+- Dust that's thick enough to look solid sends the bag by hand, but the reason may be its size.
+- A bag that comes up to a rail's mask is taken to reach the rail, for its possible size.
+- A point below the belt, or one that's all zeros or isn't finite, is ignored. It doesn't show that
+  the belt is clear.
+- A tub has to fit the body only, since stragglers are tucked in.
