@@ -2,6 +2,7 @@
 
 pub module
 
+import arrays
 import random
 import ./bagride { Belt, Point, Pose, Scan }
 
@@ -50,7 +51,37 @@ pub data Rig {
 // What one sensor saw.
 pub data Frame { pose: Pose, points: List<Point> }
 
+// Each sensor's rays meet the belt in a square pattern.
 pub fn Rig.frames(self, bag: [Solid]) -> List<Frame> {
+  scene = @scene(bag)
+  var rng = random.new(@seed)
+  @sensors().map(sensor => @frame(scene, sensor, edit rng))
+}
+
+// A depth camera, whose rays pass through the pixels of a flat picture.
+pub data Camera {
+  columns: Size = 640,
+  rows: Size = 480,
+  // How wide its view is, along a row.
+  degrees: F64 = 48.0,
+  // The chance that a ray doesn't return.
+  lost: F64 = 0.01,
+}
+
+// Each sensor is a camera that's aimed at the middle of the belt. This ignores `spacing`.
+pub fn Rig.pictures(self, bag: [Solid], camera: Camera = Camera {}) -> List<Frame> {
+  scene = @scene(bag)
+  var rng = random.new(@seed)
+  @sensors().map(sensor => @picture(scene, sensor, camera, edit rng))
+}
+
+pub fn Rig.scan(self, bag: [Solid]) -> Scan {
+  var scan = Scan(@belt)
+  for frame in @frames(bag) { scan.add(frame.pose, frame.points) }
+  scan
+}
+
+fn Rig.scene(self, bag: [Solid]) -> List<Obstacle> {
   rail = Solid {
     length: 2.0 * F64(@belt.length),
     width: F64(@belt.rail_width),
@@ -58,22 +89,12 @@ pub fn Rig.frames(self, bag: [Solid]) -> List<Frame> {
   }
 
   rail_y = (F64(@belt.width) + rail.width) / 2.0
-  scene = (bag + [Solid { ..rail, y: rail_y }, Solid { ..rail, y: -rail_y }]).map(Obstacle.new)
-
-  var rng = random.new(@seed), frames = List<Frame>()
-  for x in [-0.4 * F64(@belt.length), 0.4 * F64(@belt.length)] {
-    for y in [-0.45 * F64(@belt.width), 0.45 * F64(@belt.width)] {
-      frames.push(@frame(scene, Vector { x, y, z: 2000.0 }, edit rng))
-    }
-  }
-
-  frames
+  (bag + [Solid { ..rail, y: rail_y }, Solid { ..rail, y: -rail_y }]).map(Obstacle.new)
 }
 
-pub fn Rig.scan(self, bag: [Solid]) -> Scan {
-  var scan = Scan(@belt)
-  for frame in @frames(bag) { scan.add(frame.pose, frame.points) }
-  scan
+fn Rig.sensors(self) -> List<Vector> {
+  (x, y) = (0.4 * F64(@belt.length), 0.45 * F64(@belt.width))
+  [(-x, -y), (-x, y), (x, -y), (x, y)].map(at => Vector { x: at.0, y: at.1, z: 2000.0 })
 }
 
 fn Rig.frame(self, scene: [Obstacle], sensor: Vector, edit rng: random.Rng) -> Frame {
@@ -89,17 +110,8 @@ fn Rig.frame(self, scene: [Obstacle], sensor: Vector, edit rng: random.Rng) -> F
   while y < half_width {
     var x = rng.float() * @spacing - half_length
     while x < half_length {
-      // A depth of 1 reaches the belt.
       ray = Vector { x: x - sensor.x, y: y - sensor.y, z: -sensor.z }
-      var depth = 1.0, is_dark = false
-      for obstacle in scene {
-        if obstacle.hit(sensor, ray) is some(nearer) and nearer < depth {
-          (depth, is_dark) = (nearer, obstacle.solid.is_dark)
-        }
-      }
-
-      depth = if is_dark { 0.0 } else { depth + rng.normal() * @noise / ray.length() }
-      if rng.float() < @dust { depth *= rng.float() }
+      depth = @depth(scene, sensor, ray, edit rng)
       points.push(Point {
         x: F32(depth * (ray.x * cosine - ray.z * sine)),
         y: F32(depth * -ray.y),
@@ -115,7 +127,64 @@ fn Rig.frame(self, scene: [Obstacle], sensor: Vector, edit rng: random.Rng) -> F
   Frame { pose, points }
 }
 
+fn Rig.picture(
+  self,
+  scene: [Obstacle],
+  sensor: Vector,
+  camera: Camera,
+  edit rng: random.Rng,
+) -> Frame {
+  ahead = sensor.times(-1.0 / sensor.length())
+  level = Vector { x: -ahead.z, y: 0.0, z: ahead.x }
+  right = level.times(1.0 / level.length())
+  down = Vector {
+    x: ahead.y * right.z,
+    y: ahead.z * right.x - ahead.x * right.z,
+    z: -ahead.y * right.x,
+  }
+
+  rotation = [[right.x, down.x, ahead.x], [right.y, down.y, ahead.y], [right.z, down.z, ahead.z]]
+  pose = Pose(rotation, [sensor.x, sensor.y, sensor.z]) catch _ { panic("a rotation is rigid") }
+
+  pixel = 2.0 * (camera.degrees / 2.0).to_radians().tan() / F64(camera.columns)
+  var points = List<Point>()
+  points.reserve_exact(camera.rows * camera.columns)
+  for row in 0..camera.rows {
+    for column in 0..camera.columns {
+      u = (F64(column) - F64(camera.columns - 1) / 2.0) * pixel
+      v = (F64(row) - F64(camera.rows - 1) / 2.0) * pixel
+      [x, y, z] = arrays.map(rotation, axis => axis[0] * u + axis[1] * v + axis[2])
+      if z >= 0.0 or rng.chance(camera.lost) {
+        points.push(Point { x: 0.0, y: 0.0, z: 0.0 })
+        continue
+      }
+
+      to_belt = sensor.z / -z
+      depth = to_belt * @depth(scene, sensor, Vector { x, y, z }.times(to_belt), edit rng)
+      points.push(Point { x: F32(depth * u), y: F32(depth * v), z: F32(depth) })
+    }
+  }
+
+  Frame { pose, points }
+}
+
+// Returns the multiple of `ray` that the sensor reports. A depth of 1 reaches the belt.
+fn Rig.depth(self, scene: [Obstacle], sensor: Vector, ray: Vector, edit rng: random.Rng) -> F64 {
+  var depth = 1.0, is_dark = false
+  for obstacle in scene {
+    if obstacle.hit(sensor, ray) is some(nearer) and nearer < depth {
+      (depth, is_dark) = (nearer, obstacle.solid.is_dark)
+    }
+  }
+
+  depth = if is_dark { 0.0 } else { depth + rng.normal() * @noise / ray.length() }
+  if rng.float() < @dust { depth *= rng.float() }
+  depth
+}
+
 fn Vector.length(self) -> F64 { (@x * @x + @y * @y + @z * @z).sqrt() }
+
+fn Vector.times(self, n: F64) -> Vector { Vector { x: @x * n, y: @y * n, z: @z * n } }
 
 type Obstacle { solid: Solid, cosine: F64, sine: F64 }
 

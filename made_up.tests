@@ -31,3 +31,18 @@ test "a dark block returns nothing" {
     expect frame.points.count(point => point.z == 0.0) > 600 * 400 / (12 * 12)
   }
 }
+
+test "cameras put a block where it is too, and lose some of their rays" {
+  bag = placed([Solid { length: 600.0, width: 400.0, height: 250.0, x: 100.0 }], 30.0)
+  var scan = Scan()
+  for frame in exact.pictures(bag, Camera { columns: 160, rows: 120 }) {
+    expect frame.points.size == 160 * 120
+    expect 130 <= frame.points.count(point => point.z == 0.0) <= 260
+    scan.add(frame.pose, frame.points)
+  }
+
+  box = snug.snug_box(scan.spots)
+  expect box.heading.degrees().is_near(30.0, 0.06)
+  expect box.along.low == -201 and box.along.high == 401
+  expect box.across.low == -201 and box.across.high == 201 and box.up.high == 251
+}
