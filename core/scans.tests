@@ -1,4 +1,5 @@
 import random
+import ./plain
 
 // A sensor whose frame is the belt's, but for being 2 m higher.
 fn overhead() -> Pose {
@@ -34,26 +35,6 @@ test "a ray that didn't return isn't a point at the sensor" {
   expect scan.spots.is_empty()
 }
 
-// Takes one point at a time.
-fn plain_scan(belt: Belt, pose: Pose, points: [Point]) -> (List<Spot>, Grid) {
-  var spots = List<Spot>(), seen = copy Scan(belt).belt_seen
-  for point in points {
-    spot = pose.place(point)
-    (x, y, z) = (F64(spot.x).abs() / 8.0, F64(spot.y).abs() / 8.0, F64(spot.z) / 8.0)
-    (half_width, clearance) = (F64(belt.width) / 2.0, F64(belt.clearance))
-    if point == Point { x: 0.0, y: 0.0, z: 0.0 } { continue }
-    if x >= F64(belt.length) / 2.0 or y >= half_width + F64(belt.rail_width) { continue }
-    if z >= F64(belt.ceiling) or z < -clearance { continue }
-    if z <= clearance or (y >= half_width - clearance and z <= F64(belt.rail_height) + clearance) {
-      seen.cells[seen.layout.cell_of(spot)] = 1
-    } else {
-      spots.push(spot)
-    }
-  }
-
-  (spots, seen)
-}
-
 test "blocks agree with a plain loop" (belt: Belt, odd: List<Point>, seed: u32) {
   var rng = random.new(seed), points = copy odd
   for _ in 0..rng.below(3 * block_size) {
@@ -68,7 +49,8 @@ test "blocks agree with a plain loop" (belt: Belt, odd: List<Point>, seed: u32) 
   cut = rng.below(points.size + 1)
   scan.add(overhead(), points[..cut])
   scan.add(overhead(), points[cut..])
-  (spots, seen) = plain_scan(belt, overhead(), points)
-  expect scan.spots == spots
-  expect scan.belt_seen.cells[1..] == seen.cells[1..]
+  var plain_scan = plain.Scan(belt)
+  plain_scan.add(overhead(), points)
+  expect scan.spots == plain_scan.spots
+  expect scan.belt_seen.cells[1..] == plain_scan.belt_seen[1..]
 }

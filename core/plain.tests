@@ -1,0 +1,229 @@
+// The plain version of the package, from points to measurements, which tests compare it with. It
+// takes one point or one cell at a time. Don't share its code with the fast version.
+
+import ./boxes { Bounds, Heading, Span, Spot, heading_count }
+import ./decisions { Findings }
+import ./grids { Layout }
+import ./poses { Point, Pose }
+import ./scans { Belt }
+
+// `belt_seen` has a 1 for each cell where the belt or a rail was seen.
+pub data Scan { belt: Belt, layout: Layout, spots: List<Spot>, belt_seen: List<i16> }
+
+pub fn Scan.new(belt: Belt) -> Scan {
+  layout = Layout(4 * belt.length, 4 * belt.width + 8 * belt.rail_width)
+  Scan { belt, layout, spots: [], belt_seen: List.filled(layout.columns * layout.rows, 0) }
+}
+
+pub fn Scan.add(edit self, pose: Pose, points: [Point]) {
+  belt = @belt
+  (half_width, clearance) = (F64(belt.width) / 2.0, F64(belt.clearance))
+  for point in points {
+    spot = pose.place(point)
+    (x, y, z) = (F64(spot.x).abs() / 8.0, F64(spot.y).abs() / 8.0, F64(spot.z) / 8.0)
+    if point == Point { x: 0.0, y: 0.0, z: 0.0 } { continue }
+    if x >= F64(belt.length) / 2.0 or y >= half_width + F64(belt.rail_width) { continue }
+    if z >= F64(belt.ceiling) or z < -clearance { continue }
+    if z <= clearance or (y >= half_width - clearance and z <= F64(belt.rail_height) + clearance) {
+      @belt_seen[@layout.cell_of(spot)] = 1
+    } else {
+      @spots.push(spot)
+    }
+  }
+}
+
+pub data Measurement {
+  body: List<Spot>,
+  box: Bounds,
+  stragglers: List<Spot>,
+  overall_box: Bounds,
+  findings: Findings,
+}
+
+pub fn measure(scan: Scan) -> Measurement? {
+  (layout, row) = (scan.layout, scan.layout.columns)
+  var solid = List.filled(scan.belt_seen.size, i16(0))
+  for spot in scan.spots {
+    solid[layout.cell_of(spot)] = max(solid[layout.cell_of(spot)], spot.z)
+  }
+
+  fill_gaps(edit solid, row)
+  octagon = [1, 1, row, row, row - 1, row + 1]
+  sweep(edit solid, octagon, (a, b) => min(a, b))
+  sweep(edit solid, octagon, (a, b) => max(a, b))
+
+  var body = List<Spot>(), loose = List<Spot>()
+  for spot in scan.spots {
+    top = Int(solid[layout.cell_of(spot)])
+    if top > 0 and spot.z <= top + 96 { body.push(spot) } else { loose.push(spot) }
+  }
+
+  if body.is_empty() { return none }
+  stragglers = without_specks(loose, max(3, body.size / (2 * solid.count(top => top > 0))))
+  (unseen, seen_percent, reaches_edge) = survey(solid, stragglers, scan)
+  box = boxes.enclose(body, best_heading(outline(body)))
+  overall_box = box.grown(stragglers)
+  possible_box = Bounds { ..overall_box.grown(unseen), up: overall_box.up }
+  findings = Findings {
+    body: box.dimensions(),
+    overall: overall_box.dimensions(),
+    possible: possible_box.dimensions(),
+    straggler_reach: overall_box.reach_past(box),
+    unseen_reach: possible_box.reach_past(overall_box),
+    seen_percent,
+    speck_percent: (100 * (loose.size - stragglers.size)).ceil_div(scan.spots.size),
+    roundness: roundness(solid, layout, box),
+    piece_count: count_pieces(solid, row),
+    is_cut_off: reaches_edge or overall_box.up.high >= scan.belt.ceiling - 20,
+  }
+
+  Measurement { body, box, stragglers, overall_box, findings }
+}
+
+fn fill_gaps(edit cells: List<i16>, row: Int) {
+  sweep(edit cells, [1, row], (a, b) => max(a, b))
+  sweep(edit cells, [1, row], (a, b) => min(a, b))
+}
+
+fn sweep(edit cells: List<i16>, steps: [Int], pick: fn(i16, i16) -> i16) {
+  for step in steps {
+    before = copy cells
+    for i in step..cells.size - step {
+      cells[i] = pick(before[i], pick(before[i - step], before[i + step]))
+    }
+  }
+}
+
+fn take_patch(edit cells: List<i16>, row: Int, start: Size) -> List<Size> {
+  var patch = List<Size>(), from = start, visited = 0
+  loop {
+    for step in [0, -1, 1, -row - 1, -row, -row + 1, row - 1, row, row + 1] {
+      if cells[from + step] != 0 {
+        cells[from + step] = 0
+        patch.push(from + step)
+      }
+    }
+
+    if visited == patch.size { return patch }
+    from = patch[visited]
+    visited += 1
+  }
+}
+
+fn count_pieces(take solid: List<i16>, row: Int) -> Int {
+  var count = 0
+  for cell in 0..solid.size {
+    if solid[cell] == 0 { continue }
+    _ = take_patch(edit solid, row, cell)
+    count += 1
+  }
+
+  count
+}
+
+pub fn without_specks(spots: [Spot], least: Int) -> List<Spot> {
+  var counts = Map<(Int, Int, Int), Int>()
+  for spot in spots { counts.increment(cube_of(spot)) }
+  spots.filter(spot => {
+    (x, y, z) = cube_of(spot)
+    var total = 0
+    for k in 0..27 {
+      total += counts.get((x + k % 3 - 1, y + k / 3 % 3 - 1, z + k / 9 - 1)) else 0
+      if total >= least { break }
+    }
+
+    total >= least
+  })
+}
+
+fn cube_of(spot: Spot) -> (Int, Int, Int) {
+  (Int(spot.x).floor_div(160), Int(spot.y).floor_div(160), Int(spot.z).floor_div(160))
+}
+
+// Returns where more of the bag could be, the percent that was seen, and whether it's cut off.
+fn survey(solid: [i16], stragglers: [Spot], scan: Scan) -> (List<Spot>, Int, Bool) {
+  (layout, belt) = (scan.layout, scan.belt)
+  var bag = copy solid
+  for spot in stragglers { bag[layout.cell_of(spot)] = 1 }
+
+  var blind = List.filled_by(bag.size, cell => max(bag[cell], scan.belt_seen[cell]))
+  fill_gaps(edit blind, layout.columns)
+  for cell, edit value in blind {
+    value = if value == 0 and layout.cells_from_edge(cell) >= 0 { 1 } else { 0 }
+  }
+
+  var unseen = List<Size>(), spots = List<Spot>(), area = 0, reaches_edge = false
+  for cell, value in bag {
+    if value == 0 { continue }
+    area += 1
+    if layout.cells_from_edge(cell) == 0 { reaches_edge = true }
+    unseen.append(take_patch(edit blind, layout.columns, cell))
+    middle = layout.middle_of(cell)
+    if Int(middle.y).abs() + 80 >= 4 * belt.width - 8 * belt.clearance {
+      spots.push(Spot { ..middle, y: i16(Int(middle.y).sign() * 4 * belt.width) })
+    }
+  }
+
+  for cell in unseen {
+    if layout.cells_from_edge(cell) == 0 { reaches_edge = true }
+    middle = layout.middle_of(cell)
+    for x in [middle.x - 40, middle.x + 40] {
+      for y in [middle.y - 40, middle.y + 40] { spots.push(Spot { x, y, z: 0 }) }
+    }
+  }
+
+  (spots, 100 * area / (area + unseen.size), reaches_edge)
+}
+
+fn best_heading(spots: [Spot]) -> Heading {
+  var best = Heading(0), least_area = F64.infinity()
+  for index in 0..heading_count {
+    heading = Heading(index)
+    extent = boxes.extent(spots, heading)
+    scale = F64(heading.scale)
+    area = F64(extent.along.size()) / scale * (F64(extent.across.size()) / scale)
+    if area < least_area { (best, least_area) = (heading, area) }
+  }
+
+  best
+}
+
+// The corners of the convex hull.
+fn outline(spots: [Spot]) -> List<Spot> {
+  in_order = spots.sorted_by(spot => (spot.x, spot.y))
+  side(in_order) + side(in_order.reversed())
+}
+
+fn side(spots: [Spot]) -> List<Spot> {
+  var corners = List<Spot>()
+  for c in spots {
+    while corners is [.., a, b]
+        and (Int(b.x) - a.x) * (Int(c.y) - a.y) <= (Int(b.y) - a.y) * (Int(c.x) - a.x) {
+      corners.truncate(corners.size - 1)
+    }
+
+    corners.push(c)
+  }
+
+  corners
+}
+
+fn roundness(solid: [i16], layout: Layout, box: Bounds) -> Int {
+  var tops = List<Spot>()
+  for cell, top in solid {
+    if top > 0 { tops.push(Spot { ..layout.middle_of(cell), z: top }) }
+  }
+
+  max(
+    roundness_of_view(tops, box, box.along, spot => box.heading.along(spot)),
+    roundness_of_view(tops, box, box.across, spot => box.heading.across(spot)),
+  )
+}
+
+fn roundness_of_view(tops: [Spot], box: Bounds, span: Span, position: fn(Spot) -> Int) -> Int {
+  (scale, rank) = (box.heading.scale, tops.size - 1 - tops.size / 100)
+  toward_low = tops.map(spot => spot.z * scale - position(spot)).sorted()[rank] / (8 * scale)
+  toward_high = tops.map(spot => spot.z * scale + position(spot)).sorted()[rank] / (8 * scale)
+  gap = box.up.high + min(-span.low - toward_low, span.high - toward_high)
+  (gap * 100_000 / (293 * max(span.size(), box.up.size()))).clamp(0, 100)
+}
