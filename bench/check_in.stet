@@ -11,23 +11,27 @@ const scan_count = 40
 fn main() {
   scans = parallel.filled_by(scan_count, seed => Rig { seed }.pictures(bag_for(seed)))
 
-  var rng = random.new(0), adding = 0s, inspecting = 0s, riding = 0
+  var rng = random.new(0), adding = List<Duration>(), inspecting = List<Duration>(), riding = 0
+  run_start = Clock.monotonic()
   for _ in 0..bag_count {
     frames = scans[rng.below(scan_count)]
     start = Clock.monotonic()
     scan = scan_of(frames)
     added = Clock.monotonic()
     if bagride.inspect(scan).decision.handling is :belt { riding += 1 }
-    inspecting += Clock.monotonic() - added
-    adding += added - start
+    inspecting.push(Clock.monotonic() - added)
+    adding.push(added - start)
   }
 
-  Console.print("{bag_count} bags in {adding + inspecting}: add {adding}, inspect {inspecting}")
+  Console.print("{bag_count} bags in {Clock.monotonic() - run_start}")
+  Console.print("the median bag: add {median(adding)}, inspect {median(inspecting)}")
 
   // Two builds that give the same answers print the same number.
   answers = scans.sum(frames => Int(checksum(bagride.inspect(scan_of(frames)))))
   Console.print("{riding} ride, and the reports' checksum is {answers}")
 }
+
+fn median(times: [Duration]) -> Duration { times.sorted()[times.size / 2] }
 
 fn scan_of(frames: [Frame]) -> Scan {
   var scan = Scan.new()

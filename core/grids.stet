@@ -14,8 +14,8 @@ pub type HalfSide = Int where 1 <= it <= 32_000
 
 // Which cell covers which place. Cells are numbered row by row, and a row runs along the belt.
 pub type Layout {
-  first_x: Int where -33_000 <= it <= 0,
-  first_y: Int where -33_000 <= it <= 0,
+  pub readonly first_x: Int where -33_000 <= it <= 0,
+  pub readonly first_y: Int where -33_000 <= it <= 0,
   pub readonly columns: Int where 1 <= it <= 1000,
   pub readonly rows: Int where 1 <= it <= 1000,
 }

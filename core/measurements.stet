@@ -27,7 +27,7 @@ const headroom_mm = 20
 
 // Returns none if the scan shows nothing solid.
 pub fn measure(scan: Scan) -> Measurement? {
-  parts = separate(scan.spots, scan.belt_seen.layout)
+  parts = separate(scan.spots, scan.heights())
   if parts.body.is_empty() { return none }
 
   sight = survey(parts, scan)

@@ -17,12 +17,11 @@ const skin_ticks = 12 * ticks_per_mm
 
 // Sensors only see surfaces, and to them a lid is as thin as a strap. So whatever is under the
 // highest point of a cell counts as filled, and the body is the part of that which is wide.
-pub fn separate(spots: [Spot], layout: Layout) -> Parts {
+pub fn separate(spots: [Spot], take heights: Grid) -> Parts {
   claim result.body.size + result.stragglers.size + result.speck_count == spots.size
 
-  cells = cells_of(spots, layout)
-  var solid = Grid(layout)
-  for i, spot in spots { solid.cells[cells[i]] = max(solid.cells[cells[i]], spot.z) }
+  cells = cells_of(spots, heights.layout)
+  var solid = heights
   solid.fill_gaps()
   solid.remove_thin_parts()
 

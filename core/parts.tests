@@ -5,7 +5,7 @@ const suitcase = Solid { length: 600.0, width: 400.0, height: 250.0, radius: 30.
 
 fn parts_of(bag: [Solid], rig: Rig = Rig { dust: 0.0 }) -> Parts {
   scan = rig.scan(bag)
-  separate(scan.spots, scan.belt_seen.layout)
+  separate(scan.spots, scan.heights())
 }
 
 test "a plain suitcase is nearly all body" {

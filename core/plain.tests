@@ -32,6 +32,15 @@ pub fn Scan.add(edit self, pose: Pose, points: [Point]) {
   }
 }
 
+pub fn Scan.heights(self) -> List<i16> {
+  var tops = List.filled(@belt_seen.size, i16(0))
+  for spot in @spots {
+    tops[@layout.cell_of(spot)] = max(tops[@layout.cell_of(spot)], spot.z)
+  }
+
+  tops
+}
+
 pub data Measurement {
   body: List<Spot>,
   box: Bounds,
@@ -42,11 +51,7 @@ pub data Measurement {
 
 pub fn measure(scan: Scan) -> Measurement? {
   (layout, row) = (scan.layout, scan.layout.columns)
-  var solid = List.filled(scan.belt_seen.size, i16(0))
-  for spot in scan.spots {
-    solid[layout.cell_of(spot)] = max(solid[layout.cell_of(spot)], spot.z)
-  }
-
+  var solid = scan.heights()
   fill_gaps(edit solid, row)
   octagon = [1, 1, row, row, row - 1, row + 1]
   sweep(edit solid, octagon, (a, b) => min(a, b))

@@ -1,6 +1,6 @@
 // Where a sensor is, and how to move its points into the belt's frame.
 
-import ./boxes { Spot, Ticks, ticks_per_mm }
+import ./boxes { Spot, ticks_per_mm }
 
 // A point in a sensor's own frame, in millimeters.
 pub data Point { x: F32, y: F32, z: F32 }
@@ -46,16 +46,17 @@ pub fn Pose.new(rotation: [[F64; 3]; 3], position: [F64; 3]) -> Pose fails BadPo
 // Moves a point into the belt's frame, to the nearest tick. A point that's too far away for a Spot,
 // or isn't a number, ends up at the edge of a Spot's range, which is outside every Belt.
 pub fn Pose.place(self, point: Point) -> Spot {
-  (x, y, z) = @coordinates(point)
-  Spot { x: i16(x), y: i16(y), z: i16(z) }
+  (x, y, z) = @unrounded(point)
+  Spot { x: nearest_tick(x), y: nearest_tick(y), z: nearest_tick(z) }
 }
 
-// The same in 32 bits. A vector loop is much faster if its numbers are all as wide as its floats.
-internal inline fn Pose.coordinates(self, point: Point) -> (Ticks, Ticks, Ticks) {
+// The same in ticks, before it's rounded.
+internal inline fn Pose.unrounded(self, point: Point) -> (F32, F32, F32) {
   (coordinate(@rows[0], point), coordinate(@rows[1], point), coordinate(@rows[2], point))
 }
 
-inline fn coordinate(row: [F32; 4], point: Point) -> Ticks {
-  ticks = point.x * row[0] + point.y * row[1] + point.z * row[2] + row[3]
-  i32(ticks.round_half_even().to_int_clamped(-32_768, 32_767))
+inline fn coordinate(row: [F32; 4], point: Point) -> F32 {
+  point.x * row[0] + point.y * row[1] + point.z * row[2] + row[3]
 }
+
+fn nearest_tick(ticks: F32) -> i16 { i16(ticks.round_half_even().to_int_clamped(-32_768, 32_767)) }

@@ -1,8 +1,9 @@
-// Gathers what the sensors saw, and masks out the belt and the rails.
+// Gathers what the sensors saw.
 
-import ./boxes { Spot, Ticks, ticks_per_mm }
+import ./boxes { Spot, ticks_per_mm }
 import ./grids { Grid, Layout }
 import ./poses { Point, Pose }
+import ./sieves { Maps, Sieve, Zone }
 
 // The part of a conveyor that's scanned, in millimeters. The belt's frame has its origin in the
 // middle of it, on the belt's surface. The ranges keep all of it within what a Spot can hold.
@@ -17,16 +18,6 @@ pub data Belt {
   ceiling: Int where 1 <= it <= 4000 = 1000,
   // A point this close to the belt or a rail is part of it. This has to cover the sensors' noise.
   clearance: Int where 0 <= it <= 100 = 6,
-}
-
-// A Belt's surfaces and limits, in ticks.
-internal data Zone {
-  half_length: i32,
-  half_width: i32,
-  ceiling: i32,
-  belt_half_width: i32,
-  rail_top: i32,
-  clearance: i32,
 }
 
 internal fn Belt.zone(self) -> Zone {
@@ -45,83 +36,26 @@ pub type Scan {
   pub readonly belt: Belt,
   // Whatever is neither belt nor rail.
   pub readonly spots: List<Spot>,
-  // 1 where the belt or a rail was seen. The first cell, which is in the border, means nothing.
-  internal readonly belt_seen: Grid,
+  internal readonly layout: Layout,
+  maps: Maps,
 }
 
 pub fn Scan.new(belt: Belt = Belt {}) -> Scan {
   zone = belt.zone()
-  Scan { belt, spots: [], belt_seen: Grid(Layout(zone.half_length, zone.half_width)) }
+  layout = Layout(zone.half_length, zone.half_width)
+  Scan { belt, spots: [], layout, maps: Maps(layout) }
 }
 
 // Adds one sensor's points, or some of them. Pass all that it saw, including the belt. A point
 // that's all zeros or isn't finite is a ray that didn't return, and is skipped.
 pub fn Scan.add(edit self, pose: Pose, points: [Point]) {
-  zone = @belt.zone()
-  var block = Block {}, kept = [Spot { x: 0, y: 0, z: 0 }; block_size]
-  for start in 0..points.size by block_size {
-    chunk = points[start..min(start + block_size, points.size)]
-    move_to_belt(chunk, pose, edit block)
-    mask(chunk.size, zone, @belt_seen.layout, edit block)
-
-    // Vectors can't do this part. It has no branches, since points may come in any order.
-    var count = 0
-    for k in 0..chunk.size {
-      points.prefetch(start + block_size + k)
-      @belt_seen.cells[block.belt_cell[k]] = 1
-      kept[count] = Spot { x: i16(block.x[k]), y: i16(block.y[k]), z: i16(block.z[k]) }
-
-      count += block.is_kept[k]
-    }
-
-    @spots.extend(kept[..count])
-  }
+  Sieve(pose, @belt.zone(), @layout).sift(points, edit @spots, edit @maps)
 }
 
-// A block of this many points stays in the processor's nearest cache.
-const block_size = 512
+// The height of the highest spot in each cell.
+internal fn Scan.heights(self) -> Grid { Grid { layout: @layout, cells: @maps.heights } }
 
-type Bit = i32 where 0 <= it <= 1
-
-data Block {
-  x: [Ticks; block_size] = [0; block_size],
-  y: [Ticks; block_size] = [0; block_size],
-  z: [Ticks; block_size] = [0; block_size],
-  is_kept: [Bit; block_size] = [0; block_size],
-  // This is 0 for a point that isn't on the belt or a rail.
-  belt_cell: [i32; block_size] = [0; block_size],
-}
-
-simd fn move_to_belt(points: [Point], pose: Pose, edit block: Block) {
-  require points.size <= block_size
-
-  for k, point in points {
-    (x, y, z) = pose.coordinates(point)
-    has_returned = point.x.abs() + point.y.abs() + point.z.abs() > 0.0
-    block.x[k] = x
-    block.y[k] = y
-
-    // This is below every zone.
-    block.z[k] = if has_returned { z } else { -32_768 }
-  }
-}
-
-simd fn mask(count: Size, zone: Zone, layout: Layout, edit block: Block) {
-  require count <= block_size
-
-  // A point below the belt is a reflection, which doesn't show that the belt is clear.
-  floor = -zone.clearance
-  for k in 0..count {
-    (x, y, z) = (block.x[k], block.y[k], block.z[k])
-
-    // `abs` would widen these to 64 bits.
-    (from_middle_x, from_middle_y) = (max(x, -x), max(y, -y))
-    is_over_zone = (from_middle_x < zone.half_length) & (from_middle_y < zone.half_width)
-    is_in_zone = is_over_zone & (z >= floor) & (z < zone.ceiling)
-    is_over_rail = from_middle_y >= zone.belt_half_width
-    is_masked = z <= if is_over_rail { zone.rail_top } else { zone.clearance }
-    cell = layout.cell_at(x, y)
-    block.is_kept[k] = if is_in_zone & (not is_masked) { 1 } else { 0 }
-    block.belt_cell[k] = if is_in_zone & is_masked { cell } else { 0 }
-  }
+// Has a 1 where the belt or a rail was seen.
+internal fn Scan.belt_seen(self) -> Grid {
+  Grid { layout: @layout, cells: @maps.belt_seen.map(seen => i16(seen)) }
 }

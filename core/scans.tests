@@ -13,7 +13,7 @@ fn fate(x: F32, y: F32, z: F32) -> Fate {
   scan.add(overhead(), [Point { x, y, z: z - 2000.0 }])
   if scan.spots.size == 1 {
     :kept
-  } else if scan.belt_seen.cells[1..].has(1) {
+  } else if scan.belt_seen().cells.has(1) {
     :belt
   } else {
     :dropped
@@ -37,7 +37,7 @@ test "a ray that didn't return isn't a point at the sensor" {
 
 test "blocks agree with a plain loop" (belt: Belt, odd: List<Point>, seed: u32) {
   var rng = random.new(seed), points = copy odd
-  for _ in 0..rng.below(3 * block_size) {
+  for _ in 0..rng.below(1536) {
     points.push(Point {
       x: F32((rng.float() - 0.5) * 1.2 * F64(belt.length)),
       y: F32((rng.float() - 0.5) * 1.2 * F64(belt.width + 2 * belt.rail_width)),
@@ -49,8 +49,55 @@ test "blocks agree with a plain loop" (belt: Belt, odd: List<Point>, seed: u32) 
   cut = rng.below(points.size + 1)
   scan.add(overhead(), points[..cut])
   scan.add(overhead(), points[cut..])
-  var plain_scan = plain.Scan(belt)
-  plain_scan.add(overhead(), points)
+  expect_plain_scan(scan, overhead(), points)
+}
+
+fn expect_plain_scan(scan: Scan, pose: Pose, points: [Point]) {
+  var plain_scan = plain.Scan(scan.belt)
+  plain_scan.add(pose, points)
   expect scan.spots == plain_scan.spots
-  expect scan.belt_seen.cells[1..] == plain_scan.belt_seen[1..]
+  expect scan.belt_seen().cells == plain_scan.belt_seen
+  expect scan.heights().cells == plain_scan.heights()
+}
+
+// The sensor's frame is the belt's, so these points are exactly where they're put.
+test "points at and beside half a tick are rounded alike, at each limit and each cell's edge" {
+  belt = each(
+    Belt { length: 8000, width: 7000, rail_width: 500, ceiling: 4000 },
+    Belt { length: 333, width: 171, rail_width: 7, rail_height: 33, ceiling: 51, clearance: 0 },
+    Belt { length: 1, width: 1, clearance: 100 },
+  )
+
+  (zone, layout) = (belt.zone(), Scan(belt).layout)
+  levels = List.filled_by(layout.columns, k => layout.first_x + 80 * k)
+    + List.filled_by(layout.rows, k => layout.first_y + 80 * k)
+    + [zone.half_length, zone.half_width, zone.belt_half_width, -zone.belt_half_width].map(
+      n => Int(n)
+    )
+    + [zone.ceiling, zone.rail_top, zone.clearance, -zone.clearance].map(n => Int(n))
+
+  pose = Pose([[1.0, 0.0, 0.0], [0.0, 1.0, 0.0], [0.0, 0.0, 1.0]], [0.0, 0.0, 0.0])
+  for (half, toward) in [
+    (-0.5, -1e9),
+    (-0.5, 0.0),
+    (0.5, 0.0),
+    (0.5, 1e9),
+    (-0.5, 1e9),
+    (0.5, -1e9),
+  ] {
+    var points = List<Point>()
+    for level in levels {
+      tie = (F32(level) + F32(half)) / 8.0
+      at = if toward == 0.0 { tie } else { tie.nextafter(F32(toward)) }
+      for z in [F32(0), F32(20)] {
+        points.extend([Point { x: at, y: 0.01, z }, Point { x: 0.01, y: at, z }])
+      }
+
+      for y in [F32(0), F32(belt.width) / 2.0] { points.push(Point { x: 0.01, y, z: at }) }
+    }
+
+    var scan = Scan(belt)
+    scan.add(pose, points)
+    expect_plain_scan(scan, pose, points)
+  }
 }

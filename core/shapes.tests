@@ -4,7 +4,7 @@ import ./snug
 
 fn roundness_of(bag: [Solid]) -> Percent {
   scan = Rig { dust: 0.0 }.scan(placed(bag, each(0.0, 25.0, 100.0), x: 50.0, y: -30.0))
-  parts = separate(scan.spots, scan.belt_seen.layout)
+  parts = separate(scan.spots, scan.heights())
   roundness(parts.solid, snug.snug_box(parts.body))
 }
 

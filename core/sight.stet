@@ -21,11 +21,11 @@ pub data Sight {
 pub fn survey(parts: Parts, scan: Scan) -> Sight {
   require not parts.body.is_empty()
 
-  layout = scan.belt_seen.layout
+  layout = scan.layout
   var bag = copy parts.solid
   for spot in parts.stragglers { bag.cells[layout.cell_of(spot)] = 1 }
 
-  var blind = blind_cells(bag, scan.belt_seen), unseen = List<Size>(), at_rails = List<Spot>()
+  var blind = blind_cells(bag, scan.belt_seen()), unseen = List<Size>(), at_rails = List<Spot>()
   var bag_area = 0, reaches_edge = false
   for cell, value in bag.cells {
     if value == 0 { continue }
@@ -43,9 +43,8 @@ pub fn survey(parts: Parts, scan: Scan) -> Sight {
 }
 
 // Has a 1 where neither the bag nor the belt was seen, apart from the gaps between rays.
-fn blind_cells(bag: Grid, belt_seen: Grid) -> Grid {
-  var grid = copy belt_seen
-  grid.cells[0] = 0
+fn blind_cells(bag: Grid, take belt_seen: Grid) -> Grid {
+  var grid = belt_seen
   for cell, value in bag.cells { grid.cells[cell] = max(grid.cells[cell], value) }
   grid.fill_gaps()
   for cell, edit value in grid.cells {

@@ -6,7 +6,7 @@ const dark = Solid { ..carton, length: 200.0, is_dark: true }
 
 fn sight_of(bag: [Solid]) -> Sight {
   scan = Rig {}.scan(bag)
-  survey(separate(scan.spots, scan.belt_seen.layout), scan)
+  survey(separate(scan.spots, scan.heights()), scan)
 }
 
 test "a carton in the open is seen all around" {
