@@ -1,4 +1,4 @@
-import ./core/snug
+import ./core/plain
 
 const exact = Rig { noise: 0.0, dust: 0.0 }
 
@@ -9,7 +9,7 @@ test "an empty belt leaves no points, once it and its rails are masked" {
 
 test "all four sensors put a block where it is" {
   bag = placed([Solid { length: 600.0, width: 400.0, height: 250.0, x: 100.0 }], 30.0)
-  box = snug.snug_box(exact.scan(bag).spots)
+  box = plain.snug_box(exact.scan(bag).spots)
   expect box.heading.degrees().is_near(30.0, 0.06)
   expect box.along.low == -201 and box.along.high == 401
   expect box.across.low == -201 and box.across.high == 201 and box.up.high == 251
@@ -41,7 +41,7 @@ test "cameras put a block where it is too, and lose some of their rays" {
     scan.add(frame.pose, frame.points)
   }
 
-  box = snug.snug_box(scan.spots)
+  box = plain.snug_box(scan.spots)
   expect box.heading.degrees().is_near(30.0, 0.06)
   expect box.along.low == -201 and box.along.high == 401
   expect box.across.low == -201 and box.across.high == 201 and box.up.high == 251

@@ -3,7 +3,7 @@
 import ./boxes { Bounds, Span, Spot }
 import ./decisions { Findings }
 import ./grids { Grid }
-import ./parts { separate }
+import ./parts { separate, solid_of }
 import ./scans { Scan }
 import ./shapes
 import ./sight { survey }
@@ -18,7 +18,7 @@ pub type Measurement {
   pub readonly overall_box: Bounds,
   pub readonly findings: Findings,
 }
-  claim every spot in @body { @box.holds(spot) and @overall_box.holds(spot) }
+  tested claim every spot in @body { @box.holds(spot) and @overall_box.holds(spot) }
   claim every spot in @stragglers { @overall_box.holds(spot) }
   claim @findings.body == @box.dimensions() and @findings.overall == @overall_box.dimensions()
 
@@ -27,12 +27,16 @@ const headroom_mm = 20
 
 // Returns none if the scan shows nothing solid.
 pub fn measure(scan: Scan) -> Measurement? {
-  parts = separate(scan.spots, scan.heights())
-  if parts.body.is_empty() { return none }
+  heights = scan.heights()
+  solid = solid_of(heights)
+  parts = separate(scan.spots, heights, solid)
+  if parts.loose.size == scan.spots.size { return none }
 
-  sight = survey(parts, scan)
-  box = snug.snug_box(parts.body)
-  overall_box = box.grown(parts.stragglers)
+  body = parts.body(scan.spots)
+  stragglers = parts.stragglers(scan.spots, solid.cells.count(top => top > 0))
+  sight = survey(solid, stragglers, scan)
+  box = snug.snug_box(parts.outline.hull(parts.top))
+  overall_box = box.grown(stragglers)
   possible_box = Bounds { ..overall_box.grown(sight.unseen), up: overall_box.up }
   findings = Findings {
     body: box.dimensions(),
@@ -41,19 +45,13 @@ pub fn measure(scan: Scan) -> Measurement? {
     straggler_reach: overall_box.reach_past(box),
     unseen_reach: possible_box.reach_past(overall_box),
     seen_percent: sight.seen_percent,
-    speck_percent: (100 * parts.speck_count).ceil_div(scan.spots.size),
-    roundness: shapes.roundness(parts.solid, box),
-    piece_count: count_pieces(take parts.solid),
+    speck_percent: (100 * (parts.loose.size - stragglers.size)).ceil_div(scan.spots.size),
+    roundness: shapes.roundness(solid, box),
+    piece_count: count_pieces(solid),
     is_cut_off: sight.reaches_edge or overall_box.up.high >= scan.belt.ceiling - headroom_mm,
   }
 
-  Measurement {
-    body: take parts.body,
-    box,
-    stragglers: take parts.stragglers,
-    overall_box,
-    findings,
-  }
+  Measurement { body, box, stragglers, overall_box, findings }
 }
 
 fn count_pieces(take solid: Grid) -> Int {

@@ -1,88 +1,135 @@
-// Separates a bag's solid body from its thin stragglers, and both from specks in the air.
+// Separates a bag's solid body from the spots that are loose, which are stragglers or specks.
 
+import masks
+import cpu/filters
+import cpu/simd512
 import ./boxes { Spot, ticks_per_mm }
-import ./grids { Grid, Layout }
+import ./grids { Grid, cell_ticks }
+import ./outlines { Outline }
+import ./rows { Row, lanes }
+import ./specks { without_specks }
+
+// Sensors only see surfaces, and to them a lid is as thin as a strap. So whatever is under the
+// highest point of a cell counts as filled, and the body is the part of that which is wide. This
+// returns the height of the body's top in each cell.
+pub fn solid_of(heights: Grid) -> Grid {
+  var solid = copy heights
+  solid.fill_gaps()
+  solid.remove_thin_parts()
+  solid
+}
 
 pub data Parts {
-  body: List<Spot>,
-  // Straps, handles and poles, and also the tips of sharp corners.
-  stragglers: List<Spot>,
-  speck_count: Size,
-  // The height of the body's top in each cell, in ticks.
-  solid: Grid,
+  // The indexes of the spots that aren't body, in order.
+  loose: List<Size>,
+  // The body's outline, and the z of its highest spot.
+  outline: Outline,
+  top: i16,
 }
 
 // The body's points may be this far above its smoothed top, which allows for noise and for a dome.
 const skin_ticks = 12 * ticks_per_mm
 
-// Sensors only see surfaces, and to them a lid is as thin as a strap. So whatever is under the
-// highest point of a cell counts as filled, and the body is the part of that which is wide.
-pub fn separate(spots: [Spot], take heights: Grid) -> Parts {
-  claim result.body.size + result.stragglers.size + result.speck_count == spots.size
+// `heights` has to be the map of these spots, and `solid` has to come from it.
+pub fn separate(spots: [Spot], heights: Grid, solid: Grid) -> Parts {
+  layout = solid.layout
+  last_x = layout.first_x + layout.columns * cell_ticks - 1
+  var parts = Parts { loose: [], outline: Outline(i16(layout.first_x), i16(last_x)), top: 0 }
+  parts.add(spots, 0, limits_of(heights, solid))
+  parts
+}
 
-  cells = cells_of(spots, heights.layout)
-  var solid = heights
-  solid.fill_gaps()
-  solid.remove_thin_parts()
-
-  var body = List<Spot>(), loose = List<Spot>()
-  body.reserve(spots.size)
-  for i, spot in spots {
-    top = Int(solid.cells[cells[i]])
-    if top > 0 and spot.z <= top + skin_ticks { body.push(spot) } else { loose.push(spot) }
+// For each cell, the highest z that's body there. It's negated if the body's hull could have a
+// corner in the cell, which it can't if all four diagonal neighbors have a spot that's body.
+simd fn limits_of(heights: Grid, solid: Grid) -> Grid {
+  simd512.enable()
+  (size, row) = (solid.cells.size, solid.layout.columns)
+  var limits = copy solid, has_body = List.filled(size, i16(0))
+  for cell in 0..size {
+    limit = if solid.cells[cell] > 0 { solid.cells[cell] + skin_ticks } else { 0 }
+    limits.cells[cell] = limit
+    has_body[cell] = if (heights.cells[cell] > 0) & (heights.cells[cell] <= limit) { 1 } else { 0 }
   }
 
-  stragglers = without_specks(loose, least_company(body.size, solid))
-  speck_count = loose.size - stragglers.size
-  Parts { body, stragglers, speck_count, solid }
-}
-
-simd fn cells_of(spots: [Spot], layout: Layout) -> List<i32> {
-  var cells = List.filled(spots.size, i32(0))
-  for i, spot in spots { cells[i] = layout.cell_of(spot) }
-  cells
-}
-
-const cube_ticks = 20 * ticks_per_mm
-
-// Finer sensors see more dust, so this is as many spots as half a cell of the body has, or else 3.
-fn least_company(body_size: Size, solid: Grid) -> Int {
-  area = solid.cells.count(top => top > 0)
-  if area == 0 { 3 } else { max(3, body_size / (2 * area)) }
-}
-
-// A spot is a speck if its cube and the 26 around it have fewer than `least` spots, itself
-// included.
-fn without_specks(spots: [Spot], least: Int) -> List<Spot> {
-  claim result.size <= spots.size
-
-  var counts = Map<Cube, Int>()
-  for spot in spots { counts.increment(cube_of(spot)) }
-  spots.filter(spot => has_company(counts, cube_of(spot), least))
-}
-
-data Cube { x: Int, y: Int, z: Int }
-
-fn cube_of(spot: Spot) -> Cube {
-  Cube {
-    x: Int(spot.x).floor_div(cube_ticks),
-    y: Int(spot.y).floor_div(cube_ticks),
-    z: Int(spot.z).floor_div(cube_ticks),
+  for cell in row + 1..size - row - 1 {
+    behind = has_body[cell - row - 1] & has_body[cell + row - 1]
+    ahead = has_body[cell - row + 1] & has_body[cell + row + 1]
+    limit = limits.cells[cell]
+    limits.cells[cell] = if behind & ahead == 1 { limit } else { -limit }
   }
+
+  limits
 }
 
-fn has_company(counts: Map<Cube, Int>, cube: Cube, least: Int) -> Bool {
-  // Its own cube comes first, since that's usually enough.
-  steps = [0, -1, 1]
-  var total = 0
-  for dz in steps {
-    for dy in steps {
-      for dx in steps {
-        total += counts.get(Cube { x: cube.x + dx, y: cube.y + dy, z: cube.z + dz }) else 0
-        if total >= least { return true }
+const block_size = 512
+
+// Sorts some spots, the first of which has the index `first`.
+simd fn Parts.add(edit self, spots: [Spot], first: Size, limits: Grid) {
+  simd512.enable()
+  var places = [u32(0); block_size], heights = [i32(0); block_size], cells = [i32(0); block_size]
+  var allowed = [i32(0); block_size]
+  var outer = [u32(0); block_size + lanes], tops = [i32(0); lanes]
+  for start in 0..spots.size by block_size {
+    chunk = spots[start..min(start + block_size, spots.size)]
+    for at, spot in chunk {
+      places[at] = rows.place(u32.wrap(spot.x), u32.wrap(spot.y))
+      heights[at] = spot.z
+      cells[at] = limits.layout.cell_of(spot)
+    }
+
+    for at in 0..chunk.size { allowed[at] = limits.cells[cells[at]] }
+
+    // This makes the rest of the last row neither loose nor outer.
+    padded = chunk.size.round_up(lanes)
+    for at in chunk.size..padded { (heights[at], allowed[at]) = (0, 1) }
+
+    var outer_count = 0
+    for at in 0..padded by lanes {
+      spots.prefetch(start + at + block_size)
+      spots.prefetch(start + at + block_size + lanes / 2)
+      var z = [i32(0); lanes], limit = [i32(0); lanes]
+      for k in 0..lanes { z[k] = heights[at + k] }
+      for k in 0..lanes { limit[k] = allowed[at + k] }
+      for k in 0..lanes {
+        tops[k] = if z[k] <= max(limit[k], 0 -% limit[k]) { max(tops[k], z[k]) } else { tops[k] }
+      }
+
+      is_outer = masks.bitmask_x16(k => z[k] <= 0 -% limit[k])
+      outer_count =
+        filters.append_selected_u32(rows.load(places, at), is_outer, edit outer, outer_count)
+      var is_loose: u64 = masks.bitmask_x16(k => z[k] > max(limit[k], 0 -% limit[k]))
+      while is_loose != 0 {
+        @loose.push(first + start + at + masks.first_set_bit(is_loose))
+        is_loose = masks.clear_first_set_bit(is_loose)
       }
     }
+
+    for place in outer[..outer_count] { @outline.add(rows.x_of(place), rows.y_of(place)) }
   }
 
-  false
+  for top in tops { @top = max(@top, i16(top)) }
+}
+
+// The spots that are body, in order.
+pub fn Parts.body(self, spots: [Spot]) -> List<Spot> {
+  claim result.size + @loose.size == spots.size
+
+  var body = List<Spot>(), from = 0
+  body.reserve_exact(spots.size - @loose.size)
+  for index in @loose {
+    body.extend(spots[from..index])
+    from = index + 1
+  }
+
+  body.extend(spots[from..])
+  body
+}
+
+// Straps, handles and poles, and also the tips of sharp corners. `area` is the body's, in cells.
+pub fn Parts.stragglers(self, spots: [Spot], area: Size) -> List<Spot> {
+  claim result.size <= @loose.size
+
+  // Finer sensors see more dust, so a straggler needs as much company as half a cell of the body.
+  least = if area == 0 { 3 } else { max(3, (spots.size - @loose.size) / (2 * area)) }
+  without_specks(@loose.map(index => spots[index]), least)
 }

@@ -1,11 +1,17 @@
 import ../made_up { Rig, Solid, placed }
-import ./snug
+import ./plain
 
 const suitcase = Solid { length: 600.0, width: 400.0, height: 250.0, radius: 30.0 }
 
-fn parts_of(bag: [Solid], rig: Rig = Rig { dust: 0.0 }) -> Parts {
+data Sorted { body: List<Spot>, stragglers: List<Spot>, speck_count: Int }
+
+fn parts_of(bag: [Solid], rig: Rig = Rig { dust: 0.0 }) -> Sorted {
   scan = rig.scan(bag)
-  separate(scan.spots, scan.heights())
+  solid = solid_of(scan.heights())
+  parts = separate(scan.spots, scan.heights(), solid)
+  stragglers = parts.stragglers(scan.spots, solid.cells.count(top => top > 0))
+  speck_count = parts.loose.size - stragglers.size
+  Sorted { body: parts.body(scan.spots), stragglers, speck_count }
 }
 
 test "a plain suitcase is nearly all body" {
@@ -19,7 +25,7 @@ test "a strap is left out of the body, on the belt or in the air" {
   parts = parts_of(placed([suitcase, strap], each(0.0, 17.0, 45.0), x: -100.0, y: -50.0))
 
   // Filling gaps also fills the corners at the strap's root, so up to three cells of it are body.
-  size = snug.snug_box(parts.body).dimensions()
+  size = plain.snug_box(parts.body).dimensions()
   expect 600 <= size.length <= 632 and 400 <= size.width <= 408
   expect parts.stragglers.size > 250
 }
@@ -27,13 +33,13 @@ test "a strap is left out of the body, on the belt or in the air" {
 test "a raised handle is left out of the body" {
   handle = Solid { length: 20.0, width: 150.0, height: 200.0, lift: 250.0 }
   parts = parts_of([suitcase, handle])
-  expect 250 <= snug.snug_box(parts.body).dimensions().height <= 268
+  expect 250 <= plain.snug_box(parts.body).dimensions().height <= 268
   expect parts.stragglers.any(spot => spot.z > 445 * ticks_per_mm)
 }
 
 test "dust isn't body, and isn't a straggler" {
   parts = parts_of([suitcase], Rig { dust: 0.002 })
-  size = snug.snug_box(parts.body + parts.stragglers).dimensions()
+  size = plain.snug_box(parts.body + parts.stragglers).dimensions()
   expect size.length <= 640 and size.width <= 440 and size.height <= 270
   expect parts.speck_count > 30
 }
@@ -41,9 +47,4 @@ test "dust isn't body, and isn't a straggler" {
 test "a pole has no body" {
   parts = parts_of([Solid { length: 1200.0, width: 40.0, height: 40.0, degrees: each(0.0, 30.0) }])
   expect parts.body.is_empty() and parts.speck_count == 0
-}
-
-test "three spots in neighboring cubes are company, and two aren't" {
-  spots = [Spot { x: -1, y: 0, z: 900 }, Spot { x: 0, y: 0, z: 900 }, Spot { x: 0, y: 160, z: 900 }]
-  expect without_specks(spots, 3).size == 3 and without_specks(spots[1..], 3).is_empty()
 }

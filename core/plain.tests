@@ -66,7 +66,7 @@ pub fn measure(scan: Scan) -> Measurement? {
   if body.is_empty() { return none }
   stragglers = without_specks(loose, max(3, body.size / (2 * solid.count(top => top > 0))))
   (unseen, seen_percent, reaches_edge) = survey(solid, stragglers, scan)
-  box = boxes.enclose(body, best_heading(outline(body)))
+  box = snug_box(body)
   overall_box = box.grown(stragglers)
   possible_box = Bounds { ..overall_box.grown(unseen), up: overall_box.up }
   findings = Findings {
@@ -179,6 +179,8 @@ fn survey(solid: [i16], stragglers: [Spot], scan: Scan) -> (List<Spot>, Int, Boo
 
   (spots, 100 * area / (area + unseen.size), reaches_edge)
 }
+
+pub fn snug_box(spots: [Spot]) -> Bounds { boxes.enclose(spots, best_heading(outline(spots))) }
 
 fn best_heading(spots: [Spot]) -> Heading {
   var best = Heading(0), least_area = F64.infinity()

@@ -1,11 +1,12 @@
 import ../made_up { Rig, Solid, placed }
-import ./parts { separate }
+import ./parts { separate, solid_of }
 import ./snug
 
 fn roundness_of(bag: [Solid]) -> Percent {
   scan = Rig { dust: 0.0 }.scan(placed(bag, each(0.0, 25.0, 100.0), x: 50.0, y: -30.0))
-  parts = separate(scan.spots, scan.heights())
-  roundness(parts.solid, snug.snug_box(parts.body))
+  solid = solid_of(scan.heights())
+  parts = separate(scan.spots, scan.heights(), solid)
+  roundness(solid, snug.snug_box(parts.outline.hull(parts.top)))
 }
 
 test "a ball is round" {

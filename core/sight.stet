@@ -5,7 +5,6 @@
 
 import ./boxes { Spot, ticks_per_mm }
 import ./grids { Grid, cell_ticks }
-import ./parts { Parts }
 import ./scans { Belt, Scan }
 import ./shapes { Percent }
 
@@ -18,12 +17,12 @@ pub data Sight {
   reaches_edge: Bool,
 }
 
-pub fn survey(parts: Parts, scan: Scan) -> Sight {
-  require not parts.body.is_empty()
+pub fn survey(solid: Grid, stragglers: [Spot], scan: Scan) -> Sight {
+  require solid.cells.any(top => top > 0)
 
   layout = scan.layout
-  var bag = copy parts.solid
-  for spot in parts.stragglers { bag.cells[layout.cell_of(spot)] = 1 }
+  var bag = copy solid
+  for spot in stragglers { bag.cells[layout.cell_of(spot)] = 1 }
 
   var blind = blind_cells(bag, scan.belt_seen()), unseen = List<Size>(), at_rails = List<Spot>()
   var bag_area = 0, reaches_edge = false

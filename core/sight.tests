@@ -1,12 +1,14 @@
 import ../made_up { Rig, Solid, placed }
-import ./parts { separate }
+import ./parts { separate, solid_of }
 
 const carton = Solid { length: 600.0, width: 400.0, height: 250.0 }
 const dark = Solid { ..carton, length: 200.0, is_dark: true }
 
 fn sight_of(bag: [Solid]) -> Sight {
   scan = Rig {}.scan(bag)
-  survey(separate(scan.spots, scan.heights()), scan)
+  solid = solid_of(scan.heights())
+  parts = separate(scan.spots, scan.heights(), solid)
+  survey(solid, parts.stragglers(scan.spots, solid.cells.count(top => top > 0)), scan)
 }
 
 test "a carton in the open is seen all around" {

@@ -1,81 +1,61 @@
-// Finds the heading at which a box fits some points best.
+// Finds the heading at which a box fits a hull best.
 
+import arrays
+import cpu/simd512
 import ./boxes { Bounds, Heading, Spot, heading_count }
+import ./outlines { Hull }
 
 // Returns the box with the least floor area, of those at every heading.
-pub fn snug_box(spots: [Spot]) -> Bounds {
-  require not spots.is_empty()
-  claim every spot in spots { result.holds(spot) }
+pub fn snug_box(hull: Hull) -> Bounds {
+  require not hull.left.is_empty(), not hull.right.is_empty()
+  claim every corner in hull.left + hull.right { result.holds(corner) }
 
-  // Only the outline can touch a box's sides, so only it has to be turned a thousand times. The
-  // box itself comes from all of the spots, so a poor heading could never leave one out.
-  boxes.enclose(spots, best_heading(outline(spots)))
+  boxes.enclose(hull.left + hull.right, best_heading(hull))
 }
+
+// A number for each heading.
+type PerHeading = [Int; heading_count]
+
+type Fraction = i32 where 0 <= it <= 1 << 21
+
+const cosines: [Fraction; heading_count] = arrays.filled_by(index => i32(Heading(index).cosine))
+const sines: [Fraction; heading_count] = arrays.filled_by(index => i32(Heading(index).sine))
+const scales: [F64; heading_count] = arrays.filled_by(index => F64(Heading(index).scale))
 
 // A tie goes to the smallest turn.
-fn best_heading(spots: [Spot]) -> Heading {
-  var best = Heading(0), least_area = F64.infinity()
-  for index in 0..heading_count {
-    heading = Heading(index)
-    extent = boxes.extent(spots, heading)
-    scale = F64(heading.scale)
-    area = F64(extent.along.size()) / scale * (F64(extent.across.size()) / scale)
-    if area < least_area { (best, least_area) = (heading, area) }
+simd fn best_heading(hull: Hull) -> Heading {
+  simd512.enable()
+
+  // The headings cover a quarter turn, so each side of the box only meets a quarter of the hull.
+  leftmost = hull.left.find_max_by(corner => corner.y) else panic("a hull has corners")
+  rightmost = hull.right.find_min_by(corner => corner.y) else panic("a hull has corners")
+  front = reach(hull.left[leftmost..], corner => (i32(corner.x), i32(corner.y)))
+  left = reach(hull.left[..leftmost + 1], corner => (i32(corner.y), -i32(corner.x)))
+  back = reach(hull.right[..rightmost + 1], corner => (-i32(corner.x), -i32(corner.y)))
+  right = reach(hull.right[rightmost..], corner => (-i32(corner.y), i32(corner.x)))
+
+  var areas = [0.0; heading_count]
+  for i in 0..heading_count {
+    areas[i] = F64(front[i] + back[i]) / scales[i] * (F64(left[i] + right[i]) / scales[i])
   }
 
-  best
+  var best = 0, least_area = F64.infinity()
+  for i, area in areas {
+    if area < least_area { (best, least_area) = (i, area) }
+  }
+
+  Heading(best)
 }
 
-// Returns the corners of the convex hull, as seen from above, with a z of 0.
-fn outline(spots: [Spot]) -> List<Spot> {
-  require not spots.is_empty()
-
-  // Keeping just the outermost two spots for each x also sorts them, in one pass.
-  (first_x, last_x) = x_range(spots)
-  var sides = List.filled(last_x - first_x + 1, Sides {})
-  for spot in spots {
-    edit at_x = sides[spot.x - first_x]
-    at_x.right = min(at_x.right, spot.y)
-    at_x.left = max(at_x.left, spot.y)
+// How far the farthest corner is along each heading, once `turn` has turned it by quarters.
+inline fn reach(corners: [Spot], turn: fn(Spot) -> (i32, i32)) -> PerHeading {
+  var farthest = [Int.min_value(); heading_count]
+  for corner in corners {
+    (x, y) = turn(corner)
+    for i in 0..heading_count {
+      farthest[i] = max(farthest[i], Int(x) * Int(cosines[i]) + Int(y) * Int(sines[i]))
+    }
   }
 
-  var right_side = List<Spot>(), left_side = List<Spot>()
-  for offset, at_x in sides {
-    if at_x.right > at_x.left { continue }
-    x = i16(first_x + offset)
-    extend_side(edit right_side, Spot { x, y: at_x.right, z: 0 }, 1)
-    extend_side(edit left_side, Spot { x, y: at_x.left, z: 0 }, -1)
-  }
-
-  right_side + left_side
-}
-
-// The least and greatest y at one x. They're crossed until a spot is found there.
-data Sides { right: i16 = i16.max_value(), left: i16 = i16.min_value() }
-
-simd fn x_range(spots: [Spot]) -> (Int, Int) {
-  var low = i16.max_value(), high = i16.min_value()
-  for spot in spots {
-    low = min(low, spot.x)
-    high = max(high, spot.x)
-  }
-
-  (Int(low), Int(high))
-}
-
-// Adds a corner, and drops those that it hides. `bend` is 1 if the side only turns to the left,
-// and -1 if it only turns to the right.
-fn extend_side(edit side: List<Spot>, corner: Spot, bend: Int) {
-  while side.size >= 2 and bend * left_turn(side[side.size - 2], side[side.size - 1], corner) <= 0 {
-    decreases side.size
-
-    side.truncate(side.size - 1)
-  }
-
-  side.push(corner)
-}
-
-// This is positive if the path through the three spots turns left.
-fn left_turn(a: Spot, b: Spot, c: Spot) -> Int {
-  (Int(b.x) - a.x) * (Int(c.y) - a.y) - (Int(b.y) - a.y) * (Int(c.x) - a.x)
+  farthest
 }

@@ -1,3 +1,11 @@
+import ./outlines { Outline }
+
+fn box_around(spots: [Spot]) -> Bounds {
+  var outline = Outline(i16.min_value(), i16.max_value())
+  for spot in spots { outline.add(spot.x, spot.y) }
+  snug_box(outline.hull(spots.map(spot => spot.z).max() else panic("there are spots")))
+}
+
 // Turns every spot through every heading.
 fn plain_heading(spots: [Spot]) -> Heading {
   headings = List.filled_by(heading_count, index => Heading(index))
@@ -12,9 +20,14 @@ fn spread(positions: [Int]) -> F64 {
   F64((positions.max() else panic("empty")) - (positions.min() else panic("empty")))
 }
 
-test "the outline gives the same heading as all of the spots" (first: Spot, others: List<Spot>) {
+test "the outline gives the same heading and sides as all of the spots" (
+  first: Spot,
+  others: List<Spot>,
+) {
   spots = others + [first]
-  expect snug_box(spots).heading == plain_heading(spots)
+  (box, plain_box) = (box_around(spots), boxes.enclose(spots, plain_heading(spots)))
+  expect box.heading == plain_box.heading
+  expect box.along == plain_box.along and box.across == plain_box.across
 }
 
 test "a rectangle is measured to within 4 mm, however it's turned" {
@@ -29,7 +42,7 @@ test "a rectangle is measured to within 4 mm, however it's turned" {
     }
   }
 
-  size = snug_box(spots).dimensions()
+  size = box_around(spots).dimensions()
   expect 700 <= size.length <= 704 and 400 <= size.width <= 404 and size.height == 250
 }
 
@@ -37,13 +50,13 @@ fn to_ticks(mm: F64) -> i16 { i16((mm * 8.0).round().to_int() else panic("it's f
 
 test "one spot, a line and the farthest corners all get a box" {
   spot = Spot { x: 4, y: 4, z: 4 }
-  expect "{snug_box([spot, spot]).dimensions()}" == "1 x 1 x 1 mm"
-  expect "{snug_box([spot, Spot { ..spot, y: 804 }]).dimensions()}" == "101 x 1 x 1 mm"
+  expect "{box_around([spot, spot]).dimensions()}" == "1 x 1 x 1 mm"
+  expect "{box_around([spot, Spot { ..spot, y: 804 }]).dimensions()}" == "101 x 1 x 1 mm"
 
   var corners = List<Spot>()
   for x in [i16.min_value(), i16.max_value()] {
     for y in [i16.min_value(), i16.max_value()] { corners.push(Spot { x, y, z: 4 }) }
   }
 
-  expect "{snug_box(corners).dimensions()}" == "8193 x 8193 x 1 mm"
+  expect "{box_around(corners).dimensions()}" == "8193 x 8193 x 1 mm"
 }
