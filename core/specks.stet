@@ -1,4 +1,4 @@
-// Tells thin parts of a bag from specks in the air.
+// Tells the thin parts of a bag from specks in the air.
 
 import ./boxes { Spot, ticks_per_mm }
 
@@ -9,32 +9,77 @@ const cube_ticks = 20 * ticks_per_mm
 pub fn without_specks(spots: [Spot], least: Int) -> List<Spot> {
   claim result.size <= spots.size
 
-  var counts = Map<Cube, Int>()
-  for spot in spots { counts.increment(cube_of(spot)) }
-  spots.filter(spot => has_company(counts, cube_of(spot), least))
-}
+  if spots.is_empty() { return [] }
+  var census = Census(spots)
+  homes = spots.map(spot => census.add(spot))
+  has_company = census.cubes.map(cube => census.has_company(cube, least))
 
-data Cube { x: Int, y: Int, z: Int }
-
-fn cube_of(spot: Spot) -> Cube {
-  Cube {
-    x: Int(spot.x).floor_div(cube_ticks),
-    y: Int(spot.y).floor_div(cube_ticks),
-    z: Int(spot.z).floor_div(cube_ticks),
+  var kept = List<Spot>()
+  for i, spot in spots {
+    if has_company[homes[i]] { kept.push(spot) }
   }
+
+  kept
 }
 
-fn has_company(counts: Map<Cube, Int>, cube: Cube, least: Int) -> Bool {
-  // Its own cube comes first, since that's usually enough.
-  steps = [0, -1, 1]
+// Counts the spots in each cube. The cubes that are above one another make a stack, and those of
+// them that have spots are linked in a list, from the highest down.
+type Census { first_x: Int, first_y: Int, row: Int, highest: List<CubeIndex>, cubes: List<Cube> }
+
+// The first cube ends every list. It's lower than any other, and has no spots.
+type CubeIndex = u32
+
+data Cube { stack: u32, level: i32, below: CubeIndex, count: Size }
+
+// It has stacks for these spots, and a border of empty ones.
+fn Census.new(spots: [Spot]) -> Census {
+  require not spots.is_empty()
+
+  var back = spots[0].x, front = back, right = spots[0].y, left = right
+  for spot in spots {
+    (back, front) = (min(back, spot.x), max(front, spot.x))
+    (right, left) = (min(right, spot.y), max(left, spot.y))
+  }
+
+  (first_x, first_y) = (whole_cubes(back) - 1, whole_cubes(right) - 1)
+  row = whole_cubes(front) + 2 - first_x
+  highest = List.filled(row * (whole_cubes(left) + 2 - first_y), u32(0))
+  cubes: List<Cube> = [Cube { stack: 0, level: i32.min_value(), below: 0, count: 0 }]
+  Census { first_x, first_y, row, highest, cubes }
+}
+
+fn whole_cubes(ticks: i16) -> Int { Int(ticks).floor_div(cube_ticks) }
+
+// Returns the spot's cube.
+fn Census.add(edit self, spot: Spot) -> CubeIndex {
+  stack = (whole_cubes(spot.y) - @first_y) * @row + whole_cubes(spot.x) - @first_x
+  level = i32(whole_cubes(spot.z))
+  var above: CubeIndex = 0, at = @highest[stack]
+  while @cubes[at].level > level { (above, at) = (at, @cubes[at].below) }
+
+  if @cubes[at].level < level {
+    @cubes.push(Cube { stack: u32(stack), level, below: at, count: 0 })
+    at = u32(@cubes.size - 1)
+    if above == 0 { @highest[stack] = at } else { @cubes[above].below = at }
+  }
+
+  @cubes[at].count += 1
+  at
+}
+
+fn Census.has_company(self, cube: Cube, least: Int) -> Bool {
+  if cube.count == 0 { return false }
+
+  // Its own stack comes first, since that's often enough.
   var total = 0
-  for dz in steps {
-    for dy in steps {
-      for dx in steps {
-        total += counts.get(Cube { x: cube.x + dx, y: cube.y + dy, z: cube.z + dz }) else 0
-        if total >= least { return true }
-      }
+  for step in [0, -1, 1, -@row - 1, -@row, -@row + 1, @row - 1, @row, @row + 1] {
+    var at = @highest[Int(cube.stack) + step]
+    while @cubes[at].level >= cube.level - 1 {
+      if @cubes[at].level <= cube.level + 1 { total += @cubes[at].count }
+      at = @cubes[at].below
     }
+
+    if total >= least { return true }
   }
 
   false
