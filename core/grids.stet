@@ -1,5 +1,7 @@
 // Maps of the belt as seen from above, in square cells.
 
+import masks
+import cpu/simd512
 import ./boxes { Spot, Ticks, ticks_per_mm }
 
 pub const cell_mm = 10
@@ -66,6 +68,15 @@ pub fn Grid.new(layout: Layout) -> Grid {
   Grid { layout, cells: List.filled(layout.columns * layout.rows, i16(0)) }
 }
 
+pub fn Grid.clear_border(edit self) {
+  row = @layout.columns
+  @cells[..border * row].fill(0)
+  @cells[@cells.size - border * row..].fill(0)
+  for start in border * row..=@cells.size - border * row by row {
+    for k in 0..2 * border { @cells[start - border + k] = 0 }
+  }
+}
+
 // Fills each dip that's at most two cells wide, such as the gaps between a sensor's rays.
 pub fn Grid.fill_gaps(edit self) {
   square = [1, @layout.columns]
@@ -86,22 +97,91 @@ type Pick = least | greatest
 
 // For each step in turn, replaces every cell with the least or greatest of itself and the cells a
 // step to either side. A few such lines add up to a square or an octagon.
-fn Grid.sweep(edit self, steps: [Int], pick: Pick) {
-  var before = copy @cells
+simd fn Grid.sweep(edit self, steps: [Int], pick: Pick) {
+  simd512.enable()
+  var before = List.filled(@cells.size, i16(0))
   for step in steps {
-    before.copy_from(@cells)
+    swap(edit before, edit @cells)
     end = before.size - step
-    pick_of_three(before[..end - step], before[2 * step..], edit @cells[step..end], pick)
+    @cells[..step].copy_from(before[..step])
+    @cells[end..].copy_from(before[end..])
+    pick_of_three(
+      before[..end - step],
+      before[step..end],
+      before[2 * step..],
+      edit @cells[step..end],
+      pick,
+    )
   }
 }
 
-simd fn pick_of_three(behind: [i16], ahead: [i16], edit cells: [i16], pick: Pick) {
-  require behind.size == cells.size, ahead.size == cells.size
+inline fn pick_of_three(behind: [i16], here: [i16], ahead: [i16], edit cells: [i16], pick: Pick) {
+  require behind.size == cells.size, here.size == cells.size, ahead.size == cells.size
 
   match pick {
-    :least => for i in 0..cells.size { cells[i] = min(cells[i], min(behind[i], ahead[i])) }
-    :greatest => for i in 0..cells.size { cells[i] = max(cells[i], max(behind[i], ahead[i])) }
+    :least => for i in 0..cells.size { cells[i] = min(here[i], min(behind[i], ahead[i])) }
+    :greatest => for i in 0..cells.size { cells[i] = max(here[i], max(behind[i], ahead[i])) }
   }
+}
+
+// Cells that are side by side in a row, from `start` up to `end`.
+pub data Run { start: Size, end: Size }
+
+pub fn area(runs: [Run]) -> Int { runs.sum(run => run.end - run.start) }
+
+// The runs of cells that aren't 0, in order. None of those may be in the border.
+pub simd fn Grid.runs(self) -> List<Run> {
+  simd512.enable()
+  var runs = List<Run>(), start = 0, is_in_run = false
+  for at in 0..@cells.size by 64 {
+    filled = filled_cells(@cells[at..])
+    var changes = filled ^ ((filled <<% 1) | u64(Int(is_in_run)))
+    while changes != 0 {
+      cell = at + masks.first_set_bit(changes)
+      if is_in_run { runs.push(Run { start, end: cell }) } else { start = cell }
+      is_in_run = not is_in_run
+      changes = masks.clear_first_set_bit(changes)
+    }
+  }
+
+  runs
+}
+
+// Has a bit for each of the first 64 cells that isn't 0.
+inline fn filled_cells(cells: [i16]) -> u64 {
+  if cells.size >= 64 { return masks.bitmask_x64(k => cells[k] != 0) }
+
+  var filled: u64 = 0
+  for k, value in cells { filled |= u64(Int(value != 0)) << k }
+  filled
+}
+
+// The number of patches that these runs make, where a patch is joined by sides or corners.
+pub fn Layout.count_patches(self, runs: [Run]) -> Int {
+  // Each run points toward the one that stands for its patch.
+  var links = List.filled_by(runs.size, i => i), count = runs.size, first_touching = 0
+  for i, run in runs {
+    while runs[first_touching].end + @columns < run.start { first_touching += 1 }
+
+    var other = first_touching
+    while runs[other].start + @columns <= run.end {
+      patch = root(edit links, other)
+      if patch != i { (links[patch], count) = (i, count - 1) }
+      other += 1
+    }
+  }
+
+  count
+}
+
+fn root(edit links: [Int], from: Int) -> Int {
+  var at = from
+  while links[at] != at {
+    links[at] = links[links[at]]
+    at = links[at]
+  }
+
+  at
 }
 
 // Clears the cells that aren't 0 and are joined to `start`, by sides or corners, and returns them.

@@ -1,3 +1,5 @@
+import random
+
 // A grid of 24 by 20 cells, inside its border.
 fn small_grid() -> Grid { Grid(Layout(12 * cell_ticks, 10 * cell_ticks)) }
 
@@ -80,4 +82,27 @@ test "a patch is joined by corners, but not across a gap or around an edge" {
   expect grid.take_patch(grid.cell(0, 0)).size == 7
   expect grid.take_patch(grid.cell(0, 0)).is_empty()
   expect grid.take_patch(grid.cell(5, 0)).size == 36
+}
+
+test "runs cover the cells that aren't 0, and make the patches that a flood finds" (seed: u32) {
+  var rng = random.new(seed), grid = small_grid()
+  density = rng.float()
+  for edit value in grid.cells {
+    value = if rng.chance(density) { 1 } else { 0 }
+  }
+
+  grid.clear_border()
+  for cell, value in grid.cells { expect value == 0 or grid.layout.cells_from_edge(cell) >= 0 }
+
+  runs = grid.runs()
+  expect area(runs) == grid.cells.count(value => value != 0)
+  expect runs.all(run => grid.cells[run.start..run.end].all(value => value != 0))
+
+  var patch_count = 0
+  while grid.cells.find(1) is some(cell) {
+    _ = grid.take_patch(cell)
+    patch_count += 1
+  }
+
+  expect grid.layout.count_patches(runs) == patch_count
 }

@@ -2,7 +2,7 @@
 
 import ./boxes { Bounds, Span, Spot }
 import ./decisions { Findings }
-import ./grids { Grid }
+import ./grids
 import ./parts { separate, solid_of }
 import ./scans { Scan }
 import ./shapes
@@ -29,11 +29,14 @@ const headroom_mm = 20
 pub fn measure(scan: Scan) -> Measurement? {
   heights = scan.heights()
   solid = solid_of(heights)
-  parts = separate(scan.spots, heights, solid)
+  runs = solid.runs()
+  if runs.is_empty() { return none }
+
+  parts = separate(scan.spots, heights, solid, runs)
   if parts.loose.size == scan.spots.size { return none }
 
   body = parts.body(scan.spots)
-  stragglers = parts.stragglers(scan.spots, solid.cells.count(top => top > 0))
+  stragglers = parts.stragglers(scan.spots, grids.area(runs))
   sight = survey(solid, stragglers, scan)
   box = snug.snug_box(parts.outline.hull(parts.top))
   overall_box = box.grown(stragglers)
@@ -46,21 +49,10 @@ pub fn measure(scan: Scan) -> Measurement? {
     unseen_reach: possible_box.reach_past(overall_box),
     seen_percent: sight.seen_percent,
     speck_percent: (100 * (parts.loose.size - stragglers.size)).ceil_div(scan.spots.size),
-    roundness: shapes.roundness(solid, box),
-    piece_count: count_pieces(solid),
+    roundness: shapes.roundness(solid, runs, box),
+    piece_count: scan.layout.count_patches(runs),
     is_cut_off: sight.reaches_edge or overall_box.up.high >= scan.belt.ceiling - headroom_mm,
   }
 
   Measurement { body, box, stragglers, overall_box, findings }
-}
-
-fn count_pieces(take solid: Grid) -> Int {
-  var count = 0
-  for cell in 0..solid.cells.size {
-    if solid.cells[cell] == 0 { continue }
-    _ = solid.take_patch(cell)
-    count += 1
-  }
-
-  count
 }

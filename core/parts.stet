@@ -4,7 +4,7 @@ import masks
 import cpu/filters
 import cpu/simd512
 import ./boxes { Spot, ticks_per_mm }
-import ./grids { Grid, cell_ticks }
+import ./grids { Grid, Layout, Run, cell_ticks }
 import ./outlines { Outline }
 import ./rows { Row, lanes }
 import ./specks { without_specks }
@@ -30,13 +30,18 @@ pub data Parts {
 // The body's points may be this far above its smoothed top, which allows for noise and for a dome.
 const skin_ticks = 12 * ticks_per_mm
 
-// `heights` has to be the map of these spots, and `solid` has to come from it.
-pub fn separate(spots: [Spot], heights: Grid, solid: Grid) -> Parts {
-  layout = solid.layout
-  last_x = layout.first_x + layout.columns * cell_ticks - 1
-  var parts = Parts { loose: [], outline: Outline(i16(layout.first_x), i16(last_x)), top: 0 }
+// `heights` has to be the map of these spots, `solid` has to come from it, and `runs` from that.
+pub fn separate(spots: [Spot], heights: Grid, solid: Grid, runs: [Run]) -> Parts {
+  var parts = Parts { loose: [], outline: empty_outline(solid.layout, runs), top: 0 }
   parts.add(spots, 0, limits_of(heights, solid))
   parts
+}
+
+// Has room for any spot in these runs.
+fn empty_outline(layout: Layout, runs: [Run]) -> Outline {
+  back = runs.map(run => layout.middle_of(run.start).x).min() else 0
+  front = runs.map(run => layout.middle_of(run.end - 1).x).max() else 0
+  Outline(back - cell_ticks / 2, front + cell_ticks / 2)
 }
 
 // For each cell, the highest z that's body there. It's negated if the body's hull could have a

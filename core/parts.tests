@@ -8,7 +8,7 @@ data Sorted { body: List<Spot>, stragglers: List<Spot>, speck_count: Int }
 fn parts_of(bag: [Solid], rig: Rig = Rig { dust: 0.0 }) -> Sorted {
   scan = rig.scan(bag)
   solid = solid_of(scan.heights())
-  parts = separate(scan.spots, scan.heights(), solid)
+  parts = separate(scan.spots, scan.heights(), solid, solid.runs())
   stragglers = parts.stragglers(scan.spots, solid.cells.count(top => top > 0))
   speck_count = parts.loose.size - stragglers.size
   Sorted { body: parts.body(scan.spots), stragglers, speck_count }

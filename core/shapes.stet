@@ -1,34 +1,53 @@
 // Tells a bag that would roll from one that would sit still.
 
+import cpu/simd512
 import sorted/numbers
 import ./boxes { Bounds, Span, Spot, ticks_per_mm }
-import ./grids { Grid }
+import ./grids { Grid, Run, cell_ticks }
 
 pub type Percent = Int where 0 <= it <= 100
 
 // Returns 100 for a body that's a circle when it's seen from the front or the side, and 0 for one
 // with a sharp upper edge in both views. It's the radius of the shoulders, as a share of the radius
 // that a circle of the body's size would have. So a flat bag with soft edges scores low.
-pub fn roundness(solid: Grid, box: Bounds) -> Percent {
-  require solid.cells.any(top => top > 0)
+//
+// `runs` are those of `solid`.
+pub fn roundness(solid: Grid, runs: [Run], box: Bounds) -> Percent {
+  require not runs.is_empty()
 
-  var tops = List<Spot>()
-  for cell, top in solid.cells {
-    if top > 0 { tops.push(Spot { ..solid.layout.middle_of(cell), z: top }) }
-  }
-
+  tops = tops_of(solid, runs)
+  (cosine, sine) = (i32(box.heading.cosine), i32(box.heading.sine))
   max(
-    roundness_of_view(tops, box, box.along, spot => box.heading.along(spot)),
-    roundness_of_view(tops, box, box.across, spot => box.heading.across(spot)),
+    roundness_of_view(tops, box, box.along, cosine, sine),
+    roundness_of_view(tops, box, box.across, -sine, cosine),
   )
 }
 
-// `position` says where a spot is in the direction of `span`, in ticks times the heading's scale.
-fn roundness_of_view(tops: [Spot], box: Bounds, span: Span, position: fn(Spot) -> Int) -> Percent {
+// The middle of the body's top in each cell.
+simd fn tops_of(solid: Grid, runs: [Run]) -> List<Spot> {
+  simd512.enable()
+  var tops = List.filled(grids.area(runs), Spot { x: 0, y: 0, z: 0 }), at = 0
+  for run in runs {
+    first = solid.layout.middle_of(run.start)
+    for i, z in solid.cells[run.start..run.end] {
+      tops[at + i] = Spot { x: i16(first.x + i * cell_ticks), y: first.y, z }
+    }
+
+    at += run.end - run.start
+  }
+
+  tops
+}
+
+// A heading's cosine or sine.
+type Fraction = i32 where -(1 << 21) <= it <= 1 << 21
+
+// (x, y) is the direction of `span`, times the heading's scale.
+fn roundness_of_view(tops: [Spot], box: Bounds, span: Span, x: Fraction, y: Fraction) -> Percent {
   // A gap is the distance from one of the box's upper edges to the body, going level and then down.
   scale = box.heading.scale
-  toward_low = nearly_greatest(tops.map(spot => spot.z * scale - position(spot)))
-  toward_high = nearly_greatest(tops.map(spot => spot.z * scale + position(spot)))
+  toward_low = nearly_greatest(positions(tops, -x, -y, i32(scale)))
+  toward_high = nearly_greatest(positions(tops, x, y, i32(scale)))
   millimeter = ticks_per_mm * scale
   gap = box.up.high + min(-span.low - toward_low / millimeter, span.high - toward_high / millimeter)
 
@@ -36,8 +55,33 @@ fn roundness_of_view(tops: [Spot], box: Bounds, span: Span, position: fn(Spot) -
   (gap * 100_000 / (293 * max(span.size(), box.up.size()))).clamp(0, 100)
 }
 
+// How far each spot is in a direction.
+simd fn positions(spots: [Spot], x: Fraction, y: Fraction, z: Fraction) -> List<Int> {
+  simd512.enable()
+  spots.map(spot => Int(spot.x) * Int(x) + Int(spot.y) * Int(y) + Int(spot.z) * Int(z))
+}
+
 // Leaves out the greatest hundredth, or else one speck could square off a shoulder.
-fn nearly_greatest(take values: List<Int>) -> Int {
-  numbers.sort_ints(edit values)
-  values[values.size - 1 - values.size / 100]
+simd fn nearly_greatest(values: [Int]) -> Int {
+  require not values.is_empty()
+
+  simd512.enable()
+  skipped = values.size / 100
+
+  // The values are dealt into piles, and more than `skipped` of those reach `floor`. So the answer
+  // does too, and only the few values above it have to be sorted.
+  pile_count = min((skipped + 1).round_up(32), values.size)
+  var greatest = copy values[..pile_count]
+  for at in pile_count..values.size by pile_count {
+    for pile, value in values[at..min(at + pile_count, values.size)] {
+      greatest[pile] = max(greatest[pile], value)
+    }
+  }
+
+  numbers.sort_ints(edit greatest)
+  floor = greatest[pile_count - 1 - skipped]
+  var above = values.filter(value => value > floor)
+  if above.size <= skipped { return floor }
+  numbers.sort_ints(edit above)
+  above[above.size - 1 - skipped]
 }

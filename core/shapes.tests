@@ -1,3 +1,4 @@
+import random
 import ../made_up { Rig, Solid, placed }
 import ./parts { separate, solid_of }
 import ./snug
@@ -5,8 +6,8 @@ import ./snug
 fn roundness_of(bag: [Solid]) -> Percent {
   scan = Rig { dust: 0.0 }.scan(placed(bag, each(0.0, 25.0, 100.0), x: 50.0, y: -30.0))
   solid = solid_of(scan.heights())
-  parts = separate(scan.spots, scan.heights(), solid)
-  roundness(solid, snug.snug_box(parts.outline.hull(parts.top)))
+  parts = separate(scan.spots, scan.heights(), solid, solid.runs())
+  roundness(solid, solid.runs(), snug.snug_box(parts.outline.hull(parts.top)))
 }
 
 test "a ball is round" {
@@ -30,4 +31,11 @@ test "one sharp shoulder is enough to stop a bag rolling" {
   low = Solid { length: 400.0, width: 400.0, height: 100.0 }
   high = Solid { length: 200.0, width: 200.0, height: 400.0, x: 100.0, y: -100.0 }
   expect roundness_of([low, high]) <= 20
+}
+
+test "the nearly greatest value is the one that sorting finds" (seed: u32) {
+  var rng = random.new(seed)
+  spread = 1 << rng.below(20)
+  values = List.filled_by(1 + rng.below(1 << rng.below(14)), _ => rng.below(spread) - spread / 2)
+  expect nearly_greatest(values) == values.sorted()[values.size - 1 - values.size / 100]
 }

@@ -3,6 +3,8 @@
 // A black or shiny part may return no points, and what's left then looks like a smaller bag. The
 // only sign of that is that the belt under it wasn't seen either.
 
+import arrays
+import cpu/simd512
 import ./boxes { Spot, ticks_per_mm }
 import ./grids { Grid, cell_ticks }
 import ./scans { Belt, Scan }
@@ -10,46 +12,67 @@ import ./shapes { Percent }
 
 pub data Sight {
   // Where more of the bag could be: the corners of each cell where nothing was seen, in the patches
-  // that touch the bag, and the face of a rail wherever the bag comes up to its mask.
+  // that touch the bag, and the ends of each stretch of a rail's face where the bag comes up to its
+  // mask.
   unseen: List<Spot>,
   seen_percent: Percent,
   // Whether the bag or one of those patches comes to the edge of the scanned area.
   reaches_edge: Bool,
 }
 
-pub fn survey(solid: Grid, stragglers: [Spot], scan: Scan) -> Sight {
-  require solid.cells.any(top => top > 0)
-
+// `solid` must have a cell that isn't 0.
+pub simd fn survey(solid: Grid, stragglers: [Spot], scan: Scan) -> Sight {
   layout = scan.layout
   var bag = copy solid
   for spot in stragglers { bag.cells[layout.cell_of(spot)] = 1 }
 
-  var blind = blind_cells(bag, scan.belt_seen()), unseen = List<Size>(), at_rails = List<Spot>()
-  var bag_area = 0, reaches_edge = false
-  for cell, value in bag.cells {
-    if value == 0 { continue }
-    bag_area += 1
-    if layout.cells_from_edge(cell) == 0 { reaches_edge = true }
-    unseen.append(blind.take_patch(cell))
-    if rail_beside(layout.middle_of(cell), scan.belt) is some(spot) { at_rails.push(spot) }
+  runs = bag.runs()
+  var blind = blind_cells(bag, scan.belt_seen()), cells = List<Size>(), unseen = List<Spot>()
+  var reaches_edge = false
+  for run in runs {
+    for row in [-layout.columns, 0, layout.columns] {
+      (from, to) = (run.start + row - 1, run.end + row + 1)
+      if not has_any(blind.cells[from..to]) { continue }
+      for cell in from..to {
+        if blind.cells[cell] != 0 { cells.append(blind.take_patch(cell)) }
+      }
+    }
+
+    // The cells between a run's ends are no nearer to an edge, and reach no farther along a rail.
+    for cell in [run.start, run.end - 1] {
+      if layout.cells_from_edge(cell) == 0 { reaches_edge = true }
+      if rail_beside(layout.middle_of(cell), scan.belt) is some(spot) { unseen.push(spot) }
+    }
   }
 
-  Sight {
-    unseen: unseen.flat_map(cell => corners(layout.middle_of(cell))) + at_rails,
-    seen_percent: 100 * bag_area / (bag_area + unseen.size),
-    reaches_edge: reaches_edge or unseen.any(cell => layout.cells_from_edge(cell) == 0),
+  for cell in cells {
+    if layout.cells_from_edge(cell) == 0 { reaches_edge = true }
+    unseen.extend(corners(layout.middle_of(cell)))
   }
+
+  area = grids.area(runs)
+  Sight { unseen, seen_percent: 100 * area / (area + cells.size), reaches_edge }
+}
+
+inline fn has_any(cells: [i16]) -> Bool {
+  var any: i16 = 0
+  for value in cells { any |= value }
+  any != 0
 }
 
 // Has a 1 where neither the bag nor the belt was seen, apart from the gaps between rays.
-fn blind_cells(bag: Grid, take belt_seen: Grid) -> Grid {
+simd fn blind_cells(bag: Grid, take belt_seen: Grid) -> Grid {
+  require bag.cells.size == belt_seen.cells.size
+
+  simd512.enable()
   var grid = belt_seen
-  for cell, value in bag.cells { grid.cells[cell] = max(grid.cells[cell], value) }
+  for cell, edit value in grid.cells { value = max(value, bag.cells[cell]) }
   grid.fill_gaps()
-  for cell, edit value in grid.cells {
-    value = if value == 0 and bag.layout.cells_from_edge(cell) >= 0 { 1 } else { 0 }
+  for edit value in grid.cells {
+    value = if value == 0 { 1 } else { 0 }
   }
 
+  grid.clear_border()
   grid
 }
 
@@ -60,8 +83,9 @@ fn rail_beside(middle: Spot, belt: Belt) -> Spot? {
   Spot { ..middle, y: i16(Int(middle.y).sign() * belt.width * ticks_per_mm / 2) }
 }
 
-fn corners(middle: Spot) -> List<Spot> {
+fn corners(middle: Spot) -> [Spot; 4] {
   (back, front) = (middle.x - cell_ticks / 2, middle.x + cell_ticks / 2)
   (right, left) = (middle.y - cell_ticks / 2, middle.y + cell_ticks / 2)
-  [(back, right), (back, left), (front, right), (front, left)].map(((x, y)) => Spot { x, y, z: 0 })
+  places = [(back, right), (back, left), (front, right), (front, left)]
+  arrays.map(places, ((x, y)) => Spot { x, y, z: 0 })
 }

@@ -7,7 +7,7 @@ const dark = Solid { ..carton, length: 200.0, is_dark: true }
 fn sight_of(bag: [Solid]) -> Sight {
   scan = Rig {}.scan(bag)
   solid = solid_of(scan.heights())
-  parts = separate(scan.spots, scan.heights(), solid)
+  parts = separate(scan.spots, scan.heights(), solid, solid.runs())
   survey(solid, parts.stragglers(scan.spots, solid.cells.count(top => top > 0)), scan)
 }
 
