@@ -3,6 +3,7 @@
 import ./boxes { Spot, ticks_per_mm }
 import ./grids { Grid, Layout }
 import ./poses { Point, Pose }
+import ./rows { lanes }
 import ./sieves { Maps, Sieve, Zone }
 
 // The part of a conveyor that's scanned, in millimeters. The belt's frame has its origin in the
@@ -37,25 +38,88 @@ pub type Scan {
   // Whatever is neither belt nor rail.
   pub readonly spots: List<Spot>,
   internal readonly layout: Layout,
-  maps: Maps,
+  // Each core marks maps of its own, which are only combined when they're read.
+  shares: List<Share>,
 }
+
+// One core's share of the work.
+data Share {
+  maps: Maps = Maps {},
+  // The spots from its strips of the points that are being added, and where each strip's spots end.
+  spots: List<Spot> = [],
+  ends: [Size; strips_each + 1] = [0; strips_each + 1],
+}
+
+// A bag is in the middle of a sensor's view, and costs more than the belt does. So each share gets
+// strips from all over.
+const share_count = 4
+const strips_each = 4
+
+// Fewer points than this are done sooner on one core.
+const least_shared = 32_768
 
 pub fn Scan.new(belt: Belt = Belt {}) -> Scan {
   zone = belt.zone()
-  layout = Layout(zone.half_length, zone.half_width)
-  Scan { belt, spots: [], layout, maps: Maps(layout) }
+  Scan { belt, spots: [], layout: Layout(zone.half_length, zone.half_width), shares: [] }
 }
 
 // Adds one sensor's points, or some of them. Pass all that it saw, including the belt. A point
 // that's all zeros or isn't finite is a ray that didn't return, and is skipped.
 pub fn Scan.add(edit self, pose: Pose, points: [Point]) {
-  Sieve(pose, @belt.zone(), @layout).sift(points, edit @spots, edit @maps)
+  sieve = Sieve(pose, @belt.zone(), @layout)
+  if points.size < least_shared {
+    @shares.grow_to(1, Share {})
+    sieve.sift(points, edit @spots, edit @shares[0].maps)
+    return
+  }
+
+  @shares.grow_to(share_count, Share {})
+  @shares.parallel_each((i, edit share) => {
+    // Neighboring shares have a cache line in common, so each is moved out while it's changed.
+    var own = replace(edit share, Share {})
+    own.sift_strips(i, sieve, points)
+    share = own
+  })
+
+  // This is usually room for the other sensors' spots too. What isn't used is never touched.
+  if @spots.is_empty() { @spots.reserve(points.size) }
+  for strip in 0..strips_each {
+    for share in @shares {
+      @spots.extend(share.spots[share.ends[strip]..share.ends[strip + 1]])
+    }
+  }
+}
+
+fn Share.sift_strips(edit self, share_index: Int, sieve: Sieve, points: [Point]) {
+  strip_size = points.size.ceil_div(share_count * strips_each).round_up(lanes)
+  @spots.clear()
+  @spots.reserve(strip_size)
+  for strip in 0..strips_each {
+    start = min((strip * share_count + share_index) * strip_size, points.size)
+    sieve.sift(points[start..min(start + strip_size, points.size)], edit @spots, edit @maps)
+    @ends[strip + 1] = @spots.size
+  }
 }
 
 // The height of the highest spot in each cell.
-internal fn Scan.heights(self) -> Grid { Grid { layout: @layout, cells: @maps.heights } }
+internal simd fn Scan.heights(self) -> Grid {
+  var grid = Grid(@layout)
+  for share in @shares { raise(edit grid.cells, share.maps.heights, height => height) }
+  grid
+}
 
 // Has a 1 where the belt or a rail was seen.
-internal fn Scan.belt_seen(self) -> Grid {
-  Grid { layout: @layout, cells: @maps.belt_seen.map(seen => i16(seen)) }
+internal simd fn Scan.belt_seen(self) -> Grid {
+  var grid = Grid(@layout)
+  for share in @shares {
+    raise(edit grid.cells, share.maps.belt_seen, seen => i16(seen))
+  }
+
+  grid
+}
+
+inline fn raise<T: Plain>(edit cells: [i16], map: [T], value_of: fn(T) -> i16) {
+  require map.size <= cells.size
+
+  for cell, item in map { cells[cell] = max(cells[cell], value_of(item)) }
 }

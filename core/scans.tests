@@ -101,3 +101,19 @@ test "points at and beside half a tick are rounded alike, at each limit and each
     expect_plain_scan(scan, pose, points)
   }
 }
+
+test "points that cores share are kept in order, between batches that they don't" {
+  var rng = random.new(1), scan = Scan(), points = List<Point>()
+  for size in [5, least_shared, least_shared - 1, 0, each(least_shared + 1, 50_021), 700] {
+    batch = List.filled_by(size, _ => Point {
+      x: F32((rng.float() - 0.5) * 1700.0),
+      y: F32((rng.float() - 0.5) * 1100.0),
+      z: F32(rng.float().powi(9) * 1100.0 - 2000.0),
+    })
+
+    scan.add(overhead(), batch)
+    points.extend(batch)
+  }
+
+  expect_plain_scan(scan, overhead(), points)
+}

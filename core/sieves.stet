@@ -23,12 +23,8 @@ internal data Zone {
 }
 
 // For each cell, the height of its highest spot, and a 1 if the belt or a rail was seen there.
-internal data Maps { heights: List<i16>, belt_seen: List<u8> }
-
-internal fn Maps.new(layout: Layout) -> Maps {
-  size = layout.columns * layout.rows
-  Maps { heights: List.filled(size, 0), belt_seen: List.filled(size, 0) }
-}
+// They're empty until they're first marked.
+internal data Maps { heights: List<i16> = [], belt_seen: List<u8> = [] }
 
 // A Zone as one sensor sees it. Its limits are for coordinates that haven't been rounded yet.
 internal type Sieve {
@@ -92,6 +88,9 @@ data Block {
 
 // Appends the points that are neither belt nor rail to `spots`, and marks all of them on the maps.
 internal fn Sieve.sift(self, points: [Point], edit spots: List<Spot>, edit maps: Maps) {
+  maps.heights.grow_to(@layout.columns * @layout.rows, 0)
+  maps.belt_seen.grow_to(@layout.columns * @layout.rows, 0)
+
   whole = points.size - points.size % lanes
   if whole > 0 { @sift_rows(points[..whole], edit spots, edit maps) }
   if whole < points.size {
