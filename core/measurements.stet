@@ -1,12 +1,13 @@
 // Measures a scanned bag.
 
+import parallel
 import ./boxes { Bounds, Span, Spot }
 import ./decisions { Findings }
-import ./grids
-import ./parts { separate, solid_of }
+import ./grids { Grid, Run }
+import ./parts { Parts, least_shared, separate, solid_of }
 import ./scans { Scan }
-import ./shapes
-import ./sight { survey }
+import ./shapes { Percent }
+import ./sight { Sight, survey }
 import ./snug
 
 pub type Measurement {
@@ -35,10 +36,17 @@ pub fn measure(scan: Scan) -> Measurement? {
   parts = separate(scan.spots, heights, solid, runs)
   if parts.loose.size == scan.spots.size { return none }
 
-  body = parts.body(scan.spots)
-  stragglers = parts.stragglers(scan.spots, grids.area(runs))
-  sight = survey(solid, stragglers, scan)
-  box = snug.snug_box(parts.outline.hull(parts.top))
+  is_large = scan.spots.size >= least_shared
+  (body, ((box, roundness), (stragglers, sight))) = both(
+    is_large,
+    () => parts.body(scan.spots),
+    () => both(
+      is_large,
+      () => shape_of(parts, solid, runs),
+      () => surroundings(parts, solid, runs, scan),
+    ),
+  )
+
   overall_box = box.grown(stragglers)
   possible_box = Bounds { ..overall_box.grown(sight.unseen), up: overall_box.up }
   findings = Findings {
@@ -49,10 +57,28 @@ pub fn measure(scan: Scan) -> Measurement? {
     unseen_reach: possible_box.reach_past(overall_box),
     seen_percent: sight.seen_percent,
     speck_percent: (100 * (parts.loose.size - stragglers.size)).ceil_div(scan.spots.size),
-    roundness: shapes.roundness(solid, runs, box),
+    roundness,
     piece_count: scan.layout.count_patches(runs),
     is_cut_off: sight.reaches_edge or overall_box.up.high >= scan.belt.ceiling - headroom_mm,
   }
 
   Measurement { body, box, stragglers, overall_box, findings }
+}
+
+// The body's box, and its roundness.
+fn shape_of(parts: Parts, solid: Grid, runs: [Run]) -> (Bounds, Percent) {
+  box = snug.snug_box(parts.outline.hull(parts.top))
+  (box, shapes.roundness(solid, runs, box))
+}
+
+// The stragglers, and what was seen around them and the body.
+fn surroundings(parts: Parts, solid: Grid, runs: [Run], scan: Scan) -> (List<Spot>, Sight) {
+  stragglers = parts.stragglers(scan.spots, grids.area(runs))
+  sight = survey(solid, stragglers, scan)
+  (stragglers, sight)
+}
+
+// Runs two jobs, on two cores if they're large enough to gain by it.
+inline fn both<A: Owned, B: Owned>(is_large: Bool, f: pure fn() -> A, g: pure fn() -> B) -> (A, B) {
+  if is_large { parallel.both_complete(f, g) } else { (f(), g()) }
 }

@@ -26,6 +26,15 @@ pub inline fn Outline.add(edit self, x: i16, y: i16) {
   @right[at] = max(@right[at], ~y)
 }
 
+// Adds the spots of an outline that has the same range.
+pub simd fn Outline.join(edit self, other: Outline) {
+  require @first_x == other.first_x, @left.size == other.left.size
+
+  simd512.enable()
+  for at in 0..@left.size { @left[at] = max(@left[at], other.left[at]) }
+  for at in 0..@right.size { @right[at] = max(@right[at], other.right[at]) }
+}
+
 // Each side has its corners in order of x, from the least x to the greatest.
 pub data Hull { left: List<Spot>, right: List<Spot> }
 

@@ -1,6 +1,7 @@
 // Separates a bag's solid body from the spots that are loose, which are stragglers or specks.
 
 import masks
+import parallel
 import cpu/filters
 import cpu/simd512
 import ./boxes { Spot, ticks_per_mm }
@@ -32,10 +33,31 @@ const skin_ticks = 12 * ticks_per_mm
 
 // `heights` has to be the map of these spots, `solid` has to come from it, and `runs` from that.
 pub fn separate(spots: [Spot], heights: Grid, solid: Grid, runs: [Run]) -> Parts {
-  var parts = Parts { loose: [], outline: empty_outline(solid.layout, runs), top: 0 }
-  parts.add(spots, 0, limits_of(heights, solid))
+  (layout, limits) = (solid.layout, limits_of(heights, solid))
+  if spots.size < least_shared {
+    return sort_out(spots, 0, limits, empty_outline(layout, runs))
+  }
+
+  size = spots.size.ceil_div(share_count)
+  var shares = parallel.filled_by(share_count, i => {
+    // Looking things up in another core's cache, a line at a time, is slower than copying it all.
+    sort_out(spots.chunk_up_to(i, size), i * size, copy limits, empty_outline(layout, runs))
+  })
+
+  var parts = shares.remove(0)
+  for share in shares {
+    parts.loose.extend(share.loose)
+    parts.outline.join(share.outline)
+    parts.top = max(parts.top, share.top)
+  }
+
   parts
 }
+
+const share_count = 4
+
+// Fewer spots than this are done sooner on one core.
+pub const least_shared = 16_384
 
 // Has room for any spot in these runs.
 fn empty_outline(layout: Layout, runs: [Run]) -> Outline {
@@ -69,8 +91,9 @@ simd fn limits_of(heights: Grid, solid: Grid) -> Grid {
 const block_size = 512
 
 // Sorts some spots, the first of which has the index `first`.
-simd fn Parts.add(edit self, spots: [Spot], first: Size, limits: Grid) {
+simd fn sort_out(spots: [Spot], first: Size, limits: Grid, take outline: Outline) -> Parts {
   simd512.enable()
+  var parts = Parts { loose: [], outline, top: 0 }
   var places = [u32(0); block_size], heights = [i32(0); block_size], cells = [i32(0); block_size]
   var allowed = [i32(0); block_size]
   var outer = [u32(0); block_size + lanes], tops = [i32(0); lanes]
@@ -104,15 +127,16 @@ simd fn Parts.add(edit self, spots: [Spot], first: Size, limits: Grid) {
         filters.append_selected_u32(rows.load(places, at), is_outer, edit outer, outer_count)
       var is_loose: u64 = masks.bitmask_x16(k => z[k] > max(limit[k], 0 -% limit[k]))
       while is_loose != 0 {
-        @loose.push(first + start + at + masks.first_set_bit(is_loose))
+        parts.loose.push(first + start + at + masks.first_set_bit(is_loose))
         is_loose = masks.clear_first_set_bit(is_loose)
       }
     }
 
-    for place in outer[..outer_count] { @outline.add(rows.x_of(place), rows.y_of(place)) }
+    for place in outer[..outer_count] { parts.outline.add(rows.x_of(place), rows.y_of(place)) }
   }
 
-  for top in tops { @top = max(@top, i16(top)) }
+  for top in tops { parts.top = max(parts.top, i16(top)) }
+  parts
 }
 
 // The spots that are body, in order.
