@@ -7,7 +7,7 @@ import cpu/simd512
 import ./boxes { Spot, ticks_per_mm }
 import ./grids { Grid, Layout, Run, cell_ticks }
 import ./outlines { Outline }
-import ./rows { Row, lanes }
+import ./rows { lanes }
 import ./specks { without_specks }
 
 // Sensors only see surfaces, and to them a lid is as thin as a strap. So whatever is under the
@@ -90,53 +90,72 @@ simd fn limits_of(heights: Grid, solid: Grid) -> Grid {
 
 const block_size = 512
 
-// Sorts some spots, the first of which has the index `first`.
+data Block {
+  places: [u32; block_size] = [0; block_size],
+  heights: [i32; block_size] = [0; block_size],
+  cells: [u32; block_size] = [0; block_size],
+  limits: [i16; block_size] = [0; block_size],
+  // The places of the body's spots that could be corners of its hull.
+  outer: [u32; block_size + lanes] = [0; block_size + lanes],
+}
+
+// Sorts out some of a scan's spots, the first of which has the index `first`.
 simd fn sort_out(spots: [Spot], first: Size, limits: Grid, take outline: Outline) -> Parts {
   simd512.enable()
-  var parts = Parts { loose: [], outline, top: 0 }
-  var places = [u32(0); block_size], heights = [i32(0); block_size], cells = [i32(0); block_size]
-  var allowed = [i32(0); block_size]
-  var outer = [u32(0); block_size + lanes], tops = [i32(0); lanes]
+  var parts = Parts { loose: [], outline, top: 0 }, block = Block {}, tops = [i32(0); lanes]
   for start in 0..spots.size by block_size {
     chunk = spots[start..min(start + block_size, spots.size)]
-    for at, spot in chunk {
-      places[at] = rows.place(u32.wrap(spot.x), u32.wrap(spot.y))
-      heights[at] = spot.z
-      cells[at] = limits.layout.cell_of(spot)
-    }
-
-    for at in 0..chunk.size { allowed[at] = limits.cells[cells[at]] }
-
-    // This makes the rest of the last row neither loose nor outer.
-    padded = chunk.size.round_up(lanes)
-    for at in chunk.size..padded { (heights[at], allowed[at]) = (0, 1) }
+    block.load(chunk, limits)
 
     var outer_count = 0
-    for at in 0..padded by lanes {
-      spots.prefetch(start + at + block_size)
-      spots.prefetch(start + at + block_size + lanes / 2)
+    for at in 0..chunk.size by lanes {
+      for k in [0, lanes / 2] { spots.prefetch(start + at + k + block_size) }
       var z = [i32(0); lanes], limit = [i32(0); lanes]
-      for k in 0..lanes { z[k] = heights[at + k] }
-      for k in 0..lanes { limit[k] = allowed[at + k] }
       for k in 0..lanes {
-        tops[k] = if z[k] <= max(limit[k], 0 -% limit[k]) { max(tops[k], z[k]) } else { tops[k] }
+        (z[k], limit[k]) = (block.heights[at + k], block.limits[at + k])
       }
 
-      is_outer = masks.bitmask_x16(k => z[k] <= 0 -% limit[k])
-      outer_count =
-        filters.append_selected_u32(rows.load(places, at), is_outer, edit outer, outer_count)
-      var is_loose: u64 = masks.bitmask_x16(k => z[k] > max(limit[k], 0 -% limit[k]))
-      while is_loose != 0 {
-        parts.loose.push(first + start + at + masks.first_set_bit(is_loose))
-        is_loose = masks.clear_first_set_bit(is_loose)
+      for k in 0..lanes {
+        tops[k] = if z[k] <= max(limit[k], -limit[k]) { max(tops[k], z[k]) } else { tops[k] }
+      }
+
+      places = rows.load(block.places, at)
+      outer = masks.bitmask_x16(k => z[k] <= -limit[k])
+      outer_count = filters.append_selected_u32(places, outer, edit block.outer, outer_count)
+
+      var loose: u64 = masks.bitmask_x16(k => z[k] > max(limit[k], -limit[k]))
+      while loose != 0 {
+        parts.loose.push(first + start + at + masks.first_set_bit(loose))
+        loose = masks.clear_first_set_bit(loose)
       }
     }
 
-    for place in outer[..outer_count] { parts.outline.add(rows.x_of(place), rows.y_of(place)) }
+    for place in block.outer[..outer_count] {
+      parts.outline.add(rows.x_of(place), rows.y_of(place))
+    }
   }
 
   for top in tops { parts.top = max(parts.top, i16(top)) }
   parts
+}
+
+// Takes the spots apart, and looks up the limit of each one's cell.
+inline fn Block.load(edit self, spots: [Spot], limits: Grid) {
+  require spots.size <= block_size
+
+  for at, spot in spots {
+    @places[at] = rows.place(u32.wrap(spot.x), u32.wrap(spot.y))
+    @heights[at] = spot.z
+    @cells[at] = u32.wrap(limits.layout.cell_of(spot))
+  }
+
+  // Past the last spot, the cells are an earlier block's, or else 0.
+  for at in 0..spots.size by lanes {
+    for k in 0..lanes { @limits[at + k] = limits.cells[@cells[at + k]] }
+  }
+
+  // This makes the rest of the last row neither loose nor outer.
+  for at in spots.size..spots.size.round_up(lanes) { (@heights[at], @limits[at]) = (0, 1) }
 }
 
 // The spots that are body, in order.

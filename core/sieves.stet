@@ -111,14 +111,13 @@ simd fn Sieve.sift_rows(self, points: [Point], edit spots: List<Spot>, edit maps
   var block = Block {}, woven = [Spot { x: 0, y: 0, z: 0 }; list_size]
   for start in 0..points.size by block_size {
     count: RowCount = min(points.size - start, block_size) / lanes
-    chunk = points[start..start + count * lanes]
-    move_to_belt(chunk, count, @pose, edit block)
-    if is_sensor_low { drop_lost_rays(chunk, edit block) }
+    move_to_belt(points[start..], count, @pose, edit block)
+    if is_sensor_low {
+      drop_lost_rays(points[start..start + count * lanes], edit block)
+    }
 
-    // These loops load the next block while they work, so that memory is never idle.
-    upcoming = points[start + count * lanes..]
-    @find_fates(count, upcoming, edit block)
-    kept_row_count = mark_belt(count, upcoming, edit block, edit maps.belt_seen)
+    @find_fates(count, edit block)
+    kept_row_count = mark_belt(count, edit block, edit maps.belt_seen)
     if kept_row_count == 0 { continue }
 
     size = pack(kept_row_count, edit block)
@@ -129,10 +128,16 @@ simd fn Sieve.sift_rows(self, points: [Point], edit spots: List<Spot>, edit maps
   }
 }
 
+// How many points ahead memory is asked for.
+const lead = 256
+
+// Moves the first `count` rows of the points.
 inline fn move_to_belt(points: [Point], count: RowCount, pose: Pose, edit block: Block) {
-  require points.size == count * lanes
+  require points.size >= count * lanes
 
   for row in 0..count {
+    // A row of points is three cache lines long.
+    for k in [0, 5, 11] { points.prefetch(row * lanes + k + lead) }
     for k in 0..lanes {
       at = row * lanes + k
       (block.x[at], block.y[at], block.z[at]) = pose.unrounded(points[at])
@@ -149,12 +154,9 @@ inline fn drop_lost_rays(points: [Point], edit block: Block) {
   }
 }
 
-inline fn Sieve.find_fates(self, count: RowCount, upcoming: [Point], edit block: Block) {
+inline fn Sieve.find_fates(self, count: RowCount, edit block: Block) {
   (first_x, first_y, columns) = (F32(@layout.first_x), F32(@layout.first_y), F32(@layout.columns))
   for row in 0..count {
-    // A row of points is three cache lines long.
-    upcoming.prefetch(row * lanes)
-    upcoming.prefetch(row * lanes + 5)
     for k in 0..lanes {
       at = row * lanes + k
       (x, y, z) = (block.x[at], block.y[at], block.z[at])
@@ -179,11 +181,9 @@ inline fn whole_cells(ticks: F32, first: F32) -> F32 {
 }
 
 // Also lists the rows that have points to keep, and returns how many there are.
-inline fn mark_belt(count: RowCount, upcoming: [Point], edit block: Block, edit seen: [u8]) -> Int {
+inline fn mark_belt(count: RowCount, edit block: Block, edit seen: [u8]) -> Int {
   var size = 0, kept_row_count = 0
   for row in 0..count {
-    upcoming.prefetch(row * lanes + 11)
-
     // Neighboring rays often land in one cell, which only has to be marked once.
     fates = rows.load(block.fates, row * lanes)
     before = rows.shifted(fates, 1)
