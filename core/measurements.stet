@@ -7,6 +7,7 @@ import ./grids { Grid, Run }
 import ./parts { Parts, least_shared, separate, solid_of }
 import ./scans { Scan }
 import ./shapes { Percent }
+import ./sharing
 import ./sight { Sight, survey }
 import ./snug
 
@@ -36,16 +37,24 @@ pub fn measure(scan: Scan) -> Measurement? {
   parts = separate(scan.spots, heights, solid, runs)
   if parts.loose.size == scan.spots.size { return none }
 
-  is_large = scan.spots.size >= least_shared
-  (body, ((box, roundness), (stragglers, sight))) = both(
-    is_large,
-    () => parts.body(scan.spots),
-    () => both(
-      is_large,
-      () => shape_of(parts, solid, runs),
-      () => surroundings(parts, solid, runs, scan),
-    ),
-  )
+  var body = List<Spot>(), stragglers = List<Spot>()
+  stragglers.reserve_exact(parts.loose.size)
+  ((box, roundness), sight) = if scan.spots.size < least_shared {
+    body.reserve_exact(scan.spots.size - parts.loose.size)
+    parts.list_body(scan.spots, edit body)
+    (shape_of(parts, solid, runs), look_around(parts, solid, runs, scan, edit stragglers))
+  } else {
+    body.reserve_exact(sharing.room_for(scan.spots.size))
+    (_, found) = parallel.both_complete(
+      () => parts.list_body(scan.spots, edit body),
+      () => parallel.both_complete(
+        () => shape_of(parts, solid, runs),
+        () => look_around(parts, solid, runs, scan, edit stragglers),
+      ),
+    )
+
+    found
+  }
 
   overall_box = box.grown(stragglers)
   possible_box = Bounds { ..overall_box.grown(sight.unseen), up: overall_box.up }
@@ -71,14 +80,14 @@ fn shape_of(parts: Parts, solid: Grid, runs: [Run]) -> (Bounds, Percent) {
   (box, shapes.roundness(solid, runs, box))
 }
 
-// The stragglers, and what was seen around them and the body.
-fn surroundings(parts: Parts, solid: Grid, runs: [Run], scan: Scan) -> (List<Spot>, Sight) {
-  stragglers = parts.stragglers(scan.spots, grids.area(runs))
-  sight = survey(solid, stragglers, scan)
-  (stragglers, sight)
-}
-
-// Runs two jobs, on two cores if they're large enough to gain by it.
-inline fn both<A: Owned, B: Owned>(is_large: Bool, f: pure fn() -> A, g: pure fn() -> B) -> (A, B) {
-  if is_large { parallel.both_complete(f, g) } else { (f(), g()) }
+// Lists the stragglers, and returns what was seen around them and the body.
+fn look_around(
+  parts: Parts,
+  solid: Grid,
+  runs: [Run],
+  scan: Scan,
+  edit stragglers: List<Spot>,
+) -> Sight {
+  stragglers.extend(parts.stragglers(scan.spots, grids.area(runs)))
+  survey(solid, stragglers, scan)
 }

@@ -1,13 +1,13 @@
 // Separates a bag's solid body from the spots that are loose, which are stragglers or specks.
 
 import masks
-import parallel
 import cpu/filters
 import cpu/simd512
 import ./boxes { Spot, ticks_per_mm }
 import ./grids { Grid, Layout, Run, cell_ticks }
 import ./outlines { Outline }
 import ./rows { lanes }
+import ./sharing { share_count }
 import ./specks { without_specks }
 
 // Sensors only see surfaces, and to them a lid is as thin as a strap. So whatever is under the
@@ -34,17 +34,21 @@ const skin_ticks = 12 * ticks_per_mm
 // `heights` has to be the map of these spots, `solid` has to come from it, and `runs` from that.
 pub fn separate(spots: [Spot], heights: Grid, solid: Grid, runs: [Run]) -> Parts {
   (layout, limits) = (solid.layout, limits_of(heights, solid))
+  var parts = Parts { loose: [], outline: empty_outline(layout, runs), top: 0 }
   if spots.size < least_shared {
-    return sort_out(spots, 0, limits, empty_outline(layout, runs))
+    parts.sort_out(spots, 0, limits)
+    return parts
   }
 
+  var shares = List.filled(share_count, parts)
+  for edit share in shares { share.loose.reserve(usual_loose_count) }
   size = spots.size.ceil_div(share_count)
-  var shares = parallel.filled_by(share_count, i => {
+  shares = sharing.each(shares, (i, edit share) => {
     // Looking things up in another core's cache, a line at a time, is slower than copying it all.
-    sort_out(spots.chunk_up_to(i, size), i * size, copy limits, empty_outline(layout, runs))
+    share.sort_out(spots.chunk_up_to(i, size), i * size, copy limits)
   })
 
-  var parts = shares.remove(0)
+  parts = shares.remove(0)
   for share in shares {
     parts.loose.extend(share.loose)
     parts.outline.join(share.outline)
@@ -54,7 +58,8 @@ pub fn separate(spots: [Spot], heights: Grid, solid: Grid, runs: [Run]) -> Parts
   parts
 }
 
-const share_count = 4
+// One share of a scan seldom has more loose spots than this.
+const usual_loose_count = 2048
 
 // Fewer spots than this are done sooner on one core.
 pub const least_shared = 16_384
@@ -100,9 +105,9 @@ data Block {
 }
 
 // Sorts out some of a scan's spots, the first of which has the index `first`.
-simd fn sort_out(spots: [Spot], first: Size, limits: Grid, take outline: Outline) -> Parts {
+simd fn Parts.sort_out(edit self, spots: [Spot], first: Size, limits: Grid) {
   simd512.enable()
-  var parts = Parts { loose: [], outline, top: 0 }, block = Block {}, tops = [i32(0); lanes]
+  var block = Block {}, tops = [i32(0); lanes]
   for start in 0..spots.size by block_size {
     chunk = spots[start..min(start + block_size, spots.size)]
     block.load(chunk, limits)
@@ -125,18 +130,15 @@ simd fn sort_out(spots: [Spot], first: Size, limits: Grid, take outline: Outline
 
       var loose: u64 = masks.bitmask_x16(k => z[k] > max(limit[k], -limit[k]))
       while loose != 0 {
-        parts.loose.push(first + start + at + masks.first_set_bit(loose))
+        @loose.push(first + start + at + masks.first_set_bit(loose))
         loose = masks.clear_first_set_bit(loose)
       }
     }
 
-    for place in block.outer[..outer_count] {
-      parts.outline.add(rows.x_of(place), rows.y_of(place))
-    }
+    for place in block.outer[..outer_count] { @outline.add(rows.x_of(place), rows.y_of(place)) }
   }
 
-  for top in tops { parts.top = max(parts.top, i16(top)) }
-  parts
+  for top in tops { @top = max(@top, i16(top)) }
 }
 
 // Takes the spots apart, and looks up the limit of each one's cell.
@@ -158,19 +160,17 @@ inline fn Block.load(edit self, spots: [Spot], limits: Grid) {
   for at in spots.size..spots.size.round_up(lanes) { (@heights[at], @limits[at]) = (0, 1) }
 }
 
-// The spots that are body, in order.
-pub fn Parts.body(self, spots: [Spot]) -> List<Spot> {
-  claim result.size + @loose.size == spots.size
+// Appends the spots that are body, in order.
+pub fn Parts.list_body(self, spots: [Spot], edit body: List<Spot>) {
+  claim body.size + @loose.size == old body.size + spots.size
 
-  var body = List<Spot>(), from = 0
-  body.reserve_exact(spots.size - @loose.size)
+  var from = 0
   for index in @loose {
     body.extend(spots[from..index])
     from = index + 1
   }
 
   body.extend(spots[from..])
-  body
 }
 
 // Straps, handles and poles, and also the tips of sharp corners. `area` is the body's, in cells.

@@ -11,7 +11,9 @@ fn parts_of(bag: [Solid], rig: Rig = Rig { dust: 0.0 }) -> Sorted {
   parts = separate(scan.spots, scan.heights(), solid, solid.runs())
   stragglers = parts.stragglers(scan.spots, solid.cells.count(top => top > 0))
   speck_count = parts.loose.size - stragglers.size
-  Sorted { body: parts.body(scan.spots), stragglers, speck_count }
+  var body = List<Spot>()
+  parts.list_body(scan.spots, edit body)
+  Sorted { body, stragglers, speck_count }
 }
 
 test "a plain suitcase is nearly all body" {

@@ -4,6 +4,7 @@ import ./boxes { Spot, ticks_per_mm }
 import ./grids { Grid, Layout }
 import ./poses { Point, Pose }
 import ./rows { lanes }
+import ./sharing { share_count }
 import ./sieves { Maps, Sieve, Zone }
 
 // The part of a conveyor that's scanned, in millimeters. The belt's frame has its origin in the
@@ -52,7 +53,6 @@ data Share {
 
 // A bag is in the middle of a sensor's view, and costs more than the belt does. So each share gets
 // strips from all over.
-const share_count = 4
 const strips_each = 4
 
 // Fewer points than this are done sooner on one core.
@@ -74,15 +74,16 @@ pub fn Scan.add(edit self, pose: Pose, points: [Point]) {
   }
 
   @shares.grow_to(share_count, Share {})
-  @shares.parallel_each((i, edit share) => {
-    // Neighboring shares have a cache line in common, so each is moved out while it's changed.
-    var own = replace(edit share, Share {})
-    own.sift_strips(i, sieve, points)
-    share = own
-  })
+  for edit share in @shares {
+    share.maps.reserve(@layout)
+    share.spots.clear()
+    share.spots.reserve_exact(points.size / (4 * share_count))
+  }
 
-  // This is usually room for the other sensors' spots too. What isn't used is never touched.
-  if @spots.is_empty() { @spots.reserve(points.size) }
+  @shares = sharing.each(@shares.take(), (i, edit share) => share.sift_strips(i, sieve, points))
+
+  size = @spots.size + @shares.sum(share => share.spots.size)
+  @spots.reserve(sharing.room_for(size) - @spots.size)
   for strip in 0..strips_each {
     for share in @shares {
       @spots.extend(share.spots[share.ends[strip]..share.ends[strip + 1]])
@@ -92,8 +93,6 @@ pub fn Scan.add(edit self, pose: Pose, points: [Point]) {
 
 fn Share.sift_strips(edit self, share_index: Int, sieve: Sieve, points: [Point]) {
   strip_size = points.size.ceil_div(share_count * strips_each).round_up(lanes)
-  @spots.clear()
-  @spots.reserve(strip_size)
   for strip in 0..strips_each {
     start = min((strip * share_count + share_index) * strip_size, points.size)
     sieve.sift(points[start..min(start + strip_size, points.size)], edit @spots, edit @maps)

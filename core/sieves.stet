@@ -26,6 +26,12 @@ internal data Zone {
 // They're empty until they're first marked.
 internal data Maps { heights: List<i16> = [], belt_seen: List<u8> = [] }
 
+// Allocates them, without touching their memory.
+internal fn Maps.reserve(edit self, layout: Layout) {
+  @heights.reserve_exact(layout.columns * layout.rows - @heights.size)
+  @belt_seen.reserve_exact(layout.columns * layout.rows - @belt_seen.size)
+}
+
 // A Zone as one sensor sees it. Its limits are for coordinates that haven't been rounded yet.
 internal type Sieve {
   pose: Pose,
