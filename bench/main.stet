@@ -1,7 +1,8 @@
 // Times scans of several sizes, from the sensors' points to the decision.
 
 import bagride { Belt, Scan }
-import ../made_up { Rig, Solid, placed }
+import random
+import ../made_up { Frame, Rig, Solid, placed }
 
 const suitcase = Solid { length: 750.0, width: 500.0, height: 280.0, radius: 35.0 }
 const strap = Solid { length: 350.0, width: 30.0, height: 12.0, x: 520.0 }
@@ -14,15 +15,28 @@ fn main() {
 
   largest = Belt { length: 8000, width: 7000, rail_width: 500, ceiling: 1900 }
   time("the largest belt", Rig { belt: largest })
+  time("a few rays", Rig { spacing: 100.0 })
+
+  var rng = random.new(0), frames = Rig { spacing: 2.7 }.frames(placed([suitcase, strap], 20.0))
+  time_frames("VGA, a row at a time", Belt {}, frames, batch_size: 640)
+  time_frames("VGA, a point at a time", Belt {}, frames, batch_size: 1)
+  for edit frame in frames { rng.shuffle(edit frame.points) }
+  time_frames("VGA, shuffled", Belt {}, frames)
 }
 
 fn time(name: Str, rig: Rig) {
-  frames = rig.frames(placed([suitcase, strap], 20.0))
+  time_frames(name, rig.belt, rig.frames(placed([suitcase, strap], 20.0)))
+}
+
+fn time_frames(name: Str, belt: Belt, frames: [Frame], batch_size: Size = 1 << 30) {
   var adding = 1h, inspecting = 1h, verdict = ""
   for _ in 0..10 {
     start = Clock.monotonic()
-    var scan = Scan.new(rig.belt)
-    for frame in frames { scan.add(frame.pose, frame.points) }
+    var scan = Scan.new(belt)
+    for frame in frames {
+      for batch in frame.points.chunks(batch_size) { scan.add(frame.pose, batch) }
+    }
+
     added = Clock.monotonic()
     decision = bagride.inspect(scan).decision
     inspecting = min(inspecting, Clock.monotonic() - added)

@@ -9,9 +9,11 @@ fn overhead() -> Pose {
 type Fate = kept | belt | dropped
 
 fn fate(x: F32, y: F32, z: F32) -> Fate {
+  // One point is sifted by itself, and a whole row of them in vectors.
+  count = each(1, lanes)
   var scan = Scan()
-  scan.add(overhead(), [Point { x, y, z: z - 2000.0 }])
-  if scan.spots.size == 1 {
+  scan.add(overhead(), List.filled(count, Point { x, y, z: z - 2000.0 }))
+  if scan.spots.size == count {
     :kept
   } else if scan.belt_seen().cells.has(1) {
     :belt
@@ -31,7 +33,7 @@ expect fate(F32.nan(), 0.0, 50.0) == :dropped and fate(0.0, 0.0, F32.infinity())
 
 test "a ray that didn't return isn't a point at the sensor" {
   var scan = Scan(Belt { ceiling: 3000 })
-  scan.add(overhead(), [Point { x: 0.0, y: 0.0, z: 0.0 }])
+  scan.add(overhead(), List.filled(each(1, lanes), Point { x: 0.0, y: 0.0, z: 0.0 }))
   expect scan.spots.is_empty()
 }
 

@@ -99,10 +99,17 @@ internal fn Sieve.sift(self, points: [Point], edit spots: List<Spot>, edit maps:
 
   whole = points.size - points.size % lanes
   if whole > 0 { @sift_rows(points[..whole], edit spots, edit maps) }
-  if whole < points.size {
-    var last_row = [Point { x: F32.nan(), y: 0.0, z: 0.0 }; lanes]
-    last_row[..points.size - whole].copy_from(points[whole..])
-    @sift_rows(last_row, edit spots, edit maps)
+  for point in points[whole..] {
+    (x, y, z) = @pose.unrounded(point)
+    fate = if has_returned(point) { @fate_at(x, y, z) } else { dropped }
+    if fate == kept {
+      spot = @pose.place(point)
+      spots.push(spot)
+      edit height = maps.heights[@layout.cell_of(spot)]
+      height = max(height, spot.z)
+    } else if fate != dropped {
+      maps.belt_seen[fate] = 1
+    }
   }
 }
 
@@ -155,24 +162,28 @@ inline fn drop_lost_rays(points: [Point], edit block: Block) {
   require points.size <= block_size
 
   for at, point in points {
-    has_returned = point.x.abs() + point.y.abs() + point.z.abs() > 0.0
-    block.z[at] = if has_returned { block.z[at] } else { F32.infinity() }
+    block.z[at] = if has_returned(point) { block.z[at] } else { F32.infinity() }
   }
 }
 
+inline fn has_returned(point: Point) -> Bool { point.x.abs() + point.y.abs() + point.z.abs() > 0.0 }
+
 inline fn Sieve.find_fates(self, count: RowCount, edit block: Block) {
-  (first_x, first_y, columns) = (F32(@layout.first_x), F32(@layout.first_y), F32(@layout.columns))
   for row in 0..count {
     for k in 0..lanes {
       at = row * lanes + k
-      (x, y, z) = (block.x[at], block.y[at], block.z[at])
-      is_over_zone = (x.abs() < @half_length) & (y.abs() < @half_width)
-      is_in_zone = is_over_zone & (z >= @floor) & (z < @ceiling)
-      is_masked = z <= if y.abs() >= @belt_half_width { @rail_top } else { @belt_top }
-      cell = low_bits(whole_cells(y, first_y) * columns + whole_cells(x, first_x))
-      block.fates[at] = if not is_in_zone { dropped } else if is_masked { cell } else { kept }
+      block.fates[at] = @fate_at(block.x[at], block.y[at], block.z[at])
     }
   }
+}
+
+inline fn Sieve.fate_at(self, x: F32, y: F32, z: F32) -> u32 {
+  is_over_zone = (x.abs() < @half_length) & (y.abs() < @half_width)
+  is_in_zone = is_over_zone & (z >= @floor) & (z < @ceiling)
+  is_masked = z <= if y.abs() >= @belt_half_width { @rail_top } else { @belt_top }
+  (column, row) = (whole_cells(x, F32(@layout.first_x)), whole_cells(y, F32(@layout.first_y)))
+  cell = low_bits(row * F32(@layout.columns) + column)
+  if not is_in_zone { dropped } else if is_masked { cell } else { kept }
 }
 
 // Floats near this one are 1 apart, so a sum with it is rounded to the nearest integer.
