@@ -50,8 +50,12 @@ pub fn inspect(scan: Scan, limits: Limits = Limits {}) -> Report {
   claim if result.decision.handling is :belt {
     result.measurement is some(bag)
       and passes(bag.overall_box, limits.largest)
-      and (every spot in bag.body { bag.overall_box.holds(spot) })
+      and passes(bag.box, limits.largest)
       and (every spot in bag.stragglers { bag.overall_box.holds(spot) })
+  }
+
+  tested claim if result.decision.handling is :belt {
+    result.measurement is some(bag) and (every spot in bag.body { bag.overall_box.holds(spot) })
   }
 
   claim if result.decision.handling is :tub {
