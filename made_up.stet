@@ -2,7 +2,6 @@
 
 pub module
 
-import arrays
 import random
 import ./bagride { Belt, Point, Pose, Scan }
 
@@ -153,7 +152,9 @@ fn Rig.picture(
     for column in 0..camera.columns {
       u = (F64(column) - F64(camera.columns - 1) / 2.0) * pixel
       v = (F64(row) - F64(camera.rows - 1) / 2.0) * pixel
-      [x, y, z] = arrays.map(rotation, axis => axis[0] * u + axis[1] * v + axis[2])
+      x = right.x * u + down.x * v + ahead.x
+      y = right.y * u + down.y * v + ahead.y
+      z = right.z * u + down.z * v + ahead.z
       if z >= 0.0 or rng.chance(camera.lost) {
         points.push(Point { x: 0.0, y: 0.0, z: 0.0 })
         continue

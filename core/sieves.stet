@@ -3,7 +3,6 @@
 // Each block of points goes through several short vector loops. One long loop would be slower,
 // since the processor can't overlap as many of its passes.
 
-import hint
 import masks
 import cpu/filters
 import cpu/simd512
@@ -241,8 +240,6 @@ inline fn pack(kept_row_count: Int, edit block: Block) -> Int {
 simd fn weave(places: [u32], heights: [u32], edit spots: [Spot]) {
   require places.size == spots.size, heights.size == spots.size
 
-  // If it's inlined, the loop is unrolled and no longer vectorized.
-  hint.no_inline()
   simd512.enable()
   for i in 0..spots.size {
     spots[i] = Spot { x: rows.x_of(places[i]), y: rows.y_of(places[i]), z: i16.wrap(heights[i]) }

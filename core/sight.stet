@@ -3,7 +3,6 @@
 // A black or shiny part may return no points, and what's left then looks like a smaller bag. The
 // only sign of that is that the belt under it wasn't seen either.
 
-import arrays
 import cpu/simd512
 import ./boxes { Spot, ticks_per_mm }
 import ./grids { Grid, cell_ticks }
@@ -86,6 +85,10 @@ fn rail_beside(middle: Spot, belt: Belt) -> Spot? {
 fn corners(middle: Spot) -> [Spot; 4] {
   (back, front) = (middle.x - cell_ticks / 2, middle.x + cell_ticks / 2)
   (right, left) = (middle.y - cell_ticks / 2, middle.y + cell_ticks / 2)
-  places = [(back, right), (back, left), (front, right), (front, left)]
-  arrays.map(places, ((x, y)) => Spot { x, y, z: 0 })
+  [
+    Spot { x: back, y: right, z: 0 },
+    Spot { x: back, y: left, z: 0 },
+    Spot { x: front, y: right, z: 0 },
+    Spot { x: front, y: left, z: 0 },
+  ]
 }

@@ -1,6 +1,5 @@
 // Finds the heading at which a box fits a hull best.
 
-import arrays
 import cpu/simd512
 import ./boxes { Bounds, Heading, Spot, heading_count }
 import ./outlines { Hull }
@@ -18,9 +17,25 @@ type PerHeading = [Int; heading_count]
 
 type Fraction = i32 where 0 <= it <= 1 << 21
 
-const cosines: [Fraction; heading_count] = arrays.filled_by(index => i32(Heading(index).cosine))
-const sines: [Fraction; heading_count] = arrays.filled_by(index => i32(Heading(index).sine))
-const scales: [F64; heading_count] = arrays.filled_by(index => F64(Heading(index).scale))
+// Every heading's numbers, in arrays that a vector loop can read.
+data Headings {
+  cosines: [Fraction; heading_count] = [0; heading_count],
+  sines: [Fraction; heading_count] = [0; heading_count],
+  scales: [F64; heading_count] = [0.0; heading_count],
+}
+
+const headings = all_headings()
+
+fn all_headings() -> Headings {
+  var all = Headings {}
+  for i in 0..heading_count {
+    heading = Heading(i)
+    (all.cosines[i], all.sines[i]) = (i32(heading.cosine), i32(heading.sine))
+    all.scales[i] = F64(heading.scale)
+  }
+
+  all
+}
 
 // A tie goes to the smallest turn.
 simd fn best_heading(hull: Hull) -> Heading {
@@ -36,7 +51,8 @@ simd fn best_heading(hull: Hull) -> Heading {
 
   var areas = [0.0; heading_count]
   for i in 0..heading_count {
-    areas[i] = F64(front[i] + back[i]) / scales[i] * (F64(left[i] + right[i]) / scales[i])
+    scale = headings.scales[i]
+    areas[i] = F64(front[i] + back[i]) / scale * (F64(left[i] + right[i]) / scale)
   }
 
   var best = 0, least_area = F64.infinity()
@@ -53,7 +69,8 @@ inline fn reach(corners: [Spot], turn: fn(Spot) -> (i32, i32)) -> PerHeading {
   for corner in corners {
     (x, y) = turn(corner)
     for i in 0..heading_count {
-      farthest[i] = max(farthest[i], Int(x) * Int(cosines[i]) + Int(y) * Int(sines[i]))
+      along = Int(x) * Int(headings.cosines[i]) + Int(y) * Int(headings.sines[i])
+      farthest[i] = max(farthest[i], along)
     }
   }
 
