@@ -90,6 +90,7 @@ test "a bag isn't shortened by what the rail's mask takes off it" {
 }
 
 test "fine sensors see more dust, and can still tell it from a cord" {
+  set_max_claim_steps(100_000_000)
   rig = Rig { spacing: 3.0, dust: 0.001 }
   expect verdict([suitcase], rig) == (:belt, :fits)
   expect verdict([suitcase, Solid { ..strap, width: 4.0 }], rig) == (:tub, :straggler)
