@@ -77,33 +77,51 @@ Your own tests can use those too, from the `made_up` module.
     all black               -                    carry by hand: nothing solid was seen
 
 ## How it works
-1. Vector loops move each point into the belt's frame, and mask out the belt and the rails.
-2. The rest make a height map of 10 mm cells. The body is whatever is at least about 90 mm wide.
-   Other points are stragglers, or specks if they're alone.
-3. A vector loop turns the body's outline through 1,024 headings, in exact integers, to find the
-   box with the least floor area. The box is then fitted to every body point.
+1. Vector loops move each point into the belt's frame, and mask out the belt and the rails. The
+   rest are marked on a height map of 10 mm cells.
+2. The body is whatever is at least about 90 mm wide on that map. Other points are stragglers, or
+   specks if they're alone.
+3. Only the corners of the body's convex hull can touch a box. A vector loop turns them through
+   1,024 headings, in exact integers, to find the box with the least floor area.
 4. Patches beside the bag where neither bag nor belt was seen count as places where it may go on.
 
-On one core of a Xeon server, 1.2 million points (four VGA sensors) take 7 to 11 ms from points to
-decision, and 8 million take 50 to 60 ms. bench/main.stet measures that.
+## Speed
+A large scan is shared among up to four cores, and the answers are the same on any number. Pass
+each sensor's points in one call, since a batch of under 32,768 stays on one core.
+
+bench/check_in.stet times 1,000 bags, each of 1.2 million points from four VGA cameras. On a virtual
+machine with four AMD EPYC cores, a bag takes this long from points to decision:
+
+| Cores | AVX-512 | AVX2 |
+|-|-|-|
+| 4 | 0.6 ms | 0.8 ms |
+| 1 | 1.1 ms | 1.7 ms |
+
+The run needs about 6 MB beyond the sensors' points. If other work keeps taking the cores away,
+`STET_CORES=1` can be faster. bench/main.stet times other sizes and unusual inputs.
 
 ## What's proved
 These hold for every call that returns.
-- The box, whose faces are at whole millimeters, contains every point accepted as body, with an
-  eighth of a millimeter to spare. The overall box contains the stragglers too.
-- If a bag rides the belt, its body and stragglers are all in a box that's within the size limits.
-  If it gets a tub, its body's box fits the tub.
+- The overall box, whose faces are at whole millimeters, contains every straggler, with an eighth
+  of a millimeter to spare.
+- If a bag rides the belt, its body's box and its overall box are both within the size limits. If
+  it gets a tub, its body's box fits the tub.
 - A bag rides exactly when its findings say that it's well seen, in one piece, within the size
   limits and unlikely to jam. So one that's found to be poorly seen never rides. A scan with no
   measurement goes by hand.
 
 ## What's only tested
+- That both boxes contain every point accepted as body, which depends on finding the hull. It's
+  stated in two `tested` claims, on `Measurement` and `inspect`.
 - The order of the points and sensors never changes the decision, the boxes or the findings. Each
   step only counts points or takes their least or greatest, and tests shuffle random scans.
 - Moving and masking the points, and that the eighth of a millimeter covers their rounding.
 - Telling body, stragglers and specks apart, finding the snuggest heading, working out how round
-  and how well seen a bag is, and which reason is given. Tests compare the loops with plain
-  versions, and check the decisions on random made-up bags whose true shapes are known.
+  and how well seen a bag is, and which reason is given. Tests compare whole measurements with
+  those of a plain version, in core/plain.tests, and check the decisions on random made-up bags
+  whose true shapes are known.
+- That the answers are the same on any number of cores, and with or without AVX-512.
+  test/check_in.sh runs the built code in each way.
 - That no input causes a panic. Indexes and sums that aren't proved are checked at run time.
 
 It has never been tried on real sensors.
