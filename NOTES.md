@@ -23,8 +23,9 @@
 - The tips of a bag's sharp corners are listed as stragglers. They lie in or just outside its box.
 - Gaps of up to two cells are filled in. So two bags that close are one piece, and sensors whose
   rays are much farther apart than that see nothing solid.
-- A speck is a point with fewer than 3 points in the 60 mm cube around it, itself included. With
-  finer sensors, it's fewer than half a cell of the body has.
+- A speck is a point off the body with fewer than 3 such points in the 60 mm cube around it, itself
+  included. Dust raises that number: to 4 if the scan has 50 of those specks, 5 at 150, 6 at 450, 7
+  at 1,350 and 8 at 4,000. It's never raised past the number of points in half a cell of the body.
 - Dust that's thick enough to look solid sends the bag by hand, but the reason may be its size.
 - A bag that comes up to a rail's mask is taken to reach the rail, for its possible size.
 - A point below the belt, or one that's all zeros or isn't finite, is ignored. It doesn't show that

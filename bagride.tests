@@ -95,3 +95,46 @@ test "fine sensors see more dust, and can still tell it from a cord" {
   expect verdict([suitcase], rig) == (:belt, :fits)
   expect verdict([suitcase, Solid { ..strap, width: 4.0 }], rig) == (:tub, :straggler)
 }
+
+// Points in a level rectangle, in the belt's frame.
+fn sheet(x: (Int, Int), y: (Int, Int), z: Int, spacing: Int) -> List<Point> {
+  var points = List<Point>()
+  for across in y.0..=y.1 by spacing {
+    for along in x.0..=x.1 by spacing {
+      points.push(Point { x: F32(along), y: F32(across), z: F32(z) })
+    }
+  }
+
+  points
+}
+
+fn verdict_on(batches: [List<Point>]) -> (Handling, Reason) {
+  var scan = Scan()
+  pose = Pose([[1.0, 0.0, 0.0], [0.0, 1.0, 0.0], [0.0, 0.0, 1.0]], [0.0, 0.0, 0.0])
+  for points in batches { scan.add(pose, points) }
+  decision = inspect(scan).decision
+  (decision.handling, decision.reason)
+}
+
+fn lid(spacing: Int) -> List<Point> { sheet((-300, 300), (-200, 200), 250, spacing) }
+
+fn bare_belt(spacing: Int) -> List<Point> { sheet((-800, 800), (-530, 530), 0, spacing) }
+
+test "a close-up of the lid doesn't turn a rod into specks" {
+  set_max_claim_steps(100_000_000)
+  (spacing, width) = each((10, 20), (10, 0), (20, 0))
+  rod = sheet((300, 700), (0, width), 100, spacing)
+  expect verdict_on([bare_belt(spacing), lid(spacing), rod]) == (:tub, :straggler)
+  expect verdict_on([bare_belt(spacing), lid(spacing), rod, lid(1)]) == (:tub, :straggler)
+  expect verdict_on([bare_belt(spacing), lid(spacing), lid(1)]) == (:belt, :fits)
+}
+
+test "nor does it in the thickest dust" {
+  set_max_claim_steps(100_000_000)
+  var dust = List<Point>()
+  for z in 310..970 by 40 { dust.append(sheet((-700, 700), (-440, 440), z, 60)) }
+  rod = sheet((300, 700), (0, 10), 100, 10)
+  expect dust.size > 5000
+  expect verdict_on([bare_belt(10), lid(1), dust, rod]) == (:tub, :straggler)
+  expect verdict_on([bare_belt(10), lid(1), dust]) == (:belt, :fits)
+}

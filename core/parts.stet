@@ -177,7 +177,7 @@ pub fn Parts.list_body(self, spots: [Spot], edit body: List<Spot>) {
 pub fn Parts.stragglers(self, spots: [Spot], area: Size) -> List<Spot> {
   claim result.size <= @loose.size
 
-  // Finer sensors see more dust, so a straggler needs as much company as half a cell of the body.
-  least = if area == 0 { 3 } else { max(3, (spots.size - @loose.size) / (2 * area)) }
-  without_specks(@loose.map(index => spots[index]), least)
+  // Coarse sensors see little of a strap, so as many spots as half a cell of the body has will do.
+  body_like = if area == 0 { 0 } else { (spots.size - @loose.size) / (2 * area) }
+  without_specks(@loose.map(index => spots[index]), body_like)
 }

@@ -64,7 +64,7 @@ pub fn measure(scan: Scan) -> Measurement? {
   }
 
   if body.is_empty() { return none }
-  stragglers = without_specks(loose, max(3, body.size / (2 * solid.count(top => top > 0))))
+  stragglers = without_specks(loose, body.size / (2 * solid.count(top => top > 0)))
   (unseen, seen_percent, reaches_edge) = survey(solid, stragglers, scan)
   box = snug_box(body)
   overall_box = box.grown(stragglers)
@@ -126,19 +126,23 @@ fn count_pieces(take solid: List<i16>, row: Int) -> Int {
   count
 }
 
-pub fn without_specks(spots: [Spot], least: Int) -> List<Spot> {
+pub fn without_specks(spots: [Spot], body_like: Int) -> List<Spot> {
   var counts = Map<(Int, Int, Int), Int>()
   for spot in spots { counts.increment(cube_of(spot)) }
-  spots.filter(spot => {
-    (x, y, z) = cube_of(spot)
-    var total = 0
-    for k in 0..27 {
-      total += counts.get((x + k % 3 - 1, y + k / 3 % 3 - 1, z + k / 9 - 1)) else 0
-      if total >= least { break }
-    }
+  lonely_count = spots.count(spot => not has_company(counts, spot, 3))
+  more_than_dust = 3 + [50, 150, 450, 1350, 4000].count(step => lonely_count >= step)
+  spots.filter(spot => has_company(counts, spot, body_like.clamp(3, more_than_dust)))
+}
 
-    total >= least
-  })
+fn has_company(counts: Map<(Int, Int, Int), Int>, spot: Spot, least: Int) -> Bool {
+  (x, y, z) = cube_of(spot)
+  var total = 0
+  for k in 0..27 {
+    total += counts.get((x + k % 3 - 1, y + k / 3 % 3 - 1, z + k / 9 - 1)) else 0
+    if total >= least { break }
+  }
+
+  total >= least
 }
 
 fn cube_of(spot: Spot) -> (Int, Int, Int) {

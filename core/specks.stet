@@ -4,19 +4,36 @@ import ./boxes { Spot, ticks_per_mm }
 
 const cube_ticks = 20 * ticks_per_mm
 
-// A spot is a speck if its cube and the 26 around it have fewer than `least` spots, itself
-// included.
-pub fn without_specks(spots: [Spot], least: Int) -> List<Spot> {
+// A spot's company is the spots in its cube and the 26 around it, itself included. With less than
+// the first of these it's lonely, and always a speck. With the second it never is one.
+const least_company = 3
+const ample_company = 8
+
+// The company that dust seldom has by chance, in a scan with this many lonely spots.
+table more_than_dust(lonely_count: Size) -> Int {
+  0..=49      => least_company
+  50..=149    => 4
+  150..=449   => 5
+  450..=1349  => 6
+  1350..=3999 => 7
+  else        => ample_company
+}
+
+// A spot is kept if it has more company than this scan's dust would, or as much as `body_like`.
+// That alone wouldn't do, since a close-up of the body raises it past what a real strap has.
+pub fn without_specks(spots: [Spot], body_like: Int) -> List<Spot> {
   claim result.size <= spots.size
 
   if spots.is_empty() { return [] }
   var census = Census(spots)
   homes = spots.map(spot => census.add(spot))
-  has_company = census.cubes.map(cube => census.has_company(cube, least))
+  companies = census.cubes.map(cube => census.company(cube))
+  lonely_count = homes.count(home => companies[home] < least_company)
+  least = max(least_company, min(body_like, more_than_dust(lonely_count)))
 
   var kept = List<Spot>()
   for i, spot in spots {
-    if has_company[homes[i]] { kept.push(spot) }
+    if companies[homes[i]] >= least { kept.push(spot) }
   }
 
   kept
@@ -67,8 +84,9 @@ fn Census.add(edit self, spot: Spot) -> CubeIndex {
   at
 }
 
-fn Census.has_company(self, cube: Cube, least: Int) -> Bool {
-  if cube.count == 0 { return false }
+// It stops counting at `ample_company`.
+fn Census.company(self, cube: Cube) -> Int {
+  if cube.count == 0 { return 0 }
 
   // Its own stack comes first, since that's often enough.
   var total = 0
@@ -79,8 +97,8 @@ fn Census.has_company(self, cube: Cube, least: Int) -> Bool {
       at = @cubes[at].below
     }
 
-    if total >= least { return true }
+    if total >= ample_company { return ample_company }
   }
 
-  false
+  total
 }
