@@ -2,6 +2,9 @@
 
 import cpu/simd512
 import ./boxes { Spot }
+import ./walls { Wall }
+
+part proofs/outlines
 
 // Only the outermost two spots at each x can be corners of the hull, so only they are kept.
 pub type Outline {
@@ -18,6 +21,12 @@ pub fn Outline.new(first_x: i16, last_x: i16) -> Outline {
 
   nothing = List.filled(Int(last_x) - first_x + 1, i16.min_value())
   Outline { first_x, left: nothing, right: nothing }
+}
+
+// Says that this place is between the outermost two at its x.
+pub spec fn Outline.spans(self, x: i16, y: i16) -> Bool {
+  at = x - @first_x
+  0 <= at < @left.size and -1 - @right[at] <= y <= @left[at]
 }
 
 pub inline fn Outline.add(edit self, x: i16, y: i16) {
@@ -40,26 +49,68 @@ pub data Hull { left: List<Spot>, right: List<Spot> }
 
 // Gives each corner this z. The outline must have a spot.
 pub fn Outline.hull(self, z: i16) -> Hull {
-  var first = 0, last = @left.size - 1
-  while @left[first] < ~@right[first] { first += 1 }
-  while @left[last] < ~@right[last] { last -= 1 }
-
-  Hull {
-    left: corners(@left, first, last).map(at => Spot { x: i16(@first_x + at), y: @left[at], z }),
-    right: corners(@right, first, last)
-      .map(at => Spot { x: i16(@first_x + at), y: ~@right[at], z }),
+  claim every corner in result.left { corner.z == z }
+  claim every wall: Wall, x: i16, y: i16 {
+    if wall.hides_all(result.left) and wall.hides_all(result.right) and @spans(x, y) {
+      wall.hides(x, y)
+    }
   }
+
+  var first = 0, last = @left.size - 1
+  while @left[first] < ~@right[first] {
+    invariant every at in 0..first { at < @left.size and @left[at] < -1 - @right[at] }
+
+    first += 1
+  }
+
+  while @left[last] < ~@right[last] {
+    invariant last < @left.size
+    invariant every at in last + 1..@left.size { at >= 0 and @left[at] < -1 - @right[at] }
+
+    last -= 1
+  }
+
+  (left, right) = (corners(@left, first, last), corners(@right, first, last))
+  hull = Hull {
+    left: left.map(at => Spot { x: i16(@first_x + at), y: @left[at], z }),
+    right: right.map(at => Spot { x: i16(@first_x + at), y: ~@right[at], z }),
+  }
+
+  prove every wall: Wall, x: i16, y: i16 {
+    if wall.hides_all(hull.left) and wall.hides_all(hull.right) and @spans(x, y) {
+      wall.hides(x, y)
+    }
+  } by {
+    prove every i, at in left {
+      hull.left[i].x == @first_x + at and hull.left[i].y == @left[at]
+    }
+
+    prove every i, at in right {
+      hull.right[i].x == @first_x + at and hull.right[i].y == -1 - @right[at]
+    }
+
+    sides_hide_place(self, left, right, wall, x, y)
+  }
+
+  hull
 }
 
 // This is quickhull. Whatever is farthest above the line between two corners is a corner too.
 fn corners(side: [i16], first: Size, last: Size) -> List<Size> {
+  claim is_path(side, result) and result[0] == first and result[result.size - 1] == last
+  require first < side.size
+
   var found: List<Size> = [first], ahead: List<Size> = [last]
   while ahead.last() is some(to) {
+    invariant is_path(side, found) and found[0] == first
+    invariant if ahead.is_empty() { found[found.size - 1] == last } else { ahead[0] == last }
+
     from = found[found.size - 1]
     farthest = farthest_above(side[from..to + 1])
     if farthest > 0 {
       ahead.push(from + farthest)
     } else {
+      proof edge_of_slice(side, from, to)
       found.push(to)
       _ = ahead.pop()
     }
@@ -72,6 +123,7 @@ fn corners(side: [i16], first: Size, last: Size) -> List<Size> {
 // none is above it.
 simd fn farthest_above(ys: [i16]) -> Size {
   require 1 <= ys.size <= 1 << 16
+  claim if result == 0 { is_edge(ys, 0, ys.size - 1) }
 
   simd512.enable()
   (run, rise) = (ys.size - 1, Int(ys[ys.size - 1]) - ys[0])
@@ -79,6 +131,10 @@ simd fn farthest_above(ys: [i16]) -> Size {
   // A score has its index in its low bits, so that one maximum finds both. The first wins a tie.
   var best = Int.min_value()
   for at, y in ys {
+    invariant every i in 0..at { (ys[i] * run - i * rise) * 65_536 + (65_535 - i) <= best }
+    invariant at > 0 or best == Int.min_value()
+    invariant if at > 0 and best & 65_535 == 65_535 { best == ys[0] * run * 65_536 + 65_535 }
+
     best = max(best, (Int(y) * run - at * rise) * 65_536 + (65_535 - at))
   }
 
