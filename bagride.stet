@@ -18,6 +18,7 @@ pub type Belt = scans.Belt
 pub type Limits = decisions.Limits
 pub type Point = poses.Point
 pub type Pose = poses.Pose
+pub type Ray = scans.Ray
 pub type Scan = scans.Scan
 
 // What comes out.

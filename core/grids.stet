@@ -21,6 +21,7 @@ pub type Layout {
   pub readonly columns: Int where 1 <= it <= 1000,
   pub readonly rows: Int where 1 <= it <= 1000,
 }
+  claim @columns * cell_ticks >= -2 * @first_x and @rows * cell_ticks >= -2 * @first_y
 
 pub fn Layout.new(half_length: HalfSide, half_width: HalfSide) -> Layout {
   Layout {
@@ -31,7 +32,40 @@ pub fn Layout.new(half_length: HalfSide, half_width: HalfSide) -> Layout {
   }
 }
 
-pub inline fn Layout.cell_of(self, spot: Spot) -> i32 { @cell_at(spot.x, spot.y) }
+// Says that a spot is above the belt, in a cell that has neighbors on every side.
+pub spec fn Layout.has_inside(self, spot: Spot) -> Bool {
+  spot.z > 0
+    and cell_ticks <= spot.x - @first_x < (@columns - 1) * cell_ticks
+    and cell_ticks <= spot.y - @first_y < (@rows - 1) * cell_ticks
+}
+
+// The z of the highest spot in a cell, or else 0.
+pub spec fn Layout.top_at(self, spots: [Spot], cell: Int) -> Int {
+  claim result >= 0
+  claim every spot in spots {
+    if @cell_of(spot) == cell { spot.z <= result }
+  }
+
+  claim result == 0 or (any spot in spots { @cell_of(spot) == cell and spot.z == result })
+
+  last = spots.last() else return 0
+  max(@top_at(spots[..spots.size - 1], cell), if @cell_of(last) == cell { Int(last.z) } else { 0 })
+}
+
+pub proof fn top_of_both(layout: Layout, a: [Spot], b: [Spot]) {
+  claim every cell: Int {
+    layout.top_at(a + b, cell) == max(layout.top_at(a, cell), layout.top_at(b, cell))
+  }
+}
+
+pub inline fn Layout.cell_of(self, spot: Spot) -> i32 {
+  claim if @has_inside(spot) {
+    result == (spot.y - @first_y) / cell_ticks * @columns + (spot.x - @first_x) / cell_ticks
+      and result >= 0
+  }
+
+  @cell_at(spot.x, spot.y)
+}
 
 // The answer means nothing for a place outside the area. This works in 32 bits, to suit vectors.
 pub inline fn Layout.cell_at(self, x: Ticks, y: Ticks) -> i32 {
@@ -66,6 +100,13 @@ pub data Grid { layout: Layout, cells: List<i16> }
 
 pub fn Grid.new(layout: Layout) -> Grid {
   Grid { layout, cells: List.filled(layout.columns * layout.rows, i16(0)) }
+}
+
+// Says that each cell has the height of its highest spot.
+pub spec fn Grid.is_map_of(self, spots: [Spot]) -> Bool {
+  @cells.size == @layout.columns * @layout.rows
+    and (every spot in spots { @layout.has_inside(spot) })
+    and (every cell, height in @cells { height == @layout.top_at(spots, cell) })
 }
 
 pub fn Grid.clear_border(edit self) {

@@ -146,7 +146,7 @@ inline fn Block.load(edit self, spots: [Spot], limits: Grid) {
   require spots.size <= block_size
 
   for at, spot in spots {
-    @places[at] = rows.place(u32.wrap(spot.x), u32.wrap(spot.y))
+    @places[at] = rows.place(spot.x, spot.y)
     @heights[at] = spot.z
     @cells[at] = u32.wrap(limits.layout.cell_of(spot))
   }

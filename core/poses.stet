@@ -59,4 +59,6 @@ inline fn coordinate(row: [F32; 4], point: Point) -> F32 {
   point.x * row[0] + point.y * row[1] + point.z * row[2] + row[3]
 }
 
-fn nearest_tick(ticks: F32) -> i16 { i16(ticks.round_half_even().to_int_clamped(-32_768, 32_767)) }
+internal inline fn nearest_tick(ticks: F32) -> i16 {
+  i16(ticks.round_half_even().to_int_clamped(-32_768, 32_767))
+}

@@ -7,6 +7,8 @@ import ./rows { lanes }
 import ./sharing { share_count }
 import ./sieves { Maps, Sieve, Zone }
 
+part proofs/scans
+
 // The part of a conveyor that's scanned, in millimeters. The belt's frame has its origin in the
 // middle of it, on the belt's surface. The ranges keep all of it within what a Spot can hold.
 pub data Belt {
@@ -41,6 +43,32 @@ pub type Scan {
   internal readonly layout: Layout,
   // Each core marks maps of its own, which are only combined when they're read.
   shares: List<Share>,
+  // Every point that was added, in order. Only claims can read it.
+  pub readonly rays: ProofOnly<List<Ray>>,
+}
+  claim @layout == @belt.zone().layout() and @shares.size <= share_count
+  claim @spots == @belt.spots_of(@rays)
+  claim every spot in @spots { @layout.has_inside(spot) }
+  claim every cell: Int { height_in(@shares, cell) == @layout.top_at(@spots, cell) }
+  claim every cell: Int { has_belt_in(@shares, cell) == @belt.is_seen_by(@rays, cell) }
+
+// A point, and the pose of the sensor that saw it.
+pub data Ray { pose: Pose, point: Point }
+
+pub spec fn rays_of(pose: Pose, points: [Point]) -> [Ray] {
+  points.map(point => Ray { pose, point })
+}
+
+// The spots of the points that are neither belt nor rail, and are in the scanned space.
+pub spec fn Belt.spots_of(self, rays: [Ray]) -> [Spot] {
+  rays
+    .filter(ray => Sieve(ray.pose, @zone()).keeps(ray.point))
+    .map(ray => ray.pose.place(ray.point))
+}
+
+// Says that one of the points shows the belt or a rail in this cell.
+pub spec fn Belt.is_seen_by(self, rays: [Ray], cell: Int) -> Bool {
+  any ray in rays { Sieve(ray.pose, @zone()).shows_belt(ray.point, cell) }
 }
 
 // One core's share of the work.
@@ -54,64 +82,147 @@ data Share {
 // A bag is in the middle of a sensor's view, and costs more than the belt does. So each share gets
 // strips from all over.
 const strips_each = 4
+const strip_count = strips_each * share_count
 
 // Fewer points than this are done sooner on one core.
 const least_shared = 32_768
 
 pub fn Scan.new(belt: Belt = Belt {}) -> Scan {
-  zone = belt.zone()
-  Scan { belt, spots: [], layout: Layout(zone.half_length, zone.half_width), shares: [] }
+  Scan { belt, spots: [], layout: belt.zone().layout(), shares: [], rays: proof_only([]) }
 }
 
 // Adds one sensor's points, or some of them. Pass all that it saw, including the belt. A point
 // that's all zeros or isn't finite is a ray that didn't return, and is skipped.
 pub fn Scan.add(edit self, pose: Pose, points: [Point]) {
-  sieve = Sieve(pose, @belt.zone(), @layout)
+  claim @belt == old @belt and identical(@rays, old @rays + rays_of(pose, points))
+
+  sieve = Sieve(pose, @belt.zone())
   if points.size < least_shared {
-    @shares.grow_to(1, Share {})
-    sieve.sift(points, edit @spots, edit @shares[0].maps)
-    return
+    sift_alone(sieve, points, edit @spots, edit @shares)
+  } else {
+    sift_together(sieve, points, edit @spots, edit @shares)
   }
 
-  @shares.grow_to(share_count, Share {})
-  for edit share in @shares {
-    share.maps.reserve(@layout)
+  proof one_more_batch(@belt, @rays, pose, points)
+  proof sieves.kept_spots_are_inside(sieve, points)
+  proof grids.top_of_both(@layout, old @spots, sieve.spots_of(points))
+  @rays = proof_only(@rays + rays_of(pose, points))
+}
+
+inline fn sift_alone(
+  sieve: Sieve,
+  points: [Point],
+  edit spots: List<Spot>,
+  edit shares: List<Share>,
+) {
+  claim spots == old spots + sieve.spots_of(points)
+  claim have_marked(sieve, points, old shares, shares) and shares.size == max(old shares.size, 1)
+
+  shares.grow_to(1, Share {})
+  spec grown = shares
+  proof same_maps(old shares, grown)
+  sieve.sift(points, edit spots, edit shares[0].maps)
+  proof first_share_marked(sieve, points, grown, shares)
+}
+
+fn sift_together(sieve: Sieve, points: [Point], edit spots: List<Spot>, edit shares: List<Share>) {
+  proved require shares.size <= share_count
+  claim spots == old spots + sieve.spots_of(points)
+  claim have_marked(sieve, points, old shares, shares) and shares.size == share_count
+
+  shares.grow_to(share_count, Share {})
+  spec grown = shares
+  for edit share in shares {
+    invariant shares.size == share_count
+      and (every j in 0..share_count { shares[j].maps == grown[j].maps })
+
+    share.maps.reserve(sieve.layout)
     share.spots.clear()
     share.spots.reserve_exact(points.size / (4 * share_count))
   }
 
-  @shares = sharing.each(@shares.take(), (i, edit share) => share.sift_strips(i, sieve, points))
+  spec before = shares
+  proof same_maps(old shares, before)
+  shares = sharing.each(shares.take(), (i, edit share) => share.sift_strips(i, sieve, points))
+  prove have_sifted(sieve, points, before, shares)
+  proof all_shares_marked(sieve, points, before, shares)
+  join_strips(shares, edit spots)
+  proof strips_in_order(sieve, points, before, shares, strip_count)
+}
 
-  size = @spots.size + @shares.sum(share => share.spots.size)
-  @spots.reserve(sharing.room_for(size) - @spots.size)
-  for strip in 0..strips_each {
-    for share in @shares {
-      @spots.extend(share.spots[share.ends[strip]..share.ends[strip + 1]])
-    }
+// Appends the shares' spots, in the order that their points had.
+inline fn join_strips(shares: [Share], edit spots: List<Spot>) {
+  proved require shares.size == share_count
+  claim spots == old spots + joined(shares, strip_count)
+
+  size = spots.size + shares.sum(share => share.spots.size)
+  spots.reserve(sharing.room_for(size) - spots.size)
+  for strip in 0..strip_count {
+    invariant spots == old spots + joined(shares, strip)
+
+    (share, turn) = (shares[strip % share_count], strip / share_count)
+    spots.extend(share.spots[share.ends[turn]..share.ends[turn + 1]])
   }
 }
 
+// Where one of a batch's strips starts. The shares take turns at them.
+inline fn start_of(strip: Int, point_count: Size) -> Size {
+  require 0 <= strip <= strip_count
+
+  min(strip * point_count.ceil_div(strip_count).round_up(lanes), point_count)
+}
+
 fn Share.sift_strips(edit self, share_index: Int, sieve: Sieve, points: [Point]) {
-  strip_size = points.size.ceil_div(share_count * strips_each).round_up(lanes)
-  for strip in 0..strips_each {
-    start = min((strip * share_count + share_index) * strip_size, points.size)
-    sieve.sift(points[start..min(start + strip_size, points.size)], edit @spots, edit @maps)
-    @ends[strip + 1] = @spots.size
+  require 0 <= share_index < share_count
+  claim @has_sifted(share_index, strips_each, sieve, points, old @maps)
+
+  @ends[0] = @spots.size
+  for turn in 0..strips_each {
+    invariant @has_sifted(share_index, turn, sieve, points, old @maps)
+      and @ends[turn] == @spots.size
+
+    strip = turn * share_count + share_index
+    spec before = self
+    sieve.sift(
+      points[start_of(strip, points.size)..start_of(strip + 1, points.size)],
+      edit @spots,
+      edit @maps,
+    )
+    @ends[turn + 1] = @spots.size
+    proof one_more_strip(before, self, share_index, turn, sieve, points, old @maps)
   }
 }
 
 // The height of the highest spot in each cell.
 internal simd fn Scan.heights(self) -> Grid {
+  claim result.is_map_of(@spots) and result.layout == @layout
+
   var grid = Grid(@layout)
-  for share in @shares { raise(edit grid.cells, share.maps.heights, height => height) }
+  for i, share in @shares {
+    invariant grid.layout == @layout and grid.cells.size == @layout.columns * @layout.rows
+    invariant every cell, height in grid.cells { height == height_in(@shares[..i], cell) }
+
+    raise(edit grid.cells, share.maps.heights, height => height)
+  }
+
   grid
 }
 
 // Has a 1 where the belt or a rail was seen.
 internal simd fn Scan.belt_seen(self) -> Grid {
+  claim result.layout == @layout and result.cells.size == @layout.columns * @layout.rows
+  claim every cell, value in result.cells {
+    value == if @belt.is_seen_by(@rays, cell) { 1 } else { 0 }
+  }
+
   var grid = Grid(@layout)
-  for share in @shares {
-    raise(edit grid.cells, share.maps.belt_seen, seen => i16(seen))
+  for i, share in @shares {
+    invariant grid.layout == @layout and grid.cells.size == @layout.columns * @layout.rows
+    invariant every cell, value in grid.cells {
+      value == if has_belt_in(@shares[..i], cell) { 1 } else { 0 }
+    }
+
+    raise(edit grid.cells, share.maps.belt_seen, seen => i16(min(seen, 1)))
   }
 
   grid
@@ -119,6 +230,14 @@ internal simd fn Scan.belt_seen(self) -> Grid {
 
 inline fn raise<T: Plain>(edit cells: [i16], map: [T], value_of: fn(T) -> i16) {
   require map.size <= cells.size
+  claim every cell, value in cells {
+    value
+      == if cell < map.size {
+        max((old cells)[cell], value_of(map[cell]))
+      } else {
+        (old cells)[cell]
+      }
+  }
 
   for cell, item in map { cells[cell] = max(cells[cell], value_of(item)) }
 }

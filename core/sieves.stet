@@ -4,37 +4,46 @@
 // since the processor can't overlap as many of its passes.
 
 import masks
-import cpu/filters
 import cpu/simd512
 import ./boxes { Spot }
 import ./grids { Layout, cell_ticks }
-import ./poses { Point, Pose }
+import ./poses { Point, Pose, nearest_tick }
 import ./rows { Row, lanes }
+
+part proofs/sieves
 
 // A Belt's surfaces and limits, in ticks.
 internal data Zone {
-  half_length: i32,
-  half_width: i32,
+  half_length: i32 where 1 <= it <= 32_000,
+  half_width: i32 where 1 <= it <= 32_000,
   ceiling: i32,
   belt_half_width: i32,
-  rail_top: i32,
-  clearance: i32,
+  rail_top: i32 where 0 <= it <= 40_000,
+  clearance: i32 where 0 <= it <= 800,
 }
+
+internal fn Zone.layout(self) -> Layout { Layout(@half_length, @half_width) }
 
 // For each cell, the height of its highest spot, and a 1 if the belt or a rail was seen there.
 // They're empty until they're first marked.
 internal data Maps { heights: List<i16> = [], belt_seen: List<u8> = [] }
 
+internal spec fn Maps.height(self, cell: Int) -> Int { max(@heights.get(cell) else 0, 0) }
+
+internal spec fn Maps.has_belt(self, cell: Int) -> Bool { (@belt_seen.get(cell) else 0) != 0 }
+
 // Allocates them, without touching their memory.
 internal fn Maps.reserve(edit self, layout: Layout) {
+  claim self == old self
+
   @heights.reserve_exact(layout.columns * layout.rows - @heights.size)
   @belt_seen.reserve_exact(layout.columns * layout.rows - @belt_seen.size)
 }
 
 // A Zone as one sensor sees it. Its limits are for coordinates that haven't been rounded yet.
 internal type Sieve {
-  pose: Pose,
-  layout: Layout,
+  internal readonly pose: Pose,
+  internal readonly layout: Layout,
   half_length: F32,
   half_width: F32,
   floor: F32,
@@ -43,12 +52,15 @@ internal type Sieve {
   belt_top: F32,
   rail_top: F32,
 }
+  claim @half_length <= F32(-@layout.first_x) - 150.0
+    and @half_width <= F32(-@layout.first_y) - 150.0
+  claim @belt_top >= 0.5 and @rail_top >= 0.5
 
-internal fn Sieve.new(pose: Pose, zone: Zone, layout: Layout) -> Sieve {
+internal fn Sieve.new(pose: Pose, zone: Zone) -> Sieve {
   // All of a Zone's numbers are even, so whatever is exactly half a tick from one is rounded to it.
   Sieve {
     pose,
-    layout,
+    layout: zone.layout(),
     half_length: F32(zone.half_length) - 0.5,
     half_width: F32(zone.half_width) - 0.5,
     // A point below the belt is a reflection, which doesn't show that the belt is clear.
@@ -67,19 +79,24 @@ const block_rows = block_size / lanes
 type RowCount = Int where 0 <= it <= block_rows
 type RowIndex = u8 where it < block_rows
 
-// A point's fate is one of these, or else the cell where it shows the belt or a rail. The first two
-// cells are in the border, so they can't be mistaken.
-const dropped: u32 = 0
-const kept: u32 = 1
+// A point's fate is the cell where it shows the belt or a rail, or else one of these, which are
+// past any cell.
+const dropped: u32 = 1 << 22
+const kept: u32 = dropped + 1
 
 // A list that's filled by whole rows needs room for one past its end, and weaving takes two.
 const list_size = block_size + 2 * lanes
 
-data Block {
+// A block's points in the belt's frame, before they're rounded.
+data Moved {
   x: [F32; block_size] = [0.0; block_size],
   y: [F32; block_size] = [0.0; block_size],
   z: [F32; block_size] = [0.0; block_size],
   fates: [u32; block_size] = [0; block_size],
+}
+
+data Block {
+  moved: Moved = Moved {},
   // Cells to mark on a map, and for the map of heights, how high to raise each one.
   cells: [u32; list_size] = [0; list_size],
   peaks: [u32; list_size] = [0; list_size],
@@ -91,89 +108,229 @@ data Block {
   kept_lanes: [u16; block_rows] = [0; block_rows],
 }
 
+internal spec fn Sieve.keeps(self, point: Point) -> Bool { @fate_of(point) == kept }
+
+// The spots that these points become.
+internal spec fn Sieve.spots_of(self, points: [Point]) -> [Spot] {
+  points.filter(point => @keeps(point)).map(point => @pose.place(point))
+}
+
+// Says that the point shows the belt or a rail in this cell.
+internal spec fn Sieve.shows_belt(self, point: Point, cell: Int) -> Bool {
+  cell < dropped and @fate_of(point) == cell
+}
+
+// Says that the maps changed by just what these points show.
+internal spec fn Sieve.has_marked(self, points: [Point], before: Maps, after: Maps) -> Bool {
+  (every cell: Int {
+    after.height(cell) == max(before.height(cell), @layout.top_at(@spots_of(points), cell))
+  })
+    and (every cell: Int {
+      after.has_belt(cell)
+        == (before.has_belt(cell) or (any point in points { @shows_belt(point, cell) }))
+    })
+}
+
 // Appends the points that are neither belt nor rail to `spots`, and marks all of them on the maps.
 internal fn Sieve.sift(self, points: [Point], edit spots: List<Spot>, edit maps: Maps) {
+  claim spots == old spots + @spots_of(points)
+  claim @has_marked(points, old maps, maps)
+
   maps.heights.grow_to(@layout.columns * @layout.rows, 0)
   maps.belt_seen.grow_to(@layout.columns * @layout.rows, 0)
 
   whole = points.size - points.size % lanes
-  if whole > 0 { @sift_rows(points[..whole], edit spots, edit maps) }
-  for point in points[whole..] {
-    (x, y, z) = @pose.unrounded(point)
-    fate = if has_returned(point) { @fate_at(x, y, z) } else { dropped }
-    if fate == kept {
-      spot = @pose.place(point)
-      spots.push(spot)
-      edit height = maps.heights[@layout.cell_of(spot)]
-      height = max(height, spot.z)
-    } else if fate != dropped {
-      maps.belt_seen[fate] = 1
-    }
+  prove @has_marked(points[..0], old maps, maps)
+  spec grown = maps
+  if whole > 0 {
+    @sift_rows(points[..whole], edit spots, edit maps)
+    proof marks_add_up(self, points, 0, whole, old maps, grown, maps)
+  }
+
+  for at in whole..points.size {
+    invariant spots == old spots + @spots_of(points[..at])
+    invariant @has_marked(points[..at], old maps, maps)
+
+    spec before = maps
+    @sift_one(points[at], edit spots, edit maps)
+    prove identical(points[at..at + 1], [points[at]])
+    proof marks_add_up(self, points, at, at + 1, old maps, before, maps)
+  }
+}
+
+inline fn Sieve.sift_one(self, point: Point, edit spots: List<Spot>, edit maps: Maps) {
+  claim spots == old spots + @spots_of([point])
+  claim @has_marked([point], old maps, maps)
+
+  fate = @fate_of(point)
+  if fate == kept {
+    spot = @pose.place(point)
+    spots.push(spot)
+    edit height = maps.heights[@layout.cell_of(spot)]
+    height = max(height, spot.z)
+    prove @spots_of([point]) == [spot]
+  } else if fate != dropped {
+    maps.belt_seen[fate] = 1
   }
 }
 
 simd fn Sieve.sift_rows(self, points: [Point], edit spots: List<Spot>, edit maps: Maps) {
   require points.size % lanes == 0
+  claim spots == old spots + @spots_of(points)
+  claim @has_marked(points, old maps, maps)
 
   simd512.enable()
 
   // A ray that didn't return looks like a point at the sensor, which is usually too high to count.
-  is_sensor_low = @pose.unrounded(Point { x: 0.0, y: 0.0, z: 0.0 }).2 < @ceiling
+  is_sensor_low = @is_sensor_low()
 
-  var block = Block {}, woven = [Spot { x: 0, y: 0, z: 0 }; list_size]
-  for start in 0..points.size by block_size {
+  var block = Block {}, woven = [Spot { x: 0, y: 0, z: 0 }; list_size], start = 0
+  while start < points.size {
+    invariant 0 <= start <= points.size and start % lanes == 0
+    invariant spots == old spots + @spots_of(points[..start])
+    invariant @has_marked(points[..start], old maps, maps)
+
     count: RowCount = min(points.size - start, block_size) / lanes
-    move_to_belt(points[start..], count, @pose, edit block)
-    if is_sensor_low {
-      drop_lost_rays(points[start..start + count * lanes], edit block)
-    }
-
-    @find_fates(count, edit block)
-    kept_row_count = mark_belt(count, edit block, edit maps.belt_seen)
-    if kept_row_count == 0 { continue }
-
-    size = pack(kept_row_count, edit block)
-    padded = size.round_up(2 * lanes)
-    weave(block.places[..padded], block.heights[..padded], edit woven[..padded])
-    spots.extend(woven[..size])
-    raise_heights(size, @layout, edit block, edit maps.heights)
+    end = start + count * lanes
+    spec before = maps
+    @judge(points[start..], count, is_sensor_low, edit block.moved)
+    prove identical(points[start..][..count * lanes], points[start..end])
+    @gather(points[start..end], count, edit block, edit woven, edit spots, edit maps)
+    proof marks_add_up(self, points, start, end, old maps, before, maps)
+    start = end
   }
+}
+
+inline fn Sieve.is_sensor_low(self) -> Bool {
+  @pose.unrounded(Point { x: 0.0, y: 0.0, z: 0.0 }).2 < @ceiling
+}
+
+// Moves the first `count` rows of the points, and finds their fates.
+inline fn Sieve.judge(
+  self,
+  points: [Point],
+  count: RowCount,
+  is_sensor_low: Bool,
+  edit moved: Moved,
+) {
+  require points.size >= count * lanes
+  proved require is_sensor_low == @is_sensor_low()
+  claim @has_judged(points[..count * lanes], moved)
+
+  move_to_belt(points, count, @pose, edit moved)
+  if is_sensor_low { drop_lost_rays(points[..count * lanes], edit moved) }
+  @find_fates(count, edit moved)
+  prove every at in 0..count * lanes {
+    moved.fates[at] == @fate_of(points[at])
+      and (moved.fates[at] != kept or spot_at(moved, at) == @pose.place(points[at]))
+  } by {
+    fate_in_block(self, points[at], moved.x[at], moved.y[at], moved.z[at])
+  }
+}
+
+// Appends a block's spots, and marks its points on the maps.
+inline fn Sieve.gather(
+  self,
+  points: [Point],
+  count: RowCount,
+  edit block: Block,
+  edit woven: [Spot; list_size],
+  edit spots: List<Spot>,
+  edit maps: Maps,
+) {
+  proved require points.size == count * lanes and @has_judged(points, block.moved)
+  claim spots == old spots + @spots_of(points)
+  claim @has_marked(points, old maps, maps)
+
+  spec found = @spots_of(points)
+  proof judged_spots(self, points, block.moved, points.size)
+  kept_row_count = mark_belt(count, edit block, edit maps.belt_seen)
+  prove every cell: Int {
+    maps.has_belt(cell)
+      == ((old maps).has_belt(cell) or (any point in points { @shows_belt(point, cell) }))
+  }
+
+  proof kept_rows_suffice(block.moved, block.kept_rows[..kept_row_count], count)
+  if kept_row_count == 0 {
+    prove found.is_empty()
+    return
+  }
+
+  size = pack(kept_row_count, edit block)
+  prove lists(block.places, block.heights, found) and size == found.size
+  padded = size.round_up(2 * lanes)
+  weave(block.places[..padded], block.heights[..padded], edit woven[..padded])
+  prove woven[..size] == found
+  spots.extend(woven[..size])
+  proof kept_spots_are_inside(self, points)
+  raise_heights(size, @layout, proof_only(found), edit block, edit maps.heights)
 }
 
 // How many points ahead memory is asked for.
 const lead = 256
 
 // Moves the first `count` rows of the points.
-inline fn move_to_belt(points: [Point], count: RowCount, pose: Pose, edit block: Block) {
+inline fn move_to_belt(points: [Point], count: RowCount, pose: Pose, edit moved: Moved) {
   require points.size >= count * lanes
+  claim every at in 0..count * lanes {
+    is_moved(pose, points[at], moved.x[at], moved.y[at], moved.z[at])
+  }
 
   for row in 0..count {
+    invariant every at in 0..row * lanes {
+      is_moved(pose, points[at], moved.x[at], moved.y[at], moved.z[at])
+    }
+
     // A row of points is three cache lines long.
     for k in [0, 5, 11] { points.prefetch(row * lanes + k + lead) }
     for k in 0..lanes {
+      invariant every at in 0..row * lanes + k {
+        is_moved(pose, points[at], moved.x[at], moved.y[at], moved.z[at])
+      }
+
       at = row * lanes + k
-      (block.x[at], block.y[at], block.z[at]) = pose.unrounded(points[at])
+      (moved.x[at], moved.y[at], moved.z[at]) = pose.unrounded(points[at])
     }
   }
 }
 
-inline fn drop_lost_rays(points: [Point], edit block: Block) {
+inline fn drop_lost_rays(points: [Point], edit moved: Moved) {
   require points.size <= block_size
+  claim every at, point in points {
+    identical(moved.z[at], if has_returned(point) { (old moved.z)[at] } else { F32.infinity() })
+  }
 
   for at, point in points {
-    block.z[at] = if has_returned(point) { block.z[at] } else { F32.infinity() }
+    moved.z[at] = if has_returned(point) { moved.z[at] } else { F32.infinity() }
   }
 }
 
 inline fn has_returned(point: Point) -> Bool { point.x.abs() + point.y.abs() + point.z.abs() > 0.0 }
 
-inline fn Sieve.find_fates(self, count: RowCount, edit block: Block) {
+inline fn Sieve.find_fates(self, count: RowCount, edit moved: Moved) {
+  claim every at in 0..count * lanes {
+    moved.fates[at] == @fate_at(moved.x[at], moved.y[at], moved.z[at])
+  }
+
   for row in 0..count {
+    invariant every at in 0..row * lanes {
+      moved.fates[at] == @fate_at(moved.x[at], moved.y[at], moved.z[at])
+    }
+
     for k in 0..lanes {
+      invariant every at in 0..row * lanes + k {
+        moved.fates[at] == @fate_at(moved.x[at], moved.y[at], moved.z[at])
+      }
+
       at = row * lanes + k
-      block.fates[at] = @fate_at(block.x[at], block.y[at], block.z[at])
+      moved.fates[at] = @fate_at(moved.x[at], moved.y[at], moved.z[at])
     }
   }
+}
+
+inline fn Sieve.fate_of(self, point: Point) -> u32 {
+  (x, y, z) = @pose.unrounded(point)
+  if has_returned(point) { @fate_at(x, y, z) } else { dropped }
 }
 
 inline fn Sieve.fate_at(self, x: F32, y: F32, z: F32) -> u32 {
@@ -198,37 +355,110 @@ inline fn whole_cells(ticks: F32, first: F32) -> F32 {
 
 // Also lists the rows that have points to keep, and returns how many there are.
 inline fn mark_belt(count: RowCount, edit block: Block, edit seen: [u8]) -> Int {
-  var size = 0, kept_row_count = 0
-  for row in 0..count {
-    // Neighboring rays often land in one cell, which only has to be marked once.
-    fates = rows.load(block.fates, row * lanes)
-    before = rows.shifted(fates, 1)
-    fresh = masks.bitmask_x16(k => (fates[k] != before[k]) & (fates[k] > kept))
-    size = filters.append_selected_u32(fates, fresh, edit block.cells, size)
-
-    block.kept_lanes[row] = masks.bitmask_x16(k => fates[k] == kept)
-    block.kept_rows[kept_row_count] = u8(row)
-    kept_row_count += Int(block.kept_lanes[row] != 0)
+  claim every cell: Int {
+    ((seen.get(cell) else 0) != 0)
+      == (((old seen).get(cell) else 0) != 0
+        or (cell < dropped and (any at in 0..count * lanes { block.moved.fates[at] == cell })))
   }
 
-  for cell in block.cells[..size] { seen[cell] = 1 }
+  claim 0 <= result <= count and are_kept_rows(block.moved.fates, block.kept_rows[..result], count)
+  claim every row in 0..count {
+    are_kept_lanes(block.moved.fates, row, block.kept_lanes[row])
+  }
+
+  var size = 0, kept_row_count = 0
+  for row in 0..count {
+    invariant 0 <= size <= list_size
+      and lists_belt_cells(block.cells[..size], block.moved.fates[..row * lanes])
+    invariant 0 <= kept_row_count <= row
+      and are_kept_rows(block.moved.fates, block.kept_rows[..kept_row_count], row)
+    invariant every done in 0..row {
+      are_kept_lanes(block.moved.fates, done, block.kept_lanes[done])
+    }
+
+    fates = rows.load(block.moved.fates, row * lanes)
+    size = list_belt_cells(fates, edit block.cells, size)
+    prove block.moved.fates[..(row + 1) * lanes] == block.moved.fates[..row * lanes] + fates
+
+    spec rows_before = block.kept_rows[..kept_row_count]
+    block.kept_lanes[row] = kept_lanes_of(fates)
+    prove are_kept_lanes(block.moved.fates, row, block.kept_lanes[row])
+    block.kept_rows[kept_row_count] = u8(row)
+    kept_row_count += Int(block.kept_lanes[row] != 0)
+    prove block.kept_rows[..kept_row_count]
+      == if block.kept_lanes[row] != 0 { rows_before + [u8(row)] } else { rows_before }
+    proof one_more_row(block.moved.fates, rows_before, u8(row), block.kept_lanes[row])
+  }
+
+  mark(block.cells[..size], edit seen)
   kept_row_count
+}
+
+inline fn mark(cells: [u32], edit seen: [u8]) {
+  claim every cell: Int {
+    ((seen.get(cell) else 0) != 0)
+      == (((old seen).get(cell) else 0) != 0 or (any listed in cells { listed == cell }))
+  }
+
+  for cell in cells { seen[cell] = 1 }
+}
+
+inline fn kept_lanes_of(fates: Row) -> u16 {
+  claim every k in 0..lanes { has_bit(u64(result), k) == (fates[k] == kept) }
+
+  masks.bitmask_x16(k => fates[k] == kept)
+}
+
+// Neighboring rays often land in one cell, which only has to be marked once.
+inline fn list_belt_cells(fates: Row, edit cells: [u32], size: Int) -> Int {
+  claim 0 <= size <= result <= cells.size and cells[..size] == (old cells)[..size]
+  claim lists_belt_cells(cells[size..result], fates)
+
+  before = rows.shifted(fates, 1, fill: dropped)
+  fresh = masks.bitmask_x16(k => (fates[k] != before[k]) & (fates[k] < dropped))
+  prove every k in 0..lanes {
+    has_bit(u64(fresh), k) == (fates[k] < dropped and (k == 0 or fates[k] != fates[k - 1]))
+  }
+
+  proof fresh_cells_suffice(fates, fresh)
+  end = rows.append(fates, fresh, edit cells, size)
+  prove cells[size..end] == rows.selected(fresh).map(k => fates[k])
+  end
 }
 
 // Rounds the points that are kept, and lists them. It returns how many there are.
 inline fn pack(kept_row_count: Int, edit block: Block) -> Int {
+  proved require 0 <= kept_row_count <= block_rows
+  proved require every row in block.kept_rows[..kept_row_count] {
+    are_kept_lanes(block.moved.fates, row, block.kept_lanes[row])
+  }
+
+  spec found = spots_in_rows((old block).moved, (old block).kept_rows[..kept_row_count])
+  claim result == found.size and lists(block.places, block.heights, found)
+  claim result + lanes <= list_size
+    and (every at in result..result + lanes { block.heights[at] == 0 })
+
   var size = 0
   for i in 0..kept_row_count {
-    row = Int(block.kept_rows[i])
-    var places: Row = [0; lanes], heights: Row = [0; lanes]
-    for k in 0..lanes {
-      at = row * lanes + k
-      places[k] = rows.place(low_bits(block.x[at]), low_bits(block.y[at]))
-      heights[k] = low_bits(block.z[at])
-    }
+    spec done = spots_in_rows(block.moved, block.kept_rows[..i])
 
-    _ = filters.append_selected_u32(places, block.kept_lanes[row], edit block.places, size)
-    size = filters.append_selected_u32(heights, block.kept_lanes[row], edit block.heights, size)
+    invariant size == done.size and lists(block.places, block.heights, done)
+
+    row = Int(block.kept_rows[i])
+    (places, heights) = round_row(row, block.moved)
+    mask = block.kept_lanes[row]
+    _ = rows.append(places, mask, edit block.places, size)
+    size = rows.append(heights, mask, edit block.heights, size)
+    proof spots_by_mask(block.moved, row, mask, lanes)
+    spec added = spots_between(block.moved, row * lanes, (row + 1) * lanes)
+    prove added == rows.selected(mask).map(k => spot_at(block.moved, row * lanes + k))
+    prove lists(
+      rows.selected(mask).map(k => places[k]),
+      rows.selected(mask).map(k => heights[k]),
+      added,
+    )
+    prove spots_in_rows(block.moved, block.kept_rows[..i + 1]) == done + added
+    prove lists(block.places[..size], block.heights[..size], done + added)
   }
 
   // A height of 0 raises nothing, so this makes the last row safe to use whole.
@@ -237,8 +467,31 @@ inline fn pack(kept_row_count: Int, edit block: Block) -> Int {
   size
 }
 
+inline fn round_row(row: Int, moved: Moved) -> (Row, Row) {
+  require 0 <= row < block_rows
+  claim every k in 0..lanes {
+    is_packed(result.0[k], result.1[k], spot_at(moved, row * lanes + k))
+  }
+
+  var places: Row = [0; lanes], heights: Row = [0; lanes]
+  for k in 0..lanes {
+    invariant every j in 0..k {
+      is_packed(places[j], heights[j], spot_at(moved, row * lanes + j))
+    }
+
+    at = row * lanes + k
+    places[k] = rows.place(nearest_tick(moved.x[at]), nearest_tick(moved.y[at]))
+    heights[k] = u32.wrap(nearest_tick(moved.z[at]))
+  }
+
+  (places, heights)
+}
+
 simd fn weave(places: [u32], heights: [u32], edit spots: [Spot]) {
   require places.size == spots.size, heights.size == spots.size
+  claim every i, spot in spots {
+    spot == Spot { x: rows.x_of(places[i]), y: rows.y_of(places[i]), z: i16.wrap(heights[i]) }
+  }
 
   simd512.enable()
   for i in 0..spots.size {
@@ -247,31 +500,136 @@ simd fn weave(places: [u32], heights: [u32], edit spots: [Spot]) {
 }
 
 // Vectors find the highest of each run of spots in one cell, so the map is updated once for a run.
-inline fn raise_heights(size: Int, layout: Layout, edit block: Block, edit map: [i16]) {
+inline fn raise_heights(
+  size: Int,
+  layout: Layout,
+  spots: ProofOnly<[Spot]>,
+  edit block: Block,
+  edit map: [i16],
+) {
+  proved require size == spots.size and lists(block.places, block.heights, spots)
+  proved require size + lanes <= list_size
+    and (every at in size..size + lanes { block.heights[at] == 0 })
+  proved require every spot in spots { layout.has_inside(spot) }
+  claim every cell: Int {
+    max(map.get(cell) else 0, 0) == max((old map).get(cell) else 0, layout.top_at(spots, cell))
+  }
+
   var run_count = 0
-  for at in 0..size by lanes {
-    places = rows.load(block.places, at)
-    var cells: Row = [0; lanes], heights = rows.load(block.heights, at)
-    for k in 0..lanes {
-      cells[k] = u32.wrap(layout.cell_at(rows.x_of(places[k]), rows.y_of(places[k])))
+  for row in 0..size.ceil_div(lanes) {
+    invariant 0 <= run_count <= list_size
+    invariant every i in 0..run_count { block.peaks[i] <= layout.top_at(spots, block.cells[i]) }
+    invariant every j in 0..min(row * lanes, size) {
+      has_peak(
+        block.cells[..run_count],
+        block.peaks[..run_count],
+        u32.wrap(layout.cell_of(spots[j])),
+        spots[j].z,
+      )
     }
 
-    for doubling in 0..4 {
-      other_cells = rows.shifted(cells, 1 << doubling)
-      other_heights = rows.shifted(heights, 1 << doubling)
-      for k in 0..lanes {
-        higher = max(heights[k], other_heights[k])
-        heights[k] = if cells[k] == other_cells[k] { higher } else { heights[k] }
+    at = row * lanes
+    cells = cells_of(rows.load(block.places, at), layout)
+    heights = rows.load(block.heights, at)
+    prove every k in 0..lanes {
+      if at + k < size {
+        cells[k] == u32.wrap(layout.cell_of(spots[at + k])) and heights[k] == spots[at + k].z
+      } else {
+        heights[k] == 0
       }
     }
 
-    before = rows.shifted(cells, 1)
-    ends = (masks.bitmask_x16(k => cells[k] != before[k]) >> 1) | 0x8000
-    _ = filters.append_selected_u32(cells, ends, edit block.cells, run_count)
-    run_count = filters.append_selected_u32(heights, ends, edit block.peaks, run_count)
+    prove every k in 0..lanes { heights[k] <= layout.top_at(spots, cells[k]) }
+    run_count = list_peaks(cells, heights, edit block.cells, edit block.peaks, run_count)
   }
 
-  for i in 0..run_count {
-    map[block.cells[i]] = max(map[block.cells[i]], i16(block.peaks[i]))
+  raise(block.cells[..run_count], block.peaks[..run_count], edit map)
+}
+
+inline fn cells_of(places: Row, layout: Layout) -> Row {
+  claim every k in 0..lanes {
+    result[k] == u32.wrap(layout.cell_at(rows.x_of(places[k]), rows.y_of(places[k])))
   }
+
+  var cells: Row = [0; lanes]
+  for k in 0..lanes {
+    cells[k] = u32.wrap(layout.cell_at(rows.x_of(places[k]), rows.y_of(places[k])))
+  }
+
+  cells
+}
+
+// Appends the cell and the greatest height of each run of lanes that are in one cell.
+inline fn list_peaks(
+  cells: Row,
+  heights: Row,
+  edit run_cells: [u32],
+  edit peaks: [u32],
+  size: Int,
+) -> Int {
+  claim 0 <= size <= result <= min(run_cells.size, peaks.size)
+  claim run_cells[..size] == (old run_cells)[..size] and peaks[..size] == (old peaks)[..size]
+  claim every k in 0..lanes {
+    has_peak(run_cells[..result], peaks[..result], cells[k], heights[k])
+  }
+
+  claim every i in size..result { has_peak(cells, heights, run_cells[i], peaks[i]) }
+
+  var highest = heights
+  for doubling in 0..4 {
+    invariant are_running_peaks(cells, heights, highest, 1 << doubling)
+
+    spec before = highest
+    highest = look_back(cells, highest, 1 << doubling)
+    proof peaks_double(cells, heights, before, highest, 1 << doubling)
+  }
+
+  ends = run_ends(cells)
+  _ = rows.append(cells, ends, edit run_cells, size)
+  end = rows.append(highest, ends, edit peaks, size)
+  prove every i, k in rows.selected(ends) {
+    run_cells[size + i] == cells[k] and peaks[size + i] == highest[k]
+  }
+
+  prove every k in 0..lanes {
+    has_peak(run_cells[..end], peaks[..end], cells[k], heights[k])
+  } by {
+    last = end_of_run(cells, k)
+    prove rows.selected(ends).has(last) and cells[last] == cells[k] and highest[last] >= heights[k]
+  }
+
+  end
+}
+
+// Raises each lane to the one this far before it, if they're in the same cell.
+inline fn look_back(cells: Row, heights: Row, distance: Size) -> Row {
+  claim has_looked_back(cells, heights, result, distance)
+
+  (other_cells, other_heights) = (rows.shifted(cells, distance), rows.shifted(heights, distance))
+  var raised = heights
+  for k in 0..lanes {
+    higher = max(heights[k], other_heights[k])
+    raised[k] = if cells[k] == other_cells[k] { higher } else { heights[k] }
+  }
+
+  raised
+}
+
+inline fn run_ends(cells: Row) -> u16 {
+  claim every k in 0..lanes {
+    has_bit(u64(result), k) == (k == lanes - 1 or cells[k] != cells[k + 1])
+  }
+
+  before = rows.shifted(cells, 1)
+  (masks.bitmask_x16(k => cells[k] != before[k]) >> 1) | 0x8000
+}
+
+inline fn raise(cells: [u32], peaks: [u32], edit map: [i16]) {
+  require cells.size == peaks.size
+  claim every i, cell in cells { cell < map.size and peaks[i] <= map[cell] }
+  claim every cell, height in map {
+    height == (old map)[cell] or (height > (old map)[cell] and has_peak(cells, peaks, cell, height))
+  }
+
+  for i, cell in cells { map[cell] = max(map[cell], i16(peaks[i])) }
 }

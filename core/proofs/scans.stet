@@ -1,0 +1,229 @@
+part of scans
+
+proof fn one_more_batch(belt: Belt, rays: [Ray], pose: Pose, points: [Point]) {
+  spec sieve = Sieve(pose, belt.zone())
+  claim belt.spots_of(rays + rays_of(pose, points)) == belt.spots_of(rays) + sieve.spots_of(points)
+  claim every cell: Int {
+    belt.is_seen_by(rays + rays_of(pose, points), cell)
+      == (belt.is_seen_by(rays, cell) or (any point in points { sieve.shows_belt(point, cell) }))
+  }
+
+  spots_of_batch(belt, pose, points)
+}
+
+proof fn spots_of_batch(belt: Belt, pose: Pose, points: [Point]) {
+  claim belt.spots_of(rays_of(pose, points)) == Sieve(pose, belt.zone()).spots_of(points)
+  decreases points.size
+
+  if points.last() is some(last) {
+    rest = points[..points.size - 1]
+    spots_of_batch(belt, pose, rest)
+    prove identical(points, rest + [last])
+    prove identical(rays_of(pose, points), rays_of(pose, rest) + [Ray { pose, point: last }])
+  }
+}
+
+// What the shares' maps have, taken together.
+
+spec fn height_in(shares: [Share], cell: Int) -> Int {
+  claim result >= 0 and (every share in shares { share.maps.height(cell) <= result })
+  claim result == 0 or (any share in shares { share.maps.height(cell) == result })
+
+  last = shares.last() else return 0
+  max(height_in(shares[..shares.size - 1], cell), last.maps.height(cell))
+}
+
+spec fn has_belt_in(shares: [Share], cell: Int) -> Bool {
+  any share in shares { share.maps.has_belt(cell) }
+}
+
+spec fn have_marked(sieve: Sieve, points: [Point], before: [Share], after: [Share]) -> Bool {
+  (every cell: Int {
+    height_in(after, cell)
+      == max(height_in(before, cell), sieve.layout.top_at(sieve.spots_of(points), cell))
+  })
+    and (every cell: Int {
+      has_belt_in(after, cell)
+        == (has_belt_in(before, cell) or (any point in points { sieve.shows_belt(point, cell) }))
+    })
+}
+
+proof fn same_maps(before: [Share], after: [Share]) {
+  require before.size <= after.size
+  require every i, share in after {
+    share.maps == if i < before.size { before[i].maps } else { Maps {} }
+  }
+
+  claim every cell: Int { height_in(after, cell) == height_in(before, cell) }
+  claim every cell: Int { has_belt_in(after, cell) == has_belt_in(before, cell) }
+
+  prove every i, share in before { after[i].maps == share.maps }
+}
+
+proof fn first_share_marked(sieve: Sieve, points: [Point], before: [Share], after: [Share]) {
+  require 0 < before.size == after.size, sieve.has_marked(points, before[0].maps, after[0].maps)
+  require every i in 1..after.size { after[i].maps == before[i].maps }
+  claim have_marked(sieve, points, before, after)
+}
+
+// Strips.
+
+spec fn strip_of(points: [Point], strip: Int) -> [Point] {
+  require 0 <= strip < strip_count
+
+  points[start_of(strip, points.size)..start_of(strip + 1, points.size)]
+}
+
+spec fn Share.spots_at(self, turn: Int) -> [Spot] {
+  require 0 <= turn < strips_each
+
+  if @ends[turn] <= @ends[turn + 1] <= @spots.size {
+    @spots[@ends[turn]..@ends[turn + 1]]
+  } else {
+    []
+  }
+}
+
+// The spots of the first few strips.
+spec fn joined(shares: [Share], count: Int) -> [Spot] {
+  require shares.size == share_count, 0 <= count <= strip_count
+
+  if count == 0 { return [] }
+  joined(shares, count - 1) + shares[(count - 1) % share_count].spots_at((count - 1) / share_count)
+}
+
+// Says that the maps have all that these points show.
+spec fn has_all_of(sieve: Sieve, points: [Point], maps: Maps) -> Bool {
+  (every cell: Int {
+    sieve.layout.top_at(sieve.spots_of(points), cell) <= maps.height(cell)
+  })
+    and (every cell: Int {
+      if (any point in points { sieve.shows_belt(point, cell) }) { maps.has_belt(cell) }
+    })
+}
+
+// Says that the maps lost nothing, and gained nothing that these points don't show.
+spec fn has_only_gained(sieve: Sieve, points: [Point], before: Maps, after: Maps) -> Bool {
+  (every cell: Int {
+    before.height(cell)
+      <= after.height(cell)
+      <= max(before.height(cell), sieve.layout.top_at(sieve.spots_of(points), cell))
+  })
+    and (every cell: Int {
+      after.has_belt(cell) == before.has_belt(cell)
+        or (after.has_belt(cell) and (any point in points { sieve.shows_belt(point, cell) }))
+    })
+}
+
+spec fn Share.has_sifted(
+  self,
+  index: Int,
+  turns: Int,
+  sieve: Sieve,
+  points: [Point],
+  before: Maps,
+) -> Bool {
+  0 <= index < share_count
+    and 0 <= turns <= strips_each
+    and has_only_gained(sieve, points, before, @maps)
+    and (every turn in 0..turns {
+      strip = strip_of(points, turn * share_count + index)
+      @ends[turn] <= @ends[turn + 1] <= @spots.size
+        and @spots_at(turn) == sieve.spots_of(strip)
+        and has_all_of(sieve, strip, @maps)
+    })
+}
+
+spec fn have_sifted(sieve: Sieve, points: [Point], before: [Share], after: [Share]) -> Bool {
+  before.size == after.size == share_count
+    and (every i, share in after {
+      share.has_sifted(i, strips_each, sieve, points, before[i].maps)
+    })
+}
+
+proof fn part_is_no_higher(sieve: Sieve, points: [Point], from: Int, to: Int) {
+  require 0 <= from <= to <= points.size
+  claim every cell: Int {
+    sieve.layout.top_at(sieve.spots_of(points[from..to]), cell)
+      <= sieve.layout.top_at(sieve.spots_of(points), cell)
+  }
+
+  prove every spot in sieve.spots_of(points[from..to]) { sieve.spots_of(points).has(spot) }
+}
+
+proof fn one_more_strip(
+  before: Share,
+  after: Share,
+  index: Int,
+  turn: Int,
+  sieve: Sieve,
+  points: [Point],
+  first: Maps,
+) {
+  require before.has_sifted(index, turn, sieve, points, first), turn < strips_each
+
+  spec strip = strip_of(points, turn * share_count + index)
+
+  require sieve.has_marked(strip, before.maps, after.maps),
+    after.spots == before.spots + sieve.spots_of(strip)
+  require every k in 0..turn + 1 { after.ends[k] == before.ends[k] }
+  require after.ends[turn] == before.spots.size, after.ends[turn + 1] == after.spots.size
+
+  claim after.has_sifted(index, turn + 1, sieve, points, first)
+
+  number = turn * share_count + index
+  part_is_no_higher(sieve, points, start_of(number, points.size), start_of(number + 1, points.size))
+  prove has_only_gained(sieve, points, first, after.maps)
+  prove has_all_of(sieve, strip, after.maps)
+  prove after.spots_at(turn) == sieve.spots_of(strip)
+  prove every k in 0..turn { after.spots_at(k) == before.spots_at(k) }
+  prove every k in 0..turn {
+    has_all_of(sieve, strip_of(points, k * share_count + index), after.maps)
+  }
+}
+
+proof fn strips_in_order(
+  sieve: Sieve,
+  points: [Point],
+  before: [Share],
+  after: [Share],
+  count: Int,
+) {
+  require have_sifted(sieve, points, before, after), 0 <= count <= strip_count
+
+  spec done = points[..start_of(count, points.size)]
+  claim joined(after, count) == sieve.spots_of(done)
+  claim every cell: Int {
+    sieve.layout.top_at(sieve.spots_of(done), cell) <= height_in(after, cell)
+  }
+
+  claim every cell: Int {
+    if (any point in done { sieve.shows_belt(point, cell) }) { has_belt_in(after, cell) }
+  }
+
+  decreases count
+
+  if count > 0 {
+    strips_in_order(sieve, points, before, after, count - 1)
+    (index, turn) = ((count - 1) % share_count, (count - 1) / share_count)
+    (earlier, strip) = (points[..start_of(count - 1, points.size)], strip_of(points, count - 1))
+    prove after[index].has_sifted(index, strips_each, sieve, points, before[index].maps)
+    prove turn * share_count + index == count - 1
+    prove has_all_of(sieve, strip, after[index].maps)
+      and after[index].spots_at(turn) == sieve.spots_of(strip)
+    prove identical(done, earlier + strip)
+    prove sieve.spots_of(done) == sieve.spots_of(earlier) + sieve.spots_of(strip)
+    grids.top_of_both(sieve.layout, sieve.spots_of(earlier), sieve.spots_of(strip))
+  }
+}
+
+proof fn all_shares_marked(sieve: Sieve, points: [Point], before: [Share], after: [Share]) {
+  require have_sifted(sieve, points, before, after)
+  claim have_marked(sieve, points, before, after)
+
+  strips_in_order(sieve, points, before, after, strip_count)
+  prove identical(points[..start_of(strip_count, points.size)], points)
+  prove every i in 0..share_count {
+    has_only_gained(sieve, points, before[i].maps, after[i].maps)
+  }
+}

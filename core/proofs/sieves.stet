@@ -1,0 +1,282 @@
+part of sieves
+
+internal proof fn kept_spots_are_inside(sieve: Sieve, points: [Point]) {
+  claim every spot in sieve.spots_of(points) { sieve.layout.has_inside(spot) }
+
+  prove every point in points {
+    if sieve.keeps(point) { sieve.layout.has_inside(sieve.pose.place(point)) }
+  } by {
+    (x, y, z) = sieve.pose.unrounded(point)
+    kept_means(sieve, x, y, z)
+    rounds_inside(x, -sieve.layout.first_x)
+    rounds_inside(y, -sieve.layout.first_y)
+    rounds_up(z)
+  }
+}
+
+proof fn kept_means(sieve: Sieve, x: F32, y: F32, z: F32) {
+  require sieve.fate_at(x, y, z) == kept
+  claim x.abs() < F32(-sieve.layout.first_x) - 150.0
+    and y.abs() < F32(-sieve.layout.first_y) - 150.0
+  claim z > 0.5 and z < sieve.ceiling
+}
+
+proof fn rounds_inside(ticks: F32, limit: Int) {
+  require 0 <= limit <= 33_000, ticks.abs() < F32(limit) - 150.0
+  claim 100 - limit < nearest_tick(ticks) < limit - 100
+}
+
+proof fn rounds_up(ticks: F32) {
+  require ticks > 0.5
+  claim nearest_tick(ticks) > 0
+}
+
+internal proof fn marks_add_up(
+  sieve: Sieve,
+  points: [Point],
+  from: Int,
+  to: Int,
+  first: Maps,
+  middle: Maps,
+  last: Maps,
+) {
+  require 0 <= from <= to <= points.size
+  require sieve.has_marked(points[..from], first, middle),
+    sieve.has_marked(points[from..to], middle, last)
+  claim sieve.has_marked(points[..to], first, last)
+  claim sieve.spots_of(points[..to])
+    == sieve.spots_of(points[..from]) + sieve.spots_of(points[from..to])
+
+  prove identical(points[..to], points[..from] + points[from..to])
+  prove sieve.spots_of(points[..to])
+    == sieve.spots_of(points[..from]) + sieve.spots_of(points[from..to])
+
+  grids.top_of_both(sieve.layout, sieve.spots_of(points[..from]), sieve.spots_of(points[from..to]))
+}
+
+// Judging a block.
+
+spec fn is_moved(pose: Pose, point: Point, x: F32, y: F32, z: F32) -> Bool {
+  opaque
+  identical((x, y, z), pose.unrounded(point))
+}
+
+spec fn spot_at(moved: Moved, at: Int) -> Spot {
+  require 0 <= at < block_size
+
+  Spot { x: nearest_tick(moved.x[at]), y: nearest_tick(moved.y[at]), z: nearest_tick(moved.z[at]) }
+}
+
+spec fn Sieve.has_judged(self, points: [Point], moved: Moved) -> Bool {
+  points.size <= block_size
+    and (every at, point in points {
+      moved.fates[at] == @fate_of(point)
+        and (moved.fates[at] != kept or spot_at(moved, at) == @pose.place(point))
+    })
+}
+
+proof fn lost_rays_are_high(sieve: Sieve, point: Point) {
+  require not has_returned(point), not sieve.is_sensor_low()
+  claim not (sieve.pose.unrounded(point).2 < sieve.ceiling)
+}
+
+proof fn fate_in_block(sieve: Sieve, point: Point, x: F32, y: F32, z: F32) {
+  spec moved = sieve.pose.unrounded(point)
+
+  require identical(x, moved.0), identical(y, moved.1)
+  require identical(
+    z,
+    if sieve.is_sensor_low() and not has_returned(point) { F32.infinity() } else { moved.2 },
+  )
+
+  claim sieve.fate_at(x, y, z) == sieve.fate_of(point)
+  claim if sieve.fate_of(point) == kept { identical(z, moved.2) }
+
+  if not has_returned(point) and not sieve.is_sensor_low() { lost_rays_are_high(sieve, point) }
+}
+
+// Marking the belt.
+
+spec fn lists_belt_cells(cells: [u32], fates: [u32]) -> Bool {
+  (every cell in cells { cell < dropped and fates.has(cell) })
+    and (every fate in fates { fate >= dropped or cells.has(fate) })
+}
+
+proof fn fresh_cells_suffice(fates: Row, fresh: u16) {
+  require every k in 0..lanes {
+    has_bit(u64(fresh), k) == (fates[k] < dropped and (k == 0 or fates[k] != fates[k - 1]))
+  }
+
+  claim lists_belt_cells(rows.selected(fresh).map(k => fates[k]), fates)
+
+  cells = rows.selected(fresh).map(k => fates[k])
+  prove every k in 0..lanes { fates[k] >= dropped or cells.has(fates[k]) }
+}
+
+// Packing the spots.
+
+spec fn are_kept_lanes(fates: [u32], row: Int, mask: u16) -> Bool {
+  0 <= row
+    and (row + 1) * lanes <= fates.size
+    and (every k in 0..lanes { has_bit(u64(mask), k) == (fates[row * lanes + k] == kept) })
+}
+
+// Says that these rows are in order, and that no other one before `end` has a point to keep.
+spec fn are_kept_rows(fates: [u32], listed: [RowIndex], end: Int) -> Bool {
+  claim if result {
+    every row in listed { row < end }
+  }
+
+  from = if listed.last() is some(last) { (Int(last) + 1) * lanes } else { 0 }
+  from <= end * lanes <= fates.size
+    and (every at in from..end * lanes { fates[at] != kept })
+    and (listed.is_empty()
+      or are_kept_rows(fates, listed[..listed.size - 1], listed[listed.size - 1]))
+}
+
+proof fn one_more_row(fates: [u32], listed: [RowIndex], row: RowIndex, mask: u16) {
+  require are_kept_rows(fates, listed, row), are_kept_lanes(fates, row, mask)
+  claim are_kept_rows(fates, if mask != 0 { listed + [row] } else { listed }, row + 1)
+
+  if mask == 0 {
+    prove every at in row * lanes..(row + 1) * lanes { fates[at] != kept } by {
+      prove not has_bit(u64(mask), at - row * lanes)
+    }
+  }
+}
+
+spec fn spots_between(moved: Moved, from: Int, to: Int) -> [Spot] {
+  decreases to - from
+
+  if to <= from { return [] }
+  earlier = spots_between(moved, from, to - 1)
+  if moved.fates.get(to - 1) == kept { earlier + [spot_at(moved, to - 1)] } else { earlier }
+}
+
+spec fn spots_in_rows(moved: Moved, listed: [RowIndex]) -> [Spot] {
+  last = listed.last() else return []
+  spots_in_rows(moved, listed[..listed.size - 1])
+    + spots_between(moved, last * lanes, (last + 1) * lanes)
+}
+
+proof fn judged_spots(sieve: Sieve, points: [Point], moved: Moved, to: Int) {
+  require sieve.has_judged(points, moved), 0 <= to <= points.size
+  claim spots_between(moved, 0, to) == sieve.spots_of(points[..to])
+  decreases to
+
+  if to > 0 {
+    judged_spots(sieve, points, moved, to - 1)
+    prove identical(points[..to], points[..to - 1] + [points[to - 1]])
+  }
+}
+
+proof fn spots_split(moved: Moved, middle: Int, to: Int) {
+  require 0 <= middle <= to <= block_size
+  claim spots_between(moved, 0, to)
+    == spots_between(moved, 0, middle) + spots_between(moved, middle, to)
+  claim if (every at in middle..to { moved.fates[at] != kept }) {
+    spots_between(moved, middle, to).is_empty()
+  }
+
+  decreases to
+
+  if to > middle { spots_split(moved, middle, to - 1) }
+}
+
+proof fn kept_rows_suffice(moved: Moved, listed: [RowIndex], end: Int) {
+  require are_kept_rows(moved.fates, listed, end)
+  claim spots_in_rows(moved, listed) == spots_between(moved, 0, end * lanes)
+  decreases listed.size
+
+  if listed.last() is some(last) {
+    kept_rows_suffice(moved, listed[..listed.size - 1], last)
+    spots_split(moved, last * lanes, (last + 1) * lanes)
+    spots_split(moved, (last + 1) * lanes, end * lanes)
+  } else {
+    spots_split(moved, 0, end * lanes)
+  }
+}
+
+proof fn spots_by_mask(moved: Moved, row: Int, mask: u16, count: Int) {
+  require are_kept_lanes(moved.fates, row, mask), 0 <= count <= lanes
+  claim spots_between(moved, row * lanes, row * lanes + count)
+    == range_list(0, count)
+      .filter(k => has_bit(u64(mask), k))
+      .map(k => spot_at(moved, row * lanes + k))
+  decreases count
+
+  if count > 0 {
+    spots_by_mask(moved, row, mask, count - 1)
+    prove range_list(0, count) == range_list(0, count - 1) + [count - 1]
+  }
+}
+
+spec fn is_packed(place: u32, height: u32, spot: Spot) -> Bool {
+  rows.x_of(place) == spot.x and rows.y_of(place) == spot.y and height == u32.wrap(spot.z)
+}
+
+// Says that two lists begin with these spots.
+spec fn lists(places: [u32], heights: [u32], spots: [Spot]) -> Bool {
+  spots.size <= min(places.size, heights.size)
+    and (every i, spot in spots { is_packed(places[i], heights[i], spot) })
+}
+
+// Raising the heights.
+
+spec fn has_peak(cells: [u32], peaks: [u32], cell: Int, height: Int) -> Bool {
+  any i in 0..min(cells.size, peaks.size) { cells[i] == cell and peaks[i] >= height }
+}
+
+// The last lane of the run that this one is in.
+spec fn end_of_run(cells: Row, k: Int) -> Int {
+  require 0 <= k < lanes
+  claim k <= result < lanes and cells[result] == cells[k]
+  claim result == lanes - 1 or cells[result] != cells[result + 1]
+  decreases lanes - k
+
+  if k < lanes - 1 and cells[k] == cells[k + 1] { end_of_run(cells, k + 1) } else { k }
+}
+
+spec fn has_looked_back(cells: Row, before: Row, after: Row, distance: Size) -> Bool {
+  every k in 0..lanes {
+    after[k]
+      == if k >= distance and cells[k] == cells[k - distance] {
+        max(before[k], before[k - distance])
+      } else {
+        before[k]
+      }
+  }
+}
+
+// Says that each lane has the greatest height of the last `reach` lanes in its run, or a greater
+// one from the same cell.
+spec fn are_running_peaks(cells: Row, heights: Row, peaks: Row, reach: Int) -> Bool {
+  (every k in 0..lanes { has_peak(cells, heights, cells[k], peaks[k]) })
+    and (every j in 0..lanes {
+      every k in j..min(j + reach, end_of_run(cells, j) + 1) { peaks[k] >= heights[j] }
+    })
+}
+
+proof fn run_has_one_cell(cells: Row, j: Int, k: Int) {
+  require 0 <= j < lanes, j <= k <= end_of_run(cells, j)
+  claim cells[k] == cells[j]
+  decreases k - j
+
+  if j < k { run_has_one_cell(cells, j + 1, k) }
+}
+
+proof fn peaks_double(cells: Row, heights: Row, before: Row, after: Row, reach: Size) {
+  require are_running_peaks(cells, heights, before, reach),
+    has_looked_back(cells, before, after, reach)
+  claim are_running_peaks(cells, heights, after, 2 * reach)
+
+  prove every j in 0..lanes {
+    every k in j..min(j + 2 * reach, end_of_run(cells, j) + 1) { after[k] >= heights[j] }
+  } by {
+    if k >= j + reach {
+      run_has_one_cell(cells, j, k)
+      run_has_one_cell(cells, j, k - reach)
+      prove before[k - reach] >= heights[j]
+    }
+  }
+}
