@@ -52,15 +52,14 @@ pub fn inspect(scan: Scan, limits: Limits = Limits {}) -> Report {
     result.measurement is some(bag)
       and passes(bag.overall_box, limits.largest)
       and passes(bag.box, limits.largest)
+      and (every spot in bag.body { bag.box.holds(spot) and bag.overall_box.holds(spot) })
       and (every spot in bag.stragglers { bag.overall_box.holds(spot) })
   }
 
-  tested claim if result.decision.handling is :belt {
-    result.measurement is some(bag) and (every spot in bag.body { bag.overall_box.holds(spot) })
-  }
-
   claim if result.decision.handling is :tub {
-    result.measurement is some(bag) and passes(bag.box, limits.tub)
+    result.measurement is some(bag)
+      and passes(bag.box, limits.tub)
+      and (every spot in bag.body { bag.box.holds(spot) })
   }
 
   measurement = measurements.measure(scan)

@@ -90,7 +90,6 @@ test "a bag isn't shortened by what the rail's mask takes off it" {
 }
 
 test "fine sensors see more dust, and can still tell it from a cord" {
-  set_max_claim_steps(100_000_000)
   rig = Rig { spacing: 3.0, dust: 0.001 }
   expect verdict([suitcase], rig) == (:belt, :fits)
   expect verdict([suitcase, Solid { ..strap, width: 4.0 }], rig) == (:tub, :straggler)
@@ -121,7 +120,6 @@ fn lid(spacing: Int) -> List<Point> { sheet((-300, 300), (-200, 200), 250, spaci
 fn bare_belt(spacing: Int) -> List<Point> { sheet((-800, 800), (-530, 530), 0, spacing) }
 
 test "a close-up of the lid doesn't turn a rod into specks" {
-  set_max_claim_steps(100_000_000)
   (spacing, width) = each((10, 20), (10, 0), (20, 0))
   rod = sheet((300, 700), (0, width), 100, spacing)
   expect verdict_on([bare_belt(spacing), lid(spacing), rod]) == (:tub, :straggler)
@@ -130,7 +128,6 @@ test "a close-up of the lid doesn't turn a rod into specks" {
 }
 
 test "nor does it in the thickest dust" {
-  set_max_claim_steps(100_000_000)
   var dust = List<Point>()
   for z in 310..970 by 40 { dust.append(sheet((-700, 700), (-440, 440), z, 60)) }
   rod = sheet((300, 700), (0, 10), 100, 10)

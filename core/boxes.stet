@@ -117,7 +117,7 @@ pub simd fn extent(spots: [Spot], heading: Heading) -> Extent {
 // since sensors overhead can't see what a bag stands on.
 pub fn enclose(spots: [Spot], heading: Heading) -> Bounds {
   require not spots.is_empty()
-  claim result.heading == heading
+  claim result.heading == heading and result.up.low <= 0
   claim every spot in spots { result.holds(spot) }
 
   exact = extent(spots, heading)

@@ -4,6 +4,8 @@ import masks
 import cpu/simd512
 import ./boxes { Spot, Ticks, ticks_per_mm }
 
+part proofs/grids
+
 pub const cell_mm = 10
 pub const cell_ticks = cell_mm * ticks_per_mm
 
@@ -52,12 +54,6 @@ pub spec fn Layout.top_at(self, spots: [Spot], cell: Int) -> Int {
   max(@top_at(spots[..spots.size - 1], cell), if @cell_of(last) == cell { Int(last.z) } else { 0 })
 }
 
-pub proof fn top_of_both(layout: Layout, a: [Spot], b: [Spot]) {
-  claim every cell: Int {
-    layout.top_at(a + b, cell) == max(layout.top_at(a, cell), layout.top_at(b, cell))
-  }
-}
-
 pub inline fn Layout.cell_of(self, spot: Spot) -> i32 {
   claim if @has_inside(spot) {
     result == (spot.y - @first_y) / cell_ticks * @columns + (spot.x - @first_x) / cell_ticks
@@ -101,6 +97,8 @@ pub data Grid { layout: Layout, cells: List<i16> }
 pub fn Grid.new(layout: Layout) -> Grid {
   Grid { layout, cells: List.filled(layout.columns * layout.rows, i16(0)) }
 }
+
+pub spec fn Grid.at(self, cell: Int) -> Int { @cells.get(cell) else 0 }
 
 // Says that each cell has the height of its highest spot.
 pub spec fn Grid.is_map_of(self, spots: [Spot]) -> Bool {

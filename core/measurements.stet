@@ -4,12 +4,15 @@ import parallel
 import ./boxes { Bounds, Span, Spot }
 import ./decisions { Findings }
 import ./grids { Grid, Run }
-import ./parts { Parts, least_shared, separate, solid_of }
+import ./parts {
+  Parts, body_of, indexes_split_spots, least_shared, parts_enclose_body, separate, solid_of,
+}
 import ./scans { Scan }
 import ./shapes { Percent }
 import ./sharing
 import ./sight { Sight, survey }
 import ./snug
+import ./walls
 
 pub type Measurement {
   // The points that were accepted as the bag's solid body, and a snug box around them.
@@ -20,7 +23,7 @@ pub type Measurement {
   pub readonly overall_box: Bounds,
   pub readonly findings: Findings,
 }
-  tested claim every spot in @body { @box.holds(spot) and @overall_box.holds(spot) }
+  claim every spot in @body { @box.holds(spot) and @overall_box.holds(spot) }
   claim every spot in @stragglers { @overall_box.holds(spot) }
   claim @findings.body == @box.dimensions() and @findings.overall == @overall_box.dimensions()
 
@@ -37,6 +40,8 @@ pub fn measure(scan: Scan) -> Measurement? {
   parts = separate(scan.spots, heights, solid, runs)
   if parts.loose.size == scan.spots.size { return none }
 
+  proof parts_enclose_body(parts, scan.spots, heights, solid)
+  proof indexes_split_spots(solid, scan.spots, scan.spots.size)
   var body = List<Spot>(), stragglers = List<Spot>()
   stragglers.reserve_exact(parts.loose.size)
   ((box, roundness), sight) = if scan.spots.size < least_shared {
@@ -56,6 +61,8 @@ pub fn measure(scan: Scan) -> Measurement? {
     found
   }
 
+  prove body == body_of(solid, scan.spots)
+  prove every spot in body { box.holds(spot) }
   overall_box = box.grown(stragglers)
   possible_box = Bounds { ..overall_box.grown(sight.unseen), up: overall_box.up }
   findings = Findings {
@@ -76,7 +83,22 @@ pub fn measure(scan: Scan) -> Measurement? {
 
 // The body's box, and its roundness.
 fn shape_of(parts: Parts, solid: Grid, runs: [Run]) -> (Bounds, Percent) {
-  box = snug.snug_box(parts.outline.hull(parts.top))
+  claim every body: List<Spot> {
+    if parts.encloses(body) {
+      every spot in body { result.0.holds(spot) }
+    }
+  }
+
+  hull = parts.outline.hull(parts.top)
+  box = snug.snug_box(hull)
+  prove every body: List<Spot> {
+    if parts.encloses(body) {
+      every spot in body { box.holds(spot) }
+    }
+  } by {
+    walls.box_holds_the_rest(box, hull.left + hull.right, body, parts.top)
+  }
+
   (box, shapes.roundness(solid, runs, box))
 }
 

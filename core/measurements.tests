@@ -21,7 +21,6 @@ fn expect_plain_answer(belt: Belt, frames: [Frame]) {
 fn between(edit rng: Rng, low: F64, high: F64) -> F64 { low + rng.float() * (high - low) }
 
 test "a bag under four VGA cameras gets the plain version's answer" {
-  set_max_claim_steps(100_000_000)
   set_time_limit(120s)
   suitcase = Solid { length: 700.0, width: 450.0, height: 280.0, radius: 35.0 }
   strap = Solid { length: 300.0, width: 30.0, height: 12.0, x: 450.0 }

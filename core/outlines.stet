@@ -18,6 +18,7 @@ pub type Outline {
 // It has room for spots whose x is in this range.
 pub fn Outline.new(first_x: i16, last_x: i16) -> Outline {
   require first_x <= last_x
+  claim result.is_of([])
 
   nothing = List.filled(Int(last_x) - first_x + 1, i16.min_value())
   Outline { first_x, left: nothing, right: nothing }
@@ -29,7 +30,33 @@ pub spec fn Outline.spans(self, x: i16, y: i16) -> Bool {
   0 <= at < @left.size and -1 - @right[at] <= y <= @left[at]
 }
 
+pub spec fn Outline.is_hidden_by(self, wall: Wall) -> Bool {
+  every x: i16, y: i16 {
+    if @spans(x, y) { wall.hides(x, y) }
+  }
+}
+
+// Says that it has the outermost of these spots, and nothing else.
+pub spec fn Outline.is_of(self, spots: [Spot]) -> Bool {
+  (every spot in spots { @spans(spot.x, spot.y) })
+    and (every at, y in @left {
+      y == -32_768 or (any spot in spots { spot.x == @first_x + at and spot.y == y })
+    })
+    and (every at, y in @right {
+      y == -32_768 or (any spot in spots { spot.x == @first_x + at and spot.y == -1 - y })
+    })
+}
+
+pub spec fn Outline.has_range_of(self, other: Outline) -> Bool {
+  @first_x == other.first_x and @left.size == other.left.size
+}
+
 pub inline fn Outline.add(edit self, x: i16, y: i16) {
+  claim @has_range_of(old self)
+  claim every spots: List<Spot>, z: i16 {
+    if (old self).is_of(spots) { @is_of(spots + [Spot { x, y, z }]) }
+  }
+
   at = Int(x) - @first_x
   @left[at] = max(@left[at], y)
   @right[at] = max(@right[at], ~y)
@@ -38,10 +65,16 @@ pub inline fn Outline.add(edit self, x: i16, y: i16) {
 // Adds the spots of an outline that has the same range.
 pub simd fn Outline.join(edit self, other: Outline) {
   require @first_x == other.first_x, @left.size == other.left.size
+  claim @has_range_of(old self)
+  claim every ours: List<Spot>, theirs: List<Spot> {
+    if (old self).is_of(ours) and other.is_of(theirs) { @is_of(ours + theirs) }
+  }
 
   simd512.enable()
   for at in 0..@left.size { @left[at] = max(@left[at], other.left[at]) }
   for at in 0..@right.size { @right[at] = max(@right[at], other.right[at]) }
+  prove every at, y in @left { y == max((old @left)[at], other.left[at]) }
+  prove every at, y in @right { y == max((old @right)[at], other.right[at]) }
 }
 
 // Each side has its corners in order of x, from the least x to the greatest.
@@ -50,10 +83,8 @@ pub data Hull { left: List<Spot>, right: List<Spot> }
 // Gives each corner this z. The outline must have a spot.
 pub fn Outline.hull(self, z: i16) -> Hull {
   claim every corner in result.left { corner.z == z }
-  claim every wall: Wall, x: i16, y: i16 {
-    if wall.hides_all(result.left) and wall.hides_all(result.right) and @spans(x, y) {
-      wall.hides(x, y)
-    }
+  claim every wall: Wall {
+    if wall.hides_all(result.left + result.right) { @is_hidden_by(wall) }
   }
 
   var first = 0, last = @left.size - 1

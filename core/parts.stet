@@ -1,19 +1,23 @@
 // Separates a bag's solid body from the spots that are loose, which are stragglers or specks.
 
 import masks
-import cpu/filters
 import cpu/simd512
 import ./boxes { Spot, ticks_per_mm }
 import ./grids { Grid, Layout, Run, cell_ticks }
 import ./outlines { Outline }
-import ./rows { lanes }
+import ./rows { Row, lanes }
 import ./sharing { share_count }
 import ./specks { without_specks }
+import ./walls { Wall }
+
+part proofs/parts
 
 // Sensors only see surfaces, and to them a lid is as thin as a strap. So whatever is under the
 // highest point of a cell counts as filled, and the body is the part of that which is wide. This
 // returns the height of the body's top in each cell.
 pub fn solid_of(heights: Grid) -> Grid {
+  claim result.layout == heights.layout and result.cells.size == heights.cells.size
+
   var solid = copy heights
   solid.fill_gaps()
   solid.remove_thin_parts()
@@ -31,31 +35,113 @@ pub data Parts {
 // The body's points may be this far above its smoothed top, which allows for noise and for a dome.
 const skin_ticks = 12 * ticks_per_mm
 
-// `heights` has to be the map of these spots, `solid` has to come from it, and `runs` from that.
+// The highest z that's body in a cell.
+pub spec fn limit_at(solid: Grid, cell: Int) -> Int {
+  if solid.at(cell) > 0 { solid.at(cell) + skin_ticks } else { 0 }
+}
+
+pub spec fn is_body(solid: Grid, spot: Spot) -> Bool {
+  spot.z <= limit_at(solid, solid.layout.cell_of(spot))
+}
+
+pub spec fn body_of(solid: Grid, spots: [Spot]) -> [Spot] {
+  spots.filter(spot => is_body(solid, spot))
+}
+
+pub spec fn loose_of(solid: Grid, spots: [Spot]) -> [Spot] {
+  spots.filter(spot => not is_body(solid, spot))
+}
+
+// Says that these are the parts of the spots.
+pub spec fn Parts.is_of(self, spots: [Spot], heights: Grid, solid: Grid) -> Bool {
+  @loose == loose_between(solid, spots, 0, spots.size)
+    and @outline.is_of(outer_of(heights, solid, spots))
+    and is_top_of(@top, body_of(solid, spots))
+}
+
+// Says that no spot is above the top or outside the outline's convex hull.
+pub spec fn Parts.encloses(self, body: [Spot]) -> Bool {
+  (every spot in body { 0 < spot.z <= @top })
+    and (every wall: Wall {
+      if @outline.is_hidden_by(wall) { wall.hides_all(body) }
+    })
+}
+
+// `solid` has to come from `heights`, and `runs` from that.
 pub fn separate(spots: [Spot], heights: Grid, solid: Grid, runs: [Run]) -> Parts {
-  (layout, limits) = (solid.layout, limits_of(heights, solid))
-  var parts = Parts { loose: [], outline: empty_outline(layout, runs), top: 0 }
+  proved require heights.is_map_of(spots)
+  proved require solid.layout == heights.layout and solid.cells.size == heights.cells.size
+  claim result.is_of(spots, heights, solid)
+  claim result.outline.has_range_of(empty_outline(solid.layout, runs))
+
+  limits = limits_of(heights, solid)
+  maps: ProofOnly<Maps> = proof_only(Maps { heights, solid })
+  var parts = Parts { loose: [], outline: empty_outline(solid.layout, runs), top: 0 }
+  spec empty = parts
   if spots.size < least_shared {
-    parts.sort_out(spots, 0, limits)
+    parts.sort_out(spots, 0, spots.size, limits, maps)
     return parts
   }
 
-  var shares = List.filled(share_count, parts)
-  for edit share in shares { share.loose.reserve(usual_loose_count) }
-  size = spots.size.ceil_div(share_count)
-  shares = sharing.each(shares, (i, edit share) => {
-    // Looking things up in another core's cache, a line at a time, is slower than copying it all.
-    share.sort_out(spots.chunk_up_to(i, size), i * size, copy limits)
-  })
-
+  var shares = sort_shares(parts, spots, limits, maps)
+  spec sorted = shares
   parts = shares.remove(0)
-  for share in shares {
-    parts.loose.extend(share.loose)
-    parts.outline.join(share.outline)
-    parts.top = max(parts.top, share.top)
+  prove parts.is_share(0, empty, spots, maps)
+  for i, share in shares {
+    invariant parts.has_sorted(maps, spots, 0, start_of(i + 1, spots.size))
+    invariant parts.outline.has_range_of(empty.outline)
+
+    prove share == sorted[i + 1] and share.is_share(i + 1, empty, spots, maps)
+    spec before = parts
+    parts.join(share)
+    proof shares_join(
+      maps,
+      spots,
+      start_of(i + 1, spots.size),
+      start_of(i + 2, spots.size),
+      before,
+      share,
+      parts,
+    )
   }
 
   parts
+}
+
+// Sorts out each share of the spots on a core of its own.
+fn sort_shares(empty: Parts, spots: [Spot], limits: Grid, maps: ProofOnly<Maps>) -> List<Parts> {
+  proved require can_sort(empty, spots, limits, maps)
+  claim result.size == share_count
+  claim every i, share in result { share.is_share(i, empty, spots, maps) }
+
+  var shares = List.filled(share_count, empty)
+  for edit share in shares { share.loose.reserve(usual_loose_count) }
+  prove shares.size == share_count and (every share in shares { share == empty })
+  sharing.each(shares, (i, edit share) => share.sort_share(i, spots, limits, maps))
+}
+
+fn Parts.sort_share(edit self, index: Int, spots: [Spot], limits: Grid, maps: ProofOnly<Maps>) {
+  require 0 <= index < share_count
+  proved require can_sort(self, spots, limits, maps)
+  claim @is_share(index, old self, spots, maps)
+
+  // Looking things up in another core's cache, a line at a time, is slower than copying it all.
+  @sort_out(spots, start_of(index, spots.size), start_of(index + 1, spots.size), copy limits, maps)
+}
+
+inline fn start_of(share: Int, spot_count: Size) -> Size {
+  require 0 <= share <= share_count
+
+  min(share * spot_count.ceil_div(share_count), spot_count)
+}
+
+// Adds the parts of the spots that come next.
+inline fn Parts.join(edit self, other: Parts) {
+  claim @is_join_of(old self, other) and @outline.has_range_of(old @outline)
+
+  @loose.extend(other.loose)
+  @outline.join(other.outline)
+  @top = max(@top, other.top)
 }
 
 // One share of a scan seldom has more loose spots than this.
@@ -66,6 +152,8 @@ pub const least_shared = 16_384
 
 // Has room for any spot in these runs.
 fn empty_outline(layout: Layout, runs: [Run]) -> Outline {
+  claim result.is_of([])
+
   back = runs.map(run => layout.middle_of(run.start).x).min() else 0
   front = runs.map(run => layout.middle_of(run.end - 1).x).max() else 0
   Outline(back - cell_ticks / 2, front + cell_ticks / 2)
@@ -74,19 +162,38 @@ fn empty_outline(layout: Layout, runs: [Run]) -> Outline {
 // For each cell, the highest z that's body there. It's negated if the body's hull could have a
 // corner in the cell, which it can't if all four diagonal neighbors have a spot that's body.
 simd fn limits_of(heights: Grid, solid: Grid) -> Grid {
+  proved require solid.cells.size == heights.cells.size
+  claim are_limits(result, Maps { heights, solid })
+
   simd512.enable()
   (size, row) = (solid.cells.size, solid.layout.columns)
   var limits = copy solid, has_body = List.filled(size, i16(0))
   for cell in 0..size {
+    invariant every done in 0..cell { limits.cells[done] == limit_at(solid, done) }
+    invariant every done in 0..cell {
+      has_body[done] == if has_body_on_top(heights, solid, done) { 1 } else { 0 }
+    }
+
     limit = if solid.cells[cell] > 0 { solid.cells[cell] + skin_ticks } else { 0 }
     limits.cells[cell] = limit
     has_body[cell] = if (heights.cells[cell] > 0) & (heights.cells[cell] <= limit) { 1 } else { 0 }
   }
 
   for cell in row + 1..size - row - 1 {
+    invariant limits.layout == solid.layout and limits.cells.size == size
+    invariant every other in 0..size {
+      limits.cells[other]
+        == if other < cell and is_on_rim(heights, solid, other) {
+          -limit_at(solid, other)
+        } else {
+          limit_at(solid, other)
+        }
+    }
+
     behind = has_body[cell - row - 1] & has_body[cell + row - 1]
     ahead = has_body[cell - row + 1] & has_body[cell + row + 1]
     limit = limits.cells[cell]
+    prove (behind & ahead == 1) == not is_on_rim(heights, solid, cell)
     limits.cells[cell] = if behind & ahead == 1 { limit } else { -limit }
   }
 
@@ -95,65 +202,222 @@ simd fn limits_of(heights: Grid, solid: Grid) -> Grid {
 
 const block_size = 512
 
-data Block {
+data Loaded {
   places: [u32; block_size] = [0; block_size],
   heights: [i32; block_size] = [0; block_size],
   cells: [u32; block_size] = [0; block_size],
   limits: [i16; block_size] = [0; block_size],
+}
+
+data Block {
+  loaded: Loaded = Loaded {},
   // The places of the body's spots that could be corners of its hull.
   outer: [u32; block_size + lanes] = [0; block_size + lanes],
 }
 
-// Sorts out some of a scan's spots, the first of which has the index `first`.
-simd fn Parts.sort_out(edit self, spots: [Spot], first: Size, limits: Grid) {
+// Sorts out the spots from one index up to another.
+simd fn Parts.sort_out(
+  edit self,
+  spots: [Spot],
+  from: Size,
+  to: Size,
+  limits: Grid,
+  maps: ProofOnly<Maps>,
+) {
+  require from <= to <= spots.size
+  proved require can_sort(self, spots, limits, maps)
+  claim @has_sorted(maps, spots, from, to) and @outline.has_range_of(old @outline)
+
   simd512.enable()
-  var block = Block {}, tops = [i32(0); lanes]
-  for start in 0..spots.size by block_size {
-    chunk = spots[start..min(start + block_size, spots.size)]
-    block.load(chunk, limits)
+  var block = Block {}, tops = [i32(0); lanes], start = from
+  while start < to {
+    invariant from <= start <= to and @top == 0 and @outline.has_range_of(old @outline)
+    invariant @loose == loose_between(maps.solid, spots, from, start)
+    invariant @outline.is_of(outer_of(maps.heights, maps.solid, spots[from..start]))
+    invariant are_tops_of(tops, body_of(maps.solid, spots[from..start]))
 
-    var outer_count = 0
-    for at in 0..chunk.size by lanes {
-      for k in [0, lanes / 2] { spots.prefetch(start + at + k + block_size) }
-      var z = [i32(0); lanes], limit = [i32(0); lanes]
-      for k in 0..lanes {
-        (z[k], limit[k]) = (block.heights[at + k], block.limits[at + k])
-      }
-
-      for k in 0..lanes {
-        tops[k] = if z[k] <= max(limit[k], -limit[k]) { max(tops[k], z[k]) } else { tops[k] }
-      }
-
-      places = rows.load(block.places, at)
-      outer = masks.bitmask_x16(k => z[k] <= -limit[k])
-      outer_count = filters.append_selected_u32(places, outer, edit block.outer, outer_count)
-
-      var loose: u64 = masks.bitmask_x16(k => z[k] > max(limit[k], -limit[k]))
-      while loose != 0 {
-        @loose.push(first + start + at + masks.first_set_bit(loose))
-        loose = masks.clear_first_set_bit(loose)
-      }
-    }
-
-    for place in block.outer[..outer_count] { @outline.add(rows.x_of(place), rows.y_of(place)) }
+    end = min(start + block_size, to)
+    block.loaded.load(spots[start..end], limits)
+    prove block.loaded.is_of(maps, spots[start..end])
+    spec before = tops
+    outer_count = sort_block(spots, start, end, maps, edit block, edit tops, edit @loose)
+    add_places(
+      block.outer[..outer_count],
+      edit @outline,
+      proof_only(outer_of(maps.heights, maps.solid, spots[from..start])),
+      proof_only(outer_of(maps.heights, maps.solid, spots[start..end])),
+    )
+    proof stretches_join(maps, spots, from, start, end)
+    prove have_risen(before, tops, body_of(maps.solid, spots[start..end]))
+    start = end
   }
 
-  for top in tops { @top = max(@top, i16(top)) }
+  for k, top in tops {
+    invariant @top >= 0 and (every done in 0..k { tops[done] <= @top })
+    invariant @top == 0 or (any done in 0..k { tops[done] == @top })
+
+    @top = max(@top, i16(top))
+  }
+}
+
+// Lists a block's loose spots and its outer ones, and returns how many of the latter there are.
+inline fn sort_block(
+  spots: [Spot],
+  start: Size,
+  end: Size,
+  maps: ProofOnly<Maps>,
+  edit block: Block,
+  edit tops: [i32; lanes],
+  edit loose: List<Size>,
+) -> Int {
+  require start <= end <= spots.size, end - start <= block_size
+  proved require block.loaded.is_of(maps, spots[start..end]) and (every top in tops { top >= 0 })
+  proved require every spot in spots { spot.z > 0 }
+  claim loose == old loose + loose_between(maps.solid, spots, start, end)
+  claim 0 <= result <= block.outer.size
+  claim block.outer[..result] == places_of(outer_of(maps.heights, maps.solid, spots[start..end]))
+  claim have_risen(old tops, tops, body_of(maps.solid, spots[start..end]))
+
+  var outer_count = 0
+  for row in 0..(end - start).ceil_div(lanes) {
+    spec done = min(start + row * lanes, end)
+
+    invariant loose == old loose + loose_between(maps.solid, spots, start, done)
+    invariant 0 <= outer_count <= block.outer.size
+    invariant block.outer[..outer_count]
+      == places_of(outer_of(maps.heights, maps.solid, spots[start..done]))
+    invariant have_risen(old tops, tops, body_of(maps.solid, spots[start..done]))
+
+    at = row * lanes
+    for k in [0, lanes / 2] { spots.prefetch(start + at + k + block_size) }
+    places = rows.load(block.loaded.places, at)
+    spec before = tops
+    (outer_lanes, loose_lanes) = block.loaded.sort_row(at, edit tops)
+    outer_count = rows.append(places, outer_lanes, edit block.outer, outer_count)
+    list_lanes(loose_lanes, start + at, edit loose)
+
+    spec next = min(done + lanes, end)
+    proof row_is_sorted(
+      maps, spots, start, end, at, block.loaded, places, outer_lanes, loose_lanes, before, tops,
+    )
+    proof stretches_join(maps, spots, start, done, next)
+    proof rises_add_up(
+      old tops,
+      before,
+      tops,
+      body_of(maps.solid, spots[start..done]),
+      body_of(maps.solid, spots[done..next]),
+    )
+  }
+
+  outer_count
+}
+
+// Raises `tops` to a row's body spots. It returns masks of the outer spots and the loose ones.
+inline fn Loaded.sort_row(self, at: Int, edit tops: [i32; lanes]) -> (u16, u16) {
+  require 0 <= at <= block_size - lanes
+  claim @is_sorted_row(at, result.0, result.1, old tops, tops)
+
+  var z = [i32(0); lanes], limit = [i32(0); lanes]
+  for k in 0..lanes { (z[k], limit[k]) = (@heights[at + k], @limits[at + k]) }
+
+  prove every k in 0..lanes { z[k] == @heights[at + k] and limit[k] == @limits[at + k] }
+  for k in 0..lanes {
+    invariant every j in 0..lanes {
+      tops[j]
+        == if j < k and z[j] <= max(limit[j], -limit[j]) {
+          max((old tops)[j], z[j])
+        } else {
+          (old tops)[j]
+        }
+    }
+
+    tops[k] = if z[k] <= max(limit[k], -limit[k]) { max(tops[k], z[k]) } else { tops[k] }
+  }
+
+  outer = masks.bitmask_x16(k => z[k] <= -limit[k])
+  prove every k in 0..lanes { has_bit(u64(outer), k) == (z[k] <= -limit[k]) }
+  loose = masks.bitmask_x16(k => z[k] > max(limit[k], -limit[k]))
+  prove every k in 0..lanes { has_bit(u64(loose), k) == (z[k] > max(limit[k], -limit[k])) }
+  (outer, loose)
+}
+
+// Appends the index of each lane in the mask, where the first lane's is `first`.
+inline fn list_lanes(mask: u16, first: Size, edit indexes: List<Size>) {
+  claim indexes == old indexes + lanes_before(mask, first, lanes)
+
+  var left: u64 = mask
+  spec var from = 0
+  prove every k in lanes..64 { not has_bit(left, k) }
+  while left != 0 {
+    invariant 0 <= from <= lanes and indexes == old indexes + lanes_before(mask, first, from)
+    invariant every k in 0..64 {
+      has_bit(left, k) == (from <= k < lanes and has_bit(u64(mask), k))
+    }
+
+    lane = masks.first_set_bit(left)
+    proof no_lanes_between(mask, first, from, lane)
+    indexes.push(first + lane)
+    left = masks.clear_first_set_bit(left)
+    spec from = lane + 1
+  }
+
+  proof no_lanes_between(mask, first, from, lanes)
+}
+
+inline fn add_places(
+  places: [u32],
+  edit outline: Outline,
+  earlier: ProofOnly<[Spot]>,
+  spots: ProofOnly<[Spot]>,
+) {
+  proved require outline.is_of(earlier) and places == places_of(spots)
+  claim outline.is_of(earlier + spots) and outline.has_range_of(old outline)
+
+  for i, place in places {
+    invariant outline.is_of(earlier + spots[..i]) and outline.has_range_of(old outline)
+
+    outline.add(rows.x_of(place), rows.y_of(place))
+    prove spots[i] == Spot { x: rows.x_of(place), y: rows.y_of(place), z: spots[i].z }
+    prove earlier + spots[..i + 1] == (earlier + spots[..i]) + [spots[i]]
+  }
 }
 
 // Takes the spots apart, and looks up the limit of each one's cell.
-inline fn Block.load(edit self, spots: [Spot], limits: Grid) {
+inline fn Loaded.load(edit self, spots: [Spot], limits: Grid) {
   require spots.size <= block_size
+  claim every at, spot in spots {
+    @places[at] == rows.place(spot.x, spot.y)
+      and @heights[at] == spot.z
+      and @limits[at] == limits.at(u32.wrap(limits.layout.cell_of(spot)))
+  }
+
+  claim every at in spots.size..spots.size.round_up(lanes) {
+    @heights[at] == 0 and @limits[at] == 1
+  }
 
   for at, spot in spots {
+    invariant every done in 0..at {
+      @places[done] == rows.place(spots[done].x, spots[done].y)
+        and @heights[done] == spots[done].z
+        and @cells[done] == u32.wrap(limits.layout.cell_of(spots[done]))
+    }
+
     @places[at] = rows.place(spot.x, spot.y)
     @heights[at] = spot.z
     @cells[at] = u32.wrap(limits.layout.cell_of(spot))
   }
 
   // Past the last spot, the cells are an earlier block's, or else 0.
-  for at in 0..spots.size by lanes {
-    for k in 0..lanes { @limits[at + k] = limits.cells[@cells[at + k]] }
+  for row in 0..spots.size.ceil_div(lanes) {
+    invariant every done in 0..row * lanes { @limits[done] == limits.at(@cells[done]) }
+
+    for k in 0..lanes {
+      invariant every done in 0..row * lanes + k { @limits[done] == limits.at(@cells[done]) }
+
+      at = row * lanes + k
+      @limits[at] = limits.cells[@cells[at]]
+    }
   }
 
   // This makes the rest of the last row neither loose nor outer.
@@ -162,10 +426,15 @@ inline fn Block.load(edit self, spots: [Spot], limits: Grid) {
 
 // Appends the spots that are body, in order.
 pub fn Parts.list_body(self, spots: [Spot], edit body: List<Spot>) {
-  claim body.size + @loose.size == old body.size + spots.size
+  claim body == old body + all_but(spots, @loose, spots.size)
 
   var from = 0
-  for index in @loose {
+  for i, index in @loose {
+    invariant from == if i == 0 { 0 } else { @loose[i - 1] + 1 }
+    invariant every to in from..spots.size + 1 {
+      old body + all_but(spots, @loose[..i], to) == body + spots[from..to]
+    }
+
     body.extend(spots[from..index])
     from = index + 1
   }

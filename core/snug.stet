@@ -8,6 +8,7 @@ import ./outlines { Hull }
 pub fn snug_box(hull: Hull) -> Bounds {
   require not hull.left.is_empty(), not hull.right.is_empty()
   claim every corner in hull.left + hull.right { result.holds(corner) }
+  claim result.up.low <= 0
 
   boxes.enclose(hull.left + hull.right, best_heading(hull))
 }
