@@ -444,8 +444,6 @@ pub fn Parts.list_body(self, spots: [Spot], edit body: List<Spot>) {
 
 // Straps, handles and poles, and also the tips of sharp corners. `area` is the body's, in cells.
 pub fn Parts.stragglers(self, spots: [Spot], area: Size) -> List<Spot> {
-  claim result.size <= @loose.size
-
   // Coarse sensors see little of a strap, so as many spots as half a cell of the body has will do.
   body_like = if area == 0 { 0 } else { (spots.size - @loose.size) / (2 * area) }
   without_specks(@loose.map(index => spots[index]), body_like)

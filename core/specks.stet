@@ -2,6 +2,8 @@
 
 import ./boxes { Spot, ticks_per_mm }
 
+part proofs/specks
+
 const cube_ticks = 20 * ticks_per_mm
 
 // A spot's company is the spots in its cube and the 26 around it, itself included. With less than
@@ -19,29 +21,100 @@ table more_than_dust(lonely_count: Size) -> Int {
   else        => ample_company
 }
 
+pub spec fn are_neighbors(a: Spot, b: Spot) -> Bool {
+  -1 <= whole_cubes(a.x) - whole_cubes(b.x) <= 1
+    and -1 <= whole_cubes(a.y) - whole_cubes(b.y) <= 1
+    and -1 <= whole_cubes(a.z) - whole_cubes(b.z) <= 1
+}
+
+pub spec fn company_of(spot: Spot, spots: [Spot]) -> Int {
+  spots.count(other => are_neighbors(spot, other))
+}
+
+pub spec fn count_lonely(spots: [Spot]) -> Int {
+  spots.count(spot => company_of(spot, spots) < least_company)
+}
+
+pub spec fn needed_company(spots: [Spot], body_like: Int) -> Int {
+  claim 3 <= result <= 8
+
+  max(least_company, min(body_like, more_than_dust(min(count_lonely(spots), 1 << 48))))
+}
+
+pub spec fn with_company(spots: [Spot], least: Int) -> [Spot] {
+  spots.filter(spot => company_of(spot, spots) >= least)
+}
+
 // A spot is kept if it has more company than this scan's dust would, or as much as `body_like`.
 // That alone wouldn't do, since a close-up of the body raises it past what a real strap has.
 pub fn without_specks(spots: [Spot], body_like: Int) -> List<Spot> {
-  claim result.size <= spots.size
+  claim result == with_company(spots, needed_company(spots, body_like))
 
   if spots.is_empty() { return [] }
-  var census = Census(spots)
-  homes = spots.map(spot => census.add(spot))
-  companies = census.cubes.map(cube => census.company(cube))
-  lonely_count = homes.count(home => companies[home] < least_company)
+  companies = companies_of(spots)
+  lonely_count = companies.count(company => company < least_company)
+  proof lonely_by_companies(spots, companies, spots.size)
   least = max(least_company, min(body_like, more_than_dust(lonely_count)))
+  prove least == needed_company(spots, body_like)
 
   var kept = List<Spot>()
   for i, spot in spots {
-    if companies[homes[i]] >= least { kept.push(spot) }
+    invariant kept == spots[..i].filter(done => company_of(done, spots) >= least)
+
+    if companies[i] >= least { kept.push(spot) }
   }
 
   kept
 }
 
+// Each spot's company, up to `ample_company`.
+fn companies_of(spots: [Spot]) -> List<u8> {
+  require not spots.is_empty()
+  claim are_companies(result, spots)
+
+  var census = Census(spots), homes = List<CubeIndex>()
+  homes.reserve_exact(spots.size)
+  spec empty = census
+  for i, spot in spots {
+    invariant census.has_area_of(empty)
+      and census.is_linked()
+      and census.has_counted(spots[..i], homes)
+
+    spec before = census
+    home = census.add(spot)
+    proof one_more_spot(before, census, spots[..i], homes, spot, home)
+    prove spots[..i + 1] == spots[..i] + [spot]
+    homes.push(home)
+  }
+
+  var by_cube = List.filled(census.cubes.size, u8(0))
+  for at in 1..by_cube.size {
+    invariant by_cube.size == census.cubes.size
+    invariant every done in 1..at {
+      by_cube[done] == min(census.count_around(census.cubes[done], spots, 9), ample_company)
+    }
+
+    by_cube[at] = u8(census.company(at, proof_only(spots), proof_only(homes)))
+  }
+
+  prove every i, spot in spots {
+    by_cube[homes[i]] == min(company_of(spot, spots), ample_company)
+  } by {
+    stacks_have_company(census, census.cubes[homes[i]], spot, spots)
+  }
+
+  homes.map(home => by_cube[home])
+}
+
 // Counts the spots in each cube. The cubes that are above one another make a stack, and those of
 // them that have spots are linked in a list, from the highest down.
-type Census { first_x: Int, first_y: Int, row: Int, highest: List<CubeIndex>, cubes: List<Cube> }
+type Census {
+  first_x: Int where -300 <= it <= 300,
+  first_y: Int where -300 <= it <= 300,
+  row: Int where 3 <= it <= 600,
+  highest: List<CubeIndex>,
+  cubes: List<Cube>,
+}
 
 // The first cube ends every list. It's lower than any other, and has no spots.
 type CubeIndex = u32
@@ -51,6 +124,8 @@ data Cube { stack: u32, level: i32, below: CubeIndex, count: Size }
 // It has stacks for these spots, and a border of empty ones.
 fn Census.new(spots: [Spot]) -> Census {
   require not spots.is_empty()
+  claim result.is_linked() and result.has_counted([], [])
+  claim every spot in spots { result.has_column_for(spot) }
 
   var back = spots[0].x, front = back, right = spots[0].y, left = right
   for spot in spots {
@@ -67,38 +142,108 @@ fn Census.new(spots: [Spot]) -> Census {
 
 fn whole_cubes(ticks: i16) -> Int { Int(ticks).floor_div(cube_ticks) }
 
+inline fn Census.stack_of(self, spot: Spot) -> Int {
+  (whole_cubes(spot.y) - @first_y) * @row + whole_cubes(spot.x) - @first_x
+}
+
 // Returns the spot's cube.
 fn Census.add(edit self, spot: Spot) -> CubeIndex {
-  stack = (whole_cubes(spot.y) - @first_y) * @row + whole_cubes(spot.x) - @first_x
-  level = i32(whole_cubes(spot.z))
-  var above: CubeIndex = 0, at = @highest[stack]
-  while @cubes[at].level > level { (above, at) = (at, @cubes[at].below) }
+  proved require @is_linked()
+  claim @is_linked() and @has_added(old self, spot, result)
 
-  if @cubes[at].level < level {
-    @cubes.push(Cube { stack: u32(stack), level, below: at, count: 0 })
-    at = u32(@cubes.size - 1)
-    if above == 0 { @highest[stack] = at } else { @cubes[above].below = at }
+  (stack, level) = (@stack_of(spot), i32(whole_cubes(spot.z)))
+  var above: CubeIndex = 0, at = @highest[stack]
+  while @cubes[at].level > level {
+    invariant @is_step(stack, level, above, at)
+
+    (above, at) = (at, @cubes[at].below)
   }
 
+  if @cubes[at].level < level { at = @insert(stack, level, above, at) }
+  spec before = self
   @cubes[at].count += 1
+  proof same_links(before, self)
   at
 }
 
+// Links an empty cube between two others, and returns it. `above` is 0 at the top of a stack.
+inline fn Census.insert(
+  edit self,
+  stack: Int,
+  level: i32,
+  above: CubeIndex,
+  below: CubeIndex,
+) -> CubeIndex {
+  proved require @is_linked()
+    and @is_step(stack, level, above, below)
+    and @cubes[below].level < level
+  claim @is_linked()
+    and @has_area_of(old self)
+    and result == old @cubes.size
+    and @cubes.size == result + 1
+  claim @cubes[result].stack == stack
+    and @cubes[result].level == level
+    and @cubes[result].count == 0
+  claim every i, cube in old @cubes { @cubes[i] == Cube { ..cube, below: @cubes[i].below } }
+  claim every i in 1..result { not (@cubes[i].stack == stack and @cubes[i].level == level) }
+
+  @cubes.push(Cube { stack: u32(stack), level, below, count: 0 })
+  at = u32(@cubes.size - 1)
+  if above == 0 { @highest[stack] = at } else { @cubes[above].below = at }
+  at
+}
+
+// The steps from a stack to those around it. Its own comes first, since that's often enough.
+inline fn Census.steps(self) -> [Int; 9] {
+  [0, -1, 1, -@row - 1, -@row, -@row + 1, @row - 1, @row, @row + 1]
+}
+
 // It stops counting at `ample_company`.
-fn Census.company(self, cube: Cube) -> Int {
-  if cube.count == 0 { return 0 }
+fn Census.company(
+  self,
+  home: Size,
+  spots: ProofOnly<[Spot]>,
+  homes: ProofOnly<[CubeIndex]>,
+) -> Int {
+  proved require @is_linked() and @has_counted(spots, homes) and 1 <= home < @cubes.size
+  claim result == min(@count_around(@cubes[home], spots, 9), ample_company)
 
-  // Its own stack comes first, since that's often enough.
+  cube = @cubes[home]
   var total = 0
-  for step in [0, -1, 1, -@row - 1, -@row, -@row + 1, @row - 1, @row, @row + 1] {
-    var at = @highest[Int(cube.stack) + step]
-    while @cubes[at].level >= cube.level - 1 {
-      if @cubes[at].level <= cube.level + 1 { total += @cubes[at].count }
-      at = @cubes[at].below
-    }
+  for i, step in @steps() {
+    invariant total == @count_around(cube, spots, i) and total < ample_company
 
+    total += @count_near(Int(cube.stack) + step, cube.level, spots, homes)
+    proof more_stacks_have_more(self, cube, spots, i + 1, 9)
     if total >= ample_company { return ample_company }
   }
 
+  total
+}
+
+// Counts the spots in a stack that are within one cube of this level.
+inline fn Census.count_near(
+  self,
+  stack: Int,
+  level: Int,
+  spots: ProofOnly<[Spot]>,
+  homes: ProofOnly<[CubeIndex]>,
+) -> Int {
+  proved require @is_linked() and @has_counted(spots, homes) and level > -1000
+  claim result == @count_between(spots, stack, level - 1, level + 1)
+
+  var total = 0, at = @highest[stack]
+  proof nothing_above(self, spots, homes, stack, level - 1, level + 1)
+  while @cubes[at].level >= level - 1 {
+    invariant @is_in_stack(at, stack)
+    invariant total + @count_between(spots, stack, level - 1, min(level + 1, @cubes[at].level))
+      == @count_between(spots, stack, level - 1, level + 1)
+
+    proof one_cube_down(self, spots, homes, at, level - 1, level + 1)
+    if @cubes[at].level <= level + 1 { total += @cubes[at].count }
+    at = @cubes[at].below
+  }
+
+  prove @count_between(spots, stack, level - 1, min(level + 1, @cubes[at].level)) == 0
   total
 }
