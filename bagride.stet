@@ -47,6 +47,9 @@ pub fn inspect(scan: Scan, limits: Limits = Limits {}) -> Report {
     result.decision.handling is :by_hand
   }
 
+  // Each point that `add` kept ends as body, a straggler or a counted speck.
+  claim if result.measurement is some(bag) { bag.accounts_for(scan.spots) }
+
   // Whatever the rule says, all of a bag that rides is inside a box that the belt can take.
   claim if result.decision.handling is :belt {
     result.measurement is some(bag)
@@ -54,6 +57,8 @@ pub fn inspect(scan: Scan, limits: Limits = Limits {}) -> Report {
       and passes(bag.box, limits.largest)
       and (every spot in bag.body { bag.box.holds(spot) and bag.overall_box.holds(spot) })
       and (every spot in bag.stragglers { bag.overall_box.holds(spot) })
+      and bag.leaves_out_only_dust(scan.spots)
+      and 100 * bag.speck_count <= limits.max_speck_percent * scan.spots.size
   }
 
   claim if result.decision.handling is :tub {

@@ -173,3 +173,9 @@ pub fn Bounds.reach_past(self, inner: Bounds) -> Int {
   across = max(inner.across.low - @across.low, @across.high - inner.across.high)
   max(max(along, across), @up.high - inner.up.high)
 }
+
+pub proof fn larger_box_holds(box: Bounds, larger: Bounds, spots: [Spot]) {
+  require larger.heading == box.heading, every spot in spots { box.holds(spot) }
+  require larger.along.covers(box.along), larger.across.covers(box.across), larger.up.covers(box.up)
+  claim every spot in spots { larger.holds(spot) }
+}

@@ -5,14 +5,18 @@ import ./boxes { Bounds, Span, Spot }
 import ./decisions { Findings }
 import ./grids { Grid, Run }
 import ./parts {
-  Parts, body_of, indexes_split_spots, least_shared, parts_enclose_body, separate, solid_of,
+  Parts, body_of, company_among, indexes_split_spots, least_shared, loose_of, parts_enclose_body,
+  separate, solid_of, stragglers_among,
 }
 import ./scans { Scan }
 import ./shapes { Percent }
 import ./sharing
 import ./sight { Sight, survey }
 import ./snug
+import ./specks { company_of, count_lonely }
 import ./walls
+
+part proofs/measurements
 
 pub type Measurement {
   // The points that were accepted as the bag's solid body, and a snug box around them.
@@ -21,17 +25,50 @@ pub type Measurement {
   // The points of its thin parts, and a box at the same heading around both kinds.
   pub readonly stragglers: List<Spot>,
   pub readonly overall_box: Bounds,
+  // The number of the scan's spots that are neither.
+  pub readonly speck_count: Size,
   pub readonly findings: Findings,
 }
   claim every spot in @body { @box.holds(spot) and @overall_box.holds(spot) }
   claim every spot in @stragglers { @overall_box.holds(spot) }
   claim @findings.body == @box.dimensions() and @findings.overall == @overall_box.dimensions()
 
+// The spots that it has left out.
+pub spec fn Measurement.specks_among(self, spots: [Spot]) -> [Spot] {
+  spots.filter(spot => not @body.has(spot) and not @stragglers.has(spot))
+}
+
+// Says that each spot is body, a straggler or a counted speck, and only one of those.
+pub spec fn Measurement.accounts_for(self, spots: [Spot]) -> Bool {
+  is_permutation(@body + @stragglers + @specks_among(spots), spots)
+    and @speck_count == @specks_among(spots).size
+    and @body.size + @stragglers.size + @speck_count == spots.size
+    and (@findings.speck_percent - 1) * spots.size
+      < 100 * @speck_count
+      <= @findings.speck_percent * spots.size
+}
+
+// Says that the spots outside the overall box are only scattered dust: no 8 of them are within
+// 20 mm of one of them along each axis, and in a scan with under 50 specks, no 3 are.
+pub spec fn Measurement.leaves_out_only_dust(self, spots: [Spot]) -> Bool {
+  outside = spots.filter(spot => not @overall_box.holds(spot))
+  every spot in outside {
+    outside.count(other => are_close(spot, other)) < if @speck_count < 50 { 3 } else { 8 }
+  }
+}
+
+spec fn are_close(a: Spot, b: Spot) -> Bool {
+  -160 <= a.x - b.x <= 160 and -160 <= a.y - b.y <= 160 and -160 <= a.z - b.z <= 160
+}
+
 // A bag that comes this close to the ceiling may go on above it.
 const headroom_mm = 20
 
 // Returns none if the scan shows nothing solid.
 pub fn measure(scan: Scan) -> Measurement? {
+  claim if result is some(bag) { bag.accounts_for(scan.spots) }
+  claim if result is some(bag) { bag.leaves_out_only_dust(scan.spots) }
+
   heights = scan.heights()
   solid = solid_of(heights)
   runs = solid.runs()
@@ -63,7 +100,9 @@ pub fn measure(scan: Scan) -> Measurement? {
 
   prove body == body_of(solid, scan.spots)
   prove every spot in body { box.holds(spot) }
+  speck_count = parts.loose.size - stragglers.size
   overall_box = box.grown(stragglers)
+  proof boxes.larger_box_holds(box, overall_box, body)
   possible_box = Bounds { ..overall_box.grown(sight.unseen), up: overall_box.up }
   findings = Findings {
     body: box.dimensions(),
@@ -72,13 +111,17 @@ pub fn measure(scan: Scan) -> Measurement? {
     straggler_reach: overall_box.reach_past(box),
     unseen_reach: possible_box.reach_past(overall_box),
     seen_percent: sight.seen_percent,
-    speck_percent: (100 * (parts.loose.size - stragglers.size)).ceil_div(scan.spots.size),
+    speck_percent: (100 * speck_count).ceil_div(scan.spots.size),
     roundness,
     piece_count: scan.layout.count_patches(runs),
     is_cut_off: sight.reaches_edge or overall_box.up.high >= scan.belt.ceiling - headroom_mm,
   }
 
-  Measurement { body, box, stragglers, overall_box, findings }
+  bag = Measurement { body, box, stragglers, overall_box, speck_count, findings }
+  prove bag.is_split_of(scan.spots, solid, grids.area(runs))
+  proof nothing_is_lost(bag, scan.spots, solid, grids.area(runs))
+  proof only_dust_is_outside(bag, scan.spots, solid, grids.area(runs))
+  bag
 }
 
 // The body's box, and its roundness.
@@ -110,6 +153,14 @@ fn look_around(
   scan: Scan,
   edit stragglers: List<Spot>,
 ) -> Sight {
+  proved require every index in parts.loose { index < scan.spots.size }
+  claim stragglers
+    == old stragglers + stragglers_among(
+      parts.loose.map(index => scan.spots[index]),
+      scan.spots.size,
+      grids.area(runs),
+    )
+
   stragglers.extend(parts.stragglers(scan.spots, grids.area(runs)))
   survey(solid, stragglers, scan)
 }

@@ -444,7 +444,18 @@ pub fn Parts.list_body(self, spots: [Spot], edit body: List<Spot>) {
 
 // Straps, handles and poles, and also the tips of sharp corners. `area` is the body's, in cells.
 pub fn Parts.stragglers(self, spots: [Spot], area: Size) -> List<Spot> {
+  proved require every index in @loose { index < spots.size }
+  claim result == stragglers_among(@loose.map(index => spots[index]), spots.size, area)
+
   // Coarse sensors see little of a strap, so as many spots as half a cell of the body has will do.
   body_like = if area == 0 { 0 } else { (spots.size - @loose.size) / (2 * area) }
   without_specks(@loose.map(index => spots[index]), body_like)
+}
+
+pub spec fn stragglers_among(loose: [Spot], spot_count: Int, area: Int) -> [Spot] {
+  specks.with_company(loose, company_among(loose, spot_count, area))
+}
+
+pub spec fn company_among(loose: [Spot], spot_count: Int, area: Int) -> Int {
+  specks.needed_company(loose, if area == 0 { 0 } else { (spot_count - loose.size) / (2 * area) })
 }

@@ -46,6 +46,7 @@ pub data Measurement {
   box: Bounds,
   stragglers: List<Spot>,
   overall_box: Bounds,
+  speck_count: Size,
   findings: Findings,
 }
 
@@ -82,7 +83,14 @@ pub fn measure(scan: Scan) -> Measurement? {
     is_cut_off: reaches_edge or overall_box.up.high >= scan.belt.ceiling - 20,
   }
 
-  Measurement { body, box, stragglers, overall_box, findings }
+  Measurement {
+    body,
+    box,
+    stragglers,
+    overall_box,
+    speck_count: loose.size - stragglers.size,
+    findings,
+  }
 }
 
 fn fill_gaps(edit cells: List<i16>, row: Int) {

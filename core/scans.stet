@@ -66,6 +66,26 @@ pub spec fn Belt.spots_of(self, rays: [Ray]) -> [Spot] {
     .map(ray => ray.pose.place(ray.point))
 }
 
+// Says that a spot is in the scanned space and off the belt and the rails, by half a millimeter.
+pub spec fn Belt.is_clearly_bag(self, spot: Spot) -> Bool {
+  (x, y) = (max(spot.x, -spot.x) + 4, max(spot.y, -spot.y) + 4)
+  is_over_rail = y > 4 * @width - 8 * @clearance
+  x <= 4 * @length
+    and y <= 4 * @width + 8 * @rail_width
+    and spot.z + 4 <= 8 * @ceiling
+    and spot.z - 4 >= 8 * (@clearance + if is_over_rail { @rail_height } else { 0 })
+}
+
+// No point of a bag is masked out or lost, however it was added.
+pub proof fn bag_points_are_kept(scan: Scan, ray: Ray) {
+  require any given in scan.rays { identical(given, ray) }
+  require ray.point != Point { x: 0.0, y: 0.0, z: 0.0 }
+  require scan.belt.is_clearly_bag(ray.pose.place(ray.point))
+  claim scan.spots.has(ray.pose.place(ray.point))
+
+  sieves.clear_point_is_kept(ray.pose, scan.belt.zone(), ray.point)
+}
+
 // Says that one of the points shows the belt or a rail in this cell.
 pub spec fn Belt.is_seen_by(self, rays: [Ray], cell: Int) -> Bool {
   any ray in rays { Sieve(ray.pose, @zone()).shows_belt(ray.point, cell) }

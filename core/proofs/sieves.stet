@@ -280,3 +280,64 @@ proof fn peaks_double(cells: Row, heights: Row, before: Row, after: Row, reach: 
     }
   }
 }
+
+// Keeping a bag's points.
+
+internal proof fn clear_point_is_kept(pose: Pose, zone: Zone, point: Point) {
+  spec spot = pose.place(point)
+  spec y = max(spot.y, -spot.y) + 4
+
+  require 0 <= zone.ceiling <= 32_000, -32_000 <= zone.belt_half_width <= 32_000
+  require point != Point { x: 0.0, y: 0.0, z: 0.0 }
+  require max(spot.x, -spot.x) + 4 <= zone.half_length,
+    y <= zone.half_width,
+    spot.z + 4 <= zone.ceiling
+  require spot.z - 4 >= if y > zone.belt_half_width { zone.rail_top } else { zone.clearance }
+  require zone.rail_top >= zone.clearance
+
+  claim Sieve(pose, zone).keeps(point)
+
+  moved = pose.unrounded(point)
+  is_near_its_tick(moved.0)
+  is_near_its_tick(moved.1)
+  is_near_its_tick(moved.2)
+  prove not point.x.is_nan() and not point.y.is_nan() and not point.z.is_nan()
+  prove has_returned(point)
+  sieve = Sieve(pose, zone)
+  prove moved.0.abs() < sieve.half_length
+  prove moved.1.abs() < sieve.half_width
+  prove sieve.floor <= moved.2 < sieve.ceiling
+  prove moved.2 > sieve.belt_top
+  if y > zone.belt_half_width {
+    is_above(moved.2, zone.rail_top)
+  } else {
+    is_below(moved.1, zone.belt_half_width)
+  }
+
+  prove moved.1.abs() < sieve.belt_half_width or moved.2 > sieve.rail_top
+}
+
+proof fn is_near_its_tick(ticks: F32) {
+  require -32_000 <= nearest_tick(ticks) <= 32_000
+  claim F32(nearest_tick(ticks)) - 2.0 <= ticks <= F32(nearest_tick(ticks)) + 2.0
+
+  prove not ticks.is_nan()
+  prove if ticks > 32_500.0 { nearest_tick(ticks) > 32_000 }
+  prove if ticks < -32_500.0 { nearest_tick(ticks) < -32_000 }
+  prove ticks.abs() <= 32_500.0
+}
+
+proof fn is_below(ticks: F32, limit: i32) {
+  require -32_000 <= nearest_tick(ticks) <= 32_000, limit <= 32_000
+  require max(nearest_tick(ticks), -nearest_tick(ticks)) + 4 <= limit
+  claim ticks.abs() < F32(limit) - 0.5
+
+  is_near_its_tick(ticks)
+}
+
+proof fn is_above(ticks: F32, limit: i32) {
+  require 0 <= limit <= nearest_tick(ticks) - 4 <= 31_996
+  claim ticks > F32(limit) + 0.5
+
+  is_near_its_tick(ticks)
+}
