@@ -38,7 +38,7 @@ pub type Spot = boxes.Spot
 // There's no measurement if nothing solid was seen.
 pub data Report { decision: Decision, measurement: Measurement? }
 
-// Every step only counts points, or takes their least or greatest, so their order can't matter.
+// Measures the bag in a scan, and decides how it's handled.
 pub fn inspect(scan: Scan, limits: Limits = Limits {}) -> Report {
   claim if result.measurement is some(bag) {
     (result.decision.handling is :belt) == decisions.may_ride(bag.findings, limits)
@@ -67,6 +67,12 @@ pub fn inspect(scan: Scan, limits: Limits = Limits {}) -> Report {
       and (every spot in bag.body { bag.box.holds(spot) })
   }
 
+  claim measurements.is_outcome(scan, result.measurement)
+  claim result.decision == match result.measurement {
+    some(bag) => decisions.decide(bag.findings, limits)
+    none => decisions.by_hand(:no_body)
+  }
+
   measurement = measurements.measure(scan)
   decision = match measurement {
     some(bag) => decisions.decide(bag.findings, limits)
@@ -74,6 +80,22 @@ pub fn inspect(scan: Scan, limits: Limits = Limits {}) -> Report {
   }
 
   Report { decision, measurement }
+}
+
+// The order of the points never changes the decision, the boxes or the findings. Nor does the order
+// of the sensors, or how the points are split among calls of `add`.
+pub proof fn order_is_ignored(a: Scan, b: Scan, limits: Limits) {
+  require a.belt == b.belt, is_permutation(a.rays, b.rays)
+  claim if inspect(a, limits) returns one and inspect(b, limits) returns other {
+    one.decision == other.decision
+      and one.measurement?.findings == other.measurement?.findings
+      and one.measurement?.box == other.measurement?.box
+      and one.measurement?.overall_box == other.measurement?.overall_box
+  }
+
+  if inspect(a, limits) returns one and inspect(b, limits) returns other {
+    measurements.outcome_ignores_order(a, b, one.measurement, other.measurement)
+  }
 }
 
 // Says that a box fits in an upright space, one way around or the other.

@@ -94,6 +94,13 @@ pub simd fn extent(spots: [Spot], heading: Heading) -> Extent {
       and result.up.low <= spot.z <= result.up.high
   }
 
+  claim any spot in spots { heading.along(spot) == result.along.low }
+  claim any spot in spots { heading.along(spot) == result.along.high }
+  claim any spot in spots { heading.across(spot) == result.across.low }
+  claim any spot in spots { heading.across(spot) == result.across.high }
+  claim any spot in spots { spot.z == result.up.low }
+  claim any spot in spots { spot.z == result.up.high }
+
   var back = heading.along(spots[0]), front = back
   var right = heading.across(spots[0]), left = right
   var bottom = spots[0].z, top = bottom
@@ -178,4 +185,12 @@ pub proof fn larger_box_holds(box: Bounds, larger: Bounds, spots: [Spot]) {
   require larger.heading == box.heading, every spot in spots { box.holds(spot) }
   require larger.along.covers(box.along), larger.across.covers(box.across), larger.up.covers(box.up)
   claim every spot in spots { larger.holds(spot) }
+}
+
+pub proof fn growth_ignores_order(box: Bounds, a: [Spot], b: [Spot]) {
+  require is_permutation(a, b)
+  claim if box.grown(a) returns one and box.grown(b) returns other { one == other }
+
+  permutation_has_same_items(a, b)
+  permutation_size(a, b)
 }

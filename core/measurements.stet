@@ -3,15 +3,16 @@
 import parallel
 import ./boxes { Bounds, Span, Spot }
 import ./decisions { Findings }
-import ./grids { Grid, Run }
+import ./grids { Grid, Layout, Run }
+import ./outlines { Outline }
 import ./parts {
   Parts, body_of, company_among, indexes_split_spots, least_shared, loose_of, parts_enclose_body,
   separate, solid_of, stragglers_among,
 }
-import ./scans { Scan }
+import ./scans { Belt, Scan }
 import ./shapes { Percent }
 import ./sharing
-import ./sight { Sight, survey }
+import ./sight { Sight, survey, survey_map, with_stragglers }
 import ./snug
 import ./specks { company_of, count_lonely }
 import ./walls
@@ -69,6 +70,8 @@ pub fn measure(scan: Scan) -> Measurement? {
   claim if result is some(bag) { bag.accounts_for(scan.spots) }
   claim if result is some(bag) { bag.leaves_out_only_dust(scan.spots) }
 
+  claim is_outcome(scan, result)
+
   heights = scan.heights()
   solid = solid_of(heights)
   runs = solid.runs()
@@ -84,13 +87,16 @@ pub fn measure(scan: Scan) -> Measurement? {
   ((box, roundness), sight) = if scan.spots.size < least_shared {
     body.reserve_exact(scan.spots.size - parts.loose.size)
     parts.list_body(scan.spots, edit body)
-    (shape_of(parts, solid, runs), look_around(parts, solid, runs, scan, edit stragglers))
+    (
+      shape_of(parts.outline, parts.top, solid, runs),
+      look_around(parts, solid, runs, scan, edit stragglers),
+    )
   } else {
     body.reserve_exact(sharing.room_for(scan.spots.size))
     (_, found) = parallel.both_complete(
       () => parts.list_body(scan.spots, edit body),
       () => parallel.both_complete(
-        () => shape_of(parts, solid, runs),
+        () => shape_of(parts.outline, parts.top, solid, runs),
         () => look_around(parts, solid, runs, scan, edit stragglers),
       ),
     )
@@ -103,43 +109,65 @@ pub fn measure(scan: Scan) -> Measurement? {
   speck_count = parts.loose.size - stragglers.size
   overall_box = box.grown(stragglers)
   proof boxes.larger_box_holds(box, overall_box, body)
+  findings = findings_of(
+    box,
+    overall_box,
+    roundness,
+    sight,
+    speck_count,
+    scan.spots.size,
+    scan.layout.count_patches(runs),
+    scan.belt,
+  )
+  bag = Measurement { body, box, stragglers, overall_box, speck_count, findings }
+  prove bag.is_split_of(scan.spots, solid, grids.area(runs))
+  prove follows_from(bag, scan, parts, solid, runs)
+  proof nothing_is_lost(bag, scan.spots, solid, grids.area(runs))
+  proof only_dust_is_outside(bag, scan.spots, solid, grids.area(runs))
+  bag
+}
+
+fn findings_of(
+  box: Bounds,
+  overall_box: Bounds,
+  roundness: Percent,
+  sight: Sight,
+  speck_count: Size,
+  spot_count: Size,
+  piece_count: Int,
+  belt: Belt,
+) -> Findings {
   possible_box = Bounds { ..overall_box.grown(sight.unseen), up: overall_box.up }
-  findings = Findings {
+  Findings {
     body: box.dimensions(),
     overall: overall_box.dimensions(),
     possible: possible_box.dimensions(),
     straggler_reach: overall_box.reach_past(box),
     unseen_reach: possible_box.reach_past(overall_box),
     seen_percent: sight.seen_percent,
-    speck_percent: (100 * speck_count).ceil_div(scan.spots.size),
+    speck_percent: (100 * speck_count).ceil_div(spot_count),
     roundness,
-    piece_count: scan.layout.count_patches(runs),
-    is_cut_off: sight.reaches_edge or overall_box.up.high >= scan.belt.ceiling - headroom_mm,
+    piece_count,
+    is_cut_off: sight.reaches_edge or overall_box.up.high >= belt.ceiling - headroom_mm,
   }
-
-  bag = Measurement { body, box, stragglers, overall_box, speck_count, findings }
-  prove bag.is_split_of(scan.spots, solid, grids.area(runs))
-  proof nothing_is_lost(bag, scan.spots, solid, grids.area(runs))
-  proof only_dust_is_outside(bag, scan.spots, solid, grids.area(runs))
-  bag
 }
 
 // The body's box, and its roundness.
-fn shape_of(parts: Parts, solid: Grid, runs: [Run]) -> (Bounds, Percent) {
+fn shape_of(outline: Outline, top: i16, solid: Grid, runs: [Run]) -> (Bounds, Percent) {
   claim every body: List<Spot> {
-    if parts.encloses(body) {
+    if outline.encloses(body, top) {
       every spot in body { result.0.holds(spot) }
     }
   }
 
-  hull = parts.outline.hull(parts.top)
+  hull = outline.hull(top)
   box = snug.snug_box(hull)
   prove every body: List<Spot> {
-    if parts.encloses(body) {
+    if outline.encloses(body, top) {
       every spot in body { box.holds(spot) }
     }
   } by {
-    walls.box_holds_the_rest(box, hull.left + hull.right, body, parts.top)
+    walls.box_holds_the_rest(box, hull.left + hull.right, body, top)
   }
 
   (box, shapes.roundness(solid, runs, box))
@@ -160,6 +188,8 @@ fn look_around(
       scan.spots.size,
       grids.area(runs),
     )
+
+  claim is_sight_of(result, solid, stragglers, scan)
 
   stragglers.extend(parts.stragglers(scan.spots, grids.area(runs)))
   survey(solid, stragglers, scan)

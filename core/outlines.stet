@@ -36,6 +36,14 @@ pub spec fn Outline.is_hidden_by(self, wall: Wall) -> Bool {
   }
 }
 
+// Says that the spots are inside its convex hull, between the belt and `top`.
+pub spec fn Outline.encloses(self, spots: [Spot], top: i16) -> Bool {
+  (every spot in spots { 0 < spot.z <= top })
+    and (every wall: Wall {
+      if @is_hidden_by(wall) { wall.hides_all(spots) }
+    })
+}
+
 // Says that it has the outermost of these spots, and nothing else.
 pub spec fn Outline.is_of(self, spots: [Spot]) -> Bool {
   (every spot in spots { @spans(spot.x, spot.y) })

@@ -59,14 +59,6 @@ pub spec fn Parts.is_of(self, spots: [Spot], heights: Grid, solid: Grid) -> Bool
     and is_top_of(@top, body_of(solid, spots))
 }
 
-// Says that no spot is above the top or outside the outline's convex hull.
-pub spec fn Parts.encloses(self, body: [Spot]) -> Bool {
-  (every spot in body { 0 < spot.z <= @top })
-    and (every wall: Wall {
-      if @outline.is_hidden_by(wall) { wall.hides_all(body) }
-    })
-}
-
 // `solid` has to come from `heights`, and `runs` from that.
 pub fn separate(spots: [Spot], heights: Grid, solid: Grid, runs: [Run]) -> Parts {
   proved require heights.is_map_of(spots)

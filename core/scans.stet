@@ -108,6 +108,8 @@ const strip_count = strips_each * share_count
 const least_shared = 32_768
 
 pub fn Scan.new(belt: Belt = Belt {}) -> Scan {
+  claim result.belt == belt and result.rays.is_empty()
+
   Scan { belt, spots: [], layout: belt.zone().layout(), shares: [], rays: proof_only([]) }
 }
 

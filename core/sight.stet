@@ -20,13 +20,31 @@ pub data Sight {
 }
 
 // `solid` must have a cell that isn't 0.
-pub simd fn survey(solid: Grid, stragglers: [Spot], scan: Scan) -> Sight {
-  layout = scan.layout
-  var bag = copy solid
-  for spot in stragglers { bag.cells[layout.cell_of(spot)] = 1 }
+pub fn survey(solid: Grid, stragglers: [Spot], scan: Scan) -> Sight {
+  survey_map(with_stragglers(solid, stragglers), scan.belt_seen(), scan.belt)
+}
 
+// Has something in each cell that's solid or has a straggler.
+pub fn with_stragglers(solid: Grid, stragglers: [Spot]) -> Grid {
+  claim result.layout == solid.layout and result.cells.size == solid.cells.size
+  claim every cell, value in result.cells {
+    value
+      == if (any spot in stragglers { solid.layout.cell_of(spot) == cell }) {
+        1
+      } else {
+        solid.cells[cell]
+      }
+  }
+
+  var bag = copy solid
+  for spot in stragglers { bag.cells[solid.layout.cell_of(spot)] = 1 }
+  bag
+}
+
+pub simd fn survey_map(bag: Grid, take belt_seen: Grid, belt: Belt) -> Sight {
+  layout = bag.layout
   runs = bag.runs()
-  var blind = blind_cells(bag, scan.belt_seen()), cells = List<Size>(), unseen = List<Spot>()
+  var blind = blind_cells(bag, belt_seen), cells = List<Size>(), unseen = List<Spot>()
   var reaches_edge = false
   for run in runs {
     for row in [-layout.columns, 0, layout.columns] {
@@ -40,7 +58,7 @@ pub simd fn survey(solid: Grid, stragglers: [Spot], scan: Scan) -> Sight {
     // The cells between a run's ends are no nearer to an edge, and reach no farther along a rail.
     for cell in [run.start, run.end - 1] {
       if layout.cells_from_edge(cell) == 0 { reaches_edge = true }
-      if rail_beside(layout.middle_of(cell), scan.belt) is some(spot) { unseen.push(spot) }
+      if rail_beside(layout.middle_of(cell), belt) is some(spot) { unseen.push(spot) }
     }
   }
 
@@ -91,4 +109,24 @@ fn corners(middle: Spot) -> [Spot; 4] {
     Spot { x: front, y: right, z: 0 },
     Spot { x: front, y: left, z: 0 },
   ]
+}
+
+pub proof fn survey_ignores_order(
+  solid: Grid,
+  some_spots: List<Spot>,
+  reordered: List<Spot>,
+  a: Scan,
+  b: Scan,
+) {
+  require is_permutation(some_spots, reordered), a.belt == b.belt, is_permutation(a.rays, b.rays)
+  claim if survey(solid, some_spots, a) returns one and survey(solid, reordered, b) returns other {
+    one == other
+  }
+
+  scans.scan_ignores_order(a, b)
+  permutation_has_same_items(some_spots, reordered)
+  prove if with_stragglers(solid, some_spots) returns one
+      and with_stragglers(solid, reordered) returns other {
+    one == other
+  }
 }

@@ -65,6 +65,31 @@ test "the order of points and sensors changes nothing" (seed: u32) {
   expect a.measurement?.findings == b.measurement?.findings
 }
 
+// A batch is sifted a point at a time, in rows of 16 or on four cores, by its size.
+test "nor does the size of the batches, or where in one a point is" {
+  (spacing, seed) = each((12.0, 1), (5.0, 2), (5.0, 3))
+  var rng = random.new(seed)
+  frames = Rig { seed, spacing, dust: 0.001 }.frames(odd_bag(edit rng))
+  var whole = Scan()
+  for frame in frames { whole.add(frame.pose, frame.points) }
+
+  expected = inspect(whole)
+  expect expected.measurement is not none
+  for size in [15, 17, 513, 32_767, 32_768, 32_769] {
+    var scan = Scan()
+    for frame in frames.reversed() {
+      var points = copy frame.points
+      rng.shuffle(edit points)
+      for batch in points.chunks(size) { scan.add(frame.pose, batch) }
+    }
+
+    report = inspect(scan)
+    expect report.decision == expected.decision
+    expect report.measurement?.findings == expected.measurement?.findings
+    expect report.measurement?.overall_box == expected.measurement?.overall_box
+  }
+}
+
 test "the box holds the body's points as they were before rounding" (seed: u32) {
   var rng = random.new(seed)
   (cosine, sine) = (F64(seed).cos(), F64(seed).sin())

@@ -65,3 +65,88 @@ proof fn outside_is_loose(box: Bounds, solid: Grid, spot: Spot, spots: [Spot]) {
     prove if are_close(spot, last) { specks.are_neighbors(spot, last) }
   }
 }
+
+// The order of the points.
+
+spec fn is_sight_of(seen: Sight, solid: Grid, stragglers: [Spot], scan: Scan) -> Bool {
+  stragglers.size <= 1 << 48
+    and survey(solid, stragglers, scan) returns _
+    and survey(solid, stragglers, scan) == seen
+}
+
+// The steps that `measure` takes once it has the parts.
+spec fn follows_from(
+  bag: Measurement,
+  scan: Scan,
+  found: Parts,
+  solid: Grid,
+  runs: List<Run>,
+) -> Bool {
+  opaque
+  if not (grids.area(runs) returns _
+      and shape_of(found.outline, found.top, solid, runs) returns _
+      and bag.box.grown(bag.stragglers) returns _
+      and survey(solid, bag.stragglers, scan) returns _
+      and scan.layout.count_patches(runs) returns _) {
+    return false
+  }
+
+  (box, roundness) = shape_of(found.outline, found.top, solid, runs)
+  (seen, piece_count) = (survey(solid, bag.stragglers, scan), scan.layout.count_patches(runs))
+  bag.stragglers == stragglers_among(loose_of(solid, scan.spots), scan.spots.size, grids.area(runs))
+    and bag.speck_count == found.loose.size - bag.stragglers.size
+    and bag.box == box
+    and bag.overall_box == bag.box.grown(bag.stragglers)
+    and findings_of(
+      bag.box, bag.overall_box, roundness, seen, bag.speck_count, scan.spots.size, piece_count,
+      scan.belt,
+    ) returns _
+    and bag.findings == findings_of(
+      bag.box, bag.overall_box, roundness, seen, bag.speck_count, scan.spots.size, piece_count,
+      scan.belt,
+    )
+}
+
+pub spec fn is_outcome(scan: Scan, outcome: Measurement?) -> Bool {
+  opaque
+  if not (scan.heights() returns _) { return false }
+  heights = scan.heights()
+  if not (solid_of(heights) returns _) { return false }
+  solid = solid_of(heights)
+  if not (solid.runs() returns _) { return false }
+  runs = solid.runs()
+  if runs.is_empty() { return outcome is none }
+  if not (separate(scan.spots, heights, solid, runs) returns _) { return false }
+  found = separate(scan.spots, heights, solid, runs)
+  bag = outcome else return found.loose.size == scan.spots.size
+  found.loose.size != scan.spots.size and follows_from(bag, scan, found, solid, runs)
+}
+
+pub proof fn outcome_ignores_order(a: Scan, b: Scan, one: Measurement?, other: Measurement?) {
+  require a.belt == b.belt, is_permutation(a.rays, b.rays), is_outcome(a, one), is_outcome(b, other)
+  claim one?.findings == other?.findings
+    and one?.box == other?.box
+    and one?.overall_box == other?.overall_box
+
+  scans.scan_ignores_order(a, b)
+  permutation_size(a.spots, b.spots)
+  heights = a.heights()
+  prove b.heights() == heights
+  solid = solid_of(heights)
+  runs = solid.runs()
+  if not runs.is_empty() {
+    (first, second) =
+      (separate(a.spots, heights, solid, runs), separate(b.spots, heights, solid, runs))
+    parts.parts_ignore_order(first, second, a.spots, b.spots, heights, solid, 0)
+    if one is some(bag) and other is some(twin) {
+      prove follows_from(bag, a, first, solid, runs) and follows_from(twin, b, second, solid, runs)
+      parts.parts_ignore_order(first, second, a.spots, b.spots, heights, solid, grids.area(runs))
+      prove is_permutation(bag.stragglers, twin.stragglers)
+      permutation_size(bag.stragglers, twin.stragglers)
+      prove bag.box == twin.box
+      boxes.growth_ignores_order(bag.box, bag.stragglers, twin.stragglers)
+      prove bag.overall_box == twin.overall_box
+      sight.survey_ignores_order(solid, bag.stragglers, twin.stragglers, a, b)
+    }
+  }
+}

@@ -72,3 +72,12 @@ proof fn sides_hide_place(
     walls.hides_farther(mirrored, at, -1 - y, at, outline.right[at])
   }
 }
+
+pub proof fn outline_ignores_order(one: Outline, other: Outline, a: [Spot], b: [Spot]) {
+  require one.is_of(a), other.is_of(b), one.has_range_of(other), is_permutation(a, b)
+  claim one == other
+
+  permutation_has_same_items(a, b)
+  prove every at, y in one.left { y == other.left[at] }
+  prove every at, y in one.right { y == other.right[at] }
+}

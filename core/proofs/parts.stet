@@ -363,7 +363,7 @@ pub proof fn parts_enclose_body(parts: Parts, spots: [Spot], heights: Grid, soli
     solid.layout == heights.layout,
     solid.cells.size == heights.cells.size
   require parts.is_of(spots, heights, solid)
-  claim parts.encloses(body_of(solid, spots))
+  claim parts.outline.encloses(body_of(solid, spots), parts.top)
 
   prove every wall: Wall {
     if parts.outline.is_hidden_by(wall) { wall.hides_all(body_of(solid, spots)) }
@@ -373,4 +373,44 @@ pub proof fn parts_enclose_body(parts: Parts, spots: [Spot], heights: Grid, soli
       outer_hides_body(heights, solid, spots, wall, spot)
     }
   }
+}
+
+// The order of the spots.
+
+pub proof fn parts_ignore_order(
+  one: Parts,
+  other: Parts,
+  a: [Spot],
+  b: [Spot],
+  heights: Grid,
+  solid: Grid,
+  area: Int,
+) {
+  require is_permutation(a, b), one.is_of(a, heights, solid), other.is_of(b, heights, solid)
+  require one.outline.has_range_of(other.outline)
+  claim one.outline == other.outline and one.top == other.top and one.loose.size == other.loose.size
+  claim is_permutation(
+    stragglers_among(loose_of(solid, a), a.size, area),
+    stragglers_among(loose_of(solid, b), b.size, area),
+  )
+
+  permutation_size(a, b)
+  permutation_filter(a, b, spot => is_outer(heights, solid, spot))
+  outlines.outline_ignores_order(
+    one.outline,
+    other.outline,
+    outer_of(heights, solid, a),
+    outer_of(heights, solid, b),
+  )
+  permutation_filter(a, b, spot => is_body(solid, spot))
+  permutation_has_same_items(body_of(solid, a), body_of(solid, b))
+  permutation_filter(a, b, spot => not is_body(solid, spot))
+  permutation_size(loose_of(solid, a), loose_of(solid, b))
+  indexes_split_spots(solid, a, a.size)
+  indexes_split_spots(solid, b, b.size)
+  specks.specks_ignore_order(
+    loose_of(solid, a),
+    loose_of(solid, b),
+    if area == 0 { 0 } else { (a.size - loose_of(solid, a).size) / (2 * area) },
+  )
 }

@@ -227,3 +227,31 @@ proof fn all_shares_marked(sieve: Sieve, points: [Point], before: [Share], after
     has_only_gained(sieve, points, before[i].maps, after[i].maps)
   }
 }
+
+// The order of the points.
+
+pub proof fn scan_ignores_order(a: Scan, b: Scan) {
+  require a.belt == b.belt, is_permutation(a.rays, b.rays)
+  claim is_permutation(a.spots, b.spots)
+  claim if a.heights() returns one and b.heights() returns other { one == other }
+  claim if a.belt_seen() returns one and b.belt_seen() returns other { one == other }
+
+  zone = a.belt.zone()
+  permutation_filter(a.rays, b.rays, ray => Sieve(ray.pose, zone).keeps(ray.point))
+  permutation_map(
+    a.rays.filter(ray => Sieve(ray.pose, zone).keeps(ray.point)),
+    b.rays.filter(ray => Sieve(ray.pose, zone).keeps(ray.point)),
+    ray => ray.pose.place(ray.point),
+  )
+
+  prove is_permutation(a.spots, b.spots)
+  permutation_has_same_items(a.spots, b.spots)
+  prove every cell: Int {
+    a.layout.top_at(a.spots, cell) == a.layout.top_at(b.spots, cell)
+  }
+
+  permutation_has_same_items(a.rays, b.rays)
+  prove every cell: Int {
+    a.belt.is_seen_by(a.rays, cell) == a.belt.is_seen_by(b.rays, cell)
+  }
+}

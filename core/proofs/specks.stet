@@ -259,3 +259,20 @@ proof fn stacks_have_company(census: Census, cube: Cube, spot: Spot, spots: [Spo
     around_both(census, cube, spots, spots, 9)
   }
 }
+
+// The order of the spots.
+
+pub proof fn specks_ignore_order(a: [Spot], b: [Spot], body_like: Int) {
+  require is_permutation(a, b)
+  claim is_permutation(
+    with_company(a, needed_company(a, body_like)),
+    with_company(b, needed_company(b, body_like)),
+  )
+
+  prove every spot: Spot { company_of(spot, a) == company_of(spot, b) }
+  prove count_lonely(a) == a.count(spot => company_of(spot, b) < least_company)
+  prove count_lonely(a) == count_lonely(b)
+
+  least = needed_company(b, body_like)
+  permutation_filter(a, b, spot => company_of(spot, b) >= least)
+}
