@@ -135,3 +135,14 @@ test "nor does it in the thickest dust" {
   expect verdict_on([bare_belt(10), lid(1), dust, rod]) == (:tub, :straggler)
   expect verdict_on([bare_belt(10), lid(1), dust]) == (:belt, :fits)
 }
+
+test "a close-up doesn't make up for a dark end, or for an end that's out of view" {
+  lit_belt = bare_belt(10).filter(point => not (300.0 < point.x < 700.0 and point.y.abs() <= 20.0))
+  beyond = sheet((300, 900), (-200, 200), 250, 10)
+  spacing = each(10, 1)
+  expect verdict_on([lit_belt, lid(spacing)]) == (:by_hand, :partly_unseen)
+
+  near_end = lid(spacing).map(point => Point { ..point, x: point.x + 450.0 })
+  expect verdict_on([bare_belt(10), near_end]) == (:belt, :fits)
+  expect verdict_on([bare_belt(10), near_end, beyond]) == (:by_hand, :cut_off)
+}

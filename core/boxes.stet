@@ -78,6 +78,13 @@ pub spec fn Bounds.holds(self, spot: Spot) -> Bool {
     and has_room(@up, spot.z, 1)
 }
 
+// The same for a place on the belt, as seen from above.
+pub spec fn Bounds.is_over(self, x: Int, y: Int) -> Bool {
+  heading = @heading
+  has_room(@along, x * heading.cosine + y * heading.sine, heading.scale)
+    and has_room(@across, y * heading.cosine - x * heading.sine, heading.scale)
+}
+
 spec fn has_room(span: Span, position: Int, scale: Int) -> Bool {
   span.low * 8 * scale + scale <= position <= span.high * 8 * scale - scale
 }
@@ -170,6 +177,16 @@ pub spec fn Span.covers(self, other: Span) -> Bool { @low <= other.low and other
 
 fn Span.joined(self, other: Span) -> Span {
   Span { low: min(@low, other.low), high: max(@high, other.high) }
+}
+
+// Says that this box is around another, and its sides and top are at most this far past that one's.
+pub spec fn Bounds.is_near(self, inner: Bounds, reach: Int) -> Bool {
+  @heading == inner.heading
+    and 0 <= inner.along.low - @along.low <= reach
+    and 0 <= @along.high - inner.along.high <= reach
+    and 0 <= inner.across.low - @across.low <= reach
+    and 0 <= @across.high - inner.across.high <= reach
+    and 0 <= @up.high - inner.up.high <= reach
 }
 
 // How far this box's sides or top reach past those of a box inside it, at most.

@@ -23,6 +23,7 @@ pub type Layout {
   pub readonly columns: Int where 1 <= it <= 1000,
   pub readonly rows: Int where 1 <= it <= 1000,
 }
+  claim @columns > 2 * border and @rows > 2 * border
   claim @columns * cell_ticks >= -2 * @first_x and @rows * cell_ticks >= -2 * @first_y
 
 pub fn Layout.new(half_length: HalfSide, half_width: HalfSide) -> Layout {
@@ -87,8 +88,24 @@ pub fn Layout.middle_of(self, cell: Size) -> Spot {
 
 // How many cells lie between this one and the border. It's negative for a cell in the border.
 pub fn Layout.cells_from_edge(self, cell: Size) -> Int {
+  claim (result == 0) == (@is_inward(cell, 0) and not @is_inward(cell, 1))
+
   (column, row) = (cell % @columns, cell / @columns)
   min(min(column, @columns - 1 - column), min(row, @rows - 1 - row)) - border
+}
+
+// Says that two cells are the same, or share a side or a corner.
+pub spec fn Layout.touches(self, cell: Int, other: Int) -> Bool {
+  -1 <= other - cell <= 1
+    or -1 <= other - cell - @columns <= 1
+    or -1 <= other - cell + @columns <= 1
+}
+
+// Says that at least this many cells lie between this one and the border.
+pub spec fn Layout.is_inward(self, cell: Int, depth: Int) -> Bool {
+  cell >= 0
+    and border + depth <= cell % @columns < @columns - border - depth
+    and border + depth <= cell / @columns < @rows - border - depth
 }
 
 // A number for each cell, such as a height. 0 means that there's nothing there.
@@ -100,6 +117,15 @@ pub fn Grid.new(layout: Layout) -> Grid {
 
 pub spec fn Grid.at(self, cell: Int) -> Int { @cells.get(cell) else 0 }
 
+pub spec fn Grid.is_whole(self) -> Bool { @cells.size == @layout.columns * @layout.rows }
+
+// Says that there's nothing in this cell or the eight around it.
+pub spec fn Grid.is_bare_around(self, middle: Int) -> Bool {
+  every cell: Int {
+    if @layout.touches(middle, cell) { @at(cell) == 0 }
+  }
+}
+
 // Says that each cell has the height of its highest spot.
 pub spec fn Grid.is_map_of(self, spots: [Spot]) -> Bool {
   @cells.size == @layout.columns * @layout.rows
@@ -108,28 +134,63 @@ pub spec fn Grid.is_map_of(self, spots: [Spot]) -> Bool {
 }
 
 pub fn Grid.clear_border(edit self) {
+  require @cells.size == @layout.columns * @layout.rows
+  claim @layout == old @layout and @is_whole()
+  claim every cell, value in @cells {
+    value == if @layout.is_inward(cell, 0) { (old @cells)[cell] } else { 0 }
+  }
+
   row = @layout.columns
   @cells[..border * row].fill(0)
   @cells[@cells.size - border * row..].fill(0)
-  for start in border * row..=@cells.size - border * row by row {
-    for k in 0..2 * border { @cells[start - border + k] = 0 }
+  spec before = @cells
+  for number in border..@layout.rows - border + 1 {
+    invariant @cells.size == before.size
+    invariant every cell, value in @cells {
+      value == if is_beside_seam(cell, row, number) { 0 } else { before[cell] }
+    }
+
+    spec earlier = @cells
+    start = number * row
+    @cells[start - border..start + border].fill(0)
+    prove every cell, value in @cells {
+      value == if is_beside_seam(cell, row, number + 1) { 0 } else { before[cell] }
+    } by {
+      one_more_seam(cell, row, number)
+    }
+  }
+
+  prove every cell, value in @cells {
+    value == if @layout.is_inward(cell, 0) { (old @cells)[cell] } else { 0 }
+  } by {
+    border_is_seams(@layout, cell)
   }
 }
 
 // Fills each dip that's at most two cells wide, such as the gaps between a sensor's rays.
 pub fn Grid.fill_gaps(edit self) {
+  claim @layout == old @layout and @cells.size == old @cells.size
+  claim if (old self).is_whole() { @keeps_holes_of(old self) }
+
   square = [1, @layout.columns]
   @sweep(square, :greatest)
+  spec widened = @cells
   @sweep(square, :least)
+  proof if (old self).is_whole() { closing_keeps_holes(old self, widened, self) }
 }
 
 // Lowers each cell to the highest level at which an octagon nine cells wide covers it and has the
 // grid under all of it. That removes whatever is thinner, and leaves the rest as it was.
 pub fn Grid.remove_thin_parts(edit self) {
+  claim @layout == old @layout and @cells.size == old @cells.size
+  claim if (old self).is_whole() { @adds_nothing_to(old self) }
+
   row = @layout.columns
   octagon = [1, 1, row, row, row - 1, row + 1]
   @sweep(octagon, :least)
+  spec narrowed = @cells
   @sweep(octagon, :greatest)
+  proof if (old self).is_whole() { opening_adds_nothing(old self, narrowed, self) }
 }
 
 type Pick = least | greatest
@@ -137,9 +198,13 @@ type Pick = least | greatest
 // For each step in turn, replaces every cell with the least or greatest of itself and the cells a
 // step to either side. A few such lines add up to a square or an octagon.
 simd fn Grid.sweep(edit self, steps: [Int], pick: Pick) {
+  claim @layout == old @layout and is_swept(old @cells, steps, pick, @cells)
+
   simd512.enable()
   var before = List.filled(@cells.size, i16(0))
-  for step in steps {
+  for i, step in steps {
+    invariant before.size == @cells.size and is_swept(old @cells, steps[..i], pick, @cells)
+
     swap(edit before, edit @cells)
     end = before.size - step
     @cells[..step].copy_from(before[..step])
@@ -151,11 +216,23 @@ simd fn Grid.sweep(edit self, steps: [Int], pick: Pick) {
       edit @cells[step..end],
       pick,
     )
+
+    prove every cell, value in @cells {
+      value
+        == if step <= cell < end {
+          pick.of(before[cell - step], before[cell], before[cell + step])
+        } else {
+          before[cell]
+        }
+    }
+
+    prove steps[..i + 1][..i] == steps[..i]
   }
 }
 
 inline fn pick_of_three(behind: [i16], here: [i16], ahead: [i16], edit cells: [i16], pick: Pick) {
   require behind.size == cells.size, here.size == cells.size, ahead.size == cells.size
+  claim every i, value in cells { value == pick.of(behind[i], here[i], ahead[i]) }
 
   match pick {
     :least => for i in 0..cells.size { cells[i] = min(here[i], min(behind[i], ahead[i])) }
@@ -170,17 +247,39 @@ pub fn area(runs: [Run]) -> Int { runs.sum(run => run.end - run.start) }
 
 // The runs of cells that aren't 0, in order. None of those may be in the border.
 pub simd fn Grid.runs(self) -> List<Run> {
+  claim if @at(@cells.size - 1) == 0 { @has_runs(result, @cells.size) }
+
   simd512.enable()
   var runs = List<Run>(), start = 0, is_in_run = false
-  for at in 0..@cells.size by 64 {
-    filled = filled_cells(@cells[at..])
-    var changes = filled ^ ((filled <<% 1) | u64(Int(is_in_run)))
+  for word in 0..@cells.size.ceil_div(64) {
+    invariant @is_read_to(word * 64, runs, start, is_in_run)
+
+    at = word * 64
+    var changes = changes_in(filled_cells(@cells[at..]), is_in_run)
+    spec var from = 0
+    prove every k in 0..64 { has_bit(changes, k) == @changes_at(at + k) }
     while changes != 0 {
+      invariant 0 <= from <= 64 and @is_read_to(at + from, runs, start, is_in_run)
+      invariant every k in 0..64 { has_bit(changes, k) == (k >= from and @changes_at(at + k)) }
+
       cell = at + masks.first_set_bit(changes)
+      prove every other in at + from..cell { not @changes_at(other) } by {
+        prove not has_bit(changes, other - at)
+      }
+
+      proof reads_on(self, at + from, cell, runs, start, is_in_run)
+      prove @changes_at(cell)
       if is_in_run { runs.push(Run { start, end: cell }) } else { start = cell }
       is_in_run = not is_in_run
       changes = masks.clear_first_set_bit(changes)
+      spec from = cell - at + 1
     }
+
+    prove every other in at + from..at + 64 { not @changes_at(other) } by {
+      prove not has_bit(changes, other - at)
+    }
+
+    proof reads_on(self, at + from, at + 64, runs, start, is_in_run)
   }
 
   runs
@@ -188,11 +287,20 @@ pub simd fn Grid.runs(self) -> List<Run> {
 
 // Has a bit for each of the first 64 cells that isn't 0.
 inline fn filled_cells(cells: [i16]) -> u64 {
-  if cells.size >= 64 { return masks.bitmask_x64(k => cells[k] != 0) }
+  claim every k in 0..64 { has_bit(result, k) == (k < cells.size and cells[k] != 0) }
 
-  var filled: u64 = 0
-  for k, value in cells { filled |= u64(Int(value != 0)) << k }
-  filled
+  if cells.size >= 64 { return masks.bitmask_x64(k => cells[k] != 0) }
+  masks.bitmask_x64(k => k < cells.size and cells[k] != 0)
+}
+
+// Has each bit that differs from the one before it.
+inline fn changes_in(bits: u64, is_set_before: Bool) -> u64 {
+  claim every k in 0..64 {
+    has_bit(result, k)
+      == (has_bit(bits, k) != if k == 0 { is_set_before } else { has_bit(bits, k - 1) })
+  }
+
+  bits ^ ((bits <<% 1) | u64(Int(is_set_before)))
 }
 
 // The number of patches that these runs make, where a patch is joined by sides or corners.
@@ -226,18 +334,40 @@ fn root(edit links: [Int], from: Int) -> Int {
 // Clears the cells that aren't 0 and are joined to `start`, by sides or corners, and returns them.
 // `start` may itself be 0. Neither it nor they may be in the border.
 pub fn Grid.take_patch(edit self, start: Size) -> List<Size> {
-  row = @layout.columns
+  claim @has_lost(result, old self) and @is_bare_around(start)
+  claim every cell in result { @is_bare_around(cell) }
+
   var patch = List<Size>(), from = start, visited = 0
   loop {
-    for step in [0, -1, 1, -row - 1, -row, -row + 1, row - 1, row, row + 1] {
-      if @cells[from + step] != 0 {
-        @cells[from + step] = 0
-        patch.push(from + step)
-      }
+    invariant @has_lost(patch, old self) and 0 <= visited <= patch.size
+    invariant if visited == 0 {
+      from == start
+    } else {
+      from == patch[visited - 1] and @is_bare_around(start)
     }
 
+    invariant every i in 0..visited - 1 { @is_bare_around(patch[i]) }
+
+    @take_around(from, edit patch)
     if visited == patch.size { return patch }
     from = patch[visited]
     visited += 1
+  }
+}
+
+inline fn Grid.take_around(edit self, middle: Size, edit patch: List<Size>) {
+  claim (old patch).is_prefix_of(patch) and @has_lost(patch[old patch.size..], old self)
+  claim @is_bare_around(middle)
+
+  row = @layout.columns
+  steps = [0, -1, 1, -row - 1, -row, -row + 1, row - 1, row, row + 1]
+  for i, step in steps {
+    invariant (old patch).is_prefix_of(patch) and @has_lost(patch[old patch.size..], old self)
+    invariant every done in 0..i { @at(middle + steps[done]) == 0 }
+
+    if @cells[middle + step] != 0 {
+      @cells[middle + step] = 0
+      patch.push(middle + step)
+    }
   }
 }

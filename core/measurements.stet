@@ -3,7 +3,7 @@
 import parallel
 import ./boxes { Bounds, Span, Spot }
 import ./decisions { Findings }
-import ./grids { Grid, Layout, Run }
+import ./grids { Grid, Run }
 import ./outlines { Outline }
 import ./parts {
   Parts, body_of, company_among, indexes_split_spots, least_shared, loose_of, parts_enclose_body,
@@ -12,7 +12,7 @@ import ./parts {
 import ./scans { Belt, Scan }
 import ./shapes { Percent }
 import ./sharing
-import ./sight { Sight, survey, survey_map, with_stragglers }
+import ./sight { Sight, is_at_edge, is_dark_trail, is_under, survey }
 import ./snug
 import ./specks { company_of, count_lonely }
 import ./walls
@@ -26,6 +26,8 @@ pub type Measurement {
   // The points of its thin parts, and a box at the same heading around both kinds.
   pub readonly stragglers: List<Spot>,
   pub readonly overall_box: Bounds,
+  // That box, grown over the unseen areas that touch the bag.
+  pub readonly possible_box: Bounds,
   // The number of the scan's spots that are neither.
   pub readonly speck_count: Size,
   pub readonly findings: Findings,
@@ -33,6 +35,9 @@ pub type Measurement {
   claim every spot in @body { @box.holds(spot) and @overall_box.holds(spot) }
   claim every spot in @stragglers { @overall_box.holds(spot) }
   claim @findings.body == @box.dimensions() and @findings.overall == @overall_box.dimensions()
+  claim @findings.possible == @possible_box.dimensions()
+  claim @possible_box.is_near(@overall_box, @findings.unseen_reach)
+  claim @overall_box.is_near(@box, @findings.straggler_reach)
 
 // The spots that it has left out.
 pub spec fn Measurement.specks_among(self, spots: [Spot]) -> [Spot] {
@@ -62,6 +67,22 @@ spec fn are_close(a: Spot, b: Spot) -> Bool {
   -160 <= a.x - b.x <= 160 and -160 <= a.y - b.y <= 160 and -160 <= a.z - b.z <= 160
 }
 
+// Says that the possible box is over each dark patch that touches the body or a straggler.
+pub spec fn Measurement.allows_for_the_dark(self, scan: Scan) -> Bool {
+  every spot: Spot, trail: List<Size> {
+    if (@body.has(spot) or @stragglers.has(spot)) and is_dark_trail(scan, spot, trail) {
+      every cell in trail { is_under(@possible_box, scan.layout, cell) }
+    }
+  }
+}
+
+// Says that no part of the bag is at the edge of the scanned area, or within 20 mm of its ceiling.
+pub spec fn Measurement.is_clear_of_edges(self, scan: Scan) -> Bool {
+  every spot in @body + @stragglers {
+    not is_at_edge(scan.layout, spot) and spot.z < 8 * (scan.belt.ceiling - 20)
+  }
+}
+
 // A bag that comes this close to the ceiling may go on above it.
 const headroom_mm = 20
 
@@ -70,6 +91,8 @@ pub fn measure(scan: Scan) -> Measurement? {
   claim if result is some(bag) { bag.accounts_for(scan.spots) }
   claim if result is some(bag) { bag.leaves_out_only_dust(scan.spots) }
 
+  claim if result is some(bag) { bag.allows_for_the_dark(scan) }
+  claim if result is some(bag) { bag.findings.is_cut_off or bag.is_clear_of_edges(scan) }
   claim is_outcome(scan, result)
 
   heights = scan.heights()
@@ -109,9 +132,11 @@ pub fn measure(scan: Scan) -> Measurement? {
   speck_count = parts.loose.size - stragglers.size
   overall_box = box.grown(stragglers)
   proof boxes.larger_box_holds(box, overall_box, body)
+  possible_box = spread_over(overall_box, sight.unseen)
   findings = findings_of(
     box,
     overall_box,
+    possible_box,
     roundness,
     sight,
     speck_count,
@@ -119,17 +144,26 @@ pub fn measure(scan: Scan) -> Measurement? {
     scan.layout.count_patches(runs),
     scan.belt,
   )
-  bag = Measurement { body, box, stragglers, overall_box, speck_count, findings }
+  bag = Measurement { body, box, stragglers, overall_box, possible_box, speck_count, findings }
   prove bag.is_split_of(scan.spots, solid, grids.area(runs))
   prove follows_from(bag, scan, parts, solid, runs)
+  proof poor_sight_is_found(bag, scan, heights, solid, grids.area(runs), sight)
   proof nothing_is_lost(bag, scan.spots, solid, grids.area(runs))
   proof only_dust_is_outside(bag, scan.spots, solid, grids.area(runs))
   bag
 }
 
+// Grows a box's sides, and leaves its height alone.
+fn spread_over(box: Bounds, spots: [Spot]) -> Bounds {
+  claim every spot in spots { result.is_over(spot.x, spot.y) }
+
+  Bounds { ..box.grown(spots), up: box.up }
+}
+
 fn findings_of(
   box: Bounds,
   overall_box: Bounds,
+  possible_box: Bounds,
   roundness: Percent,
   sight: Sight,
   speck_count: Size,
@@ -137,7 +171,6 @@ fn findings_of(
   piece_count: Int,
   belt: Belt,
 ) -> Findings {
-  possible_box = Bounds { ..overall_box.grown(sight.unseen), up: overall_box.up }
   Findings {
     body: box.dimensions(),
     overall: overall_box.dimensions(),
@@ -190,6 +223,9 @@ fn look_around(
     )
 
   claim is_sight_of(result, solid, stragglers, scan)
+  claim if sight.are_from(scan, solid, stragglers) {
+    result.has_looked_around(scan, solid, stragglers)
+  }
 
   stragglers.extend(parts.stragglers(scan.spots, grids.area(runs)))
   survey(solid, stragglers, scan)

@@ -16,6 +16,7 @@ fn expect_plain_answer(belt: Belt, frames: [Frame]) {
   expect bag?.findings == plain_bag?.findings
   expect bag?.box == plain_bag?.box and bag?.overall_box == plain_bag?.overall_box
   expect bag?.body == plain_bag?.body and bag?.stragglers == plain_bag?.stragglers
+  expect bag?.possible_box == plain_bag?.possible_box
   expect bag?.speck_count == plain_bag?.speck_count
 }
 

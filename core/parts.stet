@@ -18,9 +18,13 @@ part proofs/parts
 pub fn solid_of(heights: Grid) -> Grid {
   claim result.layout == heights.layout and result.cells.size == heights.cells.size
 
+  claim if heights.is_whole() { result.keeps_holes_of(heights) }
+
   var solid = copy heights
   solid.fill_gaps()
+  spec closed = solid
   solid.remove_thin_parts()
+  proof if heights.is_whole() { grids.opening_keeps_holes(heights, closed, solid) }
   solid
 }
 

@@ -46,6 +46,7 @@ pub data Measurement {
   box: Bounds,
   stragglers: List<Spot>,
   overall_box: Bounds,
+  possible_box: Bounds,
   speck_count: Size,
   findings: Findings,
 }
@@ -88,6 +89,7 @@ pub fn measure(scan: Scan) -> Measurement? {
     box,
     stragglers,
     overall_box,
+    possible_box,
     speck_count: loose.size - stragglers.size,
     findings,
   }

@@ -4,10 +4,12 @@
 // only sign of that is that the belt under it wasn't seen either.
 
 import cpu/simd512
-import ./boxes { Spot, ticks_per_mm }
-import ./grids { Grid, cell_ticks }
+import ./boxes { Bounds, Spot, ticks_per_mm }
+import ./grids { Grid, Layout, Run, cell_ticks }
 import ./scans { Belt, Scan }
 import ./shapes { Percent }
+
+part proofs/sight
 
 pub data Sight {
   // Where more of the bag could be: the corners of each cell where nothing was seen, in the patches
@@ -19,77 +21,201 @@ pub data Sight {
   reaches_edge: Bool,
 }
 
+// Says that no point in this cell was kept, or showed the belt or a rail.
+spec fn is_blank(scan: Scan, cell: Int) -> Bool {
+  not (any spot in scan.spots { scan.layout.cell_of(spot) == cell })
+    and not scan.belt.is_seen_by(scan.rays, cell)
+}
+
+// Says that a cell is in a blank square of 30 mm, which is 30 mm or more inside the scanned area.
+spec fn is_dark(scan: Scan, cell: Int) -> Bool {
+  any middle: Int {
+    scan.layout.is_inward(middle, 4)
+      and scan.layout.touches(middle, cell)
+      and (every other: Int {
+        if scan.layout.touches(middle, other) { is_blank(scan, other) }
+      })
+  }
+}
+
+// Says that these cells are dark, and lead away from a spot a step at a time.
+pub spec fn is_dark_trail(scan: Scan, from: Spot, trail: [Size]) -> Bool {
+  is_trail(scan.layout, scan.layout.cell_of(from), trail)
+    and (every cell in trail { is_dark(scan, cell) })
+}
+
+spec fn is_trail(layout: Layout, first: Int, trail: [Size]) -> Bool {
+  every i, cell in trail {
+    layout.touches(if i == 0 { first } else { trail[i - 1] }, cell)
+  }
+}
+
+// Says that all four corners of a cell are under a box.
+pub spec fn is_under(box: Bounds, layout: Layout, cell: Size) -> Bool {
+  (x, y) = first_corner(layout, cell)
+  box.is_over(x, y)
+    and box.is_over(x, y + cell_ticks)
+    and box.is_over(x + cell_ticks, y)
+    and box.is_over(x + cell_ticks, y + cell_ticks)
+}
+
+spec fn first_corner(layout: Layout, cell: Size) -> (Int, Int) {
+  (
+    layout.first_x + cell % layout.columns * cell_ticks,
+    layout.first_y + cell / layout.columns * cell_ticks,
+  )
+}
+
+// Says that a spot is in one of the outermost cells of the scanned area.
+pub spec fn is_at_edge(layout: Layout, spot: Spot) -> Bool {
+  layout.is_inward(layout.cell_of(spot), 0) and not layout.is_inward(layout.cell_of(spot), 1)
+}
+
 // `solid` must have a cell that isn't 0.
 pub fn survey(solid: Grid, stragglers: [Spot], scan: Scan) -> Sight {
-  survey_map(with_stragglers(solid, stragglers), scan.belt_seen(), scan.belt)
+  claim if are_from(scan, solid, stragglers) { result.has_looked_around(scan, solid, stragglers) }
+
+  (bag, belt_seen) = (with_stragglers(solid, stragglers), scan.belt_seen())
+  spec seen = belt_seen
+  sight = survey_map(bag, belt_seen, scan.belt)
+  proof if are_from(scan, solid, stragglers) {
+    map_shows_scan(sight, scan, solid, stragglers, bag, seen)
+  }
+
+  sight
 }
 
 // Has something in each cell that's solid or has a straggler.
-pub fn with_stragglers(solid: Grid, stragglers: [Spot]) -> Grid {
-  claim result.layout == solid.layout and result.cells.size == solid.cells.size
-  claim every cell, value in result.cells {
-    value
-      == if (any spot in stragglers { solid.layout.cell_of(spot) == cell }) {
-        1
-      } else {
-        solid.cells[cell]
-      }
-  }
+fn with_stragglers(solid: Grid, stragglers: [Spot]) -> Grid {
+  claim is_bag_map(result, solid, stragglers)
 
   var bag = copy solid
-  for spot in stragglers { bag.cells[solid.layout.cell_of(spot)] = 1 }
+  for i, spot in stragglers {
+    invariant bag.layout == solid.layout and bag.cells.size == solid.cells.size
+    invariant every cell, value in bag.cells {
+      value
+        == if (any done in stragglers[..i] { solid.layout.cell_of(done) == cell }) {
+          1
+        } else {
+          solid.cells[cell]
+        }
+    }
+
+    bag.cells[solid.layout.cell_of(spot)] = 1
+  }
+
+  bag.clear_border()
   bag
 }
 
-pub simd fn survey_map(bag: Grid, take belt_seen: Grid, belt: Belt) -> Sight {
-  layout = bag.layout
-  runs = bag.runs()
+simd fn survey_map(bag: Grid, take belt_seen: Grid, belt: Belt) -> Sight {
+  claim if can_survey(bag, old belt_seen) { result.has_surveyed(bag, old belt_seen) }
+
+  (layout, runs) = (bag.layout, bag.runs())
   var blind = blind_cells(bag, belt_seen), cells = List<Size>(), unseen = List<Spot>()
   var reaches_edge = false
-  for run in runs {
-    for row in [-layout.columns, 0, layout.columns] {
-      (from, to) = (run.start + row - 1, run.end + row + 1)
-      if not has_any(blind.cells[from..to]) { continue }
-      for cell in from..to {
-        if blind.cells[cell] != 0 { cells.append(blind.take_patch(cell)) }
-      }
-    }
+  spec at_first = blind
+  for i, run in runs {
+    invariant is_flooded(at_first, blind, cells)
+    invariant every done in runs[..i] { is_bare_beside(blind, done) }
+    invariant reaches_edge or (every done in runs[..i] { not ends_at_edge(layout, done) })
+
+    spec (before, earlier) = (blind, cells)
+    take_patches_beside(run, edit blind, edit cells)
+    proof floods_add_up(at_first, before, blind, earlier, cells)
 
     // The cells between a run's ends are no nearer to an edge, and reach no farther along a rail.
+    if layout.cells_from_edge(run.start) == 0 or layout.cells_from_edge(run.end - 1) == 0 {
+      reaches_edge = true
+    }
+
     for cell in [run.start, run.end - 1] {
-      if layout.cells_from_edge(cell) == 0 { reaches_edge = true }
       if rail_beside(layout.middle_of(cell), belt) is some(spot) { unseen.push(spot) }
     }
   }
 
-  for cell in cells {
+  spec bag_reaches_edge = reaches_edge
+  for i, cell in cells {
+    invariant reaches_edge or not bag_reaches_edge
+    invariant every done in cells[..i] { has_corners(unseen, layout, done) }
+
     if layout.cells_from_edge(cell) == 0 { reaches_edge = true }
-    unseen.extend(corners(layout.middle_of(cell)))
+    add_corners(layout, cell, edit unseen)
   }
 
   area = grids.area(runs)
-  Sight { unseen, seen_percent: 100 * area / (area + cells.size), reaches_edge }
+  sight = Sight { unseen, seen_percent: 100 * area / (area + cells.size), reaches_edge }
+  proof if can_survey(bag, old belt_seen) {
+    flood_is_complete(sight, bag, old belt_seen, runs, at_first, blind, cells)
+  }
+
+  sight
+}
+
+// Clears the patches of blind cells that touch a run, and appends their cells.
+inline fn take_patches_beside(run: Run, edit blind: Grid, edit cells: List<Size>) {
+  claim has_flooded(old blind, blind, old cells, cells) and is_bare_beside(blind, run)
+
+  row = blind.layout.columns
+  take_patches_in(run.start - row - 1, run.end - row + 1, edit blind, edit cells)
+  take_patches_in(run.start - 1, run.end + 1, edit blind, edit cells)
+  take_patches_in(run.start + row - 1, run.end + row + 1, edit blind, edit cells)
+}
+
+inline fn take_patches_in(from: Int, to: Int, edit blind: Grid, edit cells: List<Size>) {
+  claim has_flooded(old blind, blind, old cells, cells)
+  claim every cell in from..to { blind.at(cell) == 0 }
+
+  if not has_any(blind.cells[from..to]) { return }
+  for cell in from..to {
+    invariant has_flooded(old blind, blind, old cells, cells)
+    invariant every done in from..cell { blind.at(done) == 0 }
+
+    if blind.cells[cell] != 0 { cells.append(blind.take_patch(cell)) }
+  }
 }
 
 inline fn has_any(cells: [i16]) -> Bool {
-  var any: i16 = 0
-  for value in cells { any |= value }
-  any != 0
+  claim result or (every value in cells { value == 0 })
+
+  var bits: u16 = 0
+  for i, value in cells {
+    invariant bits != 0 or (every done in 0..i { cells[done] == 0 })
+
+    bits |= u16.wrap(value)
+  }
+
+  bits != 0
 }
 
 // Has a 1 where neither the bag nor the belt was seen, apart from the gaps between rays.
 simd fn blind_cells(bag: Grid, take belt_seen: Grid) -> Grid {
   require bag.cells.size == belt_seen.cells.size
+  claim if can_survey(bag, old belt_seen) { is_blind_map(result, bag, old belt_seen) }
 
   simd512.enable()
   var grid = belt_seen
   for cell, edit value in grid.cells { value = max(value, bag.cells[cell]) }
+  spec either = grid
+  prove every cell, value in either.cells {
+    value == max((old belt_seen).cells[cell], bag.cells[cell])
+  }
+
   grid.fill_gaps()
+  spec closed = grid
   for edit value in grid.cells {
     value = if value == 0 { 1 } else { 0 }
   }
 
+  prove every cell, value in grid.cells {
+    value == if closed.cells[cell] == 0 { 1 } else { 0 }
+  }
+
   grid.clear_border()
+  proof if can_survey(bag, old belt_seen) {
+    holes_are_blind(bag, old belt_seen, either, closed, grid)
+  }
+
   grid
 }
 
@@ -100,33 +226,16 @@ fn rail_beside(middle: Spot, belt: Belt) -> Spot? {
   Spot { ..middle, y: i16(Int(middle.y).sign() * belt.width * ticks_per_mm / 2) }
 }
 
-fn corners(middle: Spot) -> [Spot; 4] {
+inline fn add_corners(layout: Layout, cell: Size, edit spots: List<Spot>) {
+  claim (old spots).is_prefix_of(spots) and has_corners(spots, layout, cell)
+
+  middle = layout.middle_of(cell)
   (back, front) = (middle.x - cell_ticks / 2, middle.x + cell_ticks / 2)
   (right, left) = (middle.y - cell_ticks / 2, middle.y + cell_ticks / 2)
-  [
+  spots.extend([
     Spot { x: back, y: right, z: 0 },
     Spot { x: back, y: left, z: 0 },
     Spot { x: front, y: right, z: 0 },
     Spot { x: front, y: left, z: 0 },
-  ]
-}
-
-pub proof fn survey_ignores_order(
-  solid: Grid,
-  some_spots: List<Spot>,
-  reordered: List<Spot>,
-  a: Scan,
-  b: Scan,
-) {
-  require is_permutation(some_spots, reordered), a.belt == b.belt, is_permutation(a.rays, b.rays)
-  claim if survey(solid, some_spots, a) returns one and survey(solid, reordered, b) returns other {
-    one == other
-  }
-
-  scans.scan_ignores_order(a, b)
-  permutation_has_same_items(some_spots, reordered)
-  prove if with_stragglers(solid, some_spots) returns one
-      and with_stragglers(solid, reordered) returns other {
-    one == other
-  }
+  ])
 }

@@ -175,6 +175,26 @@ test "a bag that's too long by a thin or a dark end doesn't ride" (seed: u32) {
     != :belt
 }
 
+test "nor does one with a thin end, when a fine sensor adds a close-up of its lid" (seed: u32) {
+  var rng = random.new(seed)
+  seen = block(edit rng, [400.0, 250.0, 100.0], [890.0, 400.0, 300.0])
+  length = 950.0 - seen.length + 300.0 * rng.float().powi(3)
+  x = (seen.length + length - 50.0) / 2.0
+  rod = Solid { length: length + 50.0, width: 15.0, height: 15.0, radius: 7.0, x, lift: 50.0 }
+  bag = dropped(edit rng, [seen, rod])
+  var scan = Rig { seed }.scan(bag)
+
+  pose =
+    Pose([[1.0, 0.0, 0.0], [0.0, 1.0, 0.0], [0.0, 0.0, 1.0]], [bag[0].x, bag[0].y, seen.height])
+  scan.add(pose, List.filled_by(200_000, k => Point {
+    x: F32(k % 99 - 49),
+    y: F32(k % 97 - 48),
+    z: -0.1,
+  }))
+
+  expect inspect(scan).decision.handling != :belt
+}
+
 test "a ball or a roll doesn't ride" (seed: u32) {
   var rng = random.new(seed)
   diameter = between(edit rng, 150.0, 490.0)

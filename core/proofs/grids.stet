@@ -27,3 +27,328 @@ pub proof fn diagonal_is_beyond(layout: Layout, spot: Spot, other: Spot, along: 
   prove -layout.columns < (other_row - row - across) * layout.columns < layout.columns
   prove other_row == row + across
 }
+
+// The border.
+
+// Says that a cell is in the border beside the start of a row before this one.
+spec fn is_beside_seam(cell: Int, columns: Int, row: Int) -> Bool {
+  opaque
+  columns > 0
+    and border <= (cell + border) / columns < row
+    and (cell + border) % columns < 2 * border
+}
+
+proof fn one_more_seam(cell: Int, columns: Int, row: Int) {
+  require cell >= 0, columns >= 2 * border, row >= border
+  claim is_beside_seam(cell, columns, row + 1)
+    == (is_beside_seam(cell, columns, row)
+      or row * columns - border <= cell < row * columns + border)
+}
+
+proof fn border_is_seams(layout: Layout, cell: Int) {
+  spec columns = layout.columns
+
+  require 0 <= cell < columns * layout.rows
+
+  claim layout.is_inward(cell, 0)
+    == (border * columns <= cell < columns * layout.rows - border * columns
+      and not is_beside_seam(cell, columns, layout.rows - border + 1))
+
+  (column, row) = (cell % columns, cell / columns)
+  prove (border * columns <= cell < columns * layout.rows - border * columns)
+    == (border <= row < layout.rows - border)
+  if column + border < columns {
+    place_of(cell + border, columns, column + border, row)
+  } else {
+    place_of(cell + border, columns, column + border - columns, row + 1)
+  }
+}
+
+proof fn place_of(cell: Int, columns: Int, column: Int, row: Int) {
+  require 0 <= column < columns, row >= 0, cell == row * columns + column
+  claim cell % columns == column and cell / columns == row
+}
+
+pub proof fn neighbor_is_inward(layout: Layout, cell: Int, other: Int, depth: Int) {
+  require layout.is_inward(cell, depth + 1), layout.touches(cell, other), depth >= 0
+  claim layout.is_inward(other, depth)
+
+  columns = layout.columns
+  across = if other - cell > 1 { 1 } else if other - cell < -1 { -1 } else { 0 }
+  place_of(
+    other,
+    columns,
+    cell % columns + other - cell - across * columns,
+    cell / columns + across,
+  )
+}
+
+pub proof fn inward_has_room(layout: Layout, cell: Int, depth: Int) {
+  require layout.is_inward(cell, depth), 0 <= depth <= 4
+
+  spec room = (border + depth) * (layout.columns + 1)
+  claim room <= cell < layout.columns * layout.rows - room
+
+  row = cell / layout.columns
+  prove (border + depth) * layout.columns
+    <= row * layout.columns
+    <= (layout.rows - border - depth - 1) * layout.columns
+}
+
+// A run stays in one row, so if any of its cells is at the edge, one of its ends is.
+pub proof fn run_ends_at_edge(layout: Layout, run: Run, cell: Int) {
+  require run.start <= cell < run.end,
+    every other in run.start..run.end { layout.is_inward(other, 0) }
+  require not layout.is_inward(cell, 1)
+  claim not layout.is_inward(run.start, 1) or not layout.is_inward(run.end - 1, 1)
+
+  (columns, row) = (layout.columns, cell / layout.columns)
+  prove layout.is_inward(cell, 0)
+  place_of(row * columns, columns, 0, row)
+  place_of((row + 1) * columns, columns, 0, row + 1)
+  prove not layout.is_inward(row * columns, 0) and not layout.is_inward((row + 1) * columns, 0)
+  prove row * columns < run.start and run.end <= (row + 1) * columns
+  place_of(run.start, columns, run.start - row * columns, row)
+  place_of(run.end - 1, columns, run.end - 1 - row * columns, row)
+}
+
+// The filters.
+
+spec fn Pick.of(self, a: Int, b: Int, c: Int) -> Int {
+  if self is :least { min(b, min(a, c)) } else { max(b, max(a, c)) }
+}
+
+spec fn swept(cells: [i16], steps: [Int], pick: Pick, cell: Int) -> Int {
+  step = steps.last() else return cells.get(cell) else 0
+  earlier = steps[..steps.size - 1]
+  here = swept(cells, earlier, pick, cell)
+  if not (step <= cell < cells.size - step) { return here }
+  pick.of(swept(cells, earlier, pick, cell - step), here, swept(cells, earlier, pick, cell + step))
+}
+
+spec fn is_swept(before: [i16], steps: [Int], pick: Pick, after: [i16]) -> Bool {
+  after.size == before.size
+    and (every cell, value in after { value == swept(before, steps, pick, cell) })
+}
+
+pub spec fn Grid.has_no_negatives(self) -> Bool {
+  every value in @cells { value >= 0 }
+}
+
+// Says that each bare square of nine cells is still bare, unless it's near the edge.
+pub spec fn Grid.keeps_holes_of(self, before: Grid) -> Bool {
+  not before.has_no_negatives()
+    or (@has_no_negatives()
+      and (every middle: Int {
+        if before.layout.is_inward(middle, 4) and before.is_bare_around(middle) {
+          @is_bare_around(middle)
+        }
+      }))
+}
+
+pub spec fn Grid.adds_nothing_to(self, before: Grid) -> Bool {
+  not before.has_no_negatives()
+    or (@has_no_negatives()
+      and (every cell: Int {
+        if before.layout.is_inward(cell, 3) { @at(cell) <= before.at(cell) }
+      }))
+}
+
+proof fn no_negatives(cells: [i16], steps: [Int], pick: Pick, cell: Int) {
+  require every value in cells { value >= 0 }
+  claim swept(cells, steps, pick, cell) >= 0
+  decreases steps.size
+
+  if steps.last() is some(step) {
+    no_negatives(cells, steps[..steps.size - 1], pick, cell - step)
+    no_negatives(cells, steps[..steps.size - 1], pick, cell)
+    no_negatives(cells, steps[..steps.size - 1], pick, cell + step)
+  }
+}
+
+proof fn sweep_has_no_negatives(before: [i16], steps: [Int], pick: Pick, after: [i16]) {
+  require is_swept(before, steps, pick, after), every value in before { value >= 0 }
+  claim every value in after { value >= 0 }
+
+  prove every cell, value in after { value >= 0 } by { no_negatives(before, steps, pick, cell) }
+}
+
+proof fn square_sweep(cells: [i16], row: Int, pick: Pick, cell: Int) {
+  require row >= 1, row + 1 <= cell < cells.size - row - 1
+  claim swept(cells, [1, row], pick, cell) == pick.of(
+    pick.of(cells[cell - row - 1], cells[cell - row], cells[cell - row + 1]),
+    pick.of(cells[cell - 1], cells[cell], cells[cell + 1]),
+    pick.of(cells[cell + row - 1], cells[cell + row], cells[cell + row + 1]),
+  )
+
+  prove every at in 1..cells.size - 1 {
+    swept(cells, [1], pick, at) == pick.of(cells[at - 1], cells[at], cells[at + 1])
+  }
+}
+
+proof fn closing_keeps_holes(before: Grid, widened: [i16], after: Grid) {
+  spec (layout, row) = (before.layout, before.layout.columns)
+
+  require before.is_whole(), after.layout == layout
+  require is_swept(before.cells, [1, row], :greatest, widened),
+    is_swept(widened, [1, row], :least, after.cells)
+
+  claim after.keeps_holes_of(before)
+
+  if before.has_no_negatives() {
+    sweep_has_no_negatives(before.cells, [1, row], :greatest, widened)
+    sweep_has_no_negatives(widened, [1, row], :least, after.cells)
+    prove every middle: Int {
+      if layout.is_inward(middle, 4) and before.is_bare_around(middle) {
+        after.is_bare_around(middle)
+      }
+    } by {
+      inward_has_room(layout, middle, 4)
+      square_sweep(before.cells, row, :greatest, middle)
+      prove every step in [0, -1, 1, -row - 1, -row, -row + 1, row - 1, row, row + 1] {
+        before.at(middle + step) == 0
+      }
+
+      prove widened[middle] == 0
+      prove every cell: Int {
+        if layout.touches(middle, cell) { after.at(cell) == 0 }
+      } by {
+        square_sweep(widened, row, :least, cell)
+      }
+    }
+  }
+}
+
+// Says that `offset` is a sum of some of the steps, each taken forward or back.
+spec fn is_offset(steps: [Int], offset: Int) -> Bool {
+  step = steps.last() else return offset == 0
+  earlier = steps[..steps.size - 1]
+  is_offset(earlier, offset - step)
+    or is_offset(earlier, offset)
+    or is_offset(earlier, offset + step)
+}
+
+// Where the greatest value that a sweep finds for this cell came from.
+spec fn source_of(cells: [i16], steps: [Int], cell: Int) -> Int {
+  claim is_offset(steps, result - cell)
+    and (cells.get(result) else 0) == swept(cells, steps, :greatest, cell)
+
+  step = steps.last() else return cell
+  (earlier, value) = (steps[..steps.size - 1], swept(cells, steps, :greatest, cell))
+  if swept(cells, earlier, :greatest, cell) == value { return source_of(cells, earlier, cell) }
+  if swept(cells, earlier, :greatest, cell - step) == value {
+    return source_of(cells, earlier, cell - step)
+  }
+
+  source_of(cells, earlier, cell + step)
+}
+
+proof fn least_is_no_more(cells: [i16], steps: [Int], cell: Int, offset: Int, longest: Int) {
+  require is_offset(steps, offset), every step in steps { 0 <= step <= longest }
+  require steps.sum() + longest <= cell < cells.size - steps.sum() - longest, longest >= 0
+  claim swept(cells, steps, :least, cell + offset) <= (cells.get(cell) else 0)
+  claim -steps.sum() <= offset <= steps.sum()
+  decreases steps.size
+
+  if steps.last() is some(step) {
+    earlier = steps[..steps.size - 1]
+    rest = if is_offset(earlier, offset) {
+      offset
+    } else if is_offset(earlier, offset - step) {
+      offset - step
+    } else {
+      offset + step
+    }
+
+    least_is_no_more(cells, earlier, cell, rest, longest)
+  }
+}
+
+proof fn opening_adds_nothing(before: Grid, narrowed: [i16], after: Grid) {
+  spec row = before.layout.columns
+  spec octagon = [1, 1, row, row, row - 1, row + 1]
+
+  require before.is_whole(),
+    is_swept(before.cells, octagon, :least, narrowed),
+    is_swept(narrowed, octagon, :greatest, after.cells)
+
+  claim after.adds_nothing_to(before)
+
+  if before.has_no_negatives() {
+    sweep_has_no_negatives(before.cells, octagon, :least, narrowed)
+    sweep_has_no_negatives(narrowed, octagon, :greatest, after.cells)
+    prove octagon.sum() == 4 * row + 2
+    prove every cell: Int {
+      if before.layout.is_inward(cell, 3) { after.at(cell) <= before.at(cell) }
+    } by {
+      inward_has_room(before.layout, cell, 3)
+      least_is_no_more(
+        before.cells,
+        octagon,
+        cell,
+        source_of(narrowed, octagon, cell) - cell,
+        row + 1,
+      )
+    }
+  }
+}
+
+pub proof fn opening_keeps_holes(first: Grid, closed: Grid, opened: Grid) {
+  require closed.layout == first.layout, opened.layout == first.layout
+  require closed.keeps_holes_of(first), opened.adds_nothing_to(closed)
+  claim opened.keeps_holes_of(first)
+
+  if first.has_no_negatives() {
+    prove every middle: Int {
+      if first.layout.is_inward(middle, 4) and first.is_bare_around(middle) {
+        opened.is_bare_around(middle)
+      }
+    } by {
+      prove closed.is_bare_around(middle)
+      prove every cell: Int {
+        if first.layout.touches(middle, cell) { opened.at(cell) == 0 }
+      } by {
+        neighbor_is_inward(first.layout, middle, cell, 3)
+      }
+    }
+  }
+}
+
+// Runs and patches.
+
+spec fn Grid.changes_at(self, cell: Int) -> Bool { (@at(cell) != 0) != (@at(cell - 1) != 0) }
+
+// Says that the runs have just the cells before `end` that aren't 0.
+pub spec fn Grid.has_runs(self, runs: [Run], end: Int) -> Bool {
+  (every run in runs {
+    run.start < run.end and (every cell in run.start..run.end { @at(cell) != 0 })
+  })
+    and (every cell in 0..end {
+      @at(cell) == 0 or (any run in runs { run.start <= cell < run.end })
+    })
+}
+
+spec fn Grid.is_read_to(self, end: Int, runs: [Run], start: Int, is_in_run: Bool) -> Bool {
+  is_in_run == (@at(end - 1) != 0)
+    and if is_in_run {
+      0 <= start < end and @has_runs(runs, start) and (every cell in start..end { @at(cell) != 0 })
+    } else {
+      @has_runs(runs, end)
+    }
+}
+
+proof fn reads_on(grid: Grid, from: Int, to: Int, runs: [Run], start: Int, is_in_run: Bool) {
+  require 0 <= from <= to, grid.is_read_to(from, runs, start, is_in_run)
+  require every cell in from..to { not grid.changes_at(cell) }
+  claim grid.is_read_to(to, runs, start, is_in_run)
+
+  prove every cell in from..to { (grid.at(cell) != 0) == is_in_run }
+}
+
+// Says that these cells were cleared, and no others changed.
+pub spec fn Grid.has_lost(self, taken: [Size], before: Grid) -> Bool {
+  @layout == before.layout
+    and (every cell: Int {
+      @at(cell) == before.at(cell) or (@at(cell) == 0 and (any each in taken { each == cell }))
+    })
+}

@@ -66,6 +66,31 @@ proof fn outside_is_loose(box: Bounds, solid: Grid, spot: Spot, spots: [Spot]) {
   }
 }
 
+proof fn poor_sight_is_found(
+  bag: Measurement,
+  scan: Scan,
+  heights: Grid,
+  solid: Grid,
+  area: Int,
+  seen: Sight,
+) {
+  require heights.is_map_of(scan.spots), heights.layout == scan.layout, solid.layout == scan.layout
+  require solid.keeps_holes_of(heights), bag.is_split_of(scan.spots, solid, area)
+  require not sight.are_from(scan, solid, bag.stragglers)
+    or seen.has_looked_around(scan, solid, bag.stragglers)
+  require every spot in seen.unseen { bag.possible_box.is_over(spot.x, spot.y) }
+  require bag.findings.is_cut_off
+    or (not seen.reaches_edge and bag.overall_box.up.high < scan.belt.ceiling - 20)
+  claim bag.allows_for_the_dark(scan)
+  claim bag.findings.is_cut_off or bag.is_clear_of_edges(scan)
+
+  prove every spot in bag.stragglers { scan.spots.has(spot) }
+
+  sight.solid_is_from_spots(scan, heights, solid, bag.stragglers)
+  prove every spot in bag.body { sight.is_on_bag(solid, bag.stragglers, spot) }
+  sight.box_is_over_trails(bag.possible_box, seen, scan, solid, bag.stragglers)
+}
+
 // The order of the points.
 
 spec fn is_sight_of(seen: Sight, solid: Grid, stragglers: [Spot], scan: Scan) -> Bool {
@@ -97,13 +122,15 @@ spec fn follows_from(
     and bag.speck_count == found.loose.size - bag.stragglers.size
     and bag.box == box
     and bag.overall_box == bag.box.grown(bag.stragglers)
+    and spread_over(bag.overall_box, seen.unseen) returns _
+    and bag.possible_box == spread_over(bag.overall_box, seen.unseen)
     and findings_of(
-      bag.box, bag.overall_box, roundness, seen, bag.speck_count, scan.spots.size, piece_count,
-      scan.belt,
+      bag.box, bag.overall_box, bag.possible_box, roundness, seen, bag.speck_count, scan.spots.size,
+      piece_count, scan.belt,
     ) returns _
     and bag.findings == findings_of(
-      bag.box, bag.overall_box, roundness, seen, bag.speck_count, scan.spots.size, piece_count,
-      scan.belt,
+      bag.box, bag.overall_box, bag.possible_box, roundness, seen, bag.speck_count, scan.spots.size,
+      piece_count, scan.belt,
     )
 }
 

@@ -1,0 +1,362 @@
+part of sight
+
+// From the maps to the unseen cells.
+
+spec fn can_survey(bag: Grid, belt_seen: Grid) -> Bool {
+  bag.is_whole()
+    and belt_seen.is_whole()
+    and belt_seen.layout == bag.layout
+    and belt_seen.has_no_negatives()
+    and (every cell: Int { bag.at(cell) == 0 or bag.layout.is_inward(cell, 0) })
+}
+
+spec fn is_blind(bag: Grid, belt_seen: Grid, cell: Int) -> Bool {
+  opaque
+  any middle: Int {
+    bag.layout.is_inward(middle, 4)
+      and bag.layout.touches(middle, cell)
+      and bag.is_bare_around(middle)
+      and belt_seen.is_bare_around(middle)
+  }
+}
+
+spec fn is_blind_map(blind: Grid, bag: Grid, belt_seen: Grid) -> Bool {
+  blind.layout == bag.layout
+    and (every cell: Int {
+      if is_blind(bag, belt_seen, cell) { blind.at(cell) != 0 }
+    })
+}
+
+proof fn holes_are_blind(bag: Grid, belt_seen: Grid, either: Grid, closed: Grid, blind: Grid) {
+  spec layout = bag.layout
+
+  require can_survey(bag, belt_seen),
+    either.layout == layout,
+    closed.layout == layout,
+    blind.layout == layout
+  require either.is_whole(), closed.is_whole(), blind.is_whole(), closed.keeps_holes_of(either)
+  require every cell, value in either.cells { value == max(belt_seen.cells[cell], bag.cells[cell]) }
+  require every cell, value in blind.cells {
+    if layout.is_inward(cell, 0) and closed.cells[cell] == 0 { value == 1 }
+  }
+
+  claim is_blind_map(blind, bag, belt_seen)
+
+  prove either.has_no_negatives()
+  prove every cell: Int, middle: Int {
+    if layout.is_inward(middle, 4)
+        and layout.touches(middle, cell)
+        and bag.is_bare_around(middle)
+        and belt_seen.is_bare_around(middle) {
+      blind.at(cell) != 0
+    }
+  } by {
+    prove either.is_bare_around(middle)
+    prove closed.at(cell) == 0
+    grids.neighbor_is_inward(layout, middle, cell, 3)
+    grids.inward_has_room(layout, cell, 3)
+  }
+}
+
+// Says that the cells which were cleared are listed, and that each went with its whole patch.
+spec fn is_flooded(before: Grid, after: Grid, cells: [Size]) -> Bool {
+  after.has_lost(cells, before) and (every cell in cells { after.is_bare_around(cell) })
+}
+
+spec fn has_flooded(before: Grid, after: Grid, earlier: [Size], cells: [Size]) -> Bool {
+  earlier.is_prefix_of(cells) and is_flooded(before, after, cells[earlier.size..])
+}
+
+proof fn floods_add_up(first: Grid, middle: Grid, last: Grid, earlier: [Size], cells: [Size]) {
+  require is_flooded(first, middle, earlier), has_flooded(middle, last, earlier, cells)
+  claim is_flooded(first, last, cells)
+
+  prove cells == earlier + cells[earlier.size..]
+}
+
+spec fn is_bare_beside(blind: Grid, run: Run) -> Bool {
+  every cell in run.start..run.end { blind.is_bare_around(cell) }
+}
+
+spec fn ends_at_edge(layout: Layout, run: Run) -> Bool {
+  (layout.is_inward(run.start, 0) and not layout.is_inward(run.start, 1))
+    or (layout.is_inward(run.end - 1, 0) and not layout.is_inward(run.end - 1, 1))
+}
+
+spec fn has_place(spots: [Spot], x: Int, y: Int) -> Bool {
+  any spot in spots { spot.x == x and spot.y == y }
+}
+
+spec fn has_corners(spots: [Spot], layout: Layout, cell: Size) -> Bool {
+  (x, y) = first_corner(layout, cell)
+  has_place(spots, x, y)
+    and has_place(spots, x, y + cell_ticks)
+    and has_place(spots, x + cell_ticks, y)
+    and has_place(spots, x + cell_ticks, y + cell_ticks)
+}
+
+spec fn Sight.has_surveyed(self, bag: Grid, belt_seen: Grid) -> Bool {
+  (every first: Int, trail: List<Size> {
+    if bag.at(first) != 0
+        and is_trail(bag.layout, first, trail)
+        and (every cell in trail { is_blind(bag, belt_seen, cell) }) {
+      every cell in trail { has_corners(@unseen, bag.layout, cell) }
+    }
+  }) and (@reaches_edge or (every cell: Int { bag.at(cell) == 0 or bag.layout.is_inward(cell, 1) }))
+}
+
+proof fn trail_is_flooded(
+  before: Grid,
+  after: Grid,
+  cells: [Size],
+  first: Int,
+  trail: [Size],
+  i: Int,
+) {
+  require is_flooded(before, after, cells),
+    after.is_bare_around(first),
+    is_trail(before.layout, first, trail)
+  require 0 <= i < trail.size, every cell in trail { before.at(cell) != 0 }
+  claim cells.has(trail[i])
+  decreases i
+
+  if i > 0 {
+    trail_is_flooded(before, after, cells, first, trail, i - 1)
+    prove after.is_bare_around(trail[i - 1])
+  }
+
+  prove after.at(trail[i]) == 0
+}
+
+proof fn flood_is_complete(
+  sight: Sight,
+  bag: Grid,
+  belt_seen: Grid,
+  runs: [Run],
+  before: Grid,
+  after: Grid,
+  cells: [Size],
+) {
+  spec layout = bag.layout
+
+  require can_survey(bag, belt_seen),
+    bag.at(bag.cells.size - 1) != 0 or bag.has_runs(runs, bag.cells.size)
+  require is_blind_map(before, bag, belt_seen), is_flooded(before, after, cells)
+  require every run in runs { is_bare_beside(after, run) }
+  require every cell in cells { has_corners(sight.unseen, layout, cell) }
+  require sight.reaches_edge or (every run in runs { not ends_at_edge(layout, run) })
+
+  claim sight.has_surveyed(bag, belt_seen)
+
+  if layout.is_inward(bag.cells.size - 1, 0) {
+    grids.inward_has_room(layout, bag.cells.size - 1, 0)
+  }
+
+  prove bag.has_runs(runs, bag.cells.size)
+  prove every first: Int { bag.at(first) == 0 or after.is_bare_around(first) }
+  prove every first: Int, trail: List<Size> {
+    if bag.at(first) != 0
+        and is_trail(layout, first, trail)
+        and (every cell in trail { is_blind(bag, belt_seen, cell) }) {
+      every cell in trail { has_corners(sight.unseen, layout, cell) }
+    }
+  } by {
+    prove every i in 0..trail.size { cells.has(trail[i]) } by {
+      trail_is_flooded(before, after, cells, first, trail, i)
+    }
+  }
+
+  prove every cell: Int {
+    if not sight.reaches_edge and bag.at(cell) != 0 { layout.is_inward(cell, 1) }
+  } by {
+    if runs.first_where(run => run.start <= cell < run.end) is some(run)
+        and not layout.is_inward(cell, 1) {
+      grids.run_ends_at_edge(layout, run, cell)
+    }
+  }
+}
+
+// From the points to the maps.
+
+spec fn is_bag_map(bag: Grid, solid: Grid, stragglers: [Spot]) -> Bool {
+  bag.layout == solid.layout
+    and bag.is_whole()
+    and solid.is_whole()
+    and (every cell, value in bag.cells {
+      value
+        == if not solid.layout.is_inward(cell, 0) {
+          0
+        } else if (any spot in stragglers { solid.layout.cell_of(spot) == cell }) {
+          1
+        } else {
+          solid.cells[cell]
+        }
+    })
+}
+
+// Says that nothing is solid in a square that has no spots, and that the stragglers are spots.
+pub spec fn are_from(scan: Scan, solid: Grid, stragglers: [Spot]) -> Bool {
+  solid.layout == scan.layout
+    and (every spot in stragglers { scan.spots.has(spot) })
+    and (every middle: Int {
+      if scan.layout.is_inward(middle, 4)
+          and not (any spot in scan.spots {
+            scan.layout.touches(middle, scan.layout.cell_of(spot))
+          }) {
+        solid.is_bare_around(middle)
+      }
+    })
+}
+
+pub proof fn solid_is_from_spots(scan: Scan, heights: Grid, solid: Grid, stragglers: [Spot]) {
+  require heights.is_map_of(scan.spots), heights.layout == scan.layout, solid.layout == scan.layout
+  require solid.keeps_holes_of(heights), every spot in stragglers { scan.spots.has(spot) }
+  claim are_from(scan, solid, stragglers)
+
+  prove heights.has_no_negatives()
+  prove every middle: Int {
+    if not (any spot in scan.spots { scan.layout.touches(middle, scan.layout.cell_of(spot)) }) {
+      heights.is_bare_around(middle)
+    }
+  }
+}
+
+pub spec fn is_on_bag(solid: Grid, stragglers: [Spot], spot: Spot) -> Bool {
+  solid.at(solid.layout.cell_of(spot)) != 0 or stragglers.has(spot)
+}
+
+pub spec fn Sight.has_looked_around(self, scan: Scan, solid: Grid, stragglers: [Spot]) -> Bool {
+  (every spot: Spot, trail: List<Size> {
+    if is_on_bag(solid, stragglers, spot) and is_dark_trail(scan, spot, trail) {
+      every cell in trail { has_corners(@unseen, scan.layout, cell) }
+    }
+  })
+    and (every spot: Spot {
+      if is_on_bag(solid, stragglers, spot) and is_at_edge(scan.layout, spot) { @reaches_edge }
+    })
+}
+
+spec fn is_belt_map(belt_seen: Grid, scan: Scan) -> Bool {
+  belt_seen.layout == scan.layout
+    and belt_seen.is_whole()
+    and (every cell, value in belt_seen.cells {
+      value == if scan.belt.is_seen_by(scan.rays, cell) { 1 } else { 0 }
+    })
+}
+
+proof fn dark_is_blind(
+  scan: Scan,
+  solid: Grid,
+  stragglers: [Spot],
+  bag: Grid,
+  belt_seen: Grid,
+  cell: Int,
+) {
+  require are_from(scan, solid, stragglers),
+    is_bag_map(bag, solid, stragglers),
+    is_belt_map(belt_seen, scan),
+    is_dark(scan, cell)
+  claim is_blind(bag, belt_seen, cell) and scan.layout.is_inward(cell, 3)
+
+  layout = scan.layout
+  prove every middle: Int {
+    if layout.is_inward(middle, 4)
+        and layout.touches(middle, cell)
+        and (every other: Int {
+          if layout.touches(middle, other) { is_blank(scan, other) }
+        }) {
+      is_blind(bag, belt_seen, cell) and layout.is_inward(cell, 3)
+    }
+  } by {
+    grids.neighbor_is_inward(layout, middle, cell, 3)
+    prove every spot in scan.spots { not layout.touches(middle, layout.cell_of(spot)) } by {
+      prove not is_blank(scan, layout.cell_of(spot))
+    }
+
+    prove solid.is_bare_around(middle)
+    prove bag.is_bare_around(middle)
+    prove belt_seen.is_bare_around(middle)
+  }
+}
+
+proof fn map_shows_scan(
+  sight: Sight,
+  scan: Scan,
+  solid: Grid,
+  stragglers: [Spot],
+  bag: Grid,
+  belt_seen: Grid,
+) {
+  require are_from(scan, solid, stragglers),
+    is_bag_map(bag, solid, stragglers),
+    is_belt_map(belt_seen, scan)
+  require not can_survey(bag, belt_seen) or sight.has_surveyed(bag, belt_seen)
+  claim sight.has_looked_around(scan, solid, stragglers)
+
+  layout = scan.layout
+  prove can_survey(bag, belt_seen)
+  prove every spot: Spot {
+    if is_on_bag(solid, stragglers, spot) and layout.is_inward(layout.cell_of(spot), 0) {
+      bag.at(layout.cell_of(spot)) != 0
+    }
+  } by {
+    grids.inward_has_room(layout, layout.cell_of(spot), 0)
+  }
+
+  prove every spot: Spot, trail: List<Size> {
+    if is_on_bag(solid, stragglers, spot) and is_dark_trail(scan, spot, trail) {
+      every cell in trail { has_corners(sight.unseen, layout, cell) }
+    }
+  } by {
+    prove every cell in trail { is_blind(bag, belt_seen, cell) and layout.is_inward(cell, 3) } by {
+      dark_is_blind(scan, solid, stragglers, bag, belt_seen, cell)
+    }
+
+    if trail.size > 0 {
+      grids.neighbor_is_inward(layout, trail[0], layout.cell_of(spot), 2)
+      prove bag.at(layout.cell_of(spot)) != 0
+    }
+  }
+}
+
+pub proof fn box_is_over_trails(
+  box: Bounds,
+  sight: Sight,
+  scan: Scan,
+  solid: Grid,
+  stragglers: [Spot],
+) {
+  require sight.has_looked_around(scan, solid, stragglers),
+    every spot in sight.unseen { box.is_over(spot.x, spot.y) }
+  claim every spot: Spot, trail: List<Size> {
+    if is_on_bag(solid, stragglers, spot) and is_dark_trail(scan, spot, trail) {
+      every cell in trail { is_under(box, scan.layout, cell) }
+    }
+  }
+
+  prove every cell: Size {
+    if has_corners(sight.unseen, scan.layout, cell) { is_under(box, scan.layout, cell) }
+  }
+}
+
+// The order of the points.
+
+pub proof fn survey_ignores_order(
+  solid: Grid,
+  some_spots: List<Spot>,
+  reordered: List<Spot>,
+  a: Scan,
+  b: Scan,
+) {
+  require is_permutation(some_spots, reordered), a.belt == b.belt, is_permutation(a.rays, b.rays)
+  claim if survey(solid, some_spots, a) returns one and survey(solid, reordered, b) returns other {
+    one == other
+  }
+
+  scans.scan_ignores_order(a, b)
+  permutation_has_same_items(some_spots, reordered)
+  prove if with_stragglers(solid, some_spots) returns one
+      and with_stragglers(solid, reordered) returns other {
+    one == other
+  }
+}
