@@ -50,7 +50,8 @@ pub fn inspect(scan: Scan, limits: Limits = Limits {}) -> Report {
   // Each point that `add` kept ends as body, a straggler or a counted speck.
   claim if result.measurement is some(bag) { bag.accounts_for(scan.spots) }
 
-  // Whatever the rule says, all of a bag that rides is inside a box that the belt can take.
+  // Whatever the rule says, all of a bag that rides is inside a box that the belt can take, and
+  // only scattered points are left outside it.
   claim if result.decision.handling is :belt {
     result.measurement is some(bag)
       and passes(bag.overall_box, limits.largest)
@@ -78,6 +79,7 @@ pub fn inspect(scan: Scan, limits: Limits = Limits {}) -> Report {
       and (every spot in bag.body { bag.box.holds(spot) })
   }
 
+  // These two are steps toward `order_is_ignored`.
   claim measurements.is_outcome(scan, result.measurement)
   claim result.decision == match result.measurement {
     some(bag) => decisions.decide(bag.findings, limits)

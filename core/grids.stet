@@ -143,27 +143,10 @@ pub fn Grid.clear_border(edit self) {
   row = @layout.columns
   @cells[..border * row].fill(0)
   @cells[@cells.size - border * row..].fill(0)
-  spec before = @cells
   for number in border..@layout.rows - border + 1 {
-    invariant @cells.size == before.size
-    invariant every cell, value in @cells {
-      value == if is_beside_seam(cell, row, number) { 0 } else { before[cell] }
-    }
-
     spec earlier = @cells
     start = number * row
     @cells[start - border..start + border].fill(0)
-    prove every cell, value in @cells {
-      value == if is_beside_seam(cell, row, number + 1) { 0 } else { before[cell] }
-    } by {
-      one_more_seam(cell, row, number)
-    }
-  }
-
-  prove every cell, value in @cells {
-    value == if @layout.is_inward(cell, 0) { (old @cells)[cell] } else { 0 }
-  } by {
-    border_is_seams(@layout, cell)
   }
 }
 
@@ -202,9 +185,7 @@ simd fn Grid.sweep(edit self, steps: [Int], pick: Pick) {
 
   simd512.enable()
   var before = List.filled(@cells.size, i16(0))
-  for i, step in steps {
-    invariant before.size == @cells.size and is_swept(old @cells, steps[..i], pick, @cells)
-
+  for step in steps {
     swap(edit before, edit @cells)
     end = before.size - step
     @cells[..step].copy_from(before[..step])
@@ -216,17 +197,6 @@ simd fn Grid.sweep(edit self, steps: [Int], pick: Pick) {
       edit @cells[step..end],
       pick,
     )
-
-    prove every cell, value in @cells {
-      value
-        == if step <= cell < end {
-          pick.of(before[cell - step], before[cell], before[cell + step])
-        } else {
-          before[cell]
-        }
-    }
-
-    prove steps[..i + 1][..i] == steps[..i]
   }
 }
 
@@ -252,20 +222,14 @@ pub simd fn Grid.runs(self) -> List<Run> {
   simd512.enable()
   var runs = List<Run>(), start = 0, is_in_run = false
   for word in 0..@cells.size.ceil_div(64) {
-    invariant @is_read_to(word * 64, runs, start, is_in_run)
-
     at = word * 64
     var changes = changes_in(filled_cells(@cells[at..]), is_in_run)
     spec var from = 0
-    prove every k in 0..64 { has_bit(changes, k) == @changes_at(at + k) }
     while changes != 0 {
       invariant 0 <= from <= 64 and @is_read_to(at + from, runs, start, is_in_run)
       invariant every k in 0..64 { has_bit(changes, k) == (k >= from and @changes_at(at + k)) }
 
       cell = at + masks.first_set_bit(changes)
-      prove every other in at + from..cell { not @changes_at(other) } by {
-        prove not has_bit(changes, other - at)
-      }
 
       proof reads_on(self, at + from, cell, runs, start, is_in_run)
       prove @changes_at(cell)
@@ -273,10 +237,6 @@ pub simd fn Grid.runs(self) -> List<Run> {
       is_in_run = not is_in_run
       changes = masks.clear_first_set_bit(changes)
       spec from = cell - at + 1
-    }
-
-    prove every other in at + from..at + 64 { not @changes_at(other) } by {
-      prove not has_bit(changes, other - at)
     }
 
     proof reads_on(self, at + from, at + 64, runs, start, is_in_run)
@@ -339,7 +299,6 @@ pub fn Grid.take_patch(edit self, start: Size) -> List<Size> {
 
   var patch = List<Size>(), from = start, visited = 0
   loop {
-    invariant @has_lost(patch, old self) and 0 <= visited <= patch.size
     invariant if visited == 0 {
       from == start
     } else {
@@ -362,7 +321,6 @@ inline fn Grid.take_around(edit self, middle: Size, edit patch: List<Size>) {
   row = @layout.columns
   steps = [0, -1, 1, -row - 1, -row, -row + 1, row - 1, row, row + 1]
   for i, step in steps {
-    invariant (old patch).is_prefix_of(patch) and @has_lost(patch[old patch.size..], old self)
     invariant every done in 0..i { @at(middle + steps[done]) == 0 }
 
     if @cells[middle + step] != 0 {

@@ -28,7 +28,7 @@ pub type Measurement {
   pub readonly overall_box: Bounds,
   // That box, grown over the unseen areas that touch the bag.
   pub readonly possible_box: Bounds,
-  // The number of the scan's spots that are neither.
+  // The number of the scan's spots that are neither body nor stragglers.
   pub readonly speck_count: Size,
   pub readonly findings: Findings,
 }
@@ -90,7 +90,6 @@ const headroom_mm = 20
 pub fn measure(scan: Scan) -> Measurement? {
   claim if result is some(bag) { bag.accounts_for(scan.spots) }
   claim if result is some(bag) { bag.leaves_out_only_dust(scan.spots) }
-
   claim if result is some(bag) { bag.allows_for_the_dark(scan) }
   claim if result is some(bag) { bag.findings.is_cut_off or bag.is_clear_of_edges(scan) }
   claim is_outcome(scan, result)
@@ -144,6 +143,7 @@ pub fn measure(scan: Scan) -> Measurement? {
     scan.layout.count_patches(runs),
     scan.belt,
   )
+
   bag = Measurement { body, box, stragglers, overall_box, possible_box, speck_count, findings }
   prove bag.is_split_of(scan.spots, solid, grids.area(runs))
   prove follows_from(bag, scan, parts, solid, runs)

@@ -81,8 +81,6 @@ pub simd fn Outline.join(edit self, other: Outline) {
   simd512.enable()
   for at in 0..@left.size { @left[at] = max(@left[at], other.left[at]) }
   for at in 0..@right.size { @right[at] = max(@right[at], other.right[at]) }
-  prove every at, y in @left { y == max((old @left)[at], other.left[at]) }
-  prove every at, y in @right { y == max((old @right)[at], other.right[at]) }
 }
 
 // Each side has its corners in order of x, from the least x to the greatest.
@@ -96,18 +94,8 @@ pub fn Outline.hull(self, z: i16) -> Hull {
   }
 
   var first = 0, last = @left.size - 1
-  while @left[first] < ~@right[first] {
-    invariant every at in 0..first { at < @left.size and @left[at] < -1 - @right[at] }
-
-    first += 1
-  }
-
-  while @left[last] < ~@right[last] {
-    invariant last < @left.size
-    invariant every at in last + 1..@left.size { at >= 0 and @left[at] < -1 - @right[at] }
-
-    last -= 1
-  }
+  while @left[first] < ~@right[first] { first += 1 }
+  while @left[last] < ~@right[last] { last -= 1 }
 
   (left, right) = (corners(@left, first, last), corners(@right, first, last))
   hull = Hull {
@@ -120,14 +108,6 @@ pub fn Outline.hull(self, z: i16) -> Hull {
       wall.hides(x, y)
     }
   } by {
-    prove every i, at in left {
-      hull.left[i].x == @first_x + at and hull.left[i].y == @left[at]
-    }
-
-    prove every i, at in right {
-      hull.right[i].x == @first_x + at and hull.right[i].y == -1 - @right[at]
-    }
-
     sides_hide_place(self, left, right, wall, x, y)
   }
 
@@ -136,12 +116,11 @@ pub fn Outline.hull(self, z: i16) -> Hull {
 
 // This is quickhull. Whatever is farthest above the line between two corners is a corner too.
 fn corners(side: [i16], first: Size, last: Size) -> List<Size> {
-  claim is_path(side, result) and result[0] == first and result[result.size - 1] == last
   require first < side.size
+  claim is_path(side, result) and result[0] == first and result[result.size - 1] == last
 
   var found: List<Size> = [first], ahead: List<Size> = [last]
   while ahead.last() is some(to) {
-    invariant is_path(side, found) and found[0] == first
     invariant if ahead.is_empty() { found[found.size - 1] == last } else { ahead[0] == last }
 
     from = found[found.size - 1]
@@ -149,7 +128,6 @@ fn corners(side: [i16], first: Size, last: Size) -> List<Size> {
     if farthest > 0 {
       ahead.push(from + farthest)
     } else {
-      proof edge_of_slice(side, from, to)
       found.push(to)
       _ = ahead.pop()
     }

@@ -17,14 +17,11 @@ part proofs/parts
 // returns the height of the body's top in each cell.
 pub fn solid_of(heights: Grid) -> Grid {
   claim result.layout == heights.layout and result.cells.size == heights.cells.size
-
   claim if heights.is_whole() { result.keeps_holes_of(heights) }
 
   var solid = copy heights
   solid.fill_gaps()
-  spec closed = solid
   solid.remove_thin_parts()
-  proof if heights.is_whole() { grids.opening_keeps_holes(heights, closed, solid) }
   solid
 }
 
@@ -73,21 +70,14 @@ pub fn separate(spots: [Spot], heights: Grid, solid: Grid, runs: [Run]) -> Parts
   limits = limits_of(heights, solid)
   maps: ProofOnly<Maps> = proof_only(Maps { heights, solid })
   var parts = Parts { loose: [], outline: empty_outline(solid.layout, runs), top: 0 }
-  spec empty = parts
   if spots.size < least_shared {
     parts.sort_out(spots, 0, spots.size, limits, maps)
     return parts
   }
 
   var shares = sort_shares(parts, spots, limits, maps)
-  spec sorted = shares
   parts = shares.remove(0)
-  prove parts.is_share(0, empty, spots, maps)
   for i, share in shares {
-    invariant parts.has_sorted(maps, spots, 0, start_of(i + 1, spots.size))
-    invariant parts.outline.has_range_of(empty.outline)
-
-    prove share == sorted[i + 1] and share.is_share(i + 1, empty, spots, maps)
     spec before = parts
     parts.join(share)
     proof shares_join(
@@ -176,7 +166,6 @@ simd fn limits_of(heights: Grid, solid: Grid) -> Grid {
   }
 
   for cell in row + 1..size - row - 1 {
-    invariant limits.layout == solid.layout and limits.cells.size == size
     invariant every other in 0..size {
       limits.cells[other]
         == if other < cell and is_on_rim(heights, solid, other) {
@@ -198,6 +187,7 @@ simd fn limits_of(heights: Grid, solid: Grid) -> Grid {
 
 const block_size = 512
 
+// A block's spots, taken apart.
 data Loaded {
   places: [u32; block_size] = [0; block_size],
   heights: [i32; block_size] = [0; block_size],
@@ -227,15 +217,10 @@ simd fn Parts.sort_out(
   simd512.enable()
   var block = Block {}, tops = [i32(0); lanes], start = from
   while start < to {
-    invariant from <= start <= to and @top == 0 and @outline.has_range_of(old @outline)
-    invariant @loose == loose_between(maps.solid, spots, from, start)
-    invariant @outline.is_of(outer_of(maps.heights, maps.solid, spots[from..start]))
     invariant are_tops_of(tops, body_of(maps.solid, spots[from..start]))
 
     end = min(start + block_size, to)
     block.loaded.load(spots[start..end], limits)
-    prove block.loaded.is_of(maps, spots[start..end])
-    spec before = tops
     outer_count = sort_block(spots, start, end, maps, edit block, edit tops, edit @loose)
     add_places(
       block.outer[..outer_count],
@@ -244,7 +229,6 @@ simd fn Parts.sort_out(
       proof_only(outer_of(maps.heights, maps.solid, spots[start..end])),
     )
     proof stretches_join(maps, spots, from, start, end)
-    prove have_risen(before, tops, body_of(maps.solid, spots[start..end]))
     start = end
   }
 
@@ -279,7 +263,6 @@ inline fn sort_block(
     spec done = min(start + row * lanes, end)
 
     invariant loose == old loose + loose_between(maps.solid, spots, start, done)
-    invariant 0 <= outer_count <= block.outer.size
     invariant block.outer[..outer_count]
       == places_of(outer_of(maps.heights, maps.solid, spots[start..done]))
     invariant have_risen(old tops, tops, body_of(maps.solid, spots[start..done]))
@@ -297,13 +280,6 @@ inline fn sort_block(
       maps, spots, start, end, at, block.loaded, places, outer_lanes, loose_lanes, before, tops,
     )
     proof stretches_join(maps, spots, start, done, next)
-    proof rises_add_up(
-      old tops,
-      before,
-      tops,
-      body_of(maps.solid, spots[start..done]),
-      body_of(maps.solid, spots[done..next]),
-    )
   }
 
   outer_count
@@ -317,24 +293,12 @@ inline fn Loaded.sort_row(self, at: Int, edit tops: [i32; lanes]) -> (u16, u16) 
   var z = [i32(0); lanes], limit = [i32(0); lanes]
   for k in 0..lanes { (z[k], limit[k]) = (@heights[at + k], @limits[at + k]) }
 
-  prove every k in 0..lanes { z[k] == @heights[at + k] and limit[k] == @limits[at + k] }
   for k in 0..lanes {
-    invariant every j in 0..lanes {
-      tops[j]
-        == if j < k and z[j] <= max(limit[j], -limit[j]) {
-          max((old tops)[j], z[j])
-        } else {
-          (old tops)[j]
-        }
-    }
-
     tops[k] = if z[k] <= max(limit[k], -limit[k]) { max(tops[k], z[k]) } else { tops[k] }
   }
 
   outer = masks.bitmask_x16(k => z[k] <= -limit[k])
-  prove every k in 0..lanes { has_bit(u64(outer), k) == (z[k] <= -limit[k]) }
   loose = masks.bitmask_x16(k => z[k] > max(limit[k], -limit[k]))
-  prove every k in 0..lanes { has_bit(u64(loose), k) == (z[k] > max(limit[k], -limit[k])) }
   (outer, loose)
 }
 
@@ -344,7 +308,6 @@ inline fn list_lanes(mask: u16, first: Size, edit indexes: List<Size>) {
 
   var left: u64 = mask
   spec var from = 0
-  prove every k in lanes..64 { not has_bit(left, k) }
   while left != 0 {
     invariant 0 <= from <= lanes and indexes == old indexes + lanes_before(mask, first, from)
     invariant every k in 0..64 {
@@ -374,8 +337,6 @@ inline fn add_places(
     invariant outline.is_of(earlier + spots[..i]) and outline.has_range_of(old outline)
 
     outline.add(rows.x_of(place), rows.y_of(place))
-    prove spots[i] == Spot { x: rows.x_of(place), y: rows.y_of(place), z: spots[i].z }
-    prove earlier + spots[..i + 1] == (earlier + spots[..i]) + [spots[i]]
   }
 }
 
@@ -393,12 +354,6 @@ inline fn Loaded.load(edit self, spots: [Spot], limits: Grid) {
   }
 
   for at, spot in spots {
-    invariant every done in 0..at {
-      @places[done] == rows.place(spots[done].x, spots[done].y)
-        and @heights[done] == spots[done].z
-        and @cells[done] == u32.wrap(limits.layout.cell_of(spots[done]))
-    }
-
     @places[at] = rows.place(spot.x, spot.y)
     @heights[at] = spot.z
     @cells[at] = u32.wrap(limits.layout.cell_of(spot))
@@ -406,8 +361,6 @@ inline fn Loaded.load(edit self, spots: [Spot], limits: Grid) {
 
   // Past the last spot, the cells are an earlier block's, or else 0.
   for row in 0..spots.size.ceil_div(lanes) {
-    invariant every done in 0..row * lanes { @limits[done] == limits.at(@cells[done]) }
-
     for k in 0..lanes {
       invariant every done in 0..row * lanes + k { @limits[done] == limits.at(@cells[done]) }
 
@@ -426,7 +379,6 @@ pub fn Parts.list_body(self, spots: [Spot], edit body: List<Spot>) {
 
   var from = 0
   for i, index in @loose {
-    invariant from == if i == 0 { 0 } else { @loose[i - 1] + 1 }
     invariant every to in from..spots.size + 1 {
       old body + all_but(spots, @loose[..i], to) == body + spots[from..to]
     }

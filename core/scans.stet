@@ -76,7 +76,7 @@ pub spec fn Belt.is_clearly_bag(self, spot: Spot) -> Bool {
     and spot.z - 4 >= 8 * (@clearance + if is_over_rail { @rail_height } else { 0 })
 }
 
-// No point of a bag is masked out or lost, however it was added.
+// A point that's clear of the belt and the rails is kept, however it was added.
 pub proof fn bag_points_are_kept(scan: Scan, ray: Ray) {
   require any given in scan.rays { identical(given, ray) }
   require ray.point != Point { x: 0.0, y: 0.0, z: 0.0 }
@@ -141,10 +141,7 @@ inline fn sift_alone(
   claim have_marked(sieve, points, old shares, shares) and shares.size == max(old shares.size, 1)
 
   shares.grow_to(1, Share {})
-  spec grown = shares
-  proof same_maps(old shares, grown)
   sieve.sift(points, edit spots, edit shares[0].maps)
-  proof first_share_marked(sieve, points, grown, shares)
 }
 
 fn sift_together(sieve: Sieve, points: [Point], edit spots: List<Spot>, edit shares: List<Share>) {
@@ -166,7 +163,6 @@ fn sift_together(sieve: Sieve, points: [Point], edit spots: List<Spot>, edit sha
   spec before = shares
   proof same_maps(old shares, before)
   shares = sharing.each(shares.take(), (i, edit share) => share.sift_strips(i, sieve, points))
-  prove have_sifted(sieve, points, before, shares)
   proof all_shares_marked(sieve, points, before, shares)
   join_strips(shares, edit spots)
   proof strips_in_order(sieve, points, before, shares, strip_count)
@@ -180,8 +176,6 @@ inline fn join_strips(shares: [Share], edit spots: List<Spot>) {
   size = spots.size + shares.sum(share => share.spots.size)
   spots.reserve(sharing.room_for(size) - spots.size)
   for strip in 0..strip_count {
-    invariant spots == old spots + joined(shares, strip)
-
     (share, turn) = (shares[strip % share_count], strip / share_count)
     spots.extend(share.spots[share.ends[turn]..share.ends[turn + 1]])
   }
@@ -200,9 +194,6 @@ fn Share.sift_strips(edit self, share_index: Int, sieve: Sieve, points: [Point])
 
   @ends[0] = @spots.size
   for turn in 0..strips_each {
-    invariant @has_sifted(share_index, turn, sieve, points, old @maps)
-      and @ends[turn] == @spots.size
-
     strip = turn * share_count + share_index
     spec before = self
     sieve.sift(
@@ -221,7 +212,6 @@ internal simd fn Scan.heights(self) -> Grid {
 
   var grid = Grid(@layout)
   for i, share in @shares {
-    invariant grid.layout == @layout and grid.cells.size == @layout.columns * @layout.rows
     invariant every cell, height in grid.cells { height == height_in(@shares[..i], cell) }
 
     raise(edit grid.cells, share.maps.heights, height => height)
@@ -239,7 +229,6 @@ internal simd fn Scan.belt_seen(self) -> Grid {
 
   var grid = Grid(@layout)
   for i, share in @shares {
-    invariant grid.layout == @layout and grid.cells.size == @layout.columns * @layout.rows
     invariant every cell, value in grid.cells {
       value == if has_belt_in(@shares[..i], cell) { 1 } else { 0 }
     }

@@ -140,20 +140,13 @@ internal fn Sieve.sift(self, points: [Point], edit spots: List<Spot>, edit maps:
   maps.belt_seen.grow_to(@layout.columns * @layout.rows, 0)
 
   whole = points.size - points.size % lanes
-  prove @has_marked(points[..0], old maps, maps)
-  spec grown = maps
-  if whole > 0 {
-    @sift_rows(points[..whole], edit spots, edit maps)
-    proof marks_add_up(self, points, 0, whole, old maps, grown, maps)
-  }
+  if whole > 0 { @sift_rows(points[..whole], edit spots, edit maps) }
 
   for at in whole..points.size {
     invariant spots == old spots + @spots_of(points[..at])
-    invariant @has_marked(points[..at], old maps, maps)
 
     spec before = maps
     @sift_one(points[at], edit spots, edit maps)
-    prove identical(points[at..at + 1], [points[at]])
     proof marks_add_up(self, points, at, at + 1, old maps, before, maps)
   }
 }
@@ -168,7 +161,6 @@ inline fn Sieve.sift_one(self, point: Point, edit spots: List<Spot>, edit maps: 
     spots.push(spot)
     edit height = maps.heights[@layout.cell_of(spot)]
     height = max(height, spot.z)
-    prove @spots_of([point]) == [spot]
   } else if fate != dropped {
     maps.belt_seen[fate] = 1
   }
@@ -181,26 +173,21 @@ simd fn Sieve.sift_rows(self, points: [Point], edit spots: List<Spot>, edit maps
 
   simd512.enable()
 
-  // A ray that didn't return looks like a point at the sensor, which is usually too high to count.
   is_sensor_low = @is_sensor_low()
 
   var block = Block {}, woven = [Spot { x: 0, y: 0, z: 0 }; list_size], start = 0
   while start < points.size {
-    invariant 0 <= start <= points.size and start % lanes == 0
-    invariant spots == old spots + @spots_of(points[..start])
-    invariant @has_marked(points[..start], old maps, maps)
-
     count: RowCount = min(points.size - start, block_size) / lanes
     end = start + count * lanes
     spec before = maps
     @judge(points[start..], count, is_sensor_low, edit block.moved)
-    prove identical(points[start..][..count * lanes], points[start..end])
     @gather(points[start..end], count, edit block, edit woven, edit spots, edit maps)
     proof marks_add_up(self, points, start, end, old maps, before, maps)
     start = end
   }
 }
 
+// A ray that didn't return looks like a point at the sensor, which is usually too high to count.
 inline fn Sieve.is_sensor_low(self) -> Bool {
   @pose.unrounded(Point { x: 0.0, y: 0.0, z: 0.0 }).2 < @ceiling
 }
@@ -251,16 +238,11 @@ inline fn Sieve.gather(
   }
 
   proof kept_rows_suffice(block.moved, block.kept_rows[..kept_row_count], count)
-  if kept_row_count == 0 {
-    prove found.is_empty()
-    return
-  }
+  if kept_row_count == 0 { return }
 
   size = pack(kept_row_count, edit block)
-  prove lists(block.places, block.heights, found) and size == found.size
   padded = size.round_up(2 * lanes)
   weave(block.places[..padded], block.heights[..padded], edit woven[..padded])
-  prove woven[..size] == found
   spots.extend(woven[..size])
   proof kept_spots_are_inside(self, points)
   raise_heights(size, @layout, proof_only(found), edit block, edit maps.heights)
@@ -277,17 +259,9 @@ inline fn move_to_belt(points: [Point], count: RowCount, pose: Pose, edit moved:
   }
 
   for row in 0..count {
-    invariant every at in 0..row * lanes {
-      is_moved(pose, points[at], moved.x[at], moved.y[at], moved.z[at])
-    }
-
     // A row of points is three cache lines long.
     for k in [0, 5, 11] { points.prefetch(row * lanes + k + lead) }
     for k in 0..lanes {
-      invariant every at in 0..row * lanes + k {
-        is_moved(pose, points[at], moved.x[at], moved.y[at], moved.z[at])
-      }
-
       at = row * lanes + k
       (moved.x[at], moved.y[at], moved.z[at]) = pose.unrounded(points[at])
     }
@@ -313,15 +287,7 @@ inline fn Sieve.find_fates(self, count: RowCount, edit moved: Moved) {
   }
 
   for row in 0..count {
-    invariant every at in 0..row * lanes {
-      moved.fates[at] == @fate_at(moved.x[at], moved.y[at], moved.z[at])
-    }
-
     for k in 0..lanes {
-      invariant every at in 0..row * lanes + k {
-        moved.fates[at] == @fate_at(moved.x[at], moved.y[at], moved.z[at])
-      }
-
       at = row * lanes + k
       moved.fates[at] = @fate_at(moved.x[at], moved.y[at], moved.z[at])
     }
@@ -370,24 +336,13 @@ inline fn mark_belt(count: RowCount, edit block: Block, edit seen: [u8]) -> Int 
   for row in 0..count {
     invariant 0 <= size <= list_size
       and lists_belt_cells(block.cells[..size], block.moved.fates[..row * lanes])
-    invariant 0 <= kept_row_count <= row
-      and are_kept_rows(block.moved.fates, block.kept_rows[..kept_row_count], row)
-    invariant every done in 0..row {
-      are_kept_lanes(block.moved.fates, done, block.kept_lanes[done])
-    }
 
     fates = rows.load(block.moved.fates, row * lanes)
     size = list_belt_cells(fates, edit block.cells, size)
-    prove block.moved.fates[..(row + 1) * lanes] == block.moved.fates[..row * lanes] + fates
 
-    spec rows_before = block.kept_rows[..kept_row_count]
     block.kept_lanes[row] = kept_lanes_of(fates)
-    prove are_kept_lanes(block.moved.fates, row, block.kept_lanes[row])
     block.kept_rows[kept_row_count] = u8(row)
     kept_row_count += Int(block.kept_lanes[row] != 0)
-    prove block.kept_rows[..kept_row_count]
-      == if block.kept_lanes[row] != 0 { rows_before + [u8(row)] } else { rows_before }
-    proof one_more_row(block.moved.fates, rows_before, u8(row), block.kept_lanes[row])
   }
 
   mark(block.cells[..size], edit seen)
@@ -420,10 +375,7 @@ inline fn list_belt_cells(fates: Row, edit cells: [u32], size: Int) -> Int {
     has_bit(u64(fresh), k) == (fates[k] < dropped and (k == 0 or fates[k] != fates[k - 1]))
   }
 
-  proof fresh_cells_suffice(fates, fresh)
-  end = rows.append(fates, fresh, edit cells, size)
-  prove cells[size..end] == rows.selected(fresh).map(k => fates[k])
-  end
+  rows.append(fates, fresh, edit cells, size)
 }
 
 // Rounds the points that are kept, and lists them. It returns how many there are.
@@ -451,14 +403,11 @@ inline fn pack(kept_row_count: Int, edit block: Block) -> Int {
     size = rows.append(heights, mask, edit block.heights, size)
     proof spots_by_mask(block.moved, row, mask, lanes)
     spec added = spots_between(block.moved, row * lanes, (row + 1) * lanes)
-    prove added == rows.selected(mask).map(k => spot_at(block.moved, row * lanes + k))
     prove lists(
       rows.selected(mask).map(k => places[k]),
       rows.selected(mask).map(k => heights[k]),
       added,
     )
-    prove spots_in_rows(block.moved, block.kept_rows[..i + 1]) == done + added
-    prove lists(block.places[..size], block.heights[..size], done + added)
   }
 
   // A height of 0 raises nothing, so this makes the last row safe to use whole.
@@ -475,10 +424,6 @@ inline fn round_row(row: Int, moved: Moved) -> (Row, Row) {
 
   var places: Row = [0; lanes], heights: Row = [0; lanes]
   for k in 0..lanes {
-    invariant every j in 0..k {
-      is_packed(places[j], heights[j], spot_at(moved, row * lanes + j))
-    }
-
     at = row * lanes + k
     places[k] = rows.place(nearest_tick(moved.x[at]), nearest_tick(moved.y[at]))
     heights[k] = u32.wrap(nearest_tick(moved.z[at]))
@@ -517,7 +462,6 @@ inline fn raise_heights(
 
   var run_count = 0
   for row in 0..size.ceil_div(lanes) {
-    invariant 0 <= run_count <= list_size
     invariant every i in 0..run_count { block.peaks[i] <= layout.top_at(spots, block.cells[i]) }
     invariant every j in 0..min(row * lanes, size) {
       has_peak(
@@ -539,7 +483,6 @@ inline fn raise_heights(
       }
     }
 
-    prove every k in 0..lanes { heights[k] <= layout.top_at(spots, cells[k]) }
     run_count = list_peaks(cells, heights, edit block.cells, edit block.peaks, run_count)
   }
 
@@ -577,8 +520,6 @@ inline fn list_peaks(
 
   var highest = heights
   for doubling in 0..4 {
-    invariant are_running_peaks(cells, heights, highest, 1 << doubling)
-
     spec before = highest
     highest = look_back(cells, highest, 1 << doubling)
     proof peaks_double(cells, heights, before, highest, 1 << doubling)

@@ -90,20 +90,9 @@ fn with_stragglers(solid: Grid, stragglers: [Spot]) -> Grid {
   claim is_bag_map(result, solid, stragglers)
 
   var bag = copy solid
-  for i, spot in stragglers {
-    invariant bag.layout == solid.layout and bag.cells.size == solid.cells.size
-    invariant every cell, value in bag.cells {
-      value
-        == if (any done in stragglers[..i] { solid.layout.cell_of(done) == cell }) {
-          1
-        } else {
-          solid.cells[cell]
-        }
-    }
+  for spot in stragglers { bag.cells[solid.layout.cell_of(spot)] = 1 }
 
-    bag.cells[solid.layout.cell_of(spot)] = 1
-  }
-
+  // This keeps each run within one row.
   bag.clear_border()
   bag
 }
@@ -116,13 +105,10 @@ simd fn survey_map(bag: Grid, take belt_seen: Grid, belt: Belt) -> Sight {
   var reaches_edge = false
   spec at_first = blind
   for i, run in runs {
-    invariant is_flooded(at_first, blind, cells)
     invariant every done in runs[..i] { is_bare_beside(blind, done) }
     invariant reaches_edge or (every done in runs[..i] { not ends_at_edge(layout, done) })
 
-    spec (before, earlier) = (blind, cells)
     take_patches_beside(run, edit blind, edit cells)
-    proof floods_add_up(at_first, before, blind, earlier, cells)
 
     // The cells between a run's ends are no nearer to an edge, and reach no farther along a rail.
     if layout.cells_from_edge(run.start) == 0 or layout.cells_from_edge(run.end - 1) == 0 {
@@ -134,9 +120,7 @@ simd fn survey_map(bag: Grid, take belt_seen: Grid, belt: Belt) -> Sight {
     }
   }
 
-  spec bag_reaches_edge = reaches_edge
   for i, cell in cells {
-    invariant reaches_edge or not bag_reaches_edge
     invariant every done in cells[..i] { has_corners(unseen, layout, done) }
 
     if layout.cells_from_edge(cell) == 0 { reaches_edge = true }
@@ -168,9 +152,6 @@ inline fn take_patches_in(from: Int, to: Int, edit blind: Grid, edit cells: List
 
   if not has_any(blind.cells[from..to]) { return }
   for cell in from..to {
-    invariant has_flooded(old blind, blind, old cells, cells)
-    invariant every done in from..cell { blind.at(done) == 0 }
-
     if blind.cells[cell] != 0 { cells.append(blind.take_patch(cell)) }
   }
 }
@@ -179,11 +160,7 @@ inline fn has_any(cells: [i16]) -> Bool {
   claim result or (every value in cells { value == 0 })
 
   var bits: u16 = 0
-  for i, value in cells {
-    invariant bits != 0 or (every done in 0..i { cells[done] == 0 })
-
-    bits |= u16.wrap(value)
-  }
+  for value in cells { bits |= u16.wrap(value) }
 
   bits != 0
 }
@@ -197,18 +174,11 @@ simd fn blind_cells(bag: Grid, take belt_seen: Grid) -> Grid {
   var grid = belt_seen
   for cell, edit value in grid.cells { value = max(value, bag.cells[cell]) }
   spec either = grid
-  prove every cell, value in either.cells {
-    value == max((old belt_seen).cells[cell], bag.cells[cell])
-  }
 
   grid.fill_gaps()
   spec closed = grid
   for edit value in grid.cells {
     value = if value == 0 { 1 } else { 0 }
-  }
-
-  prove every cell, value in grid.cells {
-    value == if closed.cells[cell] == 0 { 1 } else { 0 }
   }
 
   grid.clear_border()

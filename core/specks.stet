@@ -7,8 +7,10 @@ part proofs/specks
 const cube_ticks = 20 * ticks_per_mm
 
 // A spot's company is the spots in its cube and the 26 around it, itself included. With less than
-// the first of these it's lonely, and always a speck. With the second it never is one.
+// this it's lonely, and always a speck.
 const least_company = 3
+
+// With this much it's never a speck, whatever else is in the scan.
 const ample_company = 8
 
 // The company that dust seldom has by chance, in a scan with this many lonely spots.
@@ -55,7 +57,6 @@ pub fn without_specks(spots: [Spot], body_like: Int) -> List<Spot> {
   lonely_count = companies.count(company => company < least_company)
   proof lonely_by_companies(spots, companies, spots.size)
   least = max(least_company, min(body_like, more_than_dust(lonely_count)))
-  prove least == needed_company(spots, body_like)
 
   var kept = List<Spot>()
   for i, spot in spots {
@@ -74,26 +75,15 @@ fn companies_of(spots: [Spot]) -> List<u8> {
 
   var census = Census(spots), homes = List<CubeIndex>()
   homes.reserve_exact(spots.size)
-  spec empty = census
   for i, spot in spots {
-    invariant census.has_area_of(empty)
-      and census.is_linked()
-      and census.has_counted(spots[..i], homes)
-
     spec before = census
     home = census.add(spot)
     proof one_more_spot(before, census, spots[..i], homes, spot, home)
-    prove spots[..i + 1] == spots[..i] + [spot]
     homes.push(home)
   }
 
   var by_cube = List.filled(census.cubes.size, u8(0))
   for at in 1..by_cube.size {
-    invariant by_cube.size == census.cubes.size
-    invariant every done in 1..at {
-      by_cube[done] == min(census.count_around(census.cubes[done], spots, 9), ample_company)
-    }
-
     by_cube[at] = u8(census.company(at, proof_only(spots), proof_only(homes)))
   }
 
@@ -153,11 +143,7 @@ fn Census.add(edit self, spot: Spot) -> CubeIndex {
 
   (stack, level) = (@stack_of(spot), i32(whole_cubes(spot.z)))
   var above: CubeIndex = 0, at = @highest[stack]
-  while @cubes[at].level > level {
-    invariant @is_step(stack, level, above, at)
-
-    (above, at) = (at, @cubes[at].below)
-  }
+  while @cubes[at].level > level { (above, at) = (at, @cubes[at].below) }
 
   if @cubes[at].level < level { at = @insert(stack, level, above, at) }
   spec before = self
@@ -214,7 +200,6 @@ fn Census.company(
     invariant total == @count_around(cube, spots, i) and total < ample_company
 
     total += @count_near(Int(cube.stack) + step, cube.level, spots, homes)
-    proof more_stacks_have_more(self, cube, spots, i + 1, 9)
     if total >= ample_company { return ample_company }
   }
 
@@ -233,7 +218,6 @@ inline fn Census.count_near(
   claim result == @count_between(spots, stack, level - 1, level + 1)
 
   var total = 0, at = @highest[stack]
-  proof nothing_above(self, spots, homes, stack, level - 1, level + 1)
   while @cubes[at].level >= level - 1 {
     invariant @is_in_stack(at, stack)
     invariant total + @count_between(spots, stack, level - 1, min(level + 1, @cubes[at].level))
@@ -244,6 +228,5 @@ inline fn Census.count_near(
     at = @cubes[at].below
   }
 
-  prove @count_between(spots, stack, level - 1, min(level + 1, @cubes[at].level)) == 0
   total
 }

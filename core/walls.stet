@@ -38,17 +38,6 @@ pub proof fn box_holds_the_rest(box: Bounds, corners: [Spot], spots: [Spot], top
   prove back.hides_all(corners)
   prove left.hides_all(corners)
   prove right.hides_all(corners)
-  prove front.hides_all(spots) and back.hides_all(spots)
-  prove left.hides_all(spots) and right.hides_all(spots)
-  prove box.holds(corners[0])
-}
-
-// A wall that hides a place also hides one that's no nearer to it along either axis.
-pub proof fn hides_farther(wall: Wall, x: Int, y: Int, near_x: Int, near_y: Int) {
-  require wall.hides(near_x, near_y)
-  require if wall.a >= 0 { x <= near_x } else { x >= near_x }
-  require if wall.b >= 0 { y <= near_y } else { y >= near_y }
-  claim wall.hides(x, y)
 }
 
 // A wall on the left that hides both ends of a line hides whatever is to the right of it.
@@ -60,8 +49,5 @@ pub proof fn hides_beside(wall: Wall, x: Int, y: Int, from: (Int, Int), to: (Int
 
   (before, after) = (x - from.0, to.0 - x)
   prove after * (wall.a * from.0 + wall.b * from.1) <= after * wall.limit
-  prove before * (wall.a * to.0 + wall.b * to.1) <= before * wall.limit
-  prove y * (before + after) <= after * from.1 + before * to.1
   prove wall.b * (y * (before + after)) <= wall.b * (after * from.1 + before * to.1)
-  prove (before + after) * (wall.a * x + wall.b * y) <= (before + after) * wall.limit
 }

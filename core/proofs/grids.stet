@@ -11,9 +11,6 @@ pub proof fn has_neighbors(layout: Layout, spot: Spot) {
   claim layout.columns + 1
     <= layout.cell_of(spot)
     < layout.columns * layout.rows - layout.columns - 1
-
-  row = (spot.y - layout.first_y) / cell_ticks
-  prove layout.columns <= row * layout.columns <= (layout.rows - 2) * layout.columns
 }
 
 pub proof fn diagonal_is_beyond(layout: Layout, spot: Spot, other: Spot, along: Int, across: Int) {
@@ -21,48 +18,9 @@ pub proof fn diagonal_is_beyond(layout: Layout, spot: Spot, other: Spot, along: 
   require layout.cell_of(other) == layout.cell_of(spot) + across * layout.columns + along
   claim if along > 0 { other.x > spot.x } else { other.x < spot.x }
   claim if across > 0 { other.y > spot.y } else { other.y < spot.y }
-
-  (row, other_row) =
-    ((spot.y - layout.first_y) / cell_ticks, (other.y - layout.first_y) / cell_ticks)
-  prove -layout.columns < (other_row - row - across) * layout.columns < layout.columns
-  prove other_row == row + across
 }
 
 // The border.
-
-// Says that a cell is in the border beside the start of a row before this one.
-spec fn is_beside_seam(cell: Int, columns: Int, row: Int) -> Bool {
-  opaque
-  columns > 0
-    and border <= (cell + border) / columns < row
-    and (cell + border) % columns < 2 * border
-}
-
-proof fn one_more_seam(cell: Int, columns: Int, row: Int) {
-  require cell >= 0, columns >= 2 * border, row >= border
-  claim is_beside_seam(cell, columns, row + 1)
-    == (is_beside_seam(cell, columns, row)
-      or row * columns - border <= cell < row * columns + border)
-}
-
-proof fn border_is_seams(layout: Layout, cell: Int) {
-  spec columns = layout.columns
-
-  require 0 <= cell < columns * layout.rows
-
-  claim layout.is_inward(cell, 0)
-    == (border * columns <= cell < columns * layout.rows - border * columns
-      and not is_beside_seam(cell, columns, layout.rows - border + 1))
-
-  (column, row) = (cell % columns, cell / columns)
-  prove (border * columns <= cell < columns * layout.rows - border * columns)
-    == (border <= row < layout.rows - border)
-  if column + border < columns {
-    place_of(cell + border, columns, column + border, row)
-  } else {
-    place_of(cell + border, columns, column + border - columns, row + 1)
-  }
-}
 
 proof fn place_of(cell: Int, columns: Int, column: Int, row: Int) {
   require 0 <= column < columns, row >= 0, cell == row * columns + column
@@ -88,11 +46,6 @@ pub proof fn inward_has_room(layout: Layout, cell: Int, depth: Int) {
 
   spec room = (border + depth) * (layout.columns + 1)
   claim room <= cell < layout.columns * layout.rows - room
-
-  row = cell / layout.columns
-  prove (border + depth) * layout.columns
-    <= row * layout.columns
-    <= (layout.rows - border - depth - 1) * layout.columns
 }
 
 // A run stays in one row, so if any of its cells is at the edge, one of its ends is.
@@ -103,13 +56,7 @@ pub proof fn run_ends_at_edge(layout: Layout, run: Run, cell: Int) {
   claim not layout.is_inward(run.start, 1) or not layout.is_inward(run.end - 1, 1)
 
   (columns, row) = (layout.columns, cell / layout.columns)
-  prove layout.is_inward(cell, 0)
-  place_of(row * columns, columns, 0, row)
-  place_of((row + 1) * columns, columns, 0, row + 1)
   prove not layout.is_inward(row * columns, 0) and not layout.is_inward((row + 1) * columns, 0)
-  prove row * columns < run.start and run.end <= (row + 1) * columns
-  place_of(run.start, columns, run.start - row * columns, row)
-  place_of(run.end - 1, columns, run.end - 1 - row * columns, row)
 }
 
 // The filters.
@@ -146,7 +93,7 @@ pub spec fn Grid.keeps_holes_of(self, before: Grid) -> Bool {
       }))
 }
 
-pub spec fn Grid.adds_nothing_to(self, before: Grid) -> Bool {
+spec fn Grid.adds_nothing_to(self, before: Grid) -> Bool {
   not before.has_no_negatives()
     or (@has_no_negatives()
       and (every cell: Int {
@@ -173,19 +120,6 @@ proof fn sweep_has_no_negatives(before: [i16], steps: [Int], pick: Pick, after: 
   prove every cell, value in after { value >= 0 } by { no_negatives(before, steps, pick, cell) }
 }
 
-proof fn square_sweep(cells: [i16], row: Int, pick: Pick, cell: Int) {
-  require row >= 1, row + 1 <= cell < cells.size - row - 1
-  claim swept(cells, [1, row], pick, cell) == pick.of(
-    pick.of(cells[cell - row - 1], cells[cell - row], cells[cell - row + 1]),
-    pick.of(cells[cell - 1], cells[cell], cells[cell + 1]),
-    pick.of(cells[cell + row - 1], cells[cell + row], cells[cell + row + 1]),
-  )
-
-  prove every at in 1..cells.size - 1 {
-    swept(cells, [1], pick, at) == pick.of(cells[at - 1], cells[at], cells[at + 1])
-  }
-}
-
 proof fn closing_keeps_holes(before: Grid, widened: [i16], after: Grid) {
   spec (layout, row) = (before.layout, before.layout.columns)
 
@@ -197,25 +131,6 @@ proof fn closing_keeps_holes(before: Grid, widened: [i16], after: Grid) {
 
   if before.has_no_negatives() {
     sweep_has_no_negatives(before.cells, [1, row], :greatest, widened)
-    sweep_has_no_negatives(widened, [1, row], :least, after.cells)
-    prove every middle: Int {
-      if layout.is_inward(middle, 4) and before.is_bare_around(middle) {
-        after.is_bare_around(middle)
-      }
-    } by {
-      inward_has_room(layout, middle, 4)
-      square_sweep(before.cells, row, :greatest, middle)
-      prove every step in [0, -1, 1, -row - 1, -row, -row + 1, row - 1, row, row + 1] {
-        before.at(middle + step) == 0
-      }
-
-      prove widened[middle] == 0
-      prove every cell: Int {
-        if layout.touches(middle, cell) { after.at(cell) == 0 }
-      } by {
-        square_sweep(widened, row, :least, cell)
-      }
-    }
   }
 }
 
@@ -276,8 +191,6 @@ proof fn opening_adds_nothing(before: Grid, narrowed: [i16], after: Grid) {
 
   if before.has_no_negatives() {
     sweep_has_no_negatives(before.cells, octagon, :least, narrowed)
-    sweep_has_no_negatives(narrowed, octagon, :greatest, after.cells)
-    prove octagon.sum() == 4 * row + 2
     prove every cell: Int {
       if before.layout.is_inward(cell, 3) { after.at(cell) <= before.at(cell) }
     } by {
@@ -289,27 +202,6 @@ proof fn opening_adds_nothing(before: Grid, narrowed: [i16], after: Grid) {
         source_of(narrowed, octagon, cell) - cell,
         row + 1,
       )
-    }
-  }
-}
-
-pub proof fn opening_keeps_holes(first: Grid, closed: Grid, opened: Grid) {
-  require closed.layout == first.layout, opened.layout == first.layout
-  require closed.keeps_holes_of(first), opened.adds_nothing_to(closed)
-  claim opened.keeps_holes_of(first)
-
-  if first.has_no_negatives() {
-    prove every middle: Int {
-      if first.layout.is_inward(middle, 4) and first.is_bare_around(middle) {
-        opened.is_bare_around(middle)
-      }
-    } by {
-      prove closed.is_bare_around(middle)
-      prove every cell: Int {
-        if first.layout.touches(middle, cell) { opened.at(cell) == 0 }
-      } by {
-        neighbor_is_inward(first.layout, middle, cell, 3)
-      }
     }
   }
 }

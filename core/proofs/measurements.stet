@@ -29,8 +29,6 @@ proof fn nothing_is_lost(bag: Measurement, spots: [Spot], solid: Grid, area: Int
 
   prove bag.specks_among(spots) == left_out
   prove is_permutation(bag.stragglers + left_out, loose)
-  prove is_permutation(bag.body + loose, spots)
-  prove is_permutation(bag.body + bag.stragglers + left_out, spots)
 }
 
 proof fn only_dust_is_outside(bag: Measurement, spots: [Spot], solid: Grid, area: Int) {
@@ -40,9 +38,9 @@ proof fn only_dust_is_outside(bag: Measurement, spots: [Spot], solid: Grid, area
   loose = loose_of(solid, spots)
   least = company_among(loose, spots.size, area)
   outside = spots.filter(spot => not bag.overall_box.holds(spot))
+
+  // Every lonely spot is a speck, so with under 50 specks, the company needed is still 3.
   prove count_lonely(loose) <= loose.count(spot => company_of(spot, loose) < least)
-  prove count_lonely(loose) <= bag.speck_count
-  prove least <= if bag.speck_count < 50 { 3 } else { 8 }
   prove every spot in spots {
     bag.overall_box.holds(spot) or not parts.is_body(solid, spot)
   }
@@ -59,11 +57,7 @@ proof fn outside_is_loose(box: Bounds, solid: Grid, spot: Spot, spots: [Spot]) {
     <= company_of(spot, loose_of(solid, spots))
   decreases spots.size
 
-  if spots.last() is some(last) {
-    outside_is_loose(box, solid, spot, spots[..spots.size - 1])
-    prove spots == spots[..spots.size - 1] + [last]
-    prove if are_close(spot, last) { specks.are_neighbors(spot, last) }
-  }
+  if spots.last() is some(last) { outside_is_loose(box, solid, spot, spots[..spots.size - 1]) }
 }
 
 proof fn poor_sight_is_found(
@@ -83,8 +77,6 @@ proof fn poor_sight_is_found(
     or (not seen.reaches_edge and bag.overall_box.up.high < scan.belt.ceiling - 20)
   claim bag.allows_for_the_dark(scan)
   claim bag.findings.is_cut_off or bag.is_clear_of_edges(scan)
-
-  prove every spot in bag.stragglers { scan.spots.has(spot) }
 
   sight.solid_is_from_spots(scan, heights, solid, bag.stragglers)
   prove every spot in bag.body { sight.is_on_bag(solid, bag.stragglers, spot) }
@@ -134,6 +126,8 @@ spec fn follows_from(
     )
 }
 
+// Says that the outcome is what `measure`'s steps give, and that each of them returns. Two scans
+// can then be compared a step at a time.
 pub spec fn is_outcome(scan: Scan, outcome: Measurement?) -> Bool {
   opaque
   if not (scan.heights() returns _) { return false }

@@ -15,18 +15,6 @@ spec fn is_path(side: [i16], corners: [Size]) -> Bool {
     and (every i in 1..corners.size { is_edge(side, corners[i - 1], corners[i]) })
 }
 
-proof fn edge_of_slice(side: [i16], from: Int, to: Int) {
-  require 0 <= from <= to < side.size, is_edge(side[from..to + 1], 0, to - from)
-  claim is_edge(side, from, to)
-
-  ys = side[from..to + 1]
-  prove every at in from..to + 1 {
-    (side[at] - side[from]) * (to - from) <= (side[to] - side[from]) * (at - from)
-  } by {
-    prove ys[at - from] == side[at] and ys[0] == side[from] and ys[to - from] == side[to]
-  }
-}
-
 // A wall on the left that hides a side's corners hides all of that side.
 proof fn corners_hide_side(wall: Wall, side: [i16], corners: [Size], at: Int) {
   require wall.b >= 0, is_path(side, corners)
@@ -40,7 +28,6 @@ proof fn corners_hide_side(wall: Wall, side: [i16], corners: [Size], at: Int) {
     if at <= from {
       corners_hide_side(wall, side, corners[..corners.size - 1], at)
     } else {
-      prove is_edge(side, from, to)
       walls.hides_beside(wall, at, side[at], (from, side[from]), (to, side[to]))
     }
   }
@@ -65,19 +52,13 @@ proof fn sides_hide_place(
   if wall.b >= 0 {
     moved = Wall { ..wall, limit }
     corners_hide_side(moved, outline.left, left, at)
-    walls.hides_farther(moved, at, y, at, outline.left[at])
   } else {
     mirrored = Wall { a: wall.a, b: -wall.b, limit: limit + wall.b }
     corners_hide_side(mirrored, outline.right, right, at)
-    walls.hides_farther(mirrored, at, -1 - y, at, outline.right[at])
   }
 }
 
 pub proof fn outline_ignores_order(one: Outline, other: Outline, a: [Spot], b: [Spot]) {
   require one.is_of(a), other.is_of(b), one.has_range_of(other), is_permutation(a, b)
   claim one == other
-
-  permutation_has_same_items(a, b)
-  prove every at, y in one.left { y == other.left[at] }
-  prove every at, y in one.right { y == other.right[at] }
 }

@@ -80,17 +80,6 @@ spec fn are_tops_of(tops: [i32; lanes], spots: [Spot]) -> Bool {
   have_risen([0; lanes], tops, spots)
 }
 
-proof fn rises_add_up(
-  first: [i32; lanes],
-  middle: [i32; lanes],
-  last: [i32; lanes],
-  a: [Spot],
-  b: [Spot],
-) {
-  require have_risen(first, middle, a), have_risen(middle, last, b)
-  claim have_risen(first, last, a + b)
-}
-
 spec fn Parts.has_sorted(self, maps: Maps, spots: [Spot], from: Int, to: Int) -> Bool {
   0 <= from <= to <= spots.size
     and @loose == loose_between(maps.solid, spots, from, to)
@@ -123,15 +112,6 @@ spec fn Parts.is_join_of(self, a: Parts, b: Parts) -> Bool {
     })
 }
 
-proof fn loose_joins(solid: Grid, spots: [Spot], from: Int, middle: Int, to: Int) {
-  require from <= middle <= to
-  claim loose_between(solid, spots, from, to)
-    == loose_between(solid, spots, from, middle) + loose_between(solid, spots, middle, to)
-  decreases to - middle
-
-  if middle < to { loose_joins(solid, spots, from, middle, to - 1) }
-}
-
 proof fn stretches_join(maps: Maps, spots: [Spot], from: Int, middle: Int, to: Int) {
   require 0 <= from <= middle <= to <= spots.size
 
@@ -143,9 +123,6 @@ proof fn stretches_join(maps: Maps, spots: [Spot], from: Int, middle: Int, to: I
     == body_of(solid, spots[from..middle]) + body_of(solid, spots[middle..to])
   claim outer_of(heights, solid, spots[from..to])
     == outer_of(heights, solid, spots[from..middle]) + outer_of(heights, solid, spots[middle..to])
-
-  loose_joins(solid, spots, from, middle, to)
-  prove spots[from..to] == spots[from..middle] + spots[middle..to]
 }
 
 proof fn shares_join(
@@ -240,33 +217,9 @@ proof fn row_is_sorted(
     == places_of(outer_of(maps.heights, maps.solid, spots[from..to]))
   claim have_risen(before, after, body_of(maps.solid, spots[from..to]))
 
-  prove every k in 0..to - from { spots[start..end][at + k] == spots[from + k] }
-  prove every k in 0..lanes {
-    has_bit(u64(loose), k) == (from + k < to and not is_body(maps.solid, spots[from + k]))
-  }
-
-  prove every k in 0..lanes {
-    has_bit(u64(outer), k)
-      == (from + k < to and is_outer(maps.heights, maps.solid, spots[from + k]))
-  }
-
-  prove every k in 0..lanes {
-    after[k]
-      == if from + k < to and is_body(maps.solid, spots[from + k]) {
-        max(before[k], spots[from + k].z)
-      } else {
-        before[k]
-      }
-  }
-
-  prove every k in 0..to - from {
-    places[k] == rows.place(spots[from + k].x, spots[from + k].y)
-  }
-
   loose_lanes(maps.solid, spots, from, to, loose, lanes)
   outer_lanes(maps, spots, from, to, places, outer, lanes)
   prove every k, spot in spots[from..to] { not is_body(maps.solid, spot) or spot.z <= after[k] }
-  prove every k in 0..to - from { spots[from..to][k] == spots[from + k] }
 }
 
 proof fn loose_lanes(solid: Grid, spots: [Spot], from: Int, to: Int, mask: u16, count: Int) {
@@ -323,13 +276,7 @@ pub proof fn indexes_split_spots(solid: Grid, spots: [Spot], to: Int) {
 
   decreases to
 
-  if to > 0 {
-    indexes_split_spots(solid, spots, to - 1)
-    prove spots[..to] == spots[..to - 1] + [spots[to - 1]]
-    if is_body(solid, spots[to - 1]) {
-      prove all_but(spots, loose, to) == all_but(spots, loose, to - 1) + [spots[to - 1]]
-    }
-  }
+  if to > 0 { indexes_split_spots(solid, spots, to - 1) }
 }
 
 // A body spot that isn't outer has another beyond it along both axes, whichever way a wall faces.
@@ -348,12 +295,10 @@ proof fn outer_hides_body(heights: Grid, solid: Grid, spots: [Spot], wall: Wall,
     cell = layout.cell_of(spot) + across * layout.columns + along
     grids.has_neighbors(layout, spot)
     prove has_body_on_top(heights, solid, cell)
-    prove any other in spots { layout.cell_of(other) == cell and is_body(solid, other) }
     if spots.first_where(other => layout.cell_of(other) == cell and is_body(solid, other))
         is some(beyond) {
       grids.diagonal_is_beyond(layout, spot, beyond, along, across)
       outer_hides_body(heights, solid, spots, wall, beyond)
-      walls.hides_farther(wall, spot.x, spot.y, beyond.x, beyond.y)
     }
   }
 }
@@ -368,7 +313,6 @@ pub proof fn parts_enclose_body(parts: Parts, spots: [Spot], heights: Grid, soli
   prove every wall: Wall {
     if parts.outline.is_hidden_by(wall) { wall.hides_all(body_of(solid, spots)) }
   } by {
-    prove wall.hides_all(outer_of(heights, solid, spots))
     prove every spot in body_of(solid, spots) { wall.hides(spot.x, spot.y) } by {
       outer_hides_body(heights, solid, spots, wall, spot)
     }
@@ -394,18 +338,13 @@ pub proof fn parts_ignore_order(
     stragglers_among(loose_of(solid, b), b.size, area),
   )
 
-  permutation_size(a, b)
-  permutation_filter(a, b, spot => is_outer(heights, solid, spot))
   outlines.outline_ignores_order(
     one.outline,
     other.outline,
     outer_of(heights, solid, a),
     outer_of(heights, solid, b),
   )
-  permutation_filter(a, b, spot => is_body(solid, spot))
   permutation_has_same_items(body_of(solid, a), body_of(solid, b))
-  permutation_filter(a, b, spot => not is_body(solid, spot))
-  permutation_size(loose_of(solid, a), loose_of(solid, b))
   indexes_split_spots(solid, a, a.size)
   indexes_split_spots(solid, b, b.size)
   specks.specks_ignore_order(

@@ -18,7 +18,6 @@ proof fn spots_of_batch(belt: Belt, pose: Pose, points: [Point]) {
   if points.last() is some(last) {
     rest = points[..points.size - 1]
     spots_of_batch(belt, pose, rest)
-    prove identical(points, rest + [last])
     prove identical(rays_of(pose, points), rays_of(pose, rest) + [Ray { pose, point: last }])
   }
 }
@@ -56,14 +55,6 @@ proof fn same_maps(before: [Share], after: [Share]) {
 
   claim every cell: Int { height_in(after, cell) == height_in(before, cell) }
   claim every cell: Int { has_belt_in(after, cell) == has_belt_in(before, cell) }
-
-  prove every i, share in before { after[i].maps == share.maps }
-}
-
-proof fn first_share_marked(sieve: Sieve, points: [Point], before: [Share], after: [Share]) {
-  require 0 < before.size == after.size, sieve.has_marked(points, before[0].maps, after[0].maps)
-  require every i in 1..after.size { after[i].maps == before[i].maps }
-  claim have_marked(sieve, points, before, after)
 }
 
 // Strips.
@@ -174,12 +165,6 @@ proof fn one_more_strip(
   number = turn * share_count + index
   part_is_no_higher(sieve, points, start_of(number, points.size), start_of(number + 1, points.size))
   prove has_only_gained(sieve, points, first, after.maps)
-  prove has_all_of(sieve, strip, after.maps)
-  prove after.spots_at(turn) == sieve.spots_of(strip)
-  prove every k in 0..turn { after.spots_at(k) == before.spots_at(k) }
-  prove every k in 0..turn {
-    has_all_of(sieve, strip_of(points, k * share_count + index), after.maps)
-  }
 }
 
 proof fn strips_in_order(
@@ -207,13 +192,8 @@ proof fn strips_in_order(
     strips_in_order(sieve, points, before, after, count - 1)
     (index, turn) = ((count - 1) % share_count, (count - 1) / share_count)
     (earlier, strip) = (points[..start_of(count - 1, points.size)], strip_of(points, count - 1))
-    prove after[index].has_sifted(index, strips_each, sieve, points, before[index].maps)
-    prove turn * share_count + index == count - 1
     prove has_all_of(sieve, strip, after[index].maps)
       and after[index].spots_at(turn) == sieve.spots_of(strip)
-    prove identical(done, earlier + strip)
-    prove sieve.spots_of(done) == sieve.spots_of(earlier) + sieve.spots_of(strip)
-    grids.top_of_both(sieve.layout, sieve.spots_of(earlier), sieve.spots_of(strip))
   }
 }
 
@@ -238,11 +218,6 @@ pub proof fn scan_ignores_order(a: Scan, b: Scan) {
 
   zone = a.belt.zone()
   permutation_filter(a.rays, b.rays, ray => Sieve(ray.pose, zone).keeps(ray.point))
-  permutation_map(
-    a.rays.filter(ray => Sieve(ray.pose, zone).keeps(ray.point)),
-    b.rays.filter(ray => Sieve(ray.pose, zone).keeps(ray.point)),
-    ray => ray.pose.place(ray.point),
-  )
 
   prove is_permutation(a.spots, b.spots)
   permutation_has_same_items(a.spots, b.spots)

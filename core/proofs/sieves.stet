@@ -9,7 +9,6 @@ internal proof fn kept_spots_are_inside(sieve: Sieve, points: [Point]) {
     (x, y, z) = sieve.pose.unrounded(point)
     kept_means(sieve, x, y, z)
     rounds_inside(x, -sieve.layout.first_x)
-    rounds_inside(y, -sieve.layout.first_y)
     rounds_up(z)
   }
 }
@@ -47,11 +46,8 @@ internal proof fn marks_add_up(
   claim sieve.spots_of(points[..to])
     == sieve.spots_of(points[..from]) + sieve.spots_of(points[from..to])
 
-  prove identical(points[..to], points[..from] + points[from..to])
   prove sieve.spots_of(points[..to])
     == sieve.spots_of(points[..from]) + sieve.spots_of(points[from..to])
-
-  grids.top_of_both(sieve.layout, sieve.spots_of(points[..from]), sieve.spots_of(points[from..to]))
 }
 
 // Judging a block.
@@ -102,17 +98,6 @@ spec fn lists_belt_cells(cells: [u32], fates: [u32]) -> Bool {
     and (every fate in fates { fate >= dropped or cells.has(fate) })
 }
 
-proof fn fresh_cells_suffice(fates: Row, fresh: u16) {
-  require every k in 0..lanes {
-    has_bit(u64(fresh), k) == (fates[k] < dropped and (k == 0 or fates[k] != fates[k - 1]))
-  }
-
-  claim lists_belt_cells(rows.selected(fresh).map(k => fates[k]), fates)
-
-  cells = rows.selected(fresh).map(k => fates[k])
-  prove every k in 0..lanes { fates[k] >= dropped or cells.has(fates[k]) }
-}
-
 // Packing the spots.
 
 spec fn are_kept_lanes(fates: [u32], row: Int, mask: u16) -> Bool {
@@ -134,17 +119,6 @@ spec fn are_kept_rows(fates: [u32], listed: [RowIndex], end: Int) -> Bool {
       or are_kept_rows(fates, listed[..listed.size - 1], listed[listed.size - 1]))
 }
 
-proof fn one_more_row(fates: [u32], listed: [RowIndex], row: RowIndex, mask: u16) {
-  require are_kept_rows(fates, listed, row), are_kept_lanes(fates, row, mask)
-  claim are_kept_rows(fates, if mask != 0 { listed + [row] } else { listed }, row + 1)
-
-  if mask == 0 {
-    prove every at in row * lanes..(row + 1) * lanes { fates[at] != kept } by {
-      prove not has_bit(u64(mask), at - row * lanes)
-    }
-  }
-}
-
 spec fn spots_between(moved: Moved, from: Int, to: Int) -> [Spot] {
   decreases to - from
 
@@ -164,10 +138,7 @@ proof fn judged_spots(sieve: Sieve, points: [Point], moved: Moved, to: Int) {
   claim spots_between(moved, 0, to) == sieve.spots_of(points[..to])
   decreases to
 
-  if to > 0 {
-    judged_spots(sieve, points, moved, to - 1)
-    prove identical(points[..to], points[..to - 1] + [points[to - 1]])
-  }
+  if to > 0 { judged_spots(sieve, points, moved, to - 1) }
 }
 
 proof fn spots_split(moved: Moved, middle: Int, to: Int) {
@@ -192,8 +163,6 @@ proof fn kept_rows_suffice(moved: Moved, listed: [RowIndex], end: Int) {
     kept_rows_suffice(moved, listed[..listed.size - 1], last)
     spots_split(moved, last * lanes, (last + 1) * lanes)
     spots_split(moved, (last + 1) * lanes, end * lanes)
-  } else {
-    spots_split(moved, 0, end * lanes)
   }
 }
 
@@ -273,11 +242,7 @@ proof fn peaks_double(cells: Row, heights: Row, before: Row, after: Row, reach: 
   prove every j in 0..lanes {
     every k in j..min(j + 2 * reach, end_of_run(cells, j) + 1) { after[k] >= heights[j] }
   } by {
-    if k >= j + reach {
-      run_has_one_cell(cells, j, k)
-      run_has_one_cell(cells, j, k - reach)
-      prove before[k - reach] >= heights[j]
-    }
+    if k >= j + reach { run_has_one_cell(cells, j, k) }
   }
 }
 
@@ -320,24 +285,15 @@ internal proof fn clear_point_is_kept(pose: Pose, zone: Zone, point: Point) {
 proof fn is_near_its_tick(ticks: F32) {
   require -32_000 <= nearest_tick(ticks) <= 32_000
   claim F32(nearest_tick(ticks)) - 2.0 <= ticks <= F32(nearest_tick(ticks)) + 2.0
-
-  prove not ticks.is_nan()
-  prove if ticks > 32_500.0 { nearest_tick(ticks) > 32_000 }
-  prove if ticks < -32_500.0 { nearest_tick(ticks) < -32_000 }
-  prove ticks.abs() <= 32_500.0
 }
 
 proof fn is_below(ticks: F32, limit: i32) {
   require -32_000 <= nearest_tick(ticks) <= 32_000, limit <= 32_000
   require max(nearest_tick(ticks), -nearest_tick(ticks)) + 4 <= limit
   claim ticks.abs() < F32(limit) - 0.5
-
-  is_near_its_tick(ticks)
 }
 
 proof fn is_above(ticks: F32, limit: i32) {
   require 0 <= limit <= nearest_tick(ticks) - 4 <= 31_996
   claim ticks > F32(limit) + 0.5
-
-  is_near_its_tick(ticks)
 }

@@ -41,21 +41,6 @@ proof fn holes_are_blind(bag: Grid, belt_seen: Grid, either: Grid, closed: Grid,
   }
 
   claim is_blind_map(blind, bag, belt_seen)
-
-  prove either.has_no_negatives()
-  prove every cell: Int, middle: Int {
-    if layout.is_inward(middle, 4)
-        and layout.touches(middle, cell)
-        and bag.is_bare_around(middle)
-        and belt_seen.is_bare_around(middle) {
-      blind.at(cell) != 0
-    }
-  } by {
-    prove either.is_bare_around(middle)
-    prove closed.at(cell) == 0
-    grids.neighbor_is_inward(layout, middle, cell, 3)
-    grids.inward_has_room(layout, cell, 3)
-  }
 }
 
 // Says that the cells which were cleared are listed, and that each went with its whole patch.
@@ -65,13 +50,6 @@ spec fn is_flooded(before: Grid, after: Grid, cells: [Size]) -> Bool {
 
 spec fn has_flooded(before: Grid, after: Grid, earlier: [Size], cells: [Size]) -> Bool {
   earlier.is_prefix_of(cells) and is_flooded(before, after, cells[earlier.size..])
-}
-
-proof fn floods_add_up(first: Grid, middle: Grid, last: Grid, earlier: [Size], cells: [Size]) {
-  require is_flooded(first, middle, earlier), has_flooded(middle, last, earlier, cells)
-  claim is_flooded(first, last, cells)
-
-  prove cells == earlier + cells[earlier.size..]
 }
 
 spec fn is_bare_beside(blind: Grid, run: Run) -> Bool {
@@ -120,12 +98,7 @@ proof fn trail_is_flooded(
   claim cells.has(trail[i])
   decreases i
 
-  if i > 0 {
-    trail_is_flooded(before, after, cells, first, trail, i - 1)
-    prove after.is_bare_around(trail[i - 1])
-  }
-
-  prove after.at(trail[i]) == 0
+  if i > 0 { trail_is_flooded(before, after, cells, first, trail, i - 1) }
 }
 
 proof fn flood_is_complete(
@@ -148,12 +121,6 @@ proof fn flood_is_complete(
 
   claim sight.has_surveyed(bag, belt_seen)
 
-  if layout.is_inward(bag.cells.size - 1, 0) {
-    grids.inward_has_room(layout, bag.cells.size - 1, 0)
-  }
-
-  prove bag.has_runs(runs, bag.cells.size)
-  prove every first: Int { bag.at(first) == 0 or after.is_bare_around(first) }
   prove every first: Int, trail: List<Size> {
     if bag.at(first) != 0
         and is_trail(layout, first, trail)
@@ -212,13 +179,6 @@ pub proof fn solid_is_from_spots(scan: Scan, heights: Grid, solid: Grid, straggl
   require heights.is_map_of(scan.spots), heights.layout == scan.layout, solid.layout == scan.layout
   require solid.keeps_holes_of(heights), every spot in stragglers { scan.spots.has(spot) }
   claim are_from(scan, solid, stragglers)
-
-  prove heights.has_no_negatives()
-  prove every middle: Int {
-    if not (any spot in scan.spots { scan.layout.touches(middle, scan.layout.cell_of(spot)) }) {
-      heights.is_bare_around(middle)
-    }
-  }
 }
 
 pub spec fn is_on_bag(solid: Grid, stragglers: [Spot], spot: Spot) -> Bool {
@@ -299,8 +259,6 @@ proof fn map_shows_scan(
     if is_on_bag(solid, stragglers, spot) and layout.is_inward(layout.cell_of(spot), 0) {
       bag.at(layout.cell_of(spot)) != 0
     }
-  } by {
-    grids.inward_has_room(layout, layout.cell_of(spot), 0)
   }
 
   prove every spot: Spot, trail: List<Size> {
@@ -314,7 +272,6 @@ proof fn map_shows_scan(
 
     if trail.size > 0 {
       grids.neighbor_is_inward(layout, trail[0], layout.cell_of(spot), 2)
-      prove bag.at(layout.cell_of(spot)) != 0
     }
   }
 }
@@ -333,10 +290,6 @@ pub proof fn box_is_over_trails(
       every cell in trail { is_under(box, scan.layout, cell) }
     }
   }
-
-  prove every cell: Size {
-    if has_corners(sight.unseen, scan.layout, cell) { is_under(box, scan.layout, cell) }
-  }
 }
 
 // The order of the points.
@@ -354,7 +307,6 @@ pub proof fn survey_ignores_order(
   }
 
   scans.scan_ignores_order(a, b)
-  permutation_has_same_items(some_spots, reordered)
   prove if with_stragglers(solid, some_spots) returns one
       and with_stragglers(solid, reordered) returns other {
     one == other

@@ -116,30 +116,6 @@ proof fn one_more_spot(
     after.has_added(before, spot, home),
     before.cubes.size > 0
   claim after.has_counted(spots + [spot], homes + [home])
-
-  prove every other in homes { other < before.cubes.size }
-  prove homes.count(other => other == before.cubes.size) == 0
-}
-
-proof fn nothing_above(
-  census: Census,
-  spots: [Spot],
-  homes: [CubeIndex],
-  stack: Int,
-  low: Int,
-  high: Int,
-) {
-  require census.is_linked(), census.has_counted(spots, homes), 0 <= stack < census.highest.size
-
-  spec top = census.cubes[census.highest[stack]].level
-  claim census.count_between(spots, stack, low, min(high, top))
-    == census.count_between(spots, stack, low, high)
-
-  prove every i, spot in spots {
-    if census.stack_of(spot) == stack { whole_cubes(spot.z) <= top }
-  } by {
-    prove census.is_home(homes[i], spot)
-  }
 }
 
 proof fn one_cube_down(
@@ -165,14 +141,6 @@ proof fn one_cube_down(
     (homes[i] == at)
         == (census.stack_of(spot) == cube.stack and next < whole_cubes(spot.z) <= cube.level)
       and (homes[i] != at or whole_cubes(spot.z) == cube.level)
-  } by {
-    prove census.is_home(homes[i], spot)
-  }
-
-  prove every n in 0..spots.size + 1 {
-    census.count_between(spots[..n], cube.stack, low, min(high, cube.level))
-      == census.count_between(spots[..n], cube.stack, low, min(high, next))
-        + if cube.level <= high { homes[..n].count(home => home == at) } else { 0 }
   }
 }
 
@@ -185,14 +153,6 @@ spec fn Census.count_around(self, cube: Cube, spots: [Spot], stack_count: Int) -
     + @count_between(spots, cube.stack + @steps()[stack_count - 1], cube.level - 1, cube.level + 1)
 }
 
-proof fn more_stacks_have_more(census: Census, cube: Cube, spots: [Spot], fewer: Int, more: Int) {
-  require 0 <= fewer <= more <= 9
-  claim census.count_around(cube, spots, fewer) <= census.count_around(cube, spots, more)
-  decreases more
-
-  if fewer < more { more_stacks_have_more(census, cube, spots, fewer, more - 1) }
-}
-
 proof fn around_both(census: Census, cube: Cube, a: [Spot], b: [Spot], stack_count: Int) {
   require 0 <= stack_count <= 9
   claim census.count_around(cube, a + b, stack_count)
@@ -202,45 +162,10 @@ proof fn around_both(census: Census, cube: Cube, a: [Spot], b: [Spot], stack_cou
   if stack_count > 0 { around_both(census, cube, a, b, stack_count - 1) }
 }
 
-proof fn step_between(row: Int, x: Int, y: Int) {
-  require row >= 3, 3 - row <= x <= row - 3
-  claim if y >= 2 { y * row + x > row + 1 } else if y <= -2 { y * row + x < -row - 1 } else { true }
-}
-
 proof fn neighbor_is_in_one_stack(census: Census, cube: Cube, spot: Spot, other: Spot) {
   require cube.stack == census.stack_of(spot), cube.level == whole_cubes(spot.z)
   require census.has_column_for(spot), census.has_column_for(other)
   claim census.count_around(cube, [other], 9) == if are_neighbors(spot, other) { 1 } else { 0 }
-
-  (x, y) = (whole_cubes(other.x) - whole_cubes(spot.x), whole_cubes(other.y) - whole_cubes(spot.y))
-  step = census.stack_of(other) - cube.stack
-  prove step == y * census.row + x
-  step_between(census.row, x, y)
-  is_level = -1 <= whole_cubes(other.z) - cube.level <= 1
-  prove every n in 0..10 {
-    census.count_around(cube, [other], n)
-      == if is_level { census.steps()[..n].count(each => each == step) } else { 0 }
-  }
-
-  prove census.steps().count(each => each == step)
-      == if -1 <= x <= 1 and -1 <= y <= 1 { 1 } else { 0 } by {
-    steps_differ(census, x, y, step)
-  }
-}
-
-proof fn steps_differ(census: Census, x: Int, y: Int, step: Int) {
-  require 3 - census.row <= x <= census.row - 3, step == y * census.row + x
-  claim census.steps().count(each => each == step)
-    == if -1 <= x <= 1 and -1 <= y <= 1 { 1 } else { 0 }
-
-  step_between(census.row, x, y)
-  if y == 0 {
-    prove step == x
-  } else if y == 1 {
-    prove step == census.row + x
-  } else if y == -1 {
-    prove step == x - census.row
-  }
 }
 
 proof fn stacks_have_company(census: Census, cube: Cube, spot: Spot, spots: [Spot]) {
@@ -252,11 +177,8 @@ proof fn stacks_have_company(census: Census, cube: Cube, spot: Spot, spots: [Spo
   if spots.last() is some(last) {
     rest = spots[..spots.size - 1]
     stacks_have_company(census, cube, spot, rest)
-    prove spots == rest + [last]
     around_both(census, cube, rest, [last], 9)
     neighbor_is_in_one_stack(census, cube, spot, last)
-  } else {
-    around_both(census, cube, spots, spots, 9)
   }
 }
 
@@ -270,9 +192,4 @@ pub proof fn specks_ignore_order(a: [Spot], b: [Spot], body_like: Int) {
   )
 
   prove every spot: Spot { company_of(spot, a) == company_of(spot, b) }
-  prove count_lonely(a) == a.count(spot => company_of(spot, b) < least_company)
-  prove count_lonely(a) == count_lonely(b)
-
-  least = needed_company(b, body_like)
-  permutation_filter(a, b, spot => company_of(spot, b) >= least)
 }
