@@ -61,7 +61,7 @@ pub spec fn Parts.is_of(self, spots: [Spot], heights: Grid, solid: Grid) -> Bool
 }
 
 // `solid` has to come from `heights`, and `runs` from that.
-pub fn separate(spots: [Spot], heights: Grid, solid: Grid, runs: [Run]) -> Parts {
+internal fn separate(spots: [Spot], heights: Grid, solid: Grid, runs: [Run]) -> Parts {
   proved require heights.is_map_of(spots)
   proved require solid.layout == heights.layout and solid.cells.size == heights.cells.size
   claim result.is_of(spots, heights, solid)
@@ -391,7 +391,7 @@ pub fn Parts.list_body(self, spots: [Spot], edit body: List<Spot>) {
 }
 
 // Straps, handles and poles, and also the tips of sharp corners. `area` is the body's, in cells.
-pub fn Parts.stragglers(self, spots: [Spot], area: Size) -> List<Spot> {
+internal fn Parts.stragglers(self, spots: [Spot], area: Size) -> List<Spot> {
   proved require every index in @loose { index < spots.size }
   claim result == stragglers_among(@loose.map(index => spots[index]), spots.size, area)
 

@@ -184,6 +184,7 @@ inline fn join_strips(shares: [Share], edit spots: List<Spot>) {
 // Where one of a batch's strips starts. The shares take turns at them.
 inline fn start_of(strip: Int, point_count: Size) -> Size {
   require 0 <= strip <= strip_count
+  claim result == strip_start(strip, point_count)
 
   min(strip * point_count.ceil_div(strip_count).round_up(lanes), point_count)
 }

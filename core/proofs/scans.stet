@@ -59,10 +59,17 @@ proof fn same_maps(before: [Share], after: [Share]) {
 
 // Strips.
 
+spec fn strip_start(strip: Int, point_count: Int) -> Int {
+  min(
+    strip * ((point_count + strip_count * lanes - 1) / (strip_count * lanes) * lanes),
+    point_count,
+  )
+}
+
 spec fn strip_of(points: [Point], strip: Int) -> [Point] {
   require 0 <= strip < strip_count
 
-  points[start_of(strip, points.size)..start_of(strip + 1, points.size)]
+  points[strip_start(strip, points.size)..strip_start(strip + 1, points.size)]
 }
 
 spec fn Share.spots_at(self, turn: Int) -> [Spot] {
@@ -163,7 +170,12 @@ proof fn one_more_strip(
   claim after.has_sifted(index, turn + 1, sieve, points, first)
 
   number = turn * share_count + index
-  part_is_no_higher(sieve, points, start_of(number, points.size), start_of(number + 1, points.size))
+  part_is_no_higher(
+    sieve,
+    points,
+    strip_start(number, points.size),
+    strip_start(number + 1, points.size),
+  )
   prove has_only_gained(sieve, points, first, after.maps)
 }
 
@@ -176,7 +188,7 @@ proof fn strips_in_order(
 ) {
   require have_sifted(sieve, points, before, after), 0 <= count <= strip_count
 
-  spec done = points[..start_of(count, points.size)]
+  spec done = points[..strip_start(count, points.size)]
   claim joined(after, count) == sieve.spots_of(done)
   claim every cell: Int {
     sieve.layout.top_at(sieve.spots_of(done), cell) <= height_in(after, cell)
@@ -191,7 +203,7 @@ proof fn strips_in_order(
   if count > 0 {
     strips_in_order(sieve, points, before, after, count - 1)
     (index, turn) = ((count - 1) % share_count, (count - 1) / share_count)
-    (earlier, strip) = (points[..start_of(count - 1, points.size)], strip_of(points, count - 1))
+    (earlier, strip) = (points[..strip_start(count - 1, points.size)], strip_of(points, count - 1))
     prove has_all_of(sieve, strip, after[index].maps)
       and after[index].spots_at(turn) == sieve.spots_of(strip)
   }
@@ -202,7 +214,7 @@ proof fn all_shares_marked(sieve: Sieve, points: [Point], before: [Share], after
   claim have_marked(sieve, points, before, after)
 
   strips_in_order(sieve, points, before, after, strip_count)
-  prove identical(points[..start_of(strip_count, points.size)], points)
+  prove identical(points[..strip_start(strip_count, points.size)], points)
   prove every i in 0..share_count {
     has_only_gained(sieve, points, before[i].maps, after[i].maps)
   }
