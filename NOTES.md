@@ -6,6 +6,12 @@
 - SPEC.md doesn't say what "too poorly seen" means. Here a bag is well seen only if the sensors
   also saw the belt all around it, since a part that returns no light looks like no bag at all. So
   a caller must pass whole scans, with the belt's points left in.
+- How faint a part must be told from dust? In clean air, 3 points in a 60 mm cube are a part. In
+  dusty air with fine sensors it takes up to 8, or dust would keep suitcases off the belt. So in
+  dust, a close-up can still hide a cord that another sensor saw with 3 to 7 points in such a cube.
+  Always taking 3 would be safer, and would send more bags by hand.
+- Should "too noisy" be a share of the points? It is, so a close-up of the body lowers it, and a
+  scan that was too noisy may then ride.
 
 ## Rules that must always hold
 1. The reported box, in whole millimeters, contains every point that was accepted as body.
@@ -15,6 +21,7 @@
 5. A round bag, or one with a trailing strap, is never sent directly onto the belt.
 6. A bag is only sent to a tub that its body fits in.
 7. An ordinary suitcase that's seen well rides the belt, whichever way it's turned.
+8. Each point that `add` keeps ends as body, a straggler or a counted speck.
 
 ## Other rules
 - A bag is measured as it lies, and from the belt's surface up. Its length is its longer level side.

@@ -42,7 +42,7 @@ well seen if the belt was seen all around it.
 | `Belt` | The size of the scanned stretch and its rails, and how much noise to allow for. |
 | `Limits` | Your site's sizes and thresholds. The defaults are guesses, so set your own. |
 | `report.decision` | A `handling`, which is `:belt`, `:tub` or `:by_hand`, and a `reason`. |
-| `report.measurement` | The `body` points and their `box`, the `stragglers`, an `overall_box` around both, and the `findings` that the decision rests on. Its points are in eighths of a millimeter. It's none if nothing solid was seen. |
+| `report.measurement` | The `body` points and their `box`, the `stragglers`, an `overall_box` around both, a `possible_box` that also covers the unseen areas beside them, the `speck_count`, and the `findings` that the decision rests on. Its points are in eighths of a millimeter. It's none if nothing solid was seen. |
 
 The first row that applies decides. The numbers are the defaults.
 
@@ -80,7 +80,7 @@ Your own tests can use those too, from the `made_up` module.
 1. Vector loops move each point into the belt's frame, and mask out the belt and the rails. The
    rest are marked on a height map of 10 mm cells.
 2. The body is whatever is at least about 90 mm wide on that map. Other points are stragglers, or
-   specks if they're alone.
+   specks if they have no more company than the scan's dust would.
 3. Only the corners of the body's convex hull can touch a box. A vector loop turns them through
    1,024 headings, in exact integers, to find the box with the least floor area.
 4. Patches beside the bag where neither bag nor belt was seen count as places where it may go on.
@@ -101,28 +101,57 @@ The run needs about 6 MB beyond the sensors' points. If other work keeps taking 
 `STET_CORES=1` can be faster. bench/main.stet times other sizes and unusual inputs.
 
 ## What's proved
-These hold for every call that returns.
-- The overall box, whose faces are at whole millimeters, contains every straggler, with an eighth
-  of a millimeter to spare.
-- If a bag rides the belt, its body's box and its overall box are both within the size limits. If
-  it gets a tub, its body's box fits the tub.
+These hold for every call that returns, and for the tuned code itself. A *spot* is a point once it
+has been moved into the belt's frame and rounded. The claims are in bagride.stet, and on `Scan` and
+`Measurement`. Their lemmas are in core/proofs/.
+
+**The boxes**
+- `box` and `overall_box`, whose faces are at whole millimeters, contain every spot of the body,
+  with an eighth of a millimeter to spare. `overall_box` contains every straggler too.
+- If a bag rides the belt, both boxes are within the size limits, and no straggler reaches more than
+  `max_reach` past the body's box. If it gets a tub, its body's box fits the tub.
+
+**No point is lost**
+- `add` keeps every point that returned and whose spot is in the scanned space and off the masks of
+  the belt and the rails, by half a millimeter. Nearer to a limit than that, it's only tested.
+- If there's a measurement, each spot that was kept is exactly one of body, a straggler or a speck
+  that's counted in `speck_count`. If there's none, the bag goes by hand.
+
+**Order**
+- Two scans of one belt with the same points get the same decision, findings, `box` and
+  `overall_box`, whatever the order of the points and sensors, and however they're split among
+  calls.
+
+**An oversized bag doesn't ride**
+- If a bag rides, the spots outside its overall box are scattered. None of them has 8 of them within
+  20 mm along each axis, itself included, whatever else is in the scan. If the scan has under 50
+  specks, none has 3. So a part that's seen more thinly than that isn't covered.
+
+**A poorly seen bag doesn't ride**
+- If a bag rides, its body and stragglers aren't in the outermost 10 mm cells of the scanned area or
+  within 20 mm of the ceiling, and at most `max_speck_percent` of the spots are specks.
+- Each dark patch that touches its body or a straggler is under `possible_box`. That box is within
+  the size limits, and at most `max_reach` past the overall box. A dark patch is made of squares of
+  three cells by three with no point of bag, belt or rail. The proof leaves out the three cells
+  nearest each edge of the scanned area.
 - A bag rides exactly when its findings say that it's well seen, in one piece, within the size
-  limits and unlikely to jam. So one that's found to be poorly seen never rides. A scan with no
-  measurement goes by hand.
+  limits and unlikely to jam.
+
+The proofs assume that work on several cores has the result that it would on one.
 
 ## What's only tested
-- That both boxes contain every point accepted as body, which depends on finding the hull. It's
-  stated in two `tested` claims, on `Measurement` and `inspect`.
-- The order of the points and sensors never changes the decision, the boxes or the findings. Each
-  step only counts points or takes their least or greatest, and tests shuffle random scans.
-- Moving and masking the points, and that the eighth of a millimeter covers their rounding.
-- Telling body, stragglers and specks apart, finding the snuggest heading, working out how round
-  and how well seen a bag is, and which reason is given. Tests compare whole measurements with
-  those of a plain version, in core/plain.tests, and check the decisions on random made-up bags
-  whose true shapes are known.
+- That a pose moves a point to the right place, and that the eighth of a millimeter covers the
+  rounding. So the proofs above are about spots, and not the points before they're rounded.
+- That the belt and the rails are masked out, and which cell each of their points is counted in.
+- Which spots are body, finding the snuggest heading, a bag's roundness, its number of pieces, the
+  percent of it that was seen, the allowance for a rail's mask, and which reason is given. Tests
+  compare whole measurements with those of a plain version, in core/plain.tests.
+- That an ordinary suitcase rides, and that a round bag or a trailing strap doesn't. Tests check the
+  decisions on random made-up bags whose true shapes are known, including oversized ones.
 - That the answers are the same on any number of cores, and with or without AVX-512.
   test/check_in.sh runs the built code in each way.
-- That no input causes a panic. Indexes and sums that aren't proved are checked at run time.
+- That every call returns, and no input causes a panic. Indexes and sums that aren't proved are
+  checked at run time.
 
 It has never been tried on real sensors.
 
@@ -130,3 +159,5 @@ It has never been tried on real sensors.
 - Anything within `Belt.clearance` (6 mm) of the belt, such as a strap that lies perfectly flat.
 - A part that returns no light, if it's under about 40 mm across or the sensors see the belt all
   the way under it. It also can't tell how tall a dark patch is, which `min_seen_percent` limits.
+- A part that's seen so thinly that it looks like dust. That takes fewer than 3 points in a 60 mm
+  cube in clean air, and fewer than 8 in the thickest dust.
