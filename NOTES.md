@@ -1,22 +1,13 @@
 # Notes
 
 ## Open questions
-- SPEC.md gives no sizes or thresholds. Those in `Limits` and `Belt` are plausible guesses, which
-  a site has to replace with its own.
-- SPEC.md doesn't say what "too poorly seen" means. Here a bag is well seen only if the sensors
-  also saw the belt all around it, since a part that returns no light looks like no bag at all. So
-  a caller must pass whole scans, with the belt's points left in.
-- How faint a part must be told from dust? In clean air, 3 points in a 60 mm cube are a part. In
-  dusty air with fine sensors it takes up to 8, or dust would keep suitcases off the belt. So in
-  dust, a close-up can still hide a cord that another sensor saw with 3 to 7 points in such a cube.
-  Always taking 3 would be safer, and would send more bags by hand.
-- Should "too noisy" be a share of the points? It is, so a close-up of the body lowers it, and a
-  scan that was too noisy may then ride.
+None.
 
 ## Rules that must always hold
 1. The reported box, in whole millimeters, contains every point that was accepted as body.
 2. An oversized bag is never sent directly onto the belt, even if what sticks out is thin.
-3. A bag that's too poorly seen is never sent directly onto the belt.
+3. A bag that's too poorly seen is never sent directly onto the belt. It's well seen only if the
+   belt was seen all around it, since a part that returns no light looks like no bag at all.
 4. The order of the points never changes the decision.
 5. A round bag, or one with a trailing strap, is never sent directly onto the belt.
 6. A bag is only sent to a tub that its body fits in.
@@ -24,6 +15,10 @@
 8. Each point that `add` keeps ends as body, a straggler or a counted speck.
 
 ## Other rules
+- The default sizes and thresholds in `Limits` and `Belt` are each site's to replace.
+- "Too noisy" is a share of the points, so a close-up of the body lowers it.
+- In dust, a part may need up to 8 points in a 60 mm cube. So there, a close-up can hide a cord that
+  another sensor saw with 3 to 7.
 - A bag is measured as it lies, and from the belt's surface up. Its length is its longer level side.
 - Of two headings whose boxes have the same floor area, the smaller turn is used.
 - A straggler's root counts as body for up to 30 mm, or 12 mm on top, and so may a speck that close.

@@ -60,6 +60,9 @@ The first row that applies decides. The numbers are the defaults.
 | Would be oversized if the unseen areas beside it were bag | by hand | `partly_unseen` |
 | Is anything else | belt | `fits` |
 
+`too_noisy` goes by a share of the points, so a close-up of the body lowers it. A scan that was too
+noisy without the close-up may ride with it.
+
 ## The demo
 `stet build demo/main.stet -o tmp/demo && tmp/demo` scans made-up bags with four made-up sensors.
 Your own tests can use those too, from the `made_up` module.
