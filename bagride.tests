@@ -107,11 +107,15 @@ fn sheet(x: (Int, Int), y: (Int, Int), z: Int, spacing: Int) -> List<Point> {
   points
 }
 
-fn verdict_on(batches: [List<Point>]) -> (Handling, Reason) {
+fn report_on(batches: [List<Point>]) -> Report {
   var scan = Scan()
   pose = Pose([[1.0, 0.0, 0.0], [0.0, 1.0, 0.0], [0.0, 0.0, 1.0]], [0.0, 0.0, 0.0])
   for points in batches { scan.add(pose, points) }
-  decision = inspect(scan).decision
+  inspect(scan)
+}
+
+fn verdict_on(batches: [List<Point>]) -> (Handling, Reason) {
+  decision = report_on(batches).decision
   (decision.handling, decision.reason)
 }
 
@@ -127,7 +131,14 @@ test "a close-up of the lid doesn't turn a rod into specks" {
   expect verdict_on([bare_belt(spacing), lid(spacing), lid(1)]) == (:belt, :fits)
 }
 
-test "nor does it in the thickest dust" {
+test "nor does it leave the rod out of the overall box" {
+  report = report_on([bare_belt(10), lid(10), sheet((300, 700), (-10, 10), 100, 10), lid(1)])
+  expect report.decision == Decision { handling: :tub, reason: :straggler }
+  expect report.measurement?.findings.overall
+    == Dimensions { length: 1002, width: 402, height: 251 }
+}
+
+test "nor does it hide the rod in the thickest dust" {
   var dust = List<Point>()
   for z in 310..970 by 40 { dust.append(sheet((-700, 700), (-440, 440), z, 60)) }
   rod = sheet((300, 700), (0, 10), 100, 10)
