@@ -1,6 +1,6 @@
 // Tries the rules in NOTES.md on random bags, whose true shapes are known.
 
-import bagride { Point, Pose, Report, Scan, inspect }
+import bagride { Belt, Point, Pose, Report, Scan, inspect }
 import random { Rng }
 import ../made_up { Rig, Solid, placed }
 
@@ -139,6 +139,37 @@ test "it rides in dusty air too, where a speck within three cells may count as b
   expect suitcase_errors(seed, 0.0002).all(error => 0.0 <= error <= 38.0)
 }
 
+// Has as much noise as its belt's clearance covers.
+fn noisy_rig(edit rng: Rng, finest: F64, coarsest: F64) -> Rig {
+  belt = Belt {
+    length: 1300 + rng.below(600),
+    width: 1000 + rng.below(200),
+    rail_height: rng.below(200),
+    clearance: 1 + rng.below(30),
+  }
+
+  Rig {
+    belt,
+    spacing: between(edit rng, finest, coarsest),
+    noise: F64(belt.clearance) / 3.0,
+    dust: if rng.chance(0.5) { 0.0 } else { 0.0002 },
+    seed: rng.below(1 << 32),
+  }
+}
+
+test "99 ordinary suitcases in 100 ride, under any noise that the clearance covers" {
+  set_time_limit(120s)
+  (finest, coarsest) = each((2.7, 5.0), (5.0, 10.0), (10.0, 20.0))
+  var rng = random.new(0), riding = 0
+  for _ in 0..100 {
+    suitcase = block(edit rng, [450.0, 300.0, 150.0], [750.0, 500.0, 350.0])
+    scan = noisy_rig(edit rng, finest, coarsest).scan(dropped(edit rng, [suitcase]))
+    if inspect(scan).decision.handling is :belt { riding += 1 }
+  }
+
+  expect riding >= 99
+}
+
 test "a speck just above the lid is taken for body" {
   expect suitcase_errors(161, 0.0)[2] < 8.0
   expect 8.0 < suitcase_errors(161, 0.0002)[2] < 13.0
@@ -218,7 +249,7 @@ test "a bag that trails 10 cm of strap or more doesn't ride" (seed: u32) {
   expect report_on(edit rng, [suitcase, strap]).decision.handling != :belt
 }
 
-test "any points on any belt get a report" (belt: bagride.Belt, points: List<Point>, seed: u32) {
+test "any points on any belt get a report" (belt: Belt, points: List<Point>, seed: u32) {
   var rng = random.new(seed), scan = Scan(belt)
   pose = Pose([[1.0, 0.0, 0.0], [0.0, 1.0, 0.0], [0.0, 0.0, 1.0]], [0.0, 0.0, 0.0])
   scan.add(pose, points)
