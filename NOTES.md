@@ -11,8 +11,11 @@ None.
 4. The order of the points never changes the decision.
 5. A round bag, or one with a trailing strap, is never sent directly onto the belt.
 6. A bag is only sent to a tub that its body fits in.
-7. An ordinary suitcase that's seen well rides the belt, whichever way it's turned.
+7. An ordinary suitcase that's seen well rides the belt, whichever way it's turned, and under any
+   noise that the clearance covers.
 8. Each point that `add` keeps ends as body, a straggler or a counted speck.
+9. An oversized bag, or one with a trailing strap, never rides because the sensors are noisy or
+   fine.
 
 ## Other rules
 - The default sizes and thresholds in `Limits` and `Belt` are each site's to replace.
@@ -25,9 +28,14 @@ None.
 - The tips of a bag's sharp corners are listed as stragglers. They lie in or just outside its box.
 - Gaps of up to two cells are filled in. So two bags that close are one piece, and sensors whose
   rays are much farther apart than that see nothing solid.
-- A speck is a point off the body with fewer than 3 such points in the 60 mm cube around it, itself
-  included. Dust raises that number: to 4 if the scan has 50 of those specks, 5 at 150, 6 at 450, 7
-  at 1,350 and 8 at 4,000. It's never raised past the number of points in half a cell of the body.
+- A scan shows noise if 10 or more cells have their highest point within 1.5 times the clearance of
+  the belt, and each has fewer than 3 such cells in the 60 mm cube around it. Its *fringe* is then
+  whatever is that near to the belt or a rail's top. A point in the fringe is a speck unless 16 such
+  points off the body are in its cube. Those points aren't company or dust for the rest.
+- Any other point off the body is a speck if it has fewer than 3 such points in the 60 mm cube
+  around it, itself included. Dust raises that number: to 4 if the scan has 50 of those specks, 5 at
+  150, 6 at 450, 7 at 1,350 and 8 at 4,000. It's never raised past the number of points in half a
+  cell of the body.
 - Dust that's thick enough to look solid sends the bag by hand, but the reason may be its size.
 - A bag that comes up to a rail's mask is taken to reach the rail, for its possible size.
 - A point below the belt, or one that's all zeros or isn't finite, is ignored. It doesn't show that

@@ -58,7 +58,7 @@ pub fn inspect(scan: Scan, limits: Limits = Limits {}) -> Report {
       and passes(bag.box, limits.largest)
       and (every spot in bag.body { bag.box.holds(spot) and bag.overall_box.holds(spot) })
       and (every spot in bag.stragglers { bag.overall_box.holds(spot) })
-      and bag.leaves_out_only_dust(scan.spots)
+      and bag.leaves_out_only_dust(scan)
       and bag.overall_box.is_near(bag.box, limits.max_reach)
   }
 

@@ -147,6 +147,24 @@ test "nor does it hide the rod in the thickest dust" {
   expect verdict_on([bare_belt(10), lid(1), dust]) == (:belt, :fits)
 }
 
+test "nor does a noisy belt hide a rod, a low strap or a cord in the air" {
+  noise = sheet((-720, 720), (-400, 400), 7, 160)
+  thin = each(
+    sheet((300, 700), (-10, 10), 100, 10),
+    sheet((300, 700), (-10, 10), 8, 10),
+    sheet((300, 700), (0, 0), 10, 20),
+  )
+
+  body = lid(each(10, 1))
+  expect verdict_on([bare_belt(10), noise, body, thin]) == (:tub, :straggler)
+  expect verdict_on([bare_belt(10), noise, body]) == (:belt, :fits)
+}
+
+test "a cord that's as low and as faint as noise is found if the scan has no noise" {
+  cord = sheet((300, 700), (0, 0), 8, 20)
+  expect verdict_on([bare_belt(10), lid(each(10, 1)), cord]) == (:tub, :straggler)
+}
+
 test "a close-up doesn't make up for a dark end, or for an end that's out of view" {
   lit_belt = bare_belt(10).filter(point => not (300.0 < point.x < 700.0 and point.y.abs() <= 20.0))
   beyond = sheet((300, 900), (-200, 200), 250, 10)

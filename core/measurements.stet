@@ -3,10 +3,11 @@
 import parallel
 import ./boxes { Bounds, Span, Spot }
 import ./decisions { Findings }
+import ./fringes { Fringe, could_be_noise, fringe_of }
 import ./grids { Grid, Run }
 import ./outlines { Outline }
 import ./parts {
-  Parts, body_of, company_among, indexes_split_spots, least_shared, loose_of, parts_enclose_body,
+  Parts, body_of, half_cell_of, indexes_split_spots, least_shared, loose_of, parts_enclose_body,
   separate, solid_of, stragglers_among,
 }
 import ./scans { Belt, Scan }
@@ -54,13 +55,22 @@ pub spec fn Measurement.accounts_for(self, spots: [Spot]) -> Bool {
       <= @findings.speck_percent * spots.size
 }
 
-// Says that the spots outside the overall box are only scattered dust: no 8 of them are within
-// 20 mm of one of them along each axis, and in a scan with under 50 specks, no 3 are.
-pub spec fn Measurement.leaves_out_only_dust(self, spots: [Spot]) -> Bool {
-  outside = spots.filter(spot => not @overall_box.holds(spot))
-  every spot in outside {
-    outside.count(other => are_close(spot, other)) < if @speck_count < 50 { 3 } else { 8 }
-  }
+// Says that the spots outside the overall box are only scattered dust and noise. No 16 of those
+// that could be noise are together. No 8 of the others are, and if under 50 of the specks are
+// others, no 3 are.
+pub spec fn Measurement.leaves_out_only_dust(self, scan: Scan) -> Bool {
+  outside = scan.spots.filter(spot => not @overall_box.holds(spot))
+  dust_count = @specks_among(scan.spots).count(spot => not could_be_noise(scan, spot))
+  are_scattered(outside.filter(spot => could_be_noise(scan, spot)), 16)
+    and are_scattered(
+      outside.filter(spot => not could_be_noise(scan, spot)),
+      if dust_count < 50 { 3 } else { 8 },
+    )
+}
+
+// Says that no spot has this many within 20 mm of it along each axis, itself included.
+spec fn are_scattered(spots: [Spot], crowd: Int) -> Bool {
+  every spot in spots { spots.count(other => are_close(spot, other)) < crowd }
 }
 
 spec fn are_close(a: Spot, b: Spot) -> Bool {
@@ -89,12 +99,13 @@ const headroom_mm = 20
 // Returns none if the scan shows nothing solid.
 pub fn measure(scan: Scan) -> Measurement? {
   claim if result is some(bag) { bag.accounts_for(scan.spots) }
-  claim if result is some(bag) { bag.leaves_out_only_dust(scan.spots) }
+  claim if result is some(bag) { bag.leaves_out_only_dust(scan) }
   claim if result is some(bag) { bag.allows_for_the_dark(scan) }
   claim if result is some(bag) { bag.findings.is_cut_off or bag.is_clear_of_edges(scan) }
   claim is_outcome(scan, result)
 
   heights = scan.heights()
+  fringe = fringe_of(heights, scan.belt)
   solid = solid_of(heights)
   runs = solid.runs()
   if runs.is_empty() { return none }
@@ -111,7 +122,7 @@ pub fn measure(scan: Scan) -> Measurement? {
     parts.list_body(scan.spots, edit body)
     (
       shape_of(parts.outline, parts.top, solid, runs),
-      look_around(parts, solid, runs, scan, edit stragglers),
+      look_around(parts, solid, runs, fringe, scan, edit stragglers),
     )
   } else {
     body.reserve_exact(sharing.room_for(scan.spots.size))
@@ -119,7 +130,7 @@ pub fn measure(scan: Scan) -> Measurement? {
       () => parts.list_body(scan.spots, edit body),
       () => parallel.both_complete(
         () => shape_of(parts.outline, parts.top, solid, runs),
-        () => look_around(parts, solid, runs, scan, edit stragglers),
+        () => look_around(parts, solid, runs, fringe, scan, edit stragglers),
       ),
     )
 
@@ -145,11 +156,11 @@ pub fn measure(scan: Scan) -> Measurement? {
   )
 
   bag = Measurement { body, box, stragglers, overall_box, possible_box, speck_count, findings }
-  prove bag.is_split_of(scan.spots, solid, grids.area(runs))
-  prove follows_from(bag, scan, parts, solid, runs)
-  proof poor_sight_is_found(bag, scan, heights, solid, grids.area(runs), sight)
-  proof nothing_is_lost(bag, scan.spots, solid, grids.area(runs))
-  proof only_dust_is_outside(bag, scan.spots, solid, grids.area(runs))
+  prove bag.is_split_of(scan.spots, solid, grids.area(runs), fringe)
+  prove follows_from(bag, scan, parts, solid, runs, fringe)
+  proof poor_sight_is_found(bag, scan, heights, solid, grids.area(runs), fringe, sight)
+  proof nothing_is_lost(bag, scan.spots, solid, grids.area(runs), fringe)
+  proof only_dust_is_outside(bag, scan, solid, grids.area(runs), fringe)
   bag
 }
 
@@ -211,6 +222,7 @@ fn look_around(
   parts: Parts,
   solid: Grid,
   runs: [Run],
+  fringe: Fringe,
   scan: Scan,
   edit stragglers: List<Spot>,
 ) -> Sight {
@@ -220,6 +232,7 @@ fn look_around(
       parts.loose.map(index => scan.spots[index]),
       scan.spots.size,
       grids.area(runs),
+      fringe,
     )
 
   claim is_sight_of(result, solid, stragglers, scan)
@@ -227,6 +240,6 @@ fn look_around(
     result.has_looked_around(scan, solid, stragglers)
   }
 
-  stragglers.extend(parts.stragglers(scan.spots, grids.area(runs)))
+  stragglers.extend(parts.stragglers(scan.spots, grids.area(runs), fringe))
   survey(solid, stragglers, scan)
 }

@@ -26,7 +26,10 @@ test "a bag under four VGA cameras gets the plain version's answer" {
   set_time_limit(120s)
   suitcase = Solid { length: 700.0, width: 450.0, height: 280.0, radius: 35.0 }
   strap = Solid { length: 300.0, width: 30.0, height: 12.0, x: 450.0 }
-  expect_plain_answer(Belt {}, Rig {}.pictures(placed([suitcase, strap], 37.0)))
+  expect_plain_answer(
+    Belt {},
+    Rig { noise: each(1.0, 2.0) }.pictures(placed([suitcase, strap], 37.0)),
+  )
 }
 
 test "made-up bags get the plain version's answers" (seed: u32) {
@@ -43,7 +46,7 @@ test "made-up bags get the plain version's answers" (seed: u32) {
   })
 
   belt = Belt { length: 700 + rng.below(500), width: 500 + rng.below(400) }
-  rig = Rig { belt, seed, dust: 0.05 * rng.float().powi(4), noise: F64(rng.below(3)) }
+  rig = Rig { belt, seed, dust: 0.05 * rng.float().powi(4), noise: F64(rng.below(5)) }
   camera = Camera { columns: 60 + rng.below(40), rows: 50 + rng.below(30), degrees: 35.0 }
   expect_plain_answer(belt, rig.pictures(bag, camera))
 }

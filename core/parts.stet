@@ -3,11 +3,11 @@
 import masks
 import cpu/simd512
 import ./boxes { Spot, ticks_per_mm }
+import ./fringes { Fringe }
 import ./grids { Grid, Layout, Run, cell_ticks }
 import ./outlines { Outline }
 import ./rows { Row, lanes }
 import ./sharing { share_count }
-import ./specks { without_specks }
 import ./walls { Wall }
 
 part proofs/parts
@@ -391,19 +391,19 @@ pub fn Parts.list_body(self, spots: [Spot], edit body: List<Spot>) {
 }
 
 // Straps, handles and poles, and also the tips of sharp corners. `area` is the body's, in cells.
-internal fn Parts.stragglers(self, spots: [Spot], area: Size) -> List<Spot> {
+internal fn Parts.stragglers(self, spots: [Spot], area: Size, fringe: Fringe) -> List<Spot> {
   proved require every index in @loose { index < spots.size }
-  claim result == stragglers_among(@loose.map(index => spots[index]), spots.size, area)
+  claim result == stragglers_among(@loose.map(index => spots[index]), spots.size, area, fringe)
 
   // Coarse sensors see little of a strap, so as many spots as half a cell of the body has will do.
   body_like = if area == 0 { 0 } else { (spots.size - @loose.size) / (2 * area) }
-  without_specks(@loose.map(index => spots[index]), body_like)
+  fringe.without_specks(@loose.map(index => spots[index]), body_like)
 }
 
-pub spec fn stragglers_among(loose: [Spot], spot_count: Int, area: Int) -> [Spot] {
-  specks.with_company(loose, company_among(loose, spot_count, area))
+pub spec fn stragglers_among(loose: [Spot], spot_count: Int, area: Int, fringe: Fringe) -> [Spot] {
+  fringe.kept_among(loose, half_cell_of(spot_count - loose.size, area))
 }
 
-pub spec fn company_among(loose: [Spot], spot_count: Int, area: Int) -> Int {
-  specks.needed_company(loose, if area == 0 { 0 } else { (spot_count - loose.size) / (2 * area) })
+pub spec fn half_cell_of(body_count: Int, area: Int) -> Int {
+  if area == 0 { 0 } else { body_count / (2 * area) }
 }

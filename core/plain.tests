@@ -53,6 +53,7 @@ pub data Measurement {
 
 pub fn measure(scan: Scan) -> Measurement? {
   (layout, row) = (scan.layout, scan.layout.columns)
+  is_noisy = shows_noise(scan)
   var solid = scan.heights()
   fill_gaps(edit solid, row)
   octagon = [1, 1, row, row, row - 1, row + 1]
@@ -66,7 +67,13 @@ pub fn measure(scan: Scan) -> Measurement? {
   }
 
   if body.is_empty() { return none }
-  stragglers = without_specks(loose, body.size / (2 * solid.count(top => top > 0)))
+  var high = List<Spot>(), low = List<Spot>()
+  for spot in loose {
+    if is_noisy and is_low(spot, scan.belt) { low.push(spot) } else { high.push(spot) }
+  }
+
+  stragglers =
+    without_specks(high, body.size / (2 * solid.count(top => top > 0))) + crowded(low, 16)
   (unseen, seen_percent, reaches_edge) = survey(solid, stragglers, scan)
   box = snug_box(body)
   overall_box = box.grown(stragglers)
@@ -93,6 +100,23 @@ pub fn measure(scan: Scan) -> Measurement? {
     speck_count: loose.size - stragglers.size,
     findings,
   }
+}
+
+fn shows_noise(scan: Scan) -> Bool {
+  var tops = List<Spot>()
+  for cell, z in scan.heights() {
+    if z > 0 and F64(z) / 8.0 <= 1.5 * F64(scan.belt.clearance) {
+      tops.push(Spot { ..scan.layout.middle_of(cell), z })
+    }
+  }
+
+  tops.size - crowded(tops, 3).size >= 10
+}
+
+fn is_low(spot: Spot, belt: Belt) -> Bool {
+  (y, z, clearance) = (F64(spot.y).abs() / 8.0, F64(spot.z) / 8.0, F64(belt.clearance))
+  surface = if y >= F64(belt.width) / 2.0 - clearance { F64(belt.rail_height) } else { 0.0 }
+  z - surface <= 1.5 * clearance
 }
 
 fn fill_gaps(edit cells: List<i16>, row: Int) {
@@ -137,11 +161,15 @@ fn count_pieces(take solid: List<i16>, row: Int) -> Int {
 }
 
 pub fn without_specks(spots: [Spot], body_like: Int) -> List<Spot> {
+  lonely_count = spots.size - crowded(spots, 3).size
+  more_than_dust = 3 + [50, 150, 450, 1350, 4000].count(step => lonely_count >= step)
+  crowded(spots, body_like.clamp(3, more_than_dust))
+}
+
+fn crowded(spots: [Spot], least: Int) -> List<Spot> {
   var counts = Map<(Int, Int, Int), Int>()
   for spot in spots { counts.increment(cube_of(spot)) }
-  lonely_count = spots.count(spot => not has_company(counts, spot, 3))
-  more_than_dust = 3 + [50, 150, 450, 1350, 4000].count(step => lonely_count >= step)
-  spots.filter(spot => has_company(counts, spot, body_like.clamp(3, more_than_dust)))
+  spots.filter(spot => has_company(counts, spot, least))
 }
 
 fn has_company(counts: Map<(Int, Int, Int), Int>, spot: Spot, least: Int) -> Bool {

@@ -10,7 +10,7 @@ const cube_ticks = 20 * ticks_per_mm
 // this it's lonely, and always a speck.
 const least_company = 3
 
-// With this much it's never a speck, whatever else is in the scan.
+// With this much it's never taken for dust, whatever else is in the scan.
 const ample_company = 8
 
 // The company that dust seldom has by chance, in a scan with this many lonely spots.
@@ -52,11 +52,34 @@ pub spec fn with_company(spots: [Spot], least: Int) -> [Spot] {
 pub fn without_specks(spots: [Spot], body_like: Int) -> List<Spot> {
   claim result == with_company(spots, needed_company(spots, body_like))
 
-  if spots.is_empty() { return [] }
-  companies = companies_of(spots)
+  companies = companies_of(spots, ample_company)
   lonely_count = companies.count(company => company < least_company)
-  proof lonely_by_companies(spots, companies, spots.size)
-  least = max(least_company, min(body_like, more_than_dust(lonely_count)))
+  proof lonely_by_companies(spots, companies, ample_company, spots.size)
+  keep(spots, companies, max(least_company, min(body_like, more_than_dust(lonely_count))))
+}
+
+// The spots that have at least this much company.
+pub fn in_company(spots: [Spot], least: u8) -> List<Spot> {
+  claim result == with_company(spots, least)
+
+  keep(spots, companies_of(spots, least), least)
+}
+
+pub fn lonely_count_of(spots: [Spot]) -> Int {
+  claim result == count_lonely(spots)
+
+  companies = companies_of(spots, least_company)
+  proof lonely_by_companies(spots, companies, least_company, spots.size)
+  companies.count(company => company < least_company)
+}
+
+fn keep(spots: [Spot], companies: [u8], least: Int) -> List<Spot> {
+  proved require companies.size == spots.size
+  proved require every i, spot in spots {
+    (companies[i] >= least) == (company_of(spot, spots) >= least)
+  }
+
+  claim result == with_company(spots, least)
 
   var kept = List<Spot>()
   for i, spot in spots {
@@ -68,11 +91,11 @@ pub fn without_specks(spots: [Spot], body_like: Int) -> List<Spot> {
   kept
 }
 
-// Each spot's company, up to `ample_company`.
-fn companies_of(spots: [Spot]) -> List<u8> {
-  require not spots.is_empty()
-  claim are_companies(result, spots)
+// Each spot's company, up to `enough`.
+fn companies_of(spots: [Spot], enough: u8) -> List<u8> {
+  claim are_companies(result, spots, enough)
 
+  if spots.is_empty() { return [] }
   var census = Census(spots), homes = List<CubeIndex>()
   homes.reserve_exact(spots.size)
   for i, spot in spots {
@@ -84,12 +107,10 @@ fn companies_of(spots: [Spot]) -> List<u8> {
 
   var by_cube = List.filled(census.cubes.size, u8(0))
   for at in 1..by_cube.size {
-    by_cube[at] = u8(census.company(at, proof_only(spots), proof_only(homes)))
+    by_cube[at] = u8(census.company(at, enough, proof_only(spots), proof_only(homes)))
   }
 
-  prove every i, spot in spots {
-    by_cube[homes[i]] == min(company_of(spot, spots), ample_company)
-  } by {
+  prove every i, spot in spots { by_cube[homes[i]] == min(company_of(spot, spots), enough) } by {
     stacks_have_company(census, census.cubes[homes[i]], spot, spots)
   }
 
@@ -184,23 +205,24 @@ inline fn Census.steps(self) -> [Int; 9] {
   [0, -1, 1, -@row - 1, -@row, -@row + 1, @row - 1, @row, @row + 1]
 }
 
-// It stops counting at `ample_company`.
+// It stops counting at `enough`.
 fn Census.company(
   self,
   home: Size,
+  enough: u8,
   spots: ProofOnly<[Spot]>,
   homes: ProofOnly<[CubeIndex]>,
 ) -> Int {
   proved require @is_linked() and @has_counted(spots, homes) and 1 <= home < @cubes.size
-  claim result == min(@count_around(@cubes[home], spots, 9), ample_company)
+  claim result == min(@count_around(@cubes[home], spots, 9), enough)
 
   cube = @cubes[home]
   var total = 0
   for i, step in @steps() {
-    invariant total == @count_around(cube, spots, i) and total < ample_company
+    invariant total == @count_around(cube, spots, i) and total <= enough
 
     total += @count_near(Int(cube.stack) + step, cube.level, spots, homes)
-    if total >= ample_company { return ample_company }
+    if total >= enough { return enough }
   }
 
   total

@@ -1,63 +1,34 @@
 part of measurements
 
-spec fn Measurement.is_split_of(self, spots: [Spot], solid: Grid, area: Int) -> Bool {
+spec fn Measurement.is_split_of(
+  self,
+  spots: [Spot],
+  solid: Grid,
+  area: Int,
+  fringe: Fringe,
+) -> Bool {
   loose = loose_of(solid, spots)
   @body == body_of(solid, spots)
-    and @stragglers == stragglers_among(loose, spots.size, area)
+    and @stragglers == stragglers_among(loose, spots.size, area, fringe)
     and @speck_count == loose.size - @stragglers.size
     and spots.size > 0
     and @findings.speck_percent == (100 * @speck_count).ceil_div(spots.size)
 }
 
-proof fn nothing_is_lost(bag: Measurement, spots: [Spot], solid: Grid, area: Int) {
-  require bag.is_split_of(spots, solid, area)
+proof fn nothing_is_lost(bag: Measurement, spots: [Spot], solid: Grid, area: Int, fringe: Fringe) {
+  require bag.is_split_of(spots, solid, area, fringe)
   claim bag.accounts_for(spots)
-
-  loose = loose_of(solid, spots)
-  least = company_among(loose, spots.size, area)
-  left_out = loose.filter(spot => company_of(spot, loose) < least)
-  prove every spot in spots { bag.body.has(spot) == parts.is_body(solid, spot) }
-  prove every spot in spots {
-    bag.stragglers.has(spot)
-      == (not parts.is_body(solid, spot) and company_of(spot, loose) >= least)
-  }
-
-  prove every n in 0..spots.size + 1 {
-    bag.specks_among(spots[..n])
-      == loose_of(solid, spots[..n]).filter(spot => company_of(spot, loose) < least)
-  }
-
-  prove bag.specks_among(spots) == left_out
-  prove is_permutation(bag.stragglers + left_out, loose)
 }
 
-proof fn only_dust_is_outside(bag: Measurement, spots: [Spot], solid: Grid, area: Int) {
-  require bag.is_split_of(spots, solid, area)
-  claim bag.leaves_out_only_dust(spots)
-
-  loose = loose_of(solid, spots)
-  least = company_among(loose, spots.size, area)
-  outside = spots.filter(spot => not bag.overall_box.holds(spot))
-
-  // Every lonely spot is a speck, so with under 50 specks, the company needed is still 3.
-  prove count_lonely(loose) <= loose.count(spot => company_of(spot, loose) < least)
-  prove every spot in spots {
-    bag.overall_box.holds(spot) or not parts.is_body(solid, spot)
-  }
-
-  prove every spot in outside { outside.count(other => are_close(spot, other)) < least } by {
-    prove loose.has(spot) and company_of(spot, loose) < least
-    outside_is_loose(bag.overall_box, solid, spot, spots)
-  }
-}
-
-proof fn outside_is_loose(box: Bounds, solid: Grid, spot: Spot, spots: [Spot]) {
-  require every other in spots { box.holds(other) or not parts.is_body(solid, other) }
-  claim spots.filter(other => not box.holds(other)).count(other => are_close(spot, other))
-    <= company_of(spot, loose_of(solid, spots))
-  decreases spots.size
-
-  if spots.last() is some(last) { outside_is_loose(box, solid, spot, spots[..spots.size - 1]) }
+proof fn only_dust_is_outside(
+  bag: Measurement,
+  scan: Scan,
+  solid: Grid,
+  area: Int,
+  fringe: Fringe,
+) {
+  require bag.is_split_of(scan.spots, solid, area, fringe)
+  claim bag.leaves_out_only_dust(scan)
 }
 
 proof fn poor_sight_is_found(
@@ -66,10 +37,11 @@ proof fn poor_sight_is_found(
   heights: Grid,
   solid: Grid,
   area: Int,
+  fringe: Fringe,
   seen: Sight,
 ) {
   require heights.is_map_of(scan.spots), heights.layout == scan.layout, solid.layout == scan.layout
-  require solid.keeps_holes_of(heights), bag.is_split_of(scan.spots, solid, area)
+  require solid.keeps_holes_of(heights), bag.is_split_of(scan.spots, solid, area, fringe)
   require not sight.are_from(scan, solid, bag.stragglers)
     or seen.has_looked_around(scan, solid, bag.stragglers)
   require every spot in seen.unseen { bag.possible_box.is_over(spot.x, spot.y) }
@@ -98,6 +70,7 @@ spec fn follows_from(
   found: Parts,
   solid: Grid,
   runs: List<Run>,
+  fringe: Fringe,
 ) -> Bool {
   opaque
   if not (grids.area(runs) returns _
@@ -110,7 +83,8 @@ spec fn follows_from(
 
   (box, roundness) = shape_of(found.outline, found.top, solid, runs)
   (seen, piece_count) = (survey(solid, bag.stragglers, scan), scan.layout.count_patches(runs))
-  bag.stragglers == stragglers_among(loose_of(solid, scan.spots), scan.spots.size, grids.area(runs))
+  bag.stragglers
+      == stragglers_among(loose_of(solid, scan.spots), scan.spots.size, grids.area(runs), fringe)
     and bag.speck_count == found.loose.size - bag.stragglers.size
     and bag.box == box
     and bag.overall_box == bag.box.grown(bag.stragglers)
@@ -132,6 +106,8 @@ pub spec fn is_outcome(scan: Scan, outcome: Measurement?) -> Bool {
   opaque
   if not (scan.heights() returns _) { return false }
   heights = scan.heights()
+  if not (fringe_of(heights, scan.belt) returns _) { return false }
+  fringe = fringe_of(heights, scan.belt)
   if not (solid_of(heights) returns _) { return false }
   solid = solid_of(heights)
   if not (solid.runs() returns _) { return false }
@@ -140,7 +116,7 @@ pub spec fn is_outcome(scan: Scan, outcome: Measurement?) -> Bool {
   if not (separate(scan.spots, heights, solid, runs) returns _) { return false }
   found = separate(scan.spots, heights, solid, runs)
   bag = outcome else return found.loose.size == scan.spots.size
-  found.loose.size != scan.spots.size and follows_from(bag, scan, found, solid, runs)
+  found.loose.size != scan.spots.size and follows_from(bag, scan, found, solid, runs, fringe)
 }
 
 pub proof fn outcome_ignores_order(a: Scan, b: Scan, one: Measurement?, other: Measurement?) {
@@ -153,15 +129,26 @@ pub proof fn outcome_ignores_order(a: Scan, b: Scan, one: Measurement?, other: M
   permutation_size(a.spots, b.spots)
   heights = a.heights()
   prove b.heights() == heights
+  fringe = fringe_of(heights, a.belt)
   solid = solid_of(heights)
   runs = solid.runs()
   if not runs.is_empty() {
     (first, second) =
       (separate(a.spots, heights, solid, runs), separate(b.spots, heights, solid, runs))
-    parts.parts_ignore_order(first, second, a.spots, b.spots, heights, solid, 0)
+    parts.parts_ignore_order(first, second, a.spots, b.spots, heights, solid, 0, fringe)
     if one is some(bag) and other is some(twin) {
-      prove follows_from(bag, a, first, solid, runs) and follows_from(twin, b, second, solid, runs)
-      parts.parts_ignore_order(first, second, a.spots, b.spots, heights, solid, grids.area(runs))
+      prove follows_from(bag, a, first, solid, runs, fringe)
+        and follows_from(twin, b, second, solid, runs, fringe)
+      parts.parts_ignore_order(
+        first,
+        second,
+        a.spots,
+        b.spots,
+        heights,
+        solid,
+        grids.area(runs),
+        fringe,
+      )
       prove is_permutation(bag.stragglers, twin.stragglers)
       permutation_size(bag.stragglers, twin.stragglers)
       prove bag.box == twin.box

@@ -329,13 +329,14 @@ pub proof fn parts_ignore_order(
   heights: Grid,
   solid: Grid,
   area: Int,
+  fringe: Fringe,
 ) {
   require is_permutation(a, b), one.is_of(a, heights, solid), other.is_of(b, heights, solid)
   require one.outline.has_range_of(other.outline)
   claim one.outline == other.outline and one.top == other.top and one.loose.size == other.loose.size
   claim is_permutation(
-    stragglers_among(loose_of(solid, a), a.size, area),
-    stragglers_among(loose_of(solid, b), b.size, area),
+    stragglers_among(loose_of(solid, a), a.size, area, fringe),
+    stragglers_among(loose_of(solid, b), b.size, area, fringe),
   )
 
   outlines.outline_ignores_order(
@@ -347,9 +348,10 @@ pub proof fn parts_ignore_order(
   permutation_has_same_items(body_of(solid, a), body_of(solid, b))
   indexes_split_spots(solid, a, a.size)
   indexes_split_spots(solid, b, b.size)
-  specks.specks_ignore_order(
+  fringes.kept_spots_ignore_order(
+    fringe,
     loose_of(solid, a),
     loose_of(solid, b),
-    if area == 0 { 0 } else { (a.size - loose_of(solid, a).size) / (2 * area) },
+    half_cell_of(a.size - loose_of(solid, a).size, area),
   )
 }

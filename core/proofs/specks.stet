@@ -1,17 +1,17 @@
 part of specks
 
-spec fn are_companies(companies: [u8], spots: [Spot]) -> Bool {
+spec fn are_companies(companies: [u8], spots: [Spot], enough: Int) -> Bool {
   companies.size == spots.size
-    and (every i, spot in spots { companies[i] == min(company_of(spot, spots), ample_company) })
+    and (every i, spot in spots { companies[i] == min(company_of(spot, spots), enough) })
 }
 
-proof fn lonely_by_companies(spots: [Spot], companies: [u8], to: Int) {
-  require are_companies(companies, spots), 0 <= to <= spots.size
+proof fn lonely_by_companies(spots: [Spot], companies: [u8], enough: Int, to: Int) {
+  require are_companies(companies, spots, enough), enough >= least_company, 0 <= to <= spots.size
   claim companies[..to].count(company => company < least_company)
     == spots[..to].count(spot => company_of(spot, spots) < least_company)
   decreases to
 
-  if to > 0 { lonely_by_companies(spots, companies, to - 1) }
+  if to > 0 { lonely_by_companies(spots, companies, enough, to - 1) }
 }
 
 // The links.
@@ -190,6 +190,13 @@ pub proof fn specks_ignore_order(a: [Spot], b: [Spot], body_like: Int) {
     with_company(a, needed_company(a, body_like)),
     with_company(b, needed_company(b, body_like)),
   )
+
+  prove every spot: Spot { company_of(spot, a) == company_of(spot, b) }
+}
+
+pub proof fn company_ignores_order(a: [Spot], b: [Spot], least: Int) {
+  require is_permutation(a, b)
+  claim is_permutation(with_company(a, least), with_company(b, least))
 
   prove every spot: Spot { company_of(spot, a) == company_of(spot, b) }
 }
