@@ -31,6 +31,12 @@ test "its strap is still found, and the overall box is around just the two" {
   expect 940 <= size.length <= 1010 and size.width <= 582
 }
 
+test "noise around a short strap doesn't make it body" {
+  strap = Solid { length: 100.0, width: 30.0, height: 12.0, x: 400.0 }
+  scan = Rig { ..noisy, noise: each(0.0, 2.0), seed: 41 }.scan(placed([suitcase, strap], 132.0))
+  expect inspect(scan).decision == Decision { handling: :tub, reason: :straggler }
+}
+
 test "a carton that's 20 mm too long still goes by hand" {
   carton = Solid { length: 920.0, width: 400.0, height: 300.0 }
   expect inspect(noisy.scan([carton])).decision
