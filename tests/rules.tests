@@ -170,6 +170,22 @@ test "99 ordinary suitcases in 100 ride, under any noise that the clearance cove
   expect riding >= 99
 }
 
+// In the rest, one of the few points that pass 1.5 times the clearance is within three cells.
+test "the belt's noise isn't body, so 9 suitcases in 10 are measured to within their own noise" {
+  set_time_limit(120s)
+  var rng = random.new(0), snug_count = 0
+  for _ in 0..30 {
+    suitcase = block(edit rng, [500.0, 300.0, 150.0], [750.0, 500.0, 350.0])
+    rig = Rig { ..noisy_rig(edit rng, 2.7, 3.0), dust: 0.0 }
+    bag = inspect(rig.scan(dropped(edit rng, [suitcase]))).measurement else panic("it's solid")
+    size = bag.findings.body
+    error = max(F64(size.length) - suitcase.length, F64(size.width) - suitcase.width)
+    if error <= 4.0 + 3.0 * rig.noise { snug_count += 1 }
+  }
+
+  expect snug_count >= 27
+}
+
 test "a speck just above the lid is taken for body" {
   expect suitcase_errors(161, 0.0)[2] < 8.0
   expect 8.0 < suitcase_errors(161, 0.0002)[2] < 13.0
@@ -247,6 +263,35 @@ test "a bag that trails 10 cm of strap or more doesn't ride" (seed: u32) {
   }
 
   expect report_on(edit rng, [suitcase, strap]).decision.handling != :belt
+}
+
+test "no noise lets a strap or an oversized bag ride, even if the clearance is too small" (
+  seed: u32,
+) {
+  set_time_limit(120s)
+  var rng = random.new(seed)
+  covered = noisy_rig(edit rng, 2.7, 12.0)
+  rig = Rig { ..covered, noise: covered.noise * between(edit rng, 0.5, 2.0) }
+  suitcase = block(edit rng, [450.0, 300.0, 150.0], [700.0, 450.0, 350.0])
+
+  // The wider a strap is, the more of its root counts as body.
+  width = between(edit rng, 15.0, 50.0)
+  trailing = 80.0 + width + 300.0 * rng.float().powi(3)
+  strap = Solid {
+    length: trailing + 50.0,
+    width,
+    height: F64(rig.belt.clearance) * between(edit rng, 1.2, 2.0),
+    x: (suitcase.length + trailing - 50.0) / 2.0,
+    y: between(edit rng, -100.0, 100.0),
+  }
+
+  bag: List<Solid> = if rng.chance(0.8) {
+    [suitcase, strap]
+  } else {
+    [Solid { ..suitcase, length: 901.0 }]
+  }
+
+  expect inspect(rig.scan(dropped(edit rng, bag))).decision.handling != :belt
 }
 
 test "any points on any belt get a report" (belt: Belt, points: List<Point>, seed: u32) {
