@@ -32,6 +32,7 @@ None.
   the belt, and each has fewer than 3 such cells in the 60 mm cube around it. Its *fringe* is then
   whatever is that near to the belt or a rail's top. A point in the fringe is a speck unless 16 such
   points off the body are in its cube. Those points aren't company or dust for the rest.
+- Nothing is solid whose top is in the belt's fringe. So there, even a wide flap is a straggler.
 - Any other point off the body is a speck if it has fewer than 3 such points in the 60 mm cube
   around it, itself included. Dust raises that number: to 4 if the scan has 50 of those specks, 5 at
   150, 6 at 450, 7 at 1,350 and 8 at 4,000. It's never raised past the number of points in half a

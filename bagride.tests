@@ -147,8 +147,9 @@ test "nor does it hide the rod in the thickest dust" {
   expect verdict_on([bare_belt(10), lid(1), dust]) == (:belt, :fits)
 }
 
+const noise = sheet((-720, 720), (-400, 400), 7, 160)
+
 test "nor does a noisy belt hide a rod, a low strap or a cord in the air" {
-  noise = sheet((-720, 720), (-400, 400), 7, 160)
   thin = each(
     sheet((300, 700), (-10, 10), 100, 10),
     sheet((300, 700), (-10, 10), 8, 10),
@@ -163,6 +164,12 @@ test "nor does a noisy belt hide a rod, a low strap or a cord in the air" {
 test "a cord that's as low and as faint as noise is found if the scan has no noise" {
   cord = sheet((300, 700), (0, 0), 8, 20)
   expect verdict_on([bare_belt(10), lid(each(10, 1)), cord]) == (:tub, :straggler)
+}
+
+test "a wide flap that's as low as the noise is a straggler, and counts toward the overall box" {
+  report = report_on([bare_belt(10), noise, lid(10), sheet((300, 700), (-100, 100), 8, 10)])
+  expect report.decision == Decision { handling: :tub, reason: :straggler }
+  expect report.measurement?.findings.overall.length == 1002
 }
 
 test "a close-up doesn't make up for a dark end, or for an end that's out of view" {

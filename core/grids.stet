@@ -176,6 +176,18 @@ pub fn Grid.remove_thin_parts(edit self) {
   proof if (old self).is_whole() { opening_adds_nothing(old self, narrowed, self) }
 }
 
+// Clears each cell that's at most this high.
+pub simd fn Grid.clear_up_to(edit self, limit: i16) {
+  claim @layout == old @layout and @cells.size == old @cells.size
+  claim every cell, value in old @cells {
+    @cells[cell] == if value <= limit { 0 } else { value }
+  }
+
+  for edit value in @cells {
+    value = if value <= limit { 0 } else { value }
+  }
+}
+
 type Pick = least | greatest
 
 // For each step in turn, replaces every cell with the least or greatest of itself and the cells a

@@ -15,13 +15,16 @@ part proofs/parts
 // Sensors only see surfaces, and to them a lid is as thin as a strap. So whatever is under the
 // highest point of a cell counts as filled, and the body is the part of that which is wide. This
 // returns the height of the body's top in each cell.
-pub fn solid_of(heights: Grid) -> Grid {
+pub fn solid_of(heights: Grid, fringe: Fringe) -> Grid {
   claim result.layout == heights.layout and result.cells.size == heights.cells.size
   claim if heights.is_whole() { result.keeps_holes_of(heights) }
 
   var solid = copy heights
   solid.fill_gaps()
   solid.remove_thin_parts()
+
+  // The gaps between spots of noise were filled too, which could widen a strap until it's solid.
+  solid.clear_up_to(i16(fringe.belt_top))
   solid
 }
 

@@ -54,7 +54,8 @@ pub data Measurement {
 pub fn measure(scan: Scan) -> Measurement? {
   (layout, row) = (scan.layout, scan.layout.columns)
   is_noisy = shows_noise(scan)
-  var solid = scan.heights()
+  var solid =
+    scan.heights().map(z => if is_noisy and z <= 12 * scan.belt.clearance { i16(0) } else { z })
   fill_gaps(edit solid, row)
   octagon = [1, 1, row, row, row - 1, row + 1]
   sweep(edit solid, octagon, (a, b) => min(a, b))

@@ -170,8 +170,9 @@ test "99 ordinary suitcases in 100 ride, under any noise that the clearance cove
   expect riding >= 99
 }
 
-// In the rest, one of the few points that pass 1.5 times the clearance is within three cells.
-test "the belt's noise isn't body, so 9 suitcases in 10 are measured to within their own noise" {
+// Noise is still body in a cell that the suitcase partly covers. In the tenth scan, one of the few
+// points that pass 1.5 times the clearance may be within three cells.
+test "noise makes nothing solid, so 9 suitcases in 10 are measured to a cell and their own noise" {
   set_time_limit(120s)
   var rng = random.new(0), snug_count = 0
   for _ in 0..30 {
@@ -180,7 +181,7 @@ test "the belt's noise isn't body, so 9 suitcases in 10 are measured to within t
     bag = inspect(rig.scan(dropped(edit rng, [suitcase]))).measurement else panic("it's solid")
     size = bag.findings.body
     error = max(F64(size.length) - suitcase.length, F64(size.width) - suitcase.width)
-    if error <= 4.0 + 3.0 * rig.noise { snug_count += 1 }
+    if error <= 10.0 + 2.0 * rig.noise { snug_count += 1 }
   }
 
   expect snug_count >= 27
