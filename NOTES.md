@@ -30,8 +30,9 @@ None.
   rays are much farther apart than that see nothing solid.
 - A scan shows noise if 10 or more cells have their highest point within 1.5 times the clearance of
   the belt, and each has fewer than 3 such cells in the 60 mm cube around it. Its *fringe* is then
-  whatever is that near to the belt or a rail's top. A point in the fringe is a speck unless 16 such
-  points off the body are in its cube. Those points aren't company or dust for the rest.
+  whatever is that near to the belt or a rail's top.
+- Off the body, the points in the fringe are counted apart from the rest. One is a speck unless its
+  cube has 3 of them, and one more for each 10 of those cells, up to 16.
 - Nothing is solid whose top is in the belt's fringe. So there, even a wide flap is a straggler.
 - Any other point off the body is a speck if it has fewer than 3 such points in the 60 mm cube
   around it, itself included. Dust raises that number: to 4 if the scan has 50 of those specks, 5 at

@@ -167,9 +167,9 @@ test "a cord that's as low and as faint as noise is found if the scan has no noi
 }
 
 test "a wide flap that's as low as the noise is a straggler, and counts toward the overall box" {
-  report = report_on([bare_belt(10), noise, lid(10), sheet((300, 700), (-100, 100), 8, 10)])
+  report = report_on([bare_belt(10), noise, lid(10), sheet((300, 660), (-100, 100), 8, 10)])
   expect report.decision == Decision { handling: :tub, reason: :straggler }
-  expect report.measurement?.findings.overall.length == 1002
+  expect report.measurement?.findings.overall.length == 962
 }
 
 test "a close-up doesn't make up for a dark end, or for an end that's out of view" {

@@ -8,16 +8,22 @@ import ./grids { Grid }
 import ./scans { Belt, Scan }
 import ./specks { count_lonely, with_company }
 
-// The layer just above the masks, where a spot could be noise. Its tops are in ticks. It's empty in
-// a scan that shows no noise.
-pub data Fringe { belt_top: Int = 0, rail_top: Int = 0, belt_half_width: Int = 0 }
+// The layer just above the masks, where a spot could be noise. Its lengths are in ticks. It's empty
+// in a scan that shows no noise.
+pub data Fringe {
+  belt_top: Int = 0,
+  rail_top: Int = 0,
+  belt_half_width: Int = 0,
+  // The company that this scan's noise seldom has by chance.
+  more_than_noise: u8 where it <= ample_company = 0,
+}
 
 // Noise averages under 3 spots in a cube, even from four sensors straight above with rays 2.7 mm
 // apart. It has this many in fewer than one such scan in a thousand.
-const more_than_noise = 16
+const ample_company = 16
 
-// With fewer lonely cells than this, noise hardly ever has the company that a straggler needs.
-const least_noisy = 10
+// Each this many lonely cells raise the company that's needed by one. Fewer aren't taken for noise.
+const lonely_step = 10
 
 pub inline fn Fringe.has(self, spot: Spot) -> Bool {
   spot.z <= if Int(spot.y).abs() >= @belt_half_width { @rail_top } else { @belt_top }
@@ -53,11 +59,13 @@ spec fn low_tops_of(scan: Scan, cell_count: Int) -> [Spot] {
 // pass.
 pub fn fringe_of(heights: Grid, belt: Belt) -> Fringe {
   belt_top = 3 * belt.clearance * ticks_per_mm / 2
-  if specks.lonely_count_of(low_tops(heights, i16(belt_top))) < least_noisy { return Fringe {} }
+  steps = specks.lonely_count_of(low_tops(heights, i16(belt_top))) / lonely_step
+  if steps == 0 { return Fringe {} }
   Fringe {
     belt_top,
     rail_top: belt.rail_height * ticks_per_mm + belt_top,
     belt_half_width: belt.zone().belt_half_width,
+    more_than_noise: u8(min(specks.least_company + steps, ample_company)),
   }
 }
 
@@ -77,13 +85,13 @@ pub fn Fringe.without_specks(self, spots: [Spot], body_like: Int) -> List<Spot> 
   claim result == @kept_among(spots, body_like)
 
   specks.without_specks(spots.filter(spot => not @has(spot)), body_like)
-    + specks.in_company(spots.filter(spot => @has(spot)), more_than_noise)
+    + specks.in_company(spots.filter(spot => @has(spot)), @more_than_noise)
 }
 
 pub spec fn Fringe.kept_among(self, spots: [Spot], body_like: Int) -> [Spot] {
   (above, within) = (spots.filter(spot => not @has(spot)), spots.filter(spot => @has(spot)))
   with_company(above, specks.needed_company(above, body_like))
-    + with_company(within, more_than_noise)
+    + with_company(within, @more_than_noise)
 }
 
 pub proof fn kept_spots_ignore_order(fringe: Fringe, a: [Spot], b: [Spot], body_like: Int) {
@@ -98,6 +106,6 @@ pub proof fn kept_spots_ignore_order(fringe: Fringe, a: [Spot], b: [Spot], body_
   specks.company_ignores_order(
     a.filter(spot => fringe.has(spot)),
     b.filter(spot => fringe.has(spot)),
-    more_than_noise,
+    fringe.more_than_noise,
   )
 }

@@ -19,7 +19,18 @@ test "ten lonely points just above the belt's mask show noise" {
   expect not has_fringe(line(10, 100, 9.125))
 }
 
-test "a low cord doesn't, even if its points are two cells apart" {
+test "each ten of them raise the company that's needed, up to 16" {
+  (count, needed) = each((10, 4), (19, 4), (20, 5), (129, 15), (130, 16), (150, 16))
+  points = List.filled_by(count, k => Point {
+    x: F32(k % 15 * 100 - 700),
+    y: F32(k / 15 * 90 - 450),
+    z: 7.0,
+  })
+
+  expect fringe_for(points).more_than_noise == needed
+}
+
+test "a low cord isn't noise, even if its points are two cells apart" {
   expect not has_fringe(line(60, each(1, 10, 20), 8.0))
 }
 
@@ -30,11 +41,11 @@ test "the fringe is half a clearance thick, on the belt and on the rails" {
   expect fringe.has(spot) and not fringe.has(Spot { ..spot, z: spot.z + 1 })
 }
 
-const noisy = Fringe { belt_top: 72, rail_top: 872, belt_half_width: 3952 }
+const noisy = Fringe { belt_top: 72, rail_top: 872, belt_half_width: 3952, more_than_noise: 16 }
 const low = Spot { x: 0, y: 0, z: 72 }
 const high = Spot { x: 0, y: 0, z: 73 }
 
-test "a spot in the fringe needs the company of 16, however coarse the sensors" {
+test "a spot in the fringe needs more company than noise has, however coarse the sensors" {
   body_like = each(0, 1000)
   expect noisy.without_specks(List.filled(16, low), body_like).size == 16
   expect noisy.without_specks(List.filled(15, low), body_like).is_empty()

@@ -53,7 +53,8 @@ pub data Measurement {
 
 pub fn measure(scan: Scan) -> Measurement? {
   (layout, row) = (scan.layout, scan.layout.columns)
-  is_noisy = shows_noise(scan)
+  noise = count_noise(scan)
+  is_noisy = noise >= 10
   var solid =
     scan.heights().map(z => if is_noisy and z <= 12 * scan.belt.clearance { i16(0) } else { z })
   fill_gaps(edit solid, row)
@@ -73,8 +74,8 @@ pub fn measure(scan: Scan) -> Measurement? {
     if is_noisy and is_low(spot, scan.belt) { low.push(spot) } else { high.push(spot) }
   }
 
-  stragglers =
-    without_specks(high, body.size / (2 * solid.count(top => top > 0))) + crowded(low, 16)
+  stragglers = without_specks(high, body.size / (2 * solid.count(top => top > 0)))
+    + crowded(low, min(3 + noise / 10, 16))
   (unseen, seen_percent, reaches_edge) = survey(solid, stragglers, scan)
   box = snug_box(body)
   overall_box = box.grown(stragglers)
@@ -103,7 +104,7 @@ pub fn measure(scan: Scan) -> Measurement? {
   }
 }
 
-fn shows_noise(scan: Scan) -> Bool {
+fn count_noise(scan: Scan) -> Int {
   var tops = List<Spot>()
   for cell, z in scan.heights() {
     if z > 0 and F64(z) / 8.0 <= 1.5 * F64(scan.belt.clearance) {
@@ -111,7 +112,7 @@ fn shows_noise(scan: Scan) -> Bool {
     }
   }
 
-  tops.size - crowded(tops, 3).size >= 10
+  tops.size - crowded(tops, 3).size
 }
 
 fn is_low(spot: Spot, belt: Belt) -> Bool {

@@ -8,7 +8,7 @@ const cube_ticks = 20 * ticks_per_mm
 
 // A spot's company is the spots in its cube and the 26 around it, itself included. With less than
 // this it's lonely, and always a speck.
-const least_company = 3
+pub const least_company = 3
 
 // With this much it's never taken for dust, whatever else is in the scan.
 const ample_company = 8

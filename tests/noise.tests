@@ -37,6 +37,13 @@ test "noise around a short strap doesn't make it body" {
   expect inspect(scan).decision == Decision { handling: :tub, reason: :straggler }
 }
 
+test "coarse sensors see less noise, so a low strap needs fewer points under them" {
+  strap = Solid { length: 200.0, width: 10.0, height: 8.0, x: 450.0 }
+  seed = each(0..100)
+  scan = Rig { ..noisy, spacing: 12.0, seed }.scan(placed([suitcase, strap], 3.6 * F64(seed)))
+  expect inspect(scan).decision.handling != :belt
+}
+
 test "a carton that's 20 mm too long still goes by hand" {
   carton = Solid { length: 920.0, width: 400.0, height: 300.0 }
   expect inspect(noisy.scan([carton])).decision
