@@ -4,9 +4,11 @@
 // Those lie in one thin layer, so they have far more company than as many specks of dust would.
 
 import ./boxes { Spot, ticks_per_mm }
-import ./grids { Grid }
+import ./grids { Grid, Layout, cell_ticks }
 import ./scans { Belt, Scan }
-import ./specks { count_lonely, with_company }
+import ./specks { company_of, count_lonely, needed_company, with_company }
+
+part proofs/fringes
 
 // The layer just above the masks, where a spot could be noise. Its lengths are in ticks. It's empty
 // in a scan that shows no noise.
@@ -34,30 +36,24 @@ pub inline fn Fringe.has(self, spot: Spot) -> Bool {
 pub spec fn could_be_noise(scan: Scan, spot: Spot) -> Bool {
   belt = scan.belt
   is_over_rail = max(spot.y, -spot.y) >= 4 * belt.width - 8 * belt.clearance
-  shows_noise(scan)
+  shows_noise(scan.layout, scan.spots, belt)
     and spot.z <= 12 * belt.clearance + if is_over_rail { 8 * belt.rail_height } else { 0 }
 }
 
 // Says that 10 or more of the cells whose highest spot is that near to the belt are lonely.
-spec fn shows_noise(scan: Scan) -> Bool {
-  opaque
-  count_lonely(low_tops_of(scan, scan.layout.columns * scan.layout.rows)) >= 10
-}
-
-spec fn low_tops_of(scan: Scan, cell_count: Int) -> [Spot] {
-  if cell_count <= 0 { return [] }
-  (cell, earlier) = (cell_count - 1, low_tops_of(scan, cell_count - 1))
-  z = scan.layout.top_at(scan.spots, cell)
-  if 0 < z <= 12 * scan.belt.clearance {
-    earlier + [Spot { ..scan.layout.middle_of(cell), z: i16(z) }]
-  } else {
-    earlier
-  }
+spec fn shows_noise(layout: Layout, spots: [Spot], belt: Belt) -> Bool {
+  count_lonely(low_tops_of(layout, spots, 12 * belt.clearance, layout.columns * layout.rows)) >= 10
 }
 
 // The fringe goes up to one and a half times the clearance, which only a few points in a million
 // pass.
 pub fn fringe_of(heights: Grid, belt: Belt) -> Fringe {
+  claim every scan: Scan {
+    if heights.is_map_of(scan.spots) and heights.layout == scan.layout and belt == scan.belt {
+      result.is_of(scan)
+    }
+  }
+
   belt_top = 3 * belt.clearance * ticks_per_mm / 2
   steps = specks.lonely_count_of(low_tops(heights, i16(belt_top))) / lonely_step
   if steps == 0 { return Fringe {} }
@@ -71,8 +67,12 @@ pub fn fringe_of(heights: Grid, belt: Belt) -> Fringe {
 
 // The top of each cell that has something in it, and nothing above `limit`.
 fn low_tops(heights: Grid, limit: i16) -> List<Spot> {
+  claim are_low_tops(result, heights, limit, heights.cells.size)
+
   var tops = List<Spot>()
   for cell, z in heights.cells {
+    invariant are_low_tops(tops, heights, limit, cell)
+
     if 0 < z <= limit { tops.push(Spot { ..heights.layout.middle_of(cell), z }) }
   }
 
@@ -89,23 +89,6 @@ pub fn Fringe.without_specks(self, spots: [Spot], body_like: Int) -> List<Spot> 
 }
 
 pub spec fn Fringe.kept_among(self, spots: [Spot], body_like: Int) -> [Spot] {
-  (above, within) = (spots.filter(spot => not @has(spot)), spots.filter(spot => @has(spot)))
-  with_company(above, specks.needed_company(above, body_like))
-    + with_company(within, @more_than_noise)
-}
-
-pub proof fn kept_spots_ignore_order(fringe: Fringe, a: [Spot], b: [Spot], body_like: Int) {
-  require is_permutation(a, b)
-  claim is_permutation(fringe.kept_among(a, body_like), fringe.kept_among(b, body_like))
-
-  specks.specks_ignore_order(
-    a.filter(spot => not fringe.has(spot)),
-    b.filter(spot => not fringe.has(spot)),
-    body_like,
-  )
-  specks.company_ignores_order(
-    a.filter(spot => fringe.has(spot)),
-    b.filter(spot => fringe.has(spot)),
-    fringe.more_than_noise,
-  )
+  with_company(@above(spots), needed_company(@above(spots), body_like))
+    + with_company(@within(spots), @more_than_noise)
 }

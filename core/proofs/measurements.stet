@@ -18,6 +18,46 @@ spec fn Measurement.is_split_of(
 proof fn nothing_is_lost(bag: Measurement, spots: [Spot], solid: Grid, area: Int, fringe: Fringe) {
   require bag.is_split_of(spots, solid, area, fringe)
   claim bag.accounts_for(spots)
+
+  loose = loose_of(solid, spots)
+  body_like = half_cell_of(spots.size - loose.size, area)
+  kept = loose.filter(spot => fringe.keeps(spot, loose, body_like))
+  left_out = loose.filter(spot => not fringe.keeps(spot, loose, body_like))
+  fringes.kept_one_by_one(fringe, loose, body_like)
+  permutation_size(bag.stragglers, kept)
+  specks_are_left_out(bag, spots, solid, area, fringe)
+  prove is_permutation(kept + left_out, loose)
+  prove is_permutation(bag.stragglers + left_out, loose)
+}
+
+proof fn specks_are_left_out(
+  bag: Measurement,
+  spots: [Spot],
+  solid: Grid,
+  area: Int,
+  fringe: Fringe,
+) {
+  require bag.is_split_of(spots, solid, area, fringe)
+
+  spec loose = loose_of(solid, spots)
+  spec body_like = half_cell_of(spots.size - loose.size, area)
+  claim every spot in spots {
+    bag.stragglers.has(spot)
+      == (not parts.is_body(solid, spot) and fringe.keeps(spot, loose, body_like))
+  }
+
+  claim bag.specks_among(spots) == loose.filter(spot => not fringe.keeps(spot, loose, body_like))
+
+  prove every spot in spots { bag.body.has(spot) == parts.is_body(solid, spot) }
+  prove every spot in spots {
+    bag.stragglers.has(spot)
+      == (not parts.is_body(solid, spot) and fringe.keeps(spot, loose, body_like))
+  }
+
+  prove every n in 0..spots.size + 1 {
+    bag.specks_among(spots[..n])
+      == loose_of(solid, spots[..n]).filter(spot => not fringe.keeps(spot, loose, body_like))
+  }
 }
 
 proof fn only_dust_is_outside(
@@ -28,7 +68,61 @@ proof fn only_dust_is_outside(
   fringe: Fringe,
 ) {
   require bag.is_split_of(scan.spots, solid, area, fringe)
+  require fringe.is_of(scan)
   claim bag.leaves_out_only_dust(scan)
+
+  spots = scan.spots
+  loose = loose_of(solid, spots)
+  body_like = half_cell_of(spots.size - loose.size, area)
+  above = fringe.above(loose)
+  least = specks.needed_company(above, body_like)
+  outside = spots.filter(spot => not bag.overall_box.holds(spot))
+  specks_are_left_out(bag, spots, solid, area, fringe)
+  fringe_is_noise(fringe, scan, outside)
+  fringe_is_noise(fringe, scan, bag.specks_among(spots))
+
+  // Every lonely spot is a speck, so with under 50 specks, the company needed is still 3.
+  prove count_lonely(above) <= above.count(spot => company_of(spot, above) < least)
+  prove above.count(spot => company_of(spot, above) < least)
+    == fringe.above(bag.specks_among(spots)).size
+  prove every spot in spots {
+    bag.overall_box.holds(spot) or not parts.is_body(solid, spot)
+  }
+
+  prove every spot in outside { not fringe.keeps(spot, loose, body_like) }
+  prove every spot in fringe.above(outside) {
+    fringe.above(outside).count(other => are_close(spot, other)) < least
+  } by {
+    outside_is_loose(bag.overall_box, solid, fringe, spot, spots)
+  }
+
+  prove every spot in fringe.within(outside) {
+    fringe.within(outside).count(other => are_close(spot, other)) < 16
+  } by {
+    outside_is_loose(bag.overall_box, solid, fringe, spot, spots)
+  }
+}
+
+proof fn fringe_is_noise(fringe: Fringe, scan: Scan, spots: [Spot]) {
+  require fringe.is_of(scan), every spot in spots { scan.spots.has(spot) }
+  claim fringe.within(spots) == spots.filter(spot => could_be_noise(scan, spot))
+  claim fringe.above(spots) == spots.filter(spot => not could_be_noise(scan, spot))
+}
+
+proof fn outside_is_loose(box: Bounds, solid: Grid, fringe: Fringe, spot: Spot, spots: [Spot]) {
+  require every other in spots { box.holds(other) or not parts.is_body(solid, other) }
+
+  spec outside = spots.filter(other => not box.holds(other))
+  claim fringe.above(outside).count(other => are_close(spot, other))
+    <= company_of(spot, fringe.above(loose_of(solid, spots)))
+  claim fringe.within(outside).count(other => are_close(spot, other))
+    <= company_of(spot, fringe.within(loose_of(solid, spots)))
+
+  decreases spots.size
+
+  if spots.last() is some(last) {
+    outside_is_loose(box, solid, fringe, spot, spots[..spots.size - 1])
+  }
 }
 
 proof fn poor_sight_is_found(
