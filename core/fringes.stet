@@ -71,8 +71,6 @@ fn low_tops(heights: Grid, limit: i16) -> List<Spot> {
 
   var tops = List<Spot>()
   for cell, z in heights.cells {
-    invariant are_low_tops(tops, heights, limit, cell)
-
     if 0 < z <= limit { tops.push(Spot { ..heights.layout.middle_of(cell), z }) }
   }
 

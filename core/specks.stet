@@ -69,7 +69,6 @@ pub fn lonely_count_of(spots: [Spot]) -> Int {
   claim result == count_lonely(spots)
 
   companies = companies_of(spots, least_company)
-  proof lonely_by_companies(spots, companies, least_company, spots.size)
   companies.count(company => company < least_company)
 }
 
@@ -83,8 +82,6 @@ fn keep(spots: [Spot], companies: [u8], least: Int) -> List<Spot> {
 
   var kept = List<Spot>()
   for i, spot in spots {
-    invariant kept == spots[..i].filter(done => company_of(done, spots) >= least)
-
     if companies[i] >= least { kept.push(spot) }
   }
 

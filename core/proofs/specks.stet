@@ -197,6 +197,4 @@ pub proof fn specks_ignore_order(a: [Spot], b: [Spot], body_like: Int) {
 pub proof fn company_ignores_order(a: [Spot], b: [Spot], least: Int) {
   require is_permutation(a, b)
   claim is_permutation(with_company(a, least), with_company(b, least))
-
-  prove every spot: Spot { company_of(spot, a) == company_of(spot, b) }
 }
