@@ -275,13 +275,14 @@ test "no noise lets a strap or an oversized bag ride, even if the clearance is t
   rig = Rig { ..covered, noise: covered.noise * between(edit rng, 0.5, 2.0) }
   suitcase = block(edit rng, [450.0, 300.0, 150.0], [700.0, 450.0, 350.0])
 
-  // The wider a strap is, the more of its root counts as body.
+  // The wider a strap is, the more of its root counts as body. One that's no higher than the noise
+  // is past what README.md says can be seen.
   width = between(edit rng, 15.0, 50.0)
   trailing = 80.0 + width + 300.0 * rng.float().powi(3)
   strap = Solid {
     length: trailing + 50.0,
     width,
-    height: F64(rig.belt.clearance) * between(edit rng, 1.2, 2.0),
+    height: max(F64(rig.belt.clearance), 3.0 * rig.noise) * between(edit rng, 1.2, 2.0),
     x: (suitcase.length + trailing - 50.0) / 2.0,
     y: between(edit rng, -100.0, 100.0),
   }
