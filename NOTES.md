@@ -1,7 +1,12 @@
 # Notes
 
 ## Open questions
-None.
+- How short may a trailing strap be? `max_reach` is measured from the body's box, which takes in the
+  strap's root, and finer sensors take in up to a cell more of it. So with or without noise, a strap
+  100 long and 50 wide rides in about 1 scan in 150 with rays 12 mm apart, and in up to 1 in 5 at
+  2.7 mm. At 120 long, or 30 wide, it's found. Rule 9 is read as being about straps that trail 80 mm
+  plus their width. To catch shorter ones, lower `max_reach`, which also sends more wheels and grips
+  to a tub.
 
 ## Rules that must always hold
 1. The reported box, in whole millimeters, contains every point that was accepted as body.
@@ -24,7 +29,8 @@ None.
   another sensor saw with 3 to 7.
 - A bag is measured as it lies, and from the belt's surface up. Its length is its longer level side.
 - Of two headings whose boxes have the same floor area, the smaller turn is used.
-- A straggler's root counts as body for up to 30 mm, or 12 mm on top, and so may a speck that close.
+- A straggler's root counts as body for up to about 30 mm, or 55 mm if it's 50 mm wide, or 12 mm on
+  top. So may a speck within 30 mm.
 - The tips of a bag's sharp corners are listed as stragglers. They lie in or just outside its box.
 - Gaps of up to two cells are filled in. So two bags that close are one piece, and sensors whose
   rays are much farther apart than that see nothing solid.

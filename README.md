@@ -63,6 +63,19 @@ The first row that applies decides. The numbers are the defaults.
 `too_noisy` goes by a share of the points, so a close-up of the body lowers it. A scan that was too
 noisy without the close-up may ride with it.
 
+## Choosing the clearance
+Scan the empty belt, and find the standard deviation of your noisiest sensor's depth. **Set
+`Belt.clearance` to at least three times that.** The default of 6 mm covers 2 mm of noise. Then at
+least 99 plain suitcases in 100 ride, under four sensors whose rays are 2.7 mm or more apart. Finer
+sensors let more noise through, so use four times the noise for those, down to 0.7 mm.
+
+If the clearance is too small, the belt's noise looks like part of the bag. Plain suitcases get a
+tub for a `straggler` that isn't there, and with more noise they go by hand as `long_straggler`,
+`too_noisy`, `cut_off` or `too_long`. With rays 2.7 mm apart and the default clearance, that starts
+at about 2.3 mm of noise, and at 2.5 mm none ride. Under coarse sensors, suitcases may still ride,
+but a low strap is more easily missed. Don't set it larger than you need either, since a strap that
+lies lower than the clearance isn't seen.
+
 ## The demo
 `stet build demo/main.stet -o tmp/demo && tmp/demo` scans made-up bags with four made-up sensors.
 Your own tests can use those too, from the `made_up` module.
@@ -83,7 +96,8 @@ Your own tests can use those too, from the `made_up` module.
 1. Vector loops move each point into the belt's frame, and mask out the belt and the rails. The
    rest are marked on a height map of 10 mm cells.
 2. The body is whatever is at least about 90 mm wide on that map. Other points are stragglers, or
-   specks if they have no more company than the scan's dust would.
+   specks if they have no more company than the scan's dust would. If the scan shows noise just
+   above the belt's mask, the points that low are judged apart, against that noise.
 3. Only the corners of the body's convex hull can touch a box. A vector loop turns them through
    1,024 headings, in exact integers, to find the box with the least floor area.
 4. Patches beside the bag where neither bag nor belt was seen count as places where it may go on.
@@ -127,8 +141,11 @@ has been moved into the belt's frame and rounded. The claims are in bagride.stet
 
 **An oversized bag doesn't ride**
 - If a bag rides, the spots outside its overall box are scattered. None of them has 8 of them within
-  20 mm along each axis, itself included, whatever else is in the scan. If the scan has under 50
-  specks, none has 3. So a part that's seen more thinly than that isn't covered.
+  20 mm along each axis, itself included. If the scan has under 50 specks, none has 3. So a part
+  that's seen more thinly than that isn't covered.
+- The one exception is in a scan that shows noise, for the spots within 1.5 times the clearance of
+  the belt or a rail's top. They're left out of all those counts, and none of them outside the box
+  has 16 of its own kind that close.
 
 **A poorly seen bag doesn't ride**
 - If a bag rides, its body and stragglers aren't in the outermost 10 mm cells of the scanned area or
@@ -150,7 +167,8 @@ The proofs assume that work on several cores has the result that it would on one
   percent of it that was seen, the allowance for a rail's mask, and which reason is given. Tests
   compare whole measurements with those of a plain version, in core/plain.tests.
 - That an ordinary suitcase rides, and that a round bag or a trailing strap doesn't. Tests check the
-  decisions on random made-up bags whose true shapes are known, including oversized ones.
+  decisions on random made-up bags whose true shapes are known, including oversized ones. The 99 in
+  100 is tested on made-up sensors, whose noise is normally distributed.
 - That the answers are the same on any number of cores, and with or without AVX-512.
   test/check_in.sh runs the built code in each way.
 - That every call returns, and no input causes a panic. Indexes and sums that aren't proved are
@@ -164,3 +182,8 @@ It has never been tried on real sensors.
   the way under it. It also can't tell how tall a dark patch is, which `min_seen_percent` limits.
 - A part that's seen so thinly that it looks like dust. That takes fewer than 3 points in a 60 mm
   cube in clean air, and fewer than 8 in the thickest dust.
+- In a scan that shows noise, a part that's both low and faint. Its points within 1.5 times the
+  clearance (9 mm) of the belt or a rail's top may not count, unless a 60 mm cube has 16 of them. A
+  scan shows noise if it has 10 or more lone points that near to the belt. NOTES.md has the details.
+- A short, wide strap, since its root counts as body. One that trails less than about 80 mm plus its
+  width may be taken for a grip.

@@ -11,6 +11,7 @@ fn main() {
   time("coarse sensors", Rig {})
   time("four VGA sensors", Rig { spacing: 2.7 })
   time("four HD sensors", Rig { spacing: 1.05 })
+  time("VGA, with 2 mm of noise", Rig { spacing: 2.7, noise: 2.0 })
   time("VGA, in thick dust", Rig { spacing: 2.7, dust: 0.05 })
 
   largest = Belt { length: 8000, width: 7000, rail_width: 500, ceiling: 1900 }
