@@ -20,7 +20,8 @@ pub data Belt {
   rail_width: Int where 0 <= it <= 500 = 30,
   // What's at least this high is ignored. It has to be below the sensors and their gantry.
   ceiling: Int where 1 <= it <= 4000 = 1000,
-  // A point this close to the belt or a rail is part of it. This has to cover the sensors' noise.
+  // A point this close to the belt or a rail is part of it. This has to be at least three times the
+  // standard deviation of the sensors' noise.
   clearance: Int where 0 <= it <= 100 = 6,
 }
 
