@@ -33,6 +33,18 @@ expect turned([Solid { ..ball, length: 870.0 }]) == (:by_hand, :round)
 expect turned([Solid { ..ball, x: 250.0 }, Solid { ..ball, x: -250.0 }])
   == (:by_hand, :several_pieces)
 
+test "a strap that lies on the belt is a straggler, even if it's wide or short" {
+  (trailing, width) = each((200.0, 100.0), (80.0, 50.0))
+  flat = Solid { ..strap, length: trailing, width, x: (suitcase.length + trailing) / 2.0 }
+  expect turned([suitcase, flat]) == (:tub, :straggler)
+}
+
+test "a flap doesn't make a roll look flat" {
+  roll = Solid { length: 600.0, width: 200.0, height: 200.0, radius: 100.0 }
+  flap = Solid { length: 150.0, width: 230.0, height: 12.0, y: 115.0 }
+  expect turned([roll, flap]) == (:tub, :straggler)
+}
+
 test "a rod that sticks out a long way goes by hand" {
   rod = Solid { length: 800.0, width: 20.0, height: 20.0, x: 700.0, lift: 150.0 }
   expect verdict(placed([suitcase, rod], 0.0, x: -400.0)) == (:by_hand, :long_straggler)
