@@ -266,6 +266,32 @@ test "a bag that trails 10 cm of strap or more doesn't ride" (seed: u32) {
   expect report_on(edit rng, [suitcase, strap]).decision.handling != :belt
 }
 
+// A suitcase, or a roll whose side faces along x.
+fn suitcase_or_roll(edit rng: Rng) -> Solid {
+  if rng.chance(0.7) {
+    return block(edit rng, [450.0, 300.0, 150.0], [650.0, 450.0, 350.0])
+  }
+
+  diameter = between(edit rng, 150.0, 300.0)
+  Solid { length: diameter, width: 500.0, height: diameter, radius: diameter / 2.0 }
+}
+
+test "nor does one that trails 10 cm of anything flat, however wide it is" (seed: u32) {
+  set_time_limit(120s)
+  var rng = random.new(seed)
+  rig = Rig { seed, spacing: between(edit rng, 4.0, 12.0), noise: between(edit rng, 0.0, 2.0) }
+  body = suitcase_or_roll(edit rng)
+  length = body.length / 2.0 + 100.0 + 200.0 * rng.float().powi(3)
+  flat = Solid {
+    length,
+    width: 15.0 + 285.0 * rng.float().powi(2),
+    height: between(edit rng, 8.0, 20.0),
+    x: length / 2.0,
+  }
+
+  expect inspect(rig.scan(dropped(edit rng, [body, flat]))).decision.handling != :belt
+}
+
 test "no noise lets a strap or an oversized bag ride, even if the clearance is too small" (
   seed: u32,
 ) {
