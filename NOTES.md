@@ -39,7 +39,8 @@
   whatever is that near to the belt or a rail's top.
 - Off the body, the points in the fringe are counted apart from the rest. One is a speck unless its
   cube has 3 of them, and one more for each 10 of those cells, up to 16.
-- Nothing is solid whose top is in the belt's fringe. So there, even a wide flap is a straggler.
+- Nothing is solid whose top is in the belt's fringe. Nor is what lies flat, which is at most 20 mm
+  above the clearance and at most half as high as the body. So even a wide flap is a straggler.
 - Any other point off the body is a speck if it has fewer than 3 such points in the 60 mm cube
   around it, itself included. Dust raises that number: to 4 if the scan has 50 of those specks, 5 at
   150, 6 at 450, 7 at 1,350 and 8 at 4,000. It's never raised past the number of points in half a

@@ -82,7 +82,7 @@ Your own tests can use those too, from the `made_up` module.
 
     suitcase                652 x 432 x 264 mm   ride the belt: it's a good size and shape
     suitcase, askew         652 x 433 x 264 mm   ride the belt: it's a good size and shape
-    trailing strap          659 x 432 x 264 mm   use a tub: a strap or a handle could snag
+    trailing strap          657 x 432 x 264 mm   use a tub: a strap or a handle could snag
     raised handle           652 x 432 x 273 mm   use a tub: a strap or a handle could snag
     ball                    350 x 349 x 353 mm   use a tub: it could roll
     duffel                  701 x 352 x 353 mm   use a tub: it could roll
@@ -95,9 +95,10 @@ Your own tests can use those too, from the `made_up` module.
 ## How it works
 1. Vector loops move each point into the belt's frame, and mask out the belt and the rails. The
    rest are marked on a height map of 10 mm cells.
-2. The body is whatever is at least about 90 mm wide on that map. Other points are stragglers, or
-   specks if they have no more company than the scan's dust would. If the scan shows noise just
-   above the belt's mask, the points that low are judged apart, against that noise.
+2. The body is whatever is at least about 90 mm wide on that map, and doesn't lie flat on the belt
+   beside something higher. Other points are stragglers, or specks if they have no more company than
+   the scan's dust would. If the scan shows noise just above the belt's mask, the points that low
+   are judged apart, against that noise.
 3. Only the corners of the body's convex hull can touch a box. A vector loop turns them through
    1,024 headings, in exact integers, to find the box with the least floor area.
 4. Patches beside the bag where neither bag nor belt was seen count as places where it may go on.

@@ -39,6 +39,11 @@ test "a strap that lies on the belt is a straggler, even if it's wide or short" 
   expect turned([suitcase, flat]) == (:tub, :straggler)
 }
 
+test "a parcel that's flat all over is still a body" {
+  parcel = Solid { length: 400.0, width: 300.0, height: each(10.0, 25.0, 45.0) }
+  expect turned([parcel]) == (:tub, :too_small)
+}
+
 test "a flap doesn't make a roll look flat" {
   roll = Solid { length: 600.0, width: 200.0, height: 200.0, radius: 100.0 }
   flap = Solid { length: 150.0, width: 230.0, height: 12.0, y: 115.0 }

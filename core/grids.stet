@@ -176,6 +176,14 @@ pub fn Grid.remove_thin_parts(edit self) {
   proof if (old self).is_whole() { opening_adds_nothing(old self, narrowed, self) }
 }
 
+// The height of the highest cell, or else 0.
+pub simd fn Grid.highest(self) -> i16 {
+  var top = i16(0)
+  for value in @cells { top = max(top, value) }
+
+  top
+}
+
 // Clears each cell that's at most this high.
 pub simd fn Grid.clear_up_to(edit self, limit: i16) {
   claim @layout == old @layout and @cells.size == old @cells.size

@@ -7,6 +7,7 @@ import ./fringes { Fringe }
 import ./grids { Grid, Layout, Run, cell_ticks }
 import ./outlines { Outline }
 import ./rows { Row, lanes }
+import ./scans { Belt }
 import ./sharing { share_count }
 import ./walls { Wall }
 
@@ -15,7 +16,7 @@ part proofs/parts
 // Sensors only see surfaces, and to them a lid is as thin as a strap. So whatever is under the
 // highest point of a cell counts as filled, and the body is the part of that which is wide. This
 // returns the height of the body's top in each cell.
-pub fn solid_of(heights: Grid, fringe: Fringe) -> Grid {
+pub fn solid_of(heights: Grid, fringe: Fringe, belt: Belt) -> Grid {
   claim result.layout == heights.layout and result.cells.size == heights.cells.size
   claim if heights.is_whole() { result.keeps_holes_of(heights) }
 
@@ -23,10 +24,16 @@ pub fn solid_of(heights: Grid, fringe: Fringe) -> Grid {
   solid.fill_gaps()
   solid.remove_thin_parts()
 
+  // What lies flat on the belt is thin however wide it is, unless the whole bag is nearly as flat.
+  flat_top = min((belt.clearance + flat_mm) * ticks_per_mm, solid.highest() / 2)
+
   // The gaps between spots of noise were filled too, which could widen a strap until it's solid.
-  solid.clear_up_to(i16(fringe.belt_top))
+  solid.clear_up_to(i16(max(flat_top, fringe.belt_top)))
   solid
 }
+
+// The thickness of a strap or a flap. Its noise may add as much as the clearance.
+const flat_mm = 20
 
 pub data Parts {
   // The indexes of the spots that aren't body, in order.

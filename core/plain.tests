@@ -61,6 +61,10 @@ pub fn measure(scan: Scan) -> Measurement? {
   octagon = [1, 1, row, row, row - 1, row + 1]
   sweep(edit solid, octagon, (a, b) => min(a, b))
   sweep(edit solid, octagon, (a, b) => max(a, b))
+  highest = solid.max() else 0
+  for edit top in solid {
+    if top <= 8 * scan.belt.clearance + 160 and 2 * Int(top) <= highest { top = 0 }
+  }
 
   var body = List<Spot>(), loose = List<Spot>()
   for spot in scan.spots {

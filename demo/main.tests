@@ -6,7 +6,7 @@ test "the demo prints what README.md shows" {
   expect stdout.out.utf8_lossy() == """
     suitcase                652 x 432 x 264 mm   ride the belt: it's a good size and shape
     suitcase, askew         652 x 433 x 264 mm   ride the belt: it's a good size and shape
-    trailing strap          659 x 432 x 264 mm   use a tub: a strap or a handle could snag
+    trailing strap          657 x 432 x 264 mm   use a tub: a strap or a handle could snag
     raised handle           652 x 432 x 273 mm   use a tub: a strap or a handle could snag
     ball                    350 x 349 x 353 mm   use a tub: it could roll
     duffel                  701 x 352 x 353 mm   use a tub: it could roll

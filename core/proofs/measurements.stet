@@ -202,8 +202,8 @@ pub spec fn is_outcome(scan: Scan, outcome: Measurement?) -> Bool {
   heights = scan.heights()
   if not (fringe_of(heights, scan.belt) returns _) { return false }
   fringe = fringe_of(heights, scan.belt)
-  if not (solid_of(heights, fringe) returns _) { return false }
-  solid = solid_of(heights, fringe)
+  if not (solid_of(heights, fringe, scan.belt) returns _) { return false }
+  solid = solid_of(heights, fringe, scan.belt)
   if not (solid.runs() returns _) { return false }
   runs = solid.runs()
   if runs.is_empty() { return outcome is none }
@@ -224,7 +224,7 @@ pub proof fn outcome_ignores_order(a: Scan, b: Scan, one: Measurement?, other: M
   heights = a.heights()
   prove b.heights() == heights
   fringe = fringe_of(heights, a.belt)
-  solid = solid_of(heights, fringe)
+  solid = solid_of(heights, fringe, a.belt)
   runs = solid.runs()
   if not runs.is_empty() {
     (first, second) =
