@@ -39,6 +39,12 @@ test "a strap that lies on the belt is a straggler, even if it's wide or short" 
   expect turned([suitcase, flat]) == (:tub, :straggler)
 }
 
+test "fine sensors find a short, wide strap in the air, as coarse ones do" {
+  tab = Solid { length: 100.0, width: 50.0, height: 12.0, x: 375.0, lift: 80.0 }
+  rig = Rig { spacing: each(12.0, 2.7), dust: 0.0 }
+  expect verdict(placed([suitcase, tab], each(40.0, 42.0, 44.0, 46.0)), rig) == (:tub, :straggler)
+}
+
 test "a parcel that's flat all over is still a body" {
   parcel = Solid { length: 400.0, width: 300.0, height: each(10.0, 25.0, 45.0) }
   expect turned([parcel]) == (:tub, :too_small)
