@@ -292,6 +292,24 @@ test "nor does one that trails 10 cm of anything flat, however wide it is" (seed
   expect inspect(rig.scan(dropped(edit rng, [body, flat]))).decision.handling != :belt
 }
 
+test "under fine sensors, 10 cm of strap doesn't ride at any height above the belt" (seed: u32) {
+  set_time_limit(120s)
+  var rng = random.new(seed)
+  rig = Rig { seed, spacing: between(edit rng, 2.7, 5.0), noise: between(edit rng, 0.0, 2.0) }
+  suitcase = block(edit rng, [450.0, 300.0, 150.0], [700.0, 450.0, 350.0])
+  trailing = 100.0 + 300.0 * rng.float().powi(3)
+  strap = Solid {
+    length: trailing + 50.0,
+    width: 50.0 - 35.0 * rng.float().powi(2),
+    height: 12.0,
+    x: (suitcase.length + trailing - 50.0) / 2.0,
+    y: between(edit rng, -100.0, 100.0),
+    lift: between(edit rng, 0.0, suitcase.height - 12.0),
+  }
+
+  expect inspect(rig.scan(dropped(edit rng, [suitcase, strap]))).decision.handling != :belt
+}
+
 test "no noise lets a strap or an oversized bag ride, even if the clearance is too small" (
   seed: u32,
 ) {
