@@ -1,12 +1,13 @@
 # Notes
 
 ## Open questions
-- How short may a trailing strap be? `max_reach` is measured from the body's box, which takes in the
-  strap's root, and finer sensors take in up to a cell more of it. So with or without noise, a strap
-  100 long and 50 wide rides in about 1 scan in 150 with rays 12 mm apart, and in up to 1 in 5 at
-  2.7 mm. At 120 long, or 30 wide, it's found. Rule 9 is read as being about straps that trail 80 mm
-  plus their width. To catch shorter ones, lower `max_reach`, which also sends more wheels and grips
-  to a tub.
+- How short may a strap in the air be? `max_reach` is measured from the body's box, which takes in
+  the root of such a strap. One that's 80 long and 30 wide rides in about 2 scans in 5, and one
+  that's 100 long and 50 wide in up to 1 in 40. At 120 it's found. To catch shorter ones, lower
+  `max_reach`, which also sends more wheels and grips to a tub.
+- How wide may it be? In the air, a part that's 90 mm wide is body, so the bag rides if it fits. So
+  may one with a strap 75 wide, or with two straps 30 wide and 25 apart. The alternative is to ask
+  more width of the body, which would send narrow bags by hand as `no_body`.
 
 ## Rules that must always hold
 1. The reported box, in whole millimeters, contains every point that was accepted as body.
@@ -29,11 +30,12 @@
   another sensor saw with 3 to 7.
 - A bag is measured as it lies, and from the belt's surface up. Its length is its longer level side.
 - Of two headings whose boxes have the same floor area, the smaller turn is used.
-- A straggler's root counts as body for up to about 30 mm, or 55 mm if it's 50 mm wide, or 12 mm on
-  top. So may a speck within 30 mm.
+- The root of a straggler in the air counts as body for up to about 30 mm, or 45 mm if it's 50 mm
+  wide, or 12 mm on top. So may a speck within 30 mm.
 - The tips of a bag's sharp corners are listed as stragglers. They lie in or just outside its box.
-- Gaps of up to two cells are filled in. So two bags that close are one piece, and sensors whose
-  rays are much farther apart than that see nothing solid.
+- Gaps of up to two cells are filled in, unless the belt was seen in a cell and all eight around it.
+  So two bags that close may be one piece, and sensors whose rays are much farther apart than that
+  see nothing solid.
 - A scan shows noise if 10 or more cells have their highest point within 1.5 times the clearance of
   the belt, and each has fewer than 3 such cells in the 60 mm cube around it. Its *fringe* is then
   whatever is that near to the belt or a rail's top.

@@ -186,5 +186,6 @@ It has never been tried on real sensors.
 - In a scan that shows noise, a part that's both low and faint. Its points within 1.5 times the
   clearance (9 mm) of the belt or a rail's top may not count, unless a 60 mm cube has 16 of them. A
   scan shows noise if it has 10 or more lone points that near to the belt. NOTES.md has the details.
-- A short, wide strap, since its root counts as body. One that trails less than about 80 mm plus its
-  width may be taken for a grip.
+- A short or wide strap in the air. Its root counts as body, so one that trails less than about
+  120 mm may be taken for a grip. One that's 75 mm wide may be all body, and so may two that run
+  side by side within 30 mm.

@@ -162,6 +162,13 @@ pub fn Grid.fill_gaps(edit self) {
   proof if (old self).is_whole() { closing_keeps_holes(old self, widened, self) }
 }
 
+// Lowers each cell to the least of itself and the eight around it.
+pub fn Grid.shrink(edit self) {
+  claim @cells.size == old @cells.size
+
+  @sweep([1, @layout.columns], :least)
+}
+
 // Lowers each cell to the highest level at which an octagon nine cells wide covers it and has the
 // grid under all of it. That removes whatever is thinner, and leaves the rest as it was.
 pub fn Grid.remove_thin_parts(edit self) {

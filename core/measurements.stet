@@ -106,7 +106,7 @@ pub fn measure(scan: Scan) -> Measurement? {
 
   heights = scan.heights()
   fringe = fringe_of(heights, scan.belt)
-  solid = solid_of(heights, fringe, scan.belt)
+  solid = solid_of(heights, scan.belt_seen(), fringe, scan.belt)
   runs = solid.runs()
   if runs.is_empty() { return none }
 

@@ -16,12 +16,11 @@ part proofs/parts
 // Sensors only see surfaces, and to them a lid is as thin as a strap. So whatever is under the
 // highest point of a cell counts as filled, and the body is the part of that which is wide. This
 // returns the height of the body's top in each cell.
-pub fn solid_of(heights: Grid, fringe: Fringe, belt: Belt) -> Grid {
+pub fn solid_of(heights: Grid, take belt_seen: Grid, fringe: Fringe, belt: Belt) -> Grid {
   claim result.layout == heights.layout and result.cells.size == heights.cells.size
   claim if heights.is_whole() { result.keeps_holes_of(heights) }
 
-  var solid = copy heights
-  solid.fill_gaps()
+  var solid = without_gaps(heights, belt_seen)
   solid.remove_thin_parts()
 
   // What lies flat on the belt is thin however wide it is, unless the whole bag is nearly as flat.
@@ -34,6 +33,23 @@ pub fn solid_of(heights: Grid, fringe: Fringe, belt: Belt) -> Grid {
 
 // The thickness of a strap or a flap. Its noise may add as much as the clearance.
 const flat_mm = 20
+
+// Fills the gaps between rays. There are none where the rays met the belt in a cell and in all
+// eight around it. Filling a dip there would only join a strap to the bag's side, or to dust.
+simd fn without_gaps(heights: Grid, take belt_seen: Grid) -> Grid {
+  require belt_seen.cells.size == heights.cells.size
+  claim result.layout == heights.layout and result.cells.size == heights.cells.size
+  claim if heights.is_whole() { result.keeps_holes_of(heights) }
+
+  var filled = copy heights, in_full_view = belt_seen
+  filled.fill_gaps()
+  in_full_view.shrink()
+  for cell, edit height in filled.cells {
+    height = if in_full_view.cells[cell] == 0 { height } else { heights.cells[cell] }
+  }
+
+  filled
+}
 
 pub data Parts {
   // The indexes of the spots that aren't body, in order.

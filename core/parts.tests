@@ -8,7 +8,7 @@ data Sorted { body: List<Spot>, stragglers: List<Spot>, speck_count: Int }
 fn parts_of(bag: [Solid], rig: Rig = Rig { dust: 0.0 }) -> Sorted {
   scan = rig.scan(bag)
   fringe = fringes.fringe_of(scan.heights(), scan.belt)
-  solid = solid_of(scan.heights(), fringe, scan.belt)
+  solid = solid_of(scan.heights(), scan.belt_seen(), fringe, scan.belt)
   parts = separate(scan.spots, scan.heights(), solid, solid.runs())
   stragglers = parts.stragglers(scan.spots, solid.cells.count(top => top > 0), fringe)
   speck_count = parts.loose.size - stragglers.size

@@ -57,7 +57,13 @@ pub fn measure(scan: Scan) -> Measurement? {
   is_noisy = noise >= 10
   var solid =
     scan.heights().map(z => if is_noisy and z <= 12 * scan.belt.clearance { i16(0) } else { z })
+  unfilled = copy solid
   fill_gaps(edit solid, row)
+  for cell, edit top in solid {
+    around = List.filled_by(9, k => cell + (k / 3 - 1) * row + k % 3 - 1)
+    if around.all(other => scan.belt_seen.get(other) is some(1)) { top = unfilled[cell] }
+  }
+
   octagon = [1, 1, row, row, row - 1, row + 1]
   sweep(edit solid, octagon, (a, b) => min(a, b))
   sweep(edit solid, octagon, (a, b) => max(a, b))

@@ -6,7 +6,8 @@ import ./snug
 
 fn roundness_of(bag: [Solid]) -> Percent {
   scan = Rig { dust: 0.0 }.scan(placed(bag, each(0.0, 25.0, 100.0), x: 50.0, y: -30.0))
-  solid = solid_of(scan.heights(), fringe_of(scan.heights(), scan.belt), scan.belt)
+  fringe = fringe_of(scan.heights(), scan.belt)
+  solid = solid_of(scan.heights(), scan.belt_seen(), fringe, scan.belt)
   parts = separate(scan.spots, scan.heights(), solid, solid.runs())
   roundness(solid, solid.runs(), snug.snug_box(parts.outline.hull(parts.top)))
 }

@@ -8,7 +8,7 @@ const dark = Solid { ..carton, length: 200.0, is_dark: true }
 fn sight_of(bag: [Solid]) -> Sight {
   scan = Rig {}.scan(bag)
   fringe = fringe_of(scan.heights(), scan.belt)
-  solid = solid_of(scan.heights(), fringe, scan.belt)
+  solid = solid_of(scan.heights(), scan.belt_seen(), fringe, scan.belt)
   parts = separate(scan.spots, scan.heights(), solid, solid.runs())
   survey(solid, parts.stragglers(scan.spots, solid.cells.count(top => top > 0), fringe), scan)
 }

@@ -198,12 +198,12 @@ spec fn follows_from(
 // can then be compared a step at a time.
 pub spec fn is_outcome(scan: Scan, outcome: Measurement?) -> Bool {
   opaque
-  if not (scan.heights() returns _) { return false }
-  heights = scan.heights()
+  if not (scan.heights() returns _ and scan.belt_seen() returns _) { return false }
+  (heights, belt_seen) = (scan.heights(), scan.belt_seen())
   if not (fringe_of(heights, scan.belt) returns _) { return false }
   fringe = fringe_of(heights, scan.belt)
-  if not (solid_of(heights, fringe, scan.belt) returns _) { return false }
-  solid = solid_of(heights, fringe, scan.belt)
+  if not (solid_of(heights, belt_seen, fringe, scan.belt) returns _) { return false }
+  solid = solid_of(heights, belt_seen, fringe, scan.belt)
   if not (solid.runs() returns _) { return false }
   runs = solid.runs()
   if runs.is_empty() { return outcome is none }
@@ -224,7 +224,7 @@ pub proof fn outcome_ignores_order(a: Scan, b: Scan, one: Measurement?, other: M
   heights = a.heights()
   prove b.heights() == heights
   fringe = fringe_of(heights, a.belt)
-  solid = solid_of(heights, fringe, a.belt)
+  solid = solid_of(heights, a.belt_seen(), fringe, a.belt)
   runs = solid.runs()
   if not runs.is_empty() {
     (first, second) =
