@@ -118,6 +118,12 @@ test "fine sensors see more dust, and can still tell it from a cord" {
   expect verdict([suitcase, Solid { ..strap, width: 4.0 }], rig) == (:tub, :straggler)
 }
 
+test "a thin roll is still round in the dust that fine sensors see" {
+  roll = Solid { length: 600.0, width: 150.0, height: 150.0, radius: 75.0 }
+  rig = Rig { spacing: 2.7, dust: 0.002, seed: each(0..10) }
+  expect verdict(placed([roll], 30.0), rig).0 != :belt
+}
+
 // Points in a level rectangle, in the belt's frame.
 fn sheet(x: (Int, Int), y: (Int, Int), z: Int, spacing: Int) -> List<Point> {
   var points = List<Point>()
