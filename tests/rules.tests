@@ -1,6 +1,6 @@
 // Tries the rules in NOTES.md on random bags, whose true shapes are known.
 
-import bagride { Belt, Point, Pose, Report, Scan, inspect }
+import bagride { Belt, Limits, Point, Pose, Report, Scan, inspect }
 import random { Rng }
 import ../made_up { Rig, Solid, placed }
 
@@ -368,3 +368,21 @@ fn dusty_roll_is_round(seed: u32) -> Bool {
 test "dust doesn't make a roll look square" (seed: u32) { expect dusty_roll_is_round(seed) }
 
 expect dusty_roll_is_round(133)  // This has a speck on its shoulder.
+
+test "a ball or a roll doesn't ride, whatever the sensors, their noise and the dust" (seed: u32) {
+  set_time_limit(120s)
+  var rng = random.new(seed)
+  diameter = 150.0 + 300.0 * rng.float().powi(3)
+  length = max(diameter, between(edit rng, 0.0, 800.0))
+  roll = Solid { length, width: diameter, height: diameter, radius: diameter / 2.0 }
+  rig = Rig {
+    seed,
+    spacing: 2.7 + 17.3 * rng.float().powi(4),
+    noise: between(edit rng, 0.0, 2.0),
+    dust: between(edit rng, 0.0, 0.004),
+  }
+
+  // The limit on specks would hide what the thickest dust does to the shape.
+  limits = Limits { max_speck_percent: 100 }
+  expect inspect(rig.scan(dropped(edit rng, [roll])), limits).decision.handling != :belt
+}
