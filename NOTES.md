@@ -47,7 +47,10 @@
   around it, itself included. Dust raises that number: to 4 if the scan has 50 of those specks, 5 at
   150, 6 at 450, 7 at 1,350 and 8 at 4,000. It's never raised past the number of points in half a
   cell of the body.
-- Dust that's thick enough to look solid sends the bag by hand, but the reason may be its size.
+- Dust that's thick enough to look solid makes the bag look larger, so the reason for sending it by
+  hand may be its size.
+- Roundness goes by the cells whose highest point is body. So a shoulder that's hidden by dust or a
+  straggler counts as round.
 - A bag that comes up to a rail's mask is taken to reach the rail, for its possible size.
 - A point below the belt, or one that's all zeros or isn't finite, is ignored. It doesn't show that
   the belt is clear.

@@ -121,7 +121,7 @@ pub fn measure(scan: Scan) -> Measurement? {
     body.reserve_exact(scan.spots.size - parts.loose.size)
     parts.list_body(scan.spots, edit body)
     (
-      shape_of(parts.outline, parts.top, solid, runs),
+      shape_of(parts.outline, parts.top, heights, solid, runs),
       look_around(parts, solid, runs, fringe, scan, edit stragglers),
     )
   } else {
@@ -129,7 +129,7 @@ pub fn measure(scan: Scan) -> Measurement? {
     (_, found) = parallel.both_complete(
       () => parts.list_body(scan.spots, edit body),
       () => parallel.both_complete(
-        () => shape_of(parts.outline, parts.top, solid, runs),
+        () => shape_of(parts.outline, parts.top, heights, solid, runs),
         () => look_around(parts, solid, runs, fringe, scan, edit stragglers),
       ),
     )
@@ -157,7 +157,7 @@ pub fn measure(scan: Scan) -> Measurement? {
 
   bag = Measurement { body, box, stragglers, overall_box, possible_box, speck_count, findings }
   prove bag.is_split_of(scan.spots, solid, grids.area(runs), fringe)
-  prove follows_from(bag, scan, parts, solid, runs, fringe)
+  prove follows_from(bag, scan, parts, heights, solid, runs, fringe)
   proof poor_sight_is_found(bag, scan, heights, solid, grids.area(runs), fringe, sight)
   proof nothing_is_lost(bag, scan.spots, solid, grids.area(runs), fringe)
   proof only_dust_is_outside(bag, scan, solid, grids.area(runs), fringe)
@@ -197,7 +197,13 @@ fn findings_of(
 }
 
 // The body's box, and its roundness.
-fn shape_of(outline: Outline, top: i16, solid: Grid, runs: [Run]) -> (Bounds, Percent) {
+fn shape_of(
+  outline: Outline,
+  top: i16,
+  heights: Grid,
+  solid: Grid,
+  runs: [Run],
+) -> (Bounds, Percent) {
   claim every body: List<Spot> {
     if outline.encloses(body, top) {
       every spot in body { result.0.holds(spot) }
@@ -214,7 +220,7 @@ fn shape_of(outline: Outline, top: i16, solid: Grid, runs: [Run]) -> (Bounds, Pe
     walls.box_holds_the_rest(box, hull.left + hull.right, body, top)
   }
 
-  (box, shapes.roundness(solid, runs, box))
+  (box, shapes.roundness(heights, solid, runs, box))
 }
 
 // Lists the stragglers, and returns what was seen around them and the body.

@@ -60,7 +60,7 @@ pub data Parts {
 }
 
 // The body's points may be this far above its smoothed top, which allows for noise and for a dome.
-const skin_ticks = 12 * ticks_per_mm
+pub const skin_ticks = 12 * ticks_per_mm
 
 // The highest z that's body in a cell.
 pub spec fn limit_at(solid: Grid, cell: Int) -> Int {

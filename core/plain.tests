@@ -98,7 +98,7 @@ pub fn measure(scan: Scan) -> Measurement? {
     unseen_reach: possible_box.reach_past(overall_box),
     seen_percent,
     speck_percent: (100 * (loose.size - stragglers.size)).ceil_div(scan.spots.size),
-    roundness: roundness(solid, layout, box),
+    roundness: roundness(scan.heights(), solid, layout, box),
     piece_count: count_pieces(solid, row),
     is_cut_off: reaches_edge or overall_box.up.high >= scan.belt.ceiling - 20,
   }
@@ -269,10 +269,12 @@ fn side(spots: [Spot]) -> List<Spot> {
   corners
 }
 
-fn roundness(solid: [i16], layout: Layout, box: Bounds) -> Int {
+fn roundness(heights: [i16], solid: [i16], layout: Layout, box: Bounds) -> Int {
   var tops = List<Spot>()
   for cell, top in solid {
-    if top > 0 { tops.push(Spot { ..layout.middle_of(cell), z: top }) }
+    if top == 0 { continue }
+    z = if Int(heights[cell]) - top > 96 { i16(0) } else { min(heights[cell], top) }
+    tops.push(Spot { ..layout.middle_of(cell), z })
   }
 
   max(

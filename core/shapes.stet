@@ -4,6 +4,7 @@ import cpu/simd512
 import sorted/numbers
 import ./boxes { Bounds, Span, Spot, ticks_per_mm }
 import ./grids { Grid, Run, cell_ticks }
+import ./parts { skin_ticks }
 
 pub type Percent = Int where 0 <= it <= 100
 
@@ -11,11 +12,11 @@ pub type Percent = Int where 0 <= it <= 100
 // with a sharp upper edge in both views. It's the radius of the shoulders, as a share of the radius
 // that a circle of the body's size would have. So a flat bag with soft edges scores low.
 //
-// `runs` are those of `solid`.
-pub fn roundness(solid: Grid, runs: [Run], box: Bounds) -> Percent {
+// `solid` has to come from `heights`, and `runs` from that.
+pub fn roundness(heights: Grid, solid: Grid, runs: [Run], box: Bounds) -> Percent {
   require not runs.is_empty()
 
-  tops = tops_of(solid, runs)
+  tops = tops_of(heights, solid, runs)
   (cosine, sine) = (i32(box.heading.cosine), i32(box.heading.sine))
   max(
     roundness_of_view(tops, box, box.along, cosine, sine),
@@ -23,13 +24,16 @@ pub fn roundness(solid: Grid, runs: [Run], box: Bounds) -> Percent {
   )
 }
 
-// The middle of the body's top in each cell.
-simd fn tops_of(solid: Grid, runs: [Run]) -> List<Spot> {
+// The middle of the body's top in each cell, as high as it was seen there. Filling the gaps between
+// specks raises `solid` too, so a cell whose highest spot isn't body shows nothing, and gets 0.
+simd fn tops_of(heights: Grid, solid: Grid, runs: [Run]) -> List<Spot> {
   simd512.enable()
   var tops = List.filled(grids.area(runs), Spot { x: 0, y: 0, z: 0 }), at = 0
   for run in runs {
     first = solid.layout.middle_of(run.start)
-    for i, z in solid.cells[run.start..run.end] {
+    seen = heights.cells[run.start..run.end]
+    for i, top in solid.cells[run.start..run.end] {
+      z = if seen[i] <= Int(top) + skin_ticks { min(seen[i], top) } else { i16(0) }
       tops[at + i] = Spot { x: i16(first.x + i * cell_ticks), y: first.y, z }
     }
 

@@ -162,20 +162,21 @@ spec fn follows_from(
   bag: Measurement,
   scan: Scan,
   found: Parts,
+  heights: Grid,
   solid: Grid,
   runs: List<Run>,
   fringe: Fringe,
 ) -> Bool {
   opaque
   if not (grids.area(runs) returns _
-      and shape_of(found.outline, found.top, solid, runs) returns _
+      and shape_of(found.outline, found.top, heights, solid, runs) returns _
       and bag.box.grown(bag.stragglers) returns _
       and survey(solid, bag.stragglers, scan) returns _
       and scan.layout.count_patches(runs) returns _) {
     return false
   }
 
-  (box, roundness) = shape_of(found.outline, found.top, solid, runs)
+  (box, roundness) = shape_of(found.outline, found.top, heights, solid, runs)
   (seen, piece_count) = (survey(solid, bag.stragglers, scan), scan.layout.count_patches(runs))
   bag.stragglers
       == stragglers_among(loose_of(solid, scan.spots), scan.spots.size, grids.area(runs), fringe)
@@ -210,7 +211,8 @@ pub spec fn is_outcome(scan: Scan, outcome: Measurement?) -> Bool {
   if not (separate(scan.spots, heights, solid, runs) returns _) { return false }
   found = separate(scan.spots, heights, solid, runs)
   bag = outcome else return found.loose.size == scan.spots.size
-  found.loose.size != scan.spots.size and follows_from(bag, scan, found, solid, runs, fringe)
+  found.loose.size != scan.spots.size
+    and follows_from(bag, scan, found, heights, solid, runs, fringe)
 }
 
 pub proof fn outcome_ignores_order(a: Scan, b: Scan, one: Measurement?, other: Measurement?) {
@@ -231,8 +233,8 @@ pub proof fn outcome_ignores_order(a: Scan, b: Scan, one: Measurement?, other: M
       (separate(a.spots, heights, solid, runs), separate(b.spots, heights, solid, runs))
     parts.parts_ignore_order(first, second, a.spots, b.spots, heights, solid, 0, fringe)
     if one is some(bag) and other is some(twin) {
-      prove follows_from(bag, a, first, solid, runs, fringe)
-        and follows_from(twin, b, second, solid, runs, fringe)
+      prove follows_from(bag, a, first, heights, solid, runs, fringe)
+        and follows_from(twin, b, second, heights, solid, runs, fringe)
       parts.parts_ignore_order(
         first,
         second,
