@@ -83,6 +83,12 @@ test "a poor view goes by hand" {
   expect verdict([suitcase], Rig { belt: Belt { ceiling: 270 } }) == (:by_hand, :cut_off)
 }
 
+test "so does a bag with a dark, round part, though the belt is seen between the two" {
+  dark_ball = Solid { ..ball, x: (suitcase.length + ball.length) / 2.0, is_dark: true }
+  bag = placed([suitcase, dark_ball], 60.0, x: -100.0, y: -100.0)
+  expect verdict(bag) == (:by_hand, :partly_unseen)
+}
+
 test "a scan without the belt's points goes by hand" {
   var scan = Scan()
   for frame in Rig {}.frames([suitcase]) {
