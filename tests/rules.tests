@@ -223,6 +223,23 @@ test "a bag that's too long by a thin or a dark end doesn't ride" (seed: u32) {
     != :belt
 }
 
+test "nor does one with a dark part that only just touches it, however round that is" (seed: u32) {
+  var rng = random.new(seed)
+  seen = block(edit rng, [400.0, 250.0, 150.0], [650.0, 400.0, 350.0])
+  diameter = between(edit rng, 150.0, min(2.0 * seen.height, 450.0))
+  dark = Solid {
+    length: diameter,
+    width: max(diameter, between(edit rng, 0.0, 450.0)),
+    height: diameter,
+    radius: diameter / 2.0 * (1.0 - rng.float().powi(3)),
+    x: (seen.length + diameter) / 2.0,
+    is_dark: true,
+  }
+
+  expect report_on(edit rng, placed([seen, dark], 0.0, x: -diameter / 2.0)).decision.handling
+    == :by_hand
+}
+
 test "nor does one with a thin end, when a fine sensor adds a close-up of its lid" (seed: u32) {
   var rng = random.new(seed)
   seen = block(edit rng, [400.0, 250.0, 100.0], [890.0, 400.0, 300.0])
