@@ -51,6 +51,8 @@
   hand may be its size.
 - Roundness goes by the cells whose highest point is body. So a shoulder that's hidden by dust or a
   straggler counts as round.
+- An unseen patch that doesn't touch the bag counts only if it comes within 100 mm of it, along and
+  across the belt, somewhere that's 30 mm or more inside the scanned area.
 - A bag that comes up to a rail's mask is taken to reach the rail, for its possible size.
 - A point below the belt, or one that's all zeros or isn't finite, is ignored. It doesn't show that
   the belt is clear.

@@ -101,7 +101,8 @@ Your own tests can use those too, from the `made_up` module.
    are judged apart, against that noise.
 3. Only the corners of the body's convex hull can touch a box. A vector loop turns them through
    1,024 headings, in exact integers, to find the box with the least floor area.
-4. Patches beside the bag where neither bag nor belt was seen count as places where it may go on.
+4. Patches where neither bag nor belt was seen count as places where the bag may go on, if they come
+   within 100 mm of it.
 
 ## Speed
 A large scan is shared among up to four cores, and the answers are the same on any number. Pass
@@ -165,8 +166,9 @@ The proofs assume that work on several cores has the result that it would on one
   rounding. So the proofs above are about spots, and not the points before they're rounded.
 - That the belt and the rails are masked out, and which cell each of their points is counted in.
 - Which spots are body, finding the snuggest heading, a bag's roundness, its number of pieces, the
-  percent of it that was seen, the allowance for a rail's mask, and which reason is given. Tests
-  compare whole measurements with those of a plain version, in core/plain.tests.
+  percent of it that was seen, the dark patches that are near it but don't touch it, the allowance
+  for a rail's mask, and which reason is given. Tests compare whole measurements with those of a
+  plain version, in core/plain.tests.
 - That an ordinary suitcase rides, and that a round bag or a trailing strap doesn't. Tests check the
   decisions on random made-up bags whose true shapes are known, including oversized ones. The 99 in
   100 is tested on made-up sensors, whose noise is normally distributed.
@@ -179,8 +181,9 @@ It has never been tried on real sensors.
 
 ## What it can't see
 - Anything within `Belt.clearance` (6 mm) of the belt, such as a strap that lies perfectly flat.
-- A part that returns no light, if it's under about 40 mm across or the sensors see the belt all
-  the way under it. It also can't tell how tall a dark patch is, which `min_seen_percent` limits.
+- A part that returns no light, if it's under about 40 mm across, or the sensors see the belt all
+  the way under it or for 100 mm between it and the rest. It also can't tell how tall a dark patch
+  is, which `min_seen_percent` limits.
 - A part that's seen so thinly that it looks like dust. That takes fewer than 3 points in a 60 mm
   cube in clean air, and fewer than 8 in the thickest dust.
 - In a scan that shows noise, a part that's both low and faint. Its points within 1.5 times the

@@ -25,7 +25,7 @@ pub data Findings {
   body: Dimensions,
   // The body and its stragglers.
   overall: Dimensions,
-  // What `overall` would be if the unseen areas that touch the bag were part of it.
+  // What `overall` would be if the unseen areas beside the bag were part of it.
   possible: Dimensions,
   // The farthest that a straggler reaches past a face of the body's box.
   straggler_reach: Int,

@@ -11,7 +11,7 @@ pub const cell_ticks = cell_mm * ticks_per_mm
 
 // The filters treat a grid as one long row. A border of this many cells, which no spot is in,
 // keeps one edge from affecting the other.
-const border = 2
+pub const border = 2
 
 // Half the side of an area that's centered on the belt's origin, in ticks.
 pub type HalfSide = Int where 1 <= it <= 32_000

@@ -27,7 +27,7 @@ pub type Measurement {
   // The points of its thin parts, and a box at the same heading around both kinds.
   pub readonly stragglers: List<Spot>,
   pub readonly overall_box: Bounds,
-  // That box, grown over the unseen areas that touch the bag.
+  // That box, grown over the unseen areas beside the bag.
   pub readonly possible_box: Bounds,
   // The number of the scan's spots that are neither body nor stragglers.
   pub readonly speck_count: Size,

@@ -223,6 +223,12 @@ fn survey(solid: [i16], stragglers: [Spot], scan: Scan) -> (List<Spot>, Int, Boo
     }
   }
 
+  for cell in 0..blind.size {
+    if blind[cell] != 0 and layout.cells_from_edge(cell) >= 3 and is_near(bag, layout, cell) {
+      unseen.append(take_patch(edit blind, layout.columns, cell))
+    }
+  }
+
   for cell in unseen {
     if layout.cells_from_edge(cell) == 0 { reaches_edge = true }
     middle = layout.middle_of(cell)
@@ -232,6 +238,17 @@ fn survey(solid: [i16], stragglers: [Spot], scan: Scan) -> (List<Spot>, Int, Boo
   }
 
   (spots, 100 * area / (area + unseen.size), reaches_edge)
+}
+
+fn is_near(bag: [i16], layout: Layout, cell: Size) -> Bool {
+  (column, row) = (cell % layout.columns, cell / layout.columns)
+  for y in max(row - 10, 0)..min(row + 11, layout.rows) {
+    for x in max(column - 10, 0)..min(column + 11, layout.columns) {
+      if bag[y * layout.columns + x] != 0 { return true }
+    }
+  }
+
+  false
 }
 
 pub fn snug_box(spots: [Spot]) -> Bounds { boxes.enclose(spots, best_heading(outline(spots))) }

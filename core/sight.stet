@@ -13,8 +13,8 @@ part proofs/sight
 
 pub data Sight {
   // Where more of the bag could be: the corners of each cell where nothing was seen, in the patches
-  // that touch the bag, and the ends of each stretch of a rail's face where the bag comes up to its
-  // mask.
+  // that touch the bag or are near it, and the ends of each stretch of a rail's face where the bag
+  // comes up to its mask.
   unseen: List<Spot>,
   seen_percent: Percent,
   // Whether the bag or one of those patches comes to the edge of the scanned area.
@@ -108,6 +108,7 @@ simd fn survey_map(bag: Grid, take belt_seen: Grid, belt: Belt) -> Sight {
     invariant every done in runs[..i] { is_bare_beside(blind, done) }
     invariant reaches_edge or (every done in runs[..i] { not ends_at_edge(layout, done) })
 
+    take_patches_near(run, edit blind, edit cells)
     take_patches_beside(run, edit blind, edit cells)
 
     // The cells between a run's ends are no nearer to an edge, and reach no farther along a rail.
@@ -144,6 +145,27 @@ inline fn take_patches_beside(run: Run, edit blind: Grid, edit cells: List<Size>
   take_patches_in(run.start - row - 1, run.end - row + 1, edit blind, edit cells)
   take_patches_in(run.start - 1, run.end + 1, edit blind, edit cells)
   take_patches_in(run.start + row - 1, run.end + row + 1, edit blind, edit cells)
+}
+
+// Tilted sensors see the belt under the side of a round part, so its patch may be this many cells
+// from the bag.
+const near_cells = 10
+
+// A gap between rays isn't filled in the outermost cells, so it can look like a patch there.
+const rim_cells = 3
+
+// The same for the patches that come near a run, other than in the scanned area's rim.
+inline fn take_patches_near(run: Run, edit blind: Grid, edit cells: List<Size>) {
+  claim has_flooded(old blind, blind, old cells, cells)
+
+  (columns, rows) = (blind.layout.columns, blind.layout.rows)
+  (row, column, margin) = (run.start / columns, run.start % columns, grids.border + rim_cells)
+  from = max(column - near_cells, margin)
+  to = min(column + run.end - run.start + near_cells, columns - margin)
+  if from >= to { return }
+  for other in max(row - near_cells, margin)..min(row + near_cells + 1, rows - margin) {
+    take_patches_in(other * columns + from, other * columns + to, edit blind, edit cells)
+  }
 }
 
 inline fn take_patches_in(from: Int, to: Int, edit blind: Grid, edit cells: List<Size>) {

@@ -24,7 +24,11 @@ test "a dark end is found, and so is how far it goes" {
   expect sight.unseen.map(spot => spot.x).max() is some(x) and 490 * 8 <= x <= 510 * 8
 }
 
-test "a dark thing that doesn't touch the bag isn't part of it" {
+test "a dark thing that's within 100 mm of the bag may be part of it" {
+  expect sight_of([carton, Solid { ..dark, x: 450.0, height: 50.0 }]).seen_percent <= 80
+}
+
+test "one that's well clear of the bag isn't" {
   expect sight_of([carton, Solid { ..dark, x: 600.0 }]).seen_percent >= 99
 }
 
