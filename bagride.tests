@@ -158,6 +158,13 @@ fn lid(spacing: Int) -> List<Point> { sheet((-300, 300), (-200, 200), 250, spaci
 
 fn bare_belt(spacing: Int) -> List<Point> { sheet((-800, 800), (-530, 530), 0, spacing) }
 
+test "a wheel counts toward the size, even if only two rays meet it" {
+  long_lid = sheet((-440, 440), (-200, 200), 250, 20)
+  wheel = sheet((475, 475), (0, 20), 50, 20)
+  expect verdict_on([bare_belt(20), long_lid]) == (:belt, :fits)
+  expect verdict_on([bare_belt(20), long_lid, wheel]) == (:by_hand, :partly_unseen)
+}
+
 test "a close-up of the lid doesn't turn a rod into specks" {
   (spacing, width) = each((10, 20), (10, 0), (20, 0))
   rod = sheet((300, 700), (0, width), 100, spacing)
