@@ -62,12 +62,13 @@ pub fn inspect(scan: Scan, limits: Limits = Limits {}) -> Report {
       and bag.overall_box.is_near(bag.box, limits.max_reach)
   }
 
-  // A bag that rides was in full view. If it goes on where nothing was seen, it's still small
-  // enough.
+  // A bag that rides was in full view. If it goes on where little or nothing was seen, it's still
+  // small enough.
   claim if result.decision.handling is :belt {
     result.measurement is some(bag)
       and bag.is_clear_of_edges(scan)
       and bag.allows_for_the_dark(scan)
+      and bag.allows_for_faint_parts(scan)
       and passes(bag.possible_box, limits.largest)
       and bag.possible_box.is_near(bag.overall_box, limits.max_reach)
       and 100 * bag.speck_count <= limits.max_speck_percent * scan.spots.size

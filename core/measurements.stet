@@ -77,6 +77,16 @@ spec fn are_close(a: Spot, b: Spot) -> Bool {
   -160 <= a.x - b.x <= 160 and -160 <= a.y - b.y <= 160 and -160 <= a.z - b.z <= 160
 }
 
+// Says that if there are under 50 specks, the possible box holds every spot within 40 mm of the
+// overall box, other than those that could be noise.
+pub spec fn Measurement.allows_for_faint_parts(self, scan: Scan) -> Bool {
+  every spot: Spot, wider: Bounds {
+    if @speck_count < 50 and wider.is_near(@overall_box, 40) and wider.holds(spot) {
+      not scan.spots.has(spot) or could_be_noise(scan, spot) or @possible_box.holds(spot)
+    }
+  }
+}
+
 // Says that the possible box is over each dark patch that touches the body or a straggler.
 pub spec fn Measurement.allows_for_the_dark(self, scan: Scan) -> Bool {
   every spot: Spot, trail: List<Size> {
@@ -100,6 +110,7 @@ const headroom_mm = 20
 pub fn measure(scan: Scan) -> Measurement? {
   claim if result is some(bag) { bag.accounts_for(scan.spots) }
   claim if result is some(bag) { bag.leaves_out_only_dust(scan) }
+  claim if result is some(bag) { bag.allows_for_faint_parts(scan) }
   claim if result is some(bag) { bag.allows_for_the_dark(scan) }
   claim if result is some(bag) { bag.findings.is_cut_off or bag.is_clear_of_edges(scan) }
   claim is_outcome(scan, result)

@@ -205,6 +205,24 @@ test "a block that's a millimeter or more oversized doesn't ride" (seed: u32) {
   expect report_on(edit rng, [bag]).decision.handling == :by_hand
 }
 
+test "in clean air, no bag rides that coarse sensors saw to be oversized" (seed: u32) {
+  var rng = random.new(seed)
+  base = Solid {
+    ..block(edit rng, [870.0, 300.0, 200.0], [905.0, 450.0, 350.0]),
+    radius: between(edit rng, 0.0, 100.0),
+  }
+
+  wheel = Solid { length: 50.0, width: 20.0, height: 50.0, lift: base.radius }
+  bag = [base, Solid { ..wheel, x: base.length / 2.0 + between(edit rng, -25.0, 0.0) }]
+  rig = Rig { seed, spacing: between(edit rng, 12.0, 30.0), dust: 0.0 }
+  scan = rig.scan(dropped(edit rng, bag))
+  report = inspect(scan)
+  if report.decision.handling is :belt {
+    box = report.measurement?.box else panic("it rides")
+    expect box.grown(scan.spots).dimensions().length <= 900
+  }
+}
+
 test "a bag that's too long by a thin or a dark end doesn't ride" (seed: u32) {
   var rng = random.new(seed)
   seen = block(edit rng, [400.0, 250.0, 100.0], [890.0, 400.0, 300.0])
