@@ -53,6 +53,9 @@
   straggler counts as round.
 - An unseen patch that doesn't touch the bag counts only if it comes within 100 mm of it, along and
   across the belt, somewhere that's 30 mm or more inside the scanned area.
+- A speck within 40 mm of the overall box counts toward the possible size, unless there are 50 or
+  more farther off. Those in the fringe count for neither. So if `max_reach` is 40 or less, one speck
+  can make a bag `partly_unseen`.
 - A bag that comes up to a rail's mask is taken to reach the rail, for its possible size.
 - A point below the belt, or one that's all zeros or isn't finite, is ignored. It doesn't show that
   the belt is clear.

@@ -42,7 +42,7 @@ well seen if the belt was seen all around it.
 | `Belt` | The size of the scanned stretch and its rails, and how much noise to allow for. |
 | `Limits` | Your site's sizes and thresholds. The defaults are guesses, so set your own. |
 | `report.decision` | A `handling`, which is `:belt`, `:tub` or `:by_hand`, and a `reason`. |
-| `report.measurement` | The `body` points and their `box`, the `stragglers`, an `overall_box` around both, a `possible_box` that also covers the unseen areas beside them, the `speck_count`, and the `findings` that the decision rests on. Its points are in eighths of a millimeter. It's none if nothing solid was seen. |
+| `report.measurement` | The `body` points and their `box`, the `stragglers`, an `overall_box` around both, a `possible_box` that also covers the unseen areas and faint parts beside them, the `speck_count`, and the `findings` that the decision rests on. Its points are in eighths of a millimeter. It's none if nothing solid was seen. |
 
 The first row that applies decides. The numbers are the defaults.
 
@@ -57,7 +57,7 @@ The first row that applies decides. The numbers are the defaults.
 | Has something thin that reaches over 600 | by hand | `long_straggler` |
 | Has something thin that reaches over 60, is round, or is under 250 x 150 x 50 | tub, or by hand if the body is over 800 x 550 x 450 | `straggler`, `round`, `too_small` |
 | Is oversized with its wheels and grips | by hand | `too_long`, `too_wide`, `too_tall` |
-| Would be oversized if the unseen areas beside it were bag | by hand | `partly_unseen` |
+| Would be oversized if the unseen areas beside it were bag, or in clean air the specks within 40 | by hand | `partly_unseen` |
 | Is anything else | belt | `fits` |
 
 `too_noisy` goes by a share of the points, so a close-up of the body lowers it. A scan that was too
@@ -148,6 +148,8 @@ has been moved into the belt's frame and rounded. The claims are in bagride.stet
 - The one exception is in a scan that shows noise, for the spots within 1.5 times the clearance of
   the belt or a rail's top. They're left out of all those counts, and none of them outside the box
   has 16 of its own kind that close.
+- If a bag rides and under 50 spots are outside its overall box, `possible_box` holds each of those
+  that's within 40 mm of that box, and is within the size limits. The same exception applies.
 
 **A poorly seen bag doesn't ride**
 - If a bag rides, its body and stragglers aren't in the outermost 10 mm cells of the scanned area or
@@ -184,8 +186,12 @@ It has never been tried on real sensors.
 - A part that returns no light, if it's under about 40 mm across, or the sensors see the belt all
   the way under it or for 100 mm between it and the rest. It also can't tell how tall a dark patch
   is, which `min_seen_percent` limits.
-- A part that's seen so thinly that it looks like dust. That takes fewer than 3 points in a 60 mm
-  cube in clean air, and fewer than 8 in the thickest dust.
+- What falls between the rays. A bag that's oversized by less than their spacing may ride, so take
+  that much off `Limits.largest` if it matters. Use rays at most 20 mm apart. At 30 mm, about 1 plain
+  suitcase in 5 doesn't ride, and a roll or a short strap sometimes does.
+- A part that's seen so thinly that it looks like dust. That takes fewer than 3 points off the body
+  in a 60 mm cube in clean air, and fewer than 8 in the thickest dust. In clean air, those within
+  40 mm of the bag still count toward its possible size.
 - In a scan that shows noise, a part that's both low and faint. Its points within 1.5 times the
   clearance (9 mm) of the belt or a rail's top may not count, unless a 60 mm cube has 16 of them. A
   scan shows noise if it has 10 or more lone points that near to the belt. NOTES.md has the details.

@@ -175,6 +175,13 @@ pub fn Bounds.grown(self, spots: [Spot]) -> Bounds {
 
 pub spec fn Span.covers(self, other: Span) -> Bool { @low <= other.low and other.high <= @high }
 
+pub spec fn Bounds.is_around(self, inner: Bounds) -> Bool {
+  @heading == inner.heading
+    and @along.covers(inner.along)
+    and @across.covers(inner.across)
+    and @up.covers(inner.up)
+}
+
 fn Span.joined(self, other: Span) -> Span {
   Span { low: min(@low, other.low), high: max(@high, other.high) }
 }
@@ -187,6 +194,21 @@ pub spec fn Bounds.is_near(self, inner: Bounds, reach: Int) -> Bool {
     and 0 <= inner.across.low - @across.low <= reach
     and 0 <= @across.high - inner.across.high <= reach
     and 0 <= @up.high - inner.up.high <= reach
+}
+
+// Whether a spot is at most this many millimeters past the box's sides and top.
+pub inline fn Bounds.comes_within(self, mm: u8, spot: Spot) -> Bool {
+  claim every wider: Bounds {
+    if wider.is_near(self, mm) and wider.holds(spot) { result }
+  }
+
+  claim if @holds(spot) { result }
+
+  (reach, millimeter) = (i128(mm), i128(ticks_per_mm * @heading.scale))
+  (along, across) = (@heading.along(spot), @heading.across(spot))
+  (@along.low - reach) * millimeter <= along <= (@along.high + reach) * millimeter
+    and (@across.low - reach) * millimeter <= across <= (@across.high + reach) * millimeter
+    and spot.z <= (@up.high + reach) * ticks_per_mm
 }
 
 // How far this box's sides or top reach past those of a box inside it, at most.

@@ -25,13 +25,14 @@ pub data Findings {
   body: Dimensions,
   // The body and its stragglers.
   overall: Dimensions,
-  // What `overall` would be if the unseen areas beside the bag were part of it.
+  // What `overall` would be if the unseen areas beside the bag were part of it, and in clean air
+  // the specks there.
   possible: Dimensions,
   // The farthest that a straggler reaches past a face of the body's box.
   straggler_reach: Int,
-  // The farthest that those unseen areas reach past the body and its stragglers.
+  // The farthest that those reach past the body and its stragglers.
   unseen_reach: Int,
-  // The bag's floor area, as a share of that and those unseen areas. It's rounded down.
+  // The bag's floor area, as a share of that and the unseen areas. It's rounded down.
   seen_percent: Percent,
   // Specks, as a share of the points that aren't belt or rail. It's rounded up.
   speck_percent: Percent,

@@ -27,7 +27,7 @@ pub type Measurement {
   // The points of its thin parts, and a box at the same heading around both kinds.
   pub readonly stragglers: List<Spot>,
   pub readonly overall_box: Bounds,
-  // That box, grown over the unseen areas beside the bag.
+  // That box, grown over the unseen areas beside the bag, and in clean air over the specks there.
   pub readonly possible_box: Bounds,
   // The number of the scan's spots that are neither body nor stragglers.
   pub readonly speck_count: Size,
@@ -77,14 +77,16 @@ spec fn are_close(a: Spot, b: Spot) -> Bool {
   -160 <= a.x - b.x <= 160 and -160 <= a.y - b.y <= 160 and -160 <= a.z - b.z <= 160
 }
 
-// Says that if there are under 50 specks, the possible box holds every spot within 40 mm of the
-// overall box, other than those that could be noise.
+// Says that if under 50 spots are outside the overall box, the possible box holds each of them
+// that's within 40 mm of it. Those that could be noise are left out of both.
 pub spec fn Measurement.allows_for_faint_parts(self, scan: Scan) -> Bool {
-  every spot: Spot, wider: Bounds {
-    if @speck_count < 50 and wider.is_near(@overall_box, 40) and wider.holds(spot) {
-      not scan.spots.has(spot) or could_be_noise(scan, spot) or @possible_box.holds(spot)
-    }
-  }
+  outside =
+    scan.spots.filter(spot => not @overall_box.holds(spot) and not could_be_noise(scan, spot))
+  outside.size >= 50
+    or (every spot in outside {
+      @possible_box.holds(spot)
+        or not (any wider: Bounds { wider.is_near(@overall_box, 40) and wider.holds(spot) })
+    })
 }
 
 // Says that the possible box is over each dark patch that touches the body or a straggler.
@@ -153,7 +155,11 @@ pub fn measure(scan: Scan) -> Measurement? {
   speck_count = parts.loose.size - stragglers.size
   overall_box = box.grown(stragglers)
   proof boxes.larger_box_holds(box, overall_box, body)
-  possible_box = spread_over(overall_box, sight.unseen)
+  seen_box = with_faint_parts(overall_box, parts.loose.map(index => scan.spots[index]), fringe)
+  prove parts.loose.map(index => scan.spots[index]) == loose_of(solid, scan.spots)
+  prove with_faint_parts(overall_box, loose_of(solid, scan.spots), fringe) == seen_box
+  prove has_faint_parts(seen_box, overall_box, loose_of(solid, scan.spots), fringe)
+  possible_box = spread_over(seen_box, sight.unseen)
   findings = findings_of(
     box,
     overall_box,
@@ -171,13 +177,28 @@ pub fn measure(scan: Scan) -> Measurement? {
   prove follows_from(bag, scan, parts, heights, solid, runs, fringe)
   proof poor_sight_is_found(bag, scan, heights, solid, grids.area(runs), fringe, sight)
   proof nothing_is_lost(bag, scan.spots, solid, grids.area(runs), fringe)
+  proof faint_parts_are_held(bag, scan, solid, grids.area(runs), fringe, seen_box)
   proof only_dust_is_outside(bag, scan, solid, grids.area(runs), fringe)
   bag
+}
+
+// Coarse sensors may meet the tip of a wheel with too few rays to tell it from dust. So a speck
+// this near to the bag may be part of it, in air that has fewer than this many specks farther off.
+const faint_mm = 40
+const few_specks = 50
+
+fn with_faint_parts(box: Bounds, loose: [Spot], fringe: Fringe) -> Bounds {
+  claim result.is_around(box) and has_faint_parts(result, box, loose, fringe)
+
+  dust_count = loose.count(spot => not fringe.has(spot) and not box.comes_within(faint_mm, spot))
+  if dust_count >= few_specks { return box }
+  box.grown(loose.filter(spot => not fringe.has(spot) and box.comes_within(faint_mm, spot)))
 }
 
 // Grows a box's sides, and leaves its height alone.
 fn spread_over(box: Bounds, spots: [Spot]) -> Bounds {
   claim every spot in spots { result.is_over(spot.x, spot.y) }
+  claim result.is_around(box)
 
   Bounds { ..box.grown(spots), up: box.up }
 }

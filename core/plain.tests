@@ -89,7 +89,9 @@ pub fn measure(scan: Scan) -> Measurement? {
   (unseen, seen_percent, reaches_edge) = survey(solid, stragglers, scan)
   box = snug_box(body)
   overall_box = box.grown(stragglers)
-  possible_box = Bounds { ..overall_box.grown(unseen), up: overall_box.up }
+  faint = high.filter(spot => is_within_40(overall_box, spot))
+  seen_box = if high.size - faint.size < 50 { overall_box.grown(faint) } else { overall_box }
+  possible_box = Bounds { ..seen_box.grown(unseen), up: seen_box.up }
   findings = Findings {
     body: box.dimensions(),
     overall: overall_box.dimensions(),
@@ -112,6 +114,15 @@ pub fn measure(scan: Scan) -> Measurement? {
     speck_count: loose.size - stragglers.size,
     findings,
   }
+}
+
+fn is_within_40(box: Bounds, spot: Spot) -> Bool {
+  millimeter = 8.0 * F64(box.heading.scale)
+  along = F64(box.heading.along(spot)) / millimeter
+  across = F64(box.heading.across(spot)) / millimeter
+  F64(box.along.low - 40) <= along <= F64(box.along.high + 40)
+    and F64(box.across.low - 40) <= across <= F64(box.across.high + 40)
+    and F64(spot.z) / 8.0 <= F64(box.up.high + 40)
 }
 
 fn count_noise(scan: Scan) -> Int {

@@ -125,6 +125,66 @@ proof fn outside_is_loose(box: Bounds, solid: Grid, fringe: Fringe, spot: Spot, 
   }
 }
 
+spec fn has_faint_parts(seen_box: Bounds, box: Bounds, loose: [Spot], fringe: Fringe) -> Bool {
+  opaque
+  loose.count(spot => not fringe.has(spot) and not box.comes_within(faint_mm, spot)) >= few_specks
+    or (every spot in loose {
+      if not fringe.has(spot) and box.comes_within(faint_mm, spot) { seen_box.holds(spot) }
+    })
+}
+
+proof fn faint_parts_are_held(
+  bag: Measurement,
+  scan: Scan,
+  solid: Grid,
+  area: Int,
+  fringe: Fringe,
+  seen_box: Bounds,
+) {
+  require bag.is_split_of(scan.spots, solid, area, fringe), fringe.is_of(scan)
+  require has_faint_parts(seen_box, bag.overall_box, loose_of(solid, scan.spots), fringe)
+  require bag.possible_box.is_around(seen_box)
+  claim bag.allows_for_faint_parts(scan)
+
+  (box, spots) = (bag.overall_box, scan.spots)
+  prove every spot: Spot, wider: Bounds {
+    if wider.is_near(box, 40) and wider.holds(spot) { box.comes_within(faint_mm, spot) }
+  }
+
+  prove every spot: Spot {
+    if seen_box.holds(spot) { bag.possible_box.holds(spot) }
+  }
+
+  prove every spot in spots { box.holds(spot) or not parts.is_body(solid, spot) }
+  prove every spot: Spot {
+    if box.holds(spot) { box.comes_within(faint_mm, spot) }
+  }
+
+  loose = loose_of(solid, spots)
+  prove every n in 0..spots.size + 1 {
+    spots[..n].filter(spot => not box.holds(spot) and not could_be_noise(scan, spot))
+      == loose_of(solid, spots[..n]).filter(spot => not box.holds(spot) and not fringe.has(spot))
+  }
+
+  prove loose.count(spot => not fringe.has(spot) and not box.comes_within(faint_mm, spot))
+    <= loose.count(spot => not box.holds(spot) and not fringe.has(spot))
+  outside = spots.filter(spot => not box.holds(spot) and not could_be_noise(scan, spot))
+  prove outside == loose.filter(spot => not box.holds(spot) and not fringe.has(spot))
+  prove outside.size == loose.count(spot => not box.holds(spot) and not fringe.has(spot))
+  prove every spot in outside { loose.has(spot) and not fringe.has(spot) }
+  if outside.size < 50 {
+    prove every spot in loose {
+      if not fringe.has(spot) and box.comes_within(faint_mm, spot) { seen_box.holds(spot) }
+    } by {
+      unfold has_faint_parts(seen_box, box, loose, fringe)
+    }
+
+    prove every spot in outside {
+      if box.comes_within(faint_mm, spot) { bag.possible_box.holds(spot) }
+    }
+  }
+}
+
 proof fn poor_sight_is_found(
   bag: Measurement,
   scan: Scan,
@@ -171,6 +231,7 @@ spec fn follows_from(
   if not (grids.area(runs) returns _
       and shape_of(found.outline, found.top, heights, solid, runs) returns _
       and bag.box.grown(bag.stragglers) returns _
+      and with_faint_parts(bag.overall_box, loose_of(solid, scan.spots), fringe) returns _
       and survey(solid, bag.stragglers, scan) returns _
       and scan.layout.count_patches(runs) returns _) {
     return false
@@ -178,13 +239,14 @@ spec fn follows_from(
 
   (box, roundness) = shape_of(found.outline, found.top, heights, solid, runs)
   (seen, piece_count) = (survey(solid, bag.stragglers, scan), scan.layout.count_patches(runs))
+  seen_box = with_faint_parts(bag.overall_box, loose_of(solid, scan.spots), fringe)
   bag.stragglers
       == stragglers_among(loose_of(solid, scan.spots), scan.spots.size, grids.area(runs), fringe)
     and bag.speck_count == found.loose.size - bag.stragglers.size
     and bag.box == box
     and bag.overall_box == bag.box.grown(bag.stragglers)
-    and spread_over(bag.overall_box, seen.unseen) returns _
-    and bag.possible_box == spread_over(bag.overall_box, seen.unseen)
+    and spread_over(seen_box, seen.unseen) returns _
+    and bag.possible_box == spread_over(seen_box, seen.unseen)
     and findings_of(
       bag.box, bag.overall_box, bag.possible_box, roundness, seen, bag.speck_count, scan.spots.size,
       piece_count, scan.belt,
@@ -213,6 +275,22 @@ pub spec fn is_outcome(scan: Scan, outcome: Measurement?) -> Bool {
   bag = outcome else return found.loose.size == scan.spots.size
   found.loose.size != scan.spots.size
     and follows_from(bag, scan, found, heights, solid, runs, fringe)
+}
+
+proof fn faint_parts_ignore_order(box: Bounds, a: [Spot], b: [Spot], fringe: Fringe) {
+  require is_permutation(a, b)
+  claim if with_faint_parts(box, a, fringe) returns one
+      and with_faint_parts(box, b, fringe) returns other {
+    one == other
+  }
+
+  permutation_filter(a, b, spot => not fringe.has(spot) and not box.comes_within(faint_mm, spot))
+  permutation_filter(a, b, spot => not fringe.has(spot) and box.comes_within(faint_mm, spot))
+  boxes.growth_ignores_order(
+    box,
+    a.filter(spot => not fringe.has(spot) and box.comes_within(faint_mm, spot)),
+    b.filter(spot => not fringe.has(spot) and box.comes_within(faint_mm, spot)),
+  )
 }
 
 pub proof fn outcome_ignores_order(a: Scan, b: Scan, one: Measurement?, other: Measurement?) {
@@ -250,6 +328,13 @@ pub proof fn outcome_ignores_order(a: Scan, b: Scan, one: Measurement?, other: M
       prove bag.box == twin.box
       boxes.growth_ignores_order(bag.box, bag.stragglers, twin.stragglers)
       prove bag.overall_box == twin.overall_box
+      permutation_filter(a.spots, b.spots, spot => not parts.is_body(solid, spot))
+      faint_parts_ignore_order(
+        bag.overall_box,
+        loose_of(solid, a.spots),
+        loose_of(solid, b.spots),
+        fringe,
+      )
       sight.survey_ignores_order(solid, bag.stragglers, twin.stragglers, a, b)
     }
   }
