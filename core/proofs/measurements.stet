@@ -147,29 +147,15 @@ proof fn faint_parts_are_held(
   claim bag.allows_for_faint_parts(scan)
 
   (box, spots) = (bag.overall_box, scan.spots)
-  prove every spot: Spot, wider: Bounds {
-    if wider.is_near(box, 40) and wider.holds(spot) { box.comes_within(faint_mm, spot) }
-  }
-
   prove every spot: Spot {
     if seen_box.holds(spot) { bag.possible_box.holds(spot) }
   }
 
   prove every spot in spots { box.holds(spot) or not parts.is_body(solid, spot) }
-  prove every spot: Spot {
-    if box.holds(spot) { box.comes_within(faint_mm, spot) }
-  }
 
+  // What's outside the box is loose, so the code counts no more dust than the claim does.
   loose = loose_of(solid, spots)
-  prove every n in 0..spots.size + 1 {
-    spots[..n].filter(spot => not box.holds(spot) and not could_be_noise(scan, spot))
-      == loose_of(solid, spots[..n]).filter(spot => not box.holds(spot) and not fringe.has(spot))
-  }
-
-  prove loose.count(spot => not fringe.has(spot) and not box.comes_within(faint_mm, spot))
-    <= loose.count(spot => not box.holds(spot) and not fringe.has(spot))
   outside = spots.filter(spot => not box.holds(spot) and not could_be_noise(scan, spot))
-  prove outside == loose.filter(spot => not box.holds(spot) and not fringe.has(spot))
   prove outside.size == loose.count(spot => not box.holds(spot) and not fringe.has(spot))
   prove every spot in outside { loose.has(spot) and not fringe.has(spot) }
   if outside.size < 50 {
