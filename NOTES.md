@@ -8,6 +8,11 @@
 - How wide may it be? In the air, a part that's 90 mm wide is body, so the bag rides if it fits. So
   may one with a strap 75 wide, or with two straps 30 wide and 25 apart. The alternative is to ask
   more width of the body, which would send narrow bags by hand as `no_body`.
+- Should a small dark patch on a lid send the bag by hand? Its height can't be known, and it's
+  allowed up to `min_seen_percent`. So a black post 110 x 110 x 400 on a lid rides, though the bag
+  is then too tall. Raising that limit would stop it, and would also stop bags with a black label.
+- Should a bag that's measured within a ray's spacing of a limit ride? It does, so one that's a few
+  millimeters over can, if no ray meets its tip. The alternative sends some that fit by hand.
 
 ## Rules that must always hold
 1. The reported box, in whole millimeters, contains every point that was accepted as body.
@@ -30,7 +35,7 @@
   another sensor saw with 3 to 7.
 - A bag is measured as it lies, and from the belt's surface up. Its length is its longer level side.
 - Of two headings whose boxes have the same floor area, the smaller turn is used.
-- The root of a straggler in the air counts as body for up to about 30 mm, or 45 mm if it's 50 mm
+- The root of a straggler in the air counts as body for up to about 30 mm, or 55 mm if it's 50 mm
   wide, or 12 mm on top. So may a speck within 30 mm.
 - The tips of a bag's sharp corners are listed as stragglers. They lie in or just outside its box.
 - Gaps of up to two cells are filled in, unless the belt was seen in a cell and all eight around it.
@@ -54,8 +59,8 @@
 - An unseen patch that doesn't touch the bag counts only if it comes within 100 mm of it, along and
   across the belt, somewhere that's 30 mm or more inside the scanned area.
 - A speck within 40 mm of the overall box counts toward the possible size, unless there are 50 or
-  more farther off. Those in the fringe count for neither. So if `max_reach` is 40 or less, one speck
-  can make a bag `partly_unseen`.
+  more farther off. Those in the fringe count for neither. So if `max_reach` is 40 or less, one
+  speck can make a bag `partly_unseen`.
 - A bag that comes up to a rail's mask is taken to reach the rail, for its possible size.
 - A point below the belt, or one that's all zeros or isn't finite, is ignored. It doesn't show that
   the belt is clear.

@@ -149,7 +149,8 @@ has been moved into the belt's frame and rounded. The claims are in bagride.stet
   the belt or a rail's top. They're left out of all those counts, and none of them outside the box
   has 16 of its own kind that close.
 - If a bag rides and under 50 spots are outside its overall box, `possible_box` holds each of those
-  that's within 40 mm of that box, and is within the size limits. The same exception applies.
+  that's within 40 mm of that box, less an eighth, and is itself within the size limits. The spots
+  in that exception are left out of this too.
 
 **A poorly seen bag doesn't ride**
 - If a bag rides, its body and stragglers aren't in the outermost 10 mm cells of the scanned area or
@@ -182,13 +183,14 @@ The proofs assume that work on several cores has the result that it would on one
 It has never been tried on real sensors.
 
 ## What it can't see
-- Anything within `Belt.clearance` (6 mm) of the belt, such as a strap that lies perfectly flat.
+- Anything within `Belt.clearance` (6 mm) of the belt or a rail, such as a strap that lies perfectly
+  flat.
 - A part that returns no light, if it's under about 40 mm across, or the sensors see the belt all
   the way under it or for 100 mm between it and the rest. It also can't tell how tall a dark patch
   is, which `min_seen_percent` limits.
 - What falls between the rays. A bag that's oversized by less than their spacing may ride, so take
-  that much off `Limits.largest` if it matters. Use rays at most 20 mm apart. At 30 mm, about 1 plain
-  suitcase in 5 doesn't ride, and a roll or a short strap sometimes does.
+  that much off `Limits.largest` if it matters. Use rays at most 20 mm apart. At 30 mm, about 1
+  plain suitcase in 5 doesn't ride, and a roll or a short strap sometimes does.
 - A part that's seen so thinly that it looks like dust. That takes fewer than 3 points off the body
   in a 60 mm cube in clean air, and fewer than 8 in the thickest dust. In clean air, those within
   40 mm of the bag still count toward its possible size.

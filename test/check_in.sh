@@ -1,6 +1,6 @@
 #!/bin/sh
 # Tests run one lane and one thread at a time. This runs the real vector code on real threads, and
-# expects the answers that the untuned code gives, with the same rule for specks.
+# expects the answers that the plain version in core/plain.tests gives.
 set -eu
 
 out=$(mktemp -d)
