@@ -163,6 +163,9 @@ test "a wheel counts toward the size, even if only two rays meet it" {
   wheel = sheet((475, 475), (0, 20), 50, 20)
   expect verdict_on([bare_belt(20), long_lid]) == (:belt, :fits)
   expect verdict_on([bare_belt(20), long_lid, wheel]) == (:by_hand, :partly_unseen)
+
+  close_up = sheet((-440, 440), (-200, 200), 250, 2)
+  expect verdict_on([bare_belt(20), long_lid, wheel, close_up]) == (:by_hand, :partly_unseen)
 }
 
 test "a close-up of the lid doesn't turn a rod into specks" {
