@@ -205,22 +205,81 @@ test "a block that's a millimeter or more oversized doesn't ride" (seed: u32) {
   expect report_on(edit rng, [bag]).decision.handling == :by_hand
 }
 
-test "in clean air, no bag rides that coarse sensors saw to be oversized" (seed: u32) {
-  var rng = random.new(seed)
+// A bag whose wheel brings it to about the longest that may ride.
+fn wheeled_bag(edit rng: Rng) -> List<Solid> {
   base = Solid {
     ..block(edit rng, [870.0, 300.0, 200.0], [905.0, 450.0, 350.0]),
     radius: between(edit rng, 0.0, 100.0),
   }
 
   wheel = Solid { length: 50.0, width: 20.0, height: 50.0, lift: base.radius }
-  bag = [base, Solid { ..wheel, x: base.length / 2.0 + between(edit rng, -25.0, 0.0) }]
-  rig = Rig { seed, spacing: between(edit rng, 12.0, 30.0), dust: 0.0 }
-  scan = rig.scan(dropped(edit rng, bag))
+  [base, Solid { ..wheel, x: base.length / 2.0 + between(edit rng, -25.0, 0.0) }]
+}
+
+fn expect_all_fits_if_it_rides(scan: Scan) {
   report = inspect(scan)
   if report.decision.handling is :belt {
     box = report.measurement?.box else panic("it rides")
     expect box.grown(scan.spots).dimensions().length <= 900
   }
+}
+
+test "in clean air, no bag rides that coarse sensors saw to be oversized" (seed: u32) {
+  var rng = random.new(seed)
+  bag = wheeled_bag(edit rng)
+  rig = Rig { seed, spacing: between(edit rng, 12.0, 30.0), dust: 0.0 }
+  expect_all_fits_if_it_rides(rig.scan(dropped(edit rng, bag)))
+}
+
+test "nor does it with a close-up of its lid, even one that shows the belt beside it" (seed: u32) {
+  set_time_limit(120s)
+  var rng = random.new(seed)
+  bag = dropped(edit rng, wheeled_bag(edit rng))
+  spacing = 12.0 + 18.0 * rng.float().powi(3)
+  var scan = Rig { seed, spacing, dust: 0.0 }.scan(bag)
+
+  // It's as long as the flat of the lid, and may be much wider.
+  (base, overhang) = (bag[0], between(edit rng, -100.0, 200.0))
+  (half_length, half_width) = (base.length / 2.0 - base.radius, base.width / 2.0)
+  var points = List<Point>()
+  for k in 0..300 * 200 {
+    x = half_length * (F64(k % 300) / 150.0 - 1.0)
+    y = (half_width + overhang) * (F64(k / 300) / 100.0 - 1.0)
+    if half_width - base.radius < y.abs() <= half_width { continue }
+    z = if y.abs() > half_width { 0.0 } else { base.height }
+    points.push(Point { x: F32(x), y: F32(y), z: F32(z) })
+  }
+
+  scan.add(pose_of(base), points)
+  expect_all_fits_if_it_rides(scan)
+}
+
+// A frame that's turned with a solid, and whose origin is on the belt under its middle.
+fn pose_of(solid: Solid) -> Pose {
+  (cosine, sine) = (solid.degrees.to_radians().cos(), solid.degrees.to_radians().sin())
+  Pose([[cosine, -sine, 0.0], [sine, cosine, 0.0], [0.0, 0.0, 1.0]], [solid.x, solid.y, 0.0])
+}
+
+test "under fine sensors, no speck makes a bag look any less seen, wherever it is" (seed: u32) {
+  set_time_limit(120s)
+  var rng = random.new(seed)
+  bag = dropped(edit rng, [block(edit rng, [300.0, 200.0, 60.0], [700.0, 450.0, 495.0])])
+  spacing = 5.0 - 2.3 * rng.float().powi(3)
+  var scan = Rig { seed, spacing, noise: between(edit rng, 0.0, 2.0), dust: 0.0 }.scan(bag)
+
+  base = bag[0]
+  scan.add(
+    pose_of(base),
+    List.filled_by(1 + rng.below(30), _ => Point {
+      x: F32(between(edit rng, -1.0, 1.0) * (base.length / 2.0 + 40.0)),
+      y: F32(between(edit rng, -1.0, 1.0) * (base.width / 2.0 + 40.0)),
+      z: F32(between(edit rng, 20.0, base.height + 40.0)),
+    }),
+  )
+
+  report = inspect(scan, Limits { max_reach: rng.below(61) })
+  expect report.decision.reason != :partly_unseen
+  expect report.measurement is some(found) and found.possible_box == found.overall_box
 }
 
 test "a bag that's too long by a thin or a dark end doesn't ride" (seed: u32) {
