@@ -7,7 +7,7 @@ import ./grids { Layout }
 import ./poses { Point, Pose }
 import ./scans { Belt }
 
-// `belt_seen` has a 1 for each cell where the belt or a rail was seen.
+// `belt_seen` has the number of points that showed the belt or a rail in each cell, up to 4.
 pub data Scan { belt: Belt, layout: Layout, spots: List<Spot>, belt_seen: List<i16> }
 
 pub fn Scan.new(belt: Belt) -> Scan {
@@ -25,7 +25,7 @@ pub fn Scan.add(edit self, pose: Pose, points: [Point]) {
     if x >= F64(belt.length) / 2.0 or y >= half_width + F64(belt.rail_width) { continue }
     if z >= F64(belt.ceiling) or z < -clearance { continue }
     if z <= clearance or (y >= half_width - clearance and z <= F64(belt.rail_height) + clearance) {
-      @belt_seen[@layout.cell_of(spot)] = 1
+      if @belt_seen[@layout.cell_of(spot)] < 4 { @belt_seen[@layout.cell_of(spot)] += 1 }
     } else {
       @spots.push(spot)
     }
@@ -61,7 +61,7 @@ pub fn measure(scan: Scan) -> Measurement? {
   fill_gaps(edit solid, row)
   for cell, edit top in solid {
     around = List.filled_by(9, k => cell + (k / 3 - 1) * row + k % 3 - 1)
-    if around.all(other => scan.belt_seen.get(other) is some(1)) { top = unfilled[cell] }
+    if around.all(other => scan.belt_seen.get(other) is some(1..=4)) { top = unfilled[cell] }
   }
 
   octagon = [1, 1, row, row, row - 1, row + 1]

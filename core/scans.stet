@@ -5,7 +5,7 @@ import ./grids { Grid, Layout }
 import ./poses { Point, Pose }
 import ./rows { lanes }
 import ./sharing { share_count }
-import ./sieves { Maps, Sieve, Zone }
+import ./sieves { Maps, Sieve, Zone, full_count }
 
 part proofs/scans
 
@@ -51,7 +51,9 @@ pub type Scan {
   claim @spots == @belt.spots_of(@rays)
   claim every spot in @spots { @layout.has_inside(spot) }
   claim every cell: Int { height_in(@shares, cell) == @layout.top_at(@spots, cell) }
-  claim every cell: Int { has_belt_in(@shares, cell) == @belt.is_seen_by(@rays, cell) }
+  claim every cell: Int {
+    belt_count_in(@shares, cell) == @belt.count_seen(@rays, cell)
+  }
 
 // A point, and the pose of the sensor that saw it.
 pub data Ray { pose: Pose, point: Point }
@@ -90,6 +92,13 @@ pub proof fn bag_points_are_kept(scan: Scan, ray: Ray) {
 // Says that one of the points shows the belt or a rail in this cell.
 pub spec fn Belt.is_seen_by(self, rays: [Ray], cell: Int) -> Bool {
   any ray in rays { Sieve(ray.pose, @zone()).shows_belt(ray.point, cell) }
+}
+
+// The number of points that do, up to `full_count`.
+pub spec fn Belt.count_seen(self, rays: [Ray], cell: Int) -> Int {
+  claim 0 <= result <= full_count and (result > 0) == @is_seen_by(rays, cell)
+
+  min(rays.count(ray => Sieve(ray.pose, @zone()).shows_belt(ray.point, cell)), full_count)
 }
 
 // One core's share of the work.
@@ -138,11 +147,14 @@ inline fn sift_alone(
   edit spots: List<Spot>,
   edit shares: List<Share>,
 ) {
+  proved require shares.size <= share_count
   claim spots == old spots + sieve.spots_of(points)
   claim have_marked(sieve, points, old shares, shares) and shares.size == max(old shares.size, 1)
 
   shares.grow_to(1, Share {})
   sieve.sift(points, edit spots, edit shares[0].maps)
+  proof counts_of_shares(old shares)
+  proof counts_of_shares(shares)
 }
 
 fn sift_together(sieve: Sieve, points: [Point], edit spots: List<Spot>, edit shares: List<Share>) {
@@ -216,41 +228,36 @@ internal simd fn Scan.heights(self) -> Grid {
   for i, share in @shares {
     invariant every cell, height in grid.cells { height == height_in(@shares[..i], cell) }
 
-    raise(edit grid.cells, share.maps.heights, height => height)
+    merge(edit grid.cells, share.maps.heights, (top, height) => max(top, height))
   }
 
   grid
 }
 
-// Has a 1 where the belt or a rail was seen.
+// The number of points that showed the belt or a rail in each cell, up to `full_count`.
 internal simd fn Scan.belt_seen(self) -> Grid {
   claim result.layout == @layout and result.cells.size == @layout.columns * @layout.rows
-  claim every cell, value in result.cells {
-    value == if @belt.is_seen_by(@rays, cell) { 1 } else { 0 }
-  }
+  claim every cell, count in result.cells { count == @belt.count_seen(@rays, cell) }
 
   var grid = Grid(@layout)
   for i, share in @shares {
-    invariant every cell, value in grid.cells {
-      value == if has_belt_in(@shares[..i], cell) { 1 } else { 0 }
-    }
+    invariant every cell, count in grid.cells { count == belt_count_in(@shares[..i], cell) }
 
-    raise(edit grid.cells, share.maps.belt_seen, seen => i16(min(seen, 1)))
+    merge(
+      edit grid.cells,
+      share.maps.belt_seen,
+      (count, more) => min(count + i16(more), full_count),
+    )
   }
 
   grid
 }
 
-inline fn raise<T: Plain>(edit cells: [i16], map: [T], value_of: fn(T) -> i16) {
+inline fn merge<T: Plain>(edit cells: [i16], map: [T], combine: fn(i16, T) -> i16) {
   require map.size <= cells.size
   claim every cell, value in cells {
-    value
-      == if cell < map.size {
-        max((old cells)[cell], value_of(map[cell]))
-      } else {
-        (old cells)[cell]
-      }
+    value == if cell < map.size { combine((old cells)[cell], map[cell]) } else { (old cells)[cell] }
   }
 
-  for cell, item in map { cells[cell] = max(cells[cell], value_of(item)) }
+  for cell, item in map { cells[cell] = combine(cells[cell], item) }
 }

@@ -15,7 +15,7 @@ fn fate(x: F32, y: F32, z: F32) -> Fate {
   scan.add(overhead(), List.filled(count, Point { x, y, z: z - 2000.0 }))
   if scan.spots.size == count {
     :kept
-  } else if scan.belt_seen().cells.has(1) {
+  } else if scan.belt_seen().cells.has(i16(min(count, full_count))) {
     :belt
   } else {
     :dropped
@@ -102,6 +102,19 @@ test "points at and beside half a tick are rounded alike, at each limit and each
     scan.add(pose, points)
     expect_plain_scan(scan, pose, points)
   }
+}
+
+test "the belt's points are counted alike, however they run together" (seed: u32) {
+  var rng = random.new(seed), points = List<Point>()
+  for _ in 0..rng.below(300) {
+    point = Point { x: F32(10 * rng.below(20)), y: F32(10 * rng.below(20)), z: -2000.0 }
+    lost = Point { x: 0.0, y: 0.0, z: 0.0 }
+    points.grow_by(1 + rng.below(6), if rng.chance(0.1) { lost } else { point })
+  }
+
+  var scan = Scan()
+  scan.add(overhead(), points)
+  expect_plain_scan(scan, overhead(), points)
 }
 
 test "points that cores share are kept in order, between batches that they don't" {

@@ -24,13 +24,16 @@ internal data Zone {
 
 internal fn Zone.layout(self) -> Layout { Layout(@half_length, @half_width) }
 
-// For each cell, the height of its highest spot, and a 1 if the belt or a rail was seen there.
-// They're empty until they're first marked.
+// A cell has this many points if they're 5 mm apart. Any more of the belt's aren't counted.
+internal const full_count = 4
+
+// For each cell, the height of its highest spot, and how many points showed the belt or a rail
+// there. They're empty until they're first marked.
 internal data Maps { heights: List<i16> = [], belt_seen: List<u8> = [] }
 
 internal spec fn Maps.height(self, cell: Int) -> Int { max(@heights.get(cell) else 0, 0) }
 
-internal spec fn Maps.has_belt(self, cell: Int) -> Bool { (@belt_seen.get(cell) else 0) != 0 }
+internal spec fn Maps.belt_count(self, cell: Int) -> Int { count_at(@belt_seen, cell) }
 
 // Allocates them, without touching their memory.
 internal fn Maps.reserve(edit self, layout: Layout) {
@@ -120,14 +123,17 @@ internal spec fn Sieve.shows_belt(self, point: Point, cell: Int) -> Bool {
   cell < dropped and @fate_of(point) == cell
 }
 
+internal spec fn Sieve.belt_count(self, points: [Point], cell: Int) -> Int {
+  points.count(point => @shows_belt(point, cell))
+}
+
 // Says that the maps changed by just what these points show.
 internal spec fn Sieve.has_marked(self, points: [Point], before: Maps, after: Maps) -> Bool {
   (every cell: Int {
     after.height(cell) == max(before.height(cell), @layout.top_at(@spots_of(points), cell))
   })
     and (every cell: Int {
-      after.has_belt(cell)
-        == (before.has_belt(cell) or (any point in points { @shows_belt(point, cell) }))
+      after.belt_count(cell) == min(before.belt_count(cell) + @belt_count(points, cell), full_count)
     })
 }
 
@@ -162,7 +168,7 @@ inline fn Sieve.sift_one(self, point: Point, edit spots: List<Spot>, edit maps: 
     edit height = maps.heights[@layout.cell_of(spot)]
     height = max(height, spot.z)
   } else if fate != dropped {
-    maps.belt_seen[fate] = 1
+    count_up(edit maps.belt_seen[fate], 1)
   }
 }
 
@@ -206,7 +212,7 @@ inline fn Sieve.judge(
 
   move_to_belt(points, count, @pose, edit moved)
   if is_sensor_low { drop_lost_rays(points[..count * lanes], edit moved) }
-  @find_fates(count, edit moved)
+  @find_fates(points, count, edit moved)
   prove every at in 0..count * lanes {
     moved.fates[at] == @fate_of(points[at])
       and (moved.fates[at] != kept or spot_at(moved, at) == @pose.place(points[at]))
@@ -231,12 +237,8 @@ inline fn Sieve.gather(
 
   spec found = @spots_of(points)
   proof judged_spots(self, points, block.moved, points.size)
-  kept_row_count = mark_belt(count, edit block, edit maps.belt_seen)
-  prove every cell: Int {
-    maps.has_belt(cell)
-      == ((old maps).has_belt(cell) or (any point in points { @shows_belt(point, cell) }))
-  }
-
+  kept_row_count = mark_belt(points, count, edit block, edit maps.belt_seen)
+  proof judged_counts(self, points, block.moved, points.size)
   proof kept_rows_suffice(block.moved, block.kept_rows[..kept_row_count], count)
   if kept_row_count == 0 { return }
 
@@ -248,8 +250,11 @@ inline fn Sieve.gather(
   raise_heights(size, @layout, proof_only(found), edit block, edit maps.heights)
 }
 
-// How many points ahead memory is asked for.
-const lead = 256
+// A row of points is three cache lines long. Three of a block's loops each ask for one line of each
+// row of the next block, so that memory is kept busy while they work.
+inline fn prefetch_line(points: [Point], row: Int, line: Int) {
+  points.prefetch(block_size + row * lanes + (line * lanes + 1) / 3)
+}
 
 // Moves the first `count` rows of the points.
 inline fn move_to_belt(points: [Point], count: RowCount, pose: Pose, edit moved: Moved) {
@@ -259,8 +264,7 @@ inline fn move_to_belt(points: [Point], count: RowCount, pose: Pose, edit moved:
   }
 
   for row in 0..count {
-    // A row of points is three cache lines long.
-    for k in [0, 5, 11] { points.prefetch(row * lanes + k + lead) }
+    prefetch_line(points, row, 0)
     for k in 0..lanes {
       at = row * lanes + k
       (moved.x[at], moved.y[at], moved.z[at]) = pose.unrounded(points[at])
@@ -281,12 +285,13 @@ inline fn drop_lost_rays(points: [Point], edit moved: Moved) {
 
 inline fn has_returned(point: Point) -> Bool { point.x.abs() + point.y.abs() + point.z.abs() > 0.0 }
 
-inline fn Sieve.find_fates(self, count: RowCount, edit moved: Moved) {
+inline fn Sieve.find_fates(self, points: [Point], count: RowCount, edit moved: Moved) {
   claim every at in 0..count * lanes {
     moved.fates[at] == @fate_at(moved.x[at], moved.y[at], moved.z[at])
   }
 
   for row in 0..count {
+    prefetch_line(points, row, 1)
     for k in 0..lanes {
       at = row * lanes + k
       moved.fates[at] = @fate_at(moved.x[at], moved.y[at], moved.z[at])
@@ -320,11 +325,12 @@ inline fn whole_cells(ticks: F32, first: F32) -> F32 {
 }
 
 // Also lists the rows that have points to keep, and returns how many there are.
-inline fn mark_belt(count: RowCount, edit block: Block, edit seen: [u8]) -> Int {
+inline fn mark_belt(points: [Point], count: RowCount, edit block: Block, edit seen: [u8]) -> Int {
   claim every cell: Int {
-    ((seen.get(cell) else 0) != 0)
-      == (((old seen).get(cell) else 0) != 0
-        or (cell < dropped and (any at in 0..count * lanes { block.moved.fates[at] == cell })))
+    count_at(seen, cell) == min(
+      count_at(old seen, cell) + count_in(block.moved.fates[..count * lanes], cell),
+      full_count,
+    )
   }
 
   claim 0 <= result <= count and are_kept_rows(block.moved.fates, block.kept_rows[..result], count)
@@ -335,10 +341,13 @@ inline fn mark_belt(count: RowCount, edit block: Block, edit seen: [u8]) -> Int 
   var size = 0, kept_row_count = 0
   for row in 0..count {
     invariant 0 <= size <= list_size
-      and lists_belt_cells(block.cells[..size], block.moved.fates[..row * lanes])
+      and are_tallies_of(block.cells[..size], block.moved.fates[..row * lanes])
 
+    prefetch_line(points, row, 2)
     fates = rows.load(block.moved.fates, row * lanes)
-    size = list_belt_cells(fates, edit block.cells, size)
+    spec earlier = block.cells[..size]
+    size = list_tallies(fates, edit block.cells, size)
+    proof tallies_join(earlier, block.cells[..size], block.moved.fates, row, fates)
 
     block.kept_lanes[row] = kept_lanes_of(fates)
     block.kept_rows[kept_row_count] = u8(row)
@@ -349,14 +358,34 @@ inline fn mark_belt(count: RowCount, edit block: Block, edit seen: [u8]) -> Int 
   kept_row_count
 }
 
-inline fn mark(cells: [u32], edit seen: [u8]) {
+inline fn mark(tallies: [u32], edit seen: [u8]) {
   claim every cell: Int {
-    ((seen.get(cell) else 0) != 0)
-      == (((old seen).get(cell) else 0) != 0 or (any listed in cells { listed == cell }))
+    count_at(seen, cell) == min(count_at(old seen, cell) + total_in(tallies, cell), full_count)
   }
 
-  for cell in cells { seen[cell] = 1 }
+  for i, tally in tallies {
+    invariant every cell: Int {
+      count_at(seen, cell)
+        == min(count_at(old seen, cell) + total_in(tallies[..i], cell), full_count)
+    }
+
+    count_up(edit seen[tally_cell(tally)], tally_count(tally))
+  }
 }
+
+inline fn count_up(edit count: u8, more: u8) { count = u8(min(u32(count) + more, full_count)) }
+
+// A tally is a cell and a number of points there, in one lane.
+inline fn tally_of(cell: u32, count: u32) -> u32 {
+  require count <= full_count
+  claim if cell < dropped { tally_cell(result) == cell and tally_count(result) == count }
+
+  cell | (count << 24)
+}
+
+inline fn tally_cell(tally: u32) -> u32 { tally & 0xff_ffff }
+
+inline fn tally_count(tally: u32) -> u8 { u8(tally >> 24) }
 
 inline fn kept_lanes_of(fates: Row) -> u16 {
   claim every k in 0..lanes { has_bit(u64(result), k) == (fates[k] == kept) }
@@ -364,18 +393,30 @@ inline fn kept_lanes_of(fates: Row) -> u16 {
   masks.bitmask_x16(k => fates[k] == kept)
 }
 
-// Neighboring rays often land in one cell, which only has to be marked once.
-inline fn list_belt_cells(fates: Row, edit cells: [u32], size: Int) -> Int {
-  claim 0 <= size <= result <= cells.size and cells[..size] == (old cells)[..size]
-  claim lists_belt_cells(cells[size..result], fates)
+// Neighboring rays often land in one cell, so this appends one tally for each run of them.
+inline fn list_tallies(fates: Row, edit tallies: [u32], size: Int) -> Int {
+  proved require 0 <= size <= tallies.size
+  claim size <= result <= tallies.size and tallies[..size] == (old tallies)[..size]
+  claim are_tallies_of(tallies[size..result], fates)
 
-  before = rows.shifted(fates, 1, fill: dropped)
-  fresh = masks.bitmask_x16(k => (fates[k] != before[k]) & (fates[k] < dropped))
-  prove every k in 0..lanes {
-    has_bit(u64(fresh), k) == (fates[k] < dropped and (k == 0 or fates[k] != fates[k - 1]))
+  on_belt = masks.bitmask_x16(k => fates[k] < dropped)
+  if on_belt == 0 { return size }
+
+  one_back = rows.shifted(fates, 1, fill: dropped)
+  two_back = rows.shifted(fates, 2, fill: dropped)
+  three_back = rows.shifted(fates, 3, fill: dropped)
+  var so_far: Row = [0; lanes]
+  for k in 0..lanes {
+    has_two = fates[k] == one_back[k]
+    has_three = has_two & (fates[k] == two_back[k])
+    has_four = has_three & (fates[k] == three_back[k])
+    count: u32 = if has_four { 4 } else if has_three { 3 } else if has_two { 2 } else { 1 }
+    so_far[k] = tally_of(fates[k], count)
   }
 
-  rows.append(fates, fresh, edit cells, size)
+  ends = run_ends(fates) & on_belt
+  proof runs_add_up(fates, so_far, ends, lanes)
+  rows.append(so_far, ends, edit tallies, size)
 }
 
 // Rounds the points that are kept, and lists them. It returns how many there are.

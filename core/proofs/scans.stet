@@ -4,8 +4,8 @@ proof fn one_more_batch(belt: Belt, rays: [Ray], pose: Pose, points: [Point]) {
   spec sieve = Sieve(pose, belt.zone())
   claim belt.spots_of(rays + rays_of(pose, points)) == belt.spots_of(rays) + sieve.spots_of(points)
   claim every cell: Int {
-    belt.is_seen_by(rays + rays_of(pose, points), cell)
-      == (belt.is_seen_by(rays, cell) or (any point in points { sieve.shows_belt(point, cell) }))
+    belt.count_seen(rays + rays_of(pose, points), cell)
+      == min(belt.count_seen(rays, cell) + sieve.belt_count(points, cell), full_count)
   }
 
   spots_of_batch(belt, pose, points)
@@ -13,6 +13,11 @@ proof fn one_more_batch(belt: Belt, rays: [Ray], pose: Pose, points: [Point]) {
 
 proof fn spots_of_batch(belt: Belt, pose: Pose, points: [Point]) {
   claim belt.spots_of(rays_of(pose, points)) == Sieve(pose, belt.zone()).spots_of(points)
+  claim every cell: Int {
+    rays_of(pose, points).count(ray => Sieve(ray.pose, belt.zone()).shows_belt(ray.point, cell))
+      == Sieve(pose, belt.zone()).belt_count(points, cell)
+  }
+
   decreases points.size
 
   if points.last() is some(last) {
@@ -32,8 +37,11 @@ spec fn height_in(shares: [Share], cell: Int) -> Int {
   max(height_in(shares[..shares.size - 1], cell), last.maps.height(cell))
 }
 
-spec fn has_belt_in(shares: [Share], cell: Int) -> Bool {
-  any share in shares { share.maps.has_belt(cell) }
+spec fn belt_count_in(shares: [Share], cell: Int) -> Int {
+  claim 0 <= result <= full_count
+
+  last = shares.last() else return 0
+  min(belt_count_in(shares[..shares.size - 1], cell) + last.maps.belt_count(cell), full_count)
 }
 
 spec fn have_marked(sieve: Sieve, points: [Point], before: [Share], after: [Share]) -> Bool {
@@ -42,19 +50,43 @@ spec fn have_marked(sieve: Sieve, points: [Point], before: [Share], after: [Shar
       == max(height_in(before, cell), sieve.layout.top_at(sieve.spots_of(points), cell))
   })
     and (every cell: Int {
-      has_belt_in(after, cell)
-        == (has_belt_in(before, cell) or (any point in points { sieve.shows_belt(point, cell) }))
+      belt_count_in(after, cell)
+        == min(belt_count_in(before, cell) + sieve.belt_count(points, cell), full_count)
     })
 }
 
 proof fn same_maps(before: [Share], after: [Share]) {
-  require before.size <= after.size
+  require before.size <= after.size <= share_count
   require every i, share in after {
     share.maps == if i < before.size { before[i].maps } else { Maps {} }
   }
 
   claim every cell: Int { height_in(after, cell) == height_in(before, cell) }
-  claim every cell: Int { has_belt_in(after, cell) == has_belt_in(before, cell) }
+  claim every cell: Int { belt_count_in(after, cell) == belt_count_in(before, cell) }
+
+  counts_of_shares(before)
+  counts_of_shares(after)
+}
+
+spec fn share_belt_count(shares: [Share], index: Int, cell: Int) -> Int {
+  if 0 <= index < shares.size { shares[index].maps.belt_count(cell) } else { 0 }
+}
+
+proof fn counts_of_shares(shares: [Share]) {
+  require shares.size <= share_count
+  claim every cell: Int {
+    belt_count_in(shares, cell) == min(
+      share_belt_count(shares, 0, cell)
+        + share_belt_count(shares, 1, cell)
+        + share_belt_count(shares, 2, cell)
+        + share_belt_count(shares, 3, cell),
+      full_count,
+    )
+  }
+
+  decreases shares.size
+
+  if shares.size > 0 { counts_of_shares(shares[..shares.size - 1]) }
 }
 
 // Strips.
@@ -90,27 +122,47 @@ spec fn joined(shares: [Share], count: Int) -> [Spot] {
   joined(shares, count - 1) + shares[(count - 1) % share_count].spots_at((count - 1) / share_count)
 }
 
-// Says that the maps have all that these points show.
+// Says that the map of heights has all that these points show.
 spec fn has_all_of(sieve: Sieve, points: [Point], maps: Maps) -> Bool {
-  (every cell: Int {
+  every cell: Int {
     sieve.layout.top_at(sieve.spots_of(points), cell) <= maps.height(cell)
-  })
-    and (every cell: Int {
-      if (any point in points { sieve.shows_belt(point, cell) }) { maps.has_belt(cell) }
-    })
+  }
 }
 
-// Says that the maps lost nothing, and gained nothing that these points don't show.
+// Says that it lost nothing, and gained nothing that these points don't show.
 spec fn has_only_gained(sieve: Sieve, points: [Point], before: Maps, after: Maps) -> Bool {
-  (every cell: Int {
+  every cell: Int {
     before.height(cell)
       <= after.height(cell)
       <= max(before.height(cell), sieve.layout.top_at(sieve.spots_of(points), cell))
-  })
-    and (every cell: Int {
-      after.has_belt(cell) == before.has_belt(cell)
-        or (after.has_belt(cell) and (any point in points { sieve.shows_belt(point, cell) }))
-    })
+  }
+}
+
+// How many points show the belt in a cell, in a share's first few strips.
+spec fn count_in_turns(sieve: Sieve, points: [Point], index: Int, turns: Int, cell: Int) -> Int {
+  claim result >= 0
+
+  if not (0 <= index < share_count and 1 <= turns <= strips_each) { return 0 }
+  count_in_turns(sieve, points, index, turns - 1, cell)
+    + sieve.belt_count(strip_of(points, (turns - 1) * share_count + index), cell)
+}
+
+proof fn turns_add_up(sieve: Sieve, points: [Point], count: Int, cell: Int) {
+  require 0 <= count <= strip_count
+  claim sieve.belt_count(points[..strip_start(count, points.size)], cell)
+    == count_in_turns(sieve, points, 0, (count + 3) / share_count, cell)
+      + count_in_turns(sieve, points, 1, (count + 2) / share_count, cell)
+      + count_in_turns(sieve, points, 2, (count + 1) / share_count, cell)
+      + count_in_turns(sieve, points, 3, count / share_count, cell)
+  decreases count
+
+  if count > 0 {
+    turns_add_up(sieve, points, count - 1, cell)
+    prove identical(
+      points[..strip_start(count, points.size)],
+      points[..strip_start(count - 1, points.size)] + strip_of(points, count - 1),
+    )
+  }
 }
 
 spec fn Share.has_sifted(
@@ -124,6 +176,12 @@ spec fn Share.has_sifted(
   0 <= index < share_count
     and 0 <= turns <= strips_each
     and has_only_gained(sieve, points, before, @maps)
+    and (every cell: Int {
+      @maps.belt_count(cell) == min(
+        before.belt_count(cell) + count_in_turns(sieve, points, index, turns, cell),
+        full_count,
+      )
+    })
     and (every turn in 0..turns {
       strip = strip_of(points, turn * share_count + index)
       @ends[turn] <= @ends[turn + 1] <= @spots.size
@@ -194,10 +252,6 @@ proof fn strips_in_order(
     sieve.layout.top_at(sieve.spots_of(done), cell) <= height_in(after, cell)
   }
 
-  claim every cell: Int {
-    if (any point in done { sieve.shows_belt(point, cell) }) { has_belt_in(after, cell) }
-  }
-
   decreases count
 
   if count > 0 {
@@ -218,6 +272,15 @@ proof fn all_shares_marked(sieve: Sieve, points: [Point], before: [Share], after
   prove every i in 0..share_count {
     has_only_gained(sieve, points, before[i].maps, after[i].maps)
   }
+
+  counts_of_shares(before)
+  counts_of_shares(after)
+  prove every cell: Int {
+    belt_count_in(after, cell)
+      == min(belt_count_in(before, cell) + sieve.belt_count(points, cell), full_count)
+  } by {
+    turns_add_up(sieve, points, strip_count, cell)
+  }
 }
 
 // The order of the points.
@@ -237,8 +300,9 @@ pub proof fn scan_ignores_order(a: Scan, b: Scan) {
     a.layout.top_at(a.spots, cell) == a.layout.top_at(b.spots, cell)
   }
 
-  permutation_has_same_items(a.rays, b.rays)
   prove every cell: Int {
-    a.belt.is_seen_by(a.rays, cell) == a.belt.is_seen_by(b.rays, cell)
+    a.belt.count_seen(a.rays, cell) == a.belt.count_seen(b.rays, cell)
+  } by {
+    permutation_filter(a.rays, b.rays, ray => Sieve(ray.pose, zone).shows_belt(ray.point, cell))
   }
 }

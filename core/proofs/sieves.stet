@@ -46,6 +46,7 @@ internal proof fn marks_add_up(
   claim sieve.spots_of(points[..to])
     == sieve.spots_of(points[..from]) + sieve.spots_of(points[from..to])
 
+  prove identical(points[..to], points[..from] + points[from..to])
   prove sieve.spots_of(points[..to])
     == sieve.spots_of(points[..from]) + sieve.spots_of(points[from..to])
 }
@@ -93,9 +94,95 @@ proof fn fate_in_block(sieve: Sieve, point: Point, x: F32, y: F32, z: F32) {
 
 // Marking the belt.
 
-spec fn lists_belt_cells(cells: [u32], fates: [u32]) -> Bool {
-  (every cell in cells { cell < dropped and fates.has(cell) })
-    and (every fate in fates { fate >= dropped or cells.has(fate) })
+spec fn count_at(seen: [u8], cell: Int) -> Int { min(seen.get(cell) else 0, full_count) }
+
+spec fn count_in(fates: [u32], cell: Int) -> Int {
+  fates.count(fate => cell < dropped and fate == cell)
+}
+
+spec fn total_in(tallies: [u32], cell: Int) -> Int {
+  claim result >= 0
+
+  last = tallies.last() else return 0
+  total_in(tallies[..tallies.size - 1], cell)
+    + if tally_cell(last) == cell { Int(tally_count(last)) } else { 0 }
+}
+
+spec fn are_tallies_of(tallies: [u32], fates: [u32]) -> Bool {
+  every cell: Int {
+    min(total_in(tallies, cell), full_count) == min(count_in(fates, cell), full_count)
+  }
+}
+
+proof fn judged_counts(sieve: Sieve, points: [Point], moved: Moved, to: Int) {
+  require sieve.has_judged(points, moved), 0 <= to <= points.size
+  claim every cell: Int {
+    count_in(moved.fates[..to], cell) == sieve.belt_count(points[..to], cell)
+  }
+
+  decreases to
+
+  if to > 0 { judged_counts(sieve, points, moved, to - 1) }
+}
+
+proof fn totals_split(tallies: [u32], middle: Int, to: Int) {
+  require 0 <= middle <= to <= tallies.size
+  claim every cell: Int {
+    total_in(tallies[..to], cell)
+      == total_in(tallies[..middle], cell) + total_in(tallies[middle..to], cell)
+  }
+
+  decreases to
+
+  if to > middle { totals_split(tallies, middle, to - 1) }
+}
+
+proof fn tallies_join(earlier: [u32], tallies: [u32], fates: [u32], row: Int, added: Row) {
+  require 0 <= row, (row + 1) * lanes <= fates.size, earlier.size <= tallies.size
+  require every k in 0..lanes { added[k] == fates[row * lanes + k] }
+  require tallies[..earlier.size] == earlier, are_tallies_of(earlier, fates[..row * lanes])
+  require are_tallies_of(tallies[earlier.size..], added)
+  claim are_tallies_of(tallies, fates[..(row + 1) * lanes])
+
+  totals_split(tallies, earlier.size, tallies.size)
+  prove fates[..(row + 1) * lanes] == fates[..row * lanes] + added[..]
+}
+
+// How many of the lanes just before this one have its fate, up to `full_count`.
+spec fn run_before(fates: Row, k: Int) -> Int {
+  if not (1 <= k < lanes) or fates[k] != fates[k - 1] { return 0 }
+  if k < 2 or fates[k] != fates[k - 2] { return 1 }
+  if k < 3 or fates[k] != fates[k - 3] { return 2 }
+  if k < 4 or fates[k] != fates[k - 4] { 3 } else { full_count }
+}
+
+// Each of the first few lanes is counted at the end of its run, unless that's still to come.
+proof fn runs_add_up(fates: Row, so_far: Row, ends: u16, count: Int) {
+  require 0 <= count <= lanes
+  require every k in 0..lanes {
+    has_bit(u64(ends), k) == (fates[k] < dropped and (k == lanes - 1 or fates[k] != fates[k + 1]))
+  }
+
+  require every k in 0..lanes {
+    if fates[k] < dropped {
+      tally_cell(so_far[k]) == fates[k]
+        and tally_count(so_far[k]) == min(run_before(fates, k) + 1, full_count)
+    }
+  }
+
+  spec tallies = range_list(0, count).filter(k => has_bit(u64(ends), k)).map(k => so_far[k])
+  claim every cell: Int {
+    to_come = if cell < dropped and fates.get(count) == cell { run_before(fates, count) } else { 0 }
+    min(total_in(tallies, cell) + to_come, full_count)
+      == min(count_in(fates[..count], cell), full_count)
+  }
+
+  decreases count
+
+  if count > 0 {
+    runs_add_up(fates, so_far, ends, count - 1)
+    prove range_list(0, count) == range_list(0, count - 1) + [count - 1]
+  }
 }
 
 // Packing the spots.

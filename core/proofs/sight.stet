@@ -199,9 +199,7 @@ pub spec fn Sight.has_looked_around(self, scan: Scan, solid: Grid, stragglers: [
 spec fn is_belt_map(belt_seen: Grid, scan: Scan) -> Bool {
   belt_seen.layout == scan.layout
     and belt_seen.is_whole()
-    and (every cell, value in belt_seen.cells {
-      value == if scan.belt.is_seen_by(scan.rays, cell) { 1 } else { 0 }
-    })
+    and (every cell, value in belt_seen.cells { value == scan.belt.count_seen(scan.rays, cell) })
 }
 
 proof fn dark_is_blind(
