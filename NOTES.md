@@ -27,6 +27,9 @@
 8. Each point that `add` keeps ends as body, a straggler or a counted speck.
 9. An oversized bag, or one with a trailing strap, never rides because the sensors are noisy or
    fine.
+10. Under rays 5 mm apart or less, a speck alone never sends a bag by hand as `partly_unseen`.
+11. A bag that coarse sensors saw to be oversized, in clean air, never rides, whatever close-up of
+    its lid is added.
 
 ## Other rules
 - The default sizes and thresholds in `Limits` and `Belt` are each site's to replace.
@@ -58,9 +61,11 @@
   straggler counts as round.
 - An unseen patch that doesn't touch the bag counts only if it comes within 100 mm of it, along and
   across the belt, somewhere that's 30 mm or more inside the scanned area.
-- A speck within 40 mm of the overall box counts toward the possible size, unless there are 50 or
-  more farther off. Those in the fringe count for neither. So if `max_reach` is 40 or less, one
-  speck can make a bag `partly_unseen`.
+- Under coarse rays, a speck within 40 mm of the overall box counts toward the possible size, unless
+  there are 50 or more farther off. Those in the fringe count for neither. So there, if `max_reach`
+  is 40 or less, one speck can make a bag `partly_unseen`.
+- The rays are coarse if no belt is in view on any side of the bag. Five or more sensors with rays
+  12 mm apart, or a frame that's added twice, may put enough points on the belt to be fine.
 - A bag that comes up to a rail's mask is taken to reach the rail, for its possible size.
 - A point below the belt, or one that's all zeros or isn't finite, is ignored. It doesn't show that
   the belt is clear.

@@ -57,11 +57,22 @@ The first row that applies decides. The numbers are the defaults.
 | Has something thin that reaches over 600 | by hand | `long_straggler` |
 | Has something thin that reaches over 60, is round, or is under 250 x 150 x 50 | tub, or by hand if the body is over 800 x 550 x 450 | `straggler`, `round`, `too_small` |
 | Is oversized with its wheels and grips | by hand | `too_long`, `too_wide`, `too_tall` |
-| Would be oversized if the unseen areas beside it were bag, or in clean air the specks within 40 | by hand | `partly_unseen` |
+| Would be oversized if the unseen areas beside it were bag, or under coarse rays in clean air the specks within 40 | by hand | `partly_unseen` |
 | Is anything else | belt | `fits` |
 
 `too_noisy` goes by a share of the points, so a close-up of the body lowers it. A scan that was too
 noisy without the close-up may ride with it.
+
+## Fine and coarse rays
+Coarse sensors may meet a wheel with only one or two rays, so there a speck beside the bag may be
+part of it. Under fine ones it's only dust, and counts toward neither the possible size nor the
+unseen reach.
+
+**The rays are fine if the belt within 100 mm of each side of the overall box averages more than 3
+points to a 10 mm cell.** All the sensors' points count together, up to 4 in a cell. Shadows are left
+out, and so is a side where no belt is in view. So one sensor with rays 5 mm apart is fine, and four
+with rays 12 mm apart are coarse. The bag's own points don't count, so a close-up of the lid doesn't
+make a scan fine.
 
 ## Choosing the clearance
 Scan the empty belt, and find the standard deviation of your noisiest sensor's depth. **Set
@@ -150,7 +161,8 @@ has been moved into the belt's frame and rounded. The claims are in bagride.stet
   has 16 of its own kind that close.
 - If a bag rides and under 50 spots are outside its overall box, `possible_box` holds each of those
   that's within 40 mm of that box, less an eighth, and is itself within the size limits. The spots
-  in that exception are left out of this too.
+  in that exception are left out of this too, and so is a scan whose rays are found to be fine.
+  That's found from the belt's points in each cell, which are proved to be counted right.
 
 **A poorly seen bag doesn't ride**
 - If a bag rides, its body and stragglers aren't in the outermost 10 mm cells of the scanned area or
@@ -172,6 +184,7 @@ The proofs assume that work on several cores has the result that it would on one
   percent of it that was seen, the dark patches that are near it but don't touch it, the allowance
   for a rail's mask, and which reason is given. Tests compare whole measurements with those of a
   plain version, in core/plain.tests.
+- Whether the rays around a bag are fine, and that a speck is then only dust.
 - That an ordinary suitcase rides, and that a round bag or a trailing strap doesn't. Tests check the
   decisions on random made-up bags whose true shapes are known, including oversized ones. The 99 in
   100 is tested on made-up sensors, whose noise is normally distributed.
@@ -192,8 +205,8 @@ It has never been tried on real sensors.
   that much off `Limits.largest` if it matters. Use rays at most 20 mm apart. At 30 mm, about 1
   plain suitcase in 5 doesn't ride, and a roll or a short strap sometimes does.
 - A part that's seen so thinly that it looks like dust. That takes fewer than 3 points off the body
-  in a 60 mm cube in clean air, and fewer than 8 in the thickest dust. In clean air, those within
-  40 mm of the bag still count toward its possible size.
+  in a 60 mm cube in clean air, and fewer than 8 in the thickest dust. Under coarse rays in clean
+  air, those within 40 mm of the bag still count toward its possible size.
 - In a scan that shows noise, a part that's both low and faint. Its points within 1.5 times the
   clearance (9 mm) of the belt or a rail's top may not count, unless a 60 mm cube has 16 of them. A
   scan shows noise if it has 10 or more lone points that near to the belt. NOTES.md has the details.

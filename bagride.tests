@@ -168,6 +168,21 @@ test "a wheel counts toward the size, even if only two rays meet it" {
   expect verdict_on([bare_belt(20), long_lid, wheel, close_up]) == (:by_hand, :partly_unseen)
 }
 
+test "those two points are only dust if one sensor's rays are 5 mm apart, but not if they're 6" {
+  (spacing, reason) = each((5, Reason.fits), (6, Reason.partly_unseen), (12, Reason.partly_unseen))
+  long_lid = sheet((-440, 440), (-200, 200), 250, spacing)
+  belt = bare_belt(spacing).filter(point => point.x.abs() > 440.0 or point.y.abs() > 200.0)
+  expect verdict_on([belt, long_lid, sheet((475, 475), (0, 20), 50, 20)]).1 == reason
+}
+
+test "it's the rays around the bag that count, on every side of it" {
+  bag = sheet((-440, 440), (-200, 200), 250, 5) + sheet((475, 475), (0, 20), 50, 20)
+  expect verdict_on([bare_belt(20), bag, sheet((-550, 550), (-310, 310), 0, 5)]).1 == :fits
+
+  elsewhere = each(sheet((-800, 440), (-530, 530), 0, 2), sheet((560, 800), (-530, 530), 0, 1))
+  expect verdict_on([bare_belt(20), bag, elsewhere]).1 == :partly_unseen
+}
+
 test "a close-up of the lid doesn't turn a rod into specks" {
   (spacing, width) = each((10, 20), (10, 0), (20, 0))
   rod = sheet((300, 700), (0, width), 100, spacing)

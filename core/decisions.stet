@@ -25,8 +25,8 @@ pub data Findings {
   body: Dimensions,
   // The body and its stragglers.
   overall: Dimensions,
-  // What `overall` would be if the unseen areas beside the bag were part of it, and in clean air
-  // the specks there.
+  // What `overall` would be if the unseen areas beside the bag were part of it, and under coarse
+  // rays in clean air the specks there.
   possible: Dimensions,
   // The farthest that a straggler reaches past a face of the body's box.
   straggler_reach: Int,

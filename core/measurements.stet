@@ -15,6 +15,7 @@ import ./shapes { Percent }
 import ./sharing
 import ./sight { Sight, is_at_edge, is_dark_trail, is_under, survey }
 import ./snug
+import ./spacing { is_fine_around }
 import ./specks { company_of, count_lonely }
 import ./walls
 
@@ -27,7 +28,8 @@ pub type Measurement {
   // The points of its thin parts, and a box at the same heading around both kinds.
   pub readonly stragglers: List<Spot>,
   pub readonly overall_box: Bounds,
-  // That box, grown over the unseen areas beside the bag, and in clean air over the specks there.
+  // That box, grown over the unseen areas beside the bag, and under coarse rays in clean air over
+  // the specks there.
   pub readonly possible_box: Bounds,
   // The number of the scan's spots that are neither body nor stragglers.
   pub readonly speck_count: Size,
@@ -78,15 +80,21 @@ spec fn are_close(a: Spot, b: Spot) -> Bool {
 }
 
 // Says that if under 50 spots are outside the overall box, the possible box holds each of them
-// that's within 40 mm of it. Those that could be noise are left out of both.
+// that's within 40 mm of it. Those that could be noise are left out of both, and so is a scan
+// whose rays around that box are fine.
 pub spec fn Measurement.allows_for_faint_parts(self, scan: Scan) -> Bool {
   outside =
     scan.spots.filter(spot => not @overall_box.holds(spot) and not could_be_noise(scan, spot))
   outside.size >= 50
+    or is_finely_seen(scan, @overall_box)
     or (every spot in outside {
       @possible_box.holds(spot)
         or not (any wider: Bounds { wider.is_near(@overall_box, 40) and wider.holds(spot) })
     })
+}
+
+spec fn is_finely_seen(scan: Scan, box: Bounds) -> Bool {
+  scan.belt_seen() returns _ and is_found_fine(box, scan.belt_seen())
 }
 
 // Says that the possible box is over each dark patch that touches the body or a straggler.
@@ -117,9 +125,9 @@ pub fn measure(scan: Scan) -> Measurement? {
   claim if result is some(bag) { bag.findings.is_cut_off or bag.is_clear_of_edges(scan) }
   claim is_outcome(scan, result)
 
-  heights = scan.heights()
+  (heights, belt_seen) = (scan.heights(), scan.belt_seen())
   fringe = fringe_of(heights, scan.belt)
-  solid = solid_of(heights, scan.belt_seen(), fringe, scan.belt)
+  solid = solid_of(heights, belt_seen, fringe, scan.belt)
   runs = solid.runs()
   if runs.is_empty() { return none }
 
@@ -155,10 +163,11 @@ pub fn measure(scan: Scan) -> Measurement? {
   speck_count = parts.loose.size - stragglers.size
   overall_box = box.grown(stragglers)
   proof boxes.larger_box_holds(box, overall_box, body)
-  seen_box = with_faint_parts(overall_box, parts.loose.map(index => scan.spots[index]), fringe)
+  seen_box =
+    with_faint_parts(overall_box, parts.loose.map(index => scan.spots[index]), fringe, belt_seen)
   prove parts.loose.map(index => scan.spots[index]) == loose_of(solid, scan.spots)
-  prove with_faint_parts(overall_box, loose_of(solid, scan.spots), fringe) == seen_box
-  prove has_faint_parts(seen_box, overall_box, loose_of(solid, scan.spots), fringe)
+  prove with_faint_parts(overall_box, loose_of(solid, scan.spots), fringe, belt_seen) == seen_box
+  prove has_faint_parts(seen_box, overall_box, loose_of(solid, scan.spots), fringe, belt_seen)
   possible_box = spread_over(seen_box, sight.unseen)
   findings = findings_of(
     box,
@@ -174,25 +183,28 @@ pub fn measure(scan: Scan) -> Measurement? {
 
   bag = Measurement { body, box, stragglers, overall_box, possible_box, speck_count, findings }
   prove bag.is_split_of(scan.spots, solid, grids.area(runs), fringe)
-  prove follows_from(bag, scan, parts, heights, solid, runs, fringe)
+  prove follows_from(bag, scan, parts, heights, belt_seen, solid, runs, fringe)
   proof poor_sight_is_found(bag, scan, heights, solid, grids.area(runs), fringe, sight)
   proof nothing_is_lost(bag, scan.spots, solid, grids.area(runs), fringe)
-  proof faint_parts_are_held(bag, scan, solid, grids.area(runs), fringe, seen_box)
+  proof faint_parts_are_held(bag, scan, solid, grids.area(runs), fringe, belt_seen, seen_box)
   proof only_dust_is_outside(bag, scan, solid, grids.area(runs), fringe)
   bag
 }
 
 // Coarse sensors may meet the tip of a wheel with too few rays to tell it from dust. So a speck
 // this near to the bag may be part of it, in air that has fewer than this many specks farther off.
+// Fine sensors would meet a part with many rays, so under those a speck is only dust.
 const faint_mm = 40
 const few_specks = 50
 
-fn with_faint_parts(box: Bounds, loose: [Spot], fringe: Fringe) -> Bounds {
-  claim result.is_around(box) and has_faint_parts(result, box, loose, fringe)
+fn with_faint_parts(box: Bounds, loose: [Spot], fringe: Fringe, belt_seen: Grid) -> Bounds {
+  claim result.is_around(box) and has_faint_parts(result, box, loose, fringe, belt_seen)
 
   dust_count = loose.count(spot => not fringe.has(spot) and not box.comes_within(faint_mm, spot))
   if dust_count >= few_specks { return box }
-  box.grown(loose.filter(spot => not fringe.has(spot) and box.comes_within(faint_mm, spot)))
+
+  grown = box.grown(loose.filter(spot => not fringe.has(spot) and box.comes_within(faint_mm, spot)))
+  if grown != box and is_fine_around(box, belt_seen) { box } else { grown }
 }
 
 // Grows a box's sides, and leaves its height alone.

@@ -51,6 +51,15 @@ test "made-up bags get the plain version's answers" (seed: u32) {
   expect_plain_answer(belt, rig.pictures(bag, camera))
 }
 
+test "so do bags under rays that are about as fine as makes a speck only dust" (seed: u32) {
+  var rng = random.new(seed)
+  belt = Belt { length: 500 + rng.below(300), width: 400 + rng.below(200) }
+  bag = Solid { length: 300.0, width: 200.0, height: between(edit rng, 30.0, 300.0) }
+  rig = Rig { belt, seed, spacing: between(edit rng, 7.0, 12.0), dust: 0.003 }
+  (x, y) = (between(edit rng, -150.0, 150.0), between(edit rng, -100.0, 100.0))
+  expect_plain_answer(belt, rig.frames(placed([bag], between(edit rng, 0.0, 180.0), x, y)))
+}
+
 // Lattices make ties, and put points on the edges of cells, of the mask and of the scanned space.
 test "slabs on any small belt get the plain version's answers" (seed: u32) {
   var rng = random.new(seed), points = List<Point>()

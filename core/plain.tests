@@ -60,8 +60,7 @@ pub fn measure(scan: Scan) -> Measurement? {
   unfilled = copy solid
   fill_gaps(edit solid, row)
   for cell, edit top in solid {
-    around = List.filled_by(9, k => cell + (k / 3 - 1) * row + k % 3 - 1)
-    if around.all(other => scan.belt_seen.get(other) is some(1..=4)) { top = unfilled[cell] }
+    if is_filled_around(scan.belt_seen, row, cell) { top = unfilled[cell] }
   }
 
   octagon = [1, 1, row, row, row - 1, row + 1]
@@ -90,7 +89,8 @@ pub fn measure(scan: Scan) -> Measurement? {
   box = snug_box(body)
   overall_box = box.grown(stragglers)
   faint = high.filter(spot => is_within_40(overall_box, spot))
-  seen_box = if high.size - faint.size < 50 { overall_box.grown(faint) } else { overall_box }
+  may_be_parts = high.size - faint.size < 50 and not is_finely_seen(scan, overall_box)
+  seen_box = if may_be_parts { overall_box.grown(faint) } else { overall_box }
   possible_box = Bounds { ..seen_box.grown(unseen), up: seen_box.up }
   findings = Findings {
     body: box.dimensions(),
@@ -123,6 +123,53 @@ fn is_within_40(box: Bounds, spot: Spot) -> Bool {
   F64(box.along.low - 40) <= along <= F64(box.along.high + 40)
     and F64(box.across.low - 40) <= across <= F64(box.across.high + 40)
     and F64(spot.z) / 8.0 <= F64(box.up.high + 40)
+}
+
+fn is_finely_seen(scan: Scan, box: Bounds) -> Bool {
+  var filled = copy scan.belt_seen
+  fill_gaps(edit filled, scan.layout.columns)
+
+  var is_any_in_view = false
+  (along, across) = (box.along, box.across)
+  for (back, right, length, width) in [
+    (along.low - 100, across.low, 100, across.size()),
+    (along.high, across.low, 100, across.size()),
+    (along.low, across.low - 100, along.size(), 100),
+    (along.low, across.high, along.size(), 100),
+  ] {
+    var cell_count = 0, point_count = 0
+    for i in 0..(length + 4) / 10 {
+      for j in 0..(width + 4) / 10 {
+        cell =
+          cell_under(scan.layout, box.heading, back + 10 * i + 5, right + 10 * j + 5) else continue
+        if not is_filled_around(filled, scan.layout.columns, cell) { continue }
+        (cell_count, point_count) = (cell_count + 1, point_count + scan.belt_seen[cell])
+      }
+    }
+
+    if cell_count == 0 { continue }
+    if F64(point_count) / F64(cell_count) <= 3.0 { return false }
+    is_any_in_view = true
+  }
+
+  is_any_in_view
+}
+
+fn cell_under(layout: Layout, heading: Heading, along: Int, across: Int) -> Int? {
+  x = 8 * (along * heading.cosine - across * heading.sine) / heading.scale
+  y = 8 * (along * heading.sine + across * heading.cosine) / heading.scale
+  (column, row) = ((x - layout.first_x).floor_div(80), (y - layout.first_y).floor_div(80))
+  if 0 <= column < layout.columns and 0 <= row < layout.rows {
+    row * layout.columns + column
+  } else {
+    none
+  }
+}
+
+fn is_filled_around(cells: [i16], row: Int, cell: Int) -> Bool {
+  List
+    .filled_by(9, k => cell + (k / 3 - 1) * row + k % 3 - 1)
+    .all(other => cells.get(other) is some(count) and count > 0)
 }
 
 fn count_noise(scan: Scan) -> Int {

@@ -125,9 +125,20 @@ proof fn outside_is_loose(box: Bounds, solid: Grid, fringe: Fringe, spot: Spot, 
   }
 }
 
-spec fn has_faint_parts(seen_box: Bounds, box: Bounds, loose: [Spot], fringe: Fringe) -> Bool {
+spec fn is_found_fine(box: Bounds, belt_seen: Grid) -> Bool {
+  is_fine_around(box, belt_seen) returns _ and is_fine_around(box, belt_seen)
+}
+
+spec fn has_faint_parts(
+  seen_box: Bounds,
+  box: Bounds,
+  loose: [Spot],
+  fringe: Fringe,
+  belt_seen: Grid,
+) -> Bool {
   opaque
   loose.count(spot => not fringe.has(spot) and not box.comes_within(faint_mm, spot)) >= few_specks
+    or is_found_fine(box, belt_seen)
     or (every spot in loose {
       if not fringe.has(spot) and box.comes_within(faint_mm, spot) { seen_box.holds(spot) }
     })
@@ -139,10 +150,12 @@ proof fn faint_parts_are_held(
   solid: Grid,
   area: Int,
   fringe: Fringe,
+  belt_seen: Grid,
   seen_box: Bounds,
 ) {
+  require scan.belt_seen() returns _, belt_seen == scan.belt_seen()
   require bag.is_split_of(scan.spots, solid, area, fringe), fringe.is_of(scan)
-  require has_faint_parts(seen_box, bag.overall_box, loose_of(solid, scan.spots), fringe)
+  require has_faint_parts(seen_box, bag.overall_box, loose_of(solid, scan.spots), fringe, belt_seen)
   require bag.possible_box.is_around(seen_box)
   claim bag.allows_for_faint_parts(scan)
 
@@ -158,11 +171,11 @@ proof fn faint_parts_are_held(
   outside = spots.filter(spot => not box.holds(spot) and not could_be_noise(scan, spot))
   prove outside.size == loose.count(spot => not box.holds(spot) and not fringe.has(spot))
   prove every spot in outside { loose.has(spot) and not fringe.has(spot) }
-  if outside.size < 50 {
+  if outside.size < 50 and not is_found_fine(box, belt_seen) {
     prove every spot in loose {
       if not fringe.has(spot) and box.comes_within(faint_mm, spot) { seen_box.holds(spot) }
     } by {
-      unfold has_faint_parts(seen_box, box, loose, fringe)
+      unfold has_faint_parts(seen_box, box, loose, fringe, belt_seen)
     }
 
     prove every spot in outside {
@@ -209,6 +222,7 @@ spec fn follows_from(
   scan: Scan,
   found: Parts,
   heights: Grid,
+  belt_seen: Grid,
   solid: Grid,
   runs: List<Run>,
   fringe: Fringe,
@@ -217,7 +231,12 @@ spec fn follows_from(
   if not (grids.area(runs) returns _
       and shape_of(found.outline, found.top, heights, solid, runs) returns _
       and bag.box.grown(bag.stragglers) returns _
-      and with_faint_parts(bag.overall_box, loose_of(solid, scan.spots), fringe) returns _
+      and with_faint_parts(
+        bag.overall_box,
+        loose_of(solid, scan.spots),
+        fringe,
+        belt_seen,
+      ) returns _
       and survey(solid, bag.stragglers, scan) returns _
       and scan.layout.count_patches(runs) returns _) {
     return false
@@ -225,7 +244,7 @@ spec fn follows_from(
 
   (box, roundness) = shape_of(found.outline, found.top, heights, solid, runs)
   (seen, piece_count) = (survey(solid, bag.stragglers, scan), scan.layout.count_patches(runs))
-  seen_box = with_faint_parts(bag.overall_box, loose_of(solid, scan.spots), fringe)
+  seen_box = with_faint_parts(bag.overall_box, loose_of(solid, scan.spots), fringe, belt_seen)
   bag.stragglers
       == stragglers_among(loose_of(solid, scan.spots), scan.spots.size, grids.area(runs), fringe)
     and bag.speck_count == found.loose.size - bag.stragglers.size
@@ -260,13 +279,19 @@ pub spec fn is_outcome(scan: Scan, outcome: Measurement?) -> Bool {
   found = separate(scan.spots, heights, solid, runs)
   bag = outcome else return found.loose.size == scan.spots.size
   found.loose.size != scan.spots.size
-    and follows_from(bag, scan, found, heights, solid, runs, fringe)
+    and follows_from(bag, scan, found, heights, belt_seen, solid, runs, fringe)
 }
 
-proof fn faint_parts_ignore_order(box: Bounds, a: [Spot], b: [Spot], fringe: Fringe) {
+proof fn faint_parts_ignore_order(
+  box: Bounds,
+  a: [Spot],
+  b: [Spot],
+  fringe: Fringe,
+  belt_seen: Grid,
+) {
   require is_permutation(a, b)
-  claim if with_faint_parts(box, a, fringe) returns one
-      and with_faint_parts(box, b, fringe) returns other {
+  claim if with_faint_parts(box, a, fringe, belt_seen) returns one
+      and with_faint_parts(box, b, fringe, belt_seen) returns other {
     one == other
   }
 
@@ -297,8 +322,8 @@ pub proof fn outcome_ignores_order(a: Scan, b: Scan, one: Measurement?, other: M
       (separate(a.spots, heights, solid, runs), separate(b.spots, heights, solid, runs))
     parts.parts_ignore_order(first, second, a.spots, b.spots, heights, solid, 0, fringe)
     if one is some(bag) and other is some(twin) {
-      prove follows_from(bag, a, first, heights, solid, runs, fringe)
-        and follows_from(twin, b, second, heights, solid, runs, fringe)
+      prove follows_from(bag, a, first, heights, a.belt_seen(), solid, runs, fringe)
+        and follows_from(twin, b, second, heights, a.belt_seen(), solid, runs, fringe)
       parts.parts_ignore_order(
         first,
         second,
@@ -320,6 +345,7 @@ pub proof fn outcome_ignores_order(a: Scan, b: Scan, one: Measurement?, other: M
         loose_of(solid, a.spots),
         loose_of(solid, b.spots),
         fringe,
+        a.belt_seen(),
       )
       sight.survey_ignores_order(solid, bag.stragglers, twin.stragglers, a, b)
     }
