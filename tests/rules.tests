@@ -404,6 +404,95 @@ test "under fine sensors, 10 cm of strap doesn't ride at any height above the be
   expect inspect(rig.scan(dropped(edit rng, [suitcase, strap]))).decision.handling != :belt
 }
 
+// A part that sticks out this far from a block, at any height. It's on an end or a side, or
+// with some chance points out of a corner.
+fn part_on(edit rng: Rng, base: Solid, width: F64, trailing: F64, at_corner: F64 = 0.2) -> Solid {
+  height = 12.0 + (base.height - 12.0) * rng.float().powi(3)
+  lift = between(edit rng, 0.0, base.height - height)
+  part = Solid { length: trailing + 120.0, width, height, lift, x: (trailing - 120.0) / 2.0 }
+  (x, y, side) = (base.length / 2.0, base.width / 2.0, between(edit rng, -1.0, 1.0))
+  cut = 0.293 * base.radius
+  if rng.chance(at_corner) { return placed([part], 45.0, x - cut, y - cut)[0] }
+  if rng.chance(0.5) { return placed([part], 0.0, x, side * (y - width / 2.0))[0] }
+  placed([part], 90.0, side * (x - width / 2.0), y)[0]
+}
+
+// It's at least 300 mm wide, and would still be small enough with 200 mm more on any side.
+fn wide_bag(edit rng: Rng) -> Solid {
+  Solid {
+    length: between(edit rng, 300.0, 600.0),
+    width: 300.0 + 150.0 * rng.float().powi(3),
+    height: between(edit rng, 160.0, 350.0),
+    radius: between(edit rng, 0.0, 80.0),
+  }
+}
+
+// Splits a part into two that run side by side, and are as wide together as it was.
+fn split(part: Solid, gap: F64) -> List<Solid> {
+  width = (part.width - gap) / 2.0
+  halves = [-1.0, 1.0].map(side => Solid {
+    ..part,
+    width,
+    x: 0.0,
+    y: side * (width + gap) / 2.0,
+    degrees: 0.0,
+  })
+
+  placed(halves, part.degrees, part.x, part.y)
+}
+
+test "a wide bag that trails 20 cm of one strap or two, up to 120 mm wide in all, doesn't ride" (
+  seed: u32,
+) {
+  set_time_limit(120s)
+  var rng = random.new(seed)
+  base = wide_bag(edit rng)
+  width = 120.0 - 90.0 * rng.float().powi(2)
+  strap = part_on(edit rng, base, width, 200.0 + 100.0 * rng.float().powi(3))
+  straps = split(strap, if rng.chance(0.3) { 0.5 * width * rng.float() } else { 0.0 })
+  spacing = 2.7 + 17.3 * rng.float().powi(2)
+  rig = if rng.chance(0.3) {
+    noisy_rig(edit rng, spacing, spacing)
+  } else {
+    Rig { seed, spacing, noise: between(edit rng, 0.0, 2.0), dust: 0.002 * rng.float().powi(2) }
+  }
+
+  // A strap that's lower than the clearance is past what README.md says can be seen.
+  lift = max(strap.lift, F64(rig.belt.clearance))
+  bag = [base] + straps.map(each_strap => Solid { ..each_strap, lift })
+  expect inspect(rig.scan(dropped(edit rng, bag))).decision.handling != :belt
+}
+
+test "a pocket that sticks out 50 mm isn't a strap, and nor is a longer part that's 160 mm wide" (
+  seed: u32,
+) {
+  set_time_limit(120s)
+  var rng = random.new(seed)
+  base = Solid { ..wide_bag(edit rng), radius: between(edit rng, 0.0, 40.0) }
+  part = if rng.chance(0.6) {
+    // Across a corner, its own corners would stick out farther.
+    trailing = 50.0 - 30.0 * rng.float().powi(3)
+    part_on(edit rng, base, between(edit rng, 60.0, 200.0), trailing, at_corner: 0.0)
+  } else {
+    part_on(edit rng, base, 160.0 + 100.0 * rng.float().powi(3), between(edit rng, 50.0, 200.0))
+  }
+
+  // What lies flat on the belt is a straggler at any width.
+  bag = [base, Solid { ..part, lift: max(part.lift, 30.0) }]
+  rig = Rig { seed, spacing: between(edit rng, 4.0, 12.0), dust: 0.0 }
+  expect inspect(rig.scan(dropped(edit rng, bag))).decision.reason != :straggler
+}
+
+test "nor is a narrow part of a bag that's itself narrow" (seed: u32) {
+  set_time_limit(120s)
+  var rng = random.new(seed)
+  base = Solid { ..wide_bag(edit rng), width: 220.0 - 60.0 * rng.float().powi(2), radius: 20.0 }
+  part = part_on(edit rng, base, between(edit rng, 100.0, 120.0), between(edit rng, 50.0, 200.0))
+  bag = [base, Solid { ..part, lift: max(part.lift, 30.0) }]
+  rig = Rig { seed, spacing: between(edit rng, 4.0, 8.0), dust: 0.0 }
+  expect inspect(rig.scan(dropped(edit rng, bag))).decision.reason != :straggler
+}
+
 test "no noise lets a strap or an oversized bag ride, even if the clearance is too small" (
   seed: u32,
 ) {
