@@ -5,9 +5,6 @@
   the root of such a strap. One that's 80 long and 30 wide rides in about 2 scans in 5, and one
   that's 100 long and 50 wide in up to 1 in 40. At 120 it's found. To catch shorter ones, lower
   `max_reach`, which also sends more wheels and grips to a tub.
-- How wide may it be? In the air, a part that's 90 mm wide is body, so the bag rides if it fits. So
-  may one with a strap 75 wide, or with two straps 30 wide and 25 apart. The alternative is to ask
-  more width of the body, which would send narrow bags by hand as `no_body`.
 - Should a small dark patch on a lid send the bag by hand? Its height can't be known, and it's
   allowed up to `min_seen_percent`. So a black post 110 x 110 x 400 on a lid rides, though the bag
   is then too tall. Raising that limit would stop it, and would also stop bags with a black label.
@@ -20,7 +17,8 @@
 3. A bag that's too poorly seen is never sent directly onto the belt. It's well seen only if the
    belt was seen all around it, since a part that returns no light looks like no bag at all.
 4. The order of the points never changes the decision.
-5. A round bag, or one with a trailing strap, is never sent directly onto the belt.
+5. A round bag, or one with a trailing strap, is never sent directly onto the belt. On a bag that's
+   at least 300 mm wide, that goes for a strap up to 120 mm wide, or several with that joint width.
 6. A bag is only sent to a tub that its body fits in.
 7. An ordinary suitcase that's seen well rides the belt, whichever way it's turned, and under any
    noise that the clearance covers.
@@ -40,6 +38,8 @@
 - Of two headings whose boxes have the same floor area, the smaller turn is used.
 - The root of a straggler in the air counts as body for up to about 30 mm, or 55 mm if it's 50 mm
   wide, or 12 mm on top. So may a speck within 30 mm.
+- The root of a strap that's body counts as trunk for up to about 70 mm, so its reach is that much
+  less than it trails. One that reaches 40 mm or less is ignored, even if `max_reach` is lower.
 - The tips of a bag's sharp corners are listed as stragglers. They lie in or just outside its box.
 - Gaps of up to two cells are filled in, unless the belt was seen in a cell and all eight around it.
   So two bags that close may be one piece, and sensors whose rays are much farther apart than that
@@ -69,4 +69,5 @@
 - A bag that comes up to a rail's mask is taken to reach the rail, for its possible size.
 - A point below the belt, or one that's all zeros or isn't finite, is ignored. It doesn't show that
   the belt is clear.
-- A tub has to fit the body only, since stragglers are tucked in.
+- A tub has to fit the body only, since stragglers are tucked in. A strap that's body may be stiff,
+  so it has to fit too.

@@ -54,14 +54,26 @@ The first row that applies decides. The numbers are the defaults.
 | Has over 5% of its points in specks | by hand | `too_noisy` |
 | Is under 90% seen, or has an unseen area that reaches over 60 past it | by hand | `partly_unseen` |
 | Is in several pieces | by hand | `several_pieces` |
-| Has something thin that reaches over 600 | by hand | `long_straggler` |
-| Has something thin that reaches over 60, is round, or is under 250 x 150 x 50 | tub, or by hand if the body is over 800 x 550 x 450 | `straggler`, `round`, `too_small` |
+| Has a strap or something thin that reaches over 600 | by hand | `long_straggler` |
+| Has a strap or something thin that reaches over 60, is round, or is under 250 x 150 x 50 | tub, or by hand if the body is over 800 x 550 x 450 | `straggler`, `round`, `too_small` |
 | Is oversized with its wheels and grips | by hand | `too_long`, `too_wide`, `too_tall` |
 | Would be oversized if the unseen areas beside it were bag, or under coarse rays in clean air the specks within 40 | by hand | `partly_unseen` |
 | Is anything else | belt | `fits` |
 
 `too_noisy` goes by a share of the points, so a close-up of the body lowers it. A scan that was too
 noisy without the close-up may ride with it.
+
+## Wide straps
+A padded hip belt, or two straps side by side, may be wide enough to be body. **A part that's at most
+120 mm wide, and sticks out sideways from a bag that's at least 300 mm wide, is a strap at any
+height.** It stays in `body`, so it counts toward the bag's size and toward whether it fits a tub.
+
+The bag's *trunk* is the part of its body that an octagon 150 mm wide can cover, as seen from above.
+If the body reaches over 40 mm past the trunk's box, `straggler_reach` is measured from that box.
+With the default limits, a strap that trails 200 mm is found, and a pocket or a grip that sticks out
+50 mm isn't one. The lines aren't sharp: a part up to 150 mm wide may be a strap, and so may one on a
+bag from about 240 mm wide. Each 20 mm of clearance past the first 10, or part of that, widens the
+octagon by 20 mm.
 
 ## Fine and coarse rays
 Coarse sensors may meet a wheel with only one or two rays, so there a speck beside the bag may be
@@ -111,7 +123,8 @@ Your own tests can use those too, from the `made_up` module.
    the scan's dust would. If the scan shows noise just above the belt's mask, the points that low
    are judged apart, against that noise.
 3. Only the corners of the body's convex hull can touch a box. A vector loop turns them through
-   1,024 headings, in exact integers, to find the box with the least floor area.
+   1,024 headings, in exact integers, to find the box with the least floor area. The trunk's box is
+   at the same heading.
 4. Patches where neither bag nor belt was seen count as places where the bag may go on, if they come
    within 100 mm of it.
 
@@ -180,7 +193,7 @@ The proofs assume that work on several cores has the result that it would on one
 - That a pose moves a point to the right place, and that the eighth of a millimeter covers the
   rounding. So the proofs above are about spots, and not the points before they're rounded.
 - That the belt and the rails are masked out, and which cell each of their points is counted in.
-- Which spots are body, finding the snuggest heading, a bag's roundness, its number of pieces, the
+- Which spots are body, which of its parts are straps, finding the snuggest heading, a bag's roundness, its number of pieces, the
   percent of it that was seen, the dark patches that are near it but don't touch it, the allowance
   for a rail's mask, and which reason is given. Tests compare whole measurements with those of a
   plain version, in core/plain.tests.
@@ -210,6 +223,10 @@ It has never been tried on real sensors.
 - In a scan that shows noise, a part that's both low and faint. Its points within 1.5 times the
   clearance (9 mm) of the belt or a rail's top may not count, unless a 60 mm cube has 16 of them. A
   scan shows noise if it has 10 or more lone points that near to the belt. NOTES.md has the details.
-- A short or wide strap in the air. Its root counts as body, so one that trails less than about
-  120 mm may be taken for a grip. One that's 75 mm wide may be all body, and so may two that run
-  side by side within 30 mm.
+- A short strap in the air. Its root counts as body, so one that trails less than about 120 mm may
+  be taken for a grip, or 140 mm if it's over 75 mm wide.
+- A strap that's 75 mm wide or more, or two within 30 mm of each other, on a bag that's under 300 mm
+  wide. The bag's arms that are under about 200 mm across don't count toward that width.
+- A wide strap that ends in something over 120 mm wide, such as a pouch. That's more of the trunk.
+- A strap that stays near the faces of the box, such as one in the corner of the box around an
+  upright drum that's over 600 mm wide.

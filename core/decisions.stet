@@ -28,7 +28,8 @@ pub data Findings {
   // What `overall` would be if the unseen areas beside the bag were part of it, and under coarse
   // rays in clean air the specks there.
   possible: Dimensions,
-  // The farthest that a straggler reaches past a face of the body's box.
+  // The farthest that a straggler reaches past a face of the body's box. If part of the body is a
+  // strap, it's the farthest that either reaches past a box around the rest.
   straggler_reach: Int,
   // The farthest that those reach past the body and its stragglers.
   unseen_reach: Int,

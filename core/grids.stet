@@ -183,6 +183,16 @@ pub fn Grid.remove_thin_parts(edit self) {
   proof if (old self).is_whole() { opening_adds_nothing(old self, narrowed, self) }
 }
 
+// The same for an octagon that goes this many cells out from its middle one.
+pub fn Grid.remove_narrow_parts(edit self, radius: Size) {
+  (row, slanted) = (@layout.columns, 3 * radius / 10)
+  var octagon = List<Int>()
+  for _ in 0..radius - 2 * slanted { octagon.extend([1, row]) }
+  for _ in 0..slanted { octagon.extend([row - 1, row + 1]) }
+  @sweep(octagon, :least)
+  @sweep(octagon, :greatest)
+}
+
 // The height of the highest cell, or else 0.
 pub simd fn Grid.highest(self) -> i16 {
   var top = i16(0)

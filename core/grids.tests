@@ -58,6 +58,15 @@ test "removing thin parts agrees with a plain filter" (blocks: List<Block>) {
   expect grid.cells == expected.cells
 }
 
+test "so does removing narrow ones" (blocks: List<Block>) {
+  (radius, diagonal_reach) = each((7, 10), (8, 12), (9, 14))
+  var grid = grid_of([Block { x: 0, y: 0, length: 23, width: 19, height: 100 }] + blocks)
+  narrowed = plain_filter(grid, radius, diagonal_reach, :least)
+  expected = plain_filter(narrowed, radius, diagonal_reach, :greatest)
+  grid.remove_narrow_parts(radius)
+  expect grid.cells == expected.cells
+}
+
 test "a part nine cells wide stays, and one of eight goes" {
   width = each(8, 9)
   var grid = grid_of([Block { x: 0, y: 0, length: 20, width, height: 7 }])

@@ -17,6 +17,7 @@ import ./sight { Sight, is_at_edge, is_dark_trail, is_under, survey }
 import ./snug
 import ./spacing { is_fine_around }
 import ./specks { company_of, count_lonely }
+import ./trunks { trunk_box }
 import ./walls
 
 part proofs/measurements
@@ -138,11 +139,11 @@ pub fn measure(scan: Scan) -> Measurement? {
   proof indexes_split_spots(solid, scan.spots, scan.spots.size)
   var body = List<Spot>(), stragglers = List<Spot>()
   stragglers.reserve_exact(parts.loose.size)
-  ((box, roundness), sight) = if scan.spots.size < least_shared {
+  ((box, trunk, roundness), sight) = if scan.spots.size < least_shared {
     body.reserve_exact(scan.spots.size - parts.loose.size)
     parts.list_body(scan.spots, edit body)
     (
-      shape_of(parts.outline, parts.top, heights, solid, runs),
+      shape_of(parts.outline, parts.top, heights, solid, runs, scan.belt),
       look_around(parts, solid, runs, fringe, scan, edit stragglers),
     )
   } else {
@@ -150,7 +151,7 @@ pub fn measure(scan: Scan) -> Measurement? {
     (_, found) = parallel.both_complete(
       () => parts.list_body(scan.spots, edit body),
       () => parallel.both_complete(
-        () => shape_of(parts.outline, parts.top, heights, solid, runs),
+        () => shape_of(parts.outline, parts.top, heights, solid, runs, scan.belt),
         () => look_around(parts, solid, runs, fringe, scan, edit stragglers),
       ),
     )
@@ -171,6 +172,7 @@ pub fn measure(scan: Scan) -> Measurement? {
   possible_box = spread_over(seen_box, sight.unseen)
   findings = findings_of(
     box,
+    trunk,
     overall_box,
     possible_box,
     roundness,
@@ -217,6 +219,7 @@ fn spread_over(box: Bounds, spots: [Spot]) -> Bounds {
 
 fn findings_of(
   box: Bounds,
+  trunk: Bounds,
   overall_box: Bounds,
   possible_box: Bounds,
   roundness: Percent,
@@ -230,7 +233,7 @@ fn findings_of(
     body: box.dimensions(),
     overall: overall_box.dimensions(),
     possible: possible_box.dimensions(),
-    straggler_reach: overall_box.reach_past(box),
+    straggler_reach: max(overall_box.reach_past(box), overall_box.reach_past(trunk)),
     unseen_reach: possible_box.reach_past(overall_box),
     seen_percent: sight.seen_percent,
     speck_percent: (100 * speck_count).ceil_div(spot_count),
@@ -240,14 +243,15 @@ fn findings_of(
   }
 }
 
-// The body's box, and its roundness.
+// The body's box, its trunk's box, and its roundness.
 fn shape_of(
   outline: Outline,
   top: i16,
   heights: Grid,
   solid: Grid,
   runs: [Run],
-) -> (Bounds, Percent) {
+  belt: Belt,
+) -> (Bounds, Bounds, Percent) {
   claim every body: List<Spot> {
     if outline.encloses(body, top) {
       every spot in body { result.0.holds(spot) }
@@ -264,7 +268,7 @@ fn shape_of(
     walls.box_holds_the_rest(box, hull.left + hull.right, body, top)
   }
 
-  (box, shapes.roundness(heights, solid, runs, box))
+  (box, trunk_box(solid, runs, box, belt), shapes.roundness(heights, solid, runs, box))
 }
 
 // Lists the stragglers, and returns what was seen around them and the body.

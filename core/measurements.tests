@@ -60,6 +60,21 @@ test "so do bags under rays that are about as fine as makes a speck only dust" (
   expect_plain_answer(belt, rig.frames(placed([bag], between(edit rng, 0.0, 180.0), x, y)))
 }
 
+test "so do bags with a part that may or may not be a strap" (seed: u32) {
+  var rng = random.new(seed)
+  bag = Solid { length: 350.0, width: between(edit rng, 220.0, 340.0), height: 150.0 }
+  part = Solid {
+    length: between(edit rng, 180.0, 400.0),
+    width: between(edit rng, 70.0, 170.0),
+    height: 60.0,
+    x: 120.0,
+    degrees: between(edit rng, 0.0, 180.0),
+  }
+
+  rig = Rig { belt: Belt { length: 900, width: 800, clearance: rng.below(40) }, seed }
+  expect_plain_answer(rig.belt, rig.frames(placed([bag, part], between(edit rng, 0.0, 360.0))))
+}
+
 // Lattices make ties, and put points on the edges of cells, of the mask and of the scanned space.
 test "slabs on any small belt get the plain version's answers" (seed: u32) {
   var rng = random.new(seed), points = List<Point>()

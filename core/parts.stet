@@ -163,7 +163,7 @@ const usual_loose_count = 2048
 pub const least_shared = 16_384
 
 // Has room for any spot in these runs.
-fn empty_outline(layout: Layout, runs: [Run]) -> Outline {
+pub fn empty_outline(layout: Layout, runs: [Run]) -> Outline {
   claim result.is_of([])
 
   back = runs.map(run => layout.middle_of(run.start).x).min() else 0

@@ -96,7 +96,7 @@ pub fn measure(scan: Scan) -> Measurement? {
     body: box.dimensions(),
     overall: overall_box.dimensions(),
     possible: possible_box.dimensions(),
-    straggler_reach: overall_box.reach_past(box),
+    straggler_reach: max(overall_box.reach_past(box), strap_reach(solid, scan, box, overall_box)),
     unseen_reach: possible_box.reach_past(overall_box),
     seen_percent,
     speck_percent: (100 * (loose.size - stragglers.size)).ceil_div(scan.spots.size),
@@ -114,6 +114,37 @@ pub fn measure(scan: Scan) -> Measurement? {
     speck_count: loose.size - stragglers.size,
     findings,
   }
+}
+
+// How far the bag reaches past its trunk, or 0 if no part of its body is a strap.
+fn strap_reach(solid: [i16], scan: Scan, box: Bounds, overall_box: Bounds) -> Int {
+  trunk = under_octagon(solid, scan.layout, (149 + scan.belt.clearance) / 20)
+  core = under_octagon(solid, scan.layout, 10)
+  if trunk.is_empty() or core.is_empty() { return 0 }
+  if box.dimensions().width < 300 or snug_box(core).dimensions().width < 280 { return 0 }
+
+  trunk_box = Bounds { ..boxes.enclose(trunk, box.heading), up: overall_box.up }
+  with_straps = trunk_box.grown(under_octagon(solid, scan.layout, 0))
+  if with_straps.reach_past(trunk_box) > 40 { overall_box.reach_past(trunk_box) } else { 0 }
+}
+
+// The middles of the cells that an octagon can cover while it's all on solid ones.
+fn under_octagon(solid: [i16], layout: Layout, radius: Int) -> List<Spot> {
+  (row, cut) = (layout.columns, 3 * radius / 10)
+  steps = List.filled_by(2 * (radius - cut), k => if k < 2 * cut {
+    row - 1 + k % 2 * 2
+  } else {
+    1 + k % 2 * (row - 1)
+  })
+
+  var cells = copy solid, middles = List<Spot>()
+  sweep(edit cells, steps, (a, b) => min(a, b))
+  sweep(edit cells, steps, (a, b) => max(a, b))
+  for cell, top in cells {
+    if top > 0 { middles.push(layout.middle_of(cell)) }
+  }
+
+  middles
 }
 
 fn is_within_40(box: Bounds, spot: Spot) -> Bool {

@@ -1,6 +1,6 @@
 // Tries bags with parts that are narrow, but wide enough to be body.
 
-import bagride { Decision, Dimensions, Report, inspect }
+import bagride { Decision, Dimensions, Limits, Report, inspect }
 import ../made_up { Rig, Solid, placed }
 
 const backpack = Solid { length: 520.0, width: 340.0, height: 230.0, radius: 60.0 }
@@ -21,6 +21,17 @@ test "a backpack whose hip belt trails gets a tub, and the belt is still body" {
   report = each_report([backpack, Solid { ..hip_belt, width: each(120.0, 90.0) }])
   expect report.decision == tub_for_strap
   expect 710 <= body_size(report).length <= 730
+}
+
+test "a hip belt is judged by the site's limits, and counts toward what a tub has to fit" {
+  scan = Rig { spacing: 5.0 }.scan(placed([backpack, hip_belt], each(0.0, 30.0, 45.0)))
+  expect inspect(scan, Limits { max_reach: 120 }).decision == tub_for_strap
+  expect inspect(scan, Limits { max_reach: 210 }).decision.handling == :belt
+  expect inspect(scan, Limits { max_tucked_reach: 120 }).decision.reason == :long_straggler
+
+  short_tub = Dimensions { length: 700, width: 550, height: 450 }
+  expect inspect(scan, Limits { tub: short_tub }).decision
+    == Decision { handling: :by_hand, reason: :straggler }
 }
 
 test "one with two straps side by side doesn't ride" {

@@ -229,7 +229,7 @@ spec fn follows_from(
 ) -> Bool {
   opaque
   if not (grids.area(runs) returns _
-      and shape_of(found.outline, found.top, heights, solid, runs) returns _
+      and shape_of(found.outline, found.top, heights, solid, runs, scan.belt) returns _
       and bag.box.grown(bag.stragglers) returns _
       and with_faint_parts(
         bag.overall_box,
@@ -242,7 +242,7 @@ spec fn follows_from(
     return false
   }
 
-  (box, roundness) = shape_of(found.outline, found.top, heights, solid, runs)
+  (box, trunk, roundness) = shape_of(found.outline, found.top, heights, solid, runs, scan.belt)
   (seen, piece_count) = (survey(solid, bag.stragglers, scan), scan.layout.count_patches(runs))
   seen_box = with_faint_parts(bag.overall_box, loose_of(solid, scan.spots), fringe, belt_seen)
   bag.stragglers
@@ -253,12 +253,12 @@ spec fn follows_from(
     and spread_over(seen_box, seen.unseen) returns _
     and bag.possible_box == spread_over(seen_box, seen.unseen)
     and findings_of(
-      bag.box, bag.overall_box, bag.possible_box, roundness, seen, bag.speck_count, scan.spots.size,
-      piece_count, scan.belt,
+      bag.box, trunk, bag.overall_box, bag.possible_box, roundness, seen, bag.speck_count,
+      scan.spots.size, piece_count, scan.belt,
     ) returns _
     and bag.findings == findings_of(
-      bag.box, bag.overall_box, bag.possible_box, roundness, seen, bag.speck_count, scan.spots.size,
-      piece_count, scan.belt,
+      bag.box, trunk, bag.overall_box, bag.possible_box, roundness, seen, bag.speck_count,
+      scan.spots.size, piece_count, scan.belt,
     )
 }
 
