@@ -1,15 +1,7 @@
 # Notes
 
 ## Open questions
-- How short may a strap in the air be? `max_reach` is measured from the body's box, which takes in
-  the root of such a strap. One that's 80 long and 30 wide rides in about 2 scans in 5, and one
-  that's 100 long and 50 wide in up to 1 in 40. At 120 it's found. To catch shorter ones, lower
-  `max_reach`, which also sends more wheels and grips to a tub.
-- Should a small dark patch on a lid send the bag by hand? Its height can't be known, and it's
-  allowed up to `min_seen_percent`. So a black post 110 x 110 x 400 on a lid rides, though the bag
-  is then too tall. Raising that limit would stop it, and would also stop bags with a black label.
-- Should a bag that's measured within a ray's spacing of a limit ride? It does, so one that's a few
-  millimeters over can, if no ray meets its tip. The alternative sends some that fit by hand.
+None.
 
 ## Rules that must always hold
 1. The reported box, in whole millimeters, contains every point that was accepted as body.
@@ -30,6 +22,12 @@
     its lid is added.
 
 ## Other rules
+- A short strap in the air may be taken for a grip, within the limit that README.md gives.
+- A strap that lies alongside the bag, within `max_reach`, may ride.
+- A small dark patch on a lid is allowed, up to `min_seen_percent`.
+- A bag that's measured within the limits rides, though its tip may fall between the rays.
+- A mirrored pose is accepted, since some sensors report a mirrored picture.
+- An upright drum isn't round.
 - The default sizes and thresholds in `Limits` and `Belt` are each site's to replace.
 - "Too noisy" is a share of the points, so a close-up of the body lowers it.
 - In dust, a part may need up to 8 points in a 60 mm cube. So there, a close-up can hide a cord that

@@ -38,7 +38,7 @@ well seen if the belt was seen all around it.
 
 | Name | What it is |
 |-|-|
-| `Pose` | A sensor's rotation and position. `Pose.new` fails if the rotation isn't rigid. |
+| `Pose` | A sensor's rotation and position. `Pose.new` fails if the rotation isn't rigid. It may be mirrored. |
 | `Belt` | The size of the scanned stretch and its rails, and how much noise to allow for. |
 | `Limits` | Your site's sizes and thresholds. The defaults are guesses, so set your own. |
 | `report.decision` | A `handling`, which is `:belt`, `:tub` or `:by_hand`, and a `reason`. |
@@ -212,8 +212,10 @@ It has never been tried on real sensors.
 - Anything within `Belt.clearance` (6 mm) of the belt or a rail, such as a strap that lies perfectly
   flat.
 - A part that returns no light, if it's under about 40 mm across, or the sensors see the belt all
-  the way under it or for 100 mm between it and the rest. It also can't tell how tall a dark patch
-  is, which `min_seen_percent` limits.
+  the way under it or for 100 mm between it and the rest.
+- How tall a dark patch is. A small one on a lid is allowed, up to `min_seen_percent`, and **it may
+  hide something tall**, such as a black post. If your site won't take that risk, set that limit
+  to 100.
 - What falls between the rays. A bag that's oversized by less than their spacing may ride, so take
   that much off `Limits.largest` if it matters. Use rays at most 20 mm apart. At 30 mm, about 1
   plain suitcase in 5 doesn't ride, and a roll or a short strap sometimes does.

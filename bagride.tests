@@ -89,6 +89,30 @@ test "so does a bag with a dark, round part, though the belt is seen between the
   expect verdict(bag) == (:by_hand, :partly_unseen)
 }
 
+test "a small dark patch may hide something tall, unless all of the bag has to be seen" {
+  post = Solid { length: 110.0, width: 110.0, height: 400.0, lift: 260.0, is_dark: true }
+  (rig, strict) =
+    (Rig { spacing: each(5.0, 12.0), seed: each(0..5) }, Limits { min_seen_percent: 100 })
+  expect verdict([suitcase, post], rig) == (:belt, :fits)
+  expect inspect(rig.scan([suitcase, post]), strict).decision.reason == :partly_unseen
+  expect inspect(rig.scan([suitcase]), strict).decision.reason == :fits
+}
+
+test "an upright drum isn't round" {
+  drum = List.filled_by(24, k => Solid {
+    length: 400.0,
+    width: 52.0,
+    height: 400.0,
+    degrees: 7.5 * F64(k),
+  })
+
+  expect verdict(drum) == (:belt, :fits)
+}
+
+test "a strap that lies alongside the bag may ride" {
+  expect verdict([suitcase, Solid { ..strap, x: 0.0, y: 245.0 }]) == (:belt, :fits)
+}
+
 test "a scan without the belt's points goes by hand" {
   var scan = Scan()
   for frame in Rig {}.frames([suitcase]) {

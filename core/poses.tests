@@ -22,3 +22,8 @@ test "a calibration that would distort a bag is refused" {
 test "a rotation with four decimal places is accepted" {
   _ = Pose([[0.7071, -0.7071, 0.0], [0.5, 0.5, -0.7071], [0.5, 0.5, 0.7071]], [0.0, 0.0, 0.0])
 }
+
+test "a mirrored pose is accepted" {
+  pose = Pose([[1.0, 0.0, 0.0], [0.0, 1.0, 0.0], [0.0, 0.0, -1.0]], [0.0, 0.0, 2000.0])
+  expect pose.place(Point { x: 1.0, y: 2.0, z: 1990.0 }) == Spot { x: 8, y: 16, z: 80 }
+}
