@@ -269,7 +269,6 @@ pub simd fn Grid.runs(self) -> List<Run> {
       cell = at + masks.first_set_bit(changes)
 
       proof reads_on(self, at + from, cell, runs, start, is_in_run)
-      prove @changes_at(cell)
       if is_in_run { runs.push(Run { start, end: cell }) } else { start = cell }
       is_in_run = not is_in_run
       changes = masks.clear_first_set_bit(changes)

@@ -163,11 +163,7 @@ fn sift_together(sieve: Sieve, points: [Point], edit spots: List<Spot>, edit sha
   claim have_marked(sieve, points, old shares, shares) and shares.size == share_count
 
   shares.grow_to(share_count, Share {})
-  spec grown = shares
   for edit share in shares {
-    invariant shares.size == share_count
-      and (every j in 0..share_count { shares[j].maps == grown[j].maps })
-
     share.maps.reserve(sieve.layout)
     share.spots.clear()
     share.spots.reserve_exact(points.size / (4 * share_count))

@@ -238,7 +238,6 @@ inline fn Sieve.gather(
   spec found = @spots_of(points)
   proof judged_spots(self, points, block.moved, points.size)
   kept_row_count = mark_belt(points, count, edit block, edit maps.belt_seen)
-  proof judged_counts(self, points, block.moved, points.size)
   proof kept_rows_suffice(block.moved, block.kept_rows[..kept_row_count], count)
   if kept_row_count == 0 { return }
 
@@ -340,6 +339,7 @@ inline fn mark_belt(points: [Point], count: RowCount, edit block: Block, edit se
 
   var size = 0, kept_row_count = 0
   for row in 0..count {
+    // The tallies so far add up to the belt's points in the earlier rows.
     invariant 0 <= size <= list_size
       and are_tallies_of(block.cells[..size], block.moved.fates[..row * lanes])
 
@@ -363,14 +363,7 @@ inline fn mark(tallies: [u32], edit seen: [u8]) {
     count_at(seen, cell) == min(count_at(old seen, cell) + total_in(tallies, cell), full_count)
   }
 
-  for i, tally in tallies {
-    invariant every cell: Int {
-      count_at(seen, cell)
-        == min(count_at(old seen, cell) + total_in(tallies[..i], cell), full_count)
-    }
-
-    count_up(edit seen[tally_cell(tally)], tally_count(tally))
-  }
+  for tally in tallies { count_up(edit seen[tally_cell(tally)], tally_count(tally)) }
 }
 
 inline fn count_up(edit count: u8, more: u8) { count = u8(min(u32(count) + more, full_count)) }

@@ -23,7 +23,6 @@ proof fn spots_of_batch(belt: Belt, pose: Pose, points: [Point]) {
   if points.last() is some(last) {
     rest = points[..points.size - 1]
     spots_of_batch(belt, pose, rest)
-    prove identical(rays_of(pose, points), rays_of(pose, rest) + [Ray { pose, point: last }])
   }
 }
 
@@ -156,13 +155,7 @@ proof fn turns_add_up(sieve: Sieve, points: [Point], count: Int, cell: Int) {
       + count_in_turns(sieve, points, 3, count / share_count, cell)
   decreases count
 
-  if count > 0 {
-    turns_add_up(sieve, points, count - 1, cell)
-    prove identical(
-      points[..strip_start(count, points.size)],
-      points[..strip_start(count - 1, points.size)] + strip_of(points, count - 1),
-    )
-  }
+  if count > 0 { turns_add_up(sieve, points, count - 1, cell) }
 }
 
 spec fn Share.has_sifted(
@@ -234,7 +227,6 @@ proof fn one_more_strip(
     strip_start(number, points.size),
     strip_start(number + 1, points.size),
   )
-  prove has_only_gained(sieve, points, first, after.maps)
 }
 
 proof fn strips_in_order(
@@ -295,14 +287,11 @@ pub proof fn scan_ignores_order(a: Scan, b: Scan) {
   permutation_filter(a.rays, b.rays, ray => Sieve(ray.pose, zone).keeps(ray.point))
 
   prove is_permutation(a.spots, b.spots)
-  permutation_has_same_items(a.spots, b.spots)
   prove every cell: Int {
     a.layout.top_at(a.spots, cell) == a.layout.top_at(b.spots, cell)
   }
 
   prove every cell: Int {
     a.belt.count_seen(a.rays, cell) == a.belt.count_seen(b.rays, cell)
-  } by {
-    permutation_filter(a.rays, b.rays, ray => Sieve(ray.pose, zone).shows_belt(ray.point, cell))
   }
 }

@@ -46,7 +46,6 @@ internal proof fn marks_add_up(
   claim sieve.spots_of(points[..to])
     == sieve.spots_of(points[..from]) + sieve.spots_of(points[from..to])
 
-  prove identical(points[..to], points[..from] + points[from..to])
   prove sieve.spots_of(points[..to])
     == sieve.spots_of(points[..from]) + sieve.spots_of(points[from..to])
 }
@@ -114,17 +113,6 @@ spec fn are_tallies_of(tallies: [u32], fates: [u32]) -> Bool {
   }
 }
 
-proof fn judged_counts(sieve: Sieve, points: [Point], moved: Moved, to: Int) {
-  require sieve.has_judged(points, moved), 0 <= to <= points.size
-  claim every cell: Int {
-    count_in(moved.fates[..to], cell) == sieve.belt_count(points[..to], cell)
-  }
-
-  decreases to
-
-  if to > 0 { judged_counts(sieve, points, moved, to - 1) }
-}
-
 proof fn totals_split(tallies: [u32], middle: Int, to: Int) {
   require 0 <= middle <= to <= tallies.size
   claim every cell: Int {
@@ -145,7 +133,6 @@ proof fn tallies_join(earlier: [u32], tallies: [u32], fates: [u32], row: Int, ad
   claim are_tallies_of(tallies, fates[..(row + 1) * lanes])
 
   totals_split(tallies, earlier.size, tallies.size)
-  prove fates[..(row + 1) * lanes] == fates[..row * lanes] + added[..]
 }
 
 // How many of the lanes just before this one have its fate, up to `full_count`.
@@ -179,10 +166,7 @@ proof fn runs_add_up(fates: Row, so_far: Row, ends: u16, count: Int) {
 
   decreases count
 
-  if count > 0 {
-    runs_add_up(fates, so_far, ends, count - 1)
-    prove range_list(0, count) == range_list(0, count - 1) + [count - 1]
-  }
+  if count > 0 { runs_add_up(fates, so_far, ends, count - 1) }
 }
 
 // Packing the spots.

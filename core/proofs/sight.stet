@@ -227,9 +227,7 @@ proof fn dark_is_blind(
     }
   } by {
     grids.neighbor_is_inward(layout, middle, cell, 3)
-    prove every spot in scan.spots { not layout.touches(middle, layout.cell_of(spot)) } by {
-      prove not is_blank(scan, layout.cell_of(spot))
-    }
+    prove every spot in scan.spots { not layout.touches(middle, layout.cell_of(spot)) }
 
     prove solid.is_bare_around(middle)
     prove bag.is_bare_around(middle)
