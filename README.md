@@ -227,8 +227,8 @@ It has never been tried on real sensors.
   scan shows noise if it has 10 or more lone points that near to the belt. NOTES.md has the details.
 - A short strap in the air. Its root counts as body, so one that trails less than about 120 mm may
   be taken for a grip, or 140 mm if it's over 75 mm wide.
-- A strap that's 75 mm wide or more, or two within 30 mm of each other, on a bag that's under 300 mm
-  wide. The bag's arms that are under about 200 mm across don't count toward that width.
+- A strap in the air that's 75 mm wide or more, or two within 30 mm of each other, on a bag that's
+  under 300 mm wide. Arms that are under about 200 mm across don't count toward a bag's width.
 - A wide strap that ends in something over 120 mm wide, such as a pouch. That's more of the trunk.
 - A strap that stays near the faces of the box, such as one in the corner of the box around an
   upright drum that's over 600 mm wide.

@@ -33,10 +33,13 @@ pub fn trunk_box(solid: Grid, runs: [Run], box: Bounds, belt: Belt) -> Bounds {
   Bounds { ..inner, up: box.up }
 }
 
+// An octagon that goes this many cells out from its middle takes in little of a strap's root.
+const core_radius = 10
+
 // A strap may turn the body's box, and its root widens the trunk's. So this finds a box of its own,
-// around a wider octagon that takes in less of the root.
+// around what that larger octagon can cover.
 fn is_wide(solid: Grid) -> Bool {
-  runs = wide_runs(solid, 10)
+  runs = wide_runs(solid, core_radius)
   if runs.is_empty() { return false }
 
   var outline = parts.empty_outline(solid.layout, runs)
