@@ -64,15 +64,15 @@ The first row that applies decides. The numbers are the defaults.
 noisy without the close-up may ride with it.
 
 ## Wide straps
-A padded hip belt, or two straps side by side, may be wide enough to be body. **A part that's at most
-120 mm wide, and sticks out sideways from a bag that's at least 300 mm wide, is a strap at any
+A padded hip belt, or two straps side by side, may be wide enough to be body. **A part that's at
+most 120 mm wide, and sticks out sideways from a bag that's at least 300 mm wide, is a strap at any
 height.** It stays in `body`, so it counts toward the bag's size and toward whether it fits a tub.
 
 The bag's *trunk* is the part of its body that an octagon 150 mm wide can cover, as seen from above.
 If the body reaches over 40 mm past the trunk's box, `straggler_reach` is measured from that box.
 With the default limits, a strap that trails 200 mm is found, and a pocket or a grip that sticks out
-50 mm isn't one. The lines aren't sharp: a part up to 150 mm wide may be a strap, and so may one on a
-bag from about 240 mm wide. Each 20 mm of clearance past the first 10, or part of that, widens the
+50 mm isn't one. The lines aren't sharp: a part up to 150 mm wide may be a strap, and so may one on
+a bag from about 240 mm wide. Each 20 mm of clearance past the first 10, or part of that, widens the
 octagon by 20 mm.
 
 ## Fine and coarse rays
@@ -81,10 +81,10 @@ part of it. Under fine ones it's only dust, and counts toward neither the possib
 unseen reach.
 
 **The rays are fine if the belt within 100 mm of each side of the overall box averages more than 3
-points to a 10 mm cell.** All the sensors' points count together, up to 4 in a cell. Shadows are left
-out, and so is a side where no belt is in view. So one sensor with rays 5 mm apart is fine, and four
-with rays 12 mm apart are coarse. The bag's own points don't count, so a close-up of the lid doesn't
-make a scan fine.
+points to a 10 mm cell.** All the sensors' points count together, up to 4 in a cell. Shadows are
+left out, and so is a side where no belt is in view. So one sensor with rays 5 mm apart is fine, and
+four with rays 12 mm apart are coarse. The bag's own points don't count, so a close-up of the lid
+doesn't make a scan fine.
 
 ## Choosing the clearance
 Scan the empty belt, and find the standard deviation of your noisiest sensor's depth. **Set
@@ -193,10 +193,10 @@ The proofs assume that work on several cores has the result that it would on one
 - That a pose moves a point to the right place, and that the eighth of a millimeter covers the
   rounding. So the proofs above are about spots, and not the points before they're rounded.
 - That the belt and the rails are masked out, and which cell each of their points is counted in.
-- Which spots are body, which of its parts are straps, finding the snuggest heading, a bag's roundness, its number of pieces, the
-  percent of it that was seen, the dark patches that are near it but don't touch it, the allowance
-  for a rail's mask, and which reason is given. Tests compare whole measurements with those of a
-  plain version, in core/plain.tests.
+- Which spots are body, which of its parts are straps, finding the snuggest heading, a bag's
+  roundness, its number of pieces, the percent of it that was seen, the dark patches that are near
+  it but don't touch it, the allowance for a rail's mask, and which reason is given. Tests compare
+  whole measurements with those of a plain version, in core/plain.tests.
 - Whether the rays around a bag are fine, and that a speck is then only dust.
 - That an ordinary suitcase rides, and that a round bag or a trailing strap doesn't. Tests check the
   decisions on random made-up bags whose true shapes are known, including oversized ones. The 99 in
