@@ -20,6 +20,10 @@ test "rays 5 mm apart are fine, from one sensor or more, wherever the bag is" (s
   expect is_fine(seed, 5.0, 1 + seed % 4)
 }
 
+test "they are even if one side of the bag has only a cell or two in view" {
+  expect is_fine(each(92, 448, 2964), 5.0, 1)
+}
+
 test "rays 12 mm apart are coarse, even from four sensors" (seed: u32) {
   expect not is_fine(seed, 12.0, 4)
 }
