@@ -62,7 +62,7 @@ None.
 - Under coarse rays, a speck within 40 mm of the overall box counts toward the possible size, unless
   there are 50 or more farther off. Those in the fringe count for neither. So there, if `max_reach`
   is 40 or less, one speck can make a bag `partly_unseen`.
-- The rays are coarse if no belt is in view on any side of the bag. Five or more sensors with rays
+- The rays are coarse if no side of the bag has enough belt in view. Five or more sensors with rays
   12 mm apart, or a frame that's added twice, may put enough points on the belt to be fine.
 - A bag that comes up to a rail's mask is taken to reach the rail, for its possible size.
 - A point below the belt, or one that's all zeros or isn't finite, is ignored. It doesn't show that

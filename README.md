@@ -82,9 +82,9 @@ unseen reach.
 
 **The rays are fine if the belt within 100 mm of each side of the overall box averages more than 3
 points to a 10 mm cell.** All the sensors' points count together, up to 4 in a cell. Shadows are
-left out, and so is a side where no belt is in view. So one sensor with rays 5 mm apart is fine, and
-four with rays 12 mm apart are coarse. The bag's own points don't count, so a close-up of the lid
-doesn't make a scan fine.
+left out, and so is a side with under 20 cells in view. So one sensor with rays 5 mm apart is fine,
+and four with rays 12 mm apart are coarse. The bag's own points don't count, so a close-up of the
+lid doesn't make a scan fine.
 
 ## Choosing the clearance
 Scan the empty belt, and find the standard deviation of your noisiest sensor's depth. **Set

@@ -178,7 +178,7 @@ fn is_finely_seen(scan: Scan, box: Bounds) -> Bool {
       }
     }
 
-    if cell_count == 0 { continue }
+    if cell_count < 20 { continue }
     if F64(point_count) / F64(cell_count) <= 3.0 { return false }
     is_any_in_view = true
   }

@@ -11,6 +11,9 @@ const strip_mm = 100
 // One sensor with rays 5 mm apart puts 4 points in a cell, and four with rays 12 mm apart put 2.8.
 const coarse_count = 3
 
+// A side with fewer cells in view than this isn't judged, since their average is mostly chance.
+const least_cells = 20
+
 // Whether the belt beside the box averages more than `coarse_count` points in a cell. Each side is
 // judged by itself, since a close-up may show the belt on some of them.
 pub fn is_fine_around(box: Bounds, belt_seen: Grid) -> Bool {
@@ -24,7 +27,7 @@ pub fn is_fine_around(box: Bounds, belt_seen: Grid) -> Bool {
     cells_under(box.heading, after(box.along), box.across, in_view),
     cells_under(box.heading, box.along, before(box.across), in_view),
     cells_under(box.heading, box.along, after(box.across), in_view),
-  ].filter(cells => not cells.is_empty())
+  ].filter(cells => cells.size >= least_cells)
 
   not sides.is_empty()
     and sides.all(
