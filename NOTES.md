@@ -1,7 +1,14 @@
 # Notes
 
 ## Open questions
-None.
+- Should a dark patch at an end of the scan be a bag, however small it is? By the ticket it isn't,
+  under 150 mm. So once less than that of a black case is left in view at the +x end, the next bag
+  is the first and has no gap, as it is once any bag has left the view.
+- Should a large dark patch keep a bag in the same stretch from riding? A black case that's beside a
+  suitcase, over 100 mm from it, is in that bag's start and end. But the suitcase rides, since one
+  bag has to get the decision that `inspect` gives.
+- Does a bag reach "only" one end if it also reaches a rail's outer edge or the ceiling? It's taken
+  to, so it's `arriving` or `leaving`, and is `cut_off` once it's clear of the ends.
 
 ## Rules that must always hold
 1. The reported box, in whole millimeters, contains every point that was accepted as body.
@@ -20,6 +27,13 @@ None.
 10. Under rays 5 mm apart or less, a speck alone never sends a bag by hand as `partly_unseen`.
 11. A bag that coarse sensors saw to be oversized, in clean air, never rides, whatever close-up of
     its lid is added.
+12. Bag by bag, rules 1 to 11 hold for each bag on its own side of the cuts, except that a good one
+    may wait. The order of the points never changes any report's decision or place.
+13. No bag is sent onto the belt less than `min_gap` behind the one ahead.
+14. Nothing is split without a clear strip between its parts, and nothing but specks goes
+    unreported.
+15. A scan with one bag, clear of both ends, gets the same decision and measurement either way.
+    `inspect` never says `wait`.
 
 ## Other rules
 - A short strap in the air may be taken for a grip, within the limit that README.md gives.
@@ -69,3 +83,19 @@ None.
   the belt is clear.
 - A tub has to fit the body only, since stragglers are tucked in. A strap that's body may be stiff,
   so it has to fit too.
+
+## Other rules, bag by bag
+- A strip is clear if what was seen leaves 115 mm of it free.
+- Clear strips are found with the whole scan's dust and noise, and each bag is judged with those of
+  its own side. If that finds stragglers that leave under 100 mm between two bags, they're one.
+- With nothing solid in the scan, the body doesn't limit how far dust raises a speck's company.
+- A dark patch is measured along and across the belt, in whole cells. 14 cells count as 150 mm, and
+  a bag's start and end take in one cell more than the patch.
+- What's unseen in the outermost 30 mm along a rail is no dark patch, so black rails don't join
+  bags. In the 30 mm at an end, it's one only if it goes farther in or touches a body or straggler.
+- A bag reaches an end if anything in its stretch is in the outermost 10 mm cell there, even a dark
+  patch. A stretch that does is a bag if it has a straggler anywhere.
+- A bag that reaches both ends goes by hand, as `no_body`, for its size or as `cut_off`.
+- A bag with nothing solid is `arriving` or `leaving` like any other. The one report of a scan with
+  no bag never is, and its start and end take in all that isn't clear.
+- A speck that's exactly on a cut goes with the front bag.
