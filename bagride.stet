@@ -47,6 +47,8 @@ pub fn inspect(scan: Scan, limits: Limits = Limits {}) -> Report {
     result.decision.handling is :by_hand
   }
 
+  claim result.decision.handling is not :wait
+
   // Each point that `add` kept ends as body, a straggler or a counted speck.
   claim if result.measurement is some(bag) { bag.accounts_for(scan.spots) }
 

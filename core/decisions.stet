@@ -18,6 +18,8 @@ pub data Limits {
   max_roundness: Percent = 65,
   min_seen_percent: Percent = 90,
   max_speck_percent: Percent = 5,
+  // The room that the sorter needs between a bag and the one ahead.
+  min_gap: Int = 300,
 }
 
 // The facts that a decision rests on. Lengths are in millimeters.
@@ -49,6 +51,7 @@ pub table Handling | words: Str {
   belt             | "ride the belt"
   tub              | "use a tub"
   by_hand          | "carry by hand"
+  wait             | "hold it and scan again"
 }
 
 pub table Reason | words: Str {
@@ -65,6 +68,9 @@ pub table Reason | words: Str {
   straggler      | "a strap or a handle could snag"
   round          | "it could roll"
   too_small      | "it's too small"
+  arriving       | "it's still coming into view"
+  leaving        | "it's passing out of view"
+  too_close      | "it's too close to the bag ahead"
 }
 
 pub data Decision { handling: Handling, reason: Reason }
@@ -113,6 +119,7 @@ pub fn decide(found: Findings, limits: Limits) -> Decision {
   claim (result.handling is :belt) == may_ride(found, limits)
   claim (result.handling is :tub) == needs_tub(found, limits)
   claim (result.handling is :belt) == (result.reason is :fits)
+  claim result.handling is not :wait
 
   // A body that's oversized in a poor scan would be oversized in a good one too.
   if excess(found.body, limits.largest) is some(reason) { return by_hand(reason) }
@@ -130,7 +137,38 @@ pub fn decide(found: Findings, limits: Limits) -> Decision {
   Decision { handling: :belt, reason: :fits }
 }
 
+// Which ends of the scan a bag reaches. The belt runs from the rear to the front, toward +x.
+pub type Ends = neither | rear | front | both
+
+// Decides for one bag of a stream. It has no findings if nothing solid was seen, and no gap if it's
+// the first.
+pub fn decide_in_stream(found: Findings?, ends: Ends, gap: Int?, limits: Limits) -> Decision {
+  spec has_room = not (gap is some(mm) and mm < limits.min_gap)
+  spec is_good = ends is :neither and found is some(bag) and may_ride(bag, limits)
+  spec is_oversized = found is some(bag) and not is_within(bag.body, limits.largest)
+  claim (result.handling is :belt) == (is_good and has_room)
+  claim (result.handling is :tub)
+    == (ends is :neither and found is some(bag) and needs_tub(bag, limits))
+  claim (result.handling is :wait)
+    == ((is_good and not has_room) or (ends is :rear and not is_oversized))
+
+  if found is some(bag) and excess(bag.body, limits.largest) is some(reason) {
+    return by_hand(reason)
+  }
+
+  if ends is :rear { return wait(:arriving) }
+  if ends is :front { return by_hand(:leaving) }
+  findings = found else return by_hand(:no_body)
+  if ends is :both { return by_hand(:cut_off) }
+
+  decision = decide(findings, limits)
+  is_too_close = gap is some(mm) and mm < limits.min_gap
+  if decision.handling is :belt and is_too_close { wait(:too_close) } else { decision }
+}
+
 pub fn by_hand(reason: Reason) -> Decision { Decision { handling: :by_hand, reason } }
+
+fn wait(reason: Reason) -> Decision { Decision { handling: :wait, reason } }
 
 fn excess(size: Dimensions, limit: Dimensions) -> Reason? {
   if size.length > limit.length { return :too_long }

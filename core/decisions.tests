@@ -61,3 +61,31 @@ test "a bag that could jam gets a tub, if it fits in one" {
 }
 
 expect "{decide(plain, Limits {})}" == "ride the belt: it's a good size and shape"
+
+fn in_stream(found: Findings?, ends: Ends, gap: Int?) -> (Handling, Reason) {
+  decision = decide_in_stream(found, ends, gap, Limits {})
+  (decision.handling, decision.reason)
+}
+
+test "a good bag waits if its gap is under the limit" {
+  expect in_stream(plain, :neither, each(none, some(300))) == (:belt, :fits)
+  expect in_stream(plain, :neither, 299) == (:wait, :too_close)
+}
+
+test "any other is told what it needs, whatever its gap" {
+  expect in_stream(Findings { ..plain, roundness: 66 }, :neither, 100) == (:tub, :round)
+  expect in_stream(Findings { ..plain, is_cut_off: true }, :neither, 100) == (:by_hand, :cut_off)
+  expect in_stream(none, :neither, 100) == (:by_hand, :no_body)
+}
+
+test "a bag at one end is arriving or leaving, unless its body is already oversized" {
+  found = each(none, some(Findings { ..plain, is_cut_off: true, roundness: 100 }))
+  expect in_stream(found, :rear, 100) == (:wait, :arriving)
+  expect in_stream(found, :front, none) == (:by_hand, :leaving)
+  expect in_stream(sized(600, 400, 501), each(Ends.all), none) == (:by_hand, :too_tall)
+}
+
+test "one at both ends goes by hand" {
+  expect in_stream(plain, :both, none) == (:by_hand, :cut_off)
+  expect in_stream(none, :both, none) == (:by_hand, :no_body)
+}
