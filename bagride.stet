@@ -11,6 +11,7 @@ import ./core/measurements
 import ./core/poses
 import ./core/scans
 import ./core/shapes
+import ./core/sides { Side }
 
 // What goes in.
 pub type BadPose = poses.BadPose
@@ -83,7 +84,7 @@ pub fn inspect(scan: Scan, limits: Limits = Limits {}) -> Report {
   }
 
   // These two are steps toward `order_is_ignored`.
-  claim measurements.is_outcome(scan, result.measurement)
+  claim measurements.is_outcome(scan, Side {}, result.measurement)
   claim result.decision == match result.measurement {
     some(bag) => decisions.decide(bag.findings, limits)
     none => decisions.by_hand(:no_body)
@@ -110,7 +111,7 @@ pub proof fn order_is_ignored(a: Scan, b: Scan, limits: Limits) {
   }
 
   if inspect(a, limits) returns one and inspect(b, limits) returns other {
-    measurements.outcome_ignores_order(a, b, one.measurement, other.measurement)
+    measurements.outcome_ignores_order(a, b, Side {}, one.measurement, other.measurement)
   }
 }
 

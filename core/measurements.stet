@@ -13,6 +13,7 @@ import ./parts {
 import ./scans { Belt, Scan }
 import ./shapes { Percent }
 import ./sharing
+import ./sides { Side }
 import ./sight { Sight, is_at_edge, is_dark_trail, is_under, survey }
 import ./snug
 import ./spacing { is_fine_around }
@@ -100,8 +101,13 @@ spec fn is_finely_seen(scan: Scan, box: Bounds) -> Bool {
 
 // Says that the possible box is over each dark patch that touches the body or a straggler.
 pub spec fn Measurement.allows_for_the_dark(self, scan: Scan) -> Bool {
+  @allows_for_the_dark_on(scan, Side {})
+}
+
+// The same for the patches on one side of the cuts.
+internal spec fn Measurement.allows_for_the_dark_on(self, scan: Scan, side: Side) -> Bool {
   every spot: Spot, trail: List<Size> {
-    if (@body.has(spot) or @stragglers.has(spot)) and is_dark_trail(scan, spot, trail) {
+    if (@body.has(spot) or @stragglers.has(spot)) and is_dark_trail(scan, side, spot, trail) {
       every cell in trail { is_under(@possible_box, scan.layout, cell) }
     }
   }
@@ -117,14 +123,15 @@ pub spec fn Measurement.is_clear_of_edges(self, scan: Scan) -> Bool {
 // A bag that comes this close to the ceiling may go on above it.
 const headroom_mm = 20
 
-// Returns none if the scan shows nothing solid.
-pub fn measure(scan: Scan) -> Measurement? {
+// Returns none if the scan shows nothing solid. For one bag of a stream, pass the scan that's
+// `within` its side.
+pub fn measure(scan: Scan, side: Side = Side {}) -> Measurement? {
   claim if result is some(bag) { bag.accounts_for(scan.spots) }
   claim if result is some(bag) { bag.leaves_out_only_dust(scan) }
   claim if result is some(bag) { bag.allows_for_faint_parts(scan) }
-  claim if result is some(bag) { bag.allows_for_the_dark(scan) }
+  claim if result is some(bag) { bag.allows_for_the_dark_on(scan, side) }
   claim if result is some(bag) { bag.findings.is_cut_off or bag.is_clear_of_edges(scan) }
-  claim is_outcome(scan, result)
+  claim is_outcome(scan, side, result)
 
   (heights, belt_seen) = (scan.heights(), scan.belt_seen())
   fringe = fringe_of(heights, scan.belt)
@@ -144,7 +151,7 @@ pub fn measure(scan: Scan) -> Measurement? {
     parts.list_body(scan.spots, edit body)
     (
       shape_of(parts.outline, parts.top, heights, solid, runs, scan.belt),
-      look_around(parts, solid, runs, fringe, scan, edit stragglers),
+      look_around(parts, solid, runs, fringe, scan, side, edit stragglers),
     )
   } else {
     body.reserve_exact(sharing.room_for(scan.spots.size))
@@ -152,7 +159,7 @@ pub fn measure(scan: Scan) -> Measurement? {
       () => parts.list_body(scan.spots, edit body),
       () => parallel.both_complete(
         () => shape_of(parts.outline, parts.top, heights, solid, runs, scan.belt),
-        () => look_around(parts, solid, runs, fringe, scan, edit stragglers),
+        () => look_around(parts, solid, runs, fringe, scan, side, edit stragglers),
       ),
     )
 
@@ -185,8 +192,8 @@ pub fn measure(scan: Scan) -> Measurement? {
 
   bag = Measurement { body, box, stragglers, overall_box, possible_box, speck_count, findings }
   prove bag.is_split_of(scan.spots, solid, grids.area(runs), fringe)
-  prove follows_from(bag, scan, parts, heights, belt_seen, solid, runs, fringe)
-  proof poor_sight_is_found(bag, scan, heights, solid, grids.area(runs), fringe, sight)
+  prove follows_from(bag, scan, side, parts, heights, belt_seen, solid, runs, fringe)
+  proof poor_sight_is_found(bag, scan, side, heights, solid, grids.area(runs), fringe, sight)
   proof nothing_is_lost(bag, scan.spots, solid, grids.area(runs), fringe)
   proof faint_parts_are_held(bag, scan, solid, grids.area(runs), fringe, belt_seen, seen_box)
   proof only_dust_is_outside(bag, scan, solid, grids.area(runs), fringe)
@@ -278,6 +285,7 @@ fn look_around(
   runs: [Run],
   fringe: Fringe,
   scan: Scan,
+  side: Side,
   edit stragglers: List<Spot>,
 ) -> Sight {
   proved require every index in parts.loose { index < scan.spots.size }
@@ -289,11 +297,11 @@ fn look_around(
       fringe,
     )
 
-  claim is_sight_of(result, solid, stragglers, scan)
+  claim is_sight_of(result, solid, stragglers, scan, side)
   claim if sight.are_from(scan, solid, stragglers) {
-    result.has_looked_around(scan, solid, stragglers)
+    result.has_looked_around(scan, side, solid, stragglers)
   }
 
   stragglers.extend(parts.stragglers(scan.spots, grids.area(runs), fringe))
-  survey(solid, stragglers, scan)
+  survey(solid, stragglers, scan, side)
 }

@@ -5,6 +5,7 @@ import ./grids { Grid, Layout }
 import ./poses { Point, Pose }
 import ./rows { lanes }
 import ./sharing { share_count }
+import ./sides { Side }
 import ./sieves { Maps, Sieve, Zone, full_count }
 
 part proofs/scans
@@ -36,7 +37,7 @@ internal fn Belt.zone(self) -> Zone {
   }
 }
 
-// The points of one bag, from any number of sensors.
+// The points of one look at the belt, from any number of sensors.
 pub type Scan {
   pub readonly belt: Belt,
   // Whatever is neither belt nor rail.
@@ -99,6 +100,11 @@ pub spec fn Belt.count_seen(self, rays: [Ray], cell: Int) -> Int {
   claim 0 <= result <= full_count and (result > 0) == @is_seen_by(rays, cell)
 
   min(rays.count(ray => Sieve(ray.pose, @zone()).shows_belt(ray.point, cell)), full_count)
+}
+
+// The points whose spots are on a side, and those that show the belt or a rail in its cells.
+internal spec fn Belt.rays_within(self, rays: [Ray], side: Side) -> [Ray] {
+  rays.filter(ray => Sieve(ray.pose, @zone()).is_on(side, ray.point))
 }
 
 // One core's share of the work.
@@ -214,6 +220,24 @@ fn Share.sift_strips(edit self, share_index: Int, sieve: Sieve, points: [Point])
     @ends[turn + 1] = @spots.size
     proof one_more_strip(before, self, share_index, turn, sieve, points, old @maps)
   }
+}
+
+// What was seen on one side of the cuts.
+internal fn Scan.within(self, side: Side) -> Scan {
+  claim result.belt == @belt and result.spots == @spots.filter(spot => side.has(spot))
+  claim identical(result.rays, @belt.rays_within(@rays, side))
+
+  spots = @spots.filter(spot => side.has(spot))
+  var heights = Grid(@layout), belt_seen = @belt_seen()
+  for spot in spots {
+    edit height = heights.cells[@layout.cell_of(spot)]
+    height = max(height, spot.z)
+  }
+
+  side.fill_beyond(edit belt_seen, 0)
+  maps = Maps { heights: heights.cells, belt_seen: belt_seen.cells.map(count => u8(count)) }
+  spec rays = @belt.rays_within(@rays, side)
+  Scan { belt: @belt, spots, layout: @layout, shares: [Share { maps }], rays: proof_only(rays) }
 }
 
 // The height of the highest spot in each cell.

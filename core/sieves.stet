@@ -9,6 +9,7 @@ import ./boxes { Spot }
 import ./grids { Layout, cell_ticks }
 import ./poses { Point, Pose, nearest_tick }
 import ./rows { Row, lanes }
+import ./sides { Side }
 
 part proofs/sieves
 
@@ -121,6 +122,10 @@ internal spec fn Sieve.spots_of(self, points: [Point]) -> [Spot] {
 // Says that the point shows the belt or a rail in this cell.
 internal spec fn Sieve.shows_belt(self, point: Point, cell: Int) -> Bool {
   cell < dropped and @fate_of(point) == cell
+}
+
+internal spec fn Sieve.is_on(self, side: Side, point: Point) -> Bool {
+  if @keeps(point) { side.has(@pose.place(point)) } else { side.has_cell(@layout, @fate_of(point)) }
 }
 
 internal spec fn Sieve.belt_count(self, points: [Point], cell: Int) -> Int {

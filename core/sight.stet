@@ -8,6 +8,7 @@ import ./boxes { Bounds, Spot, ticks_per_mm }
 import ./grids { Grid, Layout, Run, cell_ticks }
 import ./scans { Belt, Scan }
 import ./shapes { Percent }
+import ./sides { Side }
 
 part proofs/sight
 
@@ -21,27 +22,28 @@ pub data Sight {
   reaches_edge: Bool,
 }
 
-// Says that no point in this cell was kept, or showed the belt or a rail.
-spec fn is_blank(scan: Scan, cell: Int) -> Bool {
-  not (any spot in scan.spots { scan.layout.cell_of(spot) == cell })
+// Says that this cell is on the side, and no point in it was kept, or showed the belt or a rail.
+spec fn is_blank(scan: Scan, side: Side, cell: Int) -> Bool {
+  side.has_cell(scan.layout, cell)
+    and not (any spot in scan.spots { scan.layout.cell_of(spot) == cell })
     and not scan.belt.is_seen_by(scan.rays, cell)
 }
 
 // Says that a cell is in a blank square of 30 mm, which is 30 mm or more inside the scanned area.
-spec fn is_dark(scan: Scan, cell: Int) -> Bool {
+spec fn is_dark(scan: Scan, side: Side, cell: Int) -> Bool {
   any middle: Int {
     scan.layout.is_inward(middle, 4)
       and scan.layout.touches(middle, cell)
       and (every other: Int {
-        if scan.layout.touches(middle, other) { is_blank(scan, other) }
+        if scan.layout.touches(middle, other) { is_blank(scan, side, other) }
       })
   }
 }
 
 // Says that these cells are dark, and lead away from a spot a step at a time.
-pub spec fn is_dark_trail(scan: Scan, from: Spot, trail: [Size]) -> Bool {
+pub spec fn is_dark_trail(scan: Scan, side: Side, from: Spot, trail: [Size]) -> Bool {
   is_trail(scan.layout, scan.layout.cell_of(from), trail)
-    and (every cell in trail { is_dark(scan, cell) })
+    and (every cell in trail { is_dark(scan, side, cell) })
 }
 
 spec fn is_trail(layout: Layout, first: Int, trail: [Size]) -> Bool {
@@ -72,14 +74,20 @@ pub spec fn is_at_edge(layout: Layout, spot: Spot) -> Bool {
 }
 
 // `solid` must have a cell that isn't 0.
-pub fn survey(solid: Grid, stragglers: [Spot], scan: Scan) -> Sight {
-  claim if are_from(scan, solid, stragglers) { result.has_looked_around(scan, solid, stragglers) }
+pub fn survey(solid: Grid, stragglers: [Spot], scan: Scan, side: Side = Side {}) -> Sight {
+  claim if are_from(scan, solid, stragglers) {
+    result.has_looked_around(scan, side, solid, stragglers)
+  }
 
-  (bag, belt_seen) = (with_stragglers(solid, stragglers), scan.belt_seen())
+  bag = with_stragglers(solid, stragglers)
+
+  // Whatever is past a cut goes with another bag, so for this one the belt is bare there.
+  var belt_seen = scan.belt_seen()
+  side.fill_beyond(edit belt_seen, 1)
   spec seen = belt_seen
   sight = survey_map(bag, belt_seen, scan.belt)
   proof if are_from(scan, solid, stragglers) {
-    map_shows_scan(sight, scan, solid, stragglers, bag, seen)
+    map_shows_scan(sight, scan, side, solid, stragglers, bag, seen)
   }
 
   sight

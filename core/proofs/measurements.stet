@@ -187,6 +187,7 @@ proof fn faint_parts_are_held(
 proof fn poor_sight_is_found(
   bag: Measurement,
   scan: Scan,
+  side: Side,
   heights: Grid,
   solid: Grid,
   area: Int,
@@ -196,30 +197,31 @@ proof fn poor_sight_is_found(
   require heights.is_map_of(scan.spots), heights.layout == scan.layout, solid.layout == scan.layout
   require solid.keeps_holes_of(heights), bag.is_split_of(scan.spots, solid, area, fringe)
   require not sight.are_from(scan, solid, bag.stragglers)
-    or seen.has_looked_around(scan, solid, bag.stragglers)
+    or seen.has_looked_around(scan, side, solid, bag.stragglers)
   require every spot in seen.unseen { bag.possible_box.is_over(spot.x, spot.y) }
   require bag.findings.is_cut_off
     or (not seen.reaches_edge and bag.overall_box.up.high < scan.belt.ceiling - 20)
-  claim bag.allows_for_the_dark(scan)
+  claim bag.allows_for_the_dark_on(scan, side)
   claim bag.findings.is_cut_off or bag.is_clear_of_edges(scan)
 
   sight.solid_is_from_spots(scan, heights, solid, bag.stragglers)
   prove every spot in bag.body { sight.is_on_bag(solid, bag.stragglers, spot) }
-  sight.box_is_over_trails(bag.possible_box, seen, scan, solid, bag.stragglers)
+  sight.box_is_over_trails(bag.possible_box, seen, scan, side, solid, bag.stragglers)
 }
 
 // The order of the points.
 
-spec fn is_sight_of(seen: Sight, solid: Grid, stragglers: [Spot], scan: Scan) -> Bool {
+spec fn is_sight_of(seen: Sight, solid: Grid, stragglers: [Spot], scan: Scan, side: Side) -> Bool {
   stragglers.size <= 1 << 48
-    and survey(solid, stragglers, scan) returns _
-    and survey(solid, stragglers, scan) == seen
+    and survey(solid, stragglers, scan, side) returns _
+    and survey(solid, stragglers, scan, side) == seen
 }
 
 // The steps that `measure` takes once it has the parts.
 spec fn follows_from(
   bag: Measurement,
   scan: Scan,
+  side: Side,
   found: Parts,
   heights: Grid,
   belt_seen: Grid,
@@ -237,13 +239,13 @@ spec fn follows_from(
         fringe,
         belt_seen,
       ) returns _
-      and survey(solid, bag.stragglers, scan) returns _
+      and survey(solid, bag.stragglers, scan, side) returns _
       and scan.layout.count_patches(runs) returns _) {
     return false
   }
 
   (box, trunk, roundness) = shape_of(found.outline, found.top, heights, solid, runs, scan.belt)
-  (seen, piece_count) = (survey(solid, bag.stragglers, scan), scan.layout.count_patches(runs))
+  (seen, piece_count) = (survey(solid, bag.stragglers, scan, side), scan.layout.count_patches(runs))
   seen_box = with_faint_parts(bag.overall_box, loose_of(solid, scan.spots), fringe, belt_seen)
   bag.stragglers
       == stragglers_among(loose_of(solid, scan.spots), scan.spots.size, grids.area(runs), fringe)
@@ -264,7 +266,7 @@ spec fn follows_from(
 
 // Says that the outcome is what `measure`'s steps give, and that each of them returns. Two scans
 // can then be compared a step at a time.
-pub spec fn is_outcome(scan: Scan, outcome: Measurement?) -> Bool {
+pub spec fn is_outcome(scan: Scan, side: Side, outcome: Measurement?) -> Bool {
   opaque
   if not (scan.heights() returns _ and scan.belt_seen() returns _) { return false }
   (heights, belt_seen) = (scan.heights(), scan.belt_seen())
@@ -279,7 +281,7 @@ pub spec fn is_outcome(scan: Scan, outcome: Measurement?) -> Bool {
   found = separate(scan.spots, heights, solid, runs)
   bag = outcome else return found.loose.size == scan.spots.size
   found.loose.size != scan.spots.size
-    and follows_from(bag, scan, found, heights, belt_seen, solid, runs, fringe)
+    and follows_from(bag, scan, side, found, heights, belt_seen, solid, runs, fringe)
 }
 
 proof fn faint_parts_ignore_order(
@@ -304,8 +306,17 @@ proof fn faint_parts_ignore_order(
   )
 }
 
-pub proof fn outcome_ignores_order(a: Scan, b: Scan, one: Measurement?, other: Measurement?) {
-  require a.belt == b.belt, is_permutation(a.rays, b.rays), is_outcome(a, one), is_outcome(b, other)
+pub proof fn outcome_ignores_order(
+  a: Scan,
+  b: Scan,
+  side: Side,
+  one: Measurement?,
+  other: Measurement?,
+) {
+  require a.belt == b.belt,
+    is_permutation(a.rays, b.rays),
+    is_outcome(a, side, one),
+    is_outcome(b, side, other)
   claim one?.findings == other?.findings
     and one?.box == other?.box
     and one?.overall_box == other?.overall_box
@@ -322,8 +333,8 @@ pub proof fn outcome_ignores_order(a: Scan, b: Scan, one: Measurement?, other: M
       (separate(a.spots, heights, solid, runs), separate(b.spots, heights, solid, runs))
     parts.parts_ignore_order(first, second, a.spots, b.spots, heights, solid, 0, fringe)
     if one is some(bag) and other is some(twin) {
-      prove follows_from(bag, a, first, heights, a.belt_seen(), solid, runs, fringe)
-        and follows_from(twin, b, second, heights, a.belt_seen(), solid, runs, fringe)
+      prove follows_from(bag, a, side, first, heights, a.belt_seen(), solid, runs, fringe)
+        and follows_from(twin, b, side, second, heights, a.belt_seen(), solid, runs, fringe)
       parts.parts_ignore_order(
         first,
         second,
@@ -347,7 +358,7 @@ pub proof fn outcome_ignores_order(a: Scan, b: Scan, one: Measurement?, other: M
         fringe,
         a.belt_seen(),
       )
-      sight.survey_ignores_order(solid, bag.stragglers, twin.stragglers, a, b)
+      sight.survey_ignores_order(solid, bag.stragglers, twin.stragglers, a, b, side)
     }
   }
 }

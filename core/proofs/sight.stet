@@ -185,9 +185,15 @@ pub spec fn is_on_bag(solid: Grid, stragglers: [Spot], spot: Spot) -> Bool {
   solid.at(solid.layout.cell_of(spot)) != 0 or stragglers.has(spot)
 }
 
-pub spec fn Sight.has_looked_around(self, scan: Scan, solid: Grid, stragglers: [Spot]) -> Bool {
+pub spec fn Sight.has_looked_around(
+  self,
+  scan: Scan,
+  side: Side,
+  solid: Grid,
+  stragglers: [Spot],
+) -> Bool {
   (every spot: Spot, trail: List<Size> {
-    if is_on_bag(solid, stragglers, spot) and is_dark_trail(scan, spot, trail) {
+    if is_on_bag(solid, stragglers, spot) and is_dark_trail(scan, side, spot, trail) {
       every cell in trail { has_corners(@unseen, scan.layout, cell) }
     }
   })
@@ -196,14 +202,18 @@ pub spec fn Sight.has_looked_around(self, scan: Scan, solid: Grid, stragglers: [
     })
 }
 
-spec fn is_belt_map(belt_seen: Grid, scan: Scan) -> Bool {
+spec fn is_belt_map(belt_seen: Grid, scan: Scan, side: Side) -> Bool {
   belt_seen.layout == scan.layout
     and belt_seen.is_whole()
-    and (every cell, value in belt_seen.cells { value == scan.belt.count_seen(scan.rays, cell) })
+    and (every cell, value in belt_seen.cells {
+      value
+        == if side.has_cell(scan.layout, cell) { scan.belt.count_seen(scan.rays, cell) } else { 1 }
+    })
 }
 
 proof fn dark_is_blind(
   scan: Scan,
+  side: Side,
   solid: Grid,
   stragglers: [Spot],
   bag: Grid,
@@ -212,8 +222,8 @@ proof fn dark_is_blind(
 ) {
   require are_from(scan, solid, stragglers),
     is_bag_map(bag, solid, stragglers),
-    is_belt_map(belt_seen, scan),
-    is_dark(scan, cell)
+    is_belt_map(belt_seen, scan, side),
+    is_dark(scan, side, cell)
   claim is_blind(bag, belt_seen, cell) and scan.layout.is_inward(cell, 3)
 
   layout = scan.layout
@@ -221,7 +231,7 @@ proof fn dark_is_blind(
     if layout.is_inward(middle, 4)
         and layout.touches(middle, cell)
         and (every other: Int {
-          if layout.touches(middle, other) { is_blank(scan, other) }
+          if layout.touches(middle, other) { is_blank(scan, side, other) }
         }) {
       is_blind(bag, belt_seen, cell) and layout.is_inward(cell, 3)
     }
@@ -238,6 +248,7 @@ proof fn dark_is_blind(
 proof fn map_shows_scan(
   sight: Sight,
   scan: Scan,
+  side: Side,
   solid: Grid,
   stragglers: [Spot],
   bag: Grid,
@@ -245,9 +256,9 @@ proof fn map_shows_scan(
 ) {
   require are_from(scan, solid, stragglers),
     is_bag_map(bag, solid, stragglers),
-    is_belt_map(belt_seen, scan)
+    is_belt_map(belt_seen, scan, side)
   require not can_survey(bag, belt_seen) or sight.has_surveyed(bag, belt_seen)
-  claim sight.has_looked_around(scan, solid, stragglers)
+  claim sight.has_looked_around(scan, side, solid, stragglers)
 
   layout = scan.layout
   prove can_survey(bag, belt_seen)
@@ -258,12 +269,12 @@ proof fn map_shows_scan(
   }
 
   prove every spot: Spot, trail: List<Size> {
-    if is_on_bag(solid, stragglers, spot) and is_dark_trail(scan, spot, trail) {
+    if is_on_bag(solid, stragglers, spot) and is_dark_trail(scan, side, spot, trail) {
       every cell in trail { has_corners(sight.unseen, layout, cell) }
     }
   } by {
     prove every cell in trail { is_blind(bag, belt_seen, cell) and layout.is_inward(cell, 3) } by {
-      dark_is_blind(scan, solid, stragglers, bag, belt_seen, cell)
+      dark_is_blind(scan, side, solid, stragglers, bag, belt_seen, cell)
     }
 
     if trail.size > 0 {
@@ -276,13 +287,14 @@ pub proof fn box_is_over_trails(
   box: Bounds,
   sight: Sight,
   scan: Scan,
+  side: Side,
   solid: Grid,
   stragglers: [Spot],
 ) {
-  require sight.has_looked_around(scan, solid, stragglers),
+  require sight.has_looked_around(scan, side, solid, stragglers),
     every spot in sight.unseen { box.is_over(spot.x, spot.y) }
   claim every spot: Spot, trail: List<Size> {
-    if is_on_bag(solid, stragglers, spot) and is_dark_trail(scan, spot, trail) {
+    if is_on_bag(solid, stragglers, spot) and is_dark_trail(scan, side, spot, trail) {
       every cell in trail { is_under(box, scan.layout, cell) }
     }
   }
@@ -296,9 +308,11 @@ pub proof fn survey_ignores_order(
   reordered: List<Spot>,
   a: Scan,
   b: Scan,
+  side: Side,
 ) {
   require is_permutation(some_spots, reordered), a.belt == b.belt, is_permutation(a.rays, b.rays)
-  claim if survey(solid, some_spots, a) returns one and survey(solid, reordered, b) returns other {
+  claim if survey(solid, some_spots, a, side) returns one
+      and survey(solid, reordered, b, side) returns other {
     one == other
   }
 

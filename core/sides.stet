@@ -1,0 +1,41 @@
+// The part of the belt that goes with one bag of a stream.
+
+import ./boxes { Spot }
+import ./grids { Grid, Layout, cell_ticks }
+
+// This is past both ends of every scan.
+const no_cut = 1 << 20
+
+// An x where the belt is cut right across, in ticks.
+pub type Cut = Int where -no_cut <= it <= no_cut
+
+// What's between two cuts. By default it's the whole belt.
+pub data Side { rear: Cut = -no_cut, front: Cut = no_cut }
+
+pub inline fn Side.has(self, spot: Spot) -> Bool { @rear <= spot.x < @front }
+
+// Says that the middle of a cell is on this side.
+pub spec fn Side.has_cell(self, layout: Layout, cell: Int) -> Bool {
+  @rear <= layout.first_x + cell % layout.columns * cell_ticks + cell_ticks / 2 < @front
+}
+
+// Gives this value to each cell that isn't on the side.
+pub fn Side.fill_beyond(self, edit grid: Grid, value: i16) {
+  require grid.cells.size == grid.layout.columns * grid.layout.rows
+  claim grid.layout == old grid.layout and grid.is_whole()
+  claim every cell, now in grid.cells {
+    now == if @has_cell(grid.layout, cell) { (old grid.cells)[cell] } else { value }
+  }
+
+  layout = grid.layout
+  (from, to) = (columns_before(@rear, layout), columns_before(@front, layout))
+  for row in 0..layout.rows {
+    start = row * layout.columns
+    grid.cells[start..start + from].fill(value)
+    grid.cells[start + to..start + layout.columns].fill(value)
+  }
+}
+
+fn columns_before(cut: Cut, layout: Layout) -> Size {
+  (cut - layout.first_x - cell_ticks / 2).ceil_div(cell_ticks).clamp(0, layout.columns)
+}
