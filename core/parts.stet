@@ -20,15 +20,24 @@ pub fn solid_of(heights: Grid, take belt_seen: Grid, fringe: Fringe, belt: Belt)
   claim result.layout == heights.layout and result.cells.size == heights.cells.size
   claim if heights.is_whole() { result.keeps_holes_of(heights) }
 
-  var solid = without_gaps(heights, belt_seen)
-  solid.remove_thin_parts()
+  var solid = wide_parts_of(heights, belt_seen, fringe)
 
   // What lies flat on the belt is thin however wide it is, unless the whole bag is nearly as flat.
-  flat_top = min((belt.clearance + flat_mm) * ticks_per_mm, solid.highest() / 2)
+  solid.clear_up_to(i16(min((belt.clearance + flat_mm) * ticks_per_mm, solid.highest() / 2)))
+  solid
+}
+
+// The same for whatever would be solid with nothing higher beside it.
+pub fn wide_parts_of(heights: Grid, take belt_seen: Grid, fringe: Fringe) -> Grid {
+  claim result.layout == heights.layout and result.cells.size == heights.cells.size
+  claim if heights.is_whole() { result.keeps_holes_of(heights) }
+
+  var wide = without_gaps(heights, belt_seen)
+  wide.remove_thin_parts()
 
   // The gaps between spots of noise were filled too, which could widen a strap until it's solid.
-  solid.clear_up_to(i16(max(flat_top, fringe.belt_top)))
-  solid
+  wide.clear_up_to(i16(fringe.belt_top))
+  wide
 }
 
 // The thickness of a strap or a flap. Its noise may add as much as the clearance.

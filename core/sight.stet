@@ -94,7 +94,7 @@ pub fn survey(solid: Grid, stragglers: [Spot], scan: Scan, side: Side = Side {})
 }
 
 // Has something in each cell that's solid or has a straggler.
-fn with_stragglers(solid: Grid, stragglers: [Spot]) -> Grid {
+pub fn with_stragglers(solid: Grid, stragglers: [Spot]) -> Grid {
   claim is_bag_map(result, solid, stragglers)
 
   var bag = copy solid
@@ -193,6 +193,35 @@ inline fn has_any(cells: [i16]) -> Bool {
   for value in cells { bits |= u16.wrap(value) }
 
   bits != 0
+}
+
+// The cells of each dark patch in a scan, whatever it's near. `bag` is from `with_stragglers`.
+pub fn dark_patches(bag: Grid, take belt_seen: Grid) -> List<List<Size>> {
+  layout = bag.layout
+  (columns, rows) = (layout.columns, layout.rows)
+
+  // A tiny scan would be all rim.
+  rim = min(rim_cells, layout.cells_from_edge(rows / 2 * columns + columns / 2))
+
+  // Otherwise a gap between rays could run along a rail, and join every bag's patches.
+  var blind = blind_cells(bag, belt_seen)
+  blind.cells[..(grids.border + rim) * columns].fill(0)
+  blind.cells[(rows - grids.border - rim) * columns..].fill(0)
+
+  var patches = List<List<Size>>()
+  for run in blind.runs() {
+    if blind.cells[run.start] != 0 { patches.push(blind.take_patch(run.start)) }
+  }
+
+  patches.retain(
+    patch => patch.any(cell => layout.cells_from_edge(cell) >= rim or is_beside(bag, cell))
+  )
+  patches
+}
+
+fn is_beside(bag: Grid, cell: Size) -> Bool {
+  row = bag.layout.columns
+  [cell - row, cell, cell + row].any(middle => has_any(bag.cells[middle - 1..middle + 2]))
 }
 
 // Has a 1 where neither the bag nor the belt was seen, apart from the gaps between rays.

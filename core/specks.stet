@@ -11,7 +11,7 @@ const cube_ticks = 20 * ticks_per_mm
 pub const least_company = 3
 
 // With this much it's never taken for dust, whatever else is in the scan.
-const ample_company = 8
+pub const ample_company = 8
 
 // The company that dust seldom has by chance, in a scan with this many lonely spots.
 table more_than_dust(lonely_count: Size) -> Int {

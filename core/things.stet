@@ -1,0 +1,120 @@
+// Finds where along the belt a scan shows anything but specks.
+
+import ./boxes { Span, Spot, ticks_per_mm }
+import ./fringes { Fringe, fringe_of }
+import ./grids { Grid, Layout, cell_mm, cell_ticks }
+import ./parts { separate, wide_parts_of }
+import ./scans { Belt, Scan }
+import ./sight { dark_patches, with_stragglers }
+import ./specks { ample_company }
+
+pub type Kind = solid | straggler | small_patch | large_patch
+
+// Its span is along the belt, in millimeters. It goes up to an end of the scan just if the thing is
+// in the outermost cell there.
+pub data Thing { kind: Kind, span: Span }
+
+// The ends of the scan, rounded outward.
+pub fn span_of(belt: Belt) -> Span {
+  Span { low: -belt.length.ceil_div(2), high: belt.length.ceil_div(2) }
+}
+
+pub fn things_in(scan: Scan) -> List<Thing> {
+  (heights, belt_seen) = (scan.heights(), scan.belt_seen())
+  fringe = fringe_of(heights, scan.belt)
+  solid = wide_parts_of(heights, belt_seen, fringe)
+  (body, stragglers) = body_and_stragglers(scan.spots, heights, solid, fringe)
+  things_on(marks_of(body), :solid)
+    + things_on(marks_of(stragglers), :straggler)
+    + things_in_cells(with_stragglers(solid, stragglers), belt_seen, scan.belt)
+}
+
+fn body_and_stragglers(
+  spots: [Spot],
+  heights: Grid,
+  solid: Grid,
+  fringe: Fringe,
+) -> (List<Spot>, List<Spot>) {
+  proved require heights.is_map_of(spots)
+  proved require solid.layout == heights.layout and solid.cells.size == heights.cells.size
+
+  // With no body to show that the rays are coarse, dust is allowed all the company it may have.
+  runs = solid.runs()
+  if runs.is_empty() { return ([], fringe.without_specks(spots, ample_company)) }
+
+  parts = separate(spots, heights, solid, runs)
+  var body = List<Spot>()
+  body.reserve_exact(spots.size - parts.loose.size)
+  parts.list_body(spots, edit body)
+  (body, parts.stragglers(spots, grids.area(runs), fringe))
+}
+
+// There's a mark for each millimeter that a spot could be in. This one's starts at x = 0.
+const origin_mark = 4097
+
+// Marks each millimeter along the belt that's within a tick of a spot.
+fn marks_of(spots: [Spot]) -> List<Bool> {
+  var marks = List.filled(2 * origin_mark, false)
+  for spot in spots {
+    ticks = origin_mark * ticks_per_mm + Int(spot.x)
+    marks[(ticks - 1) / ticks_per_mm] = true
+    marks[ticks / ticks_per_mm] = true
+  }
+
+  marks
+}
+
+// A thing for each run of marks.
+fn things_on(marks: [Bool], kind: Kind) -> List<Thing> {
+  var things = List<Thing>()
+  for at, is_marked in marks {
+    if not is_marked { continue }
+    mm = at - origin_mark
+    if edit things.last() is some(thing) and thing.span.high == mm {
+      thing.span.high = mm + 1
+    } else {
+      things.push(Thing { kind, span: Span { low: mm, high: mm + 1 } })
+    }
+  }
+
+  things
+}
+
+// The dark patches, and a straggler in each outermost column that has any of a bag.
+fn things_in_cells(bag: Grid, belt_seen: Grid, belt: Belt) -> List<Thing> {
+  layout = bag.layout
+  var things = dark_patches(bag, belt_seen).map(cells => patch_of(cells, layout, belt))
+  for column in [grids.border, layout.columns - 1 - grids.border] {
+    if any row in 0..layout.rows { bag.cells[row * layout.columns + column] != 0 } {
+      things.push(Thing { kind: :straggler, span: span_of_columns(column, column, layout, belt) })
+    }
+  }
+
+  things
+}
+
+// A patch that's 150 mm across covers this many whole cells, wherever it lies.
+const large_cells = 14
+
+fn patch_of(cells: [Size], layout: Layout, belt: Belt) -> Thing {
+  (first, last) = range_of(cells.map(cell => cell % layout.columns))
+  (right, left) = range_of(cells.map(cell => cell / layout.columns))
+  is_large = min(last - first, left - right) + 1 >= large_cells
+  Thing {
+    kind: if is_large { :large_patch } else { :small_patch },
+    span: span_of_columns(first, last, layout, belt),
+  }
+}
+
+fn range_of(numbers: [Int]) -> (Int, Int) {
+  (numbers.min() else panic("a patch has cells"), numbers.max() else panic("a patch has cells"))
+}
+
+fn span_of_columns(first: Int, last: Int, layout: Layout, belt: Belt) -> Span {
+  low = (layout.first_x + first * cell_ticks).floor_div(ticks_per_mm)
+  is_at_front = last == layout.columns - 1 - grids.border
+  Span {
+    low,
+    high: if is_at_front { span_of(belt).high } else { low + (last + 1 - first) * cell_mm },
+  }
+}
