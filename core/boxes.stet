@@ -182,7 +182,7 @@ pub spec fn Bounds.is_around(self, inner: Bounds) -> Bool {
     and @up.covers(inner.up)
 }
 
-fn Span.joined(self, other: Span) -> Span {
+internal fn Span.joined(self, other: Span) -> Span {
   Span { low: min(@low, other.low), high: max(@high, other.high) }
 }
 
