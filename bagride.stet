@@ -1,7 +1,8 @@
 // Measures a bag from scanned points, and decides whether it can ride the belt, needs a tub or
 // must go by hand.
 //
-// Make a Scan for each bag, `add` each sensor's points to it, and call `inspect`.
+// Make a Scan, `add` each sensor's points to it, and call `inspect`. If more than one bag may be in
+// view, call `inspect_each`.
 
 pub module
 
@@ -11,7 +12,8 @@ import ./core/measurements
 import ./core/poses
 import ./core/scans
 import ./core/shapes
-import ./core/sides { Side }
+import ./core/sides
+import ./core/streams
 
 // What goes in.
 pub type BadPose = poses.BadPose
@@ -24,6 +26,7 @@ pub type Scan = scans.Scan
 
 // What comes out.
 pub type Bounds = boxes.Bounds
+pub type Cut = sides.Cut
 pub type Decision = decisions.Decision
 pub type Dimensions = boxes.Dimensions
 pub type Findings = decisions.Findings
@@ -33,6 +36,7 @@ pub type HeadingIndex = boxes.HeadingIndex
 pub type Measurement = measurements.Measurement
 pub type Percent = shapes.Percent
 pub type Reason = decisions.Reason
+pub type Side = sides.Side
 pub type Span = boxes.Span
 pub type Spot = boxes.Spot
 
@@ -113,6 +117,39 @@ pub proof fn order_is_ignored(a: Scan, b: Scan, limits: Limits) {
   if inspect(a, limits) returns one and inspect(b, limits) returns other {
     measurements.outcome_ignores_order(a, b, Side {}, one.measurement, other.measurement)
   }
+}
+
+// One bag of a stream. Lengths are in millimeters.
+pub data BagReport {
+  decision: Decision,
+  measurement: Measurement?,
+  // The x of its rear and of its front.
+  start: Int,
+  end: Int,
+  // From its front to the rear of the bag ahead. The first has none.
+  gap: Int?,
+  // The part of the belt that it was judged on.
+  side: Side,
+}
+
+// Tells apart the bags in a scan, and decides how each is handled. The belt runs toward +x, and the
+// front one comes first.
+pub fn inspect_each(scan: Scan, limits: Limits = Limits {}) -> List<BagReport> {
+  var reports = List<BagReport>()
+  for bag in take streams.bags_in(scan) {
+    gap = reports.last().map(ahead => ahead.start - bag.span.high)
+    decision = decisions.decide_in_stream(bag.measurement?.findings, bag.ends, gap, limits)
+    reports.push(BagReport {
+      decision,
+      measurement: take bag.measurement,
+      start: bag.span.low,
+      end: bag.span.high,
+      gap,
+      side: bag.side,
+    })
+  }
+
+  reports
 }
 
 // Says that a box fits in an upright space, one way around or the other.

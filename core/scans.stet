@@ -226,6 +226,9 @@ fn Share.sift_strips(edit self, share_index: Int, sieve: Sieve, points: [Point])
 internal fn Scan.within(self, side: Side) -> Scan {
   claim result.belt == @belt and result.spots == @spots.filter(spot => side.has(spot))
   claim identical(result.rays, @belt.rays_within(@rays, side))
+  claim if side == Side {} { identical(result, self) }
+
+  if side == Side {} { return self }
 
   spots = @spots.filter(spot => side.has(spot))
   var heights = Grid(@layout), belt_seen = @belt_seen()

@@ -10,17 +10,25 @@ const no_cut = 1 << 20
 pub type Cut = Int where -no_cut <= it <= no_cut
 
 // What's between two cuts. By default it's the whole belt.
-pub data Side { rear: Cut = -no_cut, front: Cut = no_cut }
+pub data Side { rear: Cut = -no_cut, front: Cut = no_cut } where rear <= front
+
+// The cuts and the sides are both in order from the front.
+pub fn between(cuts: [Cut]) -> List<Side> {
+  List.filled_by(cuts.size + 1, i => Side {
+    rear: if i < cuts.size { cuts[i] } else { -no_cut },
+    front: if i > 0 { cuts[i - 1] } else { no_cut },
+  })
+}
 
 pub inline fn Side.has(self, spot: Spot) -> Bool { @rear <= spot.x < @front }
 
 // Says that the middle of a cell is on this side.
-pub spec fn Side.has_cell(self, layout: Layout, cell: Int) -> Bool {
+internal spec fn Side.has_cell(self, layout: Layout, cell: Int) -> Bool {
   @rear <= layout.first_x + cell % layout.columns * cell_ticks + cell_ticks / 2 < @front
 }
 
 // Gives this value to each cell that isn't on the side.
-pub fn Side.fill_beyond(self, edit grid: Grid, value: i16) {
+internal fn Side.fill_beyond(self, edit grid: Grid, value: i16) {
   require grid.cells.size == grid.layout.columns * grid.layout.rows
   claim grid.layout == old grid.layout and grid.is_whole()
   claim every cell, now in grid.cells {

@@ -1,8 +1,8 @@
 import ../made_up { Rig, Solid }
 import ./measurements { measure }
 
-test "a cell is on the side that has its middle" (rear: i16, front: i16) {
-  side = Side { rear: rear / 16, front: front / 16 }
+test "a cell is on the side that has its middle" (a: i16, b: i16) {
+  side = Side { rear: min(a, b) / 16, front: max(a, b) / 16 }
   var grid = Grid(Layout(1601, 200))
   side.fill_beyond(edit grid, 7)
   for cell, value in grid.cells {

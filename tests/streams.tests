@@ -1,0 +1,125 @@
+// Tries bags that follow one another.
+
+import bagride { BagReport, Belt, Handling, Limits, Reason, Scan, inspect, inspect_each }
+import ../made_up { Rig, Solid }
+
+const rig = Rig { spacing: 5.0, dust: 0.0 }
+const long_rig = Rig { ..rig, belt: Belt { length: 3000 } }
+
+fn cabin(x: F64) -> Solid {
+  Solid { length: 550.0, width: 380.0, height: 220.0, radius: 30.0, x }
+}
+
+fn suitcase(x: F64) -> Solid {
+  Solid { length: 700.0, width: 460.0, height: 280.0, radius: 35.0, x }
+}
+
+fn roll(x: F64) -> Solid {
+  Solid { length: 500.0, width: 300.0, height: 300.0, radius: 150.0, x }
+}
+
+fn strap(length: F64, x: F64) -> Solid { Solid { length, width: 30.0, height: 12.0, x } }
+
+fn buckle(x: F64) -> Solid { Solid { length: 40.0, width: 30.0, height: 20.0, x } }
+
+fn verdicts(reports: [BagReport]) -> List<(Handling, Reason)> {
+  reports.map(report => (report.decision.handling, report.decision.reason))
+}
+
+fn verdicts_on(things: [Solid]) -> List<(Handling, Reason)> {
+  verdicts(inspect_each(rig.scan(things)))
+}
+
+fn is_about(measured: Int?, mm: Int) -> Bool { measured is some(n) and (n - mm).abs() <= 10 }
+
+test "three bags are each judged, and have their places and gaps" {
+  scan = long_rig.scan([cabin(950.0), roll(50.0), cabin(-900.0)])
+  reports = inspect_each(scan)
+  expect verdicts(reports) == [(:belt, :fits), (:tub, :round), (:belt, :fits)]
+  for i, (start, end) in [(675, 1225), (-200, 300), (-1175, -625)] {
+    expect is_about(reports[i].start, start) and is_about(reports[i].end, end)
+  }
+
+  expect reports[0].gap is none and is_about(reports[1].gap, 375) and is_about(reports[2].gap, 425)
+  expect inspect(scan).decision.reason == :too_long
+}
+
+test "an all-dark case between two others is a bag of its own" {
+  dark = Solid { ..cabin(25.0), is_dark: true }
+  reports = inspect_each(long_rig.scan([cabin(950.0), dark, cabin(-900.0)]))
+  expect verdicts(reports) == [(:belt, :fits), (:by_hand, :no_body), (:belt, :fits)]
+  expect reports[1].measurement is none
+  expect is_about(reports[1].start, -250) and is_about(reports[1].end, 300)
+}
+
+test "so is a flat parcel" {
+  parcel = Solid { length: 300.0, width: 200.0, height: 20.0, x: 50.0 }
+  expect verdicts(inspect_each(long_rig.scan([cabin(950.0), parcel, cabin(-900.0)])))
+    == [(:belt, :fits), (:tub, :too_small), (:belt, :fits)]
+}
+
+test "the next bag's nose waits, and isn't measured with the suitcase" {
+  reports = inspect_each(rig.scan([suitcase(200.0), cabin(each(-900.0, -1035.0))]))
+  expect verdicts(reports) == [(:belt, :fits), (:wait, :arriving)]
+  expect is_about(reports[0].measurement?.findings.body.length, 702)
+  expect reports[0].measurement?.box == inspect(rig.scan([suitcase(200.0)])).measurement?.box
+}
+
+test "a bag that's leaving still counts for the next one's gap" {
+  reports = inspect_each(rig.scan([cabin(950.0), suitcase(-50.0)]))
+  expect verdicts(reports) == [(:by_hand, :leaving), (:belt, :fits)]
+  expect is_about(reports[1].gap, 375)
+}
+
+test "a good bag waits if it's too close, and exactly the limit passes" {
+  scan = rig.scan([cabin(375.0), cabin(-375.0)])
+  reports = inspect_each(scan)
+  expect verdicts(reports) == [(:belt, :fits), (:wait, :too_close)]
+  expect is_about(reports[1].gap, 200)
+
+  gap = reports[1].gap else panic("it's the second")
+  expect verdicts(inspect_each(scan, Limits { min_gap: each(150, gap) }))
+    == [(:belt, :fits), (:belt, :fits)]
+  expect inspect_each(scan, Limits { min_gap: gap + 1 })[1].decision.reason == :too_close
+}
+
+expect verdicts_on([cabin(375.0), roll(-350.0)]) == [(:belt, :fits), (:tub, :round)]
+
+test "a gap is measured from the strap of the bag ahead" {
+  reports = inspect_each(rig.scan([cabin(450.0), strap(200.0, 125.0), cabin(-475.0)]))
+  expect verdicts(reports) == [(:tub, :straggler), (:wait, :too_close)]
+  expect is_about(reports[1].gap, 225)
+}
+
+test "bags that are close, or joined by a strap or a dark part, are one" {
+  dark = Solid { length: 450.0, width: 300.0, height: 200.0, is_dark: true }
+  expect verdicts_on([cabin(305.0), cabin(-305.0)]) == [(:by_hand, :too_long)]
+  expect verdicts_on([cabin(450.0), cabin(-450.0), each(strap(450.0, 0.0), dark)])
+    == [(:by_hand, :too_long)]
+}
+
+expect verdicts_on([suitcase(200.0), buckle(-370.0)]) == [(:tub, :straggler)]
+
+test "a bag that's already too long goes by hand while it's arriving" {
+  skis = Solid { length: 1450.0, width: 220.0, height: 150.0, radius: 30.0, x: -500.0 }
+  expect verdicts_on([skis]) == [(:by_hand, :too_long)]
+}
+
+test "with no bag, only a clear belt has no report" {
+  expect verdicts_on([]) == []
+  expect verdicts(inspect_each(Scan())) == [(:by_hand, :no_body)]
+
+  dark_nose = Solid { ..cabin(-1000.0), is_dark: true }
+  expect verdicts_on([each(buckle(0.0), dark_nose)]) == [(:by_hand, :no_body)]
+}
+
+test "two cases ride in light dust" {
+  set_time_limit(120s)
+  var riding = 0
+  for seed in 0..100 {
+    scan = Rig { spacing: 5.0, seed }.scan([cabin(450.0), cabin(-450.0)])
+    if verdicts(inspect_each(scan)) == [(:belt, :fits), (:belt, :fits)] { riding += 1 }
+  }
+
+  expect riding >= 97
+}
