@@ -17,7 +17,28 @@ pub fn bags_in(scan: Scan) -> List<Bag> {
   stretches = stretches_of(things_in(scan))
   if stretches.is_empty() { return [] }
 
-  sides.between(cuts_between(stretches, scan.belt)).map(side => bag_on(side, stretches, scan))
+  // What's a speck in the whole scan's dust may be a straggler in one side's. If such stragglers
+  // close a strip, its cut goes.
+  var cuts = cuts_between(stretches, scan.belt)
+  loop {
+    bags = sides.between(cuts).map(side => bag_on(side, stretches, scan))
+    clear = clear_cuts(cuts, bags.map(bag => bag.span))
+    if clear.size == cuts.size { return bags }
+    cuts = clear
+  }
+}
+
+// A strip that's shorter than this never divides two bags.
+const least_strip_mm = 100
+
+// The cuts that have a strip between the spans on either side.
+fn clear_cuts(cuts: [Cut], spans: [Span]) -> List<Cut> {
+  var clear = List<Cut>()
+  for i, cut in cuts {
+    if spans[i].low - spans[i + 1].high >= least_strip_mm { clear.push(cut) }
+  }
+
+  clear
 }
 
 fn bag_on(side: Side, stretches: [Stretch], scan: Scan) -> Bag {

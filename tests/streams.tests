@@ -1,6 +1,8 @@
 // Tries bags that follow one another.
 
-import bagride { BagReport, Belt, Handling, Limits, Reason, Scan, inspect, inspect_each }
+import bagride {
+  BagReport, Belt, Handling, Limits, Point, Pose, Reason, Scan, inspect, inspect_each,
+}
 import ../made_up { Rig, Solid }
 
 const rig = Rig { spacing: 5.0, dust: 0.0 }
@@ -122,4 +124,35 @@ test "two cases ride in light dust" {
   }
 
   expect riding >= 97
+}
+
+// Adds points that are at these places in the belt's frame.
+fn with_points(take scan: Scan, places: [(Int, Int, Int)]) -> Scan {
+  pose = Pose([[1.0, 0.0, 0.0], [0.0, 1.0, 0.0], [0.0, 0.0, 1.0]], [0.0, 0.0, 0.0])
+  scan.add(pose, places.map(((x, y, z)) => Point { x: F32(x), y: F32(y), z: F32(z) }))
+  scan
+}
+
+// Up to 1,200 lonely specks, over 500 mm of the belt from this x.
+fn specks(count: Size, x: Int) -> List<(Int, Int, Int)> {
+  List.filled_by(count, k => (x + k % 10 * 50, k / 10 % 15 * 60 - 420, 400 + k / 150 * 60))
+}
+
+test "a cord joins two bags, even if it's as faint as the whole scan's dust" {
+  cord = List.filled_by(17, k => (20 * k - 160, 0, 100))
+
+  // With those at the cases' edges, 20 more make under 50 specks on each side, and over 50 in all.
+  count = each(0, 20)
+  dust = specks(count, 250) + specks(count, -700)
+  scan = with_points(rig.scan([cabin(450.0), cabin(-450.0)]), cord + dust)
+  expect verdicts(inspect_each(scan)) == [(:by_hand, :too_long)]
+}
+
+test "a neighbor's specks neither count against a bag, nor hide its cord" {
+  scan = with_points(rig.scan([cabin(450.0), cabin(-450.0)]), specks(1000, 250))
+  reports = inspect_each(scan, Limits { max_speck_percent: 1 })
+  expect verdicts(reports) == [(:by_hand, :too_noisy), (:belt, :fits)]
+
+  corded = with_points(scan, List.filled_by(7, k => (20 * k - 160, 0, 100)))
+  expect verdicts(inspect_each(corded)) == [(:belt, :fits), (:tub, :straggler)]
 }
