@@ -1,6 +1,6 @@
 // Tries the rules in NOTES.md on random bags, whose true shapes are known.
 
-import bagride { Belt, Limits, Point, Pose, Report, Scan, inspect }
+import bagride { BagReport, Belt, Limits, Point, Pose, Reason, Report, Scan, inspect, inspect_each }
 import random { Rng }
 import ../made_up { Rig, Solid, placed }
 
@@ -568,4 +568,150 @@ test "a ball or a roll doesn't ride, whatever the sensors, their noise and the d
   // The limit on specks would hide what the thickest dust does to the shape.
   limits = Limits { max_speck_percent: 100 }
   expect inspect(rig.scan(dropped(edit rng, [roll])), limits).decision.handling != :belt
+}
+
+// Bag by bag.
+
+// Up to four things of any kind, which may be at an end or overlap.
+fn odd_stream(edit rng: Rng) -> List<Solid> {
+  List.filled_by(rng.below(5), _ => Solid {
+    ..block(edit rng, [20.0, 20.0, 10.0], [400.0, 400.0, 300.0]),
+    x: between(edit rng, -900.0, 900.0),
+    y: between(edit rng, -300.0, 300.0),
+    degrees: between(edit rng, 0.0, 180.0),
+    is_dark: rng.chance(0.3),
+  })
+}
+
+test "the order of points and sensors changes no bag's decision or place" (seed: u32) {
+  var rng = random.new(seed), in_order = Scan(), shuffled = Scan()
+  rig = Rig { seed, dust: 0.004 * rng.float(), spacing: between(edit rng, 12.0, 30.0) }
+  frames = rig.frames(odd_stream(edit rng))
+  for frame in frames { in_order.add(frame.pose, frame.points) }
+  for frame in frames.reversed() {
+    var points = copy frame.points
+    rng.shuffle(edit points)
+    for batch in points.chunks(1 + rng.below(2000)) { shuffled.add(frame.pose, batch) }
+  }
+
+  expect inspect_each(in_order).map(bag => (bag.decision, bag.start, bag.end, bag.gap))
+    == inspect_each(shuffled).map(bag => (bag.decision, bag.start, bag.end, bag.gap))
+}
+
+test "one bag that's clear of both ends gets the same report either way" (seed: u32) {
+  var rng = random.new(seed)
+  rig = Rig { seed, dust: 0.002 * rng.float().powi(2), spacing: between(edit rng, 8.0, 20.0) }
+  scan = rig.scan(odd_bag(edit rng))
+  if inspect_each(scan) is [bag] and -780 <= bag.start and bag.end <= 780 {
+    expect Report { decision: bag.decision, measurement: bag.measurement } == inspect(scan)
+  }
+}
+
+// A block with sharp edges that's lit or dark, with one end at this x. `way` is 1 if it's ahead.
+fn block_from(edit rng: Rng, x: F64, way: F64) -> Solid {
+  solid = block(edit rng, [260.0, 200.0, 60.0], [350.0, 450.0, 250.0])
+  y = between(edit rng, -200.0, 200.0)
+  Solid { ..solid, radius: 0.0, x: x + way * solid.length / 2.0, y, is_dark: rng.chance(0.4) }
+}
+
+fn reports_on_pair(edit rng: Rng, gap: F64, coarsest: F64) -> List<BagReport> {
+  x = between(edit rng, -30.0, 30.0)
+  pair = [block_from(edit rng, x + gap / 2.0, 1.0), block_from(edit rng, x - gap / 2.0, -1.0)]
+  rig = Rig {
+    belt: Belt { length: 1300 + rng.below(100) },
+    seed: rng.below(1 << 32),
+    spacing: between(edit rng, 5.0, coarsest),
+    noise: between(edit rng, 0.0, 2.0),
+    dust: 0.0,
+  }
+
+  inspect_each(rig.scan(pair))
+}
+
+test "a strip of 130 mm divides two bags, lit or dark, and one under 100 mm doesn't" (seed: u32) {
+  set_time_limit(120s)
+  var rng = random.new(seed)
+  (gap, count) = if rng.chance(0.5) { (130.0, 2) } else { (99.9, 1) }
+  expect reports_on_pair(edit rng, gap, 20.0).size == count
+}
+
+test "no bag rides that's really under 295 mm behind another, lit or dark" (seed: u32) {
+  set_time_limit(120s)
+  var rng = random.new(seed)
+  reports = reports_on_pair(edit rng, 295.0 - 165.0 * rng.float().powi(3), 12.0)
+  expect reports.size == 2 and reports[1].decision.handling != :belt
+}
+
+test "as a good bag passes, it's arriving, then rides, and then is leaving" {
+  set_time_limit(120s)
+  rig = each(Rig {}, Rig { spacing: 20.0, belt: Belt { length: 1601, width: 1001 } })
+  var reasons = List<Reason>()
+  for x in -1040..=1040 by 4 {
+    case = Solid { length: 550.0, width: 380.0, height: 300.0, radius: 30.0, x: F64(x) }
+    reports = inspect_each(Rig { ..rig, seed: x }.scan([case]))
+    expect reports.size == 1
+    reasons.push(reports[0].decision.reason)
+  }
+
+  expect Set.of(reasons).keys() == [:arriving, :fits, :leaving] and reasons.last() == :leaving
+}
+
+// Puts a bag in the middle of a long belt, between two suitcases, and returns the three reports.
+fn reports_between_others(edit rng: Rng, bag: [Solid], rig: Rig) -> List<BagReport> {
+  others = [1.0, -1.0].map(way => Solid {
+    ..block(edit rng, [450.0, 300.0, 150.0], [600.0, 450.0, 350.0]),
+    x: way * 1150.0,
+  })
+
+  long_rig = Rig { ..rig, belt: Belt { ..rig.belt, length: 3200 } }
+  inspect_each(long_rig.scan(others + placed(bag, between(edit rng, 0.0, 360.0))))
+}
+
+test "99 ordinary suitcases in 100 ride in a stream too, under any noise that's covered" {
+  set_time_limit(120s)
+  (finest, coarsest) = each((2.7, 5.0), (5.0, 10.0), (10.0, 20.0))
+  var rng = random.new(0), riding = 0
+  for _ in 0..34 {
+    suitcase = block(edit rng, [450.0, 300.0, 150.0], [750.0, 500.0, 350.0])
+    reports = reports_between_others(edit rng, [suitcase], noisy_rig(edit rng, finest, coarsest))
+    riding += reports.count(report => report.decision.handling is :belt)
+  }
+
+  expect riding >= 101
+}
+
+test "an oversized, round, trailing or partly dark bag doesn't ride in a stream" (seed: u32) {
+  set_time_limit(120s)
+  var rng = random.new(seed)
+  base = block(edit rng, [400.0, 300.0, 150.0], [500.0, 450.0, 350.0])
+  end = Solid { ..base, length: 300.0, x: base.length / 2.0, radius: 0.0 }
+  bag: List<Solid> = match rng.below(4) {
+    0 => [Solid { ..base, length: 905.0 }]
+    1 => [Solid { ..base, width: base.height, radius: base.height / 2.0 }]
+    2 => [base, Solid { ..end, width: between(edit rng, 15.0, 200.0), height: 12.0 }]
+    else => [base, Solid { ..end, is_dark: true }]
+  }
+
+  reports = reports_between_others(edit rng, bag, Rig { seed })
+  expect reports.size == 3 and reports[1].decision.handling != :belt
+}
+
+test "any points on any belt get reports that are apart" (belt: Belt, odd: List<Point>, seed: u32) {
+  var rng = random.new(seed), scan = Scan(belt)
+  pose = Pose([[1.0, 0.0, 0.0], [0.0, 1.0, 0.0], [0.0, 0.0, 1.0]], [0.0, 0.0, 0.0])
+  scan.add(pose, odd)
+
+  // The belt is seen right across, in a few bands.
+  for _ in 0..rng.below(4) {
+    (x, rows) = (rng.below(belt.length) - belt.length / 2, belt.width / 20 + 55)
+    scan.add(pose, List.filled_by(8 * rows, k => Point {
+      x: F32(x + k % 8 * 20),
+      y: F32((k / 8 - rows / 2) * 20),
+      z: 0.0,
+    }))
+  }
+
+  reports = inspect_each(scan)
+  expect reports.all(bag => bag.start < bag.end and bag.decision.handling != :belt)
+  expect reports.filter_map(bag => bag.gap).all(gap => gap >= 100)
 }
