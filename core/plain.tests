@@ -8,7 +8,14 @@ import ./poses { Point, Pose }
 import ./scans { Belt }
 
 // `belt_seen` has the number of points that showed the belt or a rail in each cell, up to 4.
-pub data Scan { belt: Belt, layout: Layout, spots: List<Spot>, belt_seen: List<i16> }
+pub data Scan {
+  belt: Belt,
+  layout: Layout,
+  spots: List<Spot>,
+  belt_seen: List<i16>,
+  // The cells that go with other bags.
+  past_cuts: List<Size> = [],
+}
 
 pub fn Scan.new(belt: Belt) -> Scan {
   layout = Layout(4 * belt.length, 4 * belt.width + 8 * belt.rail_width)
@@ -51,10 +58,9 @@ pub data Measurement {
   findings: Findings,
 }
 
-pub fn measure(scan: Scan) -> Measurement? {
-  (layout, row) = (scan.layout, scan.layout.columns)
-  noise = count_noise(scan)
-  is_noisy = noise >= 10
+// The top of whatever is wide enough to be solid.
+pub fn wide_tops(scan: Scan) -> List<i16> {
+  (row, is_noisy) = (scan.layout.columns, count_noise(scan) >= 10)
   var solid =
     scan.heights().map(z => if is_noisy and z <= 12 * scan.belt.clearance { i16(0) } else { z })
   unfilled = copy solid
@@ -66,25 +72,40 @@ pub fn measure(scan: Scan) -> Measurement? {
   octagon = [1, 1, row, row, row - 1, row + 1]
   sweep(edit solid, octagon, (a, b) => min(a, b))
   sweep(edit solid, octagon, (a, b) => max(a, b))
-  highest = solid.max() else 0
-  for edit top in solid {
-    if top <= 8 * scan.belt.clearance + 160 and 2 * Int(top) <= highest { top = 0 }
-  }
+  solid
+}
 
+// Returns the body, the other spots that are above the noise, and the stragglers.
+pub fn sort_spots(scan: Scan, solid: [i16]) -> (List<Spot>, List<Spot>, List<Spot>) {
+  (layout, noise) = (scan.layout, count_noise(scan))
   var body = List<Spot>(), loose = List<Spot>()
   for spot in scan.spots {
     top = Int(solid[layout.cell_of(spot)])
     if top > 0 and spot.z <= top + 96 { body.push(spot) } else { loose.push(spot) }
   }
 
-  if body.is_empty() { return none }
   var high = List<Spot>(), low = List<Spot>()
   for spot in loose {
-    if is_noisy and is_low(spot, scan.belt) { low.push(spot) } else { high.push(spot) }
+    if noise >= 10 and is_low(spot, scan.belt) { low.push(spot) } else { high.push(spot) }
   }
 
-  stragglers = without_specks(high, body.size / (2 * solid.count(top => top > 0)))
+  area = solid.count(top => top > 0)
+  stragglers = without_specks(high, if area == 0 { 8 } else { body.size / (2 * area) })
     + crowded(low, min(3 + noise / 10, 16))
+  (body, high, stragglers)
+}
+
+pub fn measure(scan: Scan) -> Measurement? {
+  (layout, row) = (scan.layout, scan.layout.columns)
+  var solid = wide_tops(scan)
+  highest = solid.max() else 0
+  for edit top in solid {
+    if top <= 8 * scan.belt.clearance + 160 and 2 * Int(top) <= highest { top = 0 }
+  }
+
+  (body, high, stragglers) = sort_spots(scan, solid)
+  if body.is_empty() { return none }
+  speck_count = scan.spots.size - body.size - stragglers.size
   (unseen, seen_percent, reaches_edge) = survey(solid, stragglers, scan)
   box = snug_box(body)
   overall_box = box.grown(stragglers)
@@ -99,21 +120,13 @@ pub fn measure(scan: Scan) -> Measurement? {
     straggler_reach: max(overall_box.reach_past(box), strap_reach(solid, scan, box, overall_box)),
     unseen_reach: possible_box.reach_past(overall_box),
     seen_percent,
-    speck_percent: (100 * (loose.size - stragglers.size)).ceil_div(scan.spots.size),
+    speck_percent: (100 * speck_count).ceil_div(scan.spots.size),
     roundness: roundness(scan.heights(), solid, layout, box),
     piece_count: count_pieces(solid, row),
     is_cut_off: reaches_edge or overall_box.up.high >= scan.belt.ceiling - 20,
   }
 
-  Measurement {
-    body,
-    box,
-    stragglers,
-    overall_box,
-    possible_box,
-    speck_count: loose.size - stragglers.size,
-    findings,
-  }
+  Measurement { body, box, stragglers, overall_box, possible_box, speck_count, findings }
 }
 
 // How far the bag reaches past its trunk, or 0 if no part of its body is a strap.
@@ -234,7 +247,7 @@ fn sweep(edit cells: List<i16>, steps: [Int], pick: fn(i16, i16) -> i16) {
   }
 }
 
-fn take_patch(edit cells: List<i16>, row: Int, start: Size) -> List<Size> {
+pub fn take_patch(edit cells: List<i16>, row: Int, start: Size) -> List<Size> {
   var patch = List<Size>(), from = start, visited = 0
   loop {
     for step in [0, -1, 1, -row - 1, -row, -row + 1, row - 1, row, row + 1] {
@@ -288,19 +301,27 @@ fn cube_of(spot: Spot) -> (Int, Int, Int) {
   (Int(spot.x).floor_div(160), Int(spot.y).floor_div(160), Int(spot.z).floor_div(160))
 }
 
-// Returns where more of the bag could be, the percent that was seen, and whether it's cut off.
-fn survey(solid: [i16], stragglers: [Spot], scan: Scan) -> (List<Spot>, Int, Bool) {
-  (layout, belt) = (scan.layout, scan.belt)
+// Returns a map of the bag, and one of where neither it nor the belt was seen.
+pub fn bag_and_blind(solid: [i16], stragglers: [Spot], scan: Scan) -> (List<i16>, List<i16>) {
+  layout = scan.layout
   var bag = copy solid
   for spot in stragglers { bag[layout.cell_of(spot)] = 1 }
 
   var blind = List.filled_by(bag.size, cell => max(bag[cell], scan.belt_seen[cell]))
+  for cell in scan.past_cuts { blind[cell] = 1 }
   fill_gaps(edit blind, layout.columns)
   for cell, edit value in blind {
     value = if value == 0 and layout.cells_from_edge(cell) >= 0 { 1 } else { 0 }
   }
 
-  var unseen = List<Size>(), spots = List<Spot>(), area = 0, reaches_edge = false
+  (bag, blind)
+}
+
+// Returns where more of the bag could be, the percent that was seen, and whether it's cut off.
+fn survey(solid: [i16], stragglers: [Spot], scan: Scan) -> (List<Spot>, Int, Bool) {
+  (layout, belt) = (scan.layout, scan.belt)
+  (bag, all_blind) = bag_and_blind(solid, stragglers, scan)
+  var blind = all_blind, unseen = List<Size>(), spots = List<Spot>(), area = 0, reaches_edge = false
   for cell, value in bag {
     if value == 0 { continue }
     area += 1

@@ -1,0 +1,165 @@
+// The plain version of telling bags apart, which goes a millimeter at a time. Don't share its code
+// with the fast version.
+
+import ./plain { Measurement, Scan }
+
+pub data Bag {
+  start: Int,
+  end: Int,
+  is_at_rear: Bool,
+  is_at_front: Bool,
+  measurement: Measurement?,
+}
+
+// What's in one millimeter along the belt.
+data Slice {
+  has_body: Bool = false,
+  has_straggler: Bool = false,
+  is_dark: Bool = false,
+  is_dark_bag: Bool = false,
+}
+
+// The scan's slices are numbered from its rear.
+data Stretch { first: Int, last: Int, is_bag: Bool }
+
+pub fn bags_in(scan: Scan) -> List<Bag> {
+  slices = slices_of(scan)
+  stretches = stretches_of(slices)
+  if stretches.is_empty() { return [] }
+
+  // These are in ticks, from the front.
+  var cuts: List<Int> = [1 << 20]
+  bag_indexes = List.filled_by(stretches.size, i => i).filter(i => stretches[i].is_bag)
+  for k in 1..bag_indexes.size {
+    var best = bag_indexes[k - 1]
+    for i in best..bag_indexes[k] {
+      length = stretches[i].first - stretches[i + 1].last
+      if length > stretches[best].first - stretches[best + 1].last { best = i }
+    }
+
+    cuts.push(4 * (stretches[best].first + stretches[best + 1].last + 1 - slices.size))
+  }
+
+  cuts.push(-(1 << 20))
+  loop {
+    bags = List.filled_by(cuts.size - 1, i => bag_on(cuts[i + 1], cuts[i], scan, slices, stretches))
+    for i in reverse 1..bags.size {
+      if bags[i - 1].start - bags[i].end < 100 { _ = cuts.remove(i) }
+    }
+
+    if cuts.size == bags.size + 1 { return bags }
+  }
+}
+
+fn slices_of(scan: Scan) -> List<Slice> {
+  (layout, half) = (scan.layout, (scan.belt.length + 1) / 2)
+  solid = plain.wide_tops(scan)
+  (body, _, stragglers) = plain.sort_spots(scan, solid)
+  var slices = List.filled(2 * half, Slice {})
+  for tick in [-1, 0] {
+    for spot in body { slices[(8 * half + spot.x + tick) / 8].has_body = true }
+    for spot in stragglers { slices[(8 * half + spot.x + tick) / 8].has_straggler = true }
+  }
+
+  (bag, all_blind) = plain.bag_and_blind(solid, stragglers, scan)
+  var blind = all_blind
+  for cell in 0..blind.size {
+    (column, row) = (cell % layout.columns, cell / layout.columns)
+    if row < 5 or row >= layout.rows - 5 { blind[cell] = 0 }
+    if bag[cell] != 0 and (column == 2 or column == layout.columns - 3) {
+      for edit slice in slices[10 * (column - 2)..end_of(column, scan)] {
+        slice.has_straggler = true
+      }
+    }
+  }
+
+  for cell in 0..blind.size {
+    if blind[cell] == 0 { continue }
+    patch = plain.take_patch(edit blind, layout.columns, cell)
+    if not patch.any(at => layout.cells_from_edge(at) >= 3 or touches(bag, at, scan)) { continue }
+
+    columns = Set.of(patch.map(at => at % layout.columns))
+    is_large = columns.size >= 14 and Set.of(patch.map(at => at / layout.columns)).size >= 14
+    for column in columns {
+      for edit slice in slices[10 * (column - 2)..end_of(column, scan)] {
+        slice.is_dark = true
+        if is_large { slice.is_dark_bag = true }
+      }
+    }
+  }
+
+  slices
+}
+
+fn end_of(column: Int, scan: Scan) -> Int {
+  if column == scan.layout.columns - 3 { (scan.belt.length + 1) / 2 * 2 } else { 10 * (column - 1) }
+}
+
+fn touches(bag: [i16], cell: Int, scan: Scan) -> Bool {
+  any k in 0..9 {
+    bag[cell + (k / 3 - 1) * scan.layout.columns + k % 3 - 1] != 0
+  }
+}
+
+fn stretches_of(slices: [Slice]) -> List<Stretch> {
+  var stretches = List<Stretch>(), clear = 115
+  for at, slice in reverse slices {
+    if slice == Slice {} {
+      clear += 1
+      continue
+    }
+
+    if clear >= 115 {
+      stretches.push(Stretch { first: at, last: at, is_bag: false })
+    }
+
+    stretches[stretches.size - 1].first = at
+    clear = 0
+  }
+
+  for edit stretch in stretches {
+    is_at_end = stretch.first == 0 or stretch.last == slices.size - 1
+    stretch.is_bag = slices[stretch.first..stretch.last + 1].any(
+      slice => slice.has_body or slice.is_dark_bag or (is_at_end and slice.has_straggler)
+    )
+  }
+
+  stretches
+}
+
+fn bag_on(rear: Int, front: Int, scan: Scan, slices: [Slice], stretches: [Stretch]) -> Bag {
+  var side = copy scan
+  side.spots.retain(spot => rear <= spot.x < front)
+  for cell in 0..side.belt_seen.size {
+    if rear <= scan.layout.middle_of(cell).x < front { continue }
+    side.belt_seen[cell] = 0
+    side.past_cuts.push(cell)
+  }
+
+  half = slices.size / 2
+  own = stretches.filter(stretch => stretch.is_bag and rear <= 8 * (stretch.first - half) < front)
+  (first, last) = (own.last()?.first else 0, own.first()?.last else slices.size - 1)
+  var edges = List<Int>()
+  for at, slice in slices {
+    if not (rear <= 8 * (at - half) < front) { continue }
+    if slice.has_body or slice.has_straggler { edges.extend([at - half, at - half + 1]) }
+    if slice.is_dark and first <= at <= last {
+      edges.extend([max(at - half - 10, -half), min(at - half + 11, half)])
+    }
+  }
+
+  measurement = plain.measure(side)
+  if measurement is some(bag) {
+    for spot in bag.body + bag.stragglers {
+      edges.extend([(Int(spot.x) - 1).floor_div(8), (Int(spot.x) + 1).ceil_div(8)])
+    }
+  }
+
+  Bag {
+    start: edges.min() else panic("a side isn't clear"),
+    end: edges.max() else panic("a side isn't clear"),
+    is_at_rear: not own.is_empty() and first == 0,
+    is_at_front: not own.is_empty() and last == slices.size - 1,
+    measurement,
+  }
+}
