@@ -232,7 +232,9 @@ internal fn Scan.within(self, side: Side) -> Scan {
 
   spots = @spots.filter(spot => side.has(spot))
   var heights = Grid(@layout), belt_seen = @belt_seen()
-  for spot in spots {
+  for i, spot in spots {
+    invariant every cell, height in heights.cells { height == @layout.top_at(spots[..i], cell) }
+
     edit height = heights.cells[@layout.cell_of(spot)]
     height = max(height, spot.z)
   }
@@ -240,6 +242,8 @@ internal fn Scan.within(self, side: Side) -> Scan {
   side.fill_beyond(edit belt_seen, 0)
   maps = Maps { heights: heights.cells, belt_seen: belt_seen.cells.map(count => u8(count)) }
   spec rays = @belt.rays_within(@rays, side)
+  proof side_has_its_points(@belt, @rays, side)
+  prove every cell: Int { maps.belt_count(cell) == @belt.count_seen(rays, cell) }
   Scan { belt: @belt, spots, layout: @layout, shares: [Share { maps }], rays: proof_only(rays) }
 }
 
@@ -261,10 +265,16 @@ internal simd fn Scan.heights(self) -> Grid {
 internal simd fn Scan.belt_seen(self) -> Grid {
   claim result.layout == @layout and result.cells.size == @layout.columns * @layout.rows
   claim every cell, count in result.cells { count == @belt.count_seen(@rays, cell) }
+  claim every cell: Int {
+    0 <= cell < result.cells.size or @belt.count_seen(@rays, cell) == 0
+  }
 
   var grid = Grid(@layout)
   for i, share in @shares {
     invariant every cell, count in grid.cells { count == belt_count_in(@shares[..i], cell) }
+    invariant every cell: Int {
+      0 <= cell < grid.cells.size or belt_count_in(@shares[..i], cell) == 0
+    }
 
     merge(
       edit grid.cells,

@@ -295,3 +295,22 @@ pub proof fn scan_ignores_order(a: Scan, b: Scan) {
     a.belt.count_seen(a.rays, cell) == a.belt.count_seen(b.rays, cell)
   }
 }
+
+// One side of the cuts.
+
+proof fn side_has_its_points(belt: Belt, rays: [Ray], side: Side) {
+  spec within = belt.rays_within(rays, side)
+  claim belt.spots_of(within) == belt.spots_of(rays).filter(spot => side.has(spot))
+  claim every cell: Int {
+    within.count(ray => Sieve(ray.pose, belt.zone()).shows_belt(ray.point, cell))
+      == if side.has_cell(belt.zone().layout(), cell) {
+        rays.count(ray => Sieve(ray.pose, belt.zone()).shows_belt(ray.point, cell))
+      } else {
+        0
+      }
+  }
+
+  decreases rays.size
+
+  if rays.size > 0 { side_has_its_points(belt, rays[..rays.size - 1], side) }
+}
