@@ -15,6 +15,8 @@ import ./core/shapes
 import ./core/sides
 import ./core/streams
 
+part core/proofs/reports
+
 // What goes in.
 pub type BadPose = poses.BadPose
 pub type Belt = scans.Belt
@@ -87,7 +89,8 @@ pub fn inspect(scan: Scan, limits: Limits = Limits {}) -> Report {
       and (every spot in bag.body { bag.box.holds(spot) })
   }
 
-  // These two are steps toward `order_is_ignored`.
+  // These are steps toward `order_is_ignored`, and the claim on `inspect_each` about one bag.
+  claim result.measurement == measurements.measure(scan)
   claim measurements.is_outcome(scan, Side {}, result.measurement)
   claim result.decision == match result.measurement {
     some(bag) => decisions.decide(bag.findings, limits)
@@ -135,8 +138,45 @@ pub data BagReport {
 // Tells apart the bags in a scan, and decides how each is handled. The belt runs toward +x, and the
 // front one comes first.
 pub fn inspect_each(scan: Scan, limits: Limits = Limits {}) -> List<BagReport> {
+  // Bags are at least 100 mm apart, and one that rides has the room that the sorter needs.
+  claim if result.size > 0 { result[0].gap is none }
+  claim every i in 1..result.size {
+    gap = result[i - 1].start - result[i].end
+    result[i].gap == gap
+      and gap >= 100
+      and (result[i].decision.handling is not :belt or gap >= limits.min_gap)
+  }
+
+  // So whatever its gap says, nothing of a bag that rides is that near to any of the one ahead.
+  claim every i in 1..result.size {
+    if result[i].decision.handling is :belt
+        and result[i].measurement is some(bag)
+        and result[i - 1].measurement is some(ahead) {
+      every spot in bag.body + bag.stragglers {
+        every other in ahead.body + ahead.stragglers { other.x - spot.x > 8 * limits.min_gap }
+      }
+    }
+  }
+
+  claim every spot in scan.spots {
+    result.is_empty() or result.count(report => report.side.has(spot)) == 1
+  }
+
+  claim every report in result { is_judged_alone(report, scan, limits) }
+
+  claim if result is [only]
+      and -scan.belt.length < 2 * only.start
+      and 2 * only.end < scan.belt.length
+      and inspect(scan, limits) returns whole {
+    only.decision == whole.decision and only.measurement == whole.measurement
+  }
+
+  bags = streams.bags_in(scan)
+  spec all = bags
   var reports = List<BagReport>()
-  for bag in take streams.bags_in(scan) {
+  for i, bag in take bags {
+    invariant reports.size == i and (every k in 0..i { is_report_on(reports[k], all, k, limits) })
+
     gap = reports.last().map(ahead => ahead.start - bag.span.high)
     decision = decisions.decide_in_stream(bag.measurement?.findings, bag.ends, gap, limits)
     reports.push(BagReport {
@@ -149,7 +189,48 @@ pub fn inspect_each(scan: Scan, limits: Limits = Limits {}) -> List<BagReport> {
     })
   }
 
+  prove every spot in scan.spots {
+    reports.is_empty() or reports.count(report => report.side.has(spot)) == 1
+  } by {
+    if not reports.is_empty() {
+      prove reports.map(report => report.side) == all.map(bag => bag.side)
+      sides.each_spot_has_one_side(reports.map(report => report.side), spot, reports.size)
+    }
+  }
+
+  prove every i, report in reports { is_judged_alone(report, scan, limits) } by {
+    bag_is_judged_alone(report, all, i, scan, limits)
+  }
+
+  proof if reports.size == 1 { one_bag_is_whole_scan(reports[0], all, scan, limits) }
+
   reports
+}
+
+// Says all that `inspect` claims of a bag, for the part of the scan that's on its side of the cuts.
+spec fn is_judged_alone(report: BagReport, scan: Scan, limits: Limits) -> Bool {
+  opaque
+  if not (scans.within(scan, report.side) returns _) { return false }
+  own = scans.within(scan, report.side)
+  bag = report.measurement else return report.decision.handling is :by_hand | :wait
+  own.spots == scan.spots.filter(spot => report.side.has(spot))
+    and bag.accounts_for(own.spots)
+    and (every spot in bag.body + bag.stragglers { 8 * report.start < spot.x < 8 * report.end })
+    and match report.decision.handling {
+      :belt => decisions.may_ride(bag.findings, limits)
+        and passes(bag.box, limits.largest)
+        and passes(bag.overall_box, limits.largest)
+        and passes(bag.possible_box, limits.largest)
+        and bag.overall_box.is_near(bag.box, limits.max_reach)
+        and bag.possible_box.is_near(bag.overall_box, limits.max_reach)
+        and bag.leaves_out_only_dust(own)
+        and bag.is_clear_of_edges(own)
+        and measurements.allows_for_the_dark_on(bag, own, report.side)
+        and bag.allows_for_faint_parts(own)
+        and 100 * bag.speck_count <= limits.max_speck_percent * own.spots.size
+      :tub => decisions.needs_tub(bag.findings, limits) and passes(bag.box, limits.tub)
+      :by_hand | :wait => true
+    }
 }
 
 // Says that a box fits in an upright space, one way around or the other.

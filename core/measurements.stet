@@ -101,14 +101,14 @@ spec fn is_finely_seen(scan: Scan, box: Bounds) -> Bool {
 
 // Says that the possible box is over each dark patch that touches the body or a straggler.
 pub spec fn Measurement.allows_for_the_dark(self, scan: Scan) -> Bool {
-  @allows_for_the_dark_on(scan, Side {})
+  allows_for_the_dark_on(self, scan, Side {})
 }
 
 // The same for the patches on one side of the cuts.
-internal spec fn Measurement.allows_for_the_dark_on(self, scan: Scan, side: Side) -> Bool {
+pub spec fn allows_for_the_dark_on(bag: Measurement, scan: Scan, side: Side) -> Bool {
   every spot: Spot, trail: List<Size> {
-    if (@body.has(spot) or @stragglers.has(spot)) and is_dark_trail(scan, side, spot, trail) {
-      every cell in trail { is_under(@possible_box, scan.layout, cell) }
+    if (bag.body.has(spot) or bag.stragglers.has(spot)) and is_dark_trail(scan, side, spot, trail) {
+      every cell in trail { is_under(bag.possible_box, scan.layout, cell) }
     }
   }
 }
@@ -129,7 +129,7 @@ pub fn measure(scan: Scan, side: Side = Side {}) -> Measurement? {
   claim if result is some(bag) { bag.accounts_for(scan.spots) }
   claim if result is some(bag) { bag.leaves_out_only_dust(scan) }
   claim if result is some(bag) { bag.allows_for_faint_parts(scan) }
-  claim if result is some(bag) { bag.allows_for_the_dark_on(scan, side) }
+  claim if result is some(bag) { allows_for_the_dark_on(bag, scan, side) }
   claim if result is some(bag) { bag.findings.is_cut_off or bag.is_clear_of_edges(scan) }
   claim is_outcome(scan, side, result)
 

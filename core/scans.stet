@@ -223,28 +223,34 @@ fn Share.sift_strips(edit self, share_index: Int, sieve: Sieve, points: [Point])
 }
 
 // What was seen on one side of the cuts.
-internal fn Scan.within(self, side: Side) -> Scan {
-  claim result.belt == @belt and result.spots == @spots.filter(spot => side.has(spot))
-  claim identical(result.rays, @belt.rays_within(@rays, side))
-  claim if side == Side {} { identical(result, self) }
+pub fn within(scan: Scan, side: Side) -> Scan {
+  claim result.belt == scan.belt and result.spots == scan.spots.filter(spot => side.has(spot))
+  claim identical(result.rays, scan.belt.rays_within(scan.rays, side))
+  claim if side == Side {} { identical(result, scan) }
 
-  if side == Side {} { return self }
+  if side == Side {} { return scan }
 
-  spots = @spots.filter(spot => side.has(spot))
-  var heights = Grid(@layout), belt_seen = @belt_seen()
+  spots = scan.spots.filter(spot => side.has(spot))
+  var heights = Grid(scan.layout), belt_seen = scan.belt_seen()
   for i, spot in spots {
-    invariant every cell, height in heights.cells { height == @layout.top_at(spots[..i], cell) }
+    invariant every cell, height in heights.cells { height == scan.layout.top_at(spots[..i], cell) }
 
-    edit height = heights.cells[@layout.cell_of(spot)]
+    edit height = heights.cells[scan.layout.cell_of(spot)]
     height = max(height, spot.z)
   }
 
   side.fill_beyond(edit belt_seen, 0)
   maps = Maps { heights: heights.cells, belt_seen: belt_seen.cells.map(count => u8(count)) }
-  spec rays = @belt.rays_within(@rays, side)
-  proof side_has_its_points(@belt, @rays, side)
-  prove every cell: Int { maps.belt_count(cell) == @belt.count_seen(rays, cell) }
-  Scan { belt: @belt, spots, layout: @layout, shares: [Share { maps }], rays: proof_only(rays) }
+  spec rays = scan.belt.rays_within(scan.rays, side)
+  proof side_has_its_points(scan.belt, scan.rays, side)
+  prove every cell: Int { maps.belt_count(cell) == scan.belt.count_seen(rays, cell) }
+  Scan {
+    belt: scan.belt,
+    spots,
+    layout: scan.layout,
+    shares: [Share { maps }],
+    rays: proof_only(rays),
+  }
 }
 
 // The height of the highest spot in each cell.

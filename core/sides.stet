@@ -14,10 +14,29 @@ pub data Side { rear: Cut = -no_cut, front: Cut = no_cut } where rear <= front
 
 // The cuts and the sides are both in order from the front.
 pub fn between(cuts: [Cut]) -> List<Side> {
+  claim result.size == cuts.size + 1 and cover_belt(result)
+
   List.filled_by(cuts.size + 1, i => Side {
     rear: if i < cuts.size { cuts[i] } else { -no_cut },
     front: if i > 0 { cuts[i - 1] } else { no_cut },
   })
+}
+
+// Says that each side starts where the one before it ends, and that together they're the whole
+// belt.
+pub spec fn cover_belt(sides: [Side]) -> Bool {
+  sides.size > 0
+    and sides[0].front == no_cut
+    and sides[sides.size - 1].rear == -no_cut
+    and (every i in 1..sides.size { sides[i].front == sides[i - 1].rear })
+}
+
+pub proof fn each_spot_has_one_side(sides: [Side], spot: Spot, count: Int) {
+  require cover_belt(sides), 1 <= count <= sides.size
+  claim sides[..count].count(side => side.has(spot)) == Int(spot.x >= sides[count - 1].rear)
+  decreases count
+
+  if count > 1 { each_spot_has_one_side(sides, spot, count - 1) }
 }
 
 pub inline fn Side.has(self, spot: Spot) -> Bool { @rear <= spot.x < @front }

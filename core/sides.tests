@@ -1,5 +1,6 @@
 import ../made_up { Rig, Solid }
 import ./measurements { measure }
+import ./scans
 
 test "a cell is on the side that has its middle" (a: i16, b: i16) {
   side = Side { rear: min(a, b) / 16, front: max(a, b) / 16 }
@@ -17,7 +18,7 @@ test "a neighbor's height and shadow don't count on the other side of a cut, whi
   neighbor = Solid { length: 500.0, width: 400.0, height: 300.0, x: -280.0 }
   scan = rig.scan([parcel, Solid { ..neighbor, is_dark: each(false, true) }])
   side = Side { rear: 80 }
-  found = measure(scan.within(side), side)?.findings else panic("it's solid by itself")
+  found = measure(scans.within(scan, side), side)?.findings else panic("it's solid by itself")
   expect 300 <= found.body.length <= found.overall.length <= 305 and found.overall.height <= 25
   expect found.possible == found.overall and found.seen_percent == 100 and not found.is_cut_off
 }
@@ -25,5 +26,6 @@ test "a neighbor's height and shadow don't count on the other side of a cut, whi
 test "its own dark part still does" {
   scan = rig.scan([parcel, Solid { ..parcel, x: 500.0, is_dark: true }])
   side = Side { rear: 0 }
-  expect measure(scan.within(side), side)?.findings.unseen_reach is some(reach) and reach >= 290
+  expect measure(scans.within(scan, side), side)?.findings.unseen_reach is some(reach)
+    and reach >= 290
 }

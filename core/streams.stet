@@ -4,7 +4,7 @@ import ./boxes { Heading, Span, Spot, ticks_per_mm }
 import ./decisions { Ends }
 import ./grids { cell_mm }
 import ./measurements { Measurement, measure }
-import ./scans { Belt, Scan }
+import ./scans { Belt, Scan, within }
 import ./sides { Cut, Side }
 import ./stretches { Stretch, cuts_between, ends_reached, stretches_of }
 import ./things { Thing, span_of, things_in }
@@ -12,8 +12,34 @@ import ./things { Thing, span_of, things_in }
 // Its span is where it starts and ends along the belt, in millimeters.
 pub data Bag { side: Side, span: Span, ends: Ends, measurement: Measurement? }
 
+// Says that the spots are inside a span, with a tick to spare.
+pub spec fn holds(span: Span, spots: [Spot]) -> Bool {
+  every spot in spots { 8 * span.low < spot.x < 8 * span.high }
+}
+
+// Says that it was measured on its side of the scan, and that its span holds what was found.
+pub spec fn Bag.is_in(self, scan: Scan) -> Bool {
+  opaque
+  within(scan, @side) returns _
+    and measure(within(scan, @side), @side) returns _
+    and @measurement == measure(within(scan, @side), @side)
+    and (if @measurement is some(found) {
+      holds(@span, found.body + found.stragglers)
+    } else {
+      true
+    })
+    and (@ends is :neither or ends_reached(@span, scan.belt) is not :neither)
+}
+
+pub spec fn are_apart(bags: [Bag]) -> Bool {
+  every i in 1..bags.size { bags[i - 1].span.low - bags[i].span.high >= 100 }
+}
+
 // The front one comes first. If the belt isn't clear but has no bag, one stands for all of it.
 pub fn bags_in(scan: Scan) -> List<Bag> {
+  claim result.is_empty() or sides.cover_belt(result.map(bag => bag.side))
+  claim are_apart(result) and (every bag in result { bag.is_in(scan) })
+
   stretches = stretches_of(things_in(scan))
   if stretches.is_empty() { return [] }
 
@@ -21,11 +47,20 @@ pub fn bags_in(scan: Scan) -> List<Bag> {
   // close a strip, its cut goes.
   var cuts = cuts_between(stretches, scan.belt)
   loop {
-    bags = sides.between(cuts).map(side => bag_on(side, stretches, scan))
+    decreases cuts.size
+
+    bags = bags_between(cuts, stretches, scan)
     clear = clear_cuts(cuts, bags.map(bag => bag.span))
     if clear.size == cuts.size { return bags }
     cuts = clear
   }
+}
+
+fn bags_between(cuts: [Cut], stretches: [Stretch], scan: Scan) -> List<Bag> {
+  claim result.map(bag => bag.side) == sides.between(cuts)
+  claim every bag in result { bag.is_in(scan) }
+
+  sides.between(cuts).map(side => bag_on(side, stretches, scan))
 }
 
 // A strip that's shorter than this never divides two bags.
@@ -33,6 +68,11 @@ const least_strip_mm = 100
 
 // The cuts that have a strip between the spans on either side.
 fn clear_cuts(cuts: [Cut], spans: [Span]) -> List<Cut> {
+  claim result.size <= cuts.size
+  claim if result.size == cuts.size {
+    every i in 1..cuts.size + 1 { spans[i - 1].low - spans[i].high >= least_strip_mm }
+  }
+
   var clear = List<Cut>()
   for i, cut in cuts {
     if spans[i].low - spans[i + 1].high >= least_strip_mm { clear.push(cut) }
@@ -42,8 +82,10 @@ fn clear_cuts(cuts: [Cut], spans: [Span]) -> List<Cut> {
 }
 
 fn bag_on(side: Side, stretches: [Stretch], scan: Scan) -> Bag {
+  claim result.side == side and result.is_in(scan)
+
   (span, ends) = place_on(side, stretches, scan.belt)
-  measurement = measure(scan.within(side), side)
+  measurement = measure(within(scan, side), side)
   whole = match measurement {
     some(bag) => with_spots(with_spots(span, bag.body), bag.stragglers)
     none => span
@@ -54,13 +96,15 @@ fn bag_on(side: Side, stretches: [Stretch], scan: Scan) -> Bag {
 
 // Where the things that go with a side's bag are, and which ends of the scan it reaches.
 fn place_on(side: Side, stretches: [Stretch], belt: Belt) -> (Span, Ends) {
+  claim result.1 is :neither or ends_reached(result.0, belt) is not :neither
+
   own = stretches.filter(stretch => side.rear <= stretch.span.low * ticks_per_mm < side.front)
   things = own.flat_map(stretch => stretch.things)
   bag = around(own.filter(stretch => stretch.is_bag(belt)).map(stretch => stretch.span))
     else return (extent_of(things, belt), :neither)
 
   parts = things.filter(thing => thing.kind is :straggler or bag.low <= thing.span.low < bag.high)
-  (extent_of(parts, belt), ends_reached(bag, belt))
+  (bag.joined(extent_of(parts, belt)), ends_reached(bag, belt))
 }
 
 // A dark thing may cover nearly all of the cells beside its patch.
@@ -81,5 +125,7 @@ fn around(spans: [Span]) -> Span? {
 }
 
 fn with_spots(span: Span, spots: [Spot]) -> Span {
+  claim result.covers(span) and holds(result, spots)
+
   if spots.is_empty() { span } else { span.joined(boxes.enclose(spots, Heading(0)).along) }
 }

@@ -201,7 +201,7 @@ proof fn poor_sight_is_found(
   require every spot in seen.unseen { bag.possible_box.is_over(spot.x, spot.y) }
   require bag.findings.is_cut_off
     or (not seen.reaches_edge and bag.overall_box.up.high < scan.belt.ceiling - 20)
-  claim bag.allows_for_the_dark_on(scan, side)
+  claim allows_for_the_dark_on(bag, scan, side)
   claim bag.findings.is_cut_off or bag.is_clear_of_edges(scan)
 
   sight.solid_is_from_spots(scan, heights, solid, bag.stragglers)
