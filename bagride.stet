@@ -171,6 +171,9 @@ pub fn inspect_each(scan: Scan, limits: Limits = Limits {}) -> List<BagReport> {
     only.decision == whole.decision and only.measurement == whole.measurement
   }
 
+  // This is a step toward `order_is_ignored_for_each`.
+  claim are_reports_on(scan, limits, result)
+
   bags = streams.bags_in(scan)
   spec all = bags
   var reports = List<BagReport>()
@@ -205,6 +208,26 @@ pub fn inspect_each(scan: Scan, limits: Limits = Limits {}) -> List<BagReport> {
   proof if reports.size == 1 { one_bag_is_whole_scan(reports[0], all, scan, limits) }
 
   reports
+}
+
+// The order of the points never changes any report's decision, place, boxes or findings.
+pub proof fn order_is_ignored_for_each(a: Scan, b: Scan, limits: Limits) {
+  require a.belt == b.belt, is_permutation(a.rays, b.rays)
+  claim if inspect_each(a, limits) returns reports and inspect_each(b, limits) returns others {
+    reports.size == others.size
+      and (every i, one in reports {
+        other = others[i]
+        one.decision == other.decision
+          and (one.start, one.end, one.gap) == (other.start, other.end, other.gap)
+          and one.measurement?.findings == other.measurement?.findings
+          and one.measurement?.box == other.measurement?.box
+          and one.measurement?.overall_box == other.measurement?.overall_box
+      })
+  }
+
+  if inspect_each(a, limits) returns _ and inspect_each(b, limits) returns _ {
+    streams.bags_ignore_order(a, b, streams.bags_in(a), streams.bags_in(b))
+  }
 }
 
 // Says all that `inspect` claims of a bag, for the part of the scan that's on its side of the cuts.

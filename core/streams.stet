@@ -9,6 +9,8 @@ import ./sides { Cut, Side }
 import ./stretches { Stretch, cuts_between, ends_reached, stretches_of }
 import ./things { Thing, span_of, things_in }
 
+part proofs/streams
+
 // Its span is where it starts and ends along the belt, in millimeters.
 pub data Bag { side: Side, span: Span, ends: Ends, measurement: Measurement? }
 
@@ -39,6 +41,7 @@ pub spec fn are_apart(bags: [Bag]) -> Bool {
 pub fn bags_in(scan: Scan) -> List<Bag> {
   claim result.is_empty() or sides.cover_belt(result.map(bag => bag.side))
   claim are_apart(result) and (every bag in result { bag.is_in(scan) })
+  claim are_bags_in(scan, result)
 
   stretches = stretches_of(things_in(scan))
   if stretches.is_empty() { return [] }
@@ -47,10 +50,16 @@ pub fn bags_in(scan: Scan) -> List<Bag> {
   // close a strip, its cut goes.
   var cuts = cuts_between(stretches, scan.belt)
   loop {
+    invariant every last: List<Bag> {
+      if settle_on(cuts, stretches, scan, last) {
+        settle_on(cuts_between(stretches, scan.belt), stretches, scan, last)
+      }
+    }
+
     decreases cuts.size
 
     bags = bags_between(cuts, stretches, scan)
-    clear = clear_cuts(cuts, bags.map(bag => bag.span))
+    clear = clear_cuts(cuts, spans_of(bags))
     if clear.size == cuts.size { return bags }
     cuts = clear
   }
@@ -58,10 +67,12 @@ pub fn bags_in(scan: Scan) -> List<Bag> {
 
 fn bags_between(cuts: [Cut], stretches: [Stretch], scan: Scan) -> List<Bag> {
   claim result.map(bag => bag.side) == sides.between(cuts)
-  claim every bag in result { bag.is_in(scan) }
+  claim every bag in result { bag.is_in(scan) and bag.is_placed(stretches, scan.belt) }
 
   sides.between(cuts).map(side => bag_on(side, stretches, scan))
 }
+
+fn spans_of(bags: [Bag]) -> List<Span> { bags.map(bag => bag.span) }
 
 // A strip that's shorter than this never divides two bags.
 const least_strip_mm = 100
@@ -82,16 +93,16 @@ fn clear_cuts(cuts: [Cut], spans: [Span]) -> List<Cut> {
 }
 
 fn bag_on(side: Side, stretches: [Stretch], scan: Scan) -> Bag {
-  claim result.side == side and result.is_in(scan)
+  claim result.side == side and result.is_in(scan) and result.is_placed(stretches, scan.belt)
 
   (span, ends) = place_on(side, stretches, scan.belt)
   measurement = measure(within(scan, side), side)
-  whole = match measurement {
-    some(bag) => with_spots(with_spots(span, bag.body), bag.stragglers)
-    none => span
-  }
+  Bag { side, span: with_parts(span, measurement), ends, measurement }
+}
 
-  Bag { side, span: whole, ends, measurement }
+fn with_parts(span: Span, measurement: Measurement?) -> Span {
+  bag = measurement else return span
+  with_spots(with_spots(span, bag.body), bag.stragglers)
 }
 
 // Where the things that go with a side's bag are, and which ends of the scan it reaches.

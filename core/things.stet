@@ -3,10 +3,12 @@
 import ./boxes { Span, Spot, ticks_per_mm }
 import ./fringes { Fringe, fringe_of }
 import ./grids { Grid, Layout, cell_mm, cell_ticks }
-import ./parts { separate, wide_parts_of }
+import ./parts { body_of, indexes_split_spots, loose_of, stragglers_among, separate, wide_parts_of }
 import ./scans { Belt, Scan }
 import ./sight { dark_patches, with_stragglers }
 import ./specks { ample_company }
+
+part proofs/things
 
 pub type Kind = solid | straggler | small_patch | large_patch
 
@@ -20,13 +22,25 @@ pub fn span_of(belt: Belt) -> Span {
 }
 
 pub fn things_in(scan: Scan) -> List<Thing> {
+  claim are_things_in(scan, result)
+
   (heights, belt_seen) = (scan.heights(), scan.belt_seen())
   fringe = fringe_of(heights, scan.belt)
   solid = wide_parts_of(heights, belt_seen, fringe)
   (body, stragglers) = body_and_stragglers(scan.spots, heights, solid, fringe)
+  things_of(body, stragglers, solid, belt_seen, scan.belt)
+}
+
+fn things_of(
+  body: [Spot],
+  stragglers: [Spot],
+  solid: Grid,
+  belt_seen: Grid,
+  belt: Belt,
+) -> List<Thing> {
   things_on(marks_of(body), :solid)
     + things_on(marks_of(stragglers), :straggler)
-    + things_in_cells(with_stragglers(solid, stragglers), belt_seen, scan.belt)
+    + things_in_cells(with_stragglers(solid, stragglers), belt_seen, belt)
 }
 
 fn body_and_stragglers(
@@ -37,6 +51,7 @@ fn body_and_stragglers(
 ) -> (List<Spot>, List<Spot>) {
   proved require heights.is_map_of(spots)
   proved require solid.layout == heights.layout and solid.cells.size == heights.cells.size
+  claim are_sorted_out(spots, solid, fringe, result.0, result.1)
 
   // With no body to show that the rays are coarse, dust is allowed all the company it may have.
   runs = solid.runs()
@@ -46,6 +61,7 @@ fn body_and_stragglers(
   var body = List<Spot>()
   body.reserve_exact(spots.size - parts.loose.size)
   parts.list_body(spots, edit body)
+  proof indexes_split_spots(solid, spots, spots.size)
   (body, parts.stragglers(spots, grids.area(runs), fringe))
 }
 
@@ -54,8 +70,17 @@ const origin_mark = 4097
 
 // Marks each millimeter along the belt that's within a tick of a spot.
 fn marks_of(spots: [Spot]) -> List<Bool> {
+  claim result.size == 2 * origin_mark
+  claim every at, is_marked in result {
+    is_marked == (any spot in spots { is_in_mark(spot, at) })
+  }
+
   var marks = List.filled(2 * origin_mark, false)
-  for spot in spots {
+  for i, spot in spots {
+    invariant every at, is_marked in marks {
+      is_marked == (any done in spots[..i] { is_in_mark(done, at) })
+    }
+
     ticks = origin_mark * ticks_per_mm + Int(spot.x)
     marks[(ticks - 1) / ticks_per_mm] = true
     marks[ticks / ticks_per_mm] = true

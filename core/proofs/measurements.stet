@@ -247,7 +247,8 @@ spec fn follows_from(
   (box, trunk, roundness) = shape_of(found.outline, found.top, heights, solid, runs, scan.belt)
   (seen, piece_count) = (survey(solid, bag.stragglers, scan, side), scan.layout.count_patches(runs))
   seen_box = with_faint_parts(bag.overall_box, loose_of(solid, scan.spots), fringe, belt_seen)
-  bag.stragglers
+  bag.body == body_of(solid, scan.spots)
+    and bag.stragglers
       == stragglers_among(loose_of(solid, scan.spots), scan.spots.size, grids.area(runs), fringe)
     and bag.speck_count == found.loose.size - bag.stragglers.size
     and bag.box == box
@@ -320,6 +321,9 @@ pub proof fn outcome_ignores_order(
   claim one?.findings == other?.findings
     and one?.box == other?.box
     and one?.overall_box == other?.overall_box
+  claim if one is some(bag) and other is some(twin) {
+    is_permutation(bag.body, twin.body) and is_permutation(bag.stragglers, twin.stragglers)
+  }
 
   scans.scan_ignores_order(a, b)
   permutation_size(a.spots, b.spots)
@@ -347,6 +351,7 @@ pub proof fn outcome_ignores_order(
       )
       prove is_permutation(bag.stragglers, twin.stragglers)
       permutation_size(bag.stragglers, twin.stragglers)
+      permutation_filter(a.spots, b.spots, spot => parts.is_body(solid, spot))
       prove bag.box == twin.box
       boxes.growth_ignores_order(bag.box, bag.stragglers, twin.stragglers)
       prove bag.overall_box == twin.overall_box

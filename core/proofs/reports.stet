@@ -16,6 +16,12 @@ spec fn is_report_on(report: BagReport, bags: [streams.Bag], at: Int, limits: Li
       == decisions.decide_in_stream(bag.measurement?.findings, bag.ends, report.gap, limits)
 }
 
+spec fn are_reports_on(scan: Scan, limits: Limits, reports: [BagReport]) -> Bool {
+  streams.bags_in(scan) returns _
+    and reports.size == streams.bags_in(scan).size
+    and (every i, report in reports { is_report_on(report, streams.bags_in(scan), i, limits) })
+}
+
 proof fn bag_is_judged_alone(
   report: BagReport,
   bags: [streams.Bag],

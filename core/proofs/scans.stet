@@ -314,3 +314,10 @@ proof fn side_has_its_points(belt: Belt, rays: [Ray], side: Side) {
 
   if rays.size > 0 { side_has_its_points(belt, rays[..rays.size - 1], side) }
 }
+
+pub proof fn side_ignores_order(a: Scan, b: Scan, side: Side) {
+  require a.belt == b.belt, is_permutation(a.rays, b.rays)
+  claim is_permutation(a.belt.rays_within(a.rays, side), a.belt.rays_within(b.rays, side))
+
+  permutation_filter(a.rays, b.rays, ray => Sieve(ray.pose, a.belt.zone()).is_on(side, ray.point))
+}
