@@ -158,6 +158,8 @@ pub fn inspect_each(scan: Scan, limits: Limits = Limits {}) -> List<BagReport> {
     }
   }
 
+  // Each spot goes with one report, unless there's nothing but specks.
+  claim if result.is_empty() { measurements.shows_only_dust(scan) }
   claim every spot in scan.spots {
     result.is_empty() or result.count(report => report.side.has(spot)) == 1
   }

@@ -72,6 +72,12 @@ pub spec fn Measurement.leaves_out_only_dust(self, scan: Scan) -> Bool {
     )
 }
 
+// Says that all of a scan's spots are only scattered dust and noise, as above.
+pub spec fn shows_only_dust(scan: Scan) -> Bool {
+  are_scattered(scan.spots.filter(spot => could_be_noise(scan, spot)), 16)
+    and are_scattered(scan.spots.filter(spot => not could_be_noise(scan, spot)), 8)
+}
+
 // Says that no spot has this many within 20 mm of it along each axis, itself included.
 spec fn are_scattered(spots: [Spot], crowd: Int) -> Bool {
   every spot in spots { spots.count(other => are_close(spot, other)) < crowd }

@@ -3,7 +3,7 @@
 import ./boxes { Heading, Span, Spot, ticks_per_mm }
 import ./decisions { Ends }
 import ./grids { cell_mm }
-import ./measurements { Measurement, measure }
+import ./measurements { Measurement, measure, shows_only_dust }
 import ./scans { Belt, Scan, within }
 import ./sides { Cut, Side }
 import ./stretches { Stretch, cuts_between, ends_reached, stretches_of }
@@ -39,7 +39,12 @@ pub spec fn are_apart(bags: [Bag]) -> Bool {
 
 // The front one comes first. If the belt isn't clear but has no bag, one stands for all of it.
 pub fn bags_in(scan: Scan) -> List<Bag> {
-  claim result.is_empty() or sides.cover_belt(result.map(bag => bag.side))
+  claim if result.is_empty() {
+    shows_only_dust(scan)
+  } else {
+    sides.cover_belt(result.map(bag => bag.side))
+  }
+
   claim are_apart(result) and (every bag in result { bag.is_in(scan) })
   claim are_bags_in(scan, result)
 

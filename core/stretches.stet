@@ -15,6 +15,8 @@ pub data Stretch { span: Span, things: List<Thing> }
 
 // The front one comes first.
 pub fn stretches_of(things: [Thing]) -> List<Stretch> {
+  claim result.is_empty() == things.is_empty()
+
   var stretches = List<Stretch>()
   for thing in things.sorted_by(thing => -thing.span.high) {
     if edit stretches.last() is some(stretch) and stretch.span.low - thing.span.high < strip_mm {

@@ -3,6 +3,7 @@
 import ./boxes { Span, Spot, ticks_per_mm }
 import ./fringes { Fringe, fringe_of }
 import ./grids { Grid, Layout, cell_mm, cell_ticks }
+import ./measurements { shows_only_dust }
 import ./parts { body_of, indexes_split_spots, loose_of, stragglers_among, separate, wide_parts_of }
 import ./scans { Belt, Scan }
 import ./sight { dark_patches, with_stragglers }
@@ -22,12 +23,15 @@ pub fn span_of(belt: Belt) -> Span {
 }
 
 pub fn things_in(scan: Scan) -> List<Thing> {
+  claim if result.is_empty() { shows_only_dust(scan) }
   claim are_things_in(scan, result)
 
   (heights, belt_seen) = (scan.heights(), scan.belt_seen())
   fringe = fringe_of(heights, scan.belt)
   solid = wide_parts_of(heights, belt_seen, fringe)
   (body, stragglers) = body_and_stragglers(scan.spots, heights, solid, fringe)
+  proof if body.is_empty() and stragglers.is_empty() { nothing_is_only_dust(scan, solid, fringe) }
+
   things_of(body, stragglers, solid, belt_seen, scan.belt)
 }
 
@@ -38,6 +42,8 @@ fn things_of(
   belt_seen: Grid,
   belt: Belt,
 ) -> List<Thing> {
+  claim if result.is_empty() { body.is_empty() and stragglers.is_empty() }
+
   things_on(marks_of(body), :solid)
     + things_on(marks_of(stragglers), :straggler)
     + things_in_cells(with_stragglers(solid, stragglers), belt_seen, belt)
@@ -70,7 +76,7 @@ const origin_mark = 4097
 
 // Marks each millimeter along the belt that's within a tick of a spot.
 fn marks_of(spots: [Spot]) -> List<Bool> {
-  claim result.size == 2 * origin_mark
+  claim result.size == 2 * origin_mark and (spots.is_empty() or result.has(true))
   claim every at, is_marked in result {
     is_marked == (any spot in spots { is_in_mark(spot, at) })
   }
@@ -91,6 +97,8 @@ fn marks_of(spots: [Spot]) -> List<Bool> {
 
 // A thing for each run of marks.
 fn things_on(marks: [Bool], kind: Kind) -> List<Thing> {
+  claim if marks.has(true) { not result.is_empty() }
+
   var things = List<Thing>()
   for at, is_marked in marks {
     if not is_marked { continue }

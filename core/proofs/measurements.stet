@@ -125,6 +125,23 @@ proof fn outside_is_loose(box: Bounds, solid: Grid, fringe: Fringe, spot: Spot, 
   }
 }
 
+pub proof fn specks_are_only_dust(scan: Scan, fringe: Fringe, body_like: Int) {
+  require fringe.is_of(scan), fringe.kept_among(scan.spots, body_like).is_empty()
+  claim shows_only_dust(scan)
+
+  fringe_is_noise(fringe, scan, scan.spots)
+  (above, within) = (fringe.above(scan.spots), fringe.within(scan.spots))
+  prove every spot in above { company_of(spot, above) < 8 }
+  prove every spot in within { company_of(spot, within) < 16 }
+  prove every spot in above {
+    above.count(other => are_close(spot, other)) <= company_of(spot, above)
+  }
+
+  prove every spot in within {
+    within.count(other => are_close(spot, other)) <= company_of(spot, within)
+  }
+}
+
 spec fn is_found_fine(box: Bounds, belt_seen: Grid) -> Bool {
   is_fine_around(box, belt_seen) returns _ and is_fine_around(box, belt_seen)
 }

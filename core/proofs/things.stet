@@ -22,6 +22,18 @@ spec fn are_sorted_out(
     and stragglers == stragglers_among(loose_of(solid, spots), spots.size, grids.area(runs), fringe)
 }
 
+proof fn nothing_is_only_dust(scan: Scan, solid: Grid, fringe: Fringe) {
+  require fringe.is_of(scan), are_sorted_out(scan.spots, solid, fringe, [], [])
+  claim shows_only_dust(scan)
+
+  if solid.runs().is_empty() {
+    measurements.specks_are_only_dust(scan, fringe, ample_company)
+  } else {
+    prove loose_of(solid, scan.spots) == scan.spots
+    measurements.specks_are_only_dust(scan, fringe, 0)
+  }
+}
+
 // Says that the things are what the steps of `things_in` give, and that each of them returns.
 pub spec fn are_things_in(scan: Scan, things: [Thing]) -> Bool {
   opaque
