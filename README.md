@@ -1,6 +1,7 @@
 # Can This Bag Ride
 `bagride` is a Stet package. It takes the points from calibrated depth sensors above a conveyor,
 measures the bag, and says whether it can ride the belt, needs a tub or must go by hand, and why.
+It can also judge each of several bags that follow one another.
 
 ## Using it
 Add it to your program with `stet add PATH_TO_THIS_FOLDER airport/bagride`.
@@ -41,7 +42,7 @@ well seen if the belt was seen all around it.
 | `Pose` | A sensor's rotation and position. `Pose.new` fails if the rotation isn't rigid. It may be mirrored. |
 | `Belt` | The size of the scanned stretch and its rails, and how much noise to allow for. |
 | `Limits` | Your site's sizes and thresholds. The defaults are guesses, so set your own. |
-| `report.decision` | A `handling`, which is `:belt`, `:tub` or `:by_hand`, and a `reason`. |
+| `report.decision` | A `handling`, which is `:belt`, `:tub` or `:by_hand`, and a `reason`. Only `inspect_each` says `:wait`. |
 | `report.measurement` | The `body` points and their `box`, the `stragglers`, an `overall_box` around both, a `possible_box` that also covers the unseen areas and faint parts beside them, the `speck_count`, and the `findings` that the decision rests on. Its points are in eighths of a millimeter. It's none if nothing solid was seen. |
 
 The first row that applies decides. The numbers are the defaults.
@@ -62,6 +63,72 @@ The first row that applies decides. The numbers are the defaults.
 
 `too_noisy` goes by a share of the points, so a close-up of the body lowers it. A scan that was too
 noisy without the close-up may ride with it.
+
+## Bag by bag
+`inspect` takes all that's in view for one bag. Where bags follow one another, call `inspect_each`.
+The belt runs toward +x, and the reports come front first.
+
+```stet
+import airport/bagride { Belt, Limits }
+import airport/bagride/made_up { Rig, Solid }
+
+fn main() {
+  // These stand in for your sensors' scan of three cabin cases. The last is partly out of view.
+  cabin_case = Solid { length: 550.0, width: 380.0, height: 220.0, radius: 30.0 }
+  rig = Rig { belt: Belt { length: 2400 }, spacing: 5.0 }
+  scan = rig.scan([700.0, -50.0, -1200.0].map(x => Solid { ..cabin_case, x }))
+
+  for report in bagride.inspect_each(scan, Limits { min_gap: 300 }) {
+    behind = if report.gap is some(gap) { "{gap} mm behind" } else { "first" }
+    Console.print("{report.start} to {report.end}, {behind}: {report.decision}")
+  }
+}
+```
+
+It prints this:
+
+    422 to 976, first: ride the belt: it's a good size and shape
+    -327 to 227, 195 mm behind: hold it and scan again: it's too close to the bag ahead
+    -1200 to -922, 595 mm behind: hold it and scan again: it's still coming into view
+
+Each `BagReport` has a `decision` and a `measurement`, as above, and these:
+
+| Name | What it is |
+|-|-|
+| `start`, `end` | The x of its rear and its front. They take in its body, its stragglers and the dark patches in its stretch, rounded outward. |
+| `gap` | From its front to the rear of the bag ahead, whatever is decided for that one. The first has none. |
+| `side` | The cuts behind and ahead of it, in eighths of a millimeter. Where there's no cut, it's far past the scan's end. |
+
+A *clear strip* runs right across the belt, with no body, straggler or dark patch in it. **One of
+130 mm always divides the scan, and one under 100 mm never does.** A stretch between them is a bag
+if it has something that would be solid by itself, a dark patch of 150 mm both along and across the
+belt, or a straggler at an end of the scan. Two bags are cut apart in the middle of the longest
+clear strip between them, or the front one on a tie. Everything goes with the bag on its side, even
+a loose buckle. With no bag, a clear belt gives no reports, and any other gives one, as `no_body`.
+
+Each bag is measured on its own side of the cuts, which aren't ends of the scan. The first row that
+applies decides, and `wait` means to hold the bag and scan it again.
+
+| The bag | Handling | Reason |
+|-|-|-|
+| Has a body over 900 x 700 x 500 | by hand | `too_long`, `too_wide`, `too_tall` |
+| Reaches the -x end, and not the other | wait | `arriving` |
+| Reaches the +x end, and not the other. Ignore it if you've already judged it | by hand | `leaving` |
+| Reaches both ends | by hand | `no_body`, `cut_off` |
+| Would ride by the table above, but has a gap under `min_gap`, which is 300 | wait | `too_close` |
+| Is anything else | as above | as above |
+
+**What it can't tell apart**
+- Two bags that touch, lie side by side, are under about 115 mm apart along the belt, or are joined
+  by a strap, a dark part or a shadow that no sensor sees into. They're one bag. Two small ones that
+  touch may ride as one, and so may a suitcase with a black case over 100 mm to its side.
+- Two ends that are joined by something that the sensors miss, such as a strap that lies perfectly
+  flat, from two bags. Each end is judged alone, and may ride.
+- A loose buckle from a part of the bag on its side, which may be the wrong one. That bag gets a tub
+  or goes by hand.
+- A black bag with under 150 mm in view from a scrap, which is no bag. It doesn't count for the next
+  bag's gap, and **nor does a bag that has left the view.** So a gap is only sure to be checked
+  while 450 mm or more of the scan is ahead of the bag, with the default `min_gap`.
 
 ## Wide straps
 A padded hip belt, or two straps side by side, may be wide enough to be body. **A part that's at
@@ -187,6 +254,21 @@ has been moved into the belt's frame and rounded. The claims are in bagride.stet
 - A bag rides exactly when its findings say that it's well seen, in one piece, within the size
   limits and unlikely to jam.
 
+**Bag by bag**
+- Each report after the first has a gap of at least 100 mm, from its end to the start of the one
+  ahead, and one that rides has at least `min_gap`. A report's start and end take in its
+  measurement's body and stragglers. So none of a bag that rides is within `min_gap` of those of the
+  bag ahead.
+- Each spot is on the side of exactly one report. If there's no report, the spots are scattered:
+  none has 8 within 20 mm along each axis, or 16 for those that could be noise.
+- What's said above of the boxes, of lost points and of a bag that rides or gets a tub holds for
+  each bag, and the spots and dark patches on its side. A bag with no measurement waits or goes by
+  hand. Here it's only proved that a bag which rides has good findings, and not the reverse.
+- A lone report whose start and end are inside the scan has the decision and measurement that
+  `inspect` gives. `inspect` never says `wait`.
+- The order of the points changes no report's decision, start, end, gap, findings, `box` or
+  `overall_box`, nor how many there are.
+
 The proofs assume that work on several cores has the result that it would on one.
 
 ## What's only tested
@@ -201,6 +283,10 @@ The proofs assume that work on several cores has the result that it would on one
 - That an ordinary suitcase rides, and that a round bag or a trailing strap doesn't. Tests check the
   decisions on random made-up bags whose true shapes are known, including oversized ones. The 99 in
   100 is tested on made-up sensors, whose noise is normally distributed.
+- Bag by bag, where the clear strips and the cuts are, which stretches are bags, which ends they
+  reach, and that a start and an end take in the dark patches and a bag with nothing solid. So the
+  true gap behind a black bag is only tested. Tests compare whole streams with a plain version, in
+  core/plain_streams.tests, and check that good suitcases ride in one.
 - That the answers are the same on any number of cores, and with or without AVX-512.
   test/check_in.sh runs the built code in each way.
 - That every call returns, and no input causes a panic. Indexes and sums that aren't proved are
