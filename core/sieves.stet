@@ -96,13 +96,18 @@ data Moved {
   x: [F32; block_size] = [0.0; block_size],
   y: [F32; block_size] = [0.0; block_size],
   z: [F32; block_size] = [0.0; block_size],
-  fates: [u32; block_size] = [0; block_size],
+  // The code only works out as much of each one as it needs.
+  fates: ProofOnly<[u32; block_size]> = proof_only([0; block_size]),
 }
 
 data Block {
   moved: Moved = Moved {},
-  // Cells to mark on a map, and for the map of heights, how high to raise each one.
+  // Which lanes of each row show the belt or a rail.
+  belt_lanes: [u16; block_rows] = [0; block_rows],
+  // Cells to mark on a map. For the belt's map, where each run of one cell ends, and for the map of
+  // heights, how high to raise each cell.
   cells: [u32; list_size] = [0; list_size],
+  run_ends: [u32; list_size] = [0; list_size],
   peaks: [u32; list_size] = [0; list_size],
   // The spots that were kept.
   places: [u32; list_size] = [0; list_size],
@@ -203,7 +208,7 @@ inline fn Sieve.is_sensor_low(self) -> Bool {
   @pose.unrounded(Point { x: 0.0, y: 0.0, z: 0.0 }).2 < @ceiling
 }
 
-// Moves the first `count` rows of the points, and finds their fates.
+// Moves the first `count` rows of the points, which settles their fates.
 inline fn Sieve.judge(
   self,
   points: [Point],
@@ -217,7 +222,7 @@ inline fn Sieve.judge(
 
   move_to_belt(points, count, @pose, edit moved)
   if is_sensor_low { drop_lost_rays(points[..count * lanes], edit moved) }
-  @find_fates(points, count, edit moved)
+  moved.fates = proof_only(@fates_of(moved))
   prove every at in 0..count * lanes {
     moved.fates[at] == @fate_of(points[at])
       and (moved.fates[at] != kept or spot_at(moved, at) == @pose.place(points[at]))
@@ -242,7 +247,9 @@ inline fn Sieve.gather(
 
   spec found = @spots_of(points)
   proof judged_spots(self, points, block.moved, points.size)
-  kept_row_count = mark_belt(points, count, edit block, edit maps.belt_seen)
+  @sort_lanes(points, count, edit block)
+  @mark_belt(count, edit block, edit maps.belt_seen)
+  kept_row_count = list_kept_rows(count, edit block)
   proof kept_rows_suffice(block.moved, block.kept_rows[..kept_row_count], count)
   if kept_row_count == 0 { return }
 
@@ -254,10 +261,10 @@ inline fn Sieve.gather(
   raise_heights(size, @layout, proof_only(found), edit block, edit maps.heights)
 }
 
-// A row of points is three cache lines long. Three of a block's loops each ask for one line of each
-// row of the next block, so that memory is kept busy while they work.
+// A row of points is three cache lines long. Two of a block's loops ask for the lines of the next
+// block between them, so that memory is kept busy while they work.
 inline fn prefetch_line(points: [Point], row: Int, line: Int) {
-  points.prefetch(block_size + row * lanes + (line * lanes + 1) / 3)
+  points.prefetch(block_size + row * lanes + (line * lanes).ceil_div(3))
 }
 
 // Moves the first `count` rows of the points.
@@ -289,32 +296,28 @@ inline fn drop_lost_rays(points: [Point], edit moved: Moved) {
 
 inline fn has_returned(point: Point) -> Bool { point.x.abs() + point.y.abs() + point.z.abs() > 0.0 }
 
-inline fn Sieve.find_fates(self, points: [Point], count: RowCount, edit moved: Moved) {
-  claim every at in 0..count * lanes {
-    moved.fates[at] == @fate_at(moved.x[at], moved.y[at], moved.z[at])
-  }
-
-  for row in 0..count {
-    prefetch_line(points, row, 1)
-    for k in 0..lanes {
-      at = row * lanes + k
-      moved.fates[at] = @fate_at(moved.x[at], moved.y[at], moved.z[at])
-    }
-  }
-}
-
 inline fn Sieve.fate_of(self, point: Point) -> u32 {
   (x, y, z) = @pose.unrounded(point)
   if has_returned(point) { @fate_at(x, y, z) } else { dropped }
 }
 
 inline fn Sieve.fate_at(self, x: F32, y: F32, z: F32) -> u32 {
-  is_over_zone = (x.abs() < @half_length) & (y.abs() < @half_width)
-  is_in_zone = is_over_zone & (z >= @floor) & (z < @ceiling)
-  is_masked = z <= if y.abs() >= @belt_half_width { @rail_top } else { @belt_top }
+  if not @is_in_zone(x, y, z) { dropped } else if @is_masked(y, z) { @cell_at(x, y) } else { kept }
+}
+
+inline fn Sieve.is_in_zone(self, x: F32, y: F32, z: F32) -> Bool {
+  (x.abs() < @half_length) & (y.abs() < @half_width) & (z >= @floor) & (z < @ceiling)
+}
+
+inline fn Sieve.is_masked(self, y: F32, z: F32) -> Bool {
+  z <= if y.abs() >= @belt_half_width { @rail_top } else { @belt_top }
+}
+
+inline fn Sieve.cell_at(self, x: F32, y: F32) -> u32 {
+  claim result < dropped
+
   (column, row) = (whole_cells(x, F32(@layout.first_x)), whole_cells(y, F32(@layout.first_y)))
-  cell = low_bits(row * F32(@layout.columns) + column)
-  if not is_in_zone { dropped } else if is_masked { cell } else { kept }
+  low_bits(row * F32(@layout.columns) + column)
 }
 
 // Floats near this one are 1 apart, so a sum with it is rounded to the nearest integer.
@@ -328,8 +331,48 @@ inline fn whole_cells(ticks: F32, first: F32) -> F32 {
   ((ticks + rounder - (rounder + first)) * (1.0 / F32(cell_ticks))).floor()
 }
 
-// Also lists the rows that have points to keep, and returns how many there are.
-inline fn mark_belt(points: [Point], count: RowCount, edit block: Block, edit seen: [u8]) -> Int {
+// Finds which lanes of each row show the belt, and which are kept.
+inline fn Sieve.sort_lanes(self, points: [Point], count: RowCount, edit block: Block) {
+  proved require @has_fates(block.moved, count * lanes)
+  claim every row in 0..count {
+    are_belt_lanes(block.moved.fates, row, block.belt_lanes[row])
+      and are_kept_lanes(block.moved.fates, row, block.kept_lanes[row])
+  }
+
+  for row in 0..count {
+    invariant every done in 0..row {
+      are_belt_lanes(block.moved.fates, done, block.belt_lanes[done])
+        and are_kept_lanes(block.moved.fates, done, block.kept_lanes[done])
+    }
+
+    prefetch_line(points, row, 1)
+    prefetch_line(points, row, 2)
+    (block.belt_lanes[row], block.kept_lanes[row]) = @lanes_of(block.moved, row)
+  }
+}
+
+inline fn Sieve.lanes_of(self, moved: Moved, row: Int) -> (u16, u16) {
+  require 0 <= row < block_rows
+  proved require @has_fates(moved, (row + 1) * lanes)
+  claim are_belt_lanes(moved.fates, row, result.0) and are_kept_lanes(moved.fates, row, result.1)
+
+  var x = [F32(0); lanes], y = [F32(0); lanes], z = [F32(0); lanes]
+  for k in 0..lanes {
+    at = row * lanes + k
+    (x[k], y[k], z[k]) = (moved.x[at], moved.y[at], moved.z[at])
+  }
+
+  in_zone = masks.bitmask_x16(k => @is_in_zone(x[k], y[k], z[k]))
+  masked = masks.bitmask_x16(k => @is_masked(y[k], z[k]))
+  (in_zone & masked, in_zone & ~masked)
+}
+
+inline fn Sieve.mark_belt(self, count: RowCount, edit block: Block, edit seen: [u8]) {
+  proved require @has_fates(block.moved, count * lanes)
+  proved require every row in 0..count {
+    are_belt_lanes(block.moved.fates, row, block.belt_lanes[row])
+  }
+
   claim every cell: Int {
     count_at(seen, cell) == min(
       count_at(old seen, cell) + count_in(block.moved.fates[..count * lanes], cell),
@@ -337,84 +380,106 @@ inline fn mark_belt(points: [Point], count: RowCount, edit block: Block, edit se
     )
   }
 
-  claim 0 <= result <= count and are_kept_rows(block.moved.fates, block.kept_rows[..result], count)
-  claim every row in 0..count {
+  size = @list_belt_cells(count, edit block)
+  run_count = list_runs(block.cells, size, edit block.run_ends)
+  mark(block.cells, block.run_ends[..run_count], edit seen)
+  proof runs_cover_cells(block.cells, size)
+}
+
+// Lists the cell of each point that shows the belt, and returns how many there are.
+inline fn Sieve.list_belt_cells(self, count: RowCount, edit block: Block) -> Int {
+  proved require @has_fates(block.moved, count * lanes)
+  proved require every row in 0..count {
+    are_belt_lanes(block.moved.fates, row, block.belt_lanes[row])
+  }
+
+  claim 0 <= result <= list_size - lanes
+  claim block.cells[..result] == belt_cells(block.moved.fates[..count * lanes])
+  claim every at in result..result + lanes { block.cells[at] == dropped }
+
+  var size = 0
+  for row in 0..count {
+    invariant 0 <= size <= list_size
+      and block.cells[..size] == belt_cells(block.moved.fates[..row * lanes])
+
+    mask = block.belt_lanes[row]
+    proof cells_by_mask(block.moved.fates, row, mask, lanes)
+    if mask == 0 { continue }
+
+    var cells: Row = [0; lanes]
+    for k in 0..lanes {
+      cells[k] = @cell_at(block.moved.x[row * lanes + k], block.moved.y[row * lanes + k])
+    }
+
+    prove rows.selected(mask).map(k => cells[k])
+      == rows.selected(mask).map(k => block.moved.fates[row * lanes + k])
+    size = rows.append(cells, mask, edit block.cells, size)
+  }
+
+  // This ends the last run, and makes its row safe to use whole.
+  rows.store([dropped; lanes], edit block.cells, size)
+  size
+}
+
+// Neighboring rays often land in one cell. This lists where each run of them ends, and returns how
+// many there are.
+inline fn list_runs(cells: [u32; list_size], size: Int, edit ends: [u32; list_size]) -> Int {
+  proved require 0 <= size <= list_size - lanes
+  claim 0 <= result <= list_size and ends[..result] == ends_in(cells, size.round_up(lanes))
+
+  var run_count = 0
+  for row in 0..size.ceil_div(lanes) {
+    invariant 0 <= run_count <= list_size and ends[..run_count] == ends_in(cells, row * lanes)
+
+    at = row * lanes
+    (here, next) = (rows.load(cells, at), rows.load(cells, at + 1))
+    var after: Row = [0; lanes]
+    for k in 0..lanes { after[k] = u32.wrap(at + k + 1) }
+
+    mask = masks.bitmask_x16(k => here[k] != next[k])
+    proof ends_by_mask(cells, at, mask, after, lanes)
+    run_count = rows.append(after, mask, edit ends, run_count)
+  }
+
+  run_count
+}
+
+inline fn mark(cells: [u32; list_size], ends: [u32], edit seen: [u8]) {
+  claim every cell: Int {
+    count_at(seen, cell) == min(count_at(old seen, cell) + total_in(cells, ends, cell), full_count)
+  }
+
+  var start: u32 = 0
+  for i, end in ends {
+    invariant start == last_end(ends[..i])
+    invariant every cell: Int {
+      count_at(seen, cell)
+        == min(count_at(old seen, cell) + total_in(cells, ends[..i], cell), full_count)
+    }
+
+    // This never wraps, as the claims show, and a guard here would slow `add` by 5%.
+    count_up(edit seen[cells[Int(end) - 1]], end -% start)
+    start = end
+  }
+}
+
+inline fn count_up(edit count: u8, more: u32) { count = u8(min(Int(count) + more, full_count)) }
+
+// Lists the rows that have points to keep, and returns how many there are.
+inline fn list_kept_rows(count: RowCount, edit block: Block) -> Int {
+  proved require every row in 0..count {
     are_kept_lanes(block.moved.fates, row, block.kept_lanes[row])
   }
 
-  var size = 0, kept_row_count = 0
+  claim 0 <= result <= count and are_kept_rows(block.moved.fates, block.kept_rows[..result], count)
+
+  var size = 0
   for row in 0..count {
-    // The tallies so far add up to the belt's points in the earlier rows.
-    invariant 0 <= size <= list_size
-      and are_tallies_of(block.cells[..size], block.moved.fates[..row * lanes])
-
-    prefetch_line(points, row, 2)
-    fates = rows.load(block.moved.fates, row * lanes)
-    spec earlier = block.cells[..size]
-    size = list_tallies(fates, edit block.cells, size)
-    proof tallies_join(earlier, block.cells[..size], block.moved.fates, row, fates)
-
-    block.kept_lanes[row] = kept_lanes_of(fates)
-    block.kept_rows[kept_row_count] = u8(row)
-    kept_row_count += Int(block.kept_lanes[row] != 0)
+    block.kept_rows[size] = u8(row)
+    size += Int(block.kept_lanes[row] != 0)
   }
 
-  mark(block.cells[..size], edit seen)
-  kept_row_count
-}
-
-inline fn mark(tallies: [u32], edit seen: [u8]) {
-  claim every cell: Int {
-    count_at(seen, cell) == min(count_at(old seen, cell) + total_in(tallies, cell), full_count)
-  }
-
-  for tally in tallies { count_up(edit seen[tally_cell(tally)], tally_count(tally)) }
-}
-
-inline fn count_up(edit count: u8, more: u8) { count = u8(min(u32(count) + more, full_count)) }
-
-// A tally is a cell and a number of points there, in one lane.
-inline fn tally_of(cell: u32, count: u32) -> u32 {
-  require count <= full_count
-  claim if cell < dropped { tally_cell(result) == cell and tally_count(result) == count }
-
-  cell | (count << 24)
-}
-
-inline fn tally_cell(tally: u32) -> u32 { tally & 0xff_ffff }
-
-inline fn tally_count(tally: u32) -> u8 { u8(tally >> 24) }
-
-inline fn kept_lanes_of(fates: Row) -> u16 {
-  claim every k in 0..lanes { has_bit(u64(result), k) == (fates[k] == kept) }
-
-  masks.bitmask_x16(k => fates[k] == kept)
-}
-
-// Neighboring rays often land in one cell, so this appends one tally for each run of them.
-inline fn list_tallies(fates: Row, edit tallies: [u32], size: Int) -> Int {
-  proved require 0 <= size <= tallies.size
-  claim size <= result <= tallies.size and tallies[..size] == (old tallies)[..size]
-  claim are_tallies_of(tallies[size..result], fates)
-
-  on_belt = masks.bitmask_x16(k => fates[k] < dropped)
-  if on_belt == 0 { return size }
-
-  one_back = rows.shifted(fates, 1, fill: dropped)
-  two_back = rows.shifted(fates, 2, fill: dropped)
-  three_back = rows.shifted(fates, 3, fill: dropped)
-  var so_far: Row = [0; lanes]
-  for k in 0..lanes {
-    has_two = fates[k] == one_back[k]
-    has_three = has_two & (fates[k] == two_back[k])
-    has_four = has_three & (fates[k] == three_back[k])
-    count: u32 = if has_four { 4 } else if has_three { 3 } else if has_two { 2 } else { 1 }
-    so_far[k] = tally_of(fates[k], count)
-  }
-
-  ends = run_ends(fates) & on_belt
-  proof runs_add_up(fates, so_far, ends, lanes)
-  rows.append(so_far, ends, edit tallies, size)
+  size
 }
 
 // Rounds the points that are kept, and lists them. It returns how many there are.

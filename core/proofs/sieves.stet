@@ -1,5 +1,7 @@
 part of sieves
 
+import arrays
+
 internal proof fn kept_spots_are_inside(sieve: Sieve, points: [Point]) {
   claim every spot in sieve.spots_of(points) { sieve.layout.has_inside(spot) }
 
@@ -63,8 +65,19 @@ spec fn spot_at(moved: Moved, at: Int) -> Spot {
   Spot { x: nearest_tick(moved.x[at]), y: nearest_tick(moved.y[at]), z: nearest_tick(moved.z[at]) }
 }
 
+spec fn Sieve.fates_of(self, moved: Moved) -> [u32; block_size] {
+  arrays.filled_by(at => @fate_at(moved.x[at], moved.y[at], moved.z[at]))
+}
+
+spec fn Sieve.has_fates(self, moved: Moved, size: Int) -> Bool {
+  size <= block_size
+    and (every at in 0..size {
+      moved.fates[at] == @fate_at(moved.x[at], moved.y[at], moved.z[at])
+    })
+}
+
 spec fn Sieve.has_judged(self, points: [Point], moved: Moved) -> Bool {
-  points.size <= block_size
+  @has_fates(moved, points.size)
     and (every at, point in points {
       moved.fates[at] == @fate_of(point)
         and (moved.fates[at] != kept or spot_at(moved, at) == @pose.place(point))
@@ -99,74 +112,113 @@ spec fn count_in(fates: [u32], cell: Int) -> Int {
   fates.count(fate => cell < dropped and fate == cell)
 }
 
-spec fn total_in(tallies: [u32], cell: Int) -> Int {
+spec fn are_belt_lanes(fates: [u32], row: Int, mask: u16) -> Bool {
+  0 <= row
+    and (row + 1) * lanes <= fates.size
+    and (every k in 0..lanes { has_bit(u64(mask), k) == (fates[row * lanes + k] < dropped) })
+}
+
+spec fn belt_cells(fates: [u32]) -> [u32] {
+  claim every fate in result { fate < dropped }
+  claim every cell: Int { count_in(result, cell) == count_in(fates, cell) }
+
+  fates.filter(fate => fate < dropped)
+}
+
+proof fn cells_by_mask(fates: [u32], row: Int, mask: u16, count: Int) {
+  require are_belt_lanes(fates, row, mask), 0 <= count <= lanes
+  claim belt_cells(fates[..row * lanes + count])
+    == belt_cells(fates[..row * lanes])
+      + range_list(0, count).filter(k => has_bit(u64(mask), k)).map(k => fates[row * lanes + k])
+  decreases count
+
+  if count > 0 {
+    cells_by_mask(fates, row, mask, count - 1)
+    prove range_list(0, count) == range_list(0, count - 1) + [count - 1]
+  }
+}
+
+spec fn last_end(ends: [u32]) -> u32 { ends.last() else 0 }
+
+// Where the runs end, up to this index.
+spec fn ends_in(cells: [u32; list_size], to: Int) -> [u32] {
+  claim last_end(result) <= max(to, 0)
+
+  if not (0 < to < list_size) { return [] }
+  earlier = ends_in(cells, to - 1)
+  if cells[to - 1] != cells[to] { earlier + [u32(to)] } else { earlier }
+}
+
+proof fn ends_by_mask(cells: [u32; list_size], at: Int, mask: u16, after: Row, count: Int) {
+  require 0 <= at < list_size - lanes, 0 <= count <= lanes
+  require every k in 0..lanes {
+    after[k] == at + k + 1 and has_bit(u64(mask), k) == (cells[at + k] != cells[at + k + 1])
+  }
+
+  claim ends_in(cells, at + count)
+    == ends_in(cells, at)
+      + range_list(0, count).filter(k => has_bit(u64(mask), k)).map(k => after[k])
+  decreases count
+
+  if count > 0 {
+    ends_by_mask(cells, at, mask, after, count - 1)
+    prove range_list(0, count) == range_list(0, count - 1) + [count - 1]
+  }
+}
+
+// The length of the runs that are in this cell.
+spec fn total_in(cells: [u32; list_size], ends: [u32], cell: Int) -> Int {
   claim result >= 0
 
-  last = tallies.last() else return 0
-  total_in(tallies[..tallies.size - 1], cell)
-    + if tally_cell(last) == cell { Int(tally_count(last)) } else { 0 }
+  end = ends.last() else return 0
+  earlier = ends[..ends.size - 1]
+  total_in(cells, earlier, cell)
+    + if cells.get(end - 1) is some(at) and at == cell { Int(end -% last_end(earlier)) } else { 0 }
 }
 
-spec fn are_tallies_of(tallies: [u32], fates: [u32]) -> Bool {
-  every cell: Int {
-    min(total_in(tallies, cell), full_count) == min(count_in(fates, cell), full_count)
-  }
-}
+// Each of the first few cells is counted at the end of its run, unless that's still to come.
+proof fn runs_add_up(cells: [u32; list_size], to: Int, cell: Int) {
+  require 0 <= to < list_size, cell < dropped
 
-proof fn totals_split(tallies: [u32], middle: Int, to: Int) {
-  require 0 <= middle <= to <= tallies.size
-  claim every cell: Int {
-    total_in(tallies[..to], cell)
-      == total_in(tallies[..middle], cell) + total_in(tallies[middle..to], cell)
-  }
+  spec ends = ends_in(cells, to)
+  claim total_in(cells, ends, cell) + (if cells[to] == cell { to - last_end(ends) } else { 0 })
+    == count_in(cells[..to], cell)
 
   decreases to
 
-  if to > middle { totals_split(tallies, middle, to - 1) }
+  if to > 0 { runs_add_up(cells, to - 1, cell) }
 }
 
-proof fn tallies_join(earlier: [u32], tallies: [u32], fates: [u32], row: Int, added: Row) {
-  require 0 <= row, (row + 1) * lanes <= fates.size, earlier.size <= tallies.size
-  require every k in 0..lanes { added[k] == fates[row * lanes + k] }
-  require tallies[..earlier.size] == earlier, are_tallies_of(earlier, fates[..row * lanes])
-  require are_tallies_of(tallies[earlier.size..], added)
-  claim are_tallies_of(tallies, fates[..(row + 1) * lanes])
+proof fn no_run_is_dropped(cells: [u32; list_size], size: Int, to: Int, cell: Int) {
+  require 0 <= size <= list_size - lanes, 0 <= to < size + lanes, cell >= dropped
+  require every fate in cells[..size] { fate < dropped }
+  require every at in size..size + lanes { cells[at] == dropped }
+  claim total_in(cells, ends_in(cells, to), cell) == 0
+  decreases to
 
-  totals_split(tallies, earlier.size, tallies.size)
+  if to > 0 { no_run_is_dropped(cells, size, to - 1, cell) }
 }
 
-// How many of the lanes just before this one have its fate, up to `full_count`.
-spec fn run_before(fates: Row, k: Int) -> Int {
-  if not (1 <= k < lanes) or fates[k] != fates[k - 1] { return 0 }
-  if k < 2 or fates[k] != fates[k - 2] { return 1 }
-  if k < 3 or fates[k] != fates[k - 3] { return 2 }
-  if k < 4 or fates[k] != fates[k - 4] { 3 } else { full_count }
-}
+proof fn runs_cover_cells(cells: [u32; list_size], size: Int) {
+  require 0 <= size <= list_size - lanes, every fate in cells[..size] { fate < dropped }
+  require every at in size..size + lanes { cells[at] == dropped }
 
-// Each of the first few lanes is counted at the end of its run, unless that's still to come.
-proof fn runs_add_up(fates: Row, so_far: Row, ends: u16, count: Int) {
-  require 0 <= count <= lanes
-  require every k in 0..lanes {
-    has_bit(u64(ends), k) == (fates[k] < dropped and (k == lanes - 1 or fates[k] != fates[k + 1]))
+  spec to = size.round_up(lanes)
+  claim every cell: Int {
+    total_in(cells, ends_in(cells, to), cell) == count_in(cells[..size], cell)
   }
 
-  require every k in 0..lanes {
-    if fates[k] < dropped {
-      tally_cell(so_far[k]) == fates[k]
-        and tally_count(so_far[k]) == min(run_before(fates, k) + 1, full_count)
+  prove every cell: Int {
+    total_in(cells, ends_in(cells, to), cell) == count_in(cells[..size], cell)
+  } by {
+    if cell < dropped {
+      runs_add_up(cells, to, cell)
+      prove count_in(cells[size..to], cell) == 0
+      prove cells[..to] == cells[..size] + cells[size..to]
+    } else {
+      no_run_is_dropped(cells, size, to, cell)
     }
   }
-
-  spec tallies = range_list(0, count).filter(k => has_bit(u64(ends), k)).map(k => so_far[k])
-  claim every cell: Int {
-    to_come = if cell < dropped and fates.get(count) == cell { run_before(fates, count) } else { 0 }
-    min(total_in(tallies, cell) + to_come, full_count)
-      == min(count_in(fates[..count], cell), full_count)
-  }
-
-  decreases count
-
-  if count > 0 { runs_add_up(fates, so_far, ends, count - 1) }
 }
 
 // Packing the spots.
