@@ -85,12 +85,13 @@
   so it has to fit too.
 
 ## Other rules, bag by bag
-- A strip is clear if what was seen leaves 115 mm of it free.
+- A strip is clear if what was seen leaves 115 mm of it free, or 100 mm beside a dark patch that's
+  large enough to be a bag.
 - Clear strips are found with the whole scan's dust and noise, and each bag is judged with those of
   its own side. If that finds stragglers that leave under 100 mm between two bags, they're one.
 - With nothing solid in the scan, the body doesn't limit how far dust raises a speck's company.
 - A dark patch is measured along and across the belt, in whole cells. 14 cells count as 150 mm, and
-  a bag's start and end take in one cell more than the patch.
+  a bag's start and end take in one cell more than the patch, unless that's within 50 mm of a cut.
 - What's unseen in the outermost 30 mm along a rail is no dark patch, so black rails don't join
   bags. In the 30 mm at an end, it's one only if it goes farther in or touches a body or straggler.
 - A bag reaches an end if anything in its stretch is in the outermost 10 mm cell there, even a dark

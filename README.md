@@ -121,10 +121,11 @@ applies decides, and `wait` means to hold the bag and scan it again.
 **What it can't tell apart**
 - Two bags that touch, lie side by side, are under about 115 mm apart along the belt, or are joined
   by a strap, a dark part or a shadow that no sensor sees into. They're one bag. Two small ones that
-  touch may ride as one, and so may a suitcase with a black case over 100 mm to its side. Now and
-  then, dust or noise makes a straggler that closes a short strip too.
+  touch may ride as one, and so may a suitcase with a black case that's over 100 mm from it, such as
+  to its side. Now and then, dust or noise makes a straggler that closes a short strip too.
 - A dark thing's edge from that of its patch, which is what strips and gaps go by. Rays over 12 mm
-  apart may make it look larger by their spacing, and the belt may be seen under a rounded edge.
+  apart may make it look larger by their spacing. It may look a cell smaller, or more if the belt is
+  seen under a rounded edge.
 - Two ends that are joined by something that the sensors miss, such as a strap that lies perfectly
   flat, from two bags. Each end is judged alone, and may ride.
 - A loose buckle from a part of the bag on its side, which may be the wrong one. That bag gets a tub

@@ -15,7 +15,7 @@ pub data Bag {
 data Slice {
   has_body: Bool = false,
   has_straggler: Bool = false,
-  is_dark: Bool = false,
+  is_dark_scrap: Bool = false,
   is_dark_bag: Bool = false,
 }
 
@@ -82,8 +82,7 @@ fn slices_of(scan: Scan) -> List<Slice> {
     is_large = columns.size >= 14 and Set.of(patch.map(at => at / layout.columns)).size >= 14
     for column in columns {
       for edit slice in slices[10 * (column - 2)..end_of(column, scan)] {
-        slice.is_dark = true
-        if is_large { slice.is_dark_bag = true }
+        if is_large { slice.is_dark_bag = true } else { slice.is_dark_scrap = true }
       }
     }
   }
@@ -101,20 +100,23 @@ fn touches(bag: [i16], cell: Int, scan: Scan) -> Bool {
   }
 }
 
+fn is_only_dark_bag(slice: Slice) -> Bool { slice == Slice { is_dark_bag: true } }
+
 fn stretches_of(slices: [Slice]) -> List<Stretch> {
-  var stretches = List<Stretch>(), clear = 115
+  var stretches = List<Stretch>()
   for at, slice in reverse slices {
-    if slice == Slice {} {
-      clear += 1
-      continue
+    if slice == Slice {} { continue }
+    is_joined = any other in at + 1..min(at + 116, slices.size) {
+      slices[other] != Slice {}
+        and (other - at <= 100 or not (is_only_dark_bag(slice) or is_only_dark_bag(slices[other])))
+        and other <= stretches[stretches.size - 1].last
     }
 
-    if clear >= 115 {
+    if not is_joined {
       stretches.push(Stretch { first: at, last: at, is_bag: false })
     }
 
     stretches[stretches.size - 1].first = at
-    clear = 0
   }
 
   for edit stretch in stretches {
@@ -143,8 +145,10 @@ fn bag_on(rear: Int, front: Int, scan: Scan, slices: [Slice], stretches: [Stretc
   for at, slice in slices {
     if not (rear <= 8 * (at - half) < front) { continue }
     if slice.has_body or slice.has_straggler { edges.extend([at - half, at - half + 1]) }
-    if slice.is_dark and first <= at <= last {
-      edges.extend([max(at - half - 10, -half), min(at - half + 11, half)])
+    if (slice.is_dark_bag or slice.is_dark_scrap) and first <= at <= last {
+      for x in at - half - 10..=at - half + 11 {
+        if x.abs() <= half and rear + 400 <= 8 * x <= front - 400 { edges.push(x) }
+      }
     }
   }
 

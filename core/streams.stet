@@ -6,7 +6,7 @@ import ./grids { cell_mm }
 import ./measurements { Measurement, measure, shows_only_dust }
 import ./scans { Belt, Scan, within }
 import ./sides { Cut, Side }
-import ./stretches { Stretch, cuts_between, ends_reached, stretches_of }
+import ./stretches { Stretch, cuts_between, ends_reached, least_strip_mm, stretches_of }
 import ./things { Thing, span_of, things_in }
 
 part proofs/streams
@@ -79,9 +79,6 @@ fn bags_between(cuts: [Cut], stretches: [Stretch], scan: Scan) -> List<Bag> {
 
 fn spans_of(bags: [Bag]) -> List<Span> { bags.map(bag => bag.span) }
 
-// A strip that's shorter than this never divides two bags.
-const least_strip_mm = 100
-
 // The cuts that have a strip between the spans on either side.
 fn clear_cuts(cuts: [Cut], spans: [Span]) -> List<Cut> {
   claim result.size <= cuts.size
@@ -117,19 +114,22 @@ fn place_on(side: Side, stretches: [Stretch], belt: Belt) -> (Span, Ends) {
   own = stretches.filter(stretch => side.rear <= stretch.span.low * ticks_per_mm < side.front)
   things = own.flat_map(stretch => stretch.things)
   bag = around(own.filter(stretch => stretch.is_bag(belt)).map(stretch => stretch.span))
-    else return (extent_of(things, belt), :neither)
+    else return (extent_of(things, side, belt), :neither)
 
   parts = things.filter(thing => thing.kind is :straggler or bag.low <= thing.span.low < bag.high)
-  (bag.joined(extent_of(parts, belt)), ends_reached(bag, belt))
+  (bag.joined(extent_of(parts, side, belt)), ends_reached(bag, belt))
 }
 
-// A dark thing may cover nearly all of the cells beside its patch.
-fn extent_of(things: [Thing], belt: Belt) -> Span {
+// A dark thing may cover nearly all of the cells beside its patch. Those are taken in, as far as
+// that leaves each cut its strip.
+fn extent_of(things: [Thing], side: Side, belt: Belt) -> Span {
+  rear = max(side.rear.ceil_div(ticks_per_mm) + least_strip_mm / 2, span_of(belt).low)
+  front = min(side.front.floor_div(ticks_per_mm) - least_strip_mm / 2, span_of(belt).high)
   spans = things.map(thing => match thing.kind {
     :solid | :straggler => thing.span
     :small_patch | :large_patch => Span {
-      low: max(thing.span.low - cell_mm, span_of(belt).low),
-      high: min(thing.span.high + cell_mm, span_of(belt).high),
+      low: max(thing.span.low - cell_mm, rear),
+      high: min(thing.span.high + cell_mm, front),
     }
   })
 

@@ -60,8 +60,9 @@ test "so do slabs, cords and holes on a lattice" (seed: u32) {
     (x, step) = (10 * rng.below(110) - 600, 10 + 10 * rng.below(2))
     (columns, rows, z) = (1 + rng.below(16), rng.below(4) * 5 + 1, 20 + rng.below(3) * 100)
     if rng.chance(0.3) {
+      length = F32(10 * (columns + rng.below(8)))
       points.retain(
-        point => not (0.0 <= point.x - F32(x) < F32(10 * columns) and point.y.abs() < F32(5 * rows))
+        point => not (0.0 <= point.x - F32(x) < length and point.y.abs() < F32(5 * rows))
       )
     } else {
       points.append(List.filled_by(columns * rows, k => Point {

@@ -9,6 +9,14 @@ import ./things { Thing, span_of }
 // A strip of 130 mm has to count, and one under 100 mm mustn't. This is halfway, since noise makes
 // a strip look shorter, and the gaps between rays make it look longer.
 const strip_mm = 115
+pub const least_strip_mm = 100
+
+// A dark patch only counts against a bag within 100 mm. So a black case that's any farther off has
+// to be a bag of its own, or it would ride along unnoticed.
+fn are_joined(ahead: Thing, behind: Thing) -> Bool {
+  is_dark = ahead.kind is :large_patch or behind.kind is :large_patch
+  ahead.span.low - behind.span.high < if is_dark { least_strip_mm } else { strip_mm }
+}
 
 // What's between two clear strips.
 pub data Stretch { span: Span, things: List<Thing> }
@@ -19,7 +27,8 @@ pub fn stretches_of(things: [Thing]) -> List<Stretch> {
 
   var stretches = List<Stretch>()
   for thing in things.sorted_by(thing => -thing.span.high) {
-    if edit stretches.last() is some(stretch) and stretch.span.low - thing.span.high < strip_mm {
+    if edit stretches.last() is some(stretch)
+        and stretch.things.last_where(other => are_joined(other, thing)) is not none {
       stretch.span = stretch.span.joined(thing.span)
       stretch.things.push(thing)
     } else {

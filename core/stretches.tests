@@ -16,8 +16,14 @@ test "bags are cut apart where 115 mm is clear" {
     == [250, -300]
 }
 
+test "or 100 mm beside a large dark patch" {
+  expect cuts_among([thing(:large_patch, 0, 301), ahead]) == []
+  expect cuts_among([thing(:large_patch, 0, 300), ahead]) == [350]
+  expect cuts_among([thing(:small_patch, 200, 300), thing(:solid, 0, 200), ahead]) == []
+}
+
 test "anything at all between two bags joins them, as does being side by side" {
-  expect cuts_among([ahead, thing(each(Kind.all), 100, 300), thing(:solid, -300, 0)]) == []
+  expect cuts_among([ahead, thing(each(Kind.all), 99, 301), thing(:solid, -300, 0)]) == []
   expect cuts_among([thing(:solid, -300, 700), ahead, thing(:solid, -300, 0)]) == []
 }
 

@@ -156,3 +156,18 @@ test "a neighbor's specks neither count against a bag, nor hide its cord" {
   corded = with_points(scan, List.filled_by(7, k => (20 * k - 160, 0, 100)))
   expect verdicts(inspect_each(corded)) == [(:belt, :fits), (:tub, :straggler)]
 }
+
+test "a black case never rides along with the bag that's in line with it, however near it is" {
+  set_time_limit(120s)
+  (gap, way) = (F64(each(70..135)), each(1.0, -1.0))
+  black = Solid {
+    ..cabin(way * (227.0 + gap)),
+    length: 400.0,
+    radius: each(0.0, 30.0),
+    is_dark: true,
+  }
+
+  reports = inspect_each(rig.scan([cabin(way * -248.0), black]))
+  expect reports.size == 2 or verdicts(reports) == [(:by_hand, :partly_unseen)]
+  expect reports.last()?.decision.handling != :belt
+}
