@@ -23,6 +23,31 @@ fn main() {
   time_frames("VGA, a point at a time", Belt {}, frames, batch_size: 1)
   for edit frame in frames { rng.shuffle(edit frame.points) }
   time_frames("VGA, shuffled", Belt {}, frames)
+
+  time_stream("two bags under VGA", Rig { spacing: 2.7 }, 2)
+  time_stream("a full belt, the largest", Rig { belt: largest }, 32)
+  time_stream("that in thick dust", Rig { belt: largest, dust: 0.05 }, 32)
+  time_stream("that under rays 45 mm apart", Rig { belt: largest, spacing: 45.0 }, 32)
+}
+
+// The bags are evenly spaced, and take up half of the belt's length.
+fn time_stream(name: Str, rig: Rig, bag_count: Size) {
+  pitch = F64(rig.belt.length) / F64(bag_count)
+  scan = rig.scan(List.filled_by(bag_count, i => Solid {
+    length: pitch / 2.0,
+    width: 400.0,
+    height: pitch / 4.0,
+    x: (F64(i) - F64(bag_count - 1) / 2.0) * pitch,
+  }))
+
+  var inspecting = 1h, report_count = 0
+  for _ in 0..10 {
+    start = Clock.monotonic()
+    report_count = bagride.inspect_each(scan).size
+    inspecting = min(inspecting, Clock.monotonic() - start)
+  }
+
+  Console.print("{name}: inspect_each {inspecting} ({report_count.with_noun("report", "reports")})")
 }
 
 fn time(name: Str, rig: Rig) {
