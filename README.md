@@ -211,6 +211,14 @@ machine with four AMD EPYC cores, a bag takes this long from points to decision:
 | 4 | 0.6 ms | 0.8 ms |
 | 1 | 1.1 ms | 1.7 ms |
 
+Counting the belt's points, to tell fine rays from coarse ones, had made the run about 17% slower on
+one core with AVX-512. **Most of that is won back, but not all:** side by side on a noisy machine,
+it took 1.05 s before counting, 1.22 s at first and 1.10 s now. On four cores, or with AVX2, it's as
+fast as it was before counting.
+
+Those times are for `inspect`. `inspect_each` takes about 2 ms for two bags in as many points, where
+`inspect` takes about 0.3 ms for one.
+
 The run needs about 6 MB beyond the sensors' points. If other work keeps taking the cores away,
 `STET_CORES=1` can be faster. bench/main.stet times other sizes and unusual inputs.
 
