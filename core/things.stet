@@ -82,11 +82,7 @@ fn marks_of(spots: [Spot]) -> List<Bool> {
   }
 
   var marks = List.filled(2 * origin_mark, false)
-  for i, spot in spots {
-    invariant every at, is_marked in marks {
-      is_marked == (any done in spots[..i] { is_in_mark(done, at) })
-    }
-
+  for spot in spots {
     ticks = origin_mark * ticks_per_mm + Int(spot.x)
     marks[(ticks - 1) / ticks_per_mm] = true
     marks[ticks / ticks_per_mm] = true

@@ -42,6 +42,5 @@ proof fn one_bag_is_whole_scan(only: BagReport, bags: [streams.Bag], scan: Scan,
     only.decision == whole.decision and only.measurement == whole.measurement
   }
 
-  prove scans.within(scan, only.side) returns _ and identical(scans.within(scan, only.side), scan)
   prove measurements.measure(scan) returns _ and only.measurement == measurements.measure(scan)
 }

@@ -318,6 +318,4 @@ proof fn side_has_its_points(belt: Belt, rays: [Ray], side: Side) {
 pub proof fn side_ignores_order(a: Scan, b: Scan, side: Side) {
   require a.belt == b.belt, is_permutation(a.rays, b.rays)
   claim is_permutation(a.belt.rays_within(a.rays, side), a.belt.rays_within(b.rays, side))
-
-  permutation_filter(a.rays, b.rays, ray => Sieve(ray.pose, a.belt.zone()).is_on(side, ray.point))
 }

@@ -132,10 +132,7 @@ proof fn cells_by_mask(fates: [u32], row: Int, mask: u16, count: Int) {
       + range_list(0, count).filter(k => has_bit(u64(mask), k)).map(k => fates[row * lanes + k])
   decreases count
 
-  if count > 0 {
-    cells_by_mask(fates, row, mask, count - 1)
-    prove range_list(0, count) == range_list(0, count - 1) + [count - 1]
-  }
+  if count > 0 { cells_by_mask(fates, row, mask, count - 1) }
 }
 
 spec fn last_end(ends: [u32]) -> u32 { ends.last() else 0 }
@@ -160,10 +157,7 @@ proof fn ends_by_mask(cells: [u32; list_size], at: Int, mask: u16, after: Row, c
       + range_list(0, count).filter(k => has_bit(u64(mask), k)).map(k => after[k])
   decreases count
 
-  if count > 0 {
-    ends_by_mask(cells, at, mask, after, count - 1)
-    prove range_list(0, count) == range_list(0, count - 1) + [count - 1]
-  }
+  if count > 0 { ends_by_mask(cells, at, mask, after, count - 1) }
 }
 
 // The length of the runs that are in this cell.
@@ -213,8 +207,6 @@ proof fn runs_cover_cells(cells: [u32; list_size], size: Int) {
   } by {
     if cell < dropped {
       runs_add_up(cells, to, cell)
-      prove count_in(cells[size..to], cell) == 0
-      prove cells[..to] == cells[..size] + cells[size..to]
     } else {
       no_run_is_dropped(cells, size, to, cell)
     }

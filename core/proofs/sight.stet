@@ -261,7 +261,6 @@ proof fn map_shows_scan(
   claim sight.has_looked_around(scan, side, solid, stragglers)
 
   layout = scan.layout
-  prove can_survey(bag, belt_seen)
   prove every spot: Spot {
     if is_on_bag(solid, stragglers, spot) and layout.is_inward(layout.cell_of(spot), 0) {
       bag.at(layout.cell_of(spot)) != 0

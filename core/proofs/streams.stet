@@ -90,7 +90,6 @@ proof fn loop_ignores_order(
   decreases cuts.size
 
   (bags, twins) = (bags_between(cuts, stretches, a), bags_between(cuts, stretches, b))
-  prove bags.size == twins.size
   prove every i, bag in bags { are_twins(bag, twins[i]) } by {
     bag_ignores_order(a, b, stretches, bag, twins[i])
   }

@@ -65,10 +65,6 @@ proof fn sorting_ignores_order(
   if solid.runs().is_empty() {
     fringes.kept_spots_ignore_order(fringe, a, b, ample_company)
   } else {
-    permutation_size(a, b)
-    permutation_filter(a, b, spot => parts.is_body(solid, spot))
-    permutation_filter(a, b, spot => not parts.is_body(solid, spot))
-    permutation_size(loose_of(solid, a), loose_of(solid, b))
     body_like = parts.half_cell_of(a.size - loose_of(solid, a).size, grids.area(solid.runs()))
     fringes.kept_spots_ignore_order(fringe, loose_of(solid, a), loose_of(solid, b), body_like)
   }
@@ -77,8 +73,6 @@ proof fn sorting_ignores_order(
 proof fn marks_ignore_order(a: List<Spot>, b: List<Spot>) {
   require is_permutation(a, b)
   claim if marks_of(a) returns one and marks_of(b) returns other { one == other }
-
-  permutation_has_same_items(a, b)
 }
 
 proof fn map_ignores_order(solid: Grid, a: List<Spot>, b: List<Spot>) {
@@ -86,8 +80,6 @@ proof fn map_ignores_order(solid: Grid, a: List<Spot>, b: List<Spot>) {
   claim if with_stragglers(solid, a) returns one and with_stragglers(solid, b) returns other {
     one == other
   }
-
-  permutation_has_same_items(a, b)
 }
 
 pub proof fn things_ignore_order(a: Scan, b: Scan, one: [Thing], other: [Thing]) {
