@@ -97,7 +97,7 @@ data Moved {
   y: [F32; block_size] = [0.0; block_size],
   z: [F32; block_size] = [0.0; block_size],
   // The code only works out as much of each one as it needs.
-  fates: ProofOnly<[u32; block_size]> = proof_only([0; block_size]),
+  fates: ProofOnly<List<u32>> = proof_only([]),
 }
 
 data Block {

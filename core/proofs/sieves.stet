@@ -1,7 +1,5 @@
 part of sieves
 
-import arrays
-
 internal proof fn kept_spots_are_inside(sieve: Sieve, points: [Point]) {
   claim every spot in sieve.spots_of(points) { sieve.layout.has_inside(spot) }
 
@@ -65,12 +63,18 @@ spec fn spot_at(moved: Moved, at: Int) -> Spot {
   Spot { x: nearest_tick(moved.x[at]), y: nearest_tick(moved.y[at]), z: nearest_tick(moved.z[at]) }
 }
 
-spec fn Sieve.fates_of(self, moved: Moved) -> [u32; block_size] {
-  arrays.filled_by(at => @fate_at(moved.x[at], moved.y[at], moved.z[at]))
+spec fn Sieve.fates_of(self, moved: Moved) -> [u32] {
+  claim result.size == block_size
+  claim every at in 0..block_size {
+    result[at] == @fate_at(moved.x[at], moved.y[at], moved.z[at])
+  }
+
+  range_list(0, block_size).map(at => @fate_at(moved.x[at], moved.y[at], moved.z[at]))
 }
 
 spec fn Sieve.has_fates(self, moved: Moved, size: Int) -> Bool {
   size <= block_size
+    and moved.fates.size == block_size
     and (every at in 0..size {
       moved.fates[at] == @fate_at(moved.x[at], moved.y[at], moved.z[at])
     })
@@ -239,7 +243,11 @@ spec fn spots_between(moved: Moved, from: Int, to: Int) -> [Spot] {
 
   if to <= from { return [] }
   earlier = spots_between(moved, from, to - 1)
-  if moved.fates.get(to - 1) == kept { earlier + [spot_at(moved, to - 1)] } else { earlier }
+  if to <= block_size and moved.fates.get(to - 1) == kept {
+    earlier + [spot_at(moved, to - 1)]
+  } else {
+    earlier
+  }
 }
 
 spec fn spots_in_rows(moved: Moved, listed: [RowIndex]) -> [Spot] {
@@ -257,7 +265,7 @@ proof fn judged_spots(sieve: Sieve, points: [Point], moved: Moved, to: Int) {
 }
 
 proof fn spots_split(moved: Moved, middle: Int, to: Int) {
-  require 0 <= middle <= to <= block_size
+  require 0 <= middle <= to <= moved.fates.size
   claim spots_between(moved, 0, to)
     == spots_between(moved, 0, middle) + spots_between(moved, middle, to)
   claim if (every at in middle..to { moved.fates[at] != kept }) {
@@ -282,7 +290,7 @@ proof fn kept_rows_suffice(moved: Moved, listed: [RowIndex], end: Int) {
 }
 
 proof fn spots_by_mask(moved: Moved, row: Int, mask: u16, count: Int) {
-  require are_kept_lanes(moved.fates, row, mask), 0 <= count <= lanes
+  require are_kept_lanes(moved.fates, row, mask), row < block_rows, 0 <= count <= lanes
   claim spots_between(moved, row * lanes, row * lanes + count)
     == range_list(0, count)
       .filter(k => has_bit(u64(mask), k))
