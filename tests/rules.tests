@@ -709,7 +709,7 @@ test "an oversized, round, trailing or partly dark bag doesn't ride in a stream"
   base = block(edit rng, [400.0, 300.0, 150.0], [500.0, 450.0, 350.0])
   end = Solid { ..base, length: 300.0, x: base.length / 2.0, radius: 0.0 }
   bag: List<Solid> = match rng.below(4) {
-    0 => [Solid { ..base, length: 905.0 }]
+    0 => [Solid { ..base, length: 913.0 }]  // That is too long by more than the rays are apart.
     1 => [Solid { ..base, width: base.height, radius: base.height / 2.0 }]
     2 => [base, Solid { ..end, width: between(edit rng, 15.0, 200.0), height: 12.0 }]
     else => [base, Solid { ..end, is_dark: true }]
