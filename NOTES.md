@@ -1,20 +1,20 @@
 # Notes
 
 ## Open questions
-- Should a dark patch at an end of the scan be a bag, however small it is? By the ticket it isn't,
-  under 150 mm. So once less than that of a black case is left in view at the +x end, the next bag
-  is the first and has no gap, as it is once any bag has left the view.
-- Should a large dark patch keep a bag in the same stretch from riding? A black case that's beside a
-  suitcase, over 100 mm from it, is in that bag's start and end. But the suitcase rides, since one
-  bag has to get the decision that `inspect` gives.
-- Does a bag reach "only" one end if it also reaches a rail's outer edge or the ceiling? It's taken
-  to, so it's `arriving` or `leaving`, and is `cut_off` once it's clear of the ends.
+- Is unseen belt beneath an overhead box always the fixture's doing? The ticket can be read so, but
+  then an oversized bag would ride with its end under a hood, or its black end under a bar. Rules 2,
+  3 and 13 forbid that. So there it's still a dark patch if it touches a bag or goes on outside the
+  box, and a good bag that touches such a shadow may go by hand.
+- How far can a bag get into a fixture's box? It's taken to be 20 mm at most, since the fixture
+  fills the rest. A box that bags can pass through, such as one around a curtain, would hide their
+  size. Sending every bag that touches a box by hand would stop all that slide along a guide.
 
 ## Rules that must always hold
 1. The reported box, in whole millimeters, contains every point that was accepted as body.
 2. An oversized bag is never sent directly onto the belt, even if what sticks out is thin.
 3. A bag that's too poorly seen is never sent directly onto the belt. It's well seen only if the
-   belt was seen all around it, since a part that returns no light looks like no bag at all.
+   belt was seen all around it, since a part that returns no light looks like no bag at all. The
+   belt that a fixture hides, straight beneath its box, needn't be seen.
 4. The order of the points never changes the decision.
 5. A round bag, or one with a trailing strap, is never sent directly onto the belt. On a bag that's
    at least 300 mm wide, that goes for a strap up to 120 mm wide, or several with that joint width.
@@ -32,8 +32,13 @@
 13. No bag is sent onto the belt less than `min_gap` behind the one ahead.
 14. Nothing is split without a clear strip between its parts, and nothing but specks goes
     unreported.
-15. A scan with one bag, clear of both ends, gets the same decision and measurement either way.
-    `inspect` never says `wait`.
+15. A scan with one bag, clear of both ends, gets the same decision and measurement either way,
+    unless it has a dark patch that's large enough to be a bag. `inspect` never says `wait`.
+16. Bag by bag, such a patch is an unseen area of the bag in its stretch, however far to the side
+    it is. So a black case doesn't ride along with a suitcase.
+17. What's seen inside a fixture's box, to within half a millimeter, isn't body, a straggler or a
+    speck. A fixture is no bag, doesn't join two bags, and doesn't shorten a gap.
+18. An empty belt gives no reports when its fixtures and their shadows are inside the listed boxes.
 
 ## Other rules
 - A short strap in the air may be taken for a grip, within the limit that README.md gives.
@@ -72,7 +77,7 @@
 - Roundness goes by the cells whose highest point is body. So a shoulder that's hidden by dust or a
   straggler counts as round.
 - An unseen patch that doesn't touch the bag counts only if it comes within 100 mm of it, along and
-  across the belt, somewhere that's 30 mm or more inside the scanned area.
+  across the belt, somewhere that's 30 mm or more inside the scanned area. Rule 16 is the exception.
 - Under coarse rays, a speck within 40 mm of the overall box counts toward the possible size, unless
   there are 50 or more farther off. Those in the fringe count for neither. So there, if `max_reach`
   is 40 or less, one speck can make a bag `partly_unseen`.
@@ -83,6 +88,17 @@
   the belt is clear.
 - A tub has to fit the body only, since stragglers are tucked in. A strap that's body may be stiff,
   so it has to fit too.
+
+## Other rules, for fixtures
+- A point on a box's face is inside it. So are the belt's and the rails' points there.
+- The belt beneath a box is each 10 mm cell that the box is over any of. A shadow that goes up to
+  two cells farther is filled in, like any gap. A box that's wholly below the belt has none.
+- A box is overhead if its underside is higher than all that's solid. Clear strips go by the whole
+  scan for that, and each bag by its own side.
+- Unseen belt beneath an overhead box counts, with all of its patch, if that patch touches a body or
+  a straggler, or is dark outside the boxes too.
+- A bag that's within about 15 mm of any other box, as seen from above, is taken to reach 20 mm into
+  it, for its possible size.
 
 ## Other rules, bag by bag
 - A strip is clear if what was seen leaves 115 mm of it free, or 100 mm beside a dark patch that's
@@ -96,6 +112,9 @@
   bags. In the 30 mm at an end, it's one only if it goes farther in or touches a body or straggler.
 - A bag reaches an end if anything in its stretch is in the outermost 10 mm cell there, even a dark
   patch. A stretch that does is a bag if it has a straggler anywhere.
+- A dark patch under 150 mm is no bag, even at an end.
+- A bag that reaches one end is `arriving` or `leaving`, even if it also reaches a rail's outer edge
+  or the ceiling.
 - A bag that reaches both ends goes by hand, as `no_body`, for its size or as `cut_off`.
 - A bag with nothing solid is `arriving` or `leaving` like any other. The one report of a scan with
   no bag never is, and its start and end take in all that isn't clear.
