@@ -91,7 +91,7 @@ pub fn inspect(scan: Scan, limits: Limits = Limits {}) -> Report {
 
   // These are steps toward `order_is_ignored`, and the claim on `inspect_each` about one bag.
   claim result.measurement == measurements.measure(scan)
-  claim measurements.is_outcome(scan, Side {}, result.measurement)
+  claim measurements.is_outcome(scan, Side {}, false, result.measurement)
   claim result.decision == match result.measurement {
     some(bag) => decisions.decide(bag.findings, limits)
     none => decisions.by_hand(:no_body)
@@ -118,7 +118,7 @@ pub proof fn order_is_ignored(a: Scan, b: Scan, limits: Limits) {
   }
 
   if inspect(a, limits) returns one and inspect(b, limits) returns other {
-    measurements.outcome_ignores_order(a, b, Side {}, one.measurement, other.measurement)
+    measurements.outcome_ignores_order(a, b, Side {}, false, one.measurement, other.measurement)
   }
 }
 
@@ -166,7 +166,9 @@ pub fn inspect_each(scan: Scan, limits: Limits = Limits {}) -> List<BagReport> {
 
   claim every report in result { is_judged_alone(report, scan, limits) }
 
+  // A black case beside a bag is a second one, which `inspect` may not count.
   claim if result is [only]
+      and not streams.shows_dark_bag(scan)
       and -scan.belt.length < 2 * only.start
       and 2 * only.end < scan.belt.length
       and inspect(scan, limits) returns whole {

@@ -130,14 +130,14 @@ pub spec fn Measurement.is_clear_of_edges(self, scan: Scan) -> Bool {
 const headroom_mm = 20
 
 // Returns none if the scan shows nothing solid. For one bag of a stream, pass the scan that's
-// `within` its side.
-pub fn measure(scan: Scan, side: Side = Side {}) -> Measurement? {
+// `within` its side, and whether its stretch has a dark patch that's large enough to be a bag.
+pub fn measure(scan: Scan, side: Side = Side {}, has_dark_bag: Bool = false) -> Measurement? {
   claim if result is some(bag) { bag.accounts_for(scan.spots) }
   claim if result is some(bag) { bag.leaves_out_only_dust(scan) }
   claim if result is some(bag) { bag.allows_for_faint_parts(scan) }
   claim if result is some(bag) { allows_for_the_dark_on(bag, scan, side) }
   claim if result is some(bag) { bag.findings.is_cut_off or bag.is_clear_of_edges(scan) }
-  claim is_outcome(scan, side, result)
+  claim is_outcome(scan, side, has_dark_bag, result)
 
   (heights, belt_seen) = (scan.heights(), scan.belt_seen())
   fringe = fringe_of(heights, scan.belt)
@@ -157,7 +157,7 @@ pub fn measure(scan: Scan, side: Side = Side {}) -> Measurement? {
     parts.list_body(scan.spots, edit body)
     (
       shape_of(parts.outline, parts.top, heights, solid, runs, scan.belt),
-      look_around(parts, solid, runs, fringe, scan, side, edit stragglers),
+      look_around(parts, solid, runs, fringe, scan, side, has_dark_bag, edit stragglers),
     )
   } else {
     body.reserve_exact(sharing.room_for(scan.spots.size))
@@ -165,7 +165,7 @@ pub fn measure(scan: Scan, side: Side = Side {}) -> Measurement? {
       () => parts.list_body(scan.spots, edit body),
       () => parallel.both_complete(
         () => shape_of(parts.outline, parts.top, heights, solid, runs, scan.belt),
-        () => look_around(parts, solid, runs, fringe, scan, side, edit stragglers),
+        () => look_around(parts, solid, runs, fringe, scan, side, has_dark_bag, edit stragglers),
       ),
     )
 
@@ -198,7 +198,7 @@ pub fn measure(scan: Scan, side: Side = Side {}) -> Measurement? {
 
   bag = Measurement { body, box, stragglers, overall_box, possible_box, speck_count, findings }
   prove bag.is_split_of(scan.spots, solid, grids.area(runs), fringe)
-  prove follows_from(bag, scan, side, parts, heights, belt_seen, solid, runs, fringe)
+  prove follows_from(bag, scan, side, has_dark_bag, parts, heights, belt_seen, solid, runs, fringe)
   proof poor_sight_is_found(bag, scan, side, heights, solid, grids.area(runs), fringe, sight)
   proof nothing_is_lost(bag, scan.spots, solid, grids.area(runs), fringe)
   proof faint_parts_are_held(bag, scan, solid, grids.area(runs), fringe, belt_seen, seen_box)
@@ -292,6 +292,7 @@ fn look_around(
   fringe: Fringe,
   scan: Scan,
   side: Side,
+  has_dark_bag: Bool,
   edit stragglers: List<Spot>,
 ) -> Sight {
   proved require every index in parts.loose { index < scan.spots.size }
@@ -303,11 +304,11 @@ fn look_around(
       fringe,
     )
 
-  claim is_sight_of(result, solid, stragglers, scan, side)
+  claim is_sight_of(result, solid, stragglers, scan, side, has_dark_bag)
   claim if sight.are_from(scan, solid, stragglers) {
     result.has_looked_around(scan, side, solid, stragglers)
   }
 
   stragglers.extend(parts.stragglers(scan.spots, grids.area(runs), fringe))
-  survey(solid, stragglers, scan, side)
+  survey(solid, stragglers, scan, side, has_dark_bag)
 }

@@ -15,6 +15,8 @@ pub data Scan {
   belt_seen: List<i16>,
   // The cells that go with other bags.
   past_cuts: List<Size> = [],
+  // Bag by bag, the cells of the dark patches that are large enough to be a bag.
+  dark_bags: List<Size> = [],
 }
 
 pub fn Scan.new(belt: Belt) -> Scan {
@@ -337,6 +339,10 @@ fn survey(solid: [i16], stragglers: [Spot], scan: Scan) -> (List<Spot>, Int, Boo
     if blind[cell] != 0 and layout.cells_from_edge(cell) >= 3 and is_near(bag, layout, cell) {
       unseen.append(take_patch(edit blind, layout.columns, cell))
     }
+  }
+
+  for cell in scan.dark_bags {
+    if blind[cell] != 0 { unseen.append(take_patch(edit blind, layout.columns, cell)) }
   }
 
   for cell in unseen {

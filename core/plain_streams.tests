@@ -22,8 +22,9 @@ data Slice {
 // The scan's slices are numbered from its rear.
 data Stretch { first: Int, last: Int, is_bag: Bool }
 
-pub fn bags_in(scan: Scan) -> List<Bag> {
-  slices = slices_of(scan)
+pub fn bags_in(whole: Scan) -> List<Bag> {
+  (slices, dark_bags) = slices_of(whole)
+  scan = Scan { ..whole, dark_bags }
   stretches = stretches_of(slices)
   if stretches.is_empty() { return [] }
 
@@ -51,7 +52,8 @@ pub fn bags_in(scan: Scan) -> List<Bag> {
   }
 }
 
-fn slices_of(scan: Scan) -> List<Slice> {
+// Also returns the cells of the dark patches that are large enough to be a bag.
+fn slices_of(scan: Scan) -> (List<Slice>, List<Size>) {
   (layout, half) = (scan.layout, (scan.belt.length + 1) / 2)
   solid = plain.wide_tops(scan)
   (body, _, stragglers) = plain.sort_spots(scan, solid)
@@ -62,7 +64,7 @@ fn slices_of(scan: Scan) -> List<Slice> {
   }
 
   (bag, all_blind) = plain.bag_and_blind(solid, stragglers, scan)
-  var blind = all_blind
+  var blind = all_blind, dark_bags = List<Size>()
   for cell in 0..blind.size {
     (column, row) = (cell % layout.columns, cell / layout.columns)
     if row < 5 or row >= layout.rows - 5 { blind[cell] = 0 }
@@ -80,6 +82,7 @@ fn slices_of(scan: Scan) -> List<Slice> {
 
     columns = Set.of(patch.map(at => at % layout.columns))
     is_large = columns.size >= 14 and Set.of(patch.map(at => at / layout.columns)).size >= 14
+    if is_large { dark_bags.extend(patch) }
     for column in columns {
       for edit slice in slices[10 * (column - 2)..end_of(column, scan)] {
         if is_large { slice.is_dark_bag = true } else { slice.is_dark_scrap = true }
@@ -87,7 +90,7 @@ fn slices_of(scan: Scan) -> List<Slice> {
     }
   }
 
-  slices
+  (slices, dark_bags)
 }
 
 fn end_of(column: Int, scan: Scan) -> Int {

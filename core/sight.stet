@@ -73,8 +73,15 @@ pub spec fn is_at_edge(layout: Layout, spot: Spot) -> Bool {
   layout.is_inward(layout.cell_of(spot), 0) and not layout.is_inward(layout.cell_of(spot), 1)
 }
 
-// `solid` must have a cell that isn't 0.
-pub fn survey(solid: Grid, stragglers: [Spot], scan: Scan, side: Side = Side {}) -> Sight {
+// `solid` must have a cell that isn't 0. With `has_dark_bag`, each patch that's large enough to be
+// a bag counts, however far off it is.
+pub fn survey(
+  solid: Grid,
+  stragglers: [Spot],
+  scan: Scan,
+  side: Side = Side {},
+  has_dark_bag: Bool = false,
+) -> Sight {
   claim if are_from(scan, solid, stragglers) {
     result.has_looked_around(scan, side, solid, stragglers)
   }
@@ -85,7 +92,7 @@ pub fn survey(solid: Grid, stragglers: [Spot], scan: Scan, side: Side = Side {})
   var belt_seen = scan.belt_seen()
   side.fill_beyond(edit belt_seen, 1)
   spec seen = belt_seen
-  sight = survey_map(bag, belt_seen, scan.belt)
+  sight = survey_map(bag, belt_seen, scan.belt, has_dark_bag)
   proof if are_from(scan, solid, stragglers) {
     map_shows_scan(sight, scan, side, solid, stragglers, bag, seen)
   }
@@ -105,7 +112,7 @@ pub fn with_stragglers(solid: Grid, stragglers: [Spot]) -> Grid {
   bag
 }
 
-simd fn survey_map(bag: Grid, take belt_seen: Grid, belt: Belt) -> Sight {
+simd fn survey_map(bag: Grid, take belt_seen: Grid, belt: Belt, has_dark_bag: Bool) -> Sight {
   claim if can_survey(bag, old belt_seen) { result.has_surveyed(bag, old belt_seen) }
 
   (layout, runs) = (bag.layout, bag.runs())
@@ -128,6 +135,8 @@ simd fn survey_map(bag: Grid, take belt_seen: Grid, belt: Belt) -> Sight {
       if rail_beside(layout.middle_of(cell), belt) is some(spot) { unseen.push(spot) }
     }
   }
+
+  if has_dark_bag { take_large_patches(bag, edit blind, edit cells) }
 
   for i, cell in cells {
     invariant every done in cells[..i] { has_corners(unseen, layout, done) }
@@ -176,6 +185,15 @@ inline fn take_patches_near(run: Run, edit blind: Grid, edit cells: List<Size>) 
   }
 }
 
+// The same for the patches that are large enough to be a bag.
+fn take_large_patches(bag: Grid, edit blind: Grid, edit cells: List<Size>) {
+  claim has_flooded(old blind, blind, old cells, cells)
+
+  for patch in patches_of(copy blind, bag) {
+    if patch.is_large { cells.append(blind.take_patch(patch.cell)) }
+  }
+}
+
 inline fn take_patches_in(from: Int, to: Int, edit blind: Grid, edit cells: List<Size>) {
   claim has_flooded(old blind, blind, old cells, cells)
   claim every cell in from..to { blind.at(cell) == 0 }
@@ -195,8 +213,15 @@ inline fn has_any(cells: [i16]) -> Bool {
   bits != 0
 }
 
-// The cells of each dark patch in a scan, whatever it's near. `bag` is from `with_stragglers`.
-pub fn dark_patches(bag: Grid, take belt_seen: Grid) -> List<List<Size>> {
+// One of a dark patch's cells, the columns that it covers, and whether it could be a bag.
+pub data Patch { cell: Size, first_column: Int, last_column: Int, is_large: Bool }
+
+// Each dark patch in a scan, whatever it's near. `bag` is from `with_stragglers`.
+pub fn dark_patches(bag: Grid, take belt_seen: Grid) -> List<Patch> {
+  patches_of(blind_cells(bag, belt_seen), bag)
+}
+
+fn patches_of(take blind: Grid, bag: Grid) -> List<Patch> {
   layout = bag.layout
   (columns, rows) = (layout.columns, layout.rows)
 
@@ -204,7 +229,6 @@ pub fn dark_patches(bag: Grid, take belt_seen: Grid) -> List<List<Size>> {
   rim = min(rim_cells, layout.cells_from_edge(rows / 2 * columns + columns / 2))
 
   // Otherwise a gap between rays could run along a rail, and join every bag's patches.
-  var blind = blind_cells(bag, belt_seen)
   blind.cells[..(grids.border + rim) * columns].fill(0)
   blind.cells[(rows - grids.border - rim) * columns..].fill(0)
 
@@ -216,7 +240,21 @@ pub fn dark_patches(bag: Grid, take belt_seen: Grid) -> List<List<Size>> {
   patches.retain(
     patch => patch.any(cell => layout.cells_from_edge(cell) >= rim or is_beside(bag, cell))
   )
-  patches
+  patches.map(cells => patch_of(cells, layout))
+}
+
+// A patch that's 150 mm across covers this many whole cells, wherever it lies.
+const large_cells = 14
+
+fn patch_of(cells: [Size], layout: Layout) -> Patch {
+  (first_column, last_column) = range_of(cells.map(cell => cell % layout.columns))
+  (right, left) = range_of(cells.map(cell => cell / layout.columns))
+  is_large = min(last_column - first_column, left - right) + 1 >= large_cells
+  Patch { cell: cells[0], first_column, last_column, is_large }
+}
+
+fn range_of(numbers: [Int]) -> (Int, Int) {
+  (numbers.min() else panic("a patch has cells"), numbers.max() else panic("a patch has cells"))
 }
 
 fn is_beside(bag: Grid, cell: Size) -> Bool {

@@ -11,8 +11,9 @@ import ./things { Thing, span_of, things_in }
 
 part proofs/streams
 
-// Its span is where it starts and ends along the belt, in millimeters.
-pub data Bag { side: Side, span: Span, ends: Ends, measurement: Measurement? }
+// Its span is where it starts and ends along the belt, in millimeters. A dark bag is a dark patch
+// that's large enough to be one.
+pub data Bag { side: Side, span: Span, ends: Ends, has_dark_bag: Bool, measurement: Measurement? }
 
 // Says that the spots are inside a span, with a tick to spare.
 pub spec fn holds(span: Span, spots: [Spot]) -> Bool {
@@ -23,14 +24,19 @@ pub spec fn holds(span: Span, spots: [Spot]) -> Bool {
 pub spec fn Bag.is_in(self, scan: Scan) -> Bool {
   opaque
   within(scan, @side) returns _
-    and measure(within(scan, @side), @side) returns _
-    and @measurement == measure(within(scan, @side), @side)
+    and measure(within(scan, @side), @side, @has_dark_bag) returns _
+    and @measurement == measure(within(scan, @side), @side, @has_dark_bag)
     and (if @measurement is some(found) {
       holds(@span, found.body + found.stragglers)
     } else {
       true
     })
     and (@ends is :neither or ends_reached(@span, scan.belt) is not :neither)
+}
+
+// Says that the scan was found to have a dark patch that's large enough to be a bag.
+pub spec fn shows_dark_bag(scan: Scan) -> Bool {
+  things_in(scan) returns _ and (any thing in things_in(scan) { thing.kind is :large_patch })
 }
 
 pub spec fn are_apart(bags: [Bag]) -> Bool {
@@ -46,6 +52,7 @@ pub fn bags_in(scan: Scan) -> List<Bag> {
   }
 
   claim are_apart(result) and (every bag in result { bag.is_in(scan) })
+  claim shows_dark_bag(scan) or (every bag in result { not bag.has_dark_bag })
   claim are_bags_in(scan, result)
 
   stretches = stretches_of(things_in(scan))
@@ -98,8 +105,19 @@ fn bag_on(side: Side, stretches: [Stretch], scan: Scan) -> Bag {
   claim result.side == side and result.is_in(scan) and result.is_placed(stretches, scan.belt)
 
   (span, ends) = place_on(side, stretches, scan.belt)
-  measurement = measure(within(scan, side), side)
-  Bag { side, span: with_parts(span, measurement), ends, measurement }
+  has_dark_bag = has_dark_bag_on(side, stretches)
+  measurement = measure(within(scan, side), side, has_dark_bag)
+  Bag { side, span: with_parts(span, measurement), ends, has_dark_bag, measurement }
+}
+
+fn has_dark_bag_on(side: Side, stretches: [Stretch]) -> Bool {
+  stretches.any(
+    stretch => is_on(side, stretch) and stretch.things.any(thing => thing.kind is :large_patch)
+  )
+}
+
+fn is_on(side: Side, stretch: Stretch) -> Bool {
+  side.rear <= stretch.span.low * ticks_per_mm < side.front
 }
 
 fn with_parts(span: Span, measurement: Measurement?) -> Span {
@@ -111,7 +129,7 @@ fn with_parts(span: Span, measurement: Measurement?) -> Span {
 fn place_on(side: Side, stretches: [Stretch], belt: Belt) -> (Span, Ends) {
   claim result.1 is :neither or ends_reached(result.0, belt) is not :neither
 
-  own = stretches.filter(stretch => side.rear <= stretch.span.low * ticks_per_mm < side.front)
+  own = stretches.filter(stretch => is_on(side, stretch))
   things = own.flat_map(stretch => stretch.things)
   bag = around(own.filter(stretch => stretch.is_bag(belt)).map(stretch => stretch.span))
     else return (extent_of(things, side, belt), :neither)

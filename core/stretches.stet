@@ -11,8 +11,7 @@ import ./things { Thing, span_of }
 const strip_mm = 115
 pub const least_strip_mm = 100
 
-// A dark patch only counts against a bag within 100 mm. So a black case that's any farther off has
-// to be a bag of its own, or it would ride along unnoticed.
+// A black case that's in line with a bag, and too far off to be part of it, is a bag of its own.
 fn are_joined(ahead: Thing, behind: Thing) -> Bool {
   is_dark = ahead.kind is :large_patch or behind.kind is :large_patch
   ahead.span.low - behind.span.high < if is_dark { least_strip_mm } else { strip_mm }

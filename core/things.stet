@@ -112,7 +112,11 @@ fn things_on(marks: [Bool], kind: Kind) -> List<Thing> {
 // The dark patches, and a straggler in each outermost column that has any of a bag.
 fn things_in_cells(bag: Grid, belt_seen: Grid, belt: Belt) -> List<Thing> {
   layout = bag.layout
-  var things = dark_patches(bag, belt_seen).map(cells => patch_of(cells, layout, belt))
+  var things = dark_patches(bag, belt_seen).map(patch => Thing {
+    kind: if patch.is_large { :large_patch } else { :small_patch },
+    span: span_of_columns(patch.first_column, patch.last_column, layout, belt),
+  })
+
   for column in [grids.border, layout.columns - 1 - grids.border] {
     if any row in 0..layout.rows { bag.cells[row * layout.columns + column] != 0 } {
       things.push(Thing { kind: :straggler, span: span_of_columns(column, column, layout, belt) })
@@ -120,23 +124,6 @@ fn things_in_cells(bag: Grid, belt_seen: Grid, belt: Belt) -> List<Thing> {
   }
 
   things
-}
-
-// A patch that's 150 mm across covers this many whole cells, wherever it lies.
-const large_cells = 14
-
-fn patch_of(cells: [Size], layout: Layout, belt: Belt) -> Thing {
-  (first, last) = range_of(cells.map(cell => cell % layout.columns))
-  (right, left) = range_of(cells.map(cell => cell / layout.columns))
-  is_large = min(last - first, left - right) + 1 >= large_cells
-  Thing {
-    kind: if is_large { :large_patch } else { :small_patch },
-    span: span_of_columns(first, last, layout, belt),
-  }
-}
-
-fn range_of(numbers: [Int]) -> (Int, Int) {
-  (numbers.min() else panic("a patch has cells"), numbers.max() else panic("a patch has cells"))
 }
 
 fn span_of_columns(first: Int, last: Int, layout: Layout, belt: Belt) -> Span {

@@ -2,6 +2,7 @@
 
 import bagride { BagReport, Belt, Limits, Point, Pose, Reason, Report, Scan, inspect, inspect_each }
 import random { Rng }
+import ../core/things { things_in }
 import ../made_up { Rig, Solid, placed }
 
 fn between(edit rng: Rng, low: F64, high: F64) -> F64 { low + rng.float() * (high - low) }
@@ -598,14 +599,29 @@ test "the order of points and sensors changes no bag's decision or place" (seed:
     == inspect_each(shuffled).map(bag => (bag.decision, bag.start, bag.end, bag.gap))
 }
 
-test "one bag that's clear of both ends gets the same report either way" (seed: u32) {
+fn expect_same_report_either_way(seed: u32) {
   var rng = random.new(seed)
   rig = Rig { seed, dust: 0.002 * rng.float().powi(2), spacing: between(edit rng, 8.0, 20.0) }
   scan = rig.scan(odd_bag(edit rng))
   if inspect_each(scan) is [bag] and -780 <= bag.start and bag.end <= 780 {
-    expect Report { decision: bag.decision, measurement: bag.measurement } == inspect(scan)
+    (own, whole) = (Report { decision: bag.decision, measurement: bag.measurement }, inspect(scan))
+    expect own == whole or things_in(scan).any(thing => thing.kind is :large_patch)
+
+    // A black case only makes a difference by being unseen.
+    expect own.measurement?.body == whole.measurement?.body
+    expect own.measurement?.overall_box == whole.measurement?.overall_box
+    expect own.measurement?.findings.seen_percent is some(percent)
+      and whole.measurement?.findings.seen_percent is some(more)
+      and percent <= more
+    expect own.decision == whole.decision or own.decision.reason is :partly_unseen | :cut_off
   }
 }
+
+test "one bag that's clear of both ends gets the same report either way" (seed: u32) {
+  expect_same_report_either_way(seed)
+}
+
+test "unless there's a black case far to its side" { expect_same_report_either_way(88_473_901) }
 
 // A block with sharp edges that's lit or dark, with one end at this x. `way` is 1 if it's ahead.
 fn block_from(edit rng: Rng, x: F64, way: F64) -> Solid {
@@ -628,6 +644,17 @@ fn clean_rig(edit rng: Rng, coarsest: F64) -> Rig {
     noise: between(edit rng, 0.0, 1.2),
     dust: 0.0,
   }
+}
+
+test "a black case doesn't ride along with a bag, however far to the side it is" (seed: u32) {
+  set_time_limit(120s)
+  var rng = random.new(seed)
+  (way, x) = (if rng.chance(0.5) { 1.0 } else { -1.0 }, between(edit rng, -200.0, 200.0))
+  lit = Solid { ..block(edit rng, [450.0, 300.0, 150.0], [600.0, 400.0, 300.0]), y: way * -280.0 }
+  black = block(edit rng, [200.0, 200.0, 80.0], [400.0, 300.0, 300.0])
+  y = way * between(edit rng, 80.0, 340.0)
+  scan = clean_rig(edit rng, 20.0).scan([lit, Solid { ..black, x, y, is_dark: true }])
+  expect inspect_each(scan).map(bag => bag.decision.handling) == [:by_hand]
 }
 
 test "a strip of 130 mm divides two bags, lit or dark" (seed: u32) {

@@ -171,3 +171,33 @@ test "a black case never rides along with the bag that's in line with it, howeve
   expect reports.size == 2 or verdicts(reports) == [(:by_hand, :partly_unseen)]
   expect reports.last()?.decision.handling != :belt
 }
+
+test "nor does one that lies beside it, though the whole scan's inspection lets that ride" {
+  black = Solid {
+    length: 400.0,
+    width: 250.0,
+    height: 200.0,
+    radius: 30.0,
+    y: 250.0,
+    is_dark: true,
+  }
+
+  scan = rig.scan([Solid { ..cabin(0.0), y: -260.0 }, black])
+  expect verdicts(inspect_each(scan)) == [(:by_hand, :partly_unseen)]
+  expect inspect(scan).decision.reason == :fits
+}
+
+test "a dark scrap that far to the side doesn't count either way" {
+  scrap = Solid { length: 100.0, width: 100.0, height: 50.0, y: 250.0, is_dark: true }
+  scan = rig.scan([Solid { ..cabin(0.0), y: -260.0 }, scrap])
+  expect verdicts(inspect_each(scan)) == [(:belt, :fits)]
+  expect inspect(scan).decision.reason == :fits
+}
+
+test "a black case only counts against the bag in its own stretch" {
+  black = Solid { length: 150.0, width: 150.0, height: 100.0, x: 450.0, y: 400.0, is_dark: true }
+  cases = [450.0, -450.0].map(x => Solid { ..cabin(x), y: -260.0 })
+  expect verdicts_on(cases + [black]) == [(:by_hand, :partly_unseen), (:belt, :fits)]
+  expect verdicts_on(cases + [Solid { ..black, x: -450.0 }])
+    == [(:belt, :fits), (:by_hand, :partly_unseen)]
+}

@@ -228,10 +228,17 @@ proof fn poor_sight_is_found(
 
 // The order of the points.
 
-spec fn is_sight_of(seen: Sight, solid: Grid, stragglers: [Spot], scan: Scan, side: Side) -> Bool {
+spec fn is_sight_of(
+  seen: Sight,
+  solid: Grid,
+  stragglers: [Spot],
+  scan: Scan,
+  side: Side,
+  has_dark_bag: Bool,
+) -> Bool {
   stragglers.size <= 1 << 48
-    and survey(solid, stragglers, scan, side) returns _
-    and survey(solid, stragglers, scan, side) == seen
+    and survey(solid, stragglers, scan, side, has_dark_bag) returns _
+    and survey(solid, stragglers, scan, side, has_dark_bag) == seen
 }
 
 // The steps that `measure` takes once it has the parts.
@@ -239,6 +246,7 @@ spec fn follows_from(
   bag: Measurement,
   scan: Scan,
   side: Side,
+  has_dark_bag: Bool,
   found: Parts,
   heights: Grid,
   belt_seen: Grid,
@@ -256,13 +264,14 @@ spec fn follows_from(
         fringe,
         belt_seen,
       ) returns _
-      and survey(solid, bag.stragglers, scan, side) returns _
+      and survey(solid, bag.stragglers, scan, side, has_dark_bag) returns _
       and scan.layout.count_patches(runs) returns _) {
     return false
   }
 
   (box, trunk, roundness) = shape_of(found.outline, found.top, heights, solid, runs, scan.belt)
-  (seen, piece_count) = (survey(solid, bag.stragglers, scan, side), scan.layout.count_patches(runs))
+  (seen, piece_count) =
+    (survey(solid, bag.stragglers, scan, side, has_dark_bag), scan.layout.count_patches(runs))
   seen_box = with_faint_parts(bag.overall_box, loose_of(solid, scan.spots), fringe, belt_seen)
   bag.body == body_of(solid, scan.spots)
     and bag.stragglers
@@ -284,7 +293,7 @@ spec fn follows_from(
 
 // Says that the outcome is what `measure`'s steps give, and that each of them returns. Two scans
 // can then be compared a step at a time.
-pub spec fn is_outcome(scan: Scan, side: Side, outcome: Measurement?) -> Bool {
+pub spec fn is_outcome(scan: Scan, side: Side, has_dark_bag: Bool, outcome: Measurement?) -> Bool {
   opaque
   if not (scan.heights() returns _ and scan.belt_seen() returns _) { return false }
   (heights, belt_seen) = (scan.heights(), scan.belt_seen())
@@ -299,7 +308,7 @@ pub spec fn is_outcome(scan: Scan, side: Side, outcome: Measurement?) -> Bool {
   found = separate(scan.spots, heights, solid, runs)
   bag = outcome else return found.loose.size == scan.spots.size
   found.loose.size != scan.spots.size
-    and follows_from(bag, scan, side, found, heights, belt_seen, solid, runs, fringe)
+    and follows_from(bag, scan, side, has_dark_bag, found, heights, belt_seen, solid, runs, fringe)
 }
 
 proof fn faint_parts_ignore_order(
@@ -328,13 +337,14 @@ pub proof fn outcome_ignores_order(
   a: Scan,
   b: Scan,
   side: Side,
+  has_dark_bag: Bool,
   one: Measurement?,
   other: Measurement?,
 ) {
   require a.belt == b.belt,
     is_permutation(a.rays, b.rays),
-    is_outcome(a, side, one),
-    is_outcome(b, side, other)
+    is_outcome(a, side, has_dark_bag, one),
+    is_outcome(b, side, has_dark_bag, other)
   claim one?.findings == other?.findings
     and one?.box == other?.box
     and one?.overall_box == other?.overall_box
@@ -354,8 +364,30 @@ pub proof fn outcome_ignores_order(
       (separate(a.spots, heights, solid, runs), separate(b.spots, heights, solid, runs))
     parts.parts_ignore_order(first, second, a.spots, b.spots, heights, solid, 0, fringe)
     if one is some(bag) and other is some(twin) {
-      prove follows_from(bag, a, side, first, heights, a.belt_seen(), solid, runs, fringe)
-        and follows_from(twin, b, side, second, heights, a.belt_seen(), solid, runs, fringe)
+      prove follows_from(
+        bag,
+        a,
+        side,
+        has_dark_bag,
+        first,
+        heights,
+        a.belt_seen(),
+        solid,
+        runs,
+        fringe,
+      )
+        and follows_from(
+          twin,
+          b,
+          side,
+          has_dark_bag,
+          second,
+          heights,
+          a.belt_seen(),
+          solid,
+          runs,
+          fringe,
+        )
       parts.parts_ignore_order(
         first,
         second,
@@ -380,7 +412,7 @@ pub proof fn outcome_ignores_order(
         fringe,
         a.belt_seen(),
       )
-      sight.survey_ignores_order(solid, bag.stragglers, twin.stragglers, a, b, side)
+      sight.survey_ignores_order(solid, bag.stragglers, twin.stragglers, a, b, side, has_dark_bag)
     }
   }
 }

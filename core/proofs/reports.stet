@@ -36,11 +36,14 @@ proof fn bag_is_judged_alone(
 proof fn one_bag_is_whole_scan(only: BagReport, bags: [streams.Bag], scan: Scan, limits: Limits) {
   require bags.size == 1, is_report_on(only, bags, 0, limits), bags[0].is_in(scan)
   require only.side == Side {}
-  claim if -scan.belt.length < 2 * only.start
+  claim if not bags[0].has_dark_bag
+      and -scan.belt.length < 2 * only.start
       and 2 * only.end < scan.belt.length
       and inspect(scan, limits) returns whole {
     only.decision == whole.decision and only.measurement == whole.measurement
   }
 
-  prove measurements.measure(scan) returns _ and only.measurement == measurements.measure(scan)
+  if not bags[0].has_dark_bag {
+    prove measurements.measure(scan) returns _ and only.measurement == measurements.measure(scan)
+  }
 }

@@ -308,10 +308,11 @@ pub proof fn survey_ignores_order(
   a: Scan,
   b: Scan,
   side: Side,
+  has_dark_bag: Bool,
 ) {
   require is_permutation(some_spots, reordered), a.belt == b.belt, is_permutation(a.rays, b.rays)
-  claim if survey(solid, some_spots, a, side) returns one
-      and survey(solid, reordered, b, side) returns other {
+  claim if survey(solid, some_spots, a, side, has_dark_bag) returns one
+      and survey(solid, reordered, b, side, has_dark_bag) returns other {
     one == other
   }
 

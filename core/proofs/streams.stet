@@ -7,6 +7,8 @@ spec fn Bag.is_placed(self, stretches: List<Stretch>, belt: Belt) -> Bool {
   if not (place_on(@side, stretches, belt) returns _) { return false }
   (span, ends) = place_on(@side, stretches, belt)
   @ends == ends
+    and has_dark_bag_on(@side, stretches) returns _
+    and @has_dark_bag == has_dark_bag_on(@side, stretches)
     and with_parts(span, @measurement) returns _
     and @span == with_parts(span, @measurement)
 }
@@ -65,6 +67,7 @@ proof fn bag_ignores_order(a: Scan, b: Scan, stretches: List<Stretch>, bag: Bag,
     within(a, side),
     within(b, side),
     side,
+    bag.has_dark_bag,
     bag.measurement,
     twin.measurement,
   )
