@@ -8,6 +8,7 @@ pub module
 
 import ./core/boxes
 import ./core/decisions
+import ./core/fixtures
 import ./core/measurements
 import ./core/poses
 import ./core/scans
@@ -20,6 +21,7 @@ part core/proofs/reports
 // What goes in.
 pub type BadPose = poses.BadPose
 pub type Belt = scans.Belt
+pub type Fixture = fixtures.Fixture
 pub type Limits = decisions.Limits
 pub type Point = poses.Point
 pub type Pose = poses.Pose

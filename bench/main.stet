@@ -1,6 +1,6 @@
 // Times scans of several sizes, from the sensors' points to the decision.
 
-import bagride { Belt, Scan }
+import bagride { Belt, Fixture, Scan, Span }
 import random
 import ../made_up { Frame, Rig, Solid, placed }
 
@@ -17,6 +17,8 @@ fn main() {
   largest = Belt { length: 8000, width: 7000, rail_width: 500, ceiling: 1900 }
   time("the largest belt", Rig { belt: largest })
   time("a few rays", Rig { spacing: 100.0 })
+  time("VGA, with a fixture", Rig { spacing: 2.7, belt: Belt { fixtures: bars(1) } })
+  time("VGA, with eight", Rig { spacing: 2.7, belt: Belt { fixtures: bars(8) } })
 
   var rng = random.new(0), frames = Rig { spacing: 2.7 }.frames(placed([suitcase, strap], 20.0))
   time_frames("VGA, a row at a time", Belt {}, frames, batch_size: 640)
@@ -28,6 +30,15 @@ fn main() {
   time_stream("a full belt, the largest", Rig { belt: largest }, 32)
   time_stream("that in thick dust", Rig { belt: largest, dust: 0.05 }, 32)
   time_stream("that under rays 45 mm apart", Rig { belt: largest, spacing: 45.0 }, 32)
+}
+
+// Boxes for overhead bars, right across any belt.
+fn bars(count: Size) -> List<Fixture> {
+  List.filled_by(count, i => Fixture {
+    x: Span { low: 100 * i - 400, high: 100 * i - 340 },
+    y: Span { low: -4000, high: 4000 },
+    z: Span { low: 740, high: 800 },
+  })
 }
 
 // The bags are evenly spaced, and take up half of the belt's length.

@@ -33,6 +33,12 @@ pub fn Scan.add(edit self, pose: Pose, points: [Point]) {
     if point == Point { x: 0.0, y: 0.0, z: 0.0 } { continue }
     if x >= F64(belt.length) / 2.0 or y >= half_width + F64(belt.rail_width) { continue }
     if z >= F64(belt.ceiling) or z < -clearance { continue }
+    if belt.fixtures.any(
+      box => is_in(box.x, spot.x) and is_in(box.y, spot.y) and is_in(box.z, spot.z)
+    ) {
+      continue
+    }
+
     if z <= clearance or (y >= half_width - clearance and z <= F64(belt.rail_height) + clearance) {
       if @belt_seen[@layout.cell_of(spot)] < 4 { @belt_seen[@layout.cell_of(spot)] += 1 }
     } else {
@@ -40,6 +46,8 @@ pub fn Scan.add(edit self, pose: Pose, points: [Point]) {
     }
   }
 }
+
+fn is_in(span: Span, ticks: i16) -> Bool { F64(span.low) <= F64(ticks) / 8.0 <= F64(span.high) }
 
 pub fn Scan.heights(self) -> List<i16> {
   var tops = List.filled(@belt_seen.size, i16(0))

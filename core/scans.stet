@@ -1,6 +1,7 @@
 // Gathers what the sensors saw.
 
 import ./boxes { Spot, ticks_per_mm }
+import ./fixtures { Fixture, most_fixtures }
 import ./grids { Grid, Layout }
 import ./poses { Point, Pose }
 import ./rows { lanes }
@@ -24,6 +25,8 @@ pub data Belt {
   // A point this close to the belt or a rail is part of it. This has to be at least three times the
   // standard deviation of the sensors' noise.
   clearance: Int where 0 <= it <= 100 = 6,
+  // What's seen inside these boxes is ignored.
+  fixtures: List<Fixture> where it.size <= most_fixtures = [],
 }
 
 internal fn Belt.zone(self) -> Zone {
@@ -34,13 +37,14 @@ internal fn Belt.zone(self) -> Zone {
     belt_half_width: i32(@width * ticks_per_mm / 2 - @clearance * ticks_per_mm),
     rail_top: i32((@rail_height + @clearance) * ticks_per_mm),
     clearance: i32(@clearance * ticks_per_mm),
+    fixtures: @fixtures,
   }
 }
 
 // The points of one look at the belt, from any number of sensors.
 pub type Scan {
   pub readonly belt: Belt,
-  // Whatever is neither belt nor rail.
+  // Whatever is neither belt, rail nor fixture.
   pub readonly spots: List<Spot>,
   internal readonly layout: Layout,
   // Each core marks maps of its own, which are only combined when they're read.
@@ -63,14 +67,15 @@ pub spec fn rays_of(pose: Pose, points: [Point]) -> [Ray] {
   points.map(point => Ray { pose, point })
 }
 
-// The spots of the points that are neither belt nor rail, and are in the scanned space.
+// The spots of the points that are neither belt, rail nor fixture, and are in the scanned space.
 pub spec fn Belt.spots_of(self, rays: [Ray]) -> [Spot] {
   rays
     .filter(ray => Sieve(ray.pose, @zone()).keeps(ray.point))
     .map(ray => ray.pose.place(ray.point))
 }
 
-// Says that a spot is in the scanned space and off the belt and the rails, by half a millimeter.
+// Says that a spot is in the scanned space and off the belt and the rails, by half a millimeter,
+// and is in no fixture's box.
 pub spec fn Belt.is_clearly_bag(self, spot: Spot) -> Bool {
   (x, y) = (max(spot.x, -spot.x) + 4, max(spot.y, -spot.y) + 4)
   is_over_rail = y > 4 * @width - 8 * @clearance
@@ -78,9 +83,10 @@ pub spec fn Belt.is_clearly_bag(self, spot: Spot) -> Bool {
     and y <= 4 * @width + 8 * @rail_width
     and spot.z + 4 <= 8 * @ceiling
     and spot.z - 4 >= 8 * (@clearance + if is_over_rail { @rail_height } else { 0 })
+    and not (any fixture in @fixtures { fixture.holds(spot) })
 }
 
-// A point that's clear of the belt and the rails is kept, however it was added.
+// A point that's clear of the belt, the rails and the fixtures is kept, however it was added.
 pub proof fn bag_points_are_kept(scan: Scan, ray: Ray) {
   require any given in scan.rays { identical(given, ray) }
   require ray.point != Point { x: 0.0, y: 0.0, z: 0.0 }
@@ -88,6 +94,13 @@ pub proof fn bag_points_are_kept(scan: Scan, ray: Ray) {
   claim scan.spots.has(ray.pose.place(ray.point))
 
   sieves.clear_point_is_kept(ray.pose, scan.belt.zone(), ray.point)
+}
+
+// What's seen inside a fixture's box is no spot, so it's not body, a straggler or a speck.
+pub proof fn fixtures_are_left_out(scan: Scan) {
+  claim every spot in scan.spots {
+    every fixture in scan.belt.fixtures { not fixture.holds(spot) }
+  }
 }
 
 // Says that one of the points shows the belt or a rail in this cell.
@@ -157,7 +170,7 @@ inline fn sift_alone(
   claim spots == old spots + sieve.spots_of(points)
   claim have_marked(sieve, points, old shares, shares) and shares.size == max(old shares.size, 1)
 
-  shares.grow_to(1, Share {})
+  if shares.is_empty() { shares.push(Share {}) }
   sieve.sift(points, edit spots, edit shares[0].maps)
   proof counts_of_shares(old shares)
   proof counts_of_shares(shares)

@@ -1,4 +1,5 @@
 import random
+import ./boxes { Span }
 import ./plain
 
 // A sensor whose frame is the belt's, but for being 2 m higher.
@@ -31,6 +32,16 @@ expect fate(799.8, 0.0, 200.0) == :kept and fate(-800.0, 0.0, 200.0) == :dropped
 expect fate(0.0, 0.0, 999.8) == :kept and fate(0.0, 0.0, 1000.0) == :dropped
 expect fate(F32.nan(), 0.0, 50.0) == :dropped and fate(0.0, 0.0, F32.infinity()) == :dropped
 
+test "a point is a fixture's just if it's inside the box, or on a face" {
+  span = Span { low: 100, high: 200 }
+  var scan = Scan(Belt { fixtures: [Fixture { x: span, y: span, z: span }] }), at = [F32(150); 3]
+  (mm, is_inside) = each((99.8, false), (100.0, true), (200.0, true), (200.2, false))
+  at[each(0..3)] = F32(mm)
+  point = Point { x: at[0], y: at[1], z: at[2] - 2000.0 }
+  scan.add(overhead(), List.filled(each(1, lanes, least_shared), point))
+  expect scan.spots.is_empty() == is_inside
+}
+
 test "a ray that didn't return isn't a point at the sensor" {
   var scan = Scan(Belt { ceiling: 3000 })
   scan.add(overhead(), List.filled(each(1, lanes), Point { x: 0.0, y: 0.0, z: 0.0 }))
@@ -51,6 +62,22 @@ test "blocks agree with a plain loop" (belt: Belt, odd: List<Point>, seed: u32) 
   cut = rng.below(points.size + 1)
   scan.add(overhead(), points[..cut])
   scan.add(overhead(), points[cut..])
+  expect_plain_scan(scan, overhead(), points)
+}
+
+test "they do among boxes that have many of the points" (seed: u32) {
+  var rng = random.new(seed)
+  spans = List.filled_by(24, _ => Span { low: rng.below(60) - 20, high: 40 + rng.below(60) })
+  fixtures =
+    List.filled_by(rng.below(9), k => Fixture { x: spans[k], y: spans[k + 8], z: spans[k + 16] })
+  points = List.filled_by(rng.below(1536), _ => Point {
+    x: F32(rng.below(2000)) / 16.0 - 20.0,
+    y: F32(rng.below(2000)) / 16.0 - 20.0,
+    z: F32(rng.below(2000)) / 16.0 - 2020.0,
+  })
+
+  var scan = Scan(Belt { fixtures, ceiling: if rng.chance(0.5) { 1000 } else { 3000 } })
+  scan.add(overhead(), points)
   expect_plain_scan(scan, overhead(), points)
 }
 

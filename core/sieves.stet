@@ -1,4 +1,4 @@
-// Moves a sensor's points into the belt's frame, and masks out the belt and the rails.
+// Moves a sensor's points into the belt's frame, and masks out the belt, rails and fixtures.
 //
 // Each block of points goes through several short vector loops. One long loop would be slower,
 // since the processor can't overlap as many of its passes.
@@ -6,6 +6,7 @@
 import masks
 import cpu/simd512
 import ./boxes { Spot }
+import ./fixtures { Fixture, most_fixtures }
 import ./grids { Layout, cell_ticks }
 import ./poses { Point, Pose, nearest_tick }
 import ./rows { Row, lanes }
@@ -21,6 +22,7 @@ internal data Zone {
   belt_half_width: i32,
   rail_top: i32 where 0 <= it <= 40_000,
   clearance: i32 where 0 <= it <= 800,
+  fixtures: [Fixture],
 }
 
 internal fn Zone.layout(self) -> Layout { Layout(@half_length, @half_width) }
@@ -55,6 +57,7 @@ internal type Sieve {
   belt_half_width: F32,
   belt_top: F32,
   rail_top: F32,
+  fixtures: [Fixture],
 }
   claim @half_length <= F32(-@layout.first_x) - 150.0
     and @half_width <= F32(-@layout.first_y) - 150.0
@@ -73,6 +76,7 @@ internal fn Sieve.new(pose: Pose, zone: Zone) -> Sieve {
     belt_half_width: F32(zone.belt_half_width) - 0.5,
     belt_top: F32(zone.clearance) + 0.5,
     rail_top: F32(zone.rail_top) + 0.5,
+    fixtures: zone.fixtures,
   }
 }
 
@@ -147,8 +151,8 @@ internal spec fn Sieve.has_marked(self, points: [Point], before: Maps, after: Ma
     })
 }
 
-// Appends the points that are neither belt nor rail to `spots`, and marks all of them on the maps.
-internal fn Sieve.sift(self, points: [Point], edit spots: List<Spot>, edit maps: Maps) {
+// Appends the points that are neither belt, rail nor fixture to `spots`, and marks the maps.
+internal simd fn Sieve.sift(self, points: [Point], edit spots: List<Spot>, edit maps: Maps) {
   claim spots == old spots + @spots_of(points)
   claim @has_marked(points, old maps, maps)
 
@@ -156,7 +160,13 @@ internal fn Sieve.sift(self, points: [Point], edit spots: List<Spot>, edit maps:
   maps.belt_seen.grow_to(@layout.columns * @layout.rows, 0)
 
   whole = points.size - points.size % lanes
-  if whole > 0 { @sift_rows(points[..whole], edit spots, edit maps) }
+  if whole > 0 {
+    if @fixtures.is_empty() {
+      @sift_rows<0>(points[..whole], edit spots, edit maps)
+    } else {
+      @sift_rows<most_fixtures>(points[..whole], edit spots, edit maps)
+    }
+  }
 
   for at in whole..points.size {
     invariant spots == old spots + @spots_of(points[..at])
@@ -182,8 +192,10 @@ inline fn Sieve.sift_one(self, point: Point, edit spots: List<Spot>, edit maps: 
   }
 }
 
-simd fn Sieve.sift_rows(self, points: [Point], edit spots: List<Spot>, edit maps: Maps) {
+// A belt with no fixtures gets its own version, since even a skipped step would slow the others.
+simd fn Sieve.sift_rows<most>(self, points: [Point], edit spots: List<Spot>, edit maps: Maps) {
   require points.size % lanes == 0
+  proved require most > 0 or @fixtures.is_empty()
   claim spots == old spots + @spots_of(points)
   claim @has_marked(points, old maps, maps)
 
@@ -196,7 +208,7 @@ simd fn Sieve.sift_rows(self, points: [Point], edit spots: List<Spot>, edit maps
     count: RowCount = min(points.size - start, block_size) / lanes
     end = start + count * lanes
     spec before = maps
-    @judge(points[start..], count, is_sensor_low, edit block.moved)
+    @judge(points[start..], count, is_sensor_low, most > 0, edit block.moved)
     @gather(points[start..end], count, edit block, edit woven, edit spots, edit maps)
     proof marks_add_up(self, points, start, end, old maps, before, maps)
     start = end
@@ -214,14 +226,17 @@ inline fn Sieve.judge(
   points: [Point],
   count: RowCount,
   is_sensor_low: Bool,
+  has_fixtures: Bool,
   edit moved: Moved,
 ) {
   require points.size >= count * lanes
   proved require is_sensor_low == @is_sensor_low()
+  proved require has_fixtures or @fixtures.is_empty()
   claim @has_judged(points[..count * lanes], moved)
 
   move_to_belt(points, count, @pose, edit moved)
   if is_sensor_low { drop_lost_rays(points[..count * lanes], edit moved) }
+  if has_fixtures { @drop_fixtures(count, edit moved) }
   moved.fates = proof_only(@fates_of(moved))
   prove every at in 0..count * lanes {
     moved.fates[at] == @fate_of(points[at])
@@ -294,10 +309,28 @@ inline fn drop_lost_rays(points: [Point], edit moved: Moved) {
   }
 }
 
+inline fn Sieve.drop_fixtures(self, count: RowCount, edit moved: Moved) {
+  for fixture in @fixtures {
+    for at in 0..count * lanes {
+      (x, y, z) = (moved.x[at], moved.y[at], moved.z[at])
+      moved.z[at] = if fixture.has(rounded(x, y, z)) { F32.infinity() } else { z }
+    }
+  }
+}
+
+fn is_fixture(fixtures: [Fixture], x: F32, y: F32, z: F32) -> Bool {
+  fixtures.any(fixture => fixture.has(rounded(x, y, z)))
+}
+
+inline fn rounded(x: F32, y: F32, z: F32) -> Spot {
+  Spot { x: nearest_tick(x), y: nearest_tick(y), z: nearest_tick(z) }
+}
+
 inline fn has_returned(point: Point) -> Bool { point.x.abs() + point.y.abs() + point.z.abs() > 0.0 }
 
 inline fn Sieve.fate_of(self, point: Point) -> u32 {
   (x, y, z) = @pose.unrounded(point)
+  if not @fixtures.is_empty() and is_fixture(@fixtures, x, y, z) { return dropped }
   if has_returned(point) { @fate_at(x, y, z) } else { dropped }
 }
 
