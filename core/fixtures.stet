@@ -1,6 +1,7 @@
 // The things that are always in the sensors' view, such as a bracket, a side guide or a bar.
 
 import ./boxes { Span, Spot, ticks_per_mm }
+import ./grids { Grid, Layout, border, cell_ticks }
 
 pub const most_fixtures = 8
 
@@ -30,3 +31,45 @@ inline fn is_within(span: Span, ticks: i16) -> Bool {
 const far_mm = 1 << 20
 
 inline fn ticks_of(mm: Int) -> i32 { i32(mm.clamp(-far_mm, far_mm) * ticks_per_mm) }
+
+// Says that some of a cell is straight beneath the box.
+internal spec fn Fixture.is_over(self, layout: Layout, cell: Int) -> Bool {
+  x = layout.first_x + cell % layout.columns * cell_ticks
+  y = layout.first_y + cell / layout.columns * cell_ticks
+  @z.high >= 0
+    and 8 * @x.low - cell_ticks < x < 8 * @x.high
+    and 8 * @y.low - cell_ticks < y < 8 * @y.high
+}
+
+// Says that the two maps only differ beneath the boxes, where the second may show the belt.
+pub spec fn only_excuse(fixtures: [Fixture], before: Grid, after: Grid) -> Bool {
+  after.layout == before.layout
+    and after.cells.size == before.cells.size
+    and (every cell, count in after.cells {
+      count == before.cells[cell]
+        or (count == 1 and (any fixture in fixtures { fixture.is_over(after.layout, cell) }))
+    })
+}
+
+// Takes the belt beneath the box as seen.
+internal fn Fixture.excuse(self, edit belt_seen: Grid) {
+  require belt_seen.cells.size == belt_seen.layout.columns * belt_seen.layout.rows
+  claim only_excuse([self], old belt_seen, belt_seen)
+
+  if @z.high < 0 { return }
+  layout = belt_seen.layout
+  columns = cells_along(@x, layout.first_x, layout.columns)
+  rows = cells_along(@y, layout.first_y, layout.rows)
+  for row in rows.low..rows.high {
+    start = row * layout.columns
+    belt_seen.cells[start + columns.low..start + columns.high].fill(1)
+  }
+}
+
+// The columns or the rows that a span has some of, apart from the border's.
+fn cells_along(span: Span, first: Int, count: Int) -> Span {
+  Span {
+    low: (ticks_of(span.low) - first).floor_div(cell_ticks).clamp(border, count - border),
+    high: (ticks_of(span.high) - first).ceil_div(cell_ticks).clamp(border, count - border),
+  }
+}

@@ -3,6 +3,7 @@
 
 import ./boxes { Bounds, Heading, Span, Spot, heading_count }
 import ./decisions { Findings }
+import ./fixtures { Fixture }
 import ./grids { Layout }
 import ./poses { Point, Pose }
 import ./scans { Belt }
@@ -319,12 +320,25 @@ pub fn bag_and_blind(solid: [i16], stragglers: [Spot], scan: Scan) -> (List<i16>
 
   var blind = List.filled_by(bag.size, cell => max(bag[cell], scan.belt_seen[cell]))
   for cell in scan.past_cuts { blind[cell] = 1 }
+  for cell, edit value in blind {
+    if scan.belt.fixtures.any(box => is_beneath(box, layout, cell)) { value = 1 }
+  }
+
   fill_gaps(edit blind, layout.columns)
   for cell, edit value in blind {
     value = if value == 0 and layout.cells_from_edge(cell) >= 0 { 1 } else { 0 }
   }
 
   (bag, blind)
+}
+
+fn is_beneath(box: Fixture, layout: Layout, cell: Size) -> Bool {
+  middle = layout.middle_of(cell)
+  (x, y) = (F64(middle.x) / 8.0, F64(middle.y) / 8.0)
+  layout.cells_from_edge(cell) >= 0
+    and box.z.high >= 0
+    and F64(box.x.low) - 5.0 < x < F64(box.x.high) + 5.0
+    and F64(box.y.low) - 5.0 < y < F64(box.y.high) + 5.0
 }
 
 // Returns where more of the bag could be, the percent that was seen, and whether it's cut off.

@@ -25,7 +25,7 @@ pub data Belt {
   // A point this close to the belt or a rail is part of it. This has to be at least three times the
   // standard deviation of the sensors' noise.
   clearance: Int where 0 <= it <= 100 = 6,
-  // What's seen inside these boxes is ignored.
+  // What's seen inside these boxes is ignored, and the belt that's hidden beneath them is too.
   fixtures: List<Fixture> where it.size <= most_fixtures = [],
 }
 

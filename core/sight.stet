@@ -5,6 +5,7 @@
 
 import cpu/simd512
 import ./boxes { Bounds, Spot, ticks_per_mm }
+import ./fixtures { Fixture, only_excuse }
 import ./grids { Grid, Layout, Run, cell_ticks }
 import ./scans { Belt, Scan }
 import ./shapes { Percent }
@@ -22,9 +23,11 @@ pub data Sight {
   reaches_edge: Bool,
 }
 
-// Says that this cell is on the side, and no point in it was kept, or showed the belt or a rail.
+// Says that this cell is on the side and beneath no fixture's box, and that no point in it was
+// kept, or showed the belt or a rail.
 spec fn is_blank(scan: Scan, side: Side, cell: Int) -> Bool {
   side.has_cell(scan.layout, cell)
+    and not (any fixture in scan.belt.fixtures { fixture.is_over(scan.layout, cell) })
     and not (any spot in scan.spots { scan.layout.cell_of(spot) == cell })
     and not scan.belt.is_seen_by(scan.rays, cell)
 }
@@ -91,6 +94,7 @@ pub fn survey(
   // Whatever is past a cut goes with another bag, so for this one the belt is bare there.
   var belt_seen = scan.belt_seen()
   side.fill_beyond(edit belt_seen, 1)
+  excuse_fixtures(scan.belt.fixtures, edit belt_seen)
   spec seen = belt_seen
   sight = survey_map(bag, belt_seen, scan.belt, has_dark_bag)
   proof if are_from(scan, solid, stragglers) {
@@ -110,6 +114,13 @@ pub fn with_stragglers(solid: Grid, stragglers: [Spot]) -> Grid {
   // This keeps each run within one row.
   bag.clear_border()
   bag
+}
+
+// Takes the belt that the fixtures hide as seen.
+fn excuse_fixtures(fixtures: [Fixture], edit belt_seen: Grid) {
+  claim only_excuse(fixtures, old belt_seen, belt_seen)
+
+  for fixture in fixtures { fixture.excuse(edit belt_seen) }
 }
 
 simd fn survey_map(bag: Grid, take belt_seen: Grid, belt: Belt, has_dark_bag: Bool) -> Sight {
@@ -217,7 +228,8 @@ inline fn has_any(cells: [i16]) -> Bool {
 pub data Patch { cell: Size, first_column: Int, last_column: Int, is_large: Bool }
 
 // Each dark patch in a scan, whatever it's near. `bag` is from `with_stragglers`.
-pub fn dark_patches(bag: Grid, take belt_seen: Grid) -> List<Patch> {
+pub fn dark_patches(bag: Grid, take belt_seen: Grid, belt: Belt) -> List<Patch> {
+  excuse_fixtures(belt.fixtures, edit belt_seen)
   patches_of(blind_cells(bag, belt_seen), bag)
 }
 

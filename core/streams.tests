@@ -1,5 +1,6 @@
 import random { Rng }
 import ../made_up { Frame, Rig, Solid }
+import ./fixtures { Fixture }
 import ./plain
 import ./plain_streams
 import ./poses { Point, Pose }
@@ -26,23 +27,56 @@ fn expect_plain_bags(belt: Belt, frames: [Frame]) {
 
 fn between(edit rng: Rng, low: F64, high: F64) -> F64 { low + rng.float() * (high - low) }
 
+fn odd_block(edit rng: Rng, belt_length: Int) -> Solid {
+  Solid {
+    length: between(edit rng, 20.0, 250.0),
+    width: between(edit rng, 20.0, 300.0),
+    height: 10.0 + 300.0 * rng.float().powi(2),
+    x: between(edit rng, -0.55, 0.55) * F64(belt_length),
+    y: between(edit rng, -150.0, 150.0),
+    degrees: if rng.chance(0.5) { 0.0 } else { between(edit rng, 0.0, 180.0) },
+    is_dark: rng.chance(0.3),
+  }
+}
+
 test "made-up streams get the plain version's answers" (seed: u32) {
   set_time_limit(120s)
   var rng = random.new(seed)
   belt = Belt { length: 1000 + rng.below(600), width: 300 + rng.below(200) }
-  stream = List.filled_by(rng.below(6), _ => Solid {
-    length: between(edit rng, 20.0, 250.0),
-    width: between(edit rng, 20.0, 300.0),
-    height: 10.0 + 300.0 * rng.float().powi(2),
-    x: between(edit rng, -0.55, 0.55) * F64(belt.length),
-    y: between(edit rng, -150.0, 150.0),
-    degrees: if rng.chance(0.5) { 0.0 } else { between(edit rng, 0.0, 180.0) },
-    is_dark: rng.chance(0.3),
-  })
-
+  stream = List.filled_by(rng.below(6), _ => odd_block(edit rng, belt.length))
   spacing = between(edit rng, 8.0, 25.0)
   rig = Rig { belt, seed, spacing, dust: 0.02 * rng.float().powi(4), noise: F64(rng.below(4)) }
   expect_plain_bags(belt, rig.frames(stream))
+}
+
+test "so do streams among fixtures, whose boxes may be too large or too small" (seed: u32) {
+  set_time_limit(120s)
+  var rng = random.new(seed), fixtures = List<Fixture>(), scene = List<Solid>()
+  for _ in 0..1 + rng.below(4) {
+    (x, y, z) = (rng.below(1100) - 600, rng.below(600) - 400, rng.below(3) * rng.below(200))
+    (length, width, height) = (1 + rng.below(300), 1 + rng.below(400), 1 + rng.below(100))
+    (margin, drop) = (rng.below(30), if rng.chance(0.1) { 100 } else { 0 })
+    fixtures.push(Fixture {
+      x: Span { low: x - margin, high: x + length + rng.below(30) },
+      y: Span { low: y - margin, high: y + width + margin },
+      z: Span { low: z - margin - drop, high: z + height + margin - drop },
+    })
+
+    scene.push(Solid {
+      length: F64(length),
+      width: F64(width),
+      height: F64(height),
+      x: F64(x) + F64(length) / 2.0,
+      y: F64(y) + F64(width) / 2.0,
+      lift: F64(z),
+      is_dark: rng.chance(0.3),
+    })
+  }
+
+  for _ in 0..rng.below(4) { scene.push(odd_block(edit rng, 1000)) }
+  belt = Belt { length: 1000 + rng.below(10), width: 400 + rng.below(200), fixtures }
+  rig = Rig { belt, seed, spacing: between(edit rng, 8.0, 25.0), dust: 0.0 }
+  expect_plain_bags(belt, rig.frames(scene))
 }
 
 // Lattices make ties, and put points on the cuts and on the edges of cells.

@@ -112,7 +112,7 @@ fn things_on(marks: [Bool], kind: Kind) -> List<Thing> {
 // The dark patches, and a straggler in each outermost column that has any of a bag.
 fn things_in_cells(bag: Grid, belt_seen: Grid, belt: Belt) -> List<Thing> {
   layout = bag.layout
-  var things = dark_patches(bag, belt_seen).map(patch => Thing {
+  var things = dark_patches(bag, belt_seen, belt).map(patch => Thing {
     kind: if patch.is_large { :large_patch } else { :small_patch },
     span: span_of_columns(patch.first_column, patch.last_column, layout, belt),
   })

@@ -1,11 +1,13 @@
 // Tries belts that have fixtures in view.
 
 import bagride { Belt, Fixture, Handling, Reason, Scan, Span, inspect, inspect_each }
+import random { Rng }
 import sim
 import tasks
 import ../made_up { Rig, Solid, placed }
 
 const bracket = Solid { length: 60.0, width: 80.0, height: 60.0, x: 600.0, y: 480.0, lift: 100.0 }
+const guide = Solid { length: 500.0, width: 50.0, height: 150.0, y: -475.0 }
 const bar = Solid { length: 40.0, width: 1060.0, height: 40.0, lift: 750.0 }
 
 const cabin = Solid { length: 550.0, width: 380.0, height: 220.0, radius: 30.0 }
@@ -102,4 +104,80 @@ test "so is a box whose least isn't below its greatest" {
     y: spans[1],
     z: spans[2],
   }) fails tasks.StopReport { .. }
+}
+
+test "an empty belt has no reports, even if its fixtures are black" {
+  is_dark = each(false, true)
+  scan = scan_of([bracket, guide, bar].map(block => Solid { ..block, is_dark }), [])
+  expect verdicts(scan) == [] and inspect(scan).decision.reason == :no_body
+}
+
+fn between(edit rng: Rng, low: F64, high: F64) -> F64 { low + rng.float() * (high - low) }
+
+// The smallest box around a block and every sensor's shadow of it, as seen from above.
+fn box_with_shadows(block: Solid) -> Fixture {
+  var box = box_around(block)
+  scale = 2000.0 / (2000.0 - block.lift - block.height)
+  for way in [-1.0, 1.0] {
+    x = span_around(way * 640.0 + (block.x - way * 640.0) * scale, block.length * scale)
+    y = span_around(way * 450.0 + (block.y - way * 450.0) * scale, block.width * scale)
+    box = Fixture {
+      x: Span { low: min(box.x.low, x.low + 10), high: max(box.x.high, x.high - 10) },
+      y: Span { low: min(box.y.low, y.low + 10), high: max(box.y.high, y.high - 10) },
+      z: box.z,
+    }
+  }
+
+  box
+}
+
+test "nor has it with any fixtures whose shadows are beneath their boxes" (seed: u32) {
+  set_time_limit(120s)
+  var rng = random.new(seed)
+  blocks = List.filled_by(1 + rng.below(8), _ => Solid {
+    length: between(edit rng, 10.0, 500.0),
+    width: between(edit rng, 10.0, 500.0),
+    height: between(edit rng, 10.0, 200.0),
+    x: between(edit rng, -850.0, 850.0),
+    y: between(edit rng, -550.0, 550.0),
+    lift: 600.0 * rng.float().powi(3),
+    is_dark: rng.chance(0.3),
+  })
+
+  rig = Rig {
+    ..rig_with(blocks.map(box_with_shadows)),
+    seed,
+    spacing: between(edit rng, 8.0, 20.0),
+  }
+
+  expect verdicts(rig.scan(blocks)) == []
+}
+
+test "a guide neither joins two bags nor shortens their gap" {
+  (x, gap, second) = each(
+    (450.0, 350, (Handling.belt, Reason.fits)),
+    (375.0, 200, (Handling.wait, Reason.too_close)),
+  )
+  scan = scan_of([guide], [Solid { ..cabin, x }, Solid { ..cabin, x: -x }])
+  expect verdicts(scan) == [(:belt, :fits), second]
+  expect is_about(inspect_each(scan)[1].gap, gap)
+}
+
+test "a suitcase rides near a guide, or right against it" {
+  expect_suitcase_rides(scan_of([guide], [Solid { ..suitcase, y: each(-130.0, -190.0, -210.0) }]))
+  expect_either_way(scan_of([guide], [Solid { ..suitcase, y: -220.0 }]), :belt, :fits)
+}
+
+test "a shadow that isn't beneath a box counts as it did" {
+  black = Solid { length: 200.0, width: 60.0, height: 20.0, y: -420.0, is_dark: true }
+  expect verdicts(scan_of([guide], [black])) == [(:by_hand, :no_body)]
+
+  bag = Solid { ..suitcase, y: -100.0 }
+  expect_either_way(scan_of([guide], [bag, black]), :by_hand, :partly_unseen)
+}
+
+test "a box that's below the belt excuses nothing" {
+  box = Fixture { ..box_around(cabin), z: Span { low: -100, high: -1 } }
+  expect verdicts(rig_with([box]).scan([Solid { ..cabin, is_dark: true }]))
+    == [(:by_hand, :no_body)]
 }

@@ -206,8 +206,10 @@ spec fn is_belt_map(belt_seen: Grid, scan: Scan, side: Side) -> Bool {
   belt_seen.layout == scan.layout
     and belt_seen.is_whole()
     and (every cell, value in belt_seen.cells {
-      value
-        == if side.has_cell(scan.layout, cell) { scan.belt.count_seen(scan.rays, cell) } else { 1 }
+      value == scan.belt.count_seen(scan.rays, cell)
+        or (value == 1
+          and (not side.has_cell(scan.layout, cell)
+            or (any fixture in scan.belt.fixtures { fixture.is_over(scan.layout, cell) })))
     })
 }
 
