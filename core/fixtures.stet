@@ -41,6 +41,9 @@ internal spec fn Fixture.is_over(self, layout: Layout, cell: Int) -> Bool {
     and 8 * @y.low - cell_ticks < y < 8 * @y.high
 }
 
+// Whether something this high, in ticks, could pass beneath the box.
+internal fn Fixture.is_overhead(self, top: i16) -> Bool { ticks_of(@z.low) > top }
+
 // Says that the two maps only differ beneath the boxes, where the second may show the belt.
 pub spec fn only_excuse(fixtures: [Fixture], before: Grid, after: Grid) -> Bool {
   after.layout == before.layout

@@ -318,18 +318,39 @@ pub fn bag_and_blind(solid: [i16], stragglers: [Spot], scan: Scan) -> (List<i16>
   var bag = copy solid
   for spot in stragglers { bag[layout.cell_of(spot)] = 1 }
 
-  var blind = List.filled_by(bag.size, cell => max(bag[cell], scan.belt_seen[cell]))
-  for cell in scan.past_cuts { blind[cell] = 1 }
-  for cell, edit value in blind {
-    if scan.belt.fixtures.any(box => is_beneath(box, layout, cell)) { value = 1 }
+  top = F64(bag.max() else 0) / 8.0
+  low_boxes = scan.belt.fixtures.filter(box => F64(box.z.low) <= top)
+  var covered = List.filled_by(bag.size, cell => max(bag[cell], scan.belt_seen[cell]))
+  for cell in scan.past_cuts { covered[cell] = 1 }
+
+  // Beneath a box that's overhead, a patch stays if it touches the bag or goes on outside.
+  var patches = holes_in(with_boxes(covered, low_boxes, layout), layout)
+  covered = with_boxes(covered, scan.belt.fixtures, layout)
+  outside = holes_in(covered, layout)
+  for cell in 0..bag.size {
+    if bag[cell] != 0 or (outside[cell] != 0 and layout.cells_from_edge(cell) >= 3) {
+      for other in take_patch(edit patches, layout.columns, cell) { covered[other] = 0 }
+    }
   }
 
-  fill_gaps(edit blind, layout.columns)
-  for cell, edit value in blind {
+  (bag, holes_in(covered, layout))
+}
+
+fn with_boxes(take cells: List<i16>, fixtures: [Fixture], layout: Layout) -> List<i16> {
+  for cell, edit value in cells {
+    if fixtures.any(box => is_beneath(box, layout, cell)) { value = 1 }
+  }
+
+  cells
+}
+
+fn holes_in(take cells: List<i16>, layout: Layout) -> List<i16> {
+  fill_gaps(edit cells, layout.columns)
+  for cell, edit value in cells {
     value = if value == 0 and layout.cells_from_edge(cell) >= 0 { 1 } else { 0 }
   }
 
-  (bag, blind)
+  cells
 }
 
 fn is_beneath(box: Fixture, layout: Layout, cell: Size) -> Bool {

@@ -94,7 +94,7 @@ pub fn survey(
   // Whatever is past a cut goes with another bag, so for this one the belt is bare there.
   var belt_seen = scan.belt_seen()
   side.fill_beyond(edit belt_seen, 1)
-  excuse_fixtures(scan.belt.fixtures, edit belt_seen)
+  excuse_fixtures(scan.belt.fixtures, bag, edit belt_seen)
   spec seen = belt_seen
   sight = survey_map(bag, belt_seen, scan.belt, has_dark_bag)
   proof if are_from(scan, solid, stragglers) {
@@ -117,10 +117,32 @@ pub fn with_stragglers(solid: Grid, stragglers: [Spot]) -> Grid {
 }
 
 // Takes the belt that the fixtures hide as seen.
-fn excuse_fixtures(fixtures: [Fixture], edit belt_seen: Grid) {
+fn excuse_fixtures(fixtures: [Fixture], bag: Grid, edit belt_seen: Grid) {
   claim only_excuse(fixtures, old belt_seen, belt_seen)
 
+  if fixtures.is_empty() { return }
+  top = bag.highest()
+  for fixture in fixtures {
+    if not fixture.is_overhead(top) { fixture.excuse(edit belt_seen) }
+  }
+
+  if not fixtures.any(fixture => fixture.is_overhead(top)) { return }
+
+  // Bags pass beneath the others, so there it may be a bag that hides the belt.
+  before = copy belt_seen
   for fixture in fixtures { fixture.excuse(edit belt_seen) }
+  for cell in suspect_cells(bag, before, belt_seen) { belt_seen.cells[cell] = before.cells[cell] }
+}
+
+// The cells of the unseen patches that touch the bag, or aren't wholly excused.
+fn suspect_cells(bag: Grid, belt_seen: Grid, excused: Grid) -> List<Size> {
+  var blind = blind_cells(bag, belt_seen), cells = List<Size>()
+  for run in bag.runs() { take_patches_beside(run, edit blind, edit cells) }
+  for patch in patches_of(blind_cells(bag, excused), bag) {
+    cells.append(blind.take_patch(patch.cell))
+  }
+
+  cells
 }
 
 simd fn survey_map(bag: Grid, take belt_seen: Grid, belt: Belt, has_dark_bag: Bool) -> Sight {
@@ -229,7 +251,7 @@ pub data Patch { cell: Size, first_column: Int, last_column: Int, is_large: Bool
 
 // Each dark patch in a scan, whatever it's near. `bag` is from `with_stragglers`.
 pub fn dark_patches(bag: Grid, take belt_seen: Grid, belt: Belt) -> List<Patch> {
-  excuse_fixtures(belt.fixtures, edit belt_seen)
+  excuse_fixtures(belt.fixtures, bag, edit belt_seen)
   patches_of(blind_cells(bag, belt_seen), bag)
 }
 

@@ -181,3 +181,43 @@ test "a box that's below the belt excuses nothing" {
   expect verdicts(rig_with([box]).scan([Solid { ..cabin, is_dark: true }]))
     == [(:by_hand, :no_body)]
 }
+
+test "a suitcase rides near the belt that an overhead shelf hides" {
+  shelf = Solid { length: 600.0, width: 230.0, height: 20.0, y: 415.0, lift: 300.0 }
+  expect_suitcase_rides(scan_of([shelf], [suitcase]))
+}
+
+const hood = Solid { length: 400.0, width: 1060.0, height: 20.0, x: 500.0, lift: 320.0 }
+
+test "it goes by hand if the unseen belt beneath a hood comes right up to it" {
+  expect_either_way(scan_of([hood], [Solid { ..suitcase, x: -80.0 }]), :by_hand, :partly_unseen)
+}
+
+test "a bag that's too long doesn't ride, though a hood hides its end" {
+  scan = scan_of([hood], [Solid { ..suitcase, length: 1000.0, x: each(0.0, 100.0) }])
+  expect inspect(scan).decision.handling == :by_hand
+  expect verdicts(scan).all(((handling, _)) => handling == :by_hand)
+}
+
+test "nor does one whose black end is just beneath a bar" {
+  ahead = Solid { ..bar, x: 200.0 }
+  lit = Solid { length: 880.0, width: 400.0, height: 250.0, x: -270.0 }
+  expect_either_way(scan_of([ahead], [lit]), :belt, :fits)
+
+  black = Solid { ..lit, length: 60.0, x: 200.0, is_dark: true }
+  expect_either_way(scan_of([ahead], [lit, black]), :by_hand, :partly_unseen)
+}
+
+test "a bar doesn't cut a black case into scraps" {
+  black = Solid { length: 250.0, width: 250.0, height: 200.0, y: 250.0, is_dark: true }
+  expect verdicts(scan_of([bar], [Solid { ..cabin, y: -260.0 }, black]))
+    == [(:by_hand, :partly_unseen)]
+}
+
+test "nor does it lengthen the gap behind one" {
+  bags = [
+    Solid { ..cabin, x: 245.0, radius: 0.0, is_dark: true },
+    Solid { ..cabin, length: 400.0, x: -510.0 },
+  ]
+  expect verdicts(scan_of([bar], bags)) == [(:by_hand, :no_body), (:wait, :too_close)]
+}
