@@ -17,6 +17,8 @@ data Slice {
   has_straggler: Bool = false,
   is_dark_scrap: Bool = false,
   is_dark_bag: Bool = false,
+  // Of things whose fronts are level, the one that was found first decides the strip ahead of them.
+  is_dark_bag_first: Bool = false,
 }
 
 // The scan's slices are numbered from its rear.
@@ -85,6 +87,7 @@ fn slices_of(scan: Scan) -> (List<Slice>, List<Size>) {
     if is_large { dark_bags.extend(patch) }
     for column in columns {
       for edit slice in slices[10 * (column - 2)..end_of(column, scan)] {
+        if is_large and slice == Slice {} { slice.is_dark_bag_first = true }
         if is_large { slice.is_dark_bag = true } else { slice.is_dark_scrap = true }
       }
     }
@@ -103,7 +106,9 @@ fn touches(bag: [i16], cell: Int, scan: Scan) -> Bool {
   }
 }
 
-fn is_only_dark_bag(slice: Slice) -> Bool { slice == Slice { is_dark_bag: true } }
+fn is_only_dark_bag(slice: Slice) -> Bool {
+  slice == Slice { is_dark_bag: true, is_dark_bag_first: true }
+}
 
 fn stretches_of(slices: [Slice]) -> List<Stretch> {
   var stretches = List<Stretch>()
@@ -111,7 +116,7 @@ fn stretches_of(slices: [Slice]) -> List<Stretch> {
     if slice == Slice {} { continue }
     is_joined = any other in at + 1..min(at + 116, slices.size) {
       slices[other] != Slice {}
-        and (other - at <= 100 or not (is_only_dark_bag(slice) or is_only_dark_bag(slices[other])))
+        and (other - at <= 100 or not (slice.is_dark_bag_first or is_only_dark_bag(slices[other])))
         and other <= stretches[stretches.size - 1].last
     }
 

@@ -49,8 +49,7 @@ test "made-up streams get the plain version's answers" (seed: u32) {
   expect_plain_bags(belt, rig.frames(stream))
 }
 
-test "so do streams among fixtures, whose boxes may be too large or too small" (seed: u32) {
-  set_time_limit(120s)
+fn expect_plain_bags_among_fixtures(seed: u32) {
   var rng = random.new(seed), fixtures = List<Fixture>(), scene = List<Solid>()
   for _ in 0..1 + rng.below(4) {
     (x, y, z) = (rng.below(1100) - 600, rng.below(600) - 400, rng.below(3) * rng.below(200))
@@ -77,6 +76,15 @@ test "so do streams among fixtures, whose boxes may be too large or too small" (
   belt = Belt { length: 1000 + rng.below(10), width: 400 + rng.below(200), fixtures }
   rig = Rig { belt, seed, spacing: between(edit rng, 8.0, 25.0), dust: 0.0 }
   expect_plain_bags(belt, rig.frames(scene))
+}
+
+test "so do streams among fixtures, whose boxes may be too large or too small" (seed: u32) {
+  set_time_limit(120s)
+  expect_plain_bags_among_fixtures(seed)
+}
+
+test "so does one where a large patch and a small one are both 106 mm behind a bag" {
+  expect_plain_bags_among_fixtures(2_874_345_967)
 }
 
 // Lattices make ties, and put points on the cuts and on the edges of cells.
