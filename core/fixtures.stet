@@ -59,17 +59,46 @@ internal fn Fixture.excuse(self, edit belt_seen: Grid) {
   require belt_seen.cells.size == belt_seen.layout.columns * belt_seen.layout.rows
   claim only_excuse([self], old belt_seen, belt_seen)
 
-  if @z.high < 0 { return }
   layout = belt_seen.layout
-  columns = cells_along(@x, layout.first_x, layout.columns)
-  rows = cells_along(@y, layout.first_y, layout.rows)
+  (columns, rows) = @cells_beneath(layout) else return
   for row in rows.low..rows.high {
     start = row * layout.columns
     belt_seen.cells[start + columns.low..start + columns.high].fill(1)
   }
 }
 
-// The columns or the rows that a span has some of, apart from the border's.
+// A box takes a slice off a bag that lies against the fixture. For each cell of the bag that's
+// beneath the box or next to it, this appends the nearest place where the fixture is sure to be.
+internal fn Fixture.add_places_reached(self, bag: Grid, edit spots: List<Spot>) {
+  layout = bag.layout
+  (columns, rows) = @cells_beneath(layout) else return
+  for row in rows.low - 1..rows.high + 1 {
+    start = row * layout.columns
+    for cell in start + columns.low - 1..start + columns.high + 1 {
+      if bag.cells[cell] == 0 { continue }
+      middle = layout.middle_of(cell)
+      spots.push(Spot { x: well_inside(@x, middle.x), y: well_inside(@y, middle.y), z: 0 })
+    }
+  }
+}
+
+// A box may be this much larger than its fixture, on each side.
+const margin_mm = 20
+
+fn well_inside(span: Span, ticks: i16) -> i16 {
+  (low, high) = (ticks_of(span.low), ticks_of(span.high))
+  margin = min(margin_mm * ticks_per_mm, (high - low) / 2)
+  i16(i32(ticks).clamp(low + margin, high - margin))
+}
+
+// The columns and the rows that the box is over some of, apart from the border's.
+fn Fixture.cells_beneath(self, layout: Layout) -> (Span, Span)? {
+  columns = cells_along(@x, layout.first_x, layout.columns)
+  rows = cells_along(@y, layout.first_y, layout.rows)
+  if @z.high < 0 or columns.size() == 0 or rows.size() == 0 { return none }
+  (columns, rows)
+}
+
 fn cells_along(span: Span, first: Int, count: Int) -> Span {
   Span {
     low: (ticks_of(span.low) - first).floor_div(cell_ticks).clamp(border, count - border),

@@ -318,8 +318,7 @@ pub fn bag_and_blind(solid: [i16], stragglers: [Spot], scan: Scan) -> (List<i16>
   var bag = copy solid
   for spot in stragglers { bag[layout.cell_of(spot)] = 1 }
 
-  top = F64(bag.max() else 0) / 8.0
-  low_boxes = scan.belt.fixtures.filter(box => F64(box.z.low) <= top)
+  low_boxes = low_boxes_for(bag, scan.belt)
   var covered = List.filled_by(bag.size, cell => max(bag[cell], scan.belt_seen[cell]))
   for cell in scan.past_cuts { covered[cell] = 1 }
 
@@ -334,6 +333,19 @@ pub fn bag_and_blind(solid: [i16], stragglers: [Spot], scan: Scan) -> (List<i16>
   }
 
   (bag, holes_in(covered, layout))
+}
+
+fn low_boxes_for(bag: [i16], belt: Belt) -> List<Fixture> {
+  top = F64(bag.max() else 0) / 8.0
+  belt.fixtures.filter(box => F64(box.z.low) <= top)
+}
+
+// Moves a place until it's 20 mm inside a span, or in its middle.
+fn moved_into(span: Span, ticks: i16) -> i16 {
+  (low, high) = (F64(span.low), F64(span.high))
+  middle = (low + high) / 2.0
+  mm = (F64(ticks) / 8.0).clamp(min(low + 20.0, middle), max(high - 20.0, middle))
+  i16((8.0 * mm).to_int() else panic("it's finite"))
 }
 
 fn with_boxes(take cells: List<i16>, fixtures: [Fixture], layout: Layout) -> List<i16> {
@@ -375,6 +387,18 @@ fn survey(solid: [i16], stragglers: [Spot], scan: Scan) -> (List<Spot>, Int, Boo
     middle = layout.middle_of(cell)
     if Int(middle.y).abs() + 80 >= 4 * belt.width - 8 * belt.clearance {
       spots.push(Spot { ..middle, y: i16(Int(middle.y).sign() * 4 * belt.width) })
+    }
+  }
+
+  for box in low_boxes_for(bag, belt) {
+    for cell, value in bag {
+      if value != 0
+          and (any k in 0..9 {
+            is_beneath(box, layout, cell + (k / 3 - 1) * layout.columns + k % 3 - 1)
+          }) {
+        middle = layout.middle_of(cell)
+        spots.push(Spot { x: moved_into(box.x, middle.x), y: moved_into(box.y, middle.y), z: 0 })
+      }
     }
   }
 

@@ -15,8 +15,8 @@ part proofs/sight
 
 pub data Sight {
   // Where more of the bag could be: the corners of each cell where nothing was seen, in the patches
-  // that touch the bag or are near it, and the ends of each stretch of a rail's face where the bag
-  // comes up to its mask.
+  // that touch the bag or are near it, the ends of each stretch of a rail's face where the bag
+  // comes up to its mask, and the places in a fixture's box that it may reach.
   unseen: List<Spot>,
   seen_percent: Percent,
   // Whether the bag or one of those patches comes to the edge of the scanned area.
@@ -149,7 +149,9 @@ simd fn survey_map(bag: Grid, take belt_seen: Grid, belt: Belt, has_dark_bag: Bo
   claim if can_survey(bag, old belt_seen) { result.has_surveyed(bag, old belt_seen) }
 
   (layout, runs) = (bag.layout, bag.runs())
-  var blind = blind_cells(bag, belt_seen), cells = List<Size>(), unseen = List<Spot>()
+  var blind = blind_cells(bag, belt_seen)
+  var cells = List<Size>()
+  var unseen = fixtures_reached(belt.fixtures, bag)
   var reaches_edge = false
   spec at_first = blind
   for i, run in runs {
@@ -325,6 +327,16 @@ simd fn blind_cells(bag: Grid, take belt_seen: Grid) -> Grid {
 fn rail_beside(middle: Spot, belt: Belt) -> Spot? {
   if Int(middle.y).abs() + cell_ticks < belt.zone().belt_half_width { return none }
   Spot { ..middle, y: i16(Int(middle.y).sign() * belt.width * ticks_per_mm / 2) }
+}
+
+// The same for the fixtures that the bag may lie against.
+fn fixtures_reached(fixtures: [Fixture], bag: Grid) -> List<Spot> {
+  var spots = List<Spot>()
+  for fixture in fixtures {
+    if not fixture.is_overhead(bag.highest()) { fixture.add_places_reached(bag, edit spots) }
+  }
+
+  spots
 }
 
 inline fn add_corners(layout: Layout, cell: Size, edit spots: List<Spot>) {

@@ -221,3 +221,43 @@ test "nor does it lengthen the gap behind one" {
   ]
   expect verdicts(scan_of([bar], bags)) == [(:by_hand, :no_body), (:wait, :too_close)]
 }
+
+test "a bag isn't narrowed by what a guide's box takes off it" {
+  wide = Solid { length: 800.0, width: 705.0, height: 250.0, y: -97.5 }
+  long_guide = Solid { ..guide, length: 1400.0, height: 300.0 }
+  expect_either_way(scan_of([long_guide], [wide]), :by_hand, :partly_unseen)
+  expect_either_way(
+    scan_of([long_guide], [Solid { ..wide, width: 680.0, y: -110.0 }]),
+    :belt,
+    :fits,
+  )
+}
+
+// Moves a block sideways until it's this far from the guide's face.
+fn beside_guide(block: Solid, mm: F64) -> Solid {
+  (angle, radius) = (block.degrees.to_radians(), block.radius)
+  reach = (block.length / 2.0 - radius) * angle.sin().abs()
+    + (block.width / 2.0 - radius) * angle.cos().abs()
+  Solid { ..block, y: -450.0 + mm + reach + radius }
+}
+
+test "an ordinary suitcase rides against a guide, and one that's too long doesn't" (seed: u32) {
+  set_time_limit(120s)
+  var rng = random.new(seed)
+  fixtures = [Solid { ..guide, length: between(edit rng, 300.0, 1700.0) }, bar]
+  rig = Rig { ..rig_with(fixtures.map(box_around)), seed, spacing: between(edit rng, 6.0, 12.0) }
+  bag = Solid {
+    ..suitcase,
+    height: between(edit rng, 100.0, 300.0),
+    x: between(edit rng, -100.0, 100.0),
+    degrees: between(edit rng, 0.0, 180.0),
+  }
+
+  gap = 15.0 * rng.float().powi(2)
+  expect_either_way(rig.scan(fixtures + [beside_guide(bag, gap)]), :belt, :fits)
+
+  too_long = Solid { ..bag, length: 903.0, degrees: 90.0 }
+  scan = rig.scan(fixtures + [beside_guide(too_long, gap)])
+  expect inspect(scan).decision.handling == :by_hand
+  expect verdicts(scan).map(((handling, _)) => handling) == [:by_hand]
+}
