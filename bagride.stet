@@ -168,7 +168,12 @@ pub fn inspect_each(scan: Scan, limits: Limits = Limits {}) -> List<BagReport> {
 
   claim every report in result { is_judged_alone(report, scan, limits) }
 
-  // A black case beside a bag is a second one, which `inspect` may not count.
+  // A black case beside a bag is a second one, which `inspect` may not count. It changes nothing of
+  // what was seen.
+  claim if result is [only] and inspect(scan, limits) returns whole {
+    measurements.saw_the_same(only.measurement, whole.measurement)
+  }
+
   claim if result is [only]
       and not streams.shows_dark_bag(scan)
       and -scan.belt.length < 2 * only.start

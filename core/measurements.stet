@@ -126,6 +126,14 @@ pub spec fn Measurement.is_clear_of_edges(self, scan: Scan) -> Bool {
   }
 }
 
+// Says that two measurements can only differ in what's unseen.
+pub spec fn saw_the_same(one: Measurement?, other: Measurement?) -> Bool {
+  one?.body == other?.body
+    and one?.stragglers == other?.stragglers
+    and one?.box == other?.box
+    and one?.overall_box == other?.overall_box
+}
+
 // A bag that comes this close to the ceiling may go on above it.
 const headroom_mm = 20
 

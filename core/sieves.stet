@@ -310,15 +310,32 @@ inline fn drop_lost_rays(points: [Point], edit moved: Moved) {
 }
 
 inline fn Sieve.drop_fixtures(self, count: RowCount, edit moved: Moved) {
-  for fixture in @fixtures {
-    for at in 0..count * lanes {
-      (x, y, z) = (moved.x[at], moved.y[at], moved.z[at])
-      moved.z[at] = if fixture.has(rounded(x, y, z)) { F32.infinity() } else { z }
-    }
+  claim has_dropped(@fixtures, old moved, moved, count * lanes)
+
+  for i, fixture in @fixtures {
+    invariant has_dropped(@fixtures[..i], old moved, moved, count * lanes)
+
+    drop_inside(fixture, count, edit moved)
+  }
+}
+
+inline fn drop_inside(fixture: Fixture, count: RowCount, edit moved: Moved) {
+  claim every at in 0..count * lanes {
+    identical(
+      moved.z[at],
+      if fixture.holds(spot_at(old moved, at)) { F32.infinity() } else { (old moved.z)[at] },
+    )
+  }
+
+  for at in 0..count * lanes {
+    (x, y, z) = (moved.x[at], moved.y[at], moved.z[at])
+    moved.z[at] = if fixture.has(rounded(x, y, z)) { F32.infinity() } else { z }
   }
 }
 
 fn is_fixture(fixtures: [Fixture], x: F32, y: F32, z: F32) -> Bool {
+  claim result == are_around(fixtures, rounded(x, y, z))
+
   fixtures.any(fixture => fixture.has(rounded(x, y, z)))
 }
 

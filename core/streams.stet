@@ -80,6 +80,7 @@ pub fn bags_in(scan: Scan) -> List<Bag> {
 fn bags_between(cuts: [Cut], stretches: [Stretch], scan: Scan) -> List<Bag> {
   claim result.map(bag => bag.side) == sides.between(cuts)
   claim every bag in result { bag.is_in(scan) and bag.is_placed(stretches, scan.belt) }
+  claim every bag in result { not bag.has_dark_bag or have_dark_bag(stretches) }
 
   sides.between(cuts).map(side => bag_on(side, stretches, scan))
 }
@@ -103,6 +104,7 @@ fn clear_cuts(cuts: [Cut], spans: [Span]) -> List<Cut> {
 
 fn bag_on(side: Side, stretches: [Stretch], scan: Scan) -> Bag {
   claim result.side == side and result.is_in(scan) and result.is_placed(stretches, scan.belt)
+  claim not result.has_dark_bag or have_dark_bag(stretches)
 
   (span, ends) = place_on(side, stretches, scan.belt)
   has_dark_bag = has_dark_bag_on(side, stretches)

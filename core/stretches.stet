@@ -23,9 +23,16 @@ pub data Stretch { span: Span, things: List<Thing> }
 // The front one comes first.
 pub fn stretches_of(things: [Thing]) -> List<Stretch> {
   claim result.is_empty() == things.is_empty()
+  claim every stretch in result {
+    every thing in stretch.things { things.has(thing) }
+  }
 
   var stretches = List<Stretch>()
   for thing in things.sorted_by(thing => -thing.span.high) {
+    invariant every stretch in stretches {
+      every other in stretch.things { things.has(other) }
+    }
+
     if edit stretches.last() is some(stretch)
         and stretch.things.last_where(other => are_joined(other, thing)) is not none {
       stretch.span = stretch.span.joined(thing.span)

@@ -311,6 +311,16 @@ pub spec fn is_outcome(scan: Scan, side: Side, has_dark_bag: Bool, outcome: Meas
     and follows_from(bag, scan, side, has_dark_bag, found, heights, belt_seen, solid, runs, fringe)
 }
 
+pub proof fn dark_bag_is_only_unseen(
+  scan: Scan,
+  has_dark_bag: Bool,
+  one: Measurement?,
+  other: Measurement?,
+) {
+  require is_outcome(scan, Side {}, has_dark_bag, one), is_outcome(scan, Side {}, false, other)
+  claim saw_the_same(one, other)
+}
+
 proof fn faint_parts_ignore_order(
   box: Bounds,
   a: [Spot],

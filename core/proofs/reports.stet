@@ -36,11 +36,24 @@ proof fn bag_is_judged_alone(
 proof fn one_bag_is_whole_scan(only: BagReport, bags: [streams.Bag], scan: Scan, limits: Limits) {
   require bags.size == 1, is_report_on(only, bags, 0, limits), bags[0].is_in(scan)
   require only.side == Side {}
+  claim if inspect(scan, limits) returns whole {
+    measurements.saw_the_same(only.measurement, whole.measurement)
+  }
+
   claim if not bags[0].has_dark_bag
       and -scan.belt.length < 2 * only.start
       and 2 * only.end < scan.belt.length
       and inspect(scan, limits) returns whole {
     only.decision == whole.decision and only.measurement == whole.measurement
+  }
+
+  if inspect(scan, limits) returns whole {
+    measurements.dark_bag_is_only_unseen(
+      scan,
+      bags[0].has_dark_bag,
+      only.measurement,
+      whole.measurement,
+    )
   }
 
   if not bags[0].has_dark_bag {

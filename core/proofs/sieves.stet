@@ -63,6 +63,24 @@ spec fn spot_at(moved: Moved, at: Int) -> Spot {
   Spot { x: nearest_tick(moved.x[at]), y: nearest_tick(moved.y[at]), z: nearest_tick(moved.z[at]) }
 }
 
+spec fn are_around(fixtures: [Fixture], spot: Spot) -> Bool {
+  any fixture in fixtures { fixture.holds(spot) }
+}
+
+// Says that the first few points are out of the zone if they're in a box, and otherwise as they
+// were.
+spec fn has_dropped(fixtures: [Fixture], before: Moved, after: Moved, size: Int) -> Bool {
+  size <= block_size
+    and identical(after.x, before.x)
+    and identical(after.y, before.y)
+    and (every at in 0..size {
+      identical(
+        after.z[at],
+        if are_around(fixtures, spot_at(before, at)) { F32.infinity() } else { before.z[at] },
+      )
+    })
+}
+
 spec fn Sieve.fates_of(self, moved: Moved) -> [u32] {
   claim result.size == block_size
   claim every at in 0..block_size {
@@ -95,11 +113,16 @@ proof fn lost_rays_are_high(sieve: Sieve, point: Point) {
 
 proof fn fate_in_block(sieve: Sieve, point: Point, x: F32, y: F32, z: F32) {
   spec moved = sieve.pose.unrounded(point)
+  spec is_lost = sieve.is_sensor_low() and not has_returned(point)
 
   require identical(x, moved.0), identical(y, moved.1)
   require identical(
     z,
-    if sieve.is_sensor_low() and not has_returned(point) { F32.infinity() } else { moved.2 },
+    if is_lost or are_around(sieve.fixtures, sieve.pose.place(point)) {
+      F32.infinity()
+    } else {
+      moved.2
+    },
   )
 
   claim sieve.fate_at(x, y, z) == sieve.fate_of(point)
@@ -382,6 +405,7 @@ internal proof fn clear_point_is_kept(pose: Pose, zone: Zone, point: Point) {
     spot.z + 4 <= zone.ceiling
   require spot.z - 4 >= if y > zone.belt_half_width { zone.rail_top } else { zone.clearance }
   require zone.rail_top >= zone.clearance
+  require not (any fixture in zone.fixtures { fixture.holds(spot) })
 
   claim Sieve(pose, zone).keeps(point)
 

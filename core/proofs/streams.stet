@@ -1,5 +1,11 @@
 part of streams
 
+spec fn have_dark_bag(stretches: [Stretch]) -> Bool {
+  any stretch in stretches {
+    any thing in stretch.things { thing.kind is :large_patch }
+  }
+}
+
 // The order of the points.
 
 spec fn Bag.is_placed(self, stretches: List<Stretch>, belt: Belt) -> Bool {
