@@ -40,7 +40,7 @@ well seen if the belt was seen all around it.
 | Name | What it is |
 |-|-|
 | `Pose` | A sensor's rotation and position. `Pose.new` fails if the rotation isn't rigid. It may be mirrored. |
-| `Belt` | The size of the scanned stretch and its rails, and how much noise to allow for. |
+| `Belt` | The size of the scanned stretch and its rails, how much noise to allow for, and its fixtures. |
 | `Limits` | Your site's sizes and thresholds. The defaults are guesses, so set your own. |
 | `report.decision` | A `handling`, which is `:belt`, `:tub` or `:by_hand`, and a `reason`. Only `inspect_each` says `:wait`. |
 | `report.measurement` | The `body` points and their `box`, the `stragglers`, an `overall_box` around both, a `possible_box` that also covers the unseen areas and faint parts beside them, the `speck_count`, and the `findings` that the decision rests on. Its points are in eighths of a millimeter. It's none if nothing solid was seen. |
@@ -106,8 +106,10 @@ belt, or a straggler at an end of the scan. Two bags are cut apart in the middle
 clear strip between them, or the front one on a tie. Everything goes with the bag on its side, even
 a loose buckle. With no bag, a clear belt gives no reports, and any other gives one, as `no_body`.
 
-Each bag is measured on its own side of the cuts, which aren't ends of the scan. The first row that
-applies decides, and `wait` means to hold the bag and scan it again.
+Each bag is measured on its own side of the cuts, which aren't ends of the scan. A dark patch that's
+large enough to be a bag is an unseen area of the bag in its stretch, however far to the side it is.
+So a suitcase with a black case beside it goes by hand, though `inspect` may let it ride. The first
+row that applies decides, and `wait` means to hold the bag and scan it again.
 
 | The bag | Handling | Reason |
 |-|-|-|
@@ -121,8 +123,8 @@ applies decides, and `wait` means to hold the bag and scan it again.
 **What it can't tell apart**
 - Two bags that touch, lie side by side, are under about 115 mm apart along the belt, or are joined
   by a strap, a dark part or a shadow that no sensor sees into. They're one bag. Two small ones that
-  touch may ride as one, and so may a suitcase with a black case that's over 100 mm from it, such as
-  to its side. Now and then, dust or noise makes a straggler that closes a short strip too.
+  touch may ride as one. Now and then, dust or noise makes a straggler that closes a short strip
+  too.
 - A dark thing's edge from that of its patch, which is what strips and gaps go by. Rays over 12 mm
   apart may make it look larger by their spacing. It may look a cell smaller, or more if the belt is
   seen under a rounded edge.
@@ -133,6 +135,56 @@ applies decides, and `wait` means to hold the bag and scan it again.
 - A black bag with under 150 mm in view from a scrap, which is no bag. It doesn't count for the next
   bag's gap, and **nor does a bag that has left the view.** So a gap is only sure to be checked
   while 450 mm or more of the scan is ahead of the bag, with the default `min_gap`.
+
+## Fixtures
+Whatever is always in view would be taken for bag, such as a photo eye's bracket, a side guide or an
+overhead bar. List up to eight of those in `Belt.fixtures`, each by a box in the belt's frame.
+
+```stet
+import airport/bagride { Belt, Fixture, Span }
+import airport/bagride/made_up { Rig, Solid }
+
+fn main() {
+  // The bracket is at x = 570 to 630, y = 440 to 520 and z = 100 to 160. Its box is 10 mm larger.
+  box = Fixture {
+    x: Span { low: 560, high: 640 },
+    y: Span { low: 430, high: 530 },
+    z: Span { low: 90, high: 170 },
+  }
+
+  // These stand in for your sensors' scans of that belt.
+  rig = Rig { belt: Belt { fixtures: [box] }, spacing: 5.0 }
+  bracket = Solid { length: 60.0, width: 80.0, height: 60.0, x: 600.0, y: 480.0, lift: 100.0 }
+  suitcase = Solid { length: 700.0, width: 460.0, height: 280.0, radius: 35.0 }
+
+  Console.print("{bagride.inspect_each(rig.scan([bracket])).size} reports")  // 0 reports
+
+  report = bagride.inspect(rig.scan([bracket, suitcase]))
+  Console.print("{report.decision}")  // ride the belt: it's a good size and shape
+}
+```
+
+In both inspections, what's seen inside a box is no body, straggler or speck, and the belt that's
+hidden straight beneath it is no dark patch. Any other shadow still counts. Boxes may overlap, or
+stick out of the scanned space. A ninth box is refused as any bad `Belt` setting is, by a compile
+error or a panic, and so is one whose `low` isn't below its `high`.
+
+**To draw a box**
+1. Find the fixture's least and greatest x, y and z, from the middle of the scanned stretch. You can
+   read them off `spots` in a scan of the empty belt, which are in eighths of a millimeter.
+2. Add 10 mm on every side, or your clearance if that's more, so that its noise is inside too.
+3. Scan the empty belt with the box listed. `inspect_each` should give no reports. If it gives one,
+   some of the fixture is outside the box, or it casts a shadow that no sensor sees into. Widen an
+   overhead box until it's above that shadow. For a low fixture, add a flat box around the shadow,
+   from z = -1 to 1.
+4. **Keep each box out of the bags' way,** since any part of a bag that's inside it isn't seen. One
+   that comes up to a box is taken to reach 20 mm into it, for its possible size, and no farther. So
+   don't take an overhead fixture's box down to the belt, or list a curtain that bags pass through.
+
+A box is *overhead* if the bag is low enough to pass beneath it. There, the bag's own end may be
+hidden, or be black. So **unseen belt beneath an overhead box still counts if it touches the bag, or
+is part of a dark patch that goes on outside the box.** A bag goes by hand while it's partly under a
+wide hood.
 
 ## Wide straps
 A padded hip belt, or two straps side by side, may be wide enough to be body. **A part that's at
@@ -187,8 +239,8 @@ Your own tests can use those too, from the `made_up` module.
     all black               -                    carry by hand: nothing solid was seen
 
 ## How it works
-1. Vector loops move each point into the belt's frame, and mask out the belt and the rails. The
-   rest are marked on a height map of 10 mm cells.
+1. Vector loops move each point into the belt's frame, and mask out the belt, the rails and the
+   fixtures. The rest are marked on a height map of 10 mm cells.
 2. The body is whatever is at least about 90 mm wide on that map, and doesn't lie flat on the belt
    beside something higher. Other points are stragglers, or specks if they have no more company than
    the scan's dust would. If the scan shows noise just above the belt's mask, the points that low
@@ -197,7 +249,7 @@ Your own tests can use those too, from the `made_up` module.
    1,024 headings, in exact integers, to find the box with the least floor area. The trunk's box is
    at the same heading.
 4. Patches where neither bag nor belt was seen count as places where the bag may go on, if they come
-   within 100 mm of it.
+   within 100 mm of it, and aren't a fixture's doing.
 
 ## Speed
 A large scan is shared among up to four cores, and the answers are the same on any number. Pass
@@ -219,6 +271,9 @@ fast as it was before counting.
 Those times are for `inspect`. `inspect_each` takes about 2 ms for two bags in as many points, where
 `inspect` takes about 0.3 ms for one.
 
+They're also for a belt with no fixtures. One fixture makes `add` take about a third longer, and
+eight make it take three times as long.
+
 The run needs about 6 MB beyond the sensors' points. If other work keeps taking the cores away,
 `STET_CORES=1` can be faster. bench/main.stet times other sizes and unusual inputs.
 
@@ -235,7 +290,9 @@ has been moved into the belt's frame and rounded. The claims are in bagride.stet
 
 **No point is lost**
 - `add` keeps every point that returned and whose spot is in the scanned space and off the masks of
-  the belt and the rails, by half a millimeter. Nearer to a limit than that, it's only tested.
+  the belt and the rails, by half a millimeter, unless that spot is in a fixture's box. Nearer to a
+  limit than that, it's only tested.
+- No spot that's kept is in a fixture's box, or on its face.
 - If there's a measurement, each spot that was kept is exactly one of body, a straggler or a speck
   that's counted in `speck_count`. If there's none, the bag goes by hand.
 
@@ -262,7 +319,7 @@ has been moved into the belt's frame and rounded. The claims are in bagride.stet
 - Each dark patch that touches its body or a straggler is under `possible_box`. That box is within
   the size limits, and at most `max_reach` past the overall box. A dark patch is made of squares of
   three cells by three with no point of bag, belt or rail. The proof leaves out the three cells
-  nearest each edge of the scanned area.
+  nearest each edge of the scanned area, and the cells that are beneath a fixture's box.
 - A bag rides exactly when its findings say that it's well seen, in one piece, within the size
   limits and unlikely to jam.
 
@@ -277,7 +334,8 @@ has been moved into the belt's frame and rounded. The claims are in bagride.stet
   each bag, and the spots and dark patches on its side. A bag with no measurement waits or goes by
   hand. Here it's only proved that a bag which rides has good findings, and not the reverse.
 - A lone report whose start and end are inside the scan has the decision and measurement that
-  `inspect` gives. `inspect` never says `wait`.
+  `inspect` gives, unless a dark patch was found that's large enough to be a bag. Even then it has
+  the same body, stragglers, `box` and `overall_box`. `inspect` never says `wait`.
 - The order of the points changes no report's decision, start, end, gap, findings, `box` or
   `overall_box`, nor how many there are.
 
@@ -291,6 +349,10 @@ The proofs assume that work on several cores has the result that it would on one
   roundness, its number of pieces, the percent of it that was seen, the dark patches that are near
   it but don't touch it, the allowance for a rail's mask, and which reason is given. Tests compare
   whole measurements with those of a plain version, in core/plain.tests.
+- That the belt beneath a fixture's box is no dark patch, so that an empty belt gives no reports,
+  when it still counts beneath an overhead box, and the allowance for a bag that lies against a box.
+- Bag by bag, which dark patches are large enough to be a bag, and that one counts against the bag
+  beside it.
 - Whether the rays around a bag are fine, and that a speck is then only dust.
 - That an ordinary suitcase rides, and that a round bag or a trailing strap doesn't. Tests check the
   decisions on random made-up bags whose true shapes are known, including oversized ones. The 99 in
@@ -300,7 +362,7 @@ The proofs assume that work on several cores has the result that it would on one
   true gap behind a black bag is only tested. Tests compare whole streams with a plain version, in
   core/plain_streams.tests, and check that good suitcases ride in one.
 - That the answers are the same on any number of cores, and with or without AVX-512.
-  test/check_in.sh runs the built code in each way.
+  test/check_in.sh and test/fixtures.sh run the built code in each way.
 - That every call returns, and no input causes a panic. Indexes and sums that aren't proved are
   checked at run time.
 
@@ -309,6 +371,9 @@ It has never been tried on real sensors.
 ## What it can't see
 - Anything within `Belt.clearance` (6 mm) of the belt or a rail, such as a strap that lies perfectly
   flat.
+- Anything inside a fixture's box, or black or hidden where a box that isn't overhead excuses the
+  belt. Nor can it see a black or hidden thing that's wholly beneath an overhead box, and touches no
+  bag.
 - A part that returns no light, if it's under about 40 mm across, or the sensors see the belt all
   the way under it or for 100 mm between it and the rest.
 - How tall a dark patch is. A small one on a lid is allowed, up to `min_seen_percent`, and **it may

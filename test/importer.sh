@@ -31,3 +31,5 @@ try_example() {
 try_example 1 "ride the belt: it's a good size and shape
 602 x 402 x 251 mm"
 try_example 2 "$(sed -n 's/^    \(-*[0-9]* to -*[0-9]*, \)/\1/p' "$package/README.md")"
+try_example 3 "0 reports
+ride the belt: it's a good size and shape"

@@ -261,3 +261,13 @@ test "an ordinary suitcase rides against a guide, and one that's too long doesn'
   expect inspect(scan).decision.handling == :by_hand
   expect verdicts(scan).map(((handling, _)) => handling) == [:by_hand]
 }
+
+test "a flat box excuses a shadow beside a low fixture, and a suitcase rides over it" {
+  shadow = Solid { length: 300.0, width: 100.0, height: 0.5, y: -400.0, is_dark: true }
+  rig = rig_with([
+    box_around(guide),
+    Fixture { ..box_around(shadow), z: Span { low: -1, high: 1 } },
+  ])
+  expect verdicts(rig.scan([guide, shadow])) == []
+  expect_suitcase_rides(rig.scan([guide, shadow, Solid { ..suitcase, y: -150.0 }]))
+}
