@@ -99,6 +99,8 @@
   a straggler, or is dark outside the boxes too.
 - A bag that's within about 15 mm of any other box, as seen from above, is taken to reach 20 mm into
   it, for its possible size.
+- The belt beneath a box that comes within the clearance of it doesn't count toward whether the rays
+  are fine.
 
 ## Other rules, bag by bag
 - A strip is clear if what was seen leaves 115 mm of it free, or 100 mm beside a dark patch that's

@@ -54,16 +54,16 @@ pub spec fn only_excuse(fixtures: [Fixture], before: Grid, after: Grid) -> Bool 
     })
 }
 
-// Takes the belt beneath the box as seen.
-internal fn Fixture.excuse(self, edit belt_seen: Grid) {
-  require belt_seen.cells.size == belt_seen.layout.columns * belt_seen.layout.rows
-  claim only_excuse([self], old belt_seen, belt_seen)
+// Gives this value to each cell that's beneath the box.
+internal fn Fixture.fill_beneath(self, edit grid: Grid, value: i16) {
+  require grid.cells.size == grid.layout.columns * grid.layout.rows
+  claim if value == 1 { only_excuse([self], old grid, grid) }
 
-  layout = belt_seen.layout
+  layout = grid.layout
   (columns, rows) = @cells_beneath(layout) else return
   for row in rows.low..rows.high {
     start = row * layout.columns
-    belt_seen.cells[start + columns.low..start + columns.high].fill(1)
+    grid.cells[start + columns.low..start + columns.high].fill(value)
   }
 }
 

@@ -102,7 +102,7 @@ pub spec fn Measurement.allows_for_faint_parts(self, scan: Scan) -> Bool {
 }
 
 spec fn is_finely_seen(scan: Scan, box: Bounds) -> Bool {
-  scan.belt_seen() returns _ and is_found_fine(box, scan.belt_seen())
+  scan.belt_seen() returns _ and is_found_fine(box, scan.belt_seen(), scan.belt)
 }
 
 // Says that the possible box is over each dark patch that touches the body or a straggler.
@@ -185,11 +185,24 @@ pub fn measure(scan: Scan, side: Side = Side {}, has_dark_bag: Bool = false) -> 
   speck_count = parts.loose.size - stragglers.size
   overall_box = box.grown(stragglers)
   proof boxes.larger_box_holds(box, overall_box, body)
-  seen_box =
-    with_faint_parts(overall_box, parts.loose.map(index => scan.spots[index]), fringe, belt_seen)
+  seen_box = with_faint_parts(
+    overall_box,
+    parts.loose.map(index => scan.spots[index]),
+    fringe,
+    belt_seen,
+    scan.belt,
+  )
   prove parts.loose.map(index => scan.spots[index]) == loose_of(solid, scan.spots)
-  prove with_faint_parts(overall_box, loose_of(solid, scan.spots), fringe, belt_seen) == seen_box
-  prove has_faint_parts(seen_box, overall_box, loose_of(solid, scan.spots), fringe, belt_seen)
+  prove with_faint_parts(overall_box, loose_of(solid, scan.spots), fringe, belt_seen, scan.belt)
+    == seen_box
+  prove has_faint_parts(
+    seen_box,
+    overall_box,
+    loose_of(solid, scan.spots),
+    fringe,
+    belt_seen,
+    scan.belt,
+  )
   possible_box = spread_over(seen_box, sight.unseen)
   findings = findings_of(
     box,
@@ -220,14 +233,20 @@ pub fn measure(scan: Scan, side: Side = Side {}, has_dark_bag: Bool = false) -> 
 const faint_mm = 40
 const few_specks = 50
 
-fn with_faint_parts(box: Bounds, loose: [Spot], fringe: Fringe, belt_seen: Grid) -> Bounds {
-  claim result.is_around(box) and has_faint_parts(result, box, loose, fringe, belt_seen)
+fn with_faint_parts(
+  box: Bounds,
+  loose: [Spot],
+  fringe: Fringe,
+  belt_seen: Grid,
+  belt: Belt,
+) -> Bounds {
+  claim result.is_around(box) and has_faint_parts(result, box, loose, fringe, belt_seen, belt)
 
   dust_count = loose.count(spot => not fringe.has(spot) and not box.comes_within(faint_mm, spot))
   if dust_count >= few_specks { return box }
 
   grown = box.grown(loose.filter(spot => not fringe.has(spot) and box.comes_within(faint_mm, spot)))
-  if grown != box and is_fine_around(box, belt_seen) { box } else { grown }
+  if grown != box and is_fine_around(box, belt_seen, belt) { box } else { grown }
 }
 
 // Grows a box's sides, and leaves its height alone.

@@ -183,6 +183,10 @@ fn is_within_40(box: Bounds, spot: Spot) -> Bool {
 fn is_finely_seen(scan: Scan, box: Bounds) -> Bool {
   var filled = copy scan.belt_seen
   fill_gaps(edit filled, scan.layout.columns)
+  on_belt = scan.belt.fixtures.filter(fixture => fixture.z.low <= scan.belt.clearance)
+  for cell, edit count in filled {
+    if on_belt.any(fixture => is_beneath(fixture, scan.layout, cell)) { count = 0 }
+  }
 
   var is_any_in_view = false
   (along, across) = (box.along, box.across)

@@ -123,14 +123,14 @@ fn excuse_fixtures(fixtures: [Fixture], bag: Grid, edit belt_seen: Grid) {
   if fixtures.is_empty() { return }
   top = bag.highest()
   for fixture in fixtures {
-    if not fixture.is_overhead(top) { fixture.excuse(edit belt_seen) }
+    if not fixture.is_overhead(top) { fixture.fill_beneath(edit belt_seen, 1) }
   }
 
   if not fixtures.any(fixture => fixture.is_overhead(top)) { return }
 
   // Bags pass beneath the others, so there it may be a bag that hides the belt.
   before = copy belt_seen
-  for fixture in fixtures { fixture.excuse(edit belt_seen) }
+  for fixture in fixtures { fixture.fill_beneath(edit belt_seen, 1) }
   for cell in suspect_cells(bag, before, belt_seen) { belt_seen.cells[cell] = before.cells[cell] }
 }
 

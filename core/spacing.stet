@@ -4,6 +4,7 @@
 
 import ./boxes { Bounds, Heading, Span, ticks_per_mm }
 import ./grids { Grid, cell_mm }
+import ./scans { Belt }
 
 // The belt is looked at this far out from each side of a box.
 const strip_mm = 100
@@ -16,10 +17,18 @@ const least_cells = 20
 
 // Whether the belt beside the box averages more than `coarse_count` points in a cell. Each side is
 // judged by itself, since a close-up may show the belt on some of them.
-pub fn is_fine_around(box: Bounds, belt_seen: Grid) -> Bool {
+pub fn is_fine_around(box: Bounds, belt_seen: Grid, belt: Belt = Belt {}) -> Bool {
   // This leaves out the shadows and the cells at their edges, but not the gaps between rays.
   var in_view = copy belt_seen
   in_view.fill_gaps()
+
+  // However thin a box is, the belt's points that it took make no gap between rays.
+  for fixture in belt.fixtures {
+    if not fixture.is_overhead(i16(belt.clearance * ticks_per_mm)) {
+      fixture.fill_beneath(edit in_view, 0)
+    }
+  }
+
   in_view.shrink()
 
   sides = [

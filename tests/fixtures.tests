@@ -1,6 +1,6 @@
 // Tries belts that have fixtures in view.
 
-import bagride { Belt, Fixture, Handling, Reason, Scan, Span, inspect, inspect_each }
+import bagride { Belt, Fixture, Handling, Point, Pose, Reason, Scan, Span, inspect, inspect_each }
 import random { Rng }
 import sim
 import tasks
@@ -270,4 +270,25 @@ test "a flat box excuses a shadow beside a low fixture, and a suitcase rides ove
   ])
   expect verdicts(rig.scan([guide, shadow])) == []
   expect_suitcase_rides(rig.scan([guide, shadow, Solid { ..suitcase, y: -150.0 }]))
+}
+
+test "a thin guide's box doesn't make fine rays look coarse, so a speck is still only dust" {
+  y = -285 - each(0..10)
+  box = Fixture {
+    x: Span { low: -800, high: 800 },
+    y: Span { low: y, high: y + 30 },
+    z: Span { low: -10, high: 160 },
+  }
+
+  var points: List<Point> = [Point { x: 475.0, y: 0.0, z: 50.0 }]
+  for across in -528..530 by 5 {
+    for along in -798..800 by 5 {
+      is_lid = along.abs() <= 440 and across.abs() <= 200
+      points.push(Point { x: F32(along), y: F32(across), z: if is_lid { 250.0 } else { 0.0 } })
+    }
+  }
+
+  var scan = Scan(Belt { fixtures: [box] })
+  scan.add(Pose([[1.0, 0.0, 0.0], [0.0, 1.0, 0.0], [0.0, 0.0, 1.0]], [0.0, 0.0, 0.0]), points)
+  expect_either_way(scan, :belt, :fits)
 }

@@ -142,8 +142,8 @@ pub proof fn specks_are_only_dust(scan: Scan, fringe: Fringe, body_like: Int) {
   }
 }
 
-spec fn is_found_fine(box: Bounds, belt_seen: Grid) -> Bool {
-  is_fine_around(box, belt_seen) returns _ and is_fine_around(box, belt_seen)
+spec fn is_found_fine(box: Bounds, belt_seen: Grid, belt: Belt) -> Bool {
+  is_fine_around(box, belt_seen, belt) returns _ and is_fine_around(box, belt_seen, belt)
 }
 
 spec fn has_faint_parts(
@@ -152,10 +152,11 @@ spec fn has_faint_parts(
   loose: [Spot],
   fringe: Fringe,
   belt_seen: Grid,
+  belt: Belt,
 ) -> Bool {
   opaque
   loose.count(spot => not fringe.has(spot) and not box.comes_within(faint_mm, spot)) >= few_specks
-    or is_found_fine(box, belt_seen)
+    or is_found_fine(box, belt_seen, belt)
     or (every spot in loose {
       if not fringe.has(spot) and box.comes_within(faint_mm, spot) { seen_box.holds(spot) }
     })
@@ -172,7 +173,14 @@ proof fn faint_parts_are_held(
 ) {
   require scan.belt_seen() returns _, belt_seen == scan.belt_seen()
   require bag.is_split_of(scan.spots, solid, area, fringe), fringe.is_of(scan)
-  require has_faint_parts(seen_box, bag.overall_box, loose_of(solid, scan.spots), fringe, belt_seen)
+  require has_faint_parts(
+    seen_box,
+    bag.overall_box,
+    loose_of(solid, scan.spots),
+    fringe,
+    belt_seen,
+    scan.belt,
+  )
   require bag.possible_box.is_around(seen_box)
   claim bag.allows_for_faint_parts(scan)
 
@@ -188,11 +196,11 @@ proof fn faint_parts_are_held(
   outside = spots.filter(spot => not box.holds(spot) and not could_be_noise(scan, spot))
   prove outside.size == loose.count(spot => not box.holds(spot) and not fringe.has(spot))
   prove every spot in outside { loose.has(spot) and not fringe.has(spot) }
-  if outside.size < 50 and not is_found_fine(box, belt_seen) {
+  if outside.size < 50 and not is_found_fine(box, belt_seen, scan.belt) {
     prove every spot in loose {
       if not fringe.has(spot) and box.comes_within(faint_mm, spot) { seen_box.holds(spot) }
     } by {
-      unfold has_faint_parts(seen_box, box, loose, fringe, belt_seen)
+      unfold has_faint_parts(seen_box, box, loose, fringe, belt_seen, scan.belt)
     }
 
     prove every spot in outside {
@@ -263,6 +271,7 @@ spec fn follows_from(
         loose_of(solid, scan.spots),
         fringe,
         belt_seen,
+        scan.belt,
       ) returns _
       and survey(solid, bag.stragglers, scan, side, has_dark_bag) returns _
       and scan.layout.count_patches(runs) returns _) {
@@ -272,7 +281,8 @@ spec fn follows_from(
   (box, trunk, roundness) = shape_of(found.outline, found.top, heights, solid, runs, scan.belt)
   (seen, piece_count) =
     (survey(solid, bag.stragglers, scan, side, has_dark_bag), scan.layout.count_patches(runs))
-  seen_box = with_faint_parts(bag.overall_box, loose_of(solid, scan.spots), fringe, belt_seen)
+  seen_box =
+    with_faint_parts(bag.overall_box, loose_of(solid, scan.spots), fringe, belt_seen, scan.belt)
   bag.body == body_of(solid, scan.spots)
     and bag.stragglers
       == stragglers_among(loose_of(solid, scan.spots), scan.spots.size, grids.area(runs), fringe)
@@ -327,10 +337,11 @@ proof fn faint_parts_ignore_order(
   b: [Spot],
   fringe: Fringe,
   belt_seen: Grid,
+  belt: Belt,
 ) {
   require is_permutation(a, b)
-  claim if with_faint_parts(box, a, fringe, belt_seen) returns one
-      and with_faint_parts(box, b, fringe, belt_seen) returns other {
+  claim if with_faint_parts(box, a, fringe, belt_seen, belt) returns one
+      and with_faint_parts(box, b, fringe, belt_seen, belt) returns other {
     one == other
   }
 
@@ -421,6 +432,7 @@ pub proof fn outcome_ignores_order(
         loose_of(solid, b.spots),
         fringe,
         a.belt_seen(),
+        a.belt,
       )
       sight.survey_ignores_order(solid, bag.stragglers, twin.stragglers, a, b, side, has_dark_bag)
     }
