@@ -207,6 +207,7 @@ pub fn inspect_each(scan: Scan, limits: Limits = Limits {}) -> List<BagReport> {
     reports.is_empty() or reports.count(report => report.side.has(spot)) == 1
   } by {
     if not reports.is_empty() {
+      // The reports have the bags' sides, which cover the belt.
       prove reports.map(report => report.side) == all.map(bag => bag.side)
       sides.each_spot_has_one_side(reports.map(report => report.side), spot, reports.size)
     }

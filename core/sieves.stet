@@ -312,11 +312,7 @@ inline fn drop_lost_rays(points: [Point], edit moved: Moved) {
 inline fn Sieve.drop_fixtures(self, count: RowCount, edit moved: Moved) {
   claim has_dropped(@fixtures, old moved, moved, count * lanes)
 
-  for i, fixture in @fixtures {
-    invariant has_dropped(@fixtures[..i], old moved, moved, count * lanes)
-
-    drop_inside(fixture, count, edit moved)
-  }
+  for fixture in @fixtures { drop_inside(fixture, count, edit moved) }
 }
 
 inline fn drop_inside(fixture: Fixture, count: RowCount, edit moved: Moved) {

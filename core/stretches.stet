@@ -29,10 +29,6 @@ pub fn stretches_of(things: [Thing]) -> List<Stretch> {
 
   var stretches = List<Stretch>()
   for thing in things.sorted_by(thing => -thing.span.high) {
-    invariant every stretch in stretches {
-      every other in stretch.things { things.has(other) }
-    }
-
     if edit stretches.last() is some(stretch)
         and stretch.things.last_where(other => are_joined(other, thing)) is not none {
       stretch.span = stretch.span.joined(thing.span)

@@ -425,7 +425,6 @@ pub proof fn outcome_ignores_order(
       prove bag.box == twin.box
       boxes.growth_ignores_order(bag.box, bag.stragglers, twin.stragglers)
       prove bag.overall_box == twin.overall_box
-      permutation_filter(a.spots, b.spots, spot => not parts.is_body(solid, spot))
       faint_parts_ignore_order(
         bag.overall_box,
         loose_of(solid, a.spots),
