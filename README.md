@@ -278,9 +278,13 @@ The run needs about 6 MB beyond the sensors' points. If other work keeps taking 
 `STET_CORES=1` can be faster. bench/main.stet times other sizes and unusual inputs.
 
 ## What's proved
-These hold for every call that returns, and for the tuned code itself. A *spot* is a point once it
-has been moved into the belt's frame and rounded. The claims are in bagride.stet, and on `Scan` and
-`Measurement`. Their lemmas are in core/proofs/.
+These hold for every call that returns, and for the tuned code itself. A *spot* is a point that
+`add` kept, once it has been moved into the belt's frame and rounded. The claims are in
+bagride.stet, and on `Scan` and `Measurement`. Their lemmas are in core/proofs/.
+
+**The proofs are about the spots, and not the real bag.** A bag's size leaves out any part that's
+black, hidden, or inside a fixture's box or a rail's mask. So the real bag may be larger than its
+box, or than the tub that it's sent to.
 
 **The boxes**
 - `box` and `overall_box`, whose faces are at whole millimeters, contain every spot of the body,
@@ -289,57 +293,60 @@ has been moved into the belt's frame and rounded. The claims are in bagride.stet
   `max_reach` past the body's box. If it gets a tub, its body's box fits the tub.
 
 **No point is lost**
-- `add` keeps every point that returned and whose spot is in the scanned space and off the masks of
-  the belt and the rails, by half a millimeter, unless that spot is in a fixture's box. Nearer to a
-  limit than that, it's only tested.
-- No spot that's kept is in a fixture's box, or on its face.
-- If there's a measurement, each spot that was kept is exactly one of body, a straggler or a speck
-  that's counted in `speck_count`. If there's none, the bag goes by hand.
+- `add` keeps every point that returned, is in the scanned space, and is outside the fixtures' boxes
+  and the masks of the belt and the rails. Within half a millimeter of a mask or the space's edge,
+  that's only tested.
+- No spot is in a fixture's box, or on its face.
+- If there's a measurement, each spot is exactly one of body, a straggler or a speck that's counted
+  in `speck_count`. If there's none, the bag goes by hand.
 
 **Order**
 - Two scans of one belt with the same points get the same decision, findings, `box` and
   `overall_box`, whatever the order of the points and sensors, and however they're split among
   calls.
 
-**An oversized bag doesn't ride**
-- If a bag rides, the spots outside its overall box are scattered. None of them has 8 of them within
-  20 mm along each axis, itself included. If the scan has under 50 specks, none has 3. So a part
-  that's seen more thinly than that isn't covered.
-- The one exception is in a scan that shows noise, for the spots within 1.5 times the clearance of
-  the belt or a rail's top. They're left out of all those counts, and none of them outside the box
-  has 16 of its own kind that close.
-- If a bag rides and under 50 spots are outside its overall box, `possible_box` holds each of those
-  that's within 40 mm of that box, less an eighth, and is itself within the size limits. The spots
-  in that exception are left out of this too, and so is a scan whose rays are found to be fine.
-  That's found from the belt's points in each cell, which are proved to be counted right.
+**A bag that's seen to be oversized doesn't ride**
+- If a bag rides, the spots outside its overall box are scattered: none has 8 of them within 20 mm
+  along each axis, itself included. If the scan has under 50 specks, none has 3. So a part that's
+  seen more thinly than that may stick out.
+- If a bag rides under coarse rays, with under 50 spots outside its overall box, it's within the
+  size limits even with those that are under 40 mm from that box. Telling coarse rays from fine ones
+  is only tested.
+- In a scan that shows noise, both rules leave out the spots within 1.5 times the clearance of the
+  belt or a rail's top. Outside the box, none of those has 16 of its own kind within 20 mm.
 
 **A poorly seen bag doesn't ride**
-- If a bag rides, its body and stragglers aren't in the outermost 10 mm cells of the scanned area or
+- If a bag rides, its body and stragglers aren't in the outermost cells of the scanned area or
   within 20 mm of the ceiling, and at most `max_speck_percent` of the spots are specks.
-- Each dark patch that touches its body or a straggler is under `possible_box`. That box is within
-  the size limits, and at most `max_reach` past the overall box. A dark patch is made of squares of
-  three cells by three with no point of bag, belt or rail. The proof leaves out the three cells
-  nearest each edge of the scanned area, and the cells that are beneath a fixture's box.
+- If a bag rides, `possible_box` covers each dark patch that touches its body or a straggler. That
+  box is within the size limits, and at most `max_reach` past the overall box. Here a dark patch is
+  made of squares of three cells by three, with no spot and no point that was taken for belt or
+  rail.
+- That proof only follows a patch until it goes beneath a fixture's box, or comes within three cells
+  of the scanned area's edge. **So it's only tested that a bag doesn't ride with its end hidden
+  under a hood, or its black end under a bar or past it.**
 - A bag rides exactly when its findings say that it's well seen, in one piece, within the size
-  limits and unlikely to jam.
+  limits and unlikely to jam. Its roundness, its pieces, its wide straps and the percent that was
+  seen are only tested, so it isn't proved that a round bag never rides.
 
 **Bag by bag**
 - Each report after the first has a gap of at least 100 mm, from its end to the start of the one
   ahead, and one that rides has at least `min_gap`. A report's start and end take in its
-  measurement's body and stragglers. So none of a bag that rides is within `min_gap` of those of the
-  bag ahead.
+  body and stragglers. So a bag that rides is at least `min_gap` behind the body and stragglers of
+  the one ahead. **The gap behind a black or hidden bag, or such a part of one, is only tested.**
 - Each spot is on the side of exactly one report. If there's no report, the spots are scattered:
   none has 8 within 20 mm along each axis, or 16 for those that could be noise.
-- What's said above of the boxes, of lost points and of a bag that rides or gets a tub holds for
-  each bag, and the spots and dark patches on its side. A bag with no measurement waits or goes by
-  hand. Here it's only proved that a bag which rides has good findings, and not the reverse.
+- The rules above on boxes, lost points, oversized bags and poorly seen ones hold for each bag, on
+  its own side of the cuts. But a bag with good findings needn't ride, and one with no measurement
+  may wait.
 - A lone report whose start and end are inside the scan has the decision and measurement that
   `inspect` gives, unless a dark patch was found that's large enough to be a bag. Even then it has
   the same body, stragglers, `box` and `overall_box`. `inspect` never says `wait`.
 - The order of the points changes no report's decision, start, end, gap, findings, `box` or
   `overall_box`, nor how many there are.
 
-The proofs assume that work on several cores has the result that it would on one.
+The proofs assume that work on several cores has the result that it would on one. REVIEWS.md has
+cases where a rule that's only tested was seen to fail.
 
 ## What's only tested
 - That a pose moves a point to the right place, and that the eighth of a millimeter covers the
