@@ -68,3 +68,87 @@ README.md or NOTES.md names each of these gaps. I tried them, and each could hur
   of strap lying flat; a bag 220 wide that trails 250 of wide strap in the air; a wide strap that
   ends in a pouch; two cases of 400 x 400 x 200 that touch; and a bag 1,000 long that's partly
   inside a curtain's box.
+
+## 2027-01-09, of ace0e96
+The code is the same as above, so those three bugs are still open. I looked elsewhere, with about
+40,000 made-up scans: rolls with grips and tags, several straps, black bags with lit parts, black
+rails, turned bags that are arriving, and belts of other widths. I also tried cameras, missing
+sensors, lost rays, repeated frames, dust, noise up to 15 mm, and 2,500 streams with and without the
+ticket's fixtures. Nothing panicked. On the largest belt, 3.5 million points took under 0.4 s, even
+with some that aren't finite, or added one at a time.
+
+The cases are written as above. Each count is of seeds 0 to 49.
+
+### Bugs
+**1. A roll with a grip or a tag on its shoulder rides the belt.** Each of these should get a tub as
+`round` (rule 5), and the bare roll does in all 50, with a roundness of 95 or more. Each rides in
+both inspections.
+
+| The roll | What's on it | Roundness | Rode |
+|-|-|-|-|
+| The ticket's, 500 x 300 x 300 with radius 150 | A grip of 150 x 25 x 60, at y = 115 and lifted 230 | 61 to 65 | 50 |
+| 500 x 250 x 250 with radius 125 | A luggage tag of 100 x 50 x 3, at y = 100 and lifted 222 | 51 to 53 | 50 |
+
+Neither part sticks out past the roll's own box. The first also rides at every heading that I tried,
+and with two thin webbing handles in place of the grip. Under rays 12 mm apart, the two rode in 46
+and 49.
+
+**2. A bag with several straps side by side rides the belt.** The bag is 520 x 340 x 230 with
+radius 40. Each strap is 300 long and 6 thick, at x = 360 and lifted 100, so it trails 250. It
+should get a tub as `straggler` (rule 5), as it does with one strap that's 40 or 120 wide. With
+these it rides in both inspections, with a `straggler_reach` of 1.
+
+| Straps | Their y | Rode |
+|-|-|-|
+| Four, each 25 wide | -67.5, -22.5, 22.5 and 67.5 | 50 |
+| Three, each 40 wide | -60, 0 and 60 | 50 |
+| Two, each 60 wide | -45 and 45 | 47 |
+
+Their widths add up to 120 or less. If rule 5's "joint width" takes in the gaps, they're 150 to 160
+wide and past its promise. But they're still trailing straps, and README.md only warns of straps
+that are close together on a bag under 300 wide.
+
+**3. A bag rides 220 behind a black case that has a light luggage strap around it.** The belt is
+2,400 long. An all-dark 250 x 400 x 200 with radius 30 is at x = 0, and the strap is a lit
+40 x 402 x 202 with radius 30 in the same place. Cabin cases are at x = 580 and -620. Call
+`inspect_each`. The rear cabin case should wait as `too_close` (rule 13), and without the strap it
+does, with a gap of 222. With the strap it rides in all 50, with a gap of 341. The black case gets
+no report of its own, and its rear half is outside every report's start and end. It's wholly in
+view, and over 150 both ways.
+
+**4. With black rails, some belts send good bags by hand, and give a report when they're empty.**
+NOTES.md says that black rails don't join bags, and on the default belt they don't. Cover each rail
+with a sharp dark block that's 4,000 long, 101 high and 1 wider than the rail. Call `inspect_each`.
+
+| On the belt | Right answer | What it got | `rail_width: 40` | `width: 991`, which is 39 inches |
+|-|-|-|-|-|
+| Cabin cases at x = 450 and -450 | both ride | one report, `too_long` | 50 | 24 |
+| A suitcase | rides (rules 7 and 15) | by hand, `cut_off` | 50 | 22 |
+| Nothing | no reports | one, `no_body` | 50 | 30 |
+
+`inspect` lets that suitcase ride every time. NOTES.md only excuses the outermost 30 mm, which may
+explain the wider rails, but the 991 belt has the default ones. Under rays 12 mm apart, its counts
+are 42, 39 and 45. Widths of 995 and 1,001 to 1,003 fail too.
+
+**5. A good bag that's arriving askew goes by hand as `too_long`.** A bag of 800 x 600 x 300 with
+radius 60 is turned 55 degrees, at x = -760. Call `inspect_each`. It should wait as `arriving`
+(rule 12), since it's within the limits, and at x = 0 it rides. In all 50 it goes by hand as
+`too_long`, with a body of 954 x 490. It happens over about 20 to 60 mm of a large bag's travel, as
+with an 850 x 550 x 300 of radius 80 that's turned 60 degrees, from x = -780 to -730.
+
+### For the owner to decide
+README.md, NOTES.md or the ticket allows each of these. I tried them, and each could hurt.
+- **Should an overhead bar's slanted shadow shorten a gap, or join two bags?** The ticket says that
+  a fixture does neither, but also that any other shadow counts. A 360 x 440 x 360 with radius 30 is
+  at x = 580. A cabin case rides 330 behind it, but with the ticket's bar it waits, with a gap of
+  278. At 150 behind, the bar makes them one report, `too_long`.
+- **Can a box be more than 20 mm larger than its fixture?** README.md says to add the clearance, but
+  only 20 is allowed for. With a clearance and a margin of 40, a bag 715 wide rides against a guide.
+  With 50, one 725 wide does.
+- **Should a tub have to fit what's unseen, or thin and stiff?** A bag 590 wide whose last 50 is
+  black gets the 550 tub, though its possible width is 592. So does a suitcase with a 60 mm pole
+  that makes it 1,300 long.
+- **Is a suitcase with a full pocket on its lid round?** A cabin case with one of 330 x 230 that
+  stands 60 high gets a tub as `round`, with a roundness of 68. That's more than the rolls in bug 1.
+- **May a caller add the same frames again?** With `Rig {}`, a suitcase rides if each frame is added
+  once or twice. Added three times, its dust is taken for stragglers, and it never rode in 20 seeds.
