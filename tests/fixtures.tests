@@ -1,10 +1,11 @@
 // Tries belts that have fixtures in view.
 
 import bagride { Belt, Fixture, Handling, Point, Pose, Reason, Scan, Span, inspect, inspect_each }
-import random { Rng }
+import random
 import sim
 import tasks
 import ../made_up { Rig, Solid, placed }
+import ./either_way { between, expect_either_way, verdicts }
 
 const bracket = Solid { length: 60.0, width: 80.0, height: 60.0, x: 600.0, y: 480.0, lift: 100.0 }
 const guide = Solid { length: 500.0, width: 50.0, height: 150.0, y: -475.0 }
@@ -37,16 +38,6 @@ fn rig_with(fixtures: [Fixture]) -> Rig {
 // Each of the fixtures is listed.
 fn scan_of(fixtures: [Solid], bags: [Solid]) -> Scan {
   rig_with(fixtures.map(box_around)).scan(fixtures + bags)
-}
-
-fn verdicts(scan: Scan) -> List<(Handling, Reason)> {
-  inspect_each(scan).map(report => (report.decision.handling, report.decision.reason))
-}
-
-fn expect_either_way(scan: Scan, handling: Handling, reason: Reason) {
-  decision = inspect(scan).decision
-  expect (decision.handling, decision.reason) == (handling, reason)
-  expect verdicts(scan) == [(handling, reason)]
 }
 
 fn is_about(measured: Int?, mm: Int) -> Bool { measured is some(n) and (n - mm).abs() <= 10 }
@@ -111,8 +102,6 @@ test "an empty belt has no reports, even if its fixtures are black" {
   scan = scan_of([bracket, guide, bar].map(block => Solid { ..block, is_dark }), [])
   expect verdicts(scan) == [] and inspect(scan).decision.reason == :no_body
 }
-
-fn between(edit rng: Rng, low: F64, high: F64) -> F64 { low + rng.float() * (high - low) }
 
 // The smallest box around a block and every sensor's shadow of it, as seen from above.
 fn box_with_shadows(block: Solid) -> Fixture {
