@@ -1,8 +1,9 @@
 // Tries rolls that don't look round from the end, and soft bags that aren't rolls.
 
 import bagride { Scan }
-import ../made_up { Solid, placed }
-import ./either_way { each_rig, expect_either_way }
+import random { Rng }
+import ../made_up { Rig, Solid, placed }
+import ./either_way { between, each_rig, expect_either_way }
 
 fn roll_of(length: F64, diameter: F64) -> Solid {
   Solid { length, width: diameter, height: diameter, radius: diameter / 2.0 }
@@ -40,4 +41,74 @@ test "so does a suitcase with a grip or a pocket" {
   )
 
   expect_either_way(each_turn_of([suitcase, part]), :belt, :fits)
+}
+
+// One or two tags or grips, which together run along up to a third of the roll. Each may have a
+// twin on the other side, as handles do.
+fn grips_on(edit rng: Rng, roll: Solid) -> List<Solid> {
+  count = 1 + rng.below(2)
+  length = roll.length / 3.0 * (1.0 - 0.8 * rng.float().powi(3)) / F64(count)
+  var grips = List<Solid>()
+  for _ in 0..count {
+    (width, height) = if rng.chance(0.5) {
+      (between(edit rng, 15.0, 50.0), between(edit rng, 20.0, 60.0))
+    } else {
+      (between(edit rng, 30.0, 70.0), 3.0)
+    }
+
+    // Half are on a shoulder, and the rest are anywhere in view.
+    degrees = if rng.chance(0.5) { between(edit rng, 30.0, 60.0) } else { 180.0 * rng.float() }
+    out = roll.radius + 0.5 * rng.float() * min(width, height + 20.0)
+    x = between(edit rng, -0.5, 0.5) * (roll.length - length)
+    y = out * degrees.to_radians().cos()
+    lift = roll.radius + out * degrees.to_radians().sin() - height / 2.0
+    grips.push(Solid { length, width, height, x, y, lift })
+    if rng.chance(0.4) { grips.push(Solid { length, width, height, x, y: -y, lift }) }
+  }
+
+  grips
+}
+
+fn any_roll(edit rng: Rng) -> Solid {
+  diameter = 160.0 + 240.0 * rng.float().powi(2)
+  roll_of(between(edit rng, max(diameter, 300.0), 700.0), diameter)
+}
+
+// With more noise, the belt's points would now and then make a straggler.
+fn any_rig(edit rng: Rng) -> Rig {
+  Rig {
+    seed: rng.below(1 << 32),
+    spacing: 5.0 + 15.0 * rng.float().powi(2),
+    noise: between(edit rng, 0.0, 1.2),
+    dust: 0.0,
+  }
+}
+
+fn any_turn_of(edit rng: Rng, bag: [Solid]) -> Scan {
+  degrees = if rng.chance(0.3) { 0.0 } else { 360.0 * rng.float() }
+  any_rig(edit rng).scan(placed(bag, degrees, 10.0 * rng.float(), 10.0 * rng.float()))
+}
+
+test "a roll is round whatever is along a third of it, and wherever that sits" (seed: u32) {
+  set_time_limit(120s)
+  var rng = random.new(seed)
+  roll = any_roll(edit rng)
+  expect_either_way(any_turn_of(edit rng, [roll] + grips_on(edit rng, roll)), :tub, :round)
+}
+
+// Its edges are up to a little over half as round as a roll's.
+fn any_soft_bag(edit rng: Rng) -> Solid {
+  (width, height) = (between(edit rng, 300.0, 480.0), between(edit rng, 150.0, 300.0))
+  radius = min(height / 2.0, 0.27 * width) * (1.0 - rng.float().powi(3))
+  Solid { length: between(edit rng, 500.0, 750.0), width, height, radius }
+}
+
+test "a flat bag with soft edges rides, with a tag on its shoulder or without" (seed: u32) {
+  set_time_limit(120s)
+  var rng = random.new(seed)
+  bag = any_soft_bag(edit rng)
+  x = between(edit rng, -100.0, 100.0)
+  tag = Solid { length: 100.0, width: 50.0, height: 3.0, x, y: bag.width / 2.0 - 25.0 }
+  tags: List<Solid> = if rng.chance(0.5) { [] } else { [Solid { ..tag, lift: bag.height - 20.0 }] }
+  expect_either_way(any_turn_of(edit rng, [bag] + tags), :belt, :fits)
 }
