@@ -18,6 +18,7 @@
 4. The order of the points never changes the decision.
 5. A round bag, or one with a trailing strap, is never sent directly onto the belt. On a bag that's
    at least 300 mm wide, that goes for a strap up to 120 mm wide, or several with that joint width.
+   A roll is round with any tags, grips or handles that run along a third of its length or less.
 6. A bag is only sent to a tub that its body fits in.
 7. An ordinary suitcase that's seen well rides the belt, whichever way it's turned, and under any
    noise that the clearance covers.

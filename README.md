@@ -186,6 +186,15 @@ hidden, or be black. So **unseen belt beneath an overhead box still counts if it
 is part of a dark patch that goes on outside the box.** A bag goes by hand while it's partly under a
 wide hood.
 
+## Round bags
+A bag's `roundness` is the radius of its sharper shoulder, seen from the front or the side, as a
+share of the radius that a circle of its size would have. The body is also cut into slices 10 mm
+thick, both ways. **It's at least as round as the roundest third of those,** so a roll is still round
+with tags, grips or handles along a third of its length, wherever they sit. That misses:
+- A roll with something on its shoulder along more than half of its length, such as a stiff strap.
+- Now and then a roll under 300 mm long, if its grips leave little but its ends bare.
+- A roll whose parts make its box more than twice as wide as it's high. That view isn't sliced.
+
 ## Wide straps
 A padded hip belt, or two straps side by side, may be wide enough to be body. **A part that's at
 most 120 mm wide, and sticks out sideways from a bag that's at least 300 mm wide, is a strap at any

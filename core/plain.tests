@@ -474,17 +474,51 @@ fn side(spots: [Spot]) -> List<Spot> {
 }
 
 fn roundness(heights: [i16], solid: [i16], layout: Layout, box: Bounds) -> Int {
-  var tops = List<Spot>()
+  var tops = List<Spot>(), seen = List<Spot>()
   for cell, top in solid {
     if top == 0 { continue }
-    z = if Int(heights[cell]) - top > 96 { i16(0) } else { min(heights[cell], top) }
-    tops.push(Spot { ..layout.middle_of(cell), z })
+    z = if Int(heights[cell]) - top > 96 { i16(0) } else { heights[cell] }
+    tops.push(Spot { ..layout.middle_of(cell), z: min(z, top) })
+    seen.push(Spot { ..layout.middle_of(cell), z })
   }
 
-  max(
-    roundness_of_view(tops, box, box.along, spot => box.heading.along(spot)),
-    roundness_of_view(tops, box, box.across, spot => box.heading.across(spot)),
+  heading = box.heading
+  (cosine, sine) = (16_384 * heading.cosine / heading.scale, 16_384 * heading.sine / heading.scale)
+  turned = seen.map(
+    spot => (
+      (spot.x * cosine + spot.y * sine).floor_div(16_384),
+      (spot.y * cosine - spot.x * sine).floor_div(16_384),
+      Int(spot.z),
+    )
   )
+
+  [
+    roundness_of_view(tops, box, box.along, spot => heading.along(spot)),
+    roundness_of_view(tops, box, box.across, spot => heading.across(spot)),
+    roundness_of_slices(turned, box, box.across),
+    roundness_of_slices(turned.map(((x, y, z)) => (y, x, z)), box, box.along),
+  ].max() else 0
+}
+
+// The highest roundness that a third of the slices reach. Each is 10 mm of x.
+fn roundness_of_slices(tops: [(Int, Int, Int)], box: Bounds, span: Span) -> Int {
+  if span.size() > 2 * box.up.size() { return 0 }
+  first = tops.map(top => top.0).min() else panic("it's solid")
+  var percents = List<Int>()
+  for _, slice in tops.group_by(top => (top.0 - first) / 80) {
+    (left, right) = (most(slice, 1, 0), most(slice, -1, 0))
+    height = most(slice, 0, 1)
+    if height == 0 { continue }
+    gap = min(height + left - most(slice, 1, 1), height + right - most(slice, -1, 1))
+    percents.push((gap * 100_000 / (293 * max(left + right, height))).clamp(0, 100))
+  }
+
+  percents.filter(least => 3 * percents.count(other => other >= least) >= percents.size).max()
+    else 0
+}
+
+fn most(tops: [(Int, Int, Int)], sideways: Int, upward: Int) -> Int {
+  tops.map(((_, y, z)) => sideways * y + upward * z).max() else panic("a slice has a cell")
 }
 
 fn roundness_of_view(tops: [Spot], box: Bounds, span: Span, position: fn(Spot) -> Int) -> Int {

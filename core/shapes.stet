@@ -5,18 +5,25 @@ import sorted/numbers
 import ./boxes { Bounds, Span, Spot, ticks_per_mm }
 import ./grids { Grid, Run, cell_ticks }
 import ./parts { skin_ticks }
+import ./slices { roundness_of_slices }
 
 pub type Percent = Int where 0 <= it <= 100
 
 // Returns 100 for a body that's a circle when it's seen from the front or the side, and 0 for one
 // with a sharp upper edge in both views. It's the radius of the shoulders, as a share of the radius
-// that a circle of the body's size would have. So a flat bag with soft edges scores low.
+// that a circle of the body's size would have. So a flat bag with soft edges scores low. If
+// its slices are rounder than that, it's their roundness.
 //
 // `solid` has to come from `heights`, and `runs` from that.
 pub fn roundness(heights: Grid, solid: Grid, runs: [Run], box: Bounds) -> Percent {
   require not runs.is_empty()
 
-  tops = tops_of(heights, solid, runs)
+  // Smoothing takes the crown off a thin roll, and a slice has no box to say how high that was.
+  (tops, crowned) = (tops_of(heights, solid, runs, 0), tops_of(heights, solid, runs, skin_ticks))
+  max(roundness_of_whole(tops, box), roundness_of_slices(crowned, box))
+}
+
+fn roundness_of_whole(tops: [Spot], box: Bounds) -> Percent {
   (cosine, sine) = (i32(box.heading.cosine), i32(box.heading.sine))
   max(
     roundness_of_view(tops, box, box.along, cosine, sine),
@@ -24,16 +31,17 @@ pub fn roundness(heights: Grid, solid: Grid, runs: [Run], box: Bounds) -> Percen
   )
 }
 
-// The middle of the body's top in each cell, as high as it was seen there. Filling the gaps between
-// specks raises `solid` too, so a cell whose highest spot isn't body shows nothing, and gets 0.
-simd fn tops_of(heights: Grid, solid: Grid, runs: [Run]) -> List<Spot> {
+// The middle of the body's top in each cell, as high as it was seen there, up to `rise` above
+// `solid`. Filling the gaps between specks raises `solid` too, so a cell whose highest spot isn't
+// body shows nothing, and gets 0.
+simd fn tops_of(heights: Grid, solid: Grid, runs: [Run], rise: u8) -> List<Spot> {
   simd512.enable()
   var tops = List.filled(grids.area(runs), Spot { x: 0, y: 0, z: 0 }), at = 0
   for run in runs {
     first = solid.layout.middle_of(run.start)
     seen = heights.cells[run.start..run.end]
     for i, top in solid.cells[run.start..run.end] {
-      z = if seen[i] <= Int(top) + skin_ticks { min(seen[i], top) } else { i16(0) }
+      z = if seen[i] <= Int(top) + skin_ticks { min(seen[i], top + i16(rise)) } else { i16(0) }
       tops[at + i] = Spot { x: i16(first.x + i * cell_ticks), y: first.y, z }
     }
 
@@ -54,9 +62,12 @@ fn roundness_of_view(tops: [Spot], box: Bounds, span: Span, x: Fraction, y: Frac
   toward_high = nearly_greatest(positions(tops, x, y, i32(scale)))
   millimeter = ticks_per_mm * scale
   gap = box.up.high + min(-span.low - toward_low / millimeter, span.high - toward_high / millimeter)
+  share_of_circle(gap, max(span.size(), box.up.size()))
+}
 
-  // A circle's gap is 1 - sqrt(1/2) of its diameter. A ridge has an even larger one.
-  (gap * 100_000 / (293 * max(span.size(), box.up.size()))).clamp(0, 100)
+// A circle's gap is 1 - sqrt(1/2) of its diameter. A ridge has an even larger one.
+pub fn share_of_circle(gap: Int, diameter: Int) -> Percent {
+  (gap * 100_000 / (293 * diameter)).clamp(0, 100)
 }
 
 // How far each spot is in a direction.
