@@ -5,7 +5,7 @@ import random
 import sim
 import tasks
 import ../made_up { Rig, Solid, placed }
-import ./either_way { between, expect_either_way, verdicts }
+import ./either_way { between, each_rig, expect_either_way, pair_side_by_side, verdicts }
 
 const bracket = Solid { length: 60.0, width: 80.0, height: 60.0, x: 600.0, y: 480.0, lift: 100.0 }
 const guide = Solid { length: 500.0, width: 50.0, height: 150.0, y: -475.0 }
@@ -280,4 +280,52 @@ test "a thin guide's box doesn't make fine rays look coarse, so a speck is still
   var scan = Scan(Belt { fixtures: [box] })
   scan.add(Pose([[1.0, 0.0, 0.0], [0.0, 1.0, 0.0], [0.0, 0.0, 1.0]], [0.0, 0.0, 0.0]), points)
   expect_either_way(scan, :belt, :fits)
+}
+
+// Raised fixtures that are lower than something in view.
+
+// Each of 50 scans, with the fixture listed.
+fn each_scan_of(fixture: Solid, bags: [Solid], length: Int = 1600) -> Scan {
+  Rig { ..each_rig(), belt: Belt { length, fixtures: [box_around(fixture)] } }.scan(
+    [fixture] + bags
+  )
+}
+
+fn expect_no_ride(scan: Scan) {
+  expect inspect(scan).decision.handling != :belt
+  expect verdicts(scan) is [(handling, _)] and handling != :belt
+}
+
+const low_shelf = Solid { length: 900.0, width: 150.0, height: 20.0, y: 425.0, lift: 200.0 }
+
+test "a bag goes by hand with its low black side beneath a shelf" {
+  lit = Solid { length: 800.0, width: 660.0, height: 280.0, y: 10.0 }
+  black = Solid { length: 800.0, width: 140.0, height: 150.0, y: 410.0, is_dark: true }
+  expect_either_way(each_scan_of(low_shelf, [lit, black]), :by_hand, :partly_unseen)
+}
+
+test "a suitcase that's clear of that shelf rides" {
+  expect_either_way(each_scan_of(low_shelf, [Solid { ..suitcase, y: -150.0 }]), :belt, :fits)
+}
+
+test "the shelf alone gives no reports" { expect verdicts(each_scan_of(low_shelf, [])) == [] }
+
+test "a suitcase doesn't ride with its strap hidden beneath a shelf" {
+  shelf = Solid { ..low_shelf, width: 200.0, y: 410.0, lift: 150.0 }
+  strap = Solid { length: 30.0, width: 215.0, height: 12.0, y: 377.0 }
+  expect_no_ride(each_scan_of(shelf, [Solid { ..suitcase, y: 60.0 }, strap]))
+}
+
+const high_hood = Solid { length: 200.0, width: 1060.0, height: 20.0, lift: 520.0 }
+const too_tall = Solid { length: 300.0, width: 300.0, height: 560.0, radius: 30.0, x: 1200.0 }
+
+test "a tall bag far ahead doesn't let a case ride close behind a black one that's under a hood" {
+  cases = [Solid { ..cabin, x: 200.0, is_dark: true }, Solid { ..cabin, x: -600.0 }]
+  expect verdicts(each_scan_of(high_hood, [too_tall] + cases, length: 3000))
+    == [(:by_hand, :too_tall), (:by_hand, :no_body), (:wait, :too_close)]
+}
+
+test "nor beside one" {
+  expect verdicts(each_scan_of(high_hood, [too_tall] + pair_side_by_side, length: 3000))
+    == [(:by_hand, :too_tall), (:by_hand, :partly_unseen)]
 }
