@@ -23,13 +23,17 @@ pub data Sight {
   reaches_edge: Bool,
 }
 
-// Says that this cell is on the side and beneath no fixture's box, and that no point in it was
-// kept, or showed the belt or a rail.
+// Says that this cell is on the side and beneath no box that comes down to the belt, and that no
+// point in it was kept, or showed the belt or a rail.
 spec fn is_blank(scan: Scan, side: Side, cell: Int) -> Bool {
   side.has_cell(scan.layout, cell)
-    and not (any fixture in scan.belt.fixtures { fixture.is_over(scan.layout, cell) })
+    and not is_covered(scan.belt, scan.layout, cell)
     and not (any spot in scan.spots { scan.layout.cell_of(spot) == cell })
     and not scan.belt.is_seen_by(scan.rays, cell)
+}
+
+spec fn is_covered(belt: Belt, layout: Layout, cell: Int) -> Bool {
+  any fixture in belt.fixtures { fixture.z.low <= belt.clearance and fixture.is_over(layout, cell) }
 }
 
 // Says that a cell is in a blank square of 30 mm, which is 30 mm or more inside the scanned area.

@@ -329,3 +329,33 @@ test "nor beside one" {
   expect verdicts(each_scan_of(high_hood, [too_tall] + pair_side_by_side, length: 3000))
     == [(:by_hand, :too_tall), (:by_hand, :partly_unseen)]
 }
+
+test "no bag rides that's too wide by a part beneath a shelf, whatever their heights" (seed: u32) {
+  set_time_limit(120s)
+  var rng = random.new(seed)
+  lift = 40.0 + 500.0 * rng.float().powi(2)
+  shelf = Solid { ..low_shelf, width: 250.0, y: 375.0, lift }
+  lit = Solid { length: 800.0, width: 600.0, height: between(edit rng, 100.0, 490.0), y: -50.0 }
+  part = Solid {
+    length: between(edit rng, 100.0, 500.0),
+    width: 300.0,
+    height: between(edit rng, 15.0, min(lift, lit.height)),
+    y: between(edit rng, 250.0, 340.0),
+    is_dark: rng.chance(0.5),
+  }
+
+  rig = Rig { ..rig_with([box_around(shelf)]), seed, spacing: between(edit rng, 6.0, 12.0) }
+  expect_no_ride(rig.scan([shelf, lit, part]))
+}
+
+test "a bag far ahead changes nothing for those at a hood, however tall it is" (seed: u32) {
+  set_time_limit(120s)
+  var rng = random.new(seed)
+  roof = Solid { ..high_hood, lift: between(edit rng, 250.0, 600.0) }
+  black = Solid { ..cabin, x: between(edit rng, -100.0, 250.0), is_dark: true }
+  lit = Solid { ..cabin, x: black.x - 550.0 - between(edit rng, 130.0, 400.0) }
+  rig = Rig { belt: Belt { length: 3000, fixtures: [box_around(roof)] }, noise: 0.0, dust: 0.0 }
+  (low, tall) = (Solid { ..too_tall, height: 100.0 }, Solid { ..too_tall, height: 650.0 })
+  expect verdicts(rig.scan([roof, tall, black, lit]))[1..]
+    == verdicts(rig.scan([roof, low, black, lit]))[1..]
+}
