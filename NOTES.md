@@ -1,20 +1,15 @@
 # Notes
 
 ## Open questions
-- Is unseen belt beneath an overhead box always the fixture's doing? The ticket can be read so, but
-  then an oversized bag would ride with its end under a hood, or its black end under a bar. Rules 2,
-  3 and 13 forbid that. So there it's still a dark patch if it touches a bag or goes on outside the
-  box, and a good bag that touches such a shadow may go by hand.
-- How far can a bag get into a fixture's box? It's taken to be 20 mm at most, since the fixture
-  fills the rest. A box that bags can pass through, such as one around a curtain, would hide their
-  size. Sending every bag that touches a box by hand would stop all that slide along a guide.
+None.
 
 ## Rules that must always hold
 1. The reported box, in whole millimeters, contains every point that was accepted as body.
 2. An oversized bag is never sent directly onto the belt, even if what sticks out is thin.
 3. A bag that's too poorly seen is never sent directly onto the belt. It's well seen only if the
    belt was seen all around it, since a part that returns no light looks like no bag at all. The
-   belt that a fixture hides, straight beneath its box, needn't be seen.
+   belt that a fixture hides, straight beneath its box, needn't be seen. But unseen belt beneath an
+   overhead box counts against any bag that touches it, however tall.
 4. The order of the points never changes the decision.
 5. A round bag, or one with a trailing strap, is never sent directly onto the belt. On a bag that's
    at least 300 mm wide, that goes for a strap up to 120 mm wide, or several with that joint width.
@@ -38,7 +33,8 @@
 16. Bag by bag, such a patch is an unseen area of the bag in its stretch, however far to the side
     it is. So a black case doesn't ride along with a suitcase.
 17. What's seen inside a fixture's box, to within half a millimeter, isn't body, a straggler or a
-    speck. A fixture is no bag, doesn't join two bags, and doesn't shorten a gap.
+    speck. A fixture is no bag. It doesn't join two bags or shorten a gap, except by unseen belt that
+    counts beneath an overhead box.
 18. An empty belt gives no reports when its fixtures and their shadows are inside the listed boxes.
 
 ## Other rules
@@ -94,12 +90,10 @@
 - A point on a box's face is inside it. So are the belt's and the rails' points there.
 - The belt beneath a box is each 10 mm cell that the box is over any of. A shadow that goes up to
   two cells farther is filled in, like any gap. A box that's wholly below the belt has none.
-- A box is overhead if its underside is higher than all that's solid. Clear strips go by the whole
-  scan for that, and each bag by its own side.
 - Unseen belt beneath an overhead box counts, with all of its patch, if that patch touches a body or
   a straggler, or is dark outside the boxes too.
-- A bag that's within about 15 mm of any other box, as seen from above, is taken to reach 20 mm into
-  it, for its possible size.
+- A bag that's within about 15 mm of a box, as seen from above, is taken to reach 20 mm into it, for
+  its possible size, unless it's wholly lower than the box's underside.
 - The belt beneath a box that comes within the clearance of it doesn't count toward whether the rays
   are fine.
 

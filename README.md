@@ -179,12 +179,15 @@ error or a panic, and so is one whose `low` isn't below its `high`.
    from z = -1 to 1.
 4. **Keep each box out of the bags' way,** since any part of a bag that's inside it isn't seen. One
    that comes up to a box is taken to reach 20 mm into it, for its possible size, and no farther. So
-   don't take an overhead fixture's box down to the belt, or list a curtain that bags pass through.
+   don't list a curtain that bags pass through.
+5. **Where no part of a bag can get beneath the fixture, you can draw its box down to the belt.**
+   Then its shadow counts against no bag. Don't do that if even a strap could get there.
 
-A box is *overhead* if the bag is low enough to pass beneath it. There, the bag's own end may be
-hidden, or be black. So **unseen belt beneath an overhead box still counts if it touches the bag, or
-is part of a dark patch that goes on outside the box.** A bag goes by hand while it's partly under a
-wide hood.
+A box is *overhead* if its underside is more than the clearance above the belt, however tall the
+bags are. There, a bag's end, side or strap may be hidden, or be black. So **unseen belt beneath an
+overhead box still counts if it touches the bag, or is part of a dark patch that goes on outside the
+box.** That may shorten a gap, join two bags or send a good one by hand, as it does one that's partly
+under a wide hood or that slides along a shelf.
 
 ## Round bags
 A bag's `roundness` is the radius of its sharper shoulder, seen from the front or the side, as a
@@ -331,9 +334,9 @@ box, or than the tub that it's sent to.
   box is within the size limits, and at most `max_reach` past the overall box. Here a dark patch is
   made of squares of three cells by three, with no spot and no point that was taken for belt or
   rail.
-- That proof only follows a patch until it goes beneath a fixture's box, or comes within three cells
-  of the scanned area's edge. **So it's only tested that a bag doesn't ride with its end hidden
-  under a hood, or its black end under a bar or past it.**
+- That proof follows a patch beneath an overhead box, whatever the bag's height. It stops where the
+  patch goes beneath a box that isn't overhead, or comes within three cells of the scanned area's
+  edge.
 - A bag rides exactly when its findings say that it's well seen, in one piece, within the size
   limits and unlikely to jam. Its roundness, its pieces, its wide straps and the percent that was
   seen are only tested, so it isn't proved that a round bag never rides.
@@ -366,7 +369,8 @@ cases where a rule that's only tested was seen to fail.
   it but don't touch it, the allowance for a rail's mask, and which reason is given. Tests compare
   whole measurements with those of a plain version, in core/plain.tests.
 - That the belt beneath a fixture's box is no dark patch, so that an empty belt gives no reports,
-  when it still counts beneath an overhead box, and the allowance for a bag that lies against a box.
+  that a patch beneath an overhead box counts if it goes on outside, and the allowance for a bag that
+  lies against a box.
 - Bag by bag, which dark patches are large enough to be a bag, and that one counts against the bag
   beside it.
 - Whether the rays around a bag are fine, and that a speck is then only dust.

@@ -41,8 +41,8 @@ internal spec fn Fixture.is_over(self, layout: Layout, cell: Int) -> Bool {
     and 8 * @y.low - cell_ticks < y < 8 * @y.high
 }
 
-// Whether something this high, in ticks, could pass beneath the box.
-internal fn Fixture.is_overhead(self, top: i16) -> Bool { ticks_of(@z.low) > top }
+// Whether part of a bag could get beneath the box. Even a tall bag may have a low side or a strap.
+internal fn Fixture.is_overhead(self, clearance: Int) -> Bool { @z.low > clearance }
 
 // Says that the two maps only differ beneath the boxes, where the second may show the belt.
 pub spec fn only_excuse(fixtures: [Fixture], before: Grid, after: Grid) -> Bool {
@@ -69,7 +69,10 @@ internal fn Fixture.fill_beneath(self, edit grid: Grid, value: i16) {
 
 // A box takes a slice off a bag that lies against the fixture. For each cell of the bag that's
 // beneath the box or next to it, this appends the nearest place where the fixture is sure to be.
+// A bag that's wholly lower than the box can't lie against it.
 internal fn Fixture.add_places_reached(self, bag: Grid, edit spots: List<Spot>) {
+  if ticks_of(@z.low) > bag.highest() { return }
+
   layout = bag.layout
   (columns, rows) = @cells_beneath(layout) else return
   for row in rows.low - 1..rows.high + 1 {

@@ -322,7 +322,7 @@ pub fn bag_and_blind(solid: [i16], stragglers: [Spot], scan: Scan) -> (List<i16>
   var bag = copy solid
   for spot in stragglers { bag[layout.cell_of(spot)] = 1 }
 
-  low_boxes = low_boxes_for(bag, scan.belt)
+  low_boxes = scan.belt.fixtures.filter(box => box.z.low <= scan.belt.clearance)
   var covered = List.filled_by(bag.size, cell => max(bag[cell], scan.belt_seen[cell]))
   for cell in scan.past_cuts { covered[cell] = 1 }
 
@@ -337,11 +337,6 @@ pub fn bag_and_blind(solid: [i16], stragglers: [Spot], scan: Scan) -> (List<i16>
   }
 
   (bag, holes_in(covered, layout))
-}
-
-fn low_boxes_for(bag: [i16], belt: Belt) -> List<Fixture> {
-  top = F64(bag.max() else 0) / 8.0
-  belt.fixtures.filter(box => F64(box.z.low) <= top)
 }
 
 // Moves a place until it's 20 mm inside a span, or in its middle.
@@ -394,7 +389,7 @@ fn survey(solid: [i16], stragglers: [Spot], scan: Scan) -> (List<Spot>, Int, Boo
     }
   }
 
-  for box in low_boxes_for(bag, belt) {
+  for box in belt.fixtures.filter(box => F64(box.z.low) <= F64(bag.max() else 0) / 8.0) {
     for cell, value in bag {
       if value != 0
           and (any k in 0..9 {

@@ -5,7 +5,7 @@
 
 import cpu/simd512
 import ./boxes { Bounds, Spot, ticks_per_mm }
-import ./fixtures { Fixture, only_excuse }
+import ./fixtures { Fixture }
 import ./grids { Grid, Layout, Run, cell_ticks }
 import ./scans { Belt, Scan }
 import ./shapes { Percent }
@@ -33,7 +33,9 @@ spec fn is_blank(scan: Scan, side: Side, cell: Int) -> Bool {
 }
 
 spec fn is_covered(belt: Belt, layout: Layout, cell: Int) -> Bool {
-  any fixture in belt.fixtures { fixture.z.low <= belt.clearance and fixture.is_over(layout, cell) }
+  any fixture in belt.fixtures {
+    fixture.z.low <= belt.clearance and fixture.is_over(layout, cell)
+  }
 }
 
 // Says that a cell is in a blank square of 30 mm, which is 30 mm or more inside the scanned area.
@@ -98,8 +100,9 @@ pub fn survey(
   // Whatever is past a cut goes with another bag, so for this one the belt is bare there.
   var belt_seen = scan.belt_seen()
   side.fill_beyond(edit belt_seen, 1)
-  excuse_fixtures(scan.belt.fixtures, bag, edit belt_seen)
+  excuse_low_boxes(scan.belt, edit belt_seen)
   spec seen = belt_seen
+  excuse_overhead_boxes(scan.belt, bag, edit belt_seen)
   sight = survey_map(bag, belt_seen, scan.belt, has_dark_bag)
   proof if are_from(scan, solid, stragglers) {
     map_shows_scan(sight, scan, side, solid, stragglers, bag, seen)
@@ -120,30 +123,52 @@ pub fn with_stragglers(solid: Grid, stragglers: [Spot]) -> Grid {
   bag
 }
 
-// Takes the belt that the fixtures hide as seen.
-fn excuse_fixtures(fixtures: [Fixture], bag: Grid, edit belt_seen: Grid) {
-  claim only_excuse(fixtures, old belt_seen, belt_seen)
+// Takes the belt as seen beneath the boxes that come down to it.
+fn excuse_low_boxes(belt: Belt, edit belt_seen: Grid) {
+  claim only_excuses_covered(belt, old belt_seen, belt_seen)
 
-  if fixtures.is_empty() { return }
-  top = bag.highest()
-  for fixture in fixtures {
-    if not fixture.is_overhead(top) { fixture.fill_beneath(edit belt_seen, 1) }
+  for fixture in belt.fixtures {
+    if not fixture.is_overhead(belt.clearance) { fixture.fill_beneath(edit belt_seen, 1) }
+  }
+}
+
+// The same for the others, apart from where it may be a bag that hides the belt.
+fn excuse_overhead_boxes(belt: Belt, bag: Grid, edit belt_seen: Grid) {
+  claim if can_survey(bag, old belt_seen) { keeps_trails(bag, old belt_seen, belt_seen) }
+
+  if not belt.fixtures.any(fixture => fixture.is_overhead(belt.clearance)) { return }
+
+  before = copy belt_seen
+  for fixture in belt.fixtures { fixture.fill_beneath(edit belt_seen, 1) }
+  cells = suspect_cells(bag, before, belt_seen)
+  for i, cell in cells {
+    invariant every done in cells[..i] { belt_seen.at(done) == before.at(done) }
+
+    belt_seen.cells[cell] = before.cells[cell]
   }
 
-  if not fixtures.any(fixture => fixture.is_overhead(top)) { return }
-
-  // Bags pass beneath the others, so there it may be a bag that hides the belt.
-  before = copy belt_seen
-  for fixture in fixtures { fixture.fill_beneath(edit belt_seen, 1) }
-  for cell in suspect_cells(bag, before, belt_seen) { belt_seen.cells[cell] = before.cells[cell] }
+  proof if can_survey(bag, before) { trails_are_kept(bag, before, belt_seen, cells) }
 }
 
 // The cells of the unseen patches that touch the bag, or aren't wholly excused.
 fn suspect_cells(bag: Grid, belt_seen: Grid, excused: Grid) -> List<Size> {
+  claim if can_survey(bag, belt_seen) { has_trails(result, bag, belt_seen) }
+
+  runs = bag.runs()
   var blind = blind_cells(bag, belt_seen), cells = List<Size>()
-  for run in bag.runs() { take_patches_beside(run, edit blind, edit cells) }
+  spec at_first = blind
+  for i, run in runs {
+    invariant every done in runs[..i] { is_bare_beside(blind, done) }
+
+    take_patches_beside(run, edit blind, edit cells)
+  }
+
   for patch in patches_of(blind_cells(bag, excused), bag) {
     cells.append(blind.take_patch(patch.cell))
+  }
+
+  proof if can_survey(bag, belt_seen) {
+    trails_are_listed(bag, belt_seen, runs, at_first, blind, cells)
   }
 
   cells
@@ -257,7 +282,8 @@ pub data Patch { cell: Size, first_column: Int, last_column: Int, is_large: Bool
 
 // Each dark patch in a scan, whatever it's near. `bag` is from `with_stragglers`.
 pub fn dark_patches(bag: Grid, take belt_seen: Grid, belt: Belt) -> List<Patch> {
-  excuse_fixtures(belt.fixtures, bag, edit belt_seen)
+  excuse_low_boxes(belt, edit belt_seen)
+  excuse_overhead_boxes(belt, bag, edit belt_seen)
   patches_of(blind_cells(bag, belt_seen), bag)
 }
 
@@ -336,10 +362,7 @@ fn rail_beside(middle: Spot, belt: Belt) -> Spot? {
 // The same for the fixtures that the bag may lie against.
 fn fixtures_reached(fixtures: [Fixture], bag: Grid) -> List<Spot> {
   var spots = List<Spot>()
-  for fixture in fixtures {
-    if not fixture.is_overhead(bag.highest()) { fixture.add_places_reached(bag, edit spots) }
-  }
-
+  for fixture in fixtures { fixture.add_places_reached(bag, edit spots) }
   spots
 }
 

@@ -24,9 +24,7 @@ pub fn is_fine_around(box: Bounds, belt_seen: Grid, belt: Belt = Belt {}) -> Boo
 
   // However thin a box is, the belt's points that it took make no gap between rays.
   for fixture in belt.fixtures {
-    if not fixture.is_overhead(i16(belt.clearance * ticks_per_mm)) {
-      fixture.fill_beneath(edit in_view, 0)
-    }
+    if not fixture.is_overhead(belt.clearance) { fixture.fill_beneath(edit in_view, 0) }
   }
 
   in_view.shrink()

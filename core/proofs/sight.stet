@@ -143,6 +143,108 @@ proof fn flood_is_complete(
   }
 }
 
+// Beneath the fixtures' boxes.
+
+spec fn only_excuses_covered(belt: Belt, before: Grid, after: Grid) -> Bool {
+  after.layout == before.layout
+    and after.cells.size == before.cells.size
+    and (every cell, count in after.cells {
+      count == before.cells[cell] or (count == 1 and is_covered(belt, after.layout, cell))
+    })
+}
+
+spec fn is_blind_trail(bag: Grid, belt_seen: Grid, first: Int, trail: [Size]) -> Bool {
+  bag.at(first) != 0
+    and is_trail(bag.layout, first, trail)
+    and (every cell in trail { is_blind(bag, belt_seen, cell) })
+}
+
+// Says that whatever was blind and touched the bag still is.
+spec fn keeps_trails(bag: Grid, before: Grid, after: Grid) -> Bool {
+  can_survey(bag, after)
+    and (every first: Int, trail: List<Size> {
+      if is_blind_trail(bag, before, first, trail) { is_blind_trail(bag, after, first, trail) }
+    })
+}
+
+// Says that the blind patches that touch the bag are listed, and that each listed one is whole.
+spec fn has_trails(cells: [Size], bag: Grid, belt_seen: Grid) -> Bool {
+  (every first: Int, trail: List<Size> {
+    if is_blind_trail(bag, belt_seen, first, trail) {
+      every cell in trail { cells.has(cell) }
+    }
+  })
+    and (every cell in cells {
+      every other: Size {
+        if bag.layout.touches(cell, other) and is_blind(bag, belt_seen, other) { cells.has(other) }
+      }
+    })
+}
+
+proof fn trails_are_listed(
+  bag: Grid,
+  belt_seen: Grid,
+  runs: [Run],
+  before: Grid,
+  after: Grid,
+  cells: [Size],
+) {
+  require can_survey(bag, belt_seen),
+    bag.at(bag.cells.size - 1) != 0 or bag.has_runs(runs, bag.cells.size)
+  require is_blind_map(before, bag, belt_seen), is_flooded(before, after, cells)
+  require every run in runs { is_bare_beside(after, run) }
+  claim has_trails(cells, bag, belt_seen)
+
+  prove every first: Int, trail: List<Size> {
+    if is_blind_trail(bag, belt_seen, first, trail) {
+      every cell in trail { cells.has(cell) }
+    }
+  } by {
+    prove every i in 0..trail.size { cells.has(trail[i]) } by {
+      trail_is_flooded(before, after, cells, first, trail, i)
+    }
+  }
+}
+
+proof fn trails_are_kept(bag: Grid, before: Grid, after: Grid, cells: [Size]) {
+  require can_survey(bag, before), can_survey(bag, after), has_trails(cells, bag, before)
+  require every cell in cells { after.at(cell) == before.at(cell) }
+  claim keeps_trails(bag, before, after)
+
+  prove every cell in cells {
+    if is_blind(bag, before, cell) { is_blind(bag, after, cell) }
+  } by {
+    if is_blind(bag, before, cell) { square_is_kept(bag, before, after, cells, cell) }
+  }
+}
+
+// A blind cell's whole square is blind, so it's all listed with that cell.
+proof fn square_is_kept(bag: Grid, before: Grid, after: Grid, cells: [Size], cell: Size) {
+  spec layout = bag.layout
+
+  require can_survey(bag, before), can_survey(bag, after), has_trails(cells, bag, before)
+  require every other in cells { after.at(other) == before.at(other) }
+  require cells.has(cell), is_blind(bag, before, cell)
+
+  claim is_blind(bag, after, cell)
+
+  prove every middle: Int {
+    if layout.is_inward(middle, 4)
+        and layout.touches(middle, cell)
+        and bag.is_bare_around(middle)
+        and before.is_bare_around(middle) {
+      is_blind(bag, after, cell)
+    }
+  } by {
+    prove every other: Int {
+      if layout.touches(middle, other) { is_blind(bag, before, other) }
+    }
+
+    prove cells.has(middle)
+    prove after.is_bare_around(middle)
+  }
+}
+
 // From the points to the maps.
 
 spec fn is_bag_map(bag: Grid, solid: Grid, stragglers: [Spot]) -> Bool {
@@ -208,8 +310,7 @@ spec fn is_belt_map(belt_seen: Grid, scan: Scan, side: Side) -> Bool {
     and (every cell, value in belt_seen.cells {
       value == scan.belt.count_seen(scan.rays, cell)
         or (value == 1
-          and (not side.has_cell(scan.layout, cell)
-            or (any fixture in scan.belt.fixtures { fixture.is_over(scan.layout, cell) })))
+          and (not side.has_cell(scan.layout, cell) or is_covered(scan.belt, scan.layout, cell)))
     })
 }
 
