@@ -2,6 +2,7 @@
 
 import bagride { Decision, Dimensions, Limits, Report, inspect }
 import ../made_up { Rig, Solid, placed }
+import ./either_way { each_rig, expect_either_way }
 
 const backpack = Solid { length: 520.0, width: 340.0, height: 230.0, radius: 60.0 }
 const hip_belt = Solid { length: 260.0, width: 120.0, height: 12.0, x: 330.0, lift: 100.0 }
@@ -37,6 +38,22 @@ test "a hip belt is judged by the site's limits, and counts toward what a tub ha
 test "one with two straps side by side doesn't ride" {
   straps = [-27.5, 27.5].map(y => Solid { ..hip_belt, width: 30.0, y })
   expect each_report(straps + [backpack]).decision.handling != :belt
+}
+
+test "one with up to four gets a tub, though they span more than 120 mm" {
+  (count, width, pitch) = each((4, 25.0, 45.0), (3, 40.0, 60.0), (2, 60.0, 90.0))
+  straps = List.filled_by(count, k => Solid {
+    length: 300.0,
+    width,
+    height: 6.0,
+    x: 360.0,
+    y: (F64(k) - F64(count - 1) / 2.0) * pitch,
+    lift: 100.0,
+  })
+
+  rig = each_rig()
+  bag = placed(straps + [Solid { ..backpack, radius: 40.0 }], each(0.0, 3.6) * F64(rig.seed))
+  expect_either_way(rig.scan(bag), :tub, :straggler)
 }
 
 test "a guitar case's neck still makes it too long" {
