@@ -428,18 +428,19 @@ fn wide_bag(edit rng: Rng) -> Solid {
   }
 }
 
-// Splits a part into two that run side by side, and are as wide together as it was.
-fn split(part: Solid, gap: F64) -> List<Solid> {
-  width = (part.width - gap) / 2.0
-  halves = [-1.0, 1.0].map(side => Solid {
+// Splits a part into several that run side by side, and span as much as it did. The gaps between
+// them add up to `gaps`.
+fn split(part: Solid, gaps: F64, count: Size = 2) -> List<Solid> {
+  width = (part.width - gaps) / F64(count)
+  strips = List.filled_by(count, k => Solid {
     ..part,
     width,
     x: 0.0,
-    y: side * (width + gap) / 2.0,
+    y: (F64(k) / F64(count - 1) - 0.5) * (part.width - width),
     degrees: 0.0,
   })
 
-  placed(halves, part.degrees, part.x, part.y)
+  placed(strips, part.degrees, part.x, part.y)
 }
 
 test "a wide bag that trails 20 cm of one strap or two, up to 120 mm wide in all, doesn't ride" (
@@ -462,6 +463,36 @@ test "a wide bag that trails 20 cm of one strap or two, up to 120 mm wide in all
   lift = max(strap.lift, F64(rig.belt.clearance))
   bag = [base] + straps.map(each_strap => Solid { ..each_strap, lift })
   expect inspect(rig.scan(dropped(edit rng, bag))).decision.handling != :belt
+}
+
+test "nor does one with two to four that add up to that, and span up to 200 mm" (seed: u32) {
+  set_time_limit(120s)
+  var rng = random.new(seed)
+  base = wide_bag(edit rng)
+  (span, total) = (200.0 - 80.0 * rng.float().powi(2), 120.0 - 70.0 * rng.float().powi(2))
+  part = part_on(edit rng, base, span, 200.0 + 100.0 * rng.float().powi(3))
+  straps = split(Solid { ..part, lift: max(part.lift, 6.0) }, span - total, 2 + rng.below(3))
+  spacing = 4.0 + 16.0 * rng.float().powi(2)
+  rig = Rig { seed, spacing, noise: between(edit rng, 0.0, 2.0), dust: 0.002 * rng.float().powi(2) }
+  expect inspect(rig.scan(dropped(edit rng, [base] + straps))).decision.handling != :belt
+}
+
+test "a black label or handle on a lid doesn't make the rest of the bag a strap" (seed: u32) {
+  set_time_limit(120s)
+  var rng = random.new(seed)
+  base = block(edit rng, [500.0, 380.0, 150.0], [750.0, 480.0, 300.0])
+  label = Solid {
+    length: between(edit rng, 30.0, 120.0),
+    width: between(edit rng, 30.0, 60.0),
+    height: 2.0,
+    x: between(edit rng, -0.35, 0.35) * base.length,
+    y: between(edit rng, -0.4, 0.4) * base.width,
+    lift: base.height,
+    is_dark: true,
+  }
+
+  rig = Rig { seed, spacing: between(edit rng, 5.0, 12.0), dust: 0.0 }
+  expect inspect(rig.scan(dropped(edit rng, [base, label]))).decision.reason == :fits
 }
 
 test "a pocket that sticks out 50 mm isn't a strap, and nor is a longer part that's 160 mm wide" (
