@@ -12,8 +12,9 @@ None.
    overhead box counts against any bag that touches it, however tall.
 4. The order of the points never changes the decision.
 5. A round bag, or one with a trailing strap, is never sent directly onto the belt. On a bag that's
-   at least 300 mm wide, that goes for a strap up to 120 mm wide, or several with that joint width.
-   A roll is round with any tags, grips or handles that run along a third of its length or less.
+   at least 300 mm wide, that goes for a strap up to 120 mm wide, or several whose widths add up to
+   that and that span 200 mm or less. A roll is round with any tags, grips or handles that run along
+   a third of its length or less.
 6. A bag is only sent to a tub that its body fits in.
 7. An ordinary suitcase that's seen well rides the belt, whichever way it's turned, and under any
    noise that the clearance covers.
@@ -52,7 +53,7 @@ None.
 - Of two headings whose boxes have the same floor area, the smaller turn is used.
 - The root of a straggler in the air counts as body for up to about 30 mm, or 55 mm if it's 50 mm
   wide, or 12 mm on top. So may a speck within 30 mm.
-- The root of a strap that's body counts as trunk for up to about 70 mm, so its reach is that much
+- The root of a strap that's body counts as trunk for up to about 100 mm, so its reach is that much
   less than it trails. One that reaches 40 mm or less is ignored, even if `max_reach` is lower.
 - The tips of a bag's sharp corners are listed as stragglers. They lie in or just outside its box.
 - Gaps of up to two cells are filled in, unless the belt was seen in a cell and all eight around it.

@@ -199,16 +199,21 @@ with tags, grips or handles along a third of its length, wherever they sit. That
 - A roll whose parts make its box more than twice as wide as it's high. That view isn't sliced.
 
 ## Wide straps
-A padded hip belt, or two straps side by side, may be wide enough to be body. **A part that's at
-most 120 mm wide, and sticks out sideways from a bag that's at least 300 mm wide, is a strap at any
-height.** It stays in `body`, so it counts toward the bag's size and toward whether it fits a tub.
+A padded hip belt, or several straps side by side, may be wide enough to be body. **Whatever spans
+at most 200 mm, and sticks out sideways from a bag that's at least 300 mm wide, is a strap at any
+height,** whether it's solid or has gaps. It stays in `body`, so it counts toward the bag's size and
+toward whether it fits a tub.
 
-The bag's *trunk* is the part of its body that an octagon 150 mm wide can cover, as seen from above.
-If the body reaches over 40 mm past the trunk's box, `straggler_reach` is measured from that box.
-With the default limits, a strap that trails 200 mm is found, and a pocket or a grip that sticks out
-50 mm isn't one. The lines aren't sharp: a part up to 150 mm wide may be a strap, and so may one on
-a bag from about 240 mm wide. Each 20 mm of clearance past the first 10, or part of that, widens the
-octagon by 20 mm.
+The bag's *trunk* is the part of its body that an octagon 230 mm wide can cover, as seen from above.
+That may cross a dark patch on the lid, but the trunk's box goes no farther than one 150 mm wide gets
+without doing so. If the body reaches over 40 mm past the trunk's box, `straggler_reach` is measured
+from that box. With the default limits, straps that trail 200 mm are found, and a pocket or a grip
+that sticks out 50 mm isn't one.
+
+The lines aren't sharp: a part up to about 250 mm wide may be a strap, and so may one on a bag from
+about 240 mm wide, or the body beside a large dark patch at the lid's edge. Each 20 mm of clearance
+past the first 10, or part of that, widens both octagons by 20 mm. If the larger fits nowhere, only
+parts up to 120 mm wide are straps.
 
 ## Fine and coarse rays
 Coarse sensors may meet a wheel with only one or two rays, so there a speck beside the bag may be
@@ -409,9 +414,10 @@ It has never been tried on real sensors.
   clearance (9 mm) of the belt or a rail's top may not count, unless a 60 mm cube has 16 of them. A
   scan shows noise if it has 10 or more lone points that near to the belt. NOTES.md has the details.
 - A short strap in the air. Its root counts as body, so one that trails less than about 120 mm may
-  be taken for a grip, or 140 mm if it's over 75 mm wide.
+  be taken for a grip, or 140 mm if it's over 75 mm wide, or 170 mm if several span over 120 mm.
 - A strap in the air that's 75 mm wide or more, or two within 30 mm of each other, on a bag that's
   under 300 mm wide. Arms that are under about 200 mm across don't count toward a bag's width.
-- A wide strap that ends in something over 120 mm wide, such as a pouch. That's more of the trunk.
+- Straps in the air that span over 200 mm, with gaps of under about 30 mm between them, or a wide
+  strap that ends in something that wide, such as a pouch. That's more of the trunk.
 - A strap that stays near the faces of the box, such as one in the corner of the box around an
   upright drum that's over 600 mm wide.

@@ -187,10 +187,16 @@ pub fn Grid.remove_thin_parts(edit self) {
 pub fn Grid.remove_narrow_parts(edit self, radius: Size) {
   (row, slanted) = (@layout.columns, 3 * radius / 10)
   var octagon = List<Int>()
-  for _ in 0..radius - 2 * slanted { octagon.extend([1, row]) }
-  for _ in 0..slanted { octagon.extend([row - 1, row + 1]) }
+  for cells in strides(radius - 2 * slanted) { octagon.extend([cells, cells * row]) }
+  for cells in strides(slanted) { octagon.extend([cells * (row - 1), cells * (row + 1)]) }
   @sweep(octagon, :least)
   @sweep(octagon, :greatest)
+}
+
+// Few sweeps that add up to a line with no gaps. The border only allows for two cells at a time.
+fn strides(radius: Size) -> List<Int> {
+  singles = min(2 - radius % 2, radius)
+  List.filled(singles, 1) + List.filled((radius - singles) / 2, 2)
 }
 
 // The height of the highest cell, or else 0.

@@ -164,7 +164,7 @@ pub fn measure(scan: Scan, side: Side = Side {}, has_dark_bag: Bool = false) -> 
     body.reserve_exact(scan.spots.size - parts.loose.size)
     parts.list_body(scan.spots, edit body)
     (
-      shape_of(parts.outline, parts.top, heights, solid, runs, scan.belt),
+      shape_of(parts.outline, parts.top, heights, belt_seen, solid, runs, scan.belt),
       look_around(parts, solid, runs, fringe, scan, side, has_dark_bag, edit stragglers),
     )
   } else {
@@ -172,7 +172,7 @@ pub fn measure(scan: Scan, side: Side = Side {}, has_dark_bag: Bool = false) -> 
     (_, found) = parallel.both_complete(
       () => parts.list_body(scan.spots, edit body),
       () => parallel.both_complete(
-        () => shape_of(parts.outline, parts.top, heights, solid, runs, scan.belt),
+        () => shape_of(parts.outline, parts.top, heights, belt_seen, solid, runs, scan.belt),
         () => look_around(parts, solid, runs, fringe, scan, side, has_dark_bag, edit stragglers),
       ),
     )
@@ -288,6 +288,7 @@ fn shape_of(
   outline: Outline,
   top: i16,
   heights: Grid,
+  belt_seen: Grid,
   solid: Grid,
   runs: [Run],
   belt: Belt,
@@ -308,7 +309,7 @@ fn shape_of(
     walls.box_holds_the_rest(box, hull.left + hull.right, body, top)
   }
 
-  (box, trunk_box(solid, runs, box, belt), shapes.roundness(heights, solid, runs, box))
+  (box, trunk_box(solid, runs, belt_seen, box, belt), shapes.roundness(heights, solid, runs, box))
 }
 
 // Lists the stragglers, and returns what was seen around them and the body.

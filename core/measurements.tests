@@ -65,14 +65,17 @@ test "so do bags with a part that may or may not be a strap" (seed: u32) {
   bag = Solid { length: 350.0, width: between(edit rng, 220.0, 340.0), height: 150.0 }
   part = Solid {
     length: between(edit rng, 180.0, 400.0),
-    width: between(edit rng, 70.0, 170.0),
+    width: between(edit rng, 70.0, 250.0),
     height: 60.0,
     x: 120.0,
     degrees: between(edit rng, 0.0, 180.0),
   }
 
+  (x, y) = (between(edit rng, -150.0, 150.0), between(edit rng, -100.0, 100.0))
+  label = Solid { length: 90.0, width: 60.0, height: 2.0, x, y, lift: 150.0, is_dark: true }
+  parts: List<Solid> = if rng.chance(0.3) { [bag, part, label] } else { [bag, part] }
   rig = Rig { belt: Belt { length: 900, width: 800, clearance: rng.below(40) }, seed }
-  expect_plain_answer(rig.belt, rig.frames(placed([bag, part], between(edit rng, 0.0, 360.0))))
+  expect_plain_answer(rig.belt, rig.frames(placed(parts, between(edit rng, 0.0, 360.0))))
 }
 
 // Lattices make ties, and put points on the edges of cells, of the mask and of the scanned space.

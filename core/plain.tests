@@ -147,9 +147,41 @@ fn strap_reach(solid: [i16], scan: Scan, box: Bounds, overall_box: Bounds) -> In
   if trunk.is_empty() or core.is_empty() { return 0 }
   if box.dimensions().width < 300 or snug_box(core).dimensions().width < 280 { return 0 }
 
-  trunk_box = Bounds { ..boxes.enclose(trunk, box.heading), up: overall_box.up }
-  with_straps = trunk_box.grown(under_octagon(solid, scan.layout, 0))
-  if with_straps.reach_past(trunk_box) > 40 { overall_box.reach_past(trunk_box) } else { 0 }
+  wider = under_octagon(with_dark_lines(solid, scan), scan.layout, (229 + scan.belt.clearance) / 20)
+  body = under_octagon(solid, scan.layout, 0)
+  var body_reach = 0, reach = 0
+  for cells in [trunk, wider].filter(cells => not cells.is_empty()) {
+    trunk_box = Bounds { ..boxes.enclose(cells, box.heading), up: overall_box.up }
+    body_reach = max(body_reach, trunk_box.grown(body).reach_past(trunk_box))
+    reach = max(reach, overall_box.reach_past(trunk_box))
+  }
+
+  if body_reach > 40 { reach } else { 0 }
+}
+
+// Adds each cell that has the body on two opposite sides, with nothing seen on the way.
+fn with_dark_lines(solid: [i16], scan: Scan) -> List<i16> {
+  row = scan.layout.columns
+  List.filled_by(
+    solid.size,
+    cell => i16(
+      Int(
+        [1, row - 1, row, row + 1].any(
+          step => meets_body(solid, scan, cell, step) and meets_body(solid, scan, cell, -step)
+        )
+      )
+    ),
+  )
+}
+
+fn meets_body(solid: [i16], scan: Scan, from: Int, step: Int) -> Bool {
+  var cell = from
+  while solid[cell] == 0 {
+    if scan.belt_seen[cell] > 0 or scan.layout.cells_from_edge(cell) < 0 { return false }
+    cell += step
+  }
+
+  true
 }
 
 // The middles of the cells that an octagon can cover while it's all on solid ones.

@@ -495,7 +495,7 @@ test "a black label or handle on a lid doesn't make the rest of the bag a strap"
   expect inspect(rig.scan(dropped(edit rng, [base, label]))).decision.reason == :fits
 }
 
-test "a pocket that sticks out 50 mm isn't a strap, and nor is a longer part that's 160 mm wide" (
+test "a pocket that sticks out 50 mm isn't a strap, and nor is a longer part that's 260 mm wide" (
   seed: u32,
 ) {
   set_time_limit(120s)
@@ -506,7 +506,7 @@ test "a pocket that sticks out 50 mm isn't a strap, and nor is a longer part tha
     trailing = 50.0 - 30.0 * rng.float().powi(3)
     part_on(edit rng, base, between(edit rng, 60.0, 200.0), trailing, at_corner: 0.0)
   } else {
-    part_on(edit rng, base, 160.0 + 100.0 * rng.float().powi(3), between(edit rng, 50.0, 200.0))
+    part_on(edit rng, base, 260.0 + 40.0 * rng.float().powi(3), between(edit rng, 50.0, 200.0))
   }
 
   // What lies flat on the belt is a straggler at any width.

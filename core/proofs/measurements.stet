@@ -264,7 +264,7 @@ spec fn follows_from(
 ) -> Bool {
   opaque
   if not (grids.area(runs) returns _
-      and shape_of(found.outline, found.top, heights, solid, runs, scan.belt) returns _
+      and shape_of(found.outline, found.top, heights, belt_seen, solid, runs, scan.belt) returns _
       and bag.box.grown(bag.stragglers) returns _
       and with_faint_parts(
         bag.overall_box,
@@ -278,7 +278,8 @@ spec fn follows_from(
     return false
   }
 
-  (box, trunk, roundness) = shape_of(found.outline, found.top, heights, solid, runs, scan.belt)
+  (box, trunk, roundness) =
+    shape_of(found.outline, found.top, heights, belt_seen, solid, runs, scan.belt)
   (seen, piece_count) =
     (survey(solid, bag.stragglers, scan, side, has_dark_bag), scan.layout.count_patches(runs))
   seen_box =
