@@ -36,7 +36,8 @@ None.
 17. What's seen inside a fixture's box, to within half a millimeter, isn't body, a straggler or a
     speck. A fixture is no bag. It doesn't join two bags or shorten a gap, except by unseen belt that
     counts beneath an overhead box.
-18. An empty belt gives no reports when its fixtures and their shadows are inside the listed boxes.
+18. An empty belt gives no reports when its fixtures and their shadows are inside the listed boxes,
+    whatever the color and the width of its rails.
 
 ## Other rules
 - A short strap in the air may be taken for a grip, within the limit that README.md gives.
@@ -75,7 +76,9 @@ None.
 - Roundness goes by the cells whose highest point is body. So a shoulder that's hidden by dust or a
   straggler counts as round.
 - An unseen patch that doesn't touch the bag counts only if it comes within 100 mm of it, along and
-  across the belt, somewhere that's 30 mm or more inside the scanned area. Rule 16 is the exception.
+  across the belt, somewhere that's 30 mm or more inside the scanned area, and isn't on a black rail
+  or within two cells of one. Rule 16 is the exception.
+- A rail is black if fewer than 10 of the cells along its middle were seen, on the bag's own side.
 - Under coarse rays, a speck within 40 mm of the overall box counts toward the possible size, unless
   there are 50 or more farther off. Those in the fringe count for neither. So there, if `max_reach`
   is 40 or less, one speck can make a bag `partly_unseen`.
@@ -106,8 +109,9 @@ None.
 - With nothing solid in the scan, the body doesn't limit how far dust raises a speck's company.
 - A dark patch is measured along and across the belt, in whole cells. 14 cells count as 150 mm, and
   a bag's start and end take in one cell more than the patch, unless that's within 50 mm of a cut.
-- What's unseen in the outermost 30 mm along a rail is no dark patch, so black rails don't join
-  bags. In the 30 mm at an end, it's one only if it goes farther in or touches a body or straggler.
+- For strips and bags, what's unseen in a cell that has any of a rail in it is no dark patch, and nor
+  is what's in the outermost 30 mm along a side. In the 30 mm at an end, it's one only if it goes
+  farther in or touches a body or straggler.
 - A bag reaches an end if anything in its stretch is in the outermost 10 mm cell there, even a dark
   patch. A stretch that does is a bag if it has a straggler anywhere.
 - A dark patch under 150 mm is no bag, even at an end.

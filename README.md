@@ -136,6 +136,11 @@ row that applies decides, and `wait` means to hold the bag and scan it again.
   bag's gap, and **nor does a bag that has left the view.** So a gap is only sure to be checked
   while 450 mm or more of the scan is ahead of the bag, with the default `min_gap`.
 
+## Black rails
+Rails may be black, whatever their width and the belt's. They're no bag, join no bags and reach no
+end. But a bag may go by hand if it lies against a black rail, or within 100 mm of one that's only
+partly black, since that looks like its own black side hanging over the rail.
+
 ## Fixtures
 Whatever is always in view would be taken for bag, such as a photo eye's bracket, a side guide or an
 overhead bar. List up to eight of those in `Belt.fixtures`, each by a box in the belt's frame.
@@ -376,6 +381,7 @@ cases where a rule that's only tested was seen to fail.
 - That the belt beneath a fixture's box is no dark patch, so that an empty belt gives no reports,
   that a patch beneath an overhead box counts if it goes on outside, and the allowance for a bag that
   lies against a box.
+- That black rails are no dark patch.
 - Bag by bag, which dark patches are large enough to be a bag, and that one counts against the bag
   beside it.
 - Whether the rays around a bag are fine, and that a speck is then only dust.
@@ -400,7 +406,9 @@ It has never been tried on real sensors.
   belt. Nor can it see a black or hidden thing that's wholly beneath an overhead box, and touches no
   bag.
 - A part that returns no light, if it's under about 40 mm across, or the sensors see the belt all
-  the way under it or for 100 mm between it and the rest.
+  the way under it or for 100 mm between it and the rest. Nor can it see one that's over a black
+  rail, unless its patch touches the bag.
+- The part of a black bag that lies over a rail. That doesn't count toward its 150 mm.
 - How tall a dark patch is. A small one on a lid is allowed, up to `min_seen_percent`, and **it may
   hide something tall**, such as a black post. If your site won't take that risk, set that limit
   to 100.

@@ -361,7 +361,7 @@ pub fn bag_and_blind(solid: [i16], stragglers: [Spot], scan: Scan) -> (List<i16>
   // Beneath a box that's overhead, a patch stays if it touches the bag or goes on outside.
   var patches = holes_in(with_boxes(covered, low_boxes, layout), layout)
   covered = with_boxes(covered, scan.belt.fixtures, layout)
-  outside = holes_in(covered, layout)
+  outside = holes_in(with_rails(covered, scan), layout)
   for cell in 0..bag.size {
     if bag[cell] != 0 or (outside[cell] != 0 and layout.cells_from_edge(cell) >= 3) {
       for other in take_patch(edit patches, layout.columns, cell) { covered[other] = 0 }
@@ -385,6 +385,29 @@ fn with_boxes(take cells: List<i16>, fixtures: [Fixture], layout: Layout) -> Lis
   }
 
   cells
+}
+
+pub fn with_rails(take cells: List<i16>, scan: Scan) -> List<i16> {
+  for cell, edit value in cells {
+    is_inside = 2 <= cell / scan.layout.columns < scan.layout.rows - 2
+    if scan.belt.rail_width > 0 and is_inside and mm_from_rail(scan, cell) < 0.0 { value = 1 }
+  }
+
+  cells
+}
+
+// It's negative if any of the cell is past a rail's face.
+fn mm_from_rail(scan: Scan, cell: Size) -> F64 {
+  F64(scan.belt.width) / 2.0 - F64(scan.layout.middle_of(cell).y).abs() / 8.0 - 5.0
+}
+
+// Whether the cell is on a rail that's black, or within two cells of one.
+fn is_by_black_rail(scan: Scan, cell: Size) -> Bool {
+  if mm_from_rail(scan, cell) >= 20.0 { return false }
+  way = Int(scan.layout.middle_of(cell).y).sign()
+  y = i16(way * 4 * (scan.belt.width + scan.belt.rail_width))
+  row = scan.layout.cell_of(Spot { x: 0, y, z: 0 }) / scan.layout.columns
+  scan.belt_seen[row * scan.layout.columns..][..scan.layout.columns].count(n => n > 0) < 10
 }
 
 fn holes_in(take cells: List<i16>, layout: Layout) -> List<i16> {
@@ -434,7 +457,8 @@ fn survey(solid: [i16], stragglers: [Spot], scan: Scan) -> (List<Spot>, Int, Boo
   }
 
   for cell in 0..blind.size {
-    if blind[cell] != 0 and layout.cells_from_edge(cell) >= 3 and is_near(bag, layout, cell) {
+    if blind[cell] == 0 or is_by_black_rail(scan, cell) { continue }
+    if layout.cells_from_edge(cell) >= 3 and is_near(bag, layout, cell) {
       unseen.append(take_patch(edit blind, layout.columns, cell))
     }
   }

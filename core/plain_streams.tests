@@ -65,7 +65,8 @@ fn slices_of(scan: Scan) -> (List<Slice>, List<Size>) {
     for spot in stragglers { slices[(8 * half + spot.x + tick) / 8].has_straggler = true }
   }
 
-  (bag, all_blind) = plain.bag_and_blind(solid, stragglers, scan)
+  with_rails = Scan { ..scan, belt_seen: plain.with_rails(scan.belt_seen, scan) }
+  (bag, all_blind) = plain.bag_and_blind(solid, stragglers, with_rails)
   var blind = all_blind, dark_bags = List<Size>()
   for cell in 0..blind.size {
     (column, row) = (cell % layout.columns, cell / layout.columns)

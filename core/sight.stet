@@ -4,9 +4,10 @@
 // only sign of that is that the belt under it wasn't seen either.
 
 import cpu/simd512
-import ./boxes { Bounds, Spot, ticks_per_mm }
+import ./boxes { Bounds, Span, Spot, ticks_per_mm }
 import ./fixtures { Fixture }
 import ./grids { Grid, Layout, Run, cell_ticks }
+import ./rails { excuse_rails, rows_clear_of_black_rails }
 import ./scans { Belt, Scan }
 import ./shapes { Percent }
 import ./sides { Side }
@@ -96,14 +97,15 @@ pub fn survey(
   }
 
   bag = with_stragglers(solid, stragglers)
+  var belt_seen = scan.belt_seen()
+  near_rows = rows_clear_of_black_rails(belt_seen, scan.belt)
 
   // Whatever is past a cut goes with another bag, so for this one the belt is bare there.
-  var belt_seen = scan.belt_seen()
   side.fill_beyond(edit belt_seen, 1)
   excuse_low_boxes(scan.belt, edit belt_seen)
   spec seen = belt_seen
   excuse_overhead_boxes(scan.belt, bag, edit belt_seen)
-  sight = survey_map(bag, belt_seen, scan.belt, has_dark_bag)
+  sight = survey_map(bag, belt_seen, scan.belt, near_rows, has_dark_bag)
   proof if are_from(scan, solid, stragglers) {
     map_shows_scan(sight, scan, side, solid, stragglers, bag, seen)
   }
@@ -140,7 +142,7 @@ fn excuse_overhead_boxes(belt: Belt, bag: Grid, edit belt_seen: Grid) {
 
   before = copy belt_seen
   for fixture in belt.fixtures { fixture.fill_beneath(edit belt_seen, 1) }
-  cells = suspect_cells(bag, before, belt_seen)
+  cells = suspect_cells(bag, before, belt_seen, belt)
   for i, cell in cells {
     invariant every done in cells[..i] { belt_seen.at(done) == before.at(done) }
 
@@ -151,7 +153,7 @@ fn excuse_overhead_boxes(belt: Belt, bag: Grid, edit belt_seen: Grid) {
 }
 
 // The cells of the unseen patches that touch the bag, or aren't wholly excused.
-fn suspect_cells(bag: Grid, belt_seen: Grid, excused: Grid) -> List<Size> {
+fn suspect_cells(bag: Grid, belt_seen: Grid, excused: Grid, belt: Belt) -> List<Size> {
   claim if can_survey(bag, belt_seen) { has_trails(result, bag, belt_seen) }
 
   runs = bag.runs()
@@ -163,9 +165,7 @@ fn suspect_cells(bag: Grid, belt_seen: Grid, excused: Grid) -> List<Size> {
     take_patches_beside(run, edit blind, edit cells)
   }
 
-  for patch in patches_of(blind_cells(bag, excused), bag) {
-    cells.append(blind.take_patch(patch.cell))
-  }
+  for patch in patches_of(bag, excused, belt) { cells.append(blind.take_patch(patch.cell)) }
 
   proof if can_survey(bag, belt_seen) {
     trails_are_listed(bag, belt_seen, runs, at_first, blind, cells)
@@ -174,10 +174,18 @@ fn suspect_cells(bag: Grid, belt_seen: Grid, excused: Grid) -> List<Size> {
   cells
 }
 
-simd fn survey_map(bag: Grid, take belt_seen: Grid, belt: Belt, has_dark_bag: Bool) -> Sight {
+// A patch that doesn't touch the bag is only near it in `near_rows`.
+simd fn survey_map(
+  bag: Grid,
+  take belt_seen: Grid,
+  belt: Belt,
+  near_rows: Span,
+  has_dark_bag: Bool,
+) -> Sight {
   claim if can_survey(bag, old belt_seen) { result.has_surveyed(bag, old belt_seen) }
 
   (layout, runs) = (bag.layout, bag.runs())
+  patches: List<Patch> = if has_dark_bag { patches_of(bag, belt_seen, belt) } else { [] }
   var blind = blind_cells(bag, belt_seen)
   var cells = List<Size>()
   var unseen = fixtures_reached(belt.fixtures, bag)
@@ -187,7 +195,7 @@ simd fn survey_map(bag: Grid, take belt_seen: Grid, belt: Belt, has_dark_bag: Bo
     invariant every done in runs[..i] { is_bare_beside(blind, done) }
     invariant reaches_edge or (every done in runs[..i] { not ends_at_edge(layout, done) })
 
-    take_patches_near(run, edit blind, edit cells)
+    take_patches_near(run, near_rows, edit blind, edit cells)
     take_patches_beside(run, edit blind, edit cells)
 
     // The cells between a run's ends are no nearer to an edge, and reach no farther along a rail.
@@ -200,7 +208,7 @@ simd fn survey_map(bag: Grid, take belt_seen: Grid, belt: Belt, has_dark_bag: Bo
     }
   }
 
-  if has_dark_bag { take_large_patches(bag, edit blind, edit cells) }
+  take_large_patches(patches, edit blind, edit cells)
 
   for i, cell in cells {
     invariant every done in cells[..i] { has_corners(unseen, layout, done) }
@@ -235,8 +243,9 @@ const near_cells = 10
 // A gap between rays isn't filled in the outermost cells, so it can look like a patch there.
 const rim_cells = 3
 
-// The same for the patches that come near a run, other than in the scanned area's rim.
-inline fn take_patches_near(run: Run, edit blind: Grid, edit cells: List<Size>) {
+// The same for the patches that come near a run in these rows, other than in the scanned area's
+// rim.
+inline fn take_patches_near(run: Run, within: Span, edit blind: Grid, edit cells: List<Size>) {
   claim has_flooded(old blind, blind, old cells, cells)
 
   (columns, rows) = (blind.layout.columns, blind.layout.rows)
@@ -244,16 +253,17 @@ inline fn take_patches_near(run: Run, edit blind: Grid, edit cells: List<Size>) 
   from = max(column - near_cells, margin)
   to = min(column + run.end - run.start + near_cells, columns - margin)
   if from >= to { return }
-  for other in max(row - near_cells, margin)..min(row + near_cells + 1, rows - margin) {
+  (low, high) = (max(within.low, margin), min(within.high, rows - margin))
+  for other in max(row - near_cells, low)..min(row + near_cells + 1, high) {
     take_patches_in(other * columns + from, other * columns + to, edit blind, edit cells)
   }
 }
 
 // The same for the patches that are large enough to be a bag.
-fn take_large_patches(bag: Grid, edit blind: Grid, edit cells: List<Size>) {
+fn take_large_patches(patches: [Patch], edit blind: Grid, edit cells: List<Size>) {
   claim has_flooded(old blind, blind, old cells, cells)
 
-  for patch in patches_of(copy blind, bag) {
+  for patch in patches {
     if patch.is_large { cells.append(blind.take_patch(patch.cell)) }
   }
 }
@@ -282,19 +292,24 @@ pub data Patch { cell: Size, first_column: Int, last_column: Int, is_large: Bool
 
 // Each dark patch in a scan, whatever it's near. `bag` is from `with_stragglers`.
 pub fn dark_patches(bag: Grid, take belt_seen: Grid, belt: Belt) -> List<Patch> {
+  // This comes first, or a black rail would join the shadows beneath two boxes.
+  excuse_rails(belt, edit belt_seen)
   excuse_low_boxes(belt, edit belt_seen)
   excuse_overhead_boxes(belt, bag, edit belt_seen)
-  patches_of(blind_cells(bag, belt_seen), bag)
+  patches_of(bag, belt_seen, belt)
 }
 
-fn patches_of(take blind: Grid, bag: Grid) -> List<Patch> {
+// The dark patches between the rails.
+fn patches_of(bag: Grid, take belt_seen: Grid, belt: Belt) -> List<Patch> {
+  excuse_rails(belt, edit belt_seen)
+  var blind = blind_cells(bag, belt_seen)
   layout = bag.layout
   (columns, rows) = (layout.columns, layout.rows)
 
   // A tiny scan would be all rim.
   rim = min(rim_cells, layout.cells_from_edge(rows / 2 * columns + columns / 2))
 
-  // Otherwise a gap between rays could run along a rail, and join every bag's patches.
+  // Otherwise a gap between rays could run along a side, and join every bag's patches.
   blind.cells[..(grids.border + rim) * columns].fill(0)
   blind.cells[(rows - grids.border - rim) * columns..].fill(0)
 

@@ -87,6 +87,25 @@ test "so does one where a large patch and a small one are both 106 mm behind a b
   expect_plain_bags_among_fixtures(2_874_345_967)
 }
 
+test "so do streams between rails of any width, which may be black" (seed: u32) {
+  set_time_limit(120s)
+  var rng = random.new(seed)
+  belt = Belt { length: 1000, width: 400 + rng.below(200), rail_width: rng.below(80) }
+  var scene = List.filled_by(rng.below(4), _ => odd_block(edit rng, belt.length))
+  for way in [1.0, -1.0] {
+    scene.push(Solid {
+      length: between(edit rng, 200.0, 3000.0),
+      width: F64(belt.rail_width + 1),
+      height: 101.0,
+      y: way * F64(belt.width + belt.rail_width) / 2.0,
+      is_dark: true,
+    })
+  }
+
+  rig = Rig { belt, seed, spacing: between(edit rng, 8.0, 25.0), dust: 0.0 }
+  expect_plain_bags(belt, rig.frames(scene))
+}
+
 // Lattices make ties, and put points on the cuts and on the edges of cells.
 test "so do slabs, cords and holes on a lattice" (seed: u32) {
   set_time_limit(120s)
