@@ -1,6 +1,6 @@
 // Helpers for the tests that try a scan in both inspections.
 
-import bagride { Handling, Reason, Scan, inspect, inspect_each }
+import bagride { Fixture, Handling, Reason, Scan, Span, inspect, inspect_each }
 import random { Rng }
 import ../made_up { Rig, Solid }
 
@@ -24,3 +24,19 @@ pub fn expect_either_way(scan: Scan, handling: Handling, reason: Reason) {
 }
 
 pub fn between(edit rng: Rng, low: F64, high: F64) -> F64 { low + rng.float() * (high - low) }
+
+// It's this much larger than the block on every side.
+pub fn box_around(block: Solid, margin: Int = 10) -> Fixture {
+  Fixture {
+    x: span_around(block.x, block.length, margin),
+    y: span_around(block.y, block.width, margin),
+    z: span_around(block.lift + block.height / 2.0, block.height, margin),
+  }
+}
+
+pub fn span_around(middle: F64, size: F64, margin: Int = 10) -> Span {
+  Span {
+    low: ((middle - size / 2.0).floor().to_int() else panic("it's finite")) - margin,
+    high: ((middle + size / 2.0).ceil().to_int() else panic("it's finite")) + margin,
+  }
+}

@@ -5,7 +5,9 @@ import random
 import sim
 import tasks
 import ../made_up { Rig, Solid, placed }
-import ./either_way { between, each_rig, expect_either_way, pair_side_by_side, verdicts }
+import ./either_way {
+  between, box_around, each_rig, expect_either_way, pair_side_by_side, span_around, verdicts,
+}
 
 const bracket = Solid { length: 60.0, width: 80.0, height: 60.0, x: 600.0, y: 480.0, lift: 100.0 }
 const guide = Solid { length: 500.0, width: 50.0, height: 150.0, y: -475.0 }
@@ -15,29 +17,13 @@ const cabin = Solid { length: 550.0, width: 380.0, height: 220.0, radius: 30.0 }
 const suitcase = Solid { length: 700.0, width: 460.0, height: 280.0, radius: 35.0 }
 const roll = Solid { length: 500.0, width: 300.0, height: 300.0, radius: 150.0 }
 
-// It's 10 mm larger than the block on every side.
-fn box_around(block: Solid) -> Fixture {
-  Fixture {
-    x: span_around(block.x, block.length),
-    y: span_around(block.y, block.width),
-    z: span_around(block.lift + block.height / 2.0, block.height),
-  }
-}
-
-fn span_around(middle: F64, size: F64) -> Span {
-  Span {
-    low: ((middle - size / 2.0).floor().to_int() else panic("it's finite")) - 10,
-    high: ((middle + size / 2.0).ceil().to_int() else panic("it's finite")) + 10,
-  }
-}
-
 fn rig_with(fixtures: [Fixture]) -> Rig {
   Rig { belt: Belt { fixtures: copy fixtures }, spacing: 5.0, dust: 0.0 }
 }
 
 // Each of the fixtures is listed.
 fn scan_of(fixtures: [Solid], bags: [Solid]) -> Scan {
-  rig_with(fixtures.map(box_around)).scan(fixtures + bags)
+  rig_with(fixtures.map(block => box_around(block))).scan(fixtures + bags)
 }
 
 fn is_about(measured: Int?, mm: Int) -> Bool { measured is some(n) and (n - mm).abs() <= 10 }
@@ -234,7 +220,12 @@ test "an ordinary suitcase rides against a guide, and one that's too long doesn'
   set_time_limit(120s)
   var rng = random.new(seed)
   fixtures = [Solid { ..guide, length: between(edit rng, 300.0, 1700.0) }, bar]
-  rig = Rig { ..rig_with(fixtures.map(box_around)), seed, spacing: between(edit rng, 6.0, 12.0) }
+  rig = Rig {
+    ..rig_with(fixtures.map(block => box_around(block))),
+    seed,
+    spacing: between(edit rng, 6.0, 12.0),
+  }
+
   bag = Solid {
     ..suitcase,
     height: between(edit rng, 100.0, 300.0),

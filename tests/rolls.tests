@@ -1,9 +1,11 @@
 // Tries rolls that don't look round from the end, and soft bags that aren't rolls.
 
-import bagride { Scan }
+import bagride { Belt, Scan }
 import random { Rng }
 import ../made_up { Rig, Solid, placed }
-import ./either_way { between, each_rig, expect_either_way }
+import ./either_way { between, box_around, each_rig, expect_either_way }
+
+const suitcase = Solid { length: 700.0, width: 460.0, height: 280.0, radius: 35.0 }
 
 fn roll_of(length: F64, diameter: F64) -> Solid {
   Solid { length, width: diameter, height: diameter, radius: diameter / 2.0 }
@@ -34,7 +36,6 @@ test "a soft duffel or a backpack rides" {
 }
 
 test "so does a suitcase with a grip or a pocket" {
-  suitcase = Solid { length: 700.0, width: 460.0, height: 280.0, radius: 35.0 }
   part = each(
     Solid { length: 150.0, width: 25.0, height: 30.0, lift: 280.0 },
     Solid { length: 80.0, width: 120.0, height: 120.0, x: 350.0, lift: 80.0 },
@@ -111,4 +112,30 @@ test "a flat bag with soft edges rides, with a tag on its shoulder or without" (
   tag = Solid { length: 100.0, width: 50.0, height: 3.0, x, y: bag.width / 2.0 - 25.0 }
   tags: List<Solid> = if rng.chance(0.5) { [] } else { [Solid { ..tag, lift: bag.height - 20.0 }] }
   expect_either_way(any_turn_of(edit rng, [bag] + tags), :belt, :fits)
+}
+
+// Against a guide or a rail.
+
+const guide = Solid { length: 500.0, width: 50.0, height: 150.0, y: -475.0 }
+
+// Returns one of 50 scans of the bag against the guide.
+fn each_scan_beside_guide(bag: Solid, spacing: F64, clearance: Int, margin: Int) -> Scan {
+  belt = Belt { clearance, fixtures: [box_around(guide, margin)] }
+  Rig { ..each_rig(), belt, spacing }.scan([guide, Solid { ..bag, y: bag.width / 2.0 - 450.0 }])
+}
+
+test "a thin roll that lies against a guide gets a tub" {
+  (diameter, spacing, clearance, margin) = each((175.0, 12.0, 6, 10), (180.0, 5.0, 20, 20))
+  scan = each_scan_beside_guide(roll_of(400.0, diameter), spacing, clearance, margin)
+  expect_either_way(scan, :tub, :round)
+}
+
+test "so does one that lies against a rail" {
+  rig = Rig { ..each_rig(), belt: Belt { clearance: 15 }, spacing: 12.0 }
+  expect_either_way(rig.scan([Solid { ..roll_of(400.0, 165.0), y: -417.5 }]), :tub, :round)
+}
+
+test "a suitcase that slides along the guide rides" {
+  (spacing, clearance, margin) = each((12.0, 6, 10), (5.0, 20, 20))
+  expect_either_way(each_scan_beside_guide(suitcase, spacing, clearance, margin), :belt, :fits)
 }
