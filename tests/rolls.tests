@@ -1,6 +1,6 @@
 // Tries rolls that don't look round from the end, and soft bags that aren't rolls.
 
-import bagride { Belt, Scan }
+import bagride { Belt, Scan, inspect }
 import random { Rng }
 import ../made_up { Rig, Solid, placed }
 import ./either_way { between, box_around, each_rig, expect_either_way }
@@ -138,4 +138,51 @@ test "so does one that lies against a rail" {
 test "a suitcase that slides along the guide rides" {
   (spacing, clearance, margin) = each((12.0, 6, 10), (5.0, 20, 20))
   expect_either_way(each_scan_beside_guide(suitcase, spacing, clearance, margin), :belt, :fits)
+}
+
+// Scans a bag whose first solid touches a guide or a rail, or is up to 50 mm from it.
+fn any_scan_at_side(edit rng: Rng, bag: [Solid]) -> Scan {
+  var rig = any_rig(edit rng), scene = List<Solid>()
+  rig.belt = Belt {
+    width: 990 + rng.below(20),
+    rail_height: 50 + rng.below(200),
+    clearance: if rng.chance(0.5) { 20 } else { 6 + rng.below(15) },
+  }
+
+  way = if rng.chance(0.5) { 1.0 } else { -1.0 }
+  var face = F64(rig.belt.width) / 2.0
+  if rng.chance(0.6) {
+    face = F64(420 + rng.below(20))
+    (length, height) = (between(edit rng, 200.0, 1400.0), between(edit rng, 60.0, 300.0))
+    scene.push(Solid { ..guide, length, height, y: way * (face + 25.0) })
+    rig.belt.fixtures = [box_around(scene[0], max(rig.belt.clearance, 10 + rng.below(11)))]
+  }
+
+  degrees = if rng.chance(0.6) { 0.0 } else { 90.0 * between(edit rng, -1.0, 1.0).powi(3) }
+  (body, angle) = (bag[0], degrees.to_radians())
+  reach = (body.length / 2.0 - body.radius) * angle.sin().abs()
+    + (body.width / 2.0 - body.radius) * angle.cos()
+    + body.radius
+  rig.scan(scene + placed(bag, degrees, y: way * (face - reach - 50.0 * rng.float().powi(3))))
+}
+
+test "a roll is round wherever it lies along a side" (seed: u32) {
+  set_time_limit(120s)
+  var rng = random.new(seed)
+  expect_either_way(any_scan_at_side(edit rng, [any_roll(edit rng)]), :tub, :round)
+}
+
+// A grip that hangs right over a rail is cut off.
+test "it doesn't ride there with tags or grips either" (seed: u32) {
+  set_time_limit(120s)
+  var rng = random.new(seed)
+  roll = any_roll(edit rng)
+  decision = inspect(any_scan_at_side(edit rng, [roll] + grips_on(edit rng, roll))).decision
+  expect decision.reason is :round | :cut_off
+}
+
+test "a flat bag with soft edges still rides there" (seed: u32) {
+  set_time_limit(120s)
+  var rng = random.new(seed)
+  expect_either_way(any_scan_at_side(edit rng, [any_soft_bag(edit rng)]), :belt, :fits)
 }
