@@ -14,7 +14,8 @@ None.
 5. A round bag, or one with a trailing strap, is never sent directly onto the belt. On a bag that's
    at least 300 mm wide, that goes for a strap up to 120 mm wide, or several whose widths add up to
    that and that span 200 mm or less. A roll is round with any tags, grips or handles that run along
-   a third of its length or less.
+   a third of its length or less. It's round against a rail or a fixture too, for clearances up to
+   20 mm and boxes up to 20 mm larger than their fixtures.
 6. A bag is only sent to a tub that its body fits in.
 7. An ordinary suitcase that's seen well rides the belt, whichever way it's turned, and under any
    noise that the clearance covers.

@@ -203,6 +203,12 @@ with tags, grips or handles along a third of its length, wherever they sit. That
 - Now and then a roll under 300 mm long, if its grips leave little but its ends bare.
 - A roll whose parts make its box more than twice as wide as it's high. That view isn't sliced.
 
+A rail's mask or a fixture's box takes a slice off a bag that lies against it, which makes that
+shoulder look square. So a bag that's within about 25 mm of one is **also judged as if it went on
+to the rail, or 20 mm into the box.** That misses a thin roll against a box that's over 20 mm larger
+than its fixture, which is what a clearance over 20 mm calls for. And a soft bag that has one close
+on both sides may look rounder than it is.
+
 ## Wide straps
 A padded hip belt, or several straps side by side, may be wide enough to be body. **Whatever spans
 at most 200 mm, and sticks out sideways from a bag that's at least 300 mm wide, is a strap at any

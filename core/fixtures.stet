@@ -67,17 +67,17 @@ internal fn Fixture.fill_beneath(self, edit grid: Grid, value: i16) {
   }
 }
 
-// A box takes a slice off a bag that lies against the fixture. For each cell of the bag that's
-// beneath the box or next to it, this appends the nearest place where the fixture is sure to be.
-// A bag that's wholly lower than the box can't lie against it.
-internal fn Fixture.add_places_reached(self, bag: Grid, edit spots: List<Spot>) {
+// For each cell of the bag that's beneath the box or within `near` cells of it, this appends the
+// nearest place where the fixture is sure to be. A bag that's wholly lower than the box can't lie
+// against it.
+internal fn Fixture.add_places_reached(self, bag: Grid, near: Size, edit spots: List<Spot>) {
   if ticks_of(@z.low) > bag.highest() { return }
 
   layout = bag.layout
   (columns, rows) = @cells_beneath(layout) else return
-  for row in rows.low - 1..rows.high + 1 {
+  for row in rows.low - near..rows.high + near {
     start = row * layout.columns
-    for cell in start + columns.low - 1..start + columns.high + 1 {
+    for cell in start + columns.low - near..start + columns.high + near {
       if bag.cells[cell] == 0 { continue }
       middle = layout.middle_of(cell)
       spots.push(Spot { x: well_inside(@x, middle.x), y: well_inside(@y, middle.y), z: 0 })

@@ -309,7 +309,11 @@ fn shape_of(
     walls.box_holds_the_rest(box, hull.left + hull.right, body, top)
   }
 
-  (box, trunk_box(solid, runs, belt_seen, box, belt), shapes.roundness(heights, solid, runs, box))
+  (
+    box,
+    trunk_box(solid, runs, belt_seen, box, belt),
+    shapes.roundness(heights, solid, runs, box, belt),
+  )
 }
 
 // Lists the stragglers, and returns what was seen around them and the body.

@@ -132,7 +132,10 @@ pub fn measure(scan: Scan) -> Measurement? {
     unseen_reach: possible_box.reach_past(overall_box),
     seen_percent,
     speck_percent: (100 * speck_count).ceil_div(scan.spots.size),
-    roundness: roundness(scan.heights(), solid, layout, box),
+    roundness: max(
+      roundness(scan.heights(), solid, layout, box, []),
+      roundness(scan.heights(), solid, layout, box, places_reached(solid, scan, 2)),
+    ),
     piece_count: count_pieces(solid, row),
     is_cut_off: reaches_edge or overall_box.up.high >= scan.belt.ceiling - 20,
   }
@@ -428,32 +431,41 @@ fn is_beneath(box: Fixture, layout: Layout, cell: Size) -> Bool {
     and F64(box.y.low) - 5.0 < y < F64(box.y.high) + 5.0
 }
 
+// Where the bag may get to in a rail's mask or a fixture's box that's within this many cells.
+fn places_reached(bag: [i16], scan: Scan, near: Int) -> List<Spot> {
+  (layout, belt, side) = (scan.layout, scan.belt, 2 * near + 1)
+  low_enough = belt.fixtures.filter(box => F64(box.z.low) <= F64(bag.max() else 0) / 8.0)
+  var spots = List<Spot>()
+  for cell, value in bag {
+    if value == 0 { continue }
+    middle = layout.middle_of(cell)
+    if Int(middle.y).abs() + 80 * near >= 4 * belt.width - 8 * belt.clearance {
+      spots.push(Spot { ..middle, y: i16(Int(middle.y).sign() * 4 * belt.width) })
+    }
+
+    for box in low_enough {
+      if any k in 0..side * side {
+        is_beneath(box, layout, cell + (k / side - near) * layout.columns + k % side - near)
+      } {
+        spots.push(Spot { x: moved_into(box.x, middle.x), y: moved_into(box.y, middle.y), z: 0 })
+      }
+    }
+  }
+
+  spots
+}
+
 // Returns where more of the bag could be, the percent that was seen, and whether it's cut off.
 fn survey(solid: [i16], stragglers: [Spot], scan: Scan) -> (List<Spot>, Int, Bool) {
-  (layout, belt) = (scan.layout, scan.belt)
+  layout = scan.layout
   (bag, all_blind) = bag_and_blind(solid, stragglers, scan)
-  var blind = all_blind, unseen = List<Size>(), spots = List<Spot>(), area = 0, reaches_edge = false
+  var blind = all_blind, unseen = List<Size>(), area = 0, reaches_edge = false
+  var spots = places_reached(bag, scan, 1)
   for cell, value in bag {
     if value == 0 { continue }
     area += 1
     if layout.cells_from_edge(cell) == 0 { reaches_edge = true }
     unseen.append(take_patch(edit blind, layout.columns, cell))
-    middle = layout.middle_of(cell)
-    if Int(middle.y).abs() + 80 >= 4 * belt.width - 8 * belt.clearance {
-      spots.push(Spot { ..middle, y: i16(Int(middle.y).sign() * 4 * belt.width) })
-    }
-  }
-
-  for box in belt.fixtures.filter(box => F64(box.z.low) <= F64(bag.max() else 0) / 8.0) {
-    for cell, value in bag {
-      if value != 0
-          and (any k in 0..9 {
-            is_beneath(box, layout, cell + (k / 3 - 1) * layout.columns + k % 3 - 1)
-          }) {
-        middle = layout.middle_of(cell)
-        spots.push(Spot { x: moved_into(box.x, middle.x), y: moved_into(box.y, middle.y), z: 0 })
-      }
-    }
   }
 
   for cell in 0..blind.size {
@@ -524,8 +536,8 @@ fn side(spots: [Spot]) -> List<Spot> {
   corners
 }
 
-fn roundness(heights: [i16], solid: [i16], layout: Layout, box: Bounds) -> Int {
-  var tops = List<Spot>(), seen = List<Spot>()
+fn roundness(heights: [i16], solid: [i16], layout: Layout, box: Bounds, reached: [Spot]) -> Int {
+  var tops = List<Spot>(), seen = copy reached
   for cell, top in solid {
     if top == 0 { continue }
     z = if Int(heights[cell]) - top > 96 { i16(0) } else { heights[cell] }
@@ -543,9 +555,10 @@ fn roundness(heights: [i16], solid: [i16], layout: Layout, box: Bounds) -> Int {
     )
   )
 
+  grown = box.grown(reached)
   [
-    roundness_of_view(tops, box, box.along, spot => heading.along(spot)),
-    roundness_of_view(tops, box, box.across, spot => heading.across(spot)),
+    roundness_of_view(tops, grown, grown.along, spot => heading.along(spot)),
+    roundness_of_view(tops, grown, grown.across, spot => heading.across(spot)),
     roundness_of_slices(turned, box, box.across),
     roundness_of_slices(turned.map(((x, y, z)) => (y, x, z)), box, box.along),
   ].max() else 0

@@ -3,8 +3,10 @@
 import cpu/simd512
 import sorted/numbers
 import ./boxes { Bounds, Span, Spot, ticks_per_mm }
+import ./contacts { places_reached }
 import ./grids { Grid, Run, cell_ticks }
 import ./parts { skin_ticks }
+import ./scans { Belt }
 import ./slices { roundness_of_slices }
 
 pub type Percent = Int where 0 <= it <= 100
@@ -15,12 +17,21 @@ pub type Percent = Int where 0 <= it <= 100
 // its slices are rounder than that, it's their roundness.
 //
 // `solid` has to come from `heights`, and `runs` from that.
-pub fn roundness(heights: Grid, solid: Grid, runs: [Run], box: Bounds) -> Percent {
+pub fn roundness(heights: Grid, solid: Grid, runs: [Run], box: Bounds, belt: Belt) -> Percent {
   require not runs.is_empty()
 
   // Smoothing takes the crown off a thin roll, and a slice has no box to say how high that was.
   (tops, crowned) = (tops_of(heights, solid, runs, 0), tops_of(heights, solid, runs, skin_ticks))
-  max(roundness_of_whole(tops, box), roundness_of_slices(crowned, box))
+  as_seen = max(roundness_of_whole(tops, box), roundness_of_slices(crowned, box))
+
+  // A roll looks square on a side that a mask or a box has cut off, so it's also judged as if it
+  // went on there. Coarse rays may miss its last cell.
+  reached = places_reached(solid, runs, belt, near: 2)
+  if reached.is_empty() { return as_seen }
+  max(
+    as_seen,
+    max(roundness_of_whole(tops, box.grown(reached)), roundness_of_slices(crowned + reached, box)),
+  )
 }
 
 fn roundness_of_whole(tops: [Spot], box: Bounds) -> Percent {

@@ -9,7 +9,8 @@ fn roundness_of(bag: [Solid]) -> Percent {
   fringe = fringe_of(scan.heights(), scan.belt)
   solid = solid_of(scan.heights(), scan.belt_seen(), fringe, scan.belt)
   parts = separate(scan.spots, scan.heights(), solid, solid.runs())
-  roundness(scan.heights(), solid, solid.runs(), snug.snug_box(parts.outline.hull(parts.top)))
+  box = snug.snug_box(parts.outline.hull(parts.top))
+  roundness(scan.heights(), solid, solid.runs(), box, scan.belt)
 }
 
 test "a ball is round" {

@@ -4,8 +4,8 @@
 // only sign of that is that the belt under it wasn't seen either.
 
 import cpu/simd512
-import ./boxes { Bounds, Span, Spot, ticks_per_mm }
-import ./fixtures { Fixture }
+import ./boxes { Bounds, Span, Spot }
+import ./contacts { places_reached }
 import ./grids { Grid, Layout, Run, cell_ticks }
 import ./rails { excuse_rails, rows_clear_of_black_rails }
 import ./scans { Belt, Scan }
@@ -16,8 +16,8 @@ part proofs/sight
 
 pub data Sight {
   // Where more of the bag could be: the corners of each cell where nothing was seen, in the patches
-  // that touch the bag or are near it, the ends of each stretch of a rail's face where the bag
-  // comes up to its mask, and the places in a fixture's box that it may reach.
+  // that touch the bag or are near it, and the places in a rail's mask or a fixture's box that it
+  // may reach.
   unseen: List<Spot>,
   seen_percent: Percent,
   // Whether the bag or one of those patches comes to the edge of the scanned area.
@@ -188,7 +188,7 @@ simd fn survey_map(
   patches: List<Patch> = if has_dark_bag { patches_of(bag, belt_seen, belt) } else { [] }
   var blind = blind_cells(bag, belt_seen)
   var cells = List<Size>()
-  var unseen = fixtures_reached(belt.fixtures, bag)
+  var unseen = places_reached(bag, runs, belt, near: 1)
   var reaches_edge = false
   spec at_first = blind
   for i, run in runs {
@@ -198,13 +198,9 @@ simd fn survey_map(
     take_patches_near(run, near_rows, edit blind, edit cells)
     take_patches_beside(run, edit blind, edit cells)
 
-    // The cells between a run's ends are no nearer to an edge, and reach no farther along a rail.
+    // The cells between a run's ends are no nearer to an edge.
     if layout.cells_from_edge(run.start) == 0 or layout.cells_from_edge(run.end - 1) == 0 {
       reaches_edge = true
-    }
-
-    for cell in [run.start, run.end - 1] {
-      if rail_beside(layout.middle_of(cell), belt) is some(spot) { unseen.push(spot) }
     }
   }
 
@@ -365,20 +361,6 @@ simd fn blind_cells(bag: Grid, take belt_seen: Grid) -> Grid {
   }
 
   grid
-}
-
-// The mask takes a slice off a bag that lies against a rail. If this cell is next to the mask, this
-// returns the nearest spot on the rail.
-fn rail_beside(middle: Spot, belt: Belt) -> Spot? {
-  if Int(middle.y).abs() + cell_ticks < belt.zone().belt_half_width { return none }
-  Spot { ..middle, y: i16(Int(middle.y).sign() * belt.width * ticks_per_mm / 2) }
-}
-
-// The same for the fixtures that the bag may lie against.
-fn fixtures_reached(fixtures: [Fixture], bag: Grid) -> List<Spot> {
-  var spots = List<Spot>()
-  for fixture in fixtures { fixture.add_places_reached(bag, edit spots) }
-  spots
 }
 
 inline fn add_corners(layout: Layout, cell: Size, edit spots: List<Spot>) {

@@ -5,7 +5,7 @@ set -eu
 
 out=$(mktemp -d)
 trap 'rm -rf "$out"' EXIT
-expected="855 ride, and the reports' checksum is 91672197184"
+expected="855 ride, and the reports' checksum is 94198149630"
 
 stet build bench/check_in.stet -o "$out/widest"
 stet build bench/check_in.stet --no-avx512 -o "$out/narrower"
