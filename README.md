@@ -197,8 +197,9 @@ under a wide hood or that slides along a shelf.
 ## Round bags
 A bag's `roundness` is the radius of its sharper shoulder, seen from the front or the side, as a
 share of the radius that a circle of its size would have. The body is also cut into slices 10 mm
-thick, both ways. **It's at least as round as the roundest third of those,** so a roll is still round
-with tags, grips or handles along a third of its length, wherever they sit. That misses:
+thick, both ways. **If a third of those are over 50, it's at least as round as they are.** So a roll
+is still round with tags, grips or handles along a third of its length, wherever they sit. That
+misses:
 - A roll with something on its shoulder along more than half of its length, such as a stiff strap.
 - Now and then a roll under 300 mm long, if its grips leave little but its ends bare.
 - A roll whose parts make its box more than twice as wide as it's high. That view isn't sliced.

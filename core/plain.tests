@@ -570,14 +570,14 @@ fn roundness_of_slices(tops: [(Int, Int, Int)], box: Bounds, span: Span) -> Int 
   first = tops.map(top => top.0).min() else panic("it's solid")
   var percents = List<Int>()
   for _, slice in tops.group_by(top => (top.0 - first) / 80) {
-    (left, right) = (most(slice, 1, 0), most(slice, -1, 0))
+    (left, right) = (most(slice, 1, 0) + 26, most(slice, -1, 0) + 26)
     height = most(slice, 0, 1)
     if height == 0 { continue }
     gap = min(height + left - most(slice, 1, 1), height + right - most(slice, -1, 1))
     percents.push((gap * 100_000 / (293 * max(left + right, height))).clamp(0, 100))
   }
 
-  percents.filter(least => 3 * percents.count(other => other >= least) >= percents.size).max()
+  percents.filter(least => least > 50 and 3 * percents.count(other => other >= least) >= percents.size).max()
     else 0
 }
 

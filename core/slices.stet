@@ -9,15 +9,18 @@ import ./grids { cell_ticks }
 import ./shapes { Percent, share_of_circle }
 
 // Cuts the body into slices that are a cell thick, both along its box and across it. This returns
-// the roundness that a third of the slices reach, one way or the other.
+// the roundness that a third of the slices reach, one way or the other, or else 0 if that's low.
 pub fn roundness_of_slices(tops: [Spot], box: Bounds) -> Percent {
   (cosine, sine, scale) = (box.heading.cosine, box.heading.sine, box.heading.scale)
   along = ticks_toward(tops, cosine, sine, scale)
   across = ticks_toward(tops, -sine, cosine, scale)
-  max(
+  percent = max(
     if is_flat(box.across, box.up) { 0 } else { roundest_third(slices_of(tops, along, across)) },
     if is_flat(box.along, box.up) { 0 } else { roundest_third(slices_of(tops, across, along)) },
   )
+
+  // A slice is measured roughly, and would only blunt a sharp bag's edges.
+  if percent > 50 { percent } else { 0 }
 }
 
 // No grip makes a roll look this flat, and slicing takes time.
@@ -70,7 +73,12 @@ fn roundest_third(slices: [Slice]) -> Percent {
   if in_order.is_empty() { 0 } else { in_order[2 * in_order.size / 3] }
 }
 
+// A shoulder looks squarer at the middles of its cells, since each one's highest spot is on its
+// inner side. This makes up for most of that. Any more would make a soft bag rounder than it is.
+const margin_ticks = cell_ticks / 3
+
 fn Slice.roundness(self) -> Percent {
-  gap = @top + min(-@low - @toward_low, @high - @toward_high)
-  share_of_circle(gap, max(@high - @low, @top))
+  (low, high) = (@low - margin_ticks, @high + margin_ticks)
+  gap = @top + min(-low - @toward_low, high - @toward_high)
+  share_of_circle(gap, max(high - low, @top))
 }

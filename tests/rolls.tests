@@ -173,13 +173,19 @@ test "a roll is round wherever it lies along a side" (seed: u32) {
 }
 
 // A grip that hangs right over a rail is cut off.
-test "it doesn't ride there with tags or grips either" (seed: u32) {
-  set_time_limit(120s)
+fn expect_no_ride_with_grips(seed: u32) {
   var rng = random.new(seed)
   roll = any_roll(edit rng)
   decision = inspect(any_scan_at_side(edit rng, [roll] + grips_on(edit rng, roll))).decision
   expect decision.reason is :round | :cut_off
 }
+
+test "it doesn't ride there with tags or grips either" (seed: u32) {
+  set_time_limit(120s)
+  expect_no_ride_with_grips(seed)
+}
+
+test "nor when coarse rays miss the side that faces the rail" { expect_no_ride_with_grips(4280) }
 
 test "a flat bag with soft edges still rides there" (seed: u32) {
   set_time_limit(120s)
