@@ -204,6 +204,9 @@ misses:
 - Now and then a roll under 300 mm long, if its grips leave little but its ends bare.
 - A roll whose parts make its box more than twice as wide as it's high. That view isn't sliced.
 
+A roll gets its tub as `straggler` if its tags stand out far enough to be straps, or make it 300 mm
+wide, so that its own ends may be.
+
 A rail's mask or a fixture's box takes a slice off a bag that lies against it, which makes that
 shoulder look square. So a bag that's within about 25 mm of one is **also judged as if it went on
 to the rail, or 20 mm into the box.** That misses a thin roll against a box that's over 20 mm larger

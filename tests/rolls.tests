@@ -1,9 +1,9 @@
 // Tries rolls that don't look round from the end, and soft bags that aren't rolls.
 
-import bagride { Belt, Scan, inspect }
+import bagride { Belt, Report, Scan, inspect }
 import random { Rng }
 import ../made_up { Rig, Solid, placed }
-import ./either_way { between, box_around, each_rig, expect_either_way }
+import ./either_way { between, box_around, each_rig, expect_either_way, verdicts }
 
 const suitcase = Solid { length: 700.0, width: 460.0, height: 280.0, radius: 35.0 }
 
@@ -90,11 +90,32 @@ fn any_turn_of(edit rng: Rng, bag: [Solid]) -> Scan {
   any_rig(edit rng).scan(placed(bag, degrees, 10.0 * rng.float(), 10.0 * rng.float()))
 }
 
-test "a roll is round whatever is along a third of it, and wherever that sits" (seed: u32) {
-  set_time_limit(120s)
+// A strap comes first as the reason. A part that stands well out from the roll's side may be one,
+// or may make the bag so wide that the roll's own ends are.
+fn expect_round(report: Report, roll: Solid, grips: [Solid]) {
+  stands_out = grips.any(grip => grip.y.abs() + grip.width / 2.0 > roll.radius + 25.0)
+  expect report.measurement?.findings.roundness is some(roundness) and roundness > 65
+  expect report.decision.handling == :tub
+  expect report.decision.reason == :round or (stands_out and report.decision.reason == :straggler)
+}
+
+fn expect_round_with_grips(seed: u32) {
   var rng = random.new(seed)
   roll = any_roll(edit rng)
-  expect_either_way(any_turn_of(edit rng, [roll] + grips_on(edit rng, roll)), :tub, :round)
+  grips = grips_on(edit rng, roll)
+  scan = any_turn_of(edit rng, [roll] + grips)
+  report = inspect(scan)
+  expect_round(report, roll, grips)
+  expect verdicts(scan) == [(:tub, report.decision.reason)]
+}
+
+test "a roll is round whatever is along a third of it, and wherever that sits" (seed: u32) {
+  set_time_limit(120s)
+  expect_round_with_grips(seed)
+}
+
+test "it gets a tub with tags that stand out on both sides" {
+  expect_round_with_grips(each(1671, 3000))
 }
 
 // Its edges are up to a little over half as round as a roll's.
@@ -176,8 +197,9 @@ test "a roll is round wherever it lies along a side" (seed: u32) {
 fn expect_no_ride_with_grips(seed: u32) {
   var rng = random.new(seed)
   roll = any_roll(edit rng)
-  decision = inspect(any_scan_at_side(edit rng, [roll] + grips_on(edit rng, roll))).decision
-  expect decision.reason is :round | :cut_off
+  grips = grips_on(edit rng, roll)
+  report = inspect(any_scan_at_side(edit rng, [roll] + grips))
+  if report.decision.reason is not :cut_off { expect_round(report, roll, grips) }
 }
 
 test "it doesn't ride there with tags or grips either" (seed: u32) {
