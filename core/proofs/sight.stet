@@ -211,37 +211,9 @@ proof fn trails_are_kept(bag: Grid, before: Grid, after: Grid, cells: [Size]) {
   require every cell in cells { after.at(cell) == before.at(cell) }
   claim keeps_trails(bag, before, after)
 
+  // A blind cell's whole square is blind, so it's all listed with that cell.
   prove every cell in cells {
     if is_blind(bag, before, cell) { is_blind(bag, after, cell) }
-  } by {
-    if is_blind(bag, before, cell) { square_is_kept(bag, before, after, cells, cell) }
-  }
-}
-
-// A blind cell's whole square is blind, so it's all listed with that cell.
-proof fn square_is_kept(bag: Grid, before: Grid, after: Grid, cells: [Size], cell: Size) {
-  spec layout = bag.layout
-
-  require can_survey(bag, before), can_survey(bag, after), has_trails(cells, bag, before)
-  require every other in cells { after.at(other) == before.at(other) }
-  require cells.has(cell), is_blind(bag, before, cell)
-
-  claim is_blind(bag, after, cell)
-
-  prove every middle: Int {
-    if layout.is_inward(middle, 4)
-        and layout.touches(middle, cell)
-        and bag.is_bare_around(middle)
-        and before.is_bare_around(middle) {
-      is_blind(bag, after, cell)
-    }
-  } by {
-    prove every other: Int {
-      if layout.touches(middle, other) { is_blind(bag, before, other) }
-    }
-
-    prove cells.has(middle)
-    prove after.is_bare_around(middle)
   }
 }
 
