@@ -577,8 +577,8 @@ fn roundness_of_slices(tops: [(Int, Int, Int)], box: Bounds, span: Span) -> Int 
     percents.push((gap * 100_000 / (293 * max(left + right, height))).clamp(0, 100))
   }
 
-  percents.filter(least => least > 50 and 3 * percents.count(other => other >= least) >= percents.size).max()
-    else 0
+  common = percents.filter(least => 3 * percents.count(other => other >= least) >= percents.size)
+  common.filter(percent => percent > 50).max() else 0
 }
 
 fn most(tops: [(Int, Int, Int)], sideways: Int, upward: Int) -> Int {

@@ -13,8 +13,8 @@ pub type Percent = Int where 0 <= it <= 100
 
 // Returns 100 for a body that's a circle when it's seen from the front or the side, and 0 for one
 // with a sharp upper edge in both views. It's the radius of the shoulders, as a share of the radius
-// that a circle of the body's size would have. So a flat bag with soft edges scores low. If
-// its slices are rounder than that, it's their roundness.
+// that a circle of the body's size would have. So a flat bag with soft edges scores low. If its
+// slices are rounder than that, it's their roundness.
 //
 // `solid` has to come from `heights`, and `runs` from that.
 pub fn roundness(heights: Grid, solid: Grid, runs: [Run], box: Bounds, belt: Belt) -> Percent {
