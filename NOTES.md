@@ -1,7 +1,9 @@
 # Notes
 
 ## Open questions
-None.
+- Should a rail that's only partly black be excused beside a bag? It gives no report and joins no
+  bags, but a good bag within 100 mm of a black stretch may go by hand. That stretch looks like the
+  bag's own black side hanging over the rail, and rule 2 comes first.
 
 ## Rules that must always hold
 1. The reported box, in whole millimeters, contains every point that was accepted as body.
@@ -35,8 +37,8 @@ None.
 16. Bag by bag, such a patch is an unseen area of the bag in its stretch, however far to the side
     it is. So a black case doesn't ride along with a suitcase.
 17. What's seen inside a fixture's box, to within half a millimeter, isn't body, a straggler or a
-    speck. A fixture is no bag. It doesn't join two bags or shorten a gap, except by unseen belt that
-    counts beneath an overhead box.
+    speck. A fixture is no bag. It doesn't join two bags or shorten a gap, except by unseen belt
+    that counts beneath an overhead box.
 18. An empty belt gives no reports when its fixtures and their shadows are inside the listed boxes,
     whatever the color and the width of its rails.
 
@@ -55,7 +57,7 @@ None.
 - Of two headings whose boxes have the same floor area, the smaller turn is used.
 - The root of a straggler in the air counts as body for up to about 30 mm, or 55 mm if it's 50 mm
   wide, or 12 mm on top. So may a speck within 30 mm.
-- The root of a strap that's body counts as trunk for up to about 100 mm, so its reach is that much
+- The root of a strap that's body counts as trunk for up to about 120 mm, so its reach is that much
   less than it trails. One that reaches 40 mm or less is ignored, even if `max_reach` is lower.
 - The tips of a bag's sharp corners are listed as stragglers. They lie in or just outside its box.
 - Gaps of up to two cells are filled in, unless the belt was seen in a cell and all eight around it.
@@ -110,9 +112,9 @@ None.
 - With nothing solid in the scan, the body doesn't limit how far dust raises a speck's company.
 - A dark patch is measured along and across the belt, in whole cells. 14 cells count as 150 mm, and
   a bag's start and end take in one cell more than the patch, unless that's within 50 mm of a cut.
-- For strips and bags, what's unseen in a cell that has any of a rail in it is no dark patch, and nor
-  is what's in the outermost 30 mm along a side. In the 30 mm at an end, it's one only if it goes
-  farther in or touches a body or straggler.
+- For strips and bags, what's unseen in a cell that has any of a rail in it is no dark patch, and
+  nor is what's in the outermost 30 mm along a side. In the 30 mm at an end, it's one only if it
+  goes farther in or touches a body or straggler.
 - A bag reaches an end if anything in its stretch is in the outermost 10 mm cell there, even a dark
   patch. A stretch that does is a bag if it has a straggler anywhere.
 - A dark patch under 150 mm is no bag, even at an end.

@@ -191,8 +191,8 @@ error or a panic, and so is one whose `low` isn't below its `high`.
 A box is *overhead* if its underside is more than the clearance above the belt, however tall the
 bags are. There, a bag's end, side or strap may be hidden, or be black. So **unseen belt beneath an
 overhead box still counts if it touches the bag, or is part of a dark patch that goes on outside the
-box.** That may shorten a gap, join two bags or send a good one by hand, as it does one that's partly
-under a wide hood or that slides along a shelf.
+box.** That may shorten a gap, join two bags or send a good one by hand, as it does one that's
+partly under a wide hood or that slides along a shelf.
 
 ## Round bags
 A bag's `roundness` is the radius of its sharper shoulder, seen from the front or the side, as a
@@ -220,10 +220,10 @@ height,** whether it's solid or has gaps. It stays in `body`, so it counts towar
 toward whether it fits a tub.
 
 The bag's *trunk* is the part of its body that an octagon 230 mm wide can cover, as seen from above.
-That may cross a dark patch on the lid, but the trunk's box goes no farther than one 150 mm wide gets
-without doing so. If the body reaches over 40 mm past the trunk's box, `straggler_reach` is measured
-from that box. With the default limits, straps that trail 200 mm are found, and a pocket or a grip
-that sticks out 50 mm isn't one.
+That may cross a dark patch on the lid, but the trunk's box goes no farther than one 150 mm wide
+gets without doing so. If the body reaches over 40 mm past the trunk's box, `straggler_reach` is
+measured from that box. With the default limits, straps that trail 200 mm are found, and a pocket or
+a grip that sticks out 50 mm isn't one.
 
 The lines aren't sharp: a part up to about 250 mm wide may be a strap, and so may one on a bag from
 about 240 mm wide, or the body beside a large dark patch at the lid's edge. Each 20 mm of clearance
@@ -299,6 +299,9 @@ Counting the belt's points, to tell fine rays from coarse ones, had made the run
 one core with AVX-512. **Most of that is won back, but not all:** side by side on a noisy machine,
 it took 1.05 s before counting, 1.22 s at first and 1.10 s now. On four cores, or with AVX2, it's as
 fast as it was before counting.
+
+Slicing a bag for its roundness, and the larger octagon for straps, have since added about 1% on one
+core.
 
 Those times are for `inspect`. `inspect_each` takes about 2 ms for two bags in as many points, where
 `inspect` takes about 0.3 ms for one.
@@ -389,8 +392,8 @@ cases where a rule that's only tested was seen to fail.
   it but don't touch it, the allowance for a rail's mask, and which reason is given. Tests compare
   whole measurements with those of a plain version, in core/plain.tests.
 - That the belt beneath a fixture's box is no dark patch, so that an empty belt gives no reports,
-  that a patch beneath an overhead box counts if it goes on outside, and the allowance for a bag that
-  lies against a box.
+  that a patch beneath an overhead box counts if it goes on outside, and the allowance for a bag
+  that lies against a box.
 - That black rails are no dark patch.
 - Bag by bag, which dark patches are large enough to be a bag, and that one counts against the bag
   beside it.

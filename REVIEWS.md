@@ -152,3 +152,7 @@ README.md, NOTES.md or the ticket allows each of these. I tried them, and each c
   stands 60 high gets a tub as `round`, with a roundness of 68. That's more than the rolls in bug 1.
 - **May a caller add the same frames again?** With `Rig {}`, a suitcase rides if each frame is added
   once or twice. Added three times, its dust is taken for stragglers, and it never rode in 20 seeds.
+
+## Since then
+The first review's bugs 1 and 2 are fixed, and so are the second's 1, 2 and 4. The first's bug 3 and
+the second's 3 and 5 are still open.
