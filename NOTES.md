@@ -1,46 +1,41 @@
 # Notes
 
-## Open questions
-- Should a rail that's only partly black be excused beside a bag? It gives no report and joins no
-  bags, but a good bag within 100 mm of a black stretch may go by hand. That stretch looks like the
-  bag's own black side hanging over the rail, and rule 2 comes first.
-
 ## Rules that must always hold
+README.md explains the words, and its limits say where the package is known to fall short of these.
+
 1. The reported box, in whole millimeters, contains every point that was accepted as body.
-2. An oversized bag is never sent directly onto the belt, even if what sticks out is thin.
-3. A bag that's too poorly seen is never sent directly onto the belt. It's well seen only if the
-   belt was seen all around it, since a part that returns no light looks like no bag at all. The
-   belt that a fixture hides, straight beneath its box, needn't be seen. But unseen belt beneath an
-   overhead box counts against any bag that touches it, however tall.
-4. The order of the points never changes the decision.
-5. A round bag, or one with a trailing strap, is never sent directly onto the belt. On a bag that's
+2. Each point that `add` keeps ends as body, a straggler or a counted speck.
+3. The order of the points never changes a decision, or the place of a bag in a stream.
+4. An oversized bag never rides, even if what sticks out is thin, and however noisy or fine the
+   sensors are. If coarse sensors saw in clean air that it's oversized, no close-up of its lid lets
+   it ride.
+5. A bag that's too poorly seen never rides. It's well seen only if the belt was seen all around it,
+   since a part that returns no light looks like no bag at all. The belt that a fixture hides,
+   straight beneath its box, needn't be seen. But unseen belt beneath an overhead box counts against
+   any bag that touches it, however tall.
+6. A bag with a trailing strap never rides, however noisy or fine the sensors are. On a bag that's
    at least 300 mm wide, that goes for a strap up to 120 mm wide, or several whose widths add up to
-   that and that span 200 mm or less. A roll is round with any tags, grips or handles that run along
-   a third of its length or less. It's round against a rail or a fixture too, for clearances up to
-   20 mm and boxes up to 20 mm larger than their fixtures.
-6. A bag is only sent to a tub that its body fits in.
-7. An ordinary suitcase that's seen well rides the belt, whichever way it's turned, and under any
-   noise that the clearance covers.
-8. Each point that `add` keeps ends as body, a straggler or a counted speck.
-9. An oversized bag, or one with a trailing strap, never rides because the sensors are noisy or
-   fine.
-10. Under rays 5 mm apart or less, a speck alone never sends a bag by hand as `partly_unseen`.
-11. A bag that coarse sensors saw to be oversized, in clean air, never rides, whatever close-up of
-    its lid is added.
-12. Bag by bag, rules 1 to 11 hold for each bag on its own side of the cuts, except that a good one
-    may wait. The order of the points never changes any report's decision or place.
-13. No bag is sent onto the belt less than `min_gap` behind the one ahead.
-14. Nothing is split without a clear strip between its parts, and nothing but specks goes
+   that and that span 200 mm or less.
+7. A round bag never rides. A roll is round with any tags, grips or handles that run along a third
+   of its length or less. It's round against a rail or a fixture too, for clearances up to 20 mm and
+   boxes up to 20 mm larger than their fixtures.
+8. A bag is only sent to a tub that its body fits in.
+9. An ordinary suitcase that's seen well rides, whichever way it's turned, and under any noise that
+   the clearance covers. Under rays 5 mm apart or less, a speck alone never sends any bag by hand as
+   `partly_unseen`.
+10. Bag by bag, the rules above hold for each bag on its own side of the cuts, except that a good
+    one may wait. No bag rides less than `min_gap` behind the one ahead.
+11. Nothing is split without a clear strip between its parts, and nothing but specks goes
     unreported.
-15. A scan with one bag, clear of both ends, gets the same decision and measurement either way,
-    unless it has a dark patch that's large enough to be a bag. `inspect` never says `wait`.
-16. Bag by bag, such a patch is an unseen area of the bag in its stretch, however far to the side
-    it is. So a black case doesn't ride along with a suitcase.
-17. What's seen inside a fixture's box, to within half a millimeter, isn't body, a straggler or a
-    speck. A fixture is no bag. It doesn't join two bags or shorten a gap, except by unseen belt
-    that counts beneath an overhead box.
-18. An empty belt gives no reports when its fixtures and their shadows are inside the listed boxes,
-    whatever the color and the width of its rails.
+12. A scan with one bag, clear of both ends, gets the same decision and measurement from both
+    inspections, unless it has a dark patch that's large enough to be a bag. Bag by bag, such a
+    patch is an unseen area of the bag in its stretch, however far to the side it is. So a black
+    case doesn't ride along with a suitcase. `inspect` never says `wait`.
+13. A fixture is no bag. What's seen inside its box, to within half a millimeter, isn't body, a
+    straggler or a speck. So an empty belt gives no reports when its fixtures and their shadows are
+    inside the listed boxes, whatever the color and the width of its rails.
+14. A fixture doesn't join two bags or shorten a gap, except by unseen belt that counts beneath an
+    overhead box, or by an overhead fixture's shadow outside its box.
 
 ## Other rules
 - A short strap in the air may be taken for a grip, within the limit that README.md gives.
@@ -80,8 +75,9 @@
   straggler counts as round.
 - An unseen patch that doesn't touch the bag counts only if it comes within 100 mm of it, along and
   across the belt, somewhere that's 30 mm or more inside the scanned area, and isn't on a black rail
-  or within two cells of one. Rule 16 is the exception.
+  or within two cells of one. Rule 12 is the exception.
 - A rail is black if fewer than 10 of the cells along its middle were seen, on the bag's own side.
+  One that's only partly black isn't excused beside a bag, so a good bag near it may go by hand.
 - Under coarse rays, a speck within 40 mm of the overall box counts toward the possible size, unless
   there are 50 or more farther off. Those in the fringe count for neither. So there, if `max_reach`
   is 40 or less, one speck can make a bag `partly_unseen`.
