@@ -1,12 +1,13 @@
 import ./made_up { Rig, Solid, placed }
+import ./tests/helpers/scenes { identity_pose }
+import ./tests/helpers/verdicts { verdict_of }
 
 const suitcase = Solid { length: 650.0, width: 430.0, height: 260.0, radius: 35.0 }
 const strap = Solid { length: 350.0, width: 30.0, height: 12.0, x: 480.0 }
 const ball = Solid { length: 350.0, width: 350.0, height: 350.0, radius: 175.0 }
 
 fn verdict(bag: [Solid], rig: Rig = Rig {}) -> (Handling, Reason) {
-  decision = inspect(rig.scan(bag)).decision
-  (decision.handling, decision.reason)
+  verdict_of(inspect(rig.scan(bag)).decision)
 }
 
 // The verdict at each of a few headings.
@@ -168,14 +169,12 @@ fn sheet(x: (Int, Int), y: (Int, Int), z: Int, spacing: Int) -> List<Point> {
 
 fn report_on(batches: [List<Point>]) -> Report {
   var scan = Scan()
-  pose = Pose([[1.0, 0.0, 0.0], [0.0, 1.0, 0.0], [0.0, 0.0, 1.0]], [0.0, 0.0, 0.0])
-  for points in batches { scan.add(pose, points) }
+  for points in batches { scan.add(identity_pose(), points) }
   inspect(scan)
 }
 
 fn verdict_on(batches: [List<Point>]) -> (Handling, Reason) {
-  decision = report_on(batches).decision
-  (decision.handling, decision.reason)
+  verdict_of(report_on(batches).decision)
 }
 
 fn lid(spacing: Int) -> List<Point> { sheet((-300, 300), (-200, 200), 250, spacing) }

@@ -1,9 +1,10 @@
-import ./poses { Point, Pose }
+import ../tests/helpers/scenes { identity_pose }
+import ./poses { Point }
 
 // The fringe of a scan that has these points, in the belt's frame.
 fn fringe_for(points: [Point], belt: Belt = Belt {}) -> Fringe {
   var scan = Scan(belt)
-  scan.add(Pose([[1.0, 0.0, 0.0], [0.0, 1.0, 0.0], [0.0, 0.0, 1.0]], [0.0, 0.0, 0.0]), points)
+  scan.add(identity_pose(), points)
   fringe_of(scan.heights(), belt)
 }
 

@@ -1,7 +1,9 @@
-import random { Rng }
+import random
 import ../made_up { Camera, Frame, Rig, Solid, placed }
+import ../tests/helpers/draws { between }
+import ../tests/helpers/scenes { identity_pose }
 import ./plain
-import ./poses { Point, Pose }
+import ./poses { Point }
 import ./scans { Belt }
 
 fn expect_plain_answer(belt: Belt, frames: [Frame]) {
@@ -19,8 +21,6 @@ fn expect_plain_answer(belt: Belt, frames: [Frame]) {
   expect bag?.possible_box == plain_bag?.possible_box
   expect bag?.speck_count == plain_bag?.speck_count
 }
-
-fn between(edit rng: Rng, low: F64, high: F64) -> F64 { low + rng.float() * (high - low) }
 
 test "a bag under four VGA cameras gets the plain version's answer" {
   set_time_limit(120s)
@@ -106,6 +106,5 @@ test "slabs on any small belt get the plain version's answers" (seed: u32) {
   }
 
   if rng.chance(0.3) { rng.shuffle(edit points) }
-  pose = Pose([[1.0, 0.0, 0.0], [0.0, 1.0, 0.0], [0.0, 0.0, 1.0]], [0.0, 0.0, 0.0])
-  expect_plain_answer(belt, [Frame { pose, points }])
+  expect_plain_answer(belt, [Frame { pose: identity_pose(), points }])
 }

@@ -1,4 +1,5 @@
 import random
+import ../tests/helpers/scenes { identity_pose }
 import ./boxes { Span }
 import ./plain
 
@@ -89,7 +90,6 @@ fn expect_plain_scan(scan: Scan, pose: Pose, points: [Point]) {
   expect scan.heights().cells == plain_scan.heights()
 }
 
-// The sensor's frame is the belt's, so these points are exactly where they're put.
 test "points at and beside half a tick are rounded alike, at each limit and each cell's edge" {
   belt = each(
     Belt { length: 8000, width: 7000, rail_width: 500, ceiling: 4000 },
@@ -105,7 +105,7 @@ test "points at and beside half a tick are rounded alike, at each limit and each
     )
     + [zone.ceiling, zone.rail_top, zone.clearance, -zone.clearance].map(n => Int(n))
 
-  pose = Pose([[1.0, 0.0, 0.0], [0.0, 1.0, 0.0], [0.0, 0.0, 1.0]], [0.0, 0.0, 0.0])
+  pose = identity_pose()
   for (half, toward) in [
     (-0.5, -1e9),
     (-0.5, 0.0),

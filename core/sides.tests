@@ -1,4 +1,5 @@
-import ../made_up { Rig, Solid }
+import ../made_up { Solid }
+import ../tests/helpers/scenes { fine_rig }
 import ./measurements { measure }
 import ./scans
 
@@ -11,12 +12,11 @@ test "a cell is on the side that has its middle" (a: i16, b: i16) {
   }
 }
 
-const rig = Rig { spacing: 5.0, dust: 0.0 }
 const parcel = Solid { length: 300.0, width: 200.0, height: 20.0, x: 200.0 }
 
 test "a neighbor's height and shadow don't count on the other side of a cut, which isn't an end" {
   neighbor = Solid { length: 500.0, width: 400.0, height: 300.0, x: -280.0 }
-  scan = rig.scan([parcel, Solid { ..neighbor, is_dark: each(false, true) }])
+  scan = fine_rig.scan([parcel, Solid { ..neighbor, is_dark: each(false, true) }])
   side = Side { rear: 80 }
   found = measure(scans.within(scan, side), side)?.findings else panic("it's solid by itself")
   expect 300 <= found.body.length <= found.overall.length <= 305 and found.overall.height <= 25
@@ -24,7 +24,7 @@ test "a neighbor's height and shadow don't count on the other side of a cut, whi
 }
 
 test "its own dark part still does" {
-  scan = rig.scan([parcel, Solid { ..parcel, x: 500.0, is_dark: true }])
+  scan = fine_rig.scan([parcel, Solid { ..parcel, x: 500.0, is_dark: true }])
   side = Side { rear: 0 }
   expect measure(scans.within(scan, side), side)?.findings.unseen_reach is some(reach)
     and reach >= 290

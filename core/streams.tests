@@ -1,9 +1,11 @@
 import random { Rng }
 import ../made_up { Frame, Rig, Solid }
+import ../tests/helpers/draws { between }
+import ../tests/helpers/scenes { black_rails, identity_pose }
 import ./fixtures { Fixture }
 import ./plain
 import ./plain_streams
-import ./poses { Point, Pose }
+import ./poses { Point }
 
 fn expect_plain_bags(belt: Belt, frames: [Frame]) {
   var scan = Scan(belt), plain_scan = plain.Scan(belt)
@@ -24,8 +26,6 @@ fn expect_plain_bags(belt: Belt, frames: [Frame]) {
     expect found?.speck_count == expected?.speck_count
   }
 }
-
-fn between(edit rng: Rng, low: F64, high: F64) -> F64 { low + rng.float() * (high - low) }
 
 fn odd_block(edit rng: Rng, belt_length: Int) -> Solid {
   Solid {
@@ -92,14 +92,8 @@ test "so do streams between rails of any width, which may be black" (seed: u32) 
   var rng = random.new(seed)
   belt = Belt { length: 1000, width: 400 + rng.below(200), rail_width: rng.below(80) }
   var scene = List.filled_by(rng.below(4), _ => odd_block(edit rng, belt.length))
-  for way in [1.0, -1.0] {
-    scene.push(Solid {
-      length: between(edit rng, 200.0, 3000.0),
-      width: F64(belt.rail_width + 1),
-      height: 101.0,
-      y: way * F64(belt.width + belt.rail_width) / 2.0,
-      is_dark: true,
-    })
+  for rail in black_rails(belt) {
+    scene.push(Solid { ..rail, length: between(edit rng, 200.0, 3000.0) })
   }
 
   rig = Rig { belt, seed, spacing: between(edit rng, 8.0, 25.0), dust: 0.0 }
@@ -138,6 +132,5 @@ test "so do slabs, cords and holes on a lattice" (seed: u32) {
     points.push(Point { x: F32(5 * rng.below(200) - 500), y: 0.0, z: F32(300 + rng.below(700)) })
   }
 
-  pose = Pose([[1.0, 0.0, 0.0], [0.0, 1.0, 0.0], [0.0, 0.0, 1.0]], [0.0, 0.0, 0.0])
-  expect_plain_bags(belt, [Frame { pose, points }])
+  expect_plain_bags(belt, [Frame { pose: identity_pose(), points }])
 }

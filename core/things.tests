@@ -1,6 +1,6 @@
 import ../made_up { Rig, Solid }
+import ../tests/helpers/scenes { black_rails, fine_rig }
 
-const rig = Rig { spacing: 5.0, dust: 0.0 }
 const block = Solid { length: 300.0, width: 200.0, height: 200.0 }
 
 // Where the things of a kind start and end, taken together.
@@ -16,7 +16,7 @@ test "a spot's span has a tick to spare, as a box does" (spot: Spot) {
 
 test "an empty belt shows nothing, under coarse rays, in noise or in dust" {
   sensors = each(
-    rig,
+    fine_rig,
     Rig { spacing: 20.0, belt: Belt { length: 1601, width: 1001 } },
     Rig { spacing: 2.7, noise: 2.0 },
     Rig { spacing: 3.0, dust: 0.001 },
@@ -26,12 +26,11 @@ test "an empty belt shows nothing, under coarse rays, in noise or in dust" {
 }
 
 test "black rails are no dark patch" {
-  rail = Solid { length: 2000.0, width: 31.0, height: 101.0, y: 515.0, is_dark: true }
-  expect things_in(rig.scan([rail, Solid { ..rail, y: -515.0 }])) == []
+  expect things_in(fine_rig.scan(black_rails(fine_rig.belt))) == []
 }
 
 test "a flat parcel is solid, though something higher is in view" {
-  scan = rig.scan([Solid { ..block, x: -400.0 }, Solid { ..block, height: 20.0, x: 400.0 }])
+  scan = fine_rig.scan([Solid { ..block, x: -400.0 }, Solid { ..block, height: 20.0, x: 400.0 }])
   expect place_of(:solid, scan) is some((low, high)) and -553 <= low <= -550 and 550 <= high <= 553
 }
 
@@ -43,12 +42,12 @@ test "a dark patch is large if it's 150 mm both ways, wherever it lies" {
   )
 
   at = each(0.0, 2.0, 5.0)
-  scan = rig.scan([Solid { length, width, height: 100.0, x: at, y: at, is_dark: true }])
+  scan = fine_rig.scan([Solid { length, width, height: 100.0, x: at, y: at, is_dark: true }])
   expect things_in(scan).map(thing => thing.kind) == [kind]
 }
 
 test "a thing in an outermost cell goes up to that end" {
-  odd = Rig { ..rig, belt: Belt { length: 1605 } }
+  odd = Rig { ..fine_rig, belt: Belt { length: 1605 } }
   expect place_of(:straggler, odd.scan([Solid { ..block, x: -920.0 }])) is some((-803, _))
   expect place_of(:straggler, odd.scan([Solid { ..block, x: 920.0 }])) is some((_, 803))
 }

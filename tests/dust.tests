@@ -2,6 +2,7 @@
 
 import bagride { Limits, Scan, inspect }
 import ../made_up { Rig, Solid }
+import ./helpers/scenes { suitcase }
 
 const fine = Rig { spacing: 5.0 }
 const carton = Solid { length: 600.0, width: 500.0, height: 480.0 }
@@ -20,7 +21,6 @@ test "so it does under four VGA cameras" {
 }
 
 test "a suitcase rides in light dust, at a site that allows a reach of only 30 mm" {
-  suitcase = Solid { length: 700.0, width: 460.0, height: 280.0, radius: 35.0 }
   scan = Rig { ..fine, seed: each(0..100) }.scan([suitcase])
   expect inspect(scan, Limits { max_reach: 30 }).decision.reason == :fits
 }

@@ -1,32 +1,30 @@
 // Tries belts that have fixtures in view.
 
-import bagride { Belt, Fixture, Handling, Point, Pose, Reason, Scan, Span, inspect, inspect_each }
+import bagride { Belt, Fixture, Handling, Point, Reason, Scan, Span, inspect, inspect_each }
 import random
 import sim
 import tasks
 import ../made_up { Rig, Solid, placed }
-import ./either_way {
-  between, box_around, each_rig, expect_either_way, pair_side_by_side, span_around, verdicts,
+import ./helpers/draws { between }
+import ./helpers/scenes {
+  box_around, cabin, each_rig, fine_rig, guide, identity_pose, pair_side_by_side, roll_of,
+  span_around, suitcase,
 }
+import ./helpers/verdicts { expect_either_way, is_about, verdicts }
 
 const bracket = Solid { length: 60.0, width: 80.0, height: 60.0, x: 600.0, y: 480.0, lift: 100.0 }
-const guide = Solid { length: 500.0, width: 50.0, height: 150.0, y: -475.0 }
 const bar = Solid { length: 40.0, width: 1060.0, height: 40.0, lift: 750.0 }
 
-const cabin = Solid { length: 550.0, width: 380.0, height: 220.0, radius: 30.0 }
-const suitcase = Solid { length: 700.0, width: 460.0, height: 280.0, radius: 35.0 }
-const roll = Solid { length: 500.0, width: 300.0, height: 300.0, radius: 150.0 }
+const roll = roll_of(500.0, 300.0)
 
 fn rig_with(fixtures: [Fixture]) -> Rig {
-  Rig { belt: Belt { fixtures: copy fixtures }, spacing: 5.0, dust: 0.0 }
+  Rig { ..fine_rig, belt: Belt { fixtures: copy fixtures } }
 }
 
 // Each of the fixtures is listed.
 fn scan_of(fixtures: [Solid], bags: [Solid]) -> Scan {
   rig_with(fixtures.map(block => box_around(block))).scan(fixtures + bags)
 }
-
-fn is_about(measured: Int?, mm: Int) -> Bool { measured is some(n) and (n - mm).abs() <= 10 }
 
 fn expect_suitcase_rides(scan: Scan) {
   expect_either_way(scan, :belt, :fits)
@@ -269,7 +267,7 @@ test "a thin guide's box doesn't make fine rays look coarse, so a speck is still
   }
 
   var scan = Scan(Belt { fixtures: [box] })
-  scan.add(Pose([[1.0, 0.0, 0.0], [0.0, 1.0, 0.0], [0.0, 0.0, 1.0]], [0.0, 0.0, 0.0]), points)
+  scan.add(identity_pose(), points)
   expect_either_way(scan, :belt, :fits)
 }
 

@@ -1,9 +1,9 @@
 // Tries bags under sensors whose noise is as much as the belt's clearance covers.
 
-import bagride { Belt, Decision, Report, inspect }
+import bagride { Belt, Decision, inspect }
 import ../made_up { Rig, Solid, placed }
+import ./helpers/scenes { suitcase }
 
-const suitcase = Solid { length: 700.0, width: 460.0, height: 280.0, radius: 35.0 }
 const noisy = Rig { spacing: 2.7, noise: 2.0, dust: 0.0 }
 
 test "a plain suitcase rides under fine sensors with 2 mm of noise" {

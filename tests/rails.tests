@@ -3,21 +3,9 @@
 import bagride { Belt, Fixture, Scan, Span, inspect }
 import random { Rng }
 import ../made_up { Rig, Solid }
-import ./either_way { between, each_rig, expect_either_way, pair_side_by_side, verdicts }
-
-const cabin = Solid { length: 550.0, width: 380.0, height: 220.0, radius: 30.0 }
-const suitcase = Solid { length: 700.0, width: 460.0, height: 280.0, radius: 35.0 }
-
-// A dark block over each rail.
-fn black_rails(belt: Belt) -> List<Solid> {
-  [1.0, -1.0].map(way => Solid {
-    length: 4000.0,
-    width: F64(belt.rail_width + 1),
-    height: F64(belt.rail_height + 1),
-    y: way * F64(belt.width + belt.rail_width) / 2.0,
-    is_dark: true,
-  })
-}
+import ./helpers/draws { between, clean_rig }
+import ./helpers/scenes { black_rails, cabin, each_rig, fine_rig, pair_side_by_side, suitcase }
+import ./helpers/verdicts { expect_either_way, verdicts }
 
 fn each_scan_of(bags: [Solid]) -> Scan {
   belt = each(Belt { rail_width: 40 }, Belt { width: 991 })
@@ -39,8 +27,7 @@ test "a black case between them still counts" {
   expect verdicts(each_scan_of(pair_side_by_side)) == [(:by_hand, :partly_unseen)]
 }
 
-// With more noise, the belt's points would now and then make a straggler.
-fn any_rig(edit rng: Rng) -> Rig {
+fn rig_with_any_rails(edit rng: Rng) -> Rig {
   belt = Belt {
     length: 1500 + rng.below(20),
     width: 700 + rng.below(400),
@@ -48,13 +35,12 @@ fn any_rig(edit rng: Rng) -> Rig {
     rail_height: rng.below(150),
   }
 
-  spacing = between(edit rng, 8.0, 20.0)
-  Rig { belt, seed: rng.below(1 << 32), spacing, noise: between(edit rng, 0.0, 1.2), dust: 0.0 }
+  clean_rig(edit rng, belt, finest: 8.0)
 }
 
 test "an empty belt gives no reports, whichever stretches of its rails are black" (seed: u32) {
   set_time_limit(120s)
-  var rng = random.new(seed), rig = any_rig(edit rng), scene = black_rails(rig.belt)
+  var rng = random.new(seed), rig = rig_with_any_rails(edit rng), scene = black_rails(rig.belt)
   for edit rail in scene {
     if rng.chance(0.3) {
       (rail.length, rail.x) = (between(edit rng, 50.0, 1500.0), 200.0)
@@ -82,7 +68,7 @@ test "bags that are 40 mm or more from the rails get the same answers if those a
 ) {
   set_time_limit(120s)
   var rng = random.new(seed)
-  rig = any_rig(edit rng)
+  rig = rig_with_any_rails(edit rng)
   bags = [400.0, -400.0].map(
     x => near_rail(
       edit rng,
@@ -102,7 +88,7 @@ test "bags that are 40 mm or more from the rails get the same answers if those a
 test "a black case that lies against a black rail is still a bag" (seed: u32) {
   set_time_limit(120s)
   var rng = random.new(seed)
-  rig = any_rig(edit rng)
+  rig = rig_with_any_rails(edit rng)
 
   // What's in the outermost 30 mm doesn't count, however narrow the rail is.
   width = F64(150 + max(30 - rig.belt.rail_width, 0))
@@ -114,6 +100,6 @@ test "a black case that lies against a black rail is still a bag" (seed: u32) {
 
 test "a black side that overhangs a wide, lit rail still counts, though the belt is seen under it" {
   side = Solid { length: 600.0, width: 250.0, height: 100.0, y: 570.0, lift: 180.0, is_dark: true }
-  rig = Rig { belt: Belt { rail_width: 250 }, spacing: 5.0, dust: 0.0 }
+  rig = Rig { ..fine_rig, belt: Belt { rail_width: 250 } }
   expect_either_way(rig.scan([Solid { ..suitcase, y: 220.0 }, side]), :by_hand, :partly_unseen)
 }

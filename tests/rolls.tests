@@ -3,13 +3,9 @@
 import bagride { Belt, Report, Scan, inspect }
 import random { Rng }
 import ../made_up { Rig, Solid, placed }
-import ./either_way { between, box_around, each_rig, expect_either_way, verdicts }
-
-const suitcase = Solid { length: 700.0, width: 460.0, height: 280.0, radius: 35.0 }
-
-fn roll_of(length: F64, diameter: F64) -> Solid {
-  Solid { length, width: diameter, height: diameter, radius: diameter / 2.0 }
-}
+import ./helpers/draws { between, clean_rig }
+import ./helpers/scenes { box_around, each_rig, guide, roll_of, suitcase }
+import ./helpers/verdicts { expect_either_way, verdicts }
 
 fn each_turn_of(bag: [Solid]) -> Scan {
   rig = each_rig()
@@ -75,19 +71,10 @@ fn any_roll(edit rng: Rng) -> Solid {
   roll_of(between(edit rng, max(diameter, 300.0), 700.0), diameter)
 }
 
-// With more noise, the belt's points would now and then make a straggler.
-fn any_rig(edit rng: Rng) -> Rig {
-  Rig {
-    seed: rng.below(1 << 32),
-    spacing: 5.0 + 15.0 * rng.float().powi(2),
-    noise: between(edit rng, 0.0, 1.2),
-    dust: 0.0,
-  }
-}
-
 fn any_turn_of(edit rng: Rng, bag: [Solid]) -> Scan {
   degrees = if rng.chance(0.3) { 0.0 } else { 360.0 * rng.float() }
-  any_rig(edit rng).scan(placed(bag, degrees, 10.0 * rng.float(), 10.0 * rng.float()))
+  clean_rig(edit rng, Belt {}, skew: 2)
+    .scan(placed(bag, degrees, 10.0 * rng.float(), 10.0 * rng.float()))
 }
 
 // A strap comes first as the reason. A part that stands well out from the roll's side may be one,
@@ -137,8 +124,6 @@ test "a flat bag with soft edges rides, with a tag on its shoulder or without" (
 
 // Against a guide or a rail.
 
-const guide = Solid { length: 500.0, width: 50.0, height: 150.0, y: -475.0 }
-
 // Returns one of 50 scans of the bag against the guide.
 fn each_scan_beside_guide(bag: Solid, spacing: F64, clearance: Int, margin: Int) -> Scan {
   belt = Belt { clearance, fixtures: [box_around(guide, margin)] }
@@ -163,7 +148,7 @@ test "a suitcase that slides along the guide rides" {
 
 // Scans a bag whose first solid touches a guide or a rail, or is up to 50 mm from it.
 fn any_scan_at_side(edit rng: Rng, bag: [Solid]) -> Scan {
-  var rig = any_rig(edit rng), scene = List<Solid>()
+  var rig = clean_rig(edit rng, Belt {}, skew: 2), scene = List<Solid>()
   rig.belt = Belt {
     width: 990 + rng.below(20),
     rail_height: 50 + rng.below(200),

@@ -4,8 +4,8 @@ import bagride { BagReport, Belt, Limits, Point, Pose, Reason, Report, Scan, ins
 import random { Rng }
 import ../core/things { things_in }
 import ../made_up { Rig, Solid, placed }
-
-fn between(edit rng: Rng, low: F64, high: F64) -> F64 { low + rng.float() * (high - low) }
+import ./helpers/draws { between, clean_rig }
+import ./helpers/scenes { cabin, identity_pose }
 
 fn block(edit rng: Rng, least: [F64; 3], most: [F64; 3]) -> Solid {
   Solid {
@@ -557,7 +557,7 @@ test "no noise lets a strap or an oversized bag ride, even if the clearance is t
 
 test "any points on any belt get a report" (belt: Belt, points: List<Point>, seed: u32) {
   var rng = random.new(seed), scan = Scan(belt)
-  pose = Pose([[1.0, 0.0, 0.0], [0.0, 1.0, 0.0], [0.0, 0.0, 1.0]], [0.0, 0.0, 0.0])
+  pose = identity_pose()
   scan.add(pose, points)
 
   // A lump in a corner of the scanned space.
@@ -666,16 +666,7 @@ fn pair_apart(edit rng: Rng, gap: F64) -> List<Solid> {
   [block_from(edit rng, x + gap / 2.0, 1.0), block_from(edit rng, x - gap / 2.0, -1.0)]
 }
 
-// With more noise, the belt's points would now and then make a straggler in the strip.
-fn clean_rig(edit rng: Rng, coarsest: F64) -> Rig {
-  Rig {
-    belt: Belt { length: 1300 + rng.below(100) },
-    seed: rng.below(1 << 32),
-    spacing: between(edit rng, 5.0, coarsest),
-    noise: between(edit rng, 0.0, 1.2),
-    dust: 0.0,
-  }
-}
+fn short_belt(edit rng: Rng) -> Belt { Belt { length: 1300 + rng.below(100) } }
 
 test "a black case doesn't ride along with a bag, however far to the side it is" (seed: u32) {
   set_time_limit(120s)
@@ -684,14 +675,15 @@ test "a black case doesn't ride along with a bag, however far to the side it is"
   lit = Solid { ..block(edit rng, [450.0, 300.0, 150.0], [600.0, 400.0, 300.0]), y: way * -280.0 }
   black = block(edit rng, [200.0, 200.0, 80.0], [400.0, 300.0, 300.0])
   y = way * between(edit rng, 80.0, 340.0)
-  scan = clean_rig(edit rng, 20.0).scan([lit, Solid { ..black, x, y, is_dark: true }])
+  scan =
+    clean_rig(edit rng, short_belt(edit rng)).scan([lit, Solid { ..black, x, y, is_dark: true }])
   expect inspect_each(scan).map(bag => bag.decision.handling) == [:by_hand]
 }
 
 test "a strip of 130 mm divides two bags, lit or dark" (seed: u32) {
   set_time_limit(120s)
   var rng = random.new(seed), pair = pair_apart(edit rng, 130.0)
-  rig = clean_rig(edit rng, 20.0)
+  rig = clean_rig(edit rng, short_belt(edit rng))
 
   // If rays can miss a whole cell, a dark block's patch may reach past it by their spacing.
   if rig.spacing > 12.0 {
@@ -712,14 +704,14 @@ test "one under 100 mm doesn't" (seed: u32) {
     if solid.is_dark { solid.length += 2.0 * 12.0 }
   }
 
-  expect inspect_each(clean_rig(edit rng, 20.0).scan(pair)).size == 1
+  expect inspect_each(clean_rig(edit rng, short_belt(edit rng)).scan(pair)).size == 1
 }
 
 test "no bag rides that's really under 295 mm behind another, lit or dark" (seed: u32) {
   set_time_limit(120s)
   var rng = random.new(seed)
   pair = pair_apart(edit rng, 295.0 - 165.0 * rng.float().powi(3))
-  reports = inspect_each(clean_rig(edit rng, 12.0).scan(pair))
+  reports = inspect_each(clean_rig(edit rng, short_belt(edit rng), coarsest: 12.0).scan(pair))
   expect reports.size == 2 and reports[1].decision.handling != :belt
 }
 
@@ -728,7 +720,7 @@ test "as a good bag passes, it's arriving, then rides, and then is leaving" {
   rig = each(Rig {}, Rig { spacing: 20.0, belt: Belt { length: 1601, width: 1001 } })
   var reasons = List<Reason>()
   for x in -1040..=1040 by 4 {
-    case = Solid { length: 550.0, width: 380.0, height: 300.0, radius: 30.0, x: F64(x) }
+    case = Solid { ..cabin, height: 300.0, x: F64(x) }
     reports = inspect_each(Rig { ..rig, seed: x }.scan([case]))
     expect reports.size == 1
     reasons.push(reports[0].decision.reason)
@@ -779,7 +771,7 @@ test "an oversized, round, trailing or partly dark bag doesn't ride in a stream"
 
 test "any points on any belt get reports that are apart" (belt: Belt, odd: List<Point>, seed: u32) {
   var rng = random.new(seed), scan = Scan(belt)
-  pose = Pose([[1.0, 0.0, 0.0], [0.0, 1.0, 0.0], [0.0, 0.0, 1.0]], [0.0, 0.0, 0.0])
+  pose = identity_pose()
   scan.add(pose, odd)
 
   // The belt is seen right across, in a few bands.

@@ -2,7 +2,8 @@
 
 import bagride { Decision, Dimensions, Limits, Report, inspect }
 import ../made_up { Rig, Solid, placed }
-import ./either_way { each_rig, expect_either_way }
+import ./helpers/scenes { each_rig, suitcase }
+import ./helpers/verdicts { expect_either_way }
 
 const backpack = Solid { length: 520.0, width: 340.0, height: 230.0, radius: 60.0 }
 const hip_belt = Solid { length: 260.0, width: 120.0, height: 12.0, x: 330.0, lift: 100.0 }
@@ -67,7 +68,6 @@ test "a guitar case's neck still makes it too long" {
 test "a backpack with no strap rides" { expect each_report([backpack]).decision.handling == :belt }
 
 test "so does a suitcase with a pocket" {
-  suitcase = Solid { length: 700.0, width: 460.0, height: 280.0, radius: 35.0 }
   pocket = Solid { length: 80.0, width: 120.0, height: 120.0, x: 350.0, lift: 80.0 }
   expect each_report([suitcase, pocket]).decision.handling == :belt
 }

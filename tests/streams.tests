@@ -1,43 +1,28 @@
 // Tries bags that follow one another.
 
-import bagride {
-  BagReport, Belt, Handling, Limits, Point, Pose, Reason, Scan, inspect, inspect_each,
-}
+import bagride { Belt, Handling, Limits, Point, Reason, Scan, inspect, inspect_each }
 import ../made_up { Rig, Solid }
+import ./helpers/scenes { cabin, fine_rig, identity_pose, pair_side_by_side, roll_of, suitcase }
+import ./helpers/verdicts { is_about, verdicts }
 
-const rig = Rig { spacing: 5.0, dust: 0.0 }
-const long_rig = Rig { ..rig, belt: Belt { length: 3000 } }
+const long_rig = Rig { ..fine_rig, belt: Belt { length: 3000 } }
 
-fn cabin(x: F64) -> Solid {
-  Solid { length: 550.0, width: 380.0, height: 220.0, radius: 30.0, x }
-}
+fn cabin_at(x: F64) -> Solid { Solid { ..cabin, x } }
 
-fn suitcase(x: F64) -> Solid {
-  Solid { length: 700.0, width: 460.0, height: 280.0, radius: 35.0, x }
-}
+fn suitcase_at(x: F64) -> Solid { Solid { ..suitcase, x } }
 
-fn roll(x: F64) -> Solid {
-  Solid { length: 500.0, width: 300.0, height: 300.0, radius: 150.0, x }
-}
+fn roll_at(x: F64) -> Solid { Solid { ..roll_of(500.0, 300.0), x } }
 
 fn strap(length: F64, x: F64) -> Solid { Solid { length, width: 30.0, height: 12.0, x } }
 
 fn buckle(x: F64) -> Solid { Solid { length: 40.0, width: 30.0, height: 20.0, x } }
 
-fn verdicts(reports: [BagReport]) -> List<(Handling, Reason)> {
-  reports.map(report => (report.decision.handling, report.decision.reason))
-}
-
-fn verdicts_on(things: [Solid]) -> List<(Handling, Reason)> {
-  verdicts(inspect_each(rig.scan(things)))
-}
-
-fn is_about(measured: Int?, mm: Int) -> Bool { measured is some(n) and (n - mm).abs() <= 10 }
+fn verdicts_on(things: [Solid]) -> List<(Handling, Reason)> { verdicts(fine_rig.scan(things)) }
 
 test "three bags are each judged, and have their places and gaps" {
-  scan = long_rig.scan([cabin(950.0), roll(50.0), cabin(-900.0)])
+  scan = long_rig.scan([cabin_at(950.0), roll_at(50.0), cabin_at(-900.0)])
   reports = inspect_each(scan)
-  expect verdicts(reports) == [(:belt, :fits), (:tub, :round), (:belt, :fits)]
+  expect verdicts(scan) == [(:belt, :fits), (:tub, :round), (:belt, :fits)]
   for i, (start, end) in [(675, 1225), (-200, 300), (-1175, -625)] {
     expect is_about(reports[i].start, start) and is_about(reports[i].end, end)
   }
@@ -47,60 +32,64 @@ test "three bags are each judged, and have their places and gaps" {
 }
 
 test "an all-dark case between two others is a bag of its own" {
-  dark = Solid { ..cabin(25.0), is_dark: true }
-  reports = inspect_each(long_rig.scan([cabin(950.0), dark, cabin(-900.0)]))
-  expect verdicts(reports) == [(:belt, :fits), (:by_hand, :no_body), (:belt, :fits)]
+  dark = Solid { ..cabin_at(25.0), is_dark: true }
+  scan = long_rig.scan([cabin_at(950.0), dark, cabin_at(-900.0)])
+  reports = inspect_each(scan)
+  expect verdicts(scan) == [(:belt, :fits), (:by_hand, :no_body), (:belt, :fits)]
   expect reports[1].measurement is none
   expect is_about(reports[1].start, -250) and is_about(reports[1].end, 300)
 }
 
 test "so is a flat parcel" {
   parcel = Solid { length: 300.0, width: 200.0, height: 20.0, x: 50.0 }
-  expect verdicts(inspect_each(long_rig.scan([cabin(950.0), parcel, cabin(-900.0)])))
+  expect verdicts(long_rig.scan([cabin_at(950.0), parcel, cabin_at(-900.0)]))
     == [(:belt, :fits), (:tub, :too_small), (:belt, :fits)]
 }
 
 test "the next bag's nose waits, and isn't measured with the suitcase" {
-  reports = inspect_each(rig.scan([suitcase(200.0), cabin(each(-900.0, -1035.0))]))
-  expect verdicts(reports) == [(:belt, :fits), (:wait, :arriving)]
+  scan = fine_rig.scan([suitcase_at(200.0), cabin_at(each(-900.0, -1035.0))])
+  reports = inspect_each(scan)
+  expect verdicts(scan) == [(:belt, :fits), (:wait, :arriving)]
   expect is_about(reports[0].measurement?.findings.body.length, 702)
-  expect reports[0].measurement?.box == inspect(rig.scan([suitcase(200.0)])).measurement?.box
+  expect reports[0].measurement?.box
+    == inspect(fine_rig.scan([suitcase_at(200.0)])).measurement?.box
 }
 
 test "a bag that's leaving still counts for the next one's gap" {
-  reports = inspect_each(rig.scan([cabin(950.0), suitcase(-50.0)]))
-  expect verdicts(reports) == [(:by_hand, :leaving), (:belt, :fits)]
+  scan = fine_rig.scan([cabin_at(950.0), suitcase_at(-50.0)])
+  reports = inspect_each(scan)
+  expect verdicts(scan) == [(:by_hand, :leaving), (:belt, :fits)]
   expect is_about(reports[1].gap, 375)
 }
 
 test "a good bag waits if it's too close, and exactly the limit passes" {
-  scan = rig.scan([cabin(375.0), cabin(-375.0)])
+  scan = fine_rig.scan([cabin_at(375.0), cabin_at(-375.0)])
   reports = inspect_each(scan)
-  expect verdicts(reports) == [(:belt, :fits), (:wait, :too_close)]
+  expect verdicts(scan) == [(:belt, :fits), (:wait, :too_close)]
   expect is_about(reports[1].gap, 200)
 
   gap = reports[1].gap else panic("it's the second")
-  expect verdicts(inspect_each(scan, Limits { min_gap: each(150, gap) }))
-    == [(:belt, :fits), (:belt, :fits)]
+  expect verdicts(scan, Limits { min_gap: each(150, gap) }) == [(:belt, :fits), (:belt, :fits)]
   expect inspect_each(scan, Limits { min_gap: gap + 1 })[1].decision.reason == :too_close
 }
 
-expect verdicts_on([cabin(375.0), roll(-350.0)]) == [(:belt, :fits), (:tub, :round)]
+expect verdicts_on([cabin_at(375.0), roll_at(-350.0)]) == [(:belt, :fits), (:tub, :round)]
 
 test "a gap is measured from the strap of the bag ahead" {
-  reports = inspect_each(rig.scan([cabin(450.0), strap(200.0, 125.0), cabin(-475.0)]))
-  expect verdicts(reports) == [(:tub, :straggler), (:wait, :too_close)]
+  scan = fine_rig.scan([cabin_at(450.0), strap(200.0, 125.0), cabin_at(-475.0)])
+  reports = inspect_each(scan)
+  expect verdicts(scan) == [(:tub, :straggler), (:wait, :too_close)]
   expect is_about(reports[1].gap, 225)
 }
 
 test "bags that are close, or joined by a strap or a dark part, are one" {
   dark = Solid { length: 450.0, width: 300.0, height: 200.0, is_dark: true }
-  expect verdicts_on([cabin(305.0), cabin(-305.0)]) == [(:by_hand, :too_long)]
-  expect verdicts_on([cabin(450.0), cabin(-450.0), each(strap(450.0, 0.0), dark)])
+  expect verdicts_on([cabin_at(305.0), cabin_at(-305.0)]) == [(:by_hand, :too_long)]
+  expect verdicts_on([cabin_at(450.0), cabin_at(-450.0), each(strap(450.0, 0.0), dark)])
     == [(:by_hand, :too_long)]
 }
 
-expect verdicts_on([suitcase(200.0), buckle(-370.0)]) == [(:tub, :straggler)]
+expect verdicts_on([suitcase_at(200.0), buckle(-370.0)]) == [(:tub, :straggler)]
 
 test "a bag that's already too long goes by hand while it's arriving" {
   skis = Solid { length: 1450.0, width: 220.0, height: 150.0, radius: 30.0, x: -500.0 }
@@ -109,9 +98,9 @@ test "a bag that's already too long goes by hand while it's arriving" {
 
 test "with no bag, only a clear belt has no report" {
   expect verdicts_on([]) == []
-  expect verdicts(inspect_each(Scan())) == [(:by_hand, :no_body)]
+  expect verdicts(Scan()) == [(:by_hand, :no_body)]
 
-  dark_nose = Solid { ..cabin(-1000.0), is_dark: true }
+  dark_nose = Solid { ..cabin_at(-1000.0), is_dark: true }
   expect verdicts_on([each(buckle(0.0), dark_nose)]) == [(:by_hand, :no_body)]
 }
 
@@ -119,8 +108,8 @@ test "two cases ride in light dust" {
   set_time_limit(120s)
   var riding = 0
   for seed in 0..100 {
-    scan = Rig { spacing: 5.0, seed }.scan([cabin(450.0), cabin(-450.0)])
-    if verdicts(inspect_each(scan)) == [(:belt, :fits), (:belt, :fits)] { riding += 1 }
+    scan = Rig { spacing: 5.0, seed }.scan([cabin_at(450.0), cabin_at(-450.0)])
+    if verdicts(scan) == [(:belt, :fits), (:belt, :fits)] { riding += 1 }
   }
 
   expect riding >= 97
@@ -128,8 +117,7 @@ test "two cases ride in light dust" {
 
 // Adds points that are at these places in the belt's frame.
 fn with_points(take scan: Scan, places: [(Int, Int, Int)]) -> Scan {
-  pose = Pose([[1.0, 0.0, 0.0], [0.0, 1.0, 0.0], [0.0, 0.0, 1.0]], [0.0, 0.0, 0.0])
-  scan.add(pose, places.map(((x, y, z)) => Point { x: F32(x), y: F32(y), z: F32(z) }))
+  scan.add(identity_pose(), places.map(((x, y, z)) => Point { x: F32(x), y: F32(y), z: F32(z) }))
   scan
 }
 
@@ -144,59 +132,50 @@ test "a cord joins two bags, even if it's as faint as the whole scan's dust" {
   // With those at the cases' edges, 20 more make under 50 specks on each side, and over 50 in all.
   count = each(0, 20)
   dust = specks(count, 250) + specks(count, -700)
-  scan = with_points(rig.scan([cabin(450.0), cabin(-450.0)]), cord + dust)
-  expect verdicts(inspect_each(scan)) == [(:by_hand, :too_long)]
+  scan = with_points(fine_rig.scan([cabin_at(450.0), cabin_at(-450.0)]), cord + dust)
+  expect verdicts(scan) == [(:by_hand, :too_long)]
 }
 
 test "a neighbor's specks neither count against a bag, nor hide its cord" {
-  scan = with_points(rig.scan([cabin(450.0), cabin(-450.0)]), specks(1000, 250))
-  reports = inspect_each(scan, Limits { max_speck_percent: 1 })
-  expect verdicts(reports) == [(:by_hand, :too_noisy), (:belt, :fits)]
+  scan = with_points(fine_rig.scan([cabin_at(450.0), cabin_at(-450.0)]), specks(1000, 250))
+  expect verdicts(scan, Limits { max_speck_percent: 1 }) == [(:by_hand, :too_noisy), (:belt, :fits)]
 
   corded = with_points(scan, List.filled_by(7, k => (20 * k - 160, 0, 100)))
-  expect verdicts(inspect_each(corded)) == [(:belt, :fits), (:tub, :straggler)]
+  expect verdicts(corded) == [(:belt, :fits), (:tub, :straggler)]
 }
 
 test "a black case never rides along with the bag that's in line with it, however near it is" {
   set_time_limit(120s)
   (gap, way) = (F64(each(70..135)), each(1.0, -1.0))
   black = Solid {
-    ..cabin(way * (227.0 + gap)),
+    ..cabin_at(way * (227.0 + gap)),
     length: 400.0,
     radius: each(0.0, 30.0),
     is_dark: true,
   }
 
-  reports = inspect_each(rig.scan([cabin(way * -248.0), black]))
-  expect reports.size == 2 or verdicts(reports) == [(:by_hand, :partly_unseen)]
+  scan = fine_rig.scan([cabin_at(way * -248.0), black])
+  reports = inspect_each(scan)
+  expect reports.size == 2 or verdicts(scan) == [(:by_hand, :partly_unseen)]
   expect reports.last()?.decision.handling != :belt
 }
 
 test "nor does one that lies beside it, though the whole scan's inspection lets that ride" {
-  black = Solid {
-    length: 400.0,
-    width: 250.0,
-    height: 200.0,
-    radius: 30.0,
-    y: 250.0,
-    is_dark: true,
-  }
-
-  scan = rig.scan([Solid { ..cabin(0.0), y: -260.0 }, black])
-  expect verdicts(inspect_each(scan)) == [(:by_hand, :partly_unseen)]
+  scan = fine_rig.scan(pair_side_by_side)
+  expect verdicts(scan) == [(:by_hand, :partly_unseen)]
   expect inspect(scan).decision.reason == :fits
 }
 
 test "a dark scrap that far to the side doesn't count either way" {
   scrap = Solid { length: 100.0, width: 100.0, height: 50.0, y: 250.0, is_dark: true }
-  scan = rig.scan([Solid { ..cabin(0.0), y: -260.0 }, scrap])
-  expect verdicts(inspect_each(scan)) == [(:belt, :fits)]
+  scan = fine_rig.scan([Solid { ..cabin, y: -260.0 }, scrap])
+  expect verdicts(scan) == [(:belt, :fits)]
   expect inspect(scan).decision.reason == :fits
 }
 
 test "a black case only counts against the bag in its own stretch" {
   black = Solid { length: 150.0, width: 150.0, height: 100.0, x: 450.0, y: 400.0, is_dark: true }
-  cases = [450.0, -450.0].map(x => Solid { ..cabin(x), y: -260.0 })
+  cases = [450.0, -450.0].map(x => Solid { ..cabin_at(x), y: -260.0 })
   expect verdicts_on(cases + [black]) == [(:by_hand, :partly_unseen), (:belt, :fits)]
   expect verdicts_on(cases + [Solid { ..black, x: -450.0 }])
     == [(:belt, :fits), (:by_hand, :partly_unseen)]
