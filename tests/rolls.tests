@@ -1,11 +1,51 @@
-// Tries rolls that don't look round from the end, and soft bags that aren't rolls.
+// Tries rolls, even those that don't look round from the end, and soft bags that aren't rolls.
 
-import bagride { Belt, Report, Scan, inspect }
+import bagride { Belt, Limits, Report, Scan, inspect }
 import random { Rng }
 import ../made_up { Rig, Solid, placed }
-import ./helpers/draws { between, clean_rig }
+import ./helpers/draws { between, clean_rig, dropped, report_on_dropped }
 import ./helpers/scenes { box_around, each_rig, guide, roll_of, suitcase }
 import ./helpers/verdicts { expect_either_way, verdicts }
+
+test "a ball or a roll doesn't ride" (seed: u32) {
+  var rng = random.new(seed)
+  diameter = between(edit rng, 150.0, 490.0)
+  length = max(diameter, between(edit rng, 0.0, 850.0))
+  roll = roll_of(length, diameter)
+  expect report_on_dropped(edit rng, [roll]).decision.handling != :belt
+}
+
+test "a ball or a roll doesn't ride, whatever the sensors, their noise and the dust" (seed: u32) {
+  set_time_limit(120s)
+  var rng = random.new(seed)
+  diameter = 150.0 + 300.0 * rng.float().powi(3)
+  length = max(diameter, between(edit rng, 0.0, 800.0))
+  roll = roll_of(length, diameter)
+  rig = Rig {
+    seed,
+    spacing: 2.7 + 17.3 * rng.float().powi(4),
+    noise: between(edit rng, 0.0, 2.0),
+    dust: between(edit rng, 0.0, 0.004),
+  }
+
+  // The limit on specks would hide what the thickest dust does to the shape.
+  limits = Limits { max_speck_percent: 100 }
+  expect inspect(rig.scan(dropped(edit rng, [roll])), limits).decision.handling != :belt
+}
+
+fn dusty_roll_is_round(seed: u32) -> Bool {
+  var rng = random.new(seed)
+  diameter = between(edit rng, 150.0, 300.0)
+  roll = roll_of(800.0, diameter)
+  scan = Rig { seed, dust: 0.005 }.scan(dropped(edit rng, [roll]))
+  inspect(scan).measurement?.findings.roundness is some(roundness) and roundness > 65
+}
+
+test "dust doesn't make a roll look square" (seed: u32) { expect dusty_roll_is_round(seed) }
+
+expect dusty_roll_is_round(133)  // This has a speck on its shoulder.
+
+// With tags and grips.
 
 fn each_turn_of(bag: [Solid]) -> Scan {
   rig = each_rig()

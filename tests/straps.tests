@@ -1,7 +1,9 @@
-// Tries bags with parts that are narrow, but wide enough to be body.
+// Tries bags that trail straps of any width, and bags whose parts aren't straps.
 
 import bagride { Decision, Dimensions, Limits, Report, inspect }
+import random { Rng }
 import ../made_up { Rig, Solid, placed }
+import ./helpers/draws { any_block, between, dropped, noisy_rig, report_on_dropped }
 import ./helpers/scenes { each_rig, suitcase }
 import ./helpers/verdicts { expect_either_way }
 
@@ -76,4 +78,185 @@ test "a parcel that's narrow all over is a small body, and not a strap" {
   report = each_report([Solid { length: 600.0, width: 110.0, height: 110.0 }])
   expect report.decision == Decision { handling: :tub, reason: :too_small }
   expect 600 <= body_size(report).length <= 607 and 110 <= body_size(report).width <= 117
+}
+
+// Random bags.
+
+test "a bag that trails 10 cm of strap or more doesn't ride" (seed: u32) {
+  var rng = random.new(seed)
+  case = any_block(edit rng, [450.0, 300.0, 150.0], [700.0, 450.0, 350.0])
+  trailing = between(edit rng, 100.0, 400.0)
+  strap = Solid {
+    length: trailing + 50.0,
+    width: between(edit rng, 15.0, 50.0),
+    height: 10.0,
+    x: (case.length + trailing - 50.0) / 2.0,
+    y: between(edit rng, -100.0, 100.0),
+  }
+
+  expect report_on_dropped(edit rng, [case, strap]).decision.handling != :belt
+}
+
+// A suitcase, or a roll whose side faces along x.
+fn suitcase_or_roll(edit rng: Rng) -> Solid {
+  if rng.chance(0.7) {
+    return any_block(edit rng, [450.0, 300.0, 150.0], [650.0, 450.0, 350.0])
+  }
+
+  diameter = between(edit rng, 150.0, 300.0)
+  Solid { length: diameter, width: 500.0, height: diameter, radius: diameter / 2.0 }
+}
+
+test "nor does one that trails 10 cm of anything flat, however wide it is" (seed: u32) {
+  set_time_limit(120s)
+  var rng = random.new(seed)
+  rig = Rig { seed, spacing: between(edit rng, 4.0, 12.0), noise: between(edit rng, 0.0, 2.0) }
+  body = suitcase_or_roll(edit rng)
+  length = body.length / 2.0 + 100.0 + 200.0 * rng.float().powi(3)
+  flat = Solid {
+    length,
+    width: 15.0 + 285.0 * rng.float().powi(2),
+    height: between(edit rng, 8.0, 20.0),
+    x: length / 2.0,
+  }
+
+  expect inspect(rig.scan(dropped(edit rng, [body, flat]))).decision.handling != :belt
+}
+
+test "under fine sensors, 10 cm of strap doesn't ride at any height above the belt" (seed: u32) {
+  set_time_limit(120s)
+  var rng = random.new(seed)
+  rig = Rig { seed, spacing: between(edit rng, 2.7, 5.0), noise: between(edit rng, 0.0, 2.0) }
+  case = any_block(edit rng, [450.0, 300.0, 150.0], [700.0, 450.0, 350.0])
+  trailing = 100.0 + 300.0 * rng.float().powi(3)
+  strap = Solid {
+    length: trailing + 50.0,
+    width: 50.0 - 35.0 * rng.float().powi(2),
+    height: 12.0,
+    x: (case.length + trailing - 50.0) / 2.0,
+    y: between(edit rng, -100.0, 100.0),
+    lift: between(edit rng, 0.0, case.height - 12.0),
+  }
+
+  expect inspect(rig.scan(dropped(edit rng, [case, strap]))).decision.handling != :belt
+}
+
+// A part that sticks out this far from a block, at any height. It's on an end or a side, or
+// with some chance points out of a corner.
+fn part_on(edit rng: Rng, base: Solid, width: F64, trailing: F64, at_corner: F64 = 0.2) -> Solid {
+  height = 12.0 + (base.height - 12.0) * rng.float().powi(3)
+  lift = between(edit rng, 0.0, base.height - height)
+  part = Solid { length: trailing + 120.0, width, height, lift, x: (trailing - 120.0) / 2.0 }
+  (x, y, side) = (base.length / 2.0, base.width / 2.0, between(edit rng, -1.0, 1.0))
+  cut = 0.293 * base.radius
+  if rng.chance(at_corner) { return placed([part], 45.0, x - cut, y - cut)[0] }
+  if rng.chance(0.5) { return placed([part], 0.0, x, side * (y - width / 2.0))[0] }
+  placed([part], 90.0, side * (x - width / 2.0), y)[0]
+}
+
+// It's at least 300 mm wide, and would still be small enough with 200 mm more on any side.
+fn wide_bag(edit rng: Rng) -> Solid {
+  Solid {
+    length: between(edit rng, 300.0, 600.0),
+    width: 300.0 + 150.0 * rng.float().powi(3),
+    height: between(edit rng, 160.0, 350.0),
+    radius: between(edit rng, 0.0, 80.0),
+  }
+}
+
+// Splits a part into several that run side by side, and span as much as it did. The gaps between
+// them add up to `gaps`.
+fn split(part: Solid, gaps: F64, count: Size = 2) -> List<Solid> {
+  width = (part.width - gaps) / F64(count)
+  strips = List.filled_by(count, k => Solid {
+    ..part,
+    width,
+    x: 0.0,
+    y: (F64(k) / F64(count - 1) - 0.5) * (part.width - width),
+    degrees: 0.0,
+  })
+
+  placed(strips, part.degrees, part.x, part.y)
+}
+
+test "a wide bag that trails 20 cm of one strap or two, up to 120 mm wide in all, doesn't ride" (
+  seed: u32,
+) {
+  set_time_limit(120s)
+  var rng = random.new(seed)
+  base = wide_bag(edit rng)
+  width = 120.0 - 90.0 * rng.float().powi(2)
+  strap = part_on(edit rng, base, width, 200.0 + 100.0 * rng.float().powi(3))
+  straps = split(strap, if rng.chance(0.3) { 0.5 * width * rng.float() } else { 0.0 })
+  spacing = 2.7 + 17.3 * rng.float().powi(2)
+  rig = if rng.chance(0.3) {
+    noisy_rig(edit rng, spacing, spacing)
+  } else {
+    Rig { seed, spacing, noise: between(edit rng, 0.0, 2.0), dust: 0.002 * rng.float().powi(2) }
+  }
+
+  // A strap that's lower than the clearance is past what README.md says can be seen.
+  lift = max(strap.lift, F64(rig.belt.clearance))
+  bag = [base] + straps.map(each_strap => Solid { ..each_strap, lift })
+  expect inspect(rig.scan(dropped(edit rng, bag))).decision.handling != :belt
+}
+
+test "nor does one with two to four that add up to that, and span up to 200 mm" (seed: u32) {
+  set_time_limit(120s)
+  var rng = random.new(seed)
+  base = wide_bag(edit rng)
+  (span, total) = (200.0 - 80.0 * rng.float().powi(2), 120.0 - 70.0 * rng.float().powi(2))
+  part = part_on(edit rng, base, span, 200.0 + 100.0 * rng.float().powi(3))
+  straps = split(Solid { ..part, lift: max(part.lift, 6.0) }, span - total, 2 + rng.below(3))
+  spacing = 4.0 + 16.0 * rng.float().powi(2)
+  rig = Rig { seed, spacing, noise: between(edit rng, 0.0, 2.0), dust: 0.002 * rng.float().powi(2) }
+  expect inspect(rig.scan(dropped(edit rng, [base] + straps))).decision.handling != :belt
+}
+
+test "a black label or handle on a lid doesn't make the rest of the bag a strap" (seed: u32) {
+  set_time_limit(120s)
+  var rng = random.new(seed)
+  base = any_block(edit rng, [500.0, 380.0, 150.0], [750.0, 480.0, 300.0])
+  label = Solid {
+    length: between(edit rng, 30.0, 120.0),
+    width: between(edit rng, 30.0, 60.0),
+    height: 2.0,
+    x: between(edit rng, -0.35, 0.35) * base.length,
+    y: between(edit rng, -0.4, 0.4) * base.width,
+    lift: base.height,
+    is_dark: true,
+  }
+
+  rig = Rig { seed, spacing: between(edit rng, 5.0, 12.0), dust: 0.0 }
+  expect inspect(rig.scan(dropped(edit rng, [base, label]))).decision.reason == :fits
+}
+
+test "a pocket that sticks out 50 mm isn't a strap, and nor is a longer part that's 260 mm wide" (
+  seed: u32,
+) {
+  set_time_limit(120s)
+  var rng = random.new(seed)
+  base = Solid { ..wide_bag(edit rng), radius: between(edit rng, 0.0, 40.0) }
+  part = if rng.chance(0.6) {
+    // Across a corner, its own corners would stick out farther.
+    trailing = 50.0 - 30.0 * rng.float().powi(3)
+    part_on(edit rng, base, between(edit rng, 60.0, 200.0), trailing, at_corner: 0.0)
+  } else {
+    part_on(edit rng, base, 260.0 + 40.0 * rng.float().powi(3), between(edit rng, 50.0, 200.0))
+  }
+
+  // What lies flat on the belt is a straggler at any width.
+  bag = [base, Solid { ..part, lift: max(part.lift, 30.0) }]
+  rig = Rig { seed, spacing: between(edit rng, 4.0, 12.0), dust: 0.0 }
+  expect inspect(rig.scan(dropped(edit rng, bag))).decision.reason != :straggler
+}
+
+test "nor is a narrow part of a bag that's itself narrow" (seed: u32) {
+  set_time_limit(120s)
+  var rng = random.new(seed)
+  base = Solid { ..wide_bag(edit rng), width: 220.0 - 60.0 * rng.float().powi(2), radius: 20.0 }
+  part = part_on(edit rng, base, between(edit rng, 100.0, 120.0), between(edit rng, 50.0, 200.0))
+  bag = [base, Solid { ..part, lift: max(part.lift, 30.0) }]
+  rig = Rig { seed, spacing: between(edit rng, 4.0, 8.0), dust: 0.0 }
+  expect inspect(rig.scan(dropped(edit rng, bag))).decision.reason != :straggler
 }
