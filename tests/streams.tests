@@ -1,8 +1,13 @@
 // Tries bags that follow one another.
 
-import bagride { Belt, Handling, Limits, Point, Reason, Scan, inspect, inspect_each }
-import ../made_up { Rig, Solid }
-import ./helpers/scenes { cabin, fine_rig, identity_pose, pair_side_by_side, roll_of, suitcase }
+import bagride {
+  BagReport, Belt, Handling, Limits, Point, Reason, Report, Scan, inspect, inspect_each,
+}
+import random { Rng }
+import ../core/things { things_in }
+import ../made_up { Rig, Solid, placed }
+import ./helpers/draws { any_block, between, clean_rig, noisy_rig, odd_bag, short_belt }
+import ./helpers/scenes { cabin, fine_rig, identity_pose, roll_of, suitcase }
 import ./helpers/verdicts { is_about, verdicts }
 
 const long_rig = Rig { ..fine_rig, belt: Belt { length: 3000 } }
@@ -144,39 +149,129 @@ test "a neighbor's specks neither count against a bag, nor hide its cord" {
   expect verdicts(corded) == [(:belt, :fits), (:tub, :straggler)]
 }
 
-test "a black case never rides along with the bag that's in line with it, however near it is" {
+test "as a good bag passes, it's arriving, then rides, and then is leaving" {
   set_time_limit(120s)
-  (gap, way) = (F64(each(70..135)), each(1.0, -1.0))
-  black = Solid {
-    ..cabin_at(way * (227.0 + gap)),
-    length: 400.0,
-    radius: each(0.0, 30.0),
-    is_dark: true,
+  rig = each(Rig {}, Rig { spacing: 20.0, belt: Belt { length: 1601, width: 1001 } })
+  var reasons = List<Reason>()
+  for x in -1040..=1040 by 4 {
+    case = Solid { ..cabin, height: 300.0, x: F64(x) }
+    reports = inspect_each(Rig { ..rig, seed: x }.scan([case]))
+    expect reports.size == 1
+    reasons.push(reports[0].decision.reason)
   }
 
-  scan = fine_rig.scan([cabin_at(way * -248.0), black])
-  reports = inspect_each(scan)
-  expect reports.size == 2 or verdicts(scan) == [(:by_hand, :partly_unseen)]
-  expect reports.last()?.decision.handling != :belt
+  expect Set.of(reasons).keys() == [:arriving, :fits, :leaving] and reasons.last() == :leaving
 }
 
-test "nor does one that lies beside it, though the whole scan's inspection lets that ride" {
-  scan = fine_rig.scan(pair_side_by_side)
-  expect verdicts(scan) == [(:by_hand, :partly_unseen)]
-  expect inspect(scan).decision.reason == :fits
+// Random streams.
+
+fn expect_same_report_either_way(seed: u32) {
+  var rng = random.new(seed)
+  rig = Rig { seed, dust: 0.002 * rng.float().powi(2), spacing: between(edit rng, 8.0, 20.0) }
+  scan = rig.scan(odd_bag(edit rng))
+  if inspect_each(scan) is [bag] and -780 <= bag.start and bag.end <= 780 {
+    (own, whole) = (Report { decision: bag.decision, measurement: bag.measurement }, inspect(scan))
+    expect own == whole or things_in(scan).any(thing => thing.kind is :large_patch)
+
+    // A black case only makes a difference by being unseen.
+    expect own.measurement?.body == whole.measurement?.body
+    expect own.measurement?.overall_box == whole.measurement?.overall_box
+    expect own.measurement?.findings.seen_percent is some(percent)
+      and whole.measurement?.findings.seen_percent is some(more)
+      and percent <= more
+    expect own.decision == whole.decision or own.decision.reason is :partly_unseen | :cut_off
+  }
 }
 
-test "a dark scrap that far to the side doesn't count either way" {
-  scrap = Solid { length: 100.0, width: 100.0, height: 50.0, y: 250.0, is_dark: true }
-  scan = fine_rig.scan([Solid { ..cabin, y: -260.0 }, scrap])
-  expect verdicts(scan) == [(:belt, :fits)]
-  expect inspect(scan).decision.reason == :fits
+test "one bag that's clear of both ends gets the same report either way" (seed: u32) {
+  expect_same_report_either_way(seed)
 }
 
-test "a black case only counts against the bag in its own stretch" {
-  black = Solid { length: 150.0, width: 150.0, height: 100.0, x: 450.0, y: 400.0, is_dark: true }
-  cases = [450.0, -450.0].map(x => Solid { ..cabin_at(x), y: -260.0 })
-  expect verdicts_on(cases + [black]) == [(:by_hand, :partly_unseen), (:belt, :fits)]
-  expect verdicts_on(cases + [Solid { ..black, x: -450.0 }])
-    == [(:belt, :fits), (:by_hand, :partly_unseen)]
+test "unless there's a black case far to its side" { expect_same_report_either_way(88_473_901) }
+
+// A block with sharp edges that's lit or dark, with one end at this x. `way` is 1 if it's ahead.
+fn block_from(edit rng: Rng, x: F64, way: F64) -> Solid {
+  solid = any_block(edit rng, [260.0, 200.0, 60.0], [350.0, 450.0, 250.0])
+  y = between(edit rng, -200.0, 200.0)
+  Solid { ..solid, radius: 0.0, x: x + way * solid.length / 2.0, y, is_dark: rng.chance(0.4) }
+}
+
+fn pair_apart(edit rng: Rng, gap: F64) -> List<Solid> {
+  x = between(edit rng, -30.0, 30.0)
+  [block_from(edit rng, x + gap / 2.0, 1.0), block_from(edit rng, x - gap / 2.0, -1.0)]
+}
+
+test "a strip of 130 mm divides two bags, lit or dark" (seed: u32) {
+  set_time_limit(120s)
+  var rng = random.new(seed), pair = pair_apart(edit rng, 130.0)
+  rig = clean_rig(edit rng, short_belt(edit rng))
+
+  // If rays can miss a whole cell, a dark block's patch may reach past it by their spacing.
+  if rig.spacing > 12.0 {
+    for edit solid in pair {
+      if solid.is_dark { solid.length -= 2.0 * rig.spacing }
+    }
+  }
+
+  expect inspect_each(rig.scan(pair)).size == 2
+}
+
+test "one under 100 mm doesn't" (seed: u32) {
+  set_time_limit(120s)
+  var rng = random.new(seed), pair = pair_apart(edit rng, 99.9)
+
+  // A dark block's patch is in whole cells, so it may fall short by one, and by the belt's noise.
+  for edit solid in pair {
+    if solid.is_dark { solid.length += 2.0 * 12.0 }
+  }
+
+  expect inspect_each(clean_rig(edit rng, short_belt(edit rng)).scan(pair)).size == 1
+}
+
+test "no bag rides that's really under 295 mm behind another, lit or dark" (seed: u32) {
+  set_time_limit(120s)
+  var rng = random.new(seed)
+  pair = pair_apart(edit rng, 295.0 - 165.0 * rng.float().powi(3))
+  reports = inspect_each(clean_rig(edit rng, short_belt(edit rng), coarsest: 12.0).scan(pair))
+  expect reports.size == 2 and reports[1].decision.handling != :belt
+}
+
+// Puts a bag in the middle of a long belt, between two suitcases, and returns the three reports.
+fn reports_between_others(edit rng: Rng, bag: [Solid], rig: Rig) -> List<BagReport> {
+  others = [1.0, -1.0].map(way => Solid {
+    ..any_block(edit rng, [450.0, 300.0, 150.0], [600.0, 450.0, 350.0]),
+    x: way * 1150.0,
+  })
+
+  longer = Rig { ..rig, belt: Belt { ..rig.belt, length: 3200 } }
+  inspect_each(longer.scan(others + placed(bag, between(edit rng, 0.0, 360.0))))
+}
+
+test "99 ordinary suitcases in 100 ride in a stream too, under any noise that's covered" {
+  set_time_limit(120s)
+  (finest, coarsest) = each((2.7, 5.0), (5.0, 10.0), (10.0, 20.0))
+  var rng = random.new(0), riding = 0
+  for _ in 0..34 {
+    case = any_block(edit rng, [450.0, 300.0, 150.0], [750.0, 500.0, 350.0])
+    reports = reports_between_others(edit rng, [case], noisy_rig(edit rng, finest, coarsest))
+    riding += reports.count(report => report.decision.handling is :belt)
+  }
+
+  expect riding >= 101
+}
+
+test "an oversized, round, trailing or partly dark bag doesn't ride in a stream" (seed: u32) {
+  set_time_limit(120s)
+  var rng = random.new(seed)
+  base = any_block(edit rng, [400.0, 300.0, 150.0], [500.0, 450.0, 350.0])
+  end = Solid { ..base, length: 300.0, x: base.length / 2.0, radius: 0.0 }
+  bag: List<Solid> = match rng.below(4) {
+    0 => [Solid { ..base, length: 913.0 }]  // That is too long by more than the rays are apart.
+    1 => [Solid { ..base, width: base.height, radius: base.height / 2.0 }]
+    2 => [base, Solid { ..end, width: between(edit rng, 15.0, 200.0), height: 12.0 }]
+    else => [base, Solid { ..end, is_dark: true }]
+  }
+
+  reports = reports_between_others(edit rng, bag, Rig { seed })
+  expect reports.size == 3 and reports[1].decision.handling != :belt
 }

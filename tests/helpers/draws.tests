@@ -77,3 +77,6 @@ pub fn clean_rig(
     dust: 0.0,
   }
 }
+
+// Has room for two small bags, and may end partway through a cell.
+pub fn short_belt(edit rng: Rng) -> Belt { Belt { length: 1300 + rng.below(100) } }

@@ -56,3 +56,9 @@ pub fn each_rig() -> Rig { Rig { ..fine_rig, seed: each(0..50) } }
 pub fn identity_pose() -> Pose {
   Pose([[1.0, 0.0, 0.0], [0.0, 1.0, 0.0], [0.0, 0.0, 1.0]], [0.0, 0.0, 0.0])
 }
+
+// A frame that's turned with a solid, and whose origin is on the belt under its middle.
+pub fn pose_of(solid: Solid) -> Pose {
+  (cosine, sine) = (solid.degrees.to_radians().cos(), solid.degrees.to_radians().sin())
+  Pose([[cosine, -sine, 0.0], [sine, cosine, 0.0], [0.0, 0.0, 1.0]], [solid.x, solid.y, 0.0])
+}
