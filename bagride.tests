@@ -84,7 +84,7 @@ test "a poor view goes by hand" {
   expect verdict([suitcase], Rig { belt: Belt { ceiling: 270 } }) == (:by_hand, :cut_off)
 }
 
-test "so does a bag with a dark, round part, though the belt is seen between the two" {
+test "a bag with a dark, round part goes by hand, though the belt is seen between the two" {
   dark_ball = Solid { ..ball, x: (suitcase.length + ball.length) / 2.0, is_dark: true }
   bag = placed([suitcase, dark_ball], 60.0, x: -100.0, y: -100.0)
   expect verdict(bag) == (:by_hand, :partly_unseen)
@@ -191,14 +191,14 @@ test "a wheel counts toward the size, even if only two rays meet it" {
   expect verdict_on([bare_belt(20), long_lid, wheel, close_up]) == (:by_hand, :partly_unseen)
 }
 
-test "those two points are only dust if one sensor's rays are 5 mm apart, but not if they're 6" {
+test "two points by a bag are only dust if one sensor's rays are 5 mm apart, but not if 6" {
   (spacing, reason) = each((5, Reason.fits), (6, Reason.partly_unseen), (12, Reason.partly_unseen))
   long_lid = sheet((-440, 440), (-200, 200), 250, spacing)
   belt = bare_belt(spacing).filter(point => point.x.abs() > 440.0 or point.y.abs() > 200.0)
   expect verdict_on([belt, long_lid, sheet((475, 475), (0, 20), 50, 20)]).1 == reason
 }
 
-test "it's the rays around the bag that count, on every side of it" {
+test "rays are only fine if they are around the bag, on every side of it" {
   bag = sheet((-440, 440), (-200, 200), 250, 5) + sheet((475, 475), (0, 20), 50, 20)
   expect verdict_on([bare_belt(20), bag, sheet((-550, 550), (-310, 310), 0, 5)]).1 == :fits
 
@@ -214,14 +214,14 @@ test "a close-up of the lid doesn't turn a rod into specks" {
   expect verdict_on([bare_belt(spacing), lid(spacing), lid(1)]) == (:belt, :fits)
 }
 
-test "nor does it leave the rod out of the overall box" {
+test "a close-up of the lid doesn't leave a rod out of the overall box" {
   report = report_on([bare_belt(10), lid(10), sheet((300, 700), (-10, 10), 100, 10), lid(1)])
   expect report.decision == Decision { handling: :tub, reason: :straggler }
   expect report.measurement?.findings.overall
     == Dimensions { length: 1002, width: 402, height: 251 }
 }
 
-test "nor does it hide the rod in the thickest dust" {
+test "a close-up of the lid doesn't hide a rod in the thickest dust" {
   var dust = List<Point>()
   for z in 310..970 by 40 { dust.append(sheet((-700, 700), (-440, 440), z, 60)) }
   rod = sheet((300, 700), (0, 10), 100, 10)
@@ -232,7 +232,7 @@ test "nor does it hide the rod in the thickest dust" {
 
 const noise = sheet((-720, 720), (-400, 400), 7, 160)
 
-test "nor does a noisy belt hide a rod, a low strap or a cord in the air" {
+test "a noisy belt doesn't hide a rod, a low strap or a cord in the air" {
   thin = each(
     sheet((300, 700), (-10, 10), 100, 10),
     sheet((300, 700), (-10, 10), 8, 10),

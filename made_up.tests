@@ -32,7 +32,7 @@ test "a dark block returns nothing" {
   }
 }
 
-test "cameras put a block where it is too, and lose some of their rays" {
+test "cameras put a block where it is, and lose some of their rays" {
   bag = placed([Solid { length: 600.0, width: 400.0, height: 250.0, x: 100.0 }], 30.0)
   var scan = Scan()
   for frame in exact.pictures(bag, Camera { columns: 160, rows: 120 }) {

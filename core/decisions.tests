@@ -33,7 +33,7 @@ test "a bag that's exactly at every limit rides" {
   }) == (:belt, :fits)
 }
 
-test "one more millimeter is oversized" {
+test "a bag that's one millimeter over a limit is oversized" {
   expect verdict(sized(901, 700, 500)) == (:by_hand, :too_long)
   expect verdict(sized(900, 701, 500)) == (:by_hand, :too_wide)
   expect verdict(sized(900, 700, 501)) == (:by_hand, :too_tall)
@@ -72,7 +72,7 @@ test "a good bag waits if its gap is under the limit" {
   expect in_stream(plain, :neither, 299) == (:wait, :too_close)
 }
 
-test "any other is told what it needs, whatever its gap" {
+test "a bag that wouldn't ride is told what it needs, whatever its gap" {
   expect in_stream(Findings { ..plain, roundness: 66 }, :neither, 100) == (:tub, :round)
   expect in_stream(Findings { ..plain, is_cut_off: true }, :neither, 100) == (:by_hand, :cut_off)
   expect in_stream(none, :neither, 100) == (:by_hand, :no_body)
@@ -85,7 +85,7 @@ test "a bag at one end is arriving or leaving, unless its body is already oversi
   expect in_stream(sized(600, 400, 501), each(Ends.all), none) == (:by_hand, :too_tall)
 }
 
-test "one at both ends goes by hand" {
+test "a bag at both ends goes by hand" {
   expect in_stream(plain, :both, none) == (:by_hand, :cut_off)
   expect in_stream(none, :both, none) == (:by_hand, :no_body)
 }

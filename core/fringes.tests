@@ -20,7 +20,7 @@ test "ten lonely points just above the belt's mask show noise" {
   expect not has_fringe(line(10, 100, 9.125))
 }
 
-test "each ten of them raise the company that's needed, up to 16" {
+test "each ten lonely points raise the company that's needed, up to 16" {
   (count, needed) = each((10, 4), (19, 4), (20, 5), (129, 15), (130, 16), (150, 16))
   points = List.filled_by(count, k => Point {
     x: F32(k % 15 * 100 - 700),
@@ -57,7 +57,7 @@ test "noise is no company for a speck above it" {
   expect noisy.without_specks(List.filled(15, low) + [high, high], 1000).is_empty()
 }
 
-test "nor does it count as dust" {
+test "noise doesn't count as dust" {
   noise = List.filled_by(5000, k => Spot { ..low, x: i16(k % 99 * 320), y: i16(k / 99 * 320) })
   expect noisy.without_specks(noise + [high, high, high], 1000) == [high, high, high]
 }

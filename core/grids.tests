@@ -58,7 +58,7 @@ test "removing thin parts agrees with a plain filter" (blocks: List<Block>) {
   expect grid.cells == expected.cells
 }
 
-test "so does removing narrow ones" (blocks: List<Block>) {
+test "removing narrow parts agrees with a plain filter" (blocks: List<Block>) {
   (radius, diagonal_reach) = each((7, 10), (8, 12), (9, 14))
   var grid = grid_of([Block { x: 0, y: 0, length: 23, width: 19, height: 100 }] + blocks)
   narrowed = plain_filter(grid, radius, diagonal_reach, :least)

@@ -51,7 +51,9 @@ test "made-up bags get the plain version's answers" (seed: u32) {
   expect_plain_answer(belt, rig.pictures(bag, camera))
 }
 
-test "so do bags under rays that are about as fine as makes a speck only dust" (seed: u32) {
+test "bags under rays on the line between fine and coarse get the plain version's answers" (
+  seed: u32,
+) {
   var rng = random.new(seed)
   belt = Belt { length: 500 + rng.below(300), width: 400 + rng.below(200) }
   bag = Solid { length: 300.0, width: 200.0, height: between(edit rng, 30.0, 300.0) }
@@ -60,7 +62,7 @@ test "so do bags under rays that are about as fine as makes a speck only dust" (
   expect_plain_answer(belt, rig.frames(placed([bag], between(edit rng, 0.0, 180.0), x, y)))
 }
 
-test "so do bags with a part that may or may not be a strap" (seed: u32) {
+test "bags with a part that may or may not be a strap get the plain version's answers" (seed: u32) {
   var rng = random.new(seed)
   bag = Solid { length: 350.0, width: between(edit rng, 220.0, 340.0), height: 150.0 }
   part = Solid {

@@ -49,7 +49,11 @@ test "a ray that didn't return isn't a point at the sensor" {
   expect scan.spots.is_empty()
 }
 
-test "blocks agree with a plain loop" (belt: Belt, odd: List<Point>, seed: u32) {
+test "blocks of points are sifted as a plain loop sifts them" (
+  belt: Belt,
+  odd: List<Point>,
+  seed: u32,
+) {
   var rng = random.new(seed), points = copy odd
   for _ in 0..rng.below(1536) {
     points.push(Point {
@@ -66,7 +70,7 @@ test "blocks agree with a plain loop" (belt: Belt, odd: List<Point>, seed: u32) 
   expect_plain_scan(scan, overhead(), points)
 }
 
-test "they do among boxes that have many of the points" (seed: u32) {
+test "points among fixtures' boxes are sifted as a plain loop sifts them" (seed: u32) {
   var rng = random.new(seed)
   spans = List.filled_by(24, _ => Span { low: rng.below(60) - 20, high: 40 + rng.below(60) })
   fixtures =

@@ -23,7 +23,7 @@ test "a neighbor's height and shadow don't count on the other side of a cut, whi
   expect found.possible == found.overall and found.seen_percent == 100 and not found.is_cut_off
 }
 
-test "its own dark part still does" {
+test "a bag's own dark part counts on its side of a cut" {
   scan = fine_rig.scan([parcel, Solid { ..parcel, x: 500.0, is_dark: true }])
   side = Side { rear: 0 }
   expect measure(scans.within(scan, side), side)?.findings.unseen_reach is some(reach)

@@ -28,7 +28,7 @@ test "a dark thing that's within 100 mm of the bag may be part of it" {
   expect sight_of([carton, Solid { ..dark, x: 450.0, height: 50.0 }]).seen_percent <= 80
 }
 
-test "one that's well clear of the bag isn't" {
+test "a dark thing that's well clear of the bag isn't part of it" {
   expect sight_of([carton, Solid { ..dark, x: 600.0 }]).seen_percent >= 99
 }
 
@@ -41,7 +41,7 @@ test "a bag that runs past an end or over a rail reaches the edge" {
   expect sight_of([Solid { ..carton, x, y }]).reaches_edge
 }
 
-test "so does one whose dark part hides the end or the rail" {
+test "a bag whose dark part hides an end or a rail reaches the edge" {
   expect sight_of([Solid { ..carton, x: 460.0 }, Solid { ..dark, x: 860.0 }]).reaches_edge
   expect sight_of([Solid { ..carton, y: 300.0 }, Solid { ..dark, y: 700.0 }]).reaches_edge
 }

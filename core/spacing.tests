@@ -20,7 +20,7 @@ test "rays 5 mm apart are fine, from one sensor or more, wherever the bag is" (s
   expect is_fine(seed, 5.0, 1 + seed % 4)
 }
 
-test "they are even if one side of the bag has only a cell or two in view" {
+test "rays 5 mm apart are fine, even if one side of the bag has only a cell or two in view" {
   expect is_fine(each(92, 448, 2964), 5.0, 1)
 }
 

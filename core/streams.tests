@@ -78,16 +78,16 @@ fn expect_plain_bags_among_fixtures(seed: u32) {
   expect_plain_bags(belt, rig.frames(scene))
 }
 
-test "so do streams among fixtures, whose boxes may be too large or too small" (seed: u32) {
+test "streams among fixtures with badly drawn boxes get the plain version's answers" (seed: u32) {
   set_time_limit(120s)
   expect_plain_bags_among_fixtures(seed)
 }
 
-test "so does one where a large patch and a small one are both 106 mm behind a bag" {
+test "a large patch and a small one, both 106 mm behind a bag, get the plain version's answer" {
   expect_plain_bags_among_fixtures(2_874_345_967)
 }
 
-test "so do streams between rails of any width, which may be black" (seed: u32) {
+test "streams between partly black rails of any width get the plain version's answers" (seed: u32) {
   set_time_limit(120s)
   var rng = random.new(seed)
   belt = Belt { length: 1000, width: 400 + rng.below(200), rail_width: rng.below(80) }
@@ -101,7 +101,7 @@ test "so do streams between rails of any width, which may be black" (seed: u32) 
 }
 
 // Lattices make ties, and put points on the cuts and on the edges of cells.
-test "so do slabs, cords and holes on a lattice" (seed: u32) {
+test "slabs, cords and holes on a lattice get the plain version's answers" (seed: u32) {
   set_time_limit(120s)
   var rng = random.new(seed)
   belt = Belt { length: 1000 + rng.below(3) * rng.below(10), width: 200 }

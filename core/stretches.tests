@@ -16,7 +16,7 @@ test "bags are cut apart where 115 mm is clear" {
     == [250, -300]
 }
 
-test "or 100 mm beside a large dark patch" {
+test "bags are cut apart where 100 mm is clear beside a large dark patch" {
   expect cuts_among([thing(:large_patch, 0, 301), ahead]) == []
   expect cuts_among([thing(:large_patch, 0, 300), ahead]) == [350]
   expect cuts_among([thing(:small_patch, 200, 300), thing(:solid, 0, 200), ahead]) == []

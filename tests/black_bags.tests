@@ -7,7 +7,9 @@ import ./helpers/draws { any_block, between, clean_rig, report_on_dropped, short
 import ./helpers/scenes { cabin, fine_rig, pair_side_by_side }
 import ./helpers/verdicts { verdicts }
 
-test "nor does one with a dark part that only just touches it, however round that is" (seed: u32) {
+test "a bag goes by hand with a dark part that only just touches it, however round that is" (
+  seed: u32,
+) {
   var rng = random.new(seed)
   seen = any_block(edit rng, [400.0, 250.0, 150.0], [650.0, 400.0, 350.0])
   diameter = between(edit rng, 150.0, min(2.0 * seen.height, 450.0))
@@ -43,13 +45,13 @@ test "a black case never rides along with the bag that's in line with it, howeve
   expect reports.last()?.decision.handling != :belt
 }
 
-test "nor does one that lies beside it, though the whole scan's inspection lets that ride" {
+test "a black case beside a bag sends it by hand, though `inspect` lets that bag ride" {
   scan = fine_rig.scan(pair_side_by_side)
   expect verdicts(scan) == [(:by_hand, :partly_unseen)]
   expect inspect(scan).decision.reason == :fits
 }
 
-test "a dark scrap that far to the side doesn't count either way" {
+test "a dark scrap that's far to a bag's side counts in neither inspection" {
   scrap = Solid { length: 100.0, width: 100.0, height: 50.0, y: 250.0, is_dark: true }
   scan = fine_rig.scan([Solid { ..cabin, y: -260.0 }, scrap])
   expect verdicts(scan) == [(:belt, :fits)]

@@ -13,7 +13,7 @@ test "a carton that's nearly too tall rides in light dust" {
   expect inspect(Rig { ..fine, seed: each(0..100) }.scan([carton])).decision.reason == :fits
 }
 
-test "so it does under four VGA cameras" {
+test "a carton that's nearly too tall rides in light dust under four VGA cameras" {
   var scan = Scan()
   for frame in Rig { dust: 0.00005, seed: each(0..100) }.pictures([carton]) {
     scan.add(frame.pose, frame.points)

@@ -38,7 +38,7 @@ test "a suitcase rides past a bracket, whichever way it's turned" {
   expect_suitcase_rides(scan_of([bracket], placed([suitcase], 15.0 * F64(each(0..24)))))
 }
 
-test "it doesn't if the bracket isn't listed" {
+test "a suitcase doesn't ride past a bracket that isn't listed" {
   scan = rig_with([]).scan([bracket, suitcase])
   expect inspect(scan).decision.handling != :belt
   expect inspect_each(scan).map(report => report.decision) == [inspect(scan).decision]
@@ -62,13 +62,13 @@ test "there may be eight boxes, which may overlap or be out of the scanned space
   expect_suitcase_rides(rig_with(boxes).scan([bracket, suitcase]))
 }
 
-test "a ninth is refused" {
+test "a ninth box is refused" {
   sim.allow_panics(1)
   boxes = List.filled(9, box_around(bracket))
   expect tasks.isolated(() => Belt { fixtures: boxes }) fails tasks.StopReport { .. }
 }
 
-test "so is a box whose least isn't below its greatest" {
+test "a box is refused if its least isn't below its greatest" {
   sim.allow_panics(1)
   var spans = [Span { low: 600, high: 601 }; 3]
   expect tasks.isolated(() => Fixture { x: spans[0], y: spans[1], z: spans[2] }) succeeds
@@ -104,7 +104,9 @@ fn box_with_shadows(block: Solid) -> Fixture {
   box
 }
 
-test "nor has it with any fixtures whose shadows are beneath their boxes" (seed: u32) {
+test "an empty belt has no reports with any fixtures whose shadows are beneath their boxes" (
+  seed: u32,
+) {
   set_time_limit(120s)
   var rng = random.new(seed)
   blocks = List.filled_by(1 + rng.below(8), _ => Solid {
@@ -141,7 +143,7 @@ test "a suitcase rides near a guide, or right against it" {
   expect_either_way(scan_of([guide], [Solid { ..suitcase, y: -220.0 }]), :belt, :fits)
 }
 
-test "a shadow that isn't beneath a box counts as it did" {
+test "a shadow that isn't beneath a box counts" {
   black = Solid { length: 200.0, width: 60.0, height: 20.0, y: -420.0, is_dark: true }
   expect verdicts(scan_of([guide], [black])) == [(:by_hand, :no_body)]
 
@@ -162,7 +164,7 @@ test "a suitcase rides near the belt that an overhead shelf hides" {
 
 const hood = Solid { length: 400.0, width: 1060.0, height: 20.0, x: 500.0, lift: 320.0 }
 
-test "it goes by hand if the unseen belt beneath a hood comes right up to it" {
+test "a suitcase goes by hand if the unseen belt beneath a hood comes right up to it" {
   expect_either_way(scan_of([hood], [Solid { ..suitcase, x: -80.0 }]), :by_hand, :partly_unseen)
 }
 
@@ -172,7 +174,7 @@ test "a bag that's too long doesn't ride, though a hood hides its end" {
   expect verdicts(scan).all(((handling, _)) => handling == :by_hand)
 }
 
-test "nor does one whose black end is just beneath a bar" {
+test "a bag doesn't ride if it's too long by a black end that's just beneath a bar" {
   ahead = Solid { ..bar, x: 200.0 }
   lit = Solid { length: 880.0, width: 400.0, height: 250.0, x: -270.0 }
   expect_either_way(scan_of([ahead], [lit]), :belt, :fits)
@@ -187,7 +189,7 @@ test "a bar doesn't cut a black case into scraps" {
     == [(:by_hand, :partly_unseen)]
 }
 
-test "nor does it lengthen the gap behind one" {
+test "a bar doesn't lengthen the gap behind a black case" {
   bags = [
     Solid { ..cabin, x: 245.0, radius: 0.0, is_dark: true },
     Solid { ..cabin, length: 400.0, x: -510.0 },
@@ -293,11 +295,11 @@ test "a bag goes by hand with its low black side beneath a shelf" {
   expect_either_way(each_scan_of(low_shelf, [lit, black]), :by_hand, :partly_unseen)
 }
 
-test "a suitcase that's clear of that shelf rides" {
+test "a suitcase that's clear of a low shelf rides" {
   expect_either_way(each_scan_of(low_shelf, [Solid { ..suitcase, y: -150.0 }]), :belt, :fits)
 }
 
-test "the shelf alone gives no reports" { expect verdicts(each_scan_of(low_shelf, [])) == [] }
+test "a low shelf alone gives no reports" { expect verdicts(each_scan_of(low_shelf, [])) == [] }
 
 test "a suitcase doesn't ride with its strap hidden beneath a shelf" {
   shelf = Solid { ..low_shelf, width: 200.0, y: 410.0, lift: 150.0 }
@@ -314,7 +316,7 @@ test "a tall bag far ahead doesn't let a case ride close behind a black one that
     == [(:by_hand, :too_tall), (:by_hand, :no_body), (:wait, :too_close)]
 }
 
-test "nor beside one" {
+test "a tall bag far ahead doesn't let a case ride beside a black one that's under a hood" {
   expect verdicts(each_scan_of(high_hood, [too_tall] + pair_side_by_side, length: 3000))
     == [(:by_hand, :too_tall), (:by_hand, :partly_unseen)]
 }

@@ -12,7 +12,7 @@ test "a plain suitcase rides under fine sensors with 2 mm of noise" {
   expect inspect(noisy.scan([suitcase])).decision == Decision { handling: :belt, reason: :fits }
 }
 
-test "so it does at any heading, in dust, under coarser sensors and with more noise" {
+test "a suitcase rides in noise at any heading, in dust and under coarser sensors" {
   rig = each(
     Rig { ..noisy, dust: 0.0002 },
     Rig { ..noisy, spacing: 5.0 },
@@ -24,7 +24,7 @@ test "so it does at any heading, in dust, under coarser sensors and with more no
   expect inspect(scan).decision.handling == :belt
 }
 
-test "its strap is still found, and the overall box is around just the two" {
+test "a suitcase's strap is found in noise, and the overall box is around just the two" {
   strap = Solid { length: 250.0, width: 30.0, height: 12.0, x: 475.0 }
   report = inspect(noisy.scan([suitcase, strap]))
   expect report.decision == Decision { handling: :tub, reason: :straggler }
@@ -46,7 +46,7 @@ test "coarse sensors see less noise, so a low strap needs fewer points under the
   expect inspect(scan).decision.handling != :belt
 }
 
-test "a carton that's 20 mm too long still goes by hand" {
+test "a carton that's 20 mm too long goes by hand in noise" {
   carton = Solid { length: 920.0, width: 400.0, height: 300.0 }
   expect inspect(noisy.scan([carton])).decision
     == Decision { handling: :by_hand, reason: :too_long }

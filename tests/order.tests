@@ -29,7 +29,7 @@ test "the order of points and sensors changes nothing" (seed: u32) {
 }
 
 // A batch is sifted a point at a time, in rows of 16 or on four cores, by its size.
-test "nor does the size of the batches, or where in one a point is" {
+test "the size of the batches changes nothing, and nor does where in one a point is" {
   (spacing, seed) = each((12.0, 1), (5.0, 2), (5.0, 3))
   var rng = random.new(seed)
   frames = Rig { seed, spacing, dust: 0.001 }.frames(odd_bag(edit rng))

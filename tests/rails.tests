@@ -17,13 +17,13 @@ test "black rails don't join two bags" {
     == [(:belt, :fits), (:belt, :fits)]
 }
 
-test "nor do they cut off a lone suitcase" {
+test "black rails don't cut off a lone suitcase" {
   expect verdicts(each_scan_of([suitcase])) == [(:belt, :fits)]
 }
 
-test "nor are they a bag" { expect verdicts(each_scan_of([])) == [] }
+test "black rails are no bag" { expect verdicts(each_scan_of([])) == [] }
 
-test "a black case between them still counts" {
+test "a black case between black rails still counts" {
   expect verdicts(each_scan_of(pair_side_by_side)) == [(:by_hand, :partly_unseen)]
 }
 

@@ -57,7 +57,7 @@ test "a roll with a grip on its shoulder gets a tub" {
   expect_either_way(each_turn_of([roll_of(500.0, 300.0), grip]), :tub, :round)
 }
 
-test "so does one with a luggage tag there" {
+test "a roll with a luggage tag on its shoulder gets a tub" {
   tag = Solid { length: 100.0, width: 50.0, height: 3.0, y: 100.0, lift: 222.0 }
   expect_either_way(each_turn_of([roll_of(500.0, 250.0), tag]), :tub, :round)
 }
@@ -71,7 +71,7 @@ test "a soft duffel or a backpack rides" {
   expect_either_way(each_turn_of([bag]), :belt, :fits)
 }
 
-test "so does a suitcase with a grip or a pocket" {
+test "a suitcase with a grip or a pocket rides" {
   part = each(
     Solid { length: 150.0, width: 25.0, height: 30.0, lift: 280.0 },
     Solid { length: 80.0, width: 120.0, height: 120.0, x: 350.0, lift: 80.0 },
@@ -141,7 +141,7 @@ test "a roll is round whatever is along a third of it, and wherever that sits" (
   expect_round_with_grips(seed)
 }
 
-test "it gets a tub with tags that stand out on both sides" {
+test "a roll gets a tub with tags that stand out on both sides" {
   expect_round_with_grips(each(1671, 3000))
 }
 
@@ -176,12 +176,12 @@ test "a thin roll that lies against a guide gets a tub" {
   expect_either_way(scan, :tub, :round)
 }
 
-test "so does one that lies against a rail" {
+test "a thin roll that lies against a rail gets a tub" {
   rig = Rig { ..each_rig(), belt: Belt { clearance: 15 }, spacing: 12.0 }
   expect_either_way(rig.scan([Solid { ..roll_of(400.0, 165.0), y: -417.5 }]), :tub, :round)
 }
 
-test "a suitcase that slides along the guide rides" {
+test "a suitcase that slides along a guide rides" {
   (spacing, clearance, margin) = each((12.0, 6, 10), (5.0, 20, 20))
   expect_either_way(each_scan_beside_guide(suitcase, spacing, clearance, margin), :belt, :fits)
 }
@@ -227,14 +227,16 @@ fn expect_no_ride_with_grips(seed: u32) {
   if report.decision.reason is not :cut_off { expect_round(report, roll, grips) }
 }
 
-test "it doesn't ride there with tags or grips either" (seed: u32) {
+test "a roll with tags or grips doesn't ride, wherever it lies along a side" (seed: u32) {
   set_time_limit(120s)
   expect_no_ride_with_grips(seed)
 }
 
-test "nor when coarse rays miss the side that faces the rail" { expect_no_ride_with_grips(4280) }
+test "a roll with grips doesn't ride when coarse rays miss the side that faces the rail" {
+  expect_no_ride_with_grips(4280)
+}
 
-test "a flat bag with soft edges still rides there" (seed: u32) {
+test "a flat bag with soft edges rides wherever it lies along a side" (seed: u32) {
   set_time_limit(120s)
   var rng = random.new(seed)
   expect_either_way(any_scan_at_side(edit rng, [any_soft_bag(edit rng)]), :belt, :fits)

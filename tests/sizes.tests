@@ -51,7 +51,9 @@ test "an ordinary suitcase rides, and in clean air is measured to within 8 mm" (
   expect suitcase_errors(seed, 0.0).all(error => 0.0 <= error <= 8.0)
 }
 
-test "it rides in dusty air too, where a speck within three cells may count as body" (seed: u32) {
+test "an ordinary suitcase rides in dust, where a speck within three cells may count as body" (
+  seed: u32,
+) {
   expect suitcase_errors(seed, 0.0002).all(error => 0.0 <= error <= 38.0)
 }
 
@@ -99,7 +101,7 @@ test "in clean air, no bag rides that coarse sensors saw to be oversized" (seed:
   expect_all_fits_if_it_rides(rig.scan(dropped(edit rng, bag)))
 }
 
-test "nor does it with a close-up of its lid, even one that shows the belt beside it" (seed: u32) {
+test "no close-up of its lid lets a bag ride that coarse sensors saw to be oversized" (seed: u32) {
   set_time_limit(120s)
   var rng = random.new(seed)
   bag = dropped(edit rng, wheeled_bag(edit rng))
@@ -142,7 +144,7 @@ test "a bag that's too long by a thin or a dark end doesn't ride" (seed: u32) {
   ]).decision.handling != :belt
 }
 
-test "nor does one with a thin end, when a fine sensor adds a close-up of its lid" (seed: u32) {
+test "no close-up of its lid lets a bag ride that's too long by a thin end" (seed: u32) {
   var rng = random.new(seed)
   seen = any_block(edit rng, [400.0, 250.0, 100.0], [890.0, 400.0, 300.0])
   length = 950.0 - seen.length + 300.0 * rng.float().powi(3)

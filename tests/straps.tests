@@ -38,12 +38,12 @@ test "a hip belt is judged by the site's limits, and counts toward what a tub ha
     == Decision { handling: :by_hand, reason: :straggler }
 }
 
-test "one with two straps side by side doesn't ride" {
+test "a backpack with two straps side by side doesn't ride" {
   straps = [-27.5, 27.5].map(y => Solid { ..hip_belt, width: 30.0, y })
   expect each_report(straps + [backpack]).decision.handling != :belt
 }
 
-test "one with up to four gets a tub, though they span more than 120 mm" {
+test "a backpack with up to four straps gets a tub, though they span more than 120 mm" {
   (count, width, pitch) = each((4, 25.0, 45.0), (3, 40.0, 60.0), (2, 60.0, 90.0))
   straps = List.filled_by(count, k => Solid {
     length: 300.0,
@@ -59,7 +59,7 @@ test "one with up to four gets a tub, though they span more than 120 mm" {
   expect_either_way(rig.scan(bag), :tub, :straggler)
 }
 
-test "a guitar case's neck still makes it too long" {
+test "a guitar case's neck makes it too long" {
   wide_end = Solid { length: 500.0, width: 380.0, height: 130.0, radius: 30.0, x: -275.0 }
   neck = Solid { length: 610.0, width: 110.0, height: 110.0, radius: 10.0, x: 220.0 }
   report = each_report([wide_end, neck], step: 0.0)
@@ -69,7 +69,7 @@ test "a guitar case's neck still makes it too long" {
 
 test "a backpack with no strap rides" { expect each_report([backpack]).decision.handling == :belt }
 
-test "so does a suitcase with a pocket" {
+test "a suitcase with a pocket rides" {
   pocket = Solid { length: 80.0, width: 120.0, height: 120.0, x: 350.0, lift: 80.0 }
   expect each_report([suitcase, pocket]).decision.handling == :belt
 }
@@ -107,7 +107,7 @@ fn suitcase_or_roll(edit rng: Rng) -> Solid {
   Solid { length: diameter, width: 500.0, height: diameter, radius: diameter / 2.0 }
 }
 
-test "nor does one that trails 10 cm of anything flat, however wide it is" (seed: u32) {
+test "a bag that trails 10 cm of anything flat doesn't ride, however wide that is" (seed: u32) {
   set_time_limit(120s)
   var rng = random.new(seed)
   rig = Rig { seed, spacing: between(edit rng, 4.0, 12.0), noise: between(edit rng, 0.0, 2.0) }
@@ -201,7 +201,9 @@ test "a wide bag that trails 20 cm of one strap or two, up to 120 mm wide in all
   expect inspect(rig.scan(dropped(edit rng, bag))).decision.handling != :belt
 }
 
-test "nor does one with two to four that add up to that, and span up to 200 mm" (seed: u32) {
+test "a wide bag doesn't ride with two to four straps that add up to 120 mm and span 200" (
+  seed: u32,
+) {
   set_time_limit(120s)
   var rng = random.new(seed)
   base = wide_bag(edit rng)
@@ -251,7 +253,7 @@ test "a pocket that sticks out 50 mm isn't a strap, and nor is a longer part tha
   expect inspect(rig.scan(dropped(edit rng, bag))).decision.reason != :straggler
 }
 
-test "nor is a narrow part of a bag that's itself narrow" (seed: u32) {
+test "a narrow part of a bag that's itself narrow isn't a strap" (seed: u32) {
   set_time_limit(120s)
   var rng = random.new(seed)
   base = Solid { ..wide_bag(edit rng), width: 220.0 - 60.0 * rng.float().powi(2), radius: 20.0 }

@@ -45,7 +45,7 @@ test "an all-dark case between two others is a bag of its own" {
   expect is_about(reports[1].start, -250) and is_about(reports[1].end, 300)
 }
 
-test "so is a flat parcel" {
+test "a flat parcel between two cases is a bag of its own" {
   parcel = Solid { length: 300.0, width: 200.0, height: 20.0, x: 50.0 }
   expect verdicts(long_rig.scan([cabin_at(950.0), parcel, cabin_at(-900.0)]))
     == [(:belt, :fits), (:tub, :too_small), (:belt, :fits)]
@@ -187,7 +187,9 @@ test "one bag that's clear of both ends gets the same report either way" (seed: 
   expect_same_report_either_way(seed)
 }
 
-test "unless there's a black case far to its side" { expect_same_report_either_way(88_473_901) }
+test "a black case far to a bag's side only changes what's unseen in its report" {
+  expect_same_report_either_way(88_473_901)
+}
 
 // A block with sharp edges that's lit or dark, with one end at this x. `way` is 1 if it's ahead.
 fn block_from(edit rng: Rng, x: F64, way: F64) -> Solid {
@@ -216,7 +218,7 @@ test "a strip of 130 mm divides two bags, lit or dark" (seed: u32) {
   expect inspect_each(rig.scan(pair)).size == 2
 }
 
-test "one under 100 mm doesn't" (seed: u32) {
+test "a strip under 100 mm doesn't divide two bags, lit or dark" (seed: u32) {
   set_time_limit(120s)
   var rng = random.new(seed), pair = pair_apart(edit rng, 99.9)
 
@@ -247,7 +249,7 @@ fn reports_between_others(edit rng: Rng, bag: [Solid], rig: Rig) -> List<BagRepo
   inspect_each(longer.scan(others + placed(bag, between(edit rng, 0.0, 360.0))))
 }
 
-test "99 ordinary suitcases in 100 ride in a stream too, under any noise that's covered" {
+test "99 ordinary suitcases in 100 ride in a stream, under any noise that's covered" {
   set_time_limit(120s)
   (finest, coarsest) = each((2.7, 5.0), (5.0, 10.0), (10.0, 20.0))
   var rng = random.new(0), riding = 0
