@@ -7,12 +7,11 @@ import tasks
 import ../made_up { Rig, Solid, placed }
 import ./helpers/draws { between }
 import ./helpers/scenes {
-  box_around, cabin, each_rig, fine_rig, guide, identity_pose, pair_side_by_side, roll_of,
+  box_around, bracket, cabin, each_rig, fine_rig, guide, identity_pose, pair_side_by_side, roll_of,
   span_around, suitcase,
 }
 import ./helpers/verdicts { expect_either_way, is_about, verdicts }
 
-const bracket = Solid { length: 60.0, width: 80.0, height: 60.0, x: 600.0, y: 480.0, lift: 100.0 }
 const bar = Solid { length: 40.0, width: 1060.0, height: 40.0, lift: 750.0 }
 
 const roll = roll_of(500.0, 300.0)
@@ -297,6 +296,24 @@ test "a bag goes by hand with its low black side beneath a shelf" {
 
 test "a suitcase that's clear of a low shelf rides" {
   expect_either_way(each_scan_of(low_shelf, [Solid { ..suitcase, y: -150.0 }]), :belt, :fits)
+}
+
+test "unseen belt beneath a box counts just if its underside is more than the clearance up" {
+  (underside, handling, reason) = each(
+    (190, Handling.by_hand, Reason.partly_unseen),
+    (7, Handling.by_hand, Reason.partly_unseen),
+    (6, Handling.belt, Reason.fits),
+    (0, Handling.belt, Reason.fits),
+  )
+
+  box = Fixture {
+    x: Span { low: -460, high: 460 },
+    y: Span { low: 340, high: 510 },
+    z: Span { low: underside, high: 230 },
+  }
+
+  rig = Rig { ..each_rig(), belt: Belt { fixtures: [box] } }
+  expect_either_way(rig.scan([low_shelf, Solid { ..suitcase, y: 110.0 }]), handling, reason)
 }
 
 test "a low shelf alone gives no reports" { expect verdicts(each_scan_of(low_shelf, [])) == [] }

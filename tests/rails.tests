@@ -27,6 +27,15 @@ test "a black case between black rails still counts" {
   expect verdicts(each_scan_of(pair_side_by_side)) == [(:by_hand, :partly_unseen)]
 }
 
+test "a suitcase goes by hand near a rail that's partly black, and rides near a black one" {
+  rig = Rig { ..each_rig(), belt: Belt { rail_width: 60 } }
+  stretch = Solid { length: 600.0, width: 61.0, height: 101.0, y: 530.0, is_dark: true }
+  near = Solid { ..suitcase, y: 210.0 }
+  expect_either_way(rig.scan([stretch, near]), :by_hand, :cut_off)
+  expect_either_way(rig.scan([stretch, suitcase]), :belt, :fits)
+  expect_either_way(rig.scan(black_rails(rig.belt) + [near]), :belt, :fits)
+}
+
 fn rig_with_any_rails(edit rng: Rng) -> Rig {
   belt = Belt {
     length: 1500 + rng.below(20),

@@ -4,10 +4,10 @@ import bagride { Decision, Dimensions, Limits, Report, inspect }
 import random { Rng }
 import ../made_up { Rig, Solid, placed }
 import ./helpers/draws { any_block, between, dropped, noisy_rig, report_on_dropped }
-import ./helpers/scenes { each_rig, suitcase }
+import ./helpers/scenes { backpack, each_rig, suitcase }
 import ./helpers/verdicts { expect_either_way }
 
-const backpack = Solid { length: 520.0, width: 340.0, height: 230.0, radius: 60.0 }
+const soft_backpack = Solid { ..backpack, radius: 60.0 }
 const hip_belt = Solid { length: 260.0, width: 120.0, height: 12.0, x: 330.0, lift: 100.0 }
 const tub_for_strap = Decision { handling: :tub, reason: :straggler }
 
@@ -22,13 +22,13 @@ fn body_size(report: Report) -> Dimensions {
 }
 
 test "a backpack whose hip belt trails gets a tub, and the belt is still body" {
-  report = each_report([backpack, Solid { ..hip_belt, width: each(120.0, 90.0) }])
+  report = each_report([soft_backpack, Solid { ..hip_belt, width: each(120.0, 90.0) }])
   expect report.decision == tub_for_strap
   expect 710 <= body_size(report).length <= 730
 }
 
 test "a hip belt is judged by the site's limits, and counts toward what a tub has to fit" {
-  scan = Rig { spacing: 5.0 }.scan(placed([backpack, hip_belt], each(0.0, 30.0, 45.0)))
+  scan = Rig { spacing: 5.0 }.scan(placed([soft_backpack, hip_belt], each(0.0, 30.0, 45.0)))
   expect inspect(scan, Limits { max_reach: 120 }).decision == tub_for_strap
   expect inspect(scan, Limits { max_reach: 210 }).decision.handling == :belt
   expect inspect(scan, Limits { max_tucked_reach: 120 }).decision.reason == :long_straggler
@@ -40,7 +40,7 @@ test "a hip belt is judged by the site's limits, and counts toward what a tub ha
 
 test "a backpack with two straps side by side doesn't ride" {
   straps = [-27.5, 27.5].map(y => Solid { ..hip_belt, width: 30.0, y })
-  expect each_report(straps + [backpack]).decision.handling != :belt
+  expect each_report(straps + [soft_backpack]).decision.handling != :belt
 }
 
 test "a backpack with up to four straps gets a tub, though they span more than 120 mm" {
@@ -55,7 +55,14 @@ test "a backpack with up to four straps gets a tub, though they span more than 1
   })
 
   rig = each_rig()
-  bag = placed(straps + [Solid { ..backpack, radius: 40.0 }], each(0.0, 3.6) * F64(rig.seed))
+  bag = placed(straps + [backpack], each(0.0, 3.6) * F64(rig.seed))
+  expect_either_way(rig.scan(bag), :tub, :straggler)
+}
+
+test "a backpack gets a tub with a solid flap that's 200 mm wide, whichever way it's turned" {
+  flap = Solid { length: 300.0, width: 200.0, height: 6.0, x: 360.0, lift: 100.0 }
+  rig = each_rig()
+  bag = placed([backpack, flap], each(0.0, 3.6) * F64(rig.seed))
   expect_either_way(rig.scan(bag), :tub, :straggler)
 }
 
@@ -67,7 +74,9 @@ test "a guitar case's neck makes it too long" {
   expect 1047 <= body_size(report).length <= 1057
 }
 
-test "a backpack with no strap rides" { expect each_report([backpack]).decision.handling == :belt }
+test "a backpack with no strap rides" {
+  expect each_report([soft_backpack]).decision.handling == :belt
+}
 
 test "a suitcase with a pocket rides" {
   pocket = Solid { length: 80.0, width: 120.0, height: 120.0, x: 350.0, lift: 80.0 }

@@ -7,8 +7,11 @@ import random { Rng }
 import ../core/things { things_in }
 import ../made_up { Rig, Solid, placed }
 import ./helpers/draws { any_block, between, clean_rig, noisy_rig, odd_bag, short_belt }
-import ./helpers/scenes { cabin, fine_rig, identity_pose, roll_of, suitcase }
-import ./helpers/verdicts { is_about, verdicts }
+import ./helpers/scenes {
+  backpack, black_rails, box_around, bracket, cabin, each_rig, fine_rig, identity_pose, roll_of,
+  suitcase,
+}
+import ./helpers/verdicts { expect_either_way, is_about, verdict_of, verdicts }
 
 const long_rig = Rig { ..fine_rig, belt: Belt { length: 3000 } }
 
@@ -161,6 +164,43 @@ test "as a good bag passes, it's arriving, then rides, and then is leaving" {
   }
 
   expect Set.of(reasons).keys() == [:arriving, :fits, :leaving] and reasons.last() == :leaving
+}
+
+test "an all-dark case at one end is arriving or leaving, though `inspect` sees no body" {
+  (x, handling, reason) =
+    each((-700.0, Handling.wait, Reason.arriving), (700.0, Handling.by_hand, Reason.leaving))
+  scan = each_rig().scan([Solid { ..cabin, x, is_dark: true }])
+  expect verdicts(scan) == [(handling, reason)]
+  expect verdict_of(inspect(scan).decision) == (:by_hand, :no_body)
+}
+
+test "a suitcase that reaches both ends is one report, and goes by hand, lit or dark" {
+  (is_dark, reason) = each((false, Reason.cut_off), (true, Reason.no_body))
+  rig = Rig { ..each_rig(), belt: Belt { length: 600 } }
+  expect_either_way(rig.scan([Solid { ..suitcase, is_dark }]), :by_hand, reason)
+}
+
+test "two cases side by side are one report, in several pieces" {
+  case = Solid { length: 500.0, width: 250.0, height: 150.0, radius: 30.0 }
+  scan = each_rig().scan([-175.0, 175.0].map(y => Solid { ..case, y }))
+  expect_either_way(scan, :by_hand, :several_pieces)
+}
+
+test "a case, a tagged roll and a strapped backpack are told apart by black rails and a bracket" {
+  fixture = Solid { ..bracket, x: 650.0 }
+  belt = Belt { length: 3000, rail_width: 40, fixtures: [box_around(fixture)] }
+  tag = Solid { length: 100.0, width: 50.0, height: 3.0, x: 200.0, y: 100.0, lift: 222.0 }
+  trailing = Solid { length: 300.0, width: 40.0, height: 6.0, x: -640.0, lift: 100.0 }
+  scene = black_rails(belt)
+    + [fixture, cabin_at(1100.0)]
+    + [Solid { ..roll_of(500.0, 250.0), x: 200.0 }, tag]
+    + [Solid { ..backpack, x: -1000.0 }]
+    + [-60.0, 0.0, 60.0].map(y => Solid { ..trailing, y })
+
+  reports = inspect_each(Rig { ..each_rig(), belt }.scan(scene))
+  expect reports.map(report => verdict_of(report.decision))
+    == [(:belt, :fits), (:tub, :round), (:tub, :straggler)]
+  expect is_about(reports[1].gap, 375) and is_about(reports[2].gap, 440)
 }
 
 // Random streams.

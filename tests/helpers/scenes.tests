@@ -5,6 +5,7 @@ import ../../made_up { Rig, Solid }
 
 pub const suitcase = Solid { length: 700.0, width: 460.0, height: 280.0, radius: 35.0 }
 pub const cabin = Solid { length: 550.0, width: 380.0, height: 220.0, radius: 30.0 }
+pub const backpack = Solid { length: 520.0, width: 340.0, height: 230.0, radius: 40.0 }
 
 // A cabin case, with a black case beside it.
 pub const pair_side_by_side = [
@@ -14,6 +15,15 @@ pub const pair_side_by_side = [
 
 pub fn roll_of(length: F64, diameter: F64) -> Solid {
   Solid { length, width: diameter, height: diameter, radius: diameter / 2.0 }
+}
+
+pub const bracket = Solid {
+  length: 60.0,
+  width: 80.0,
+  height: 60.0,
+  x: 600.0,
+  y: 480.0,
+  lift: 100.0,
 }
 
 // Its face is at y = -450.
