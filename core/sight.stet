@@ -3,7 +3,10 @@
 // A black or shiny part may return no points, and what's left then looks like a smaller bag. The
 // only sign of that is that the belt under it wasn't seen either.
 
-import cpu/simd512
+import ./blindness {
+  are_runs_of, blind_cells, blind_cells_around, can_survey, has_trails, is_bag_map, is_beside,
+  is_blind, is_blind_trail, is_trail, rim_cells, with_stragglers,
+}
 import ./boxes { Bounds, Span, Spot }
 import ./contacts { places_reached }
 import ./grids { Grid, Layout, Run, cell_ticks }
@@ -54,12 +57,6 @@ spec fn is_dark(scan: Scan, side: Side, cell: Int) -> Bool {
 pub spec fn is_dark_trail(scan: Scan, side: Side, from: Spot, trail: [Size]) -> Bool {
   is_trail(scan.layout, scan.layout.cell_of(from), trail)
     and (every cell in trail { is_dark(scan, side, cell) })
-}
-
-spec fn is_trail(layout: Layout, first: Int, trail: [Size]) -> Bool {
-  every i, cell in trail {
-    layout.touches(if i == 0 { first } else { trail[i - 1] }, cell)
-  }
 }
 
 // Says that all four corners of a cell are under a box.
@@ -113,18 +110,6 @@ pub fn survey(
   sight
 }
 
-// Has something in each cell that's solid or has a straggler.
-pub fn with_stragglers(solid: Grid, stragglers: [Spot]) -> Grid {
-  claim is_bag_map(result, solid, stragglers)
-
-  var bag = copy solid
-  for spot in stragglers { bag.cells[solid.layout.cell_of(spot)] = 1 }
-
-  // This keeps each run within one row.
-  bag.clear_border()
-  bag
-}
-
 // Takes the belt as seen beneath the boxes that come down to it.
 fn excuse_low_boxes(belt: Belt, edit belt_seen: Grid) {
   claim only_excuses_covered(belt, old belt_seen, belt_seen)
@@ -156,22 +141,8 @@ fn excuse_overhead_boxes(belt: Belt, bag: Grid, edit belt_seen: Grid) {
 fn suspect_cells(bag: Grid, belt_seen: Grid, excused: Grid, belt: Belt) -> List<Size> {
   claim if can_survey(bag, belt_seen) { has_trails(result, bag, belt_seen) }
 
-  runs = bag.runs()
-  var blind = blind_cells(bag, belt_seen), cells = List<Size>()
-  spec at_first = blind
-  for i, run in runs {
-    invariant every done in runs[..i] { is_bare_beside(blind, done) }
-
-    take_patches_beside(run, edit blind, edit cells)
-  }
-
-  for patch in patches_of(bag, excused, belt) { cells.append(blind.take_patch(patch.cell)) }
-
-  proof if can_survey(bag, belt_seen) {
-    trails_are_listed(bag, belt_seen, runs, at_first, blind, cells)
-  }
-
-  cells
+  outside = patches_of(bag, excused, belt).map(patch => patch.cell)
+  blind_cells_around(bag, bag.runs(), belt_seen, near_rows: none, others: outside)
 }
 
 // A patch that doesn't touch the bag is only near it in `near_rows`.
@@ -186,101 +157,29 @@ simd fn survey_map(
 
   (layout, runs) = (bag.layout, bag.runs())
   patches: List<Patch> = if has_dark_bag { patches_of(bag, belt_seen, belt) } else { [] }
-  var blind = blind_cells(bag, belt_seen)
-  var cells = List<Size>()
+  dark_bags = patches.filter(patch => patch.is_large).map(patch => patch.cell)
+  cells = blind_cells_around(bag, runs, belt_seen, near_rows, dark_bags)
+
   var unseen = places_reached(bag, runs, belt, near: 1)
-  var reaches_edge = false
-  spec at_first = blind
-  for i, run in runs {
-    invariant every done in runs[..i] { is_bare_beside(blind, done) }
-    invariant reaches_edge or (every done in runs[..i] { not ends_at_edge(layout, done) })
-
-    take_patches_near(run, near_rows, edit blind, edit cells)
-    take_patches_beside(run, edit blind, edit cells)
-
-    // The cells between a run's ends are no nearer to an edge.
-    if layout.cells_from_edge(run.start) == 0 or layout.cells_from_edge(run.end - 1) == 0 {
-      reaches_edge = true
-    }
-  }
-
-  take_large_patches(patches, edit blind, edit cells)
-
   for i, cell in cells {
     invariant every done in cells[..i] { has_corners(unseen, layout, done) }
 
-    if layout.cells_from_edge(cell) == 0 { reaches_edge = true }
     add_corners(layout, cell, edit unseen)
   }
+
+  // The cells between a run's ends are no nearer to an edge.
+  reaches_edge = cells.any(cell => layout.cells_from_edge(cell) == 0)
+    or runs.any(
+      run => layout.cells_from_edge(run.start) == 0 or layout.cells_from_edge(run.end - 1) == 0
+    )
 
   area = grids.area(runs)
   sight = Sight { unseen, seen_percent: 100 * area / (area + cells.size), reaches_edge }
   proof if can_survey(bag, old belt_seen) {
-    flood_is_complete(sight, bag, old belt_seen, runs, at_first, blind, cells)
+    survey_is_complete(sight, bag, old belt_seen, runs, cells)
   }
 
   sight
-}
-
-// Clears the patches of blind cells that touch a run, and appends their cells.
-inline fn take_patches_beside(run: Run, edit blind: Grid, edit cells: List<Size>) {
-  claim has_flooded(old blind, blind, old cells, cells) and is_bare_beside(blind, run)
-
-  row = blind.layout.columns
-  take_patches_in(run.start - row - 1, run.end - row + 1, edit blind, edit cells)
-  take_patches_in(run.start - 1, run.end + 1, edit blind, edit cells)
-  take_patches_in(run.start + row - 1, run.end + row + 1, edit blind, edit cells)
-}
-
-// Tilted sensors see the belt under the side of a round part, so its patch may be this many cells
-// from the bag.
-const near_cells = 10
-
-// A gap between rays isn't filled in the outermost cells, so it can look like a patch there.
-const rim_cells = 3
-
-// The same for the patches that come near a run in these rows, other than in the scanned area's
-// rim.
-inline fn take_patches_near(run: Run, within: Span, edit blind: Grid, edit cells: List<Size>) {
-  claim has_flooded(old blind, blind, old cells, cells)
-
-  (columns, rows) = (blind.layout.columns, blind.layout.rows)
-  (row, column, margin) = (run.start / columns, run.start % columns, grids.border + rim_cells)
-  from = max(column - near_cells, margin)
-  to = min(column + run.end - run.start + near_cells, columns - margin)
-  if from >= to { return }
-  (low, high) = (max(within.low, margin), min(within.high, rows - margin))
-  for other in max(row - near_cells, low)..min(row + near_cells + 1, high) {
-    take_patches_in(other * columns + from, other * columns + to, edit blind, edit cells)
-  }
-}
-
-// The same for the patches that are large enough to be a bag.
-fn take_large_patches(patches: [Patch], edit blind: Grid, edit cells: List<Size>) {
-  claim has_flooded(old blind, blind, old cells, cells)
-
-  for patch in patches {
-    if patch.is_large { cells.append(blind.take_patch(patch.cell)) }
-  }
-}
-
-inline fn take_patches_in(from: Int, to: Int, edit blind: Grid, edit cells: List<Size>) {
-  claim has_flooded(old blind, blind, old cells, cells)
-  claim every cell in from..to { blind.at(cell) == 0 }
-
-  if not has_any(blind.cells[from..to]) { return }
-  for cell in from..to {
-    if blind.cells[cell] != 0 { cells.append(blind.take_patch(cell)) }
-  }
-}
-
-inline fn has_any(cells: [i16]) -> Bool {
-  claim result or (every value in cells { value == 0 })
-
-  var bits: u16 = 0
-  for value in cells { bits |= u16.wrap(value) }
-
-  bits != 0
 }
 
 // One of a dark patch's cells, the columns that it covers, and whether it could be a bag.
@@ -332,35 +231,6 @@ fn patch_of(cells: [Size], layout: Layout) -> Patch {
 
 fn range_of(numbers: [Int]) -> (Int, Int) {
   (numbers.min() else panic("a patch has cells"), numbers.max() else panic("a patch has cells"))
-}
-
-fn is_beside(bag: Grid, cell: Size) -> Bool {
-  row = bag.layout.columns
-  [cell - row, cell, cell + row].any(middle => has_any(bag.cells[middle - 1..middle + 2]))
-}
-
-// Has a 1 where neither the bag nor the belt was seen, apart from the gaps between rays.
-simd fn blind_cells(bag: Grid, take belt_seen: Grid) -> Grid {
-  require bag.cells.size == belt_seen.cells.size
-  claim if can_survey(bag, old belt_seen) { is_blind_map(result, bag, old belt_seen) }
-
-  simd512.enable()
-  var grid = belt_seen
-  for cell, edit value in grid.cells { value = max(value, bag.cells[cell]) }
-  spec either = grid
-
-  grid.fill_gaps()
-  spec closed = grid
-  for edit value in grid.cells {
-    value = if value == 0 { 1 } else { 0 }
-  }
-
-  grid.clear_border()
-  proof if can_survey(bag, old belt_seen) {
-    holes_are_blind(bag, old belt_seen, either, closed, grid)
-  }
-
-  grid
 }
 
 inline fn add_corners(layout: Layout, cell: Size, edit spots: List<Spot>) {

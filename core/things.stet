@@ -1,12 +1,13 @@
 // Finds where along the belt a scan shows anything but specks.
 
+import ./blindness { with_stragglers }
 import ./boxes { Span, Spot, ticks_per_mm }
 import ./fringes { Fringe, fringe_of }
 import ./grids { Grid, Layout, cell_mm, cell_ticks }
 import ./measurements { shows_only_dust }
 import ./parts { body_of, indexes_split_spots, loose_of, stragglers_among, separate, wide_parts_of }
 import ./scans { Belt, Scan }
-import ./sight { dark_patches, with_stragglers }
+import ./sight { dark_patches }
 import ./specks { ample_company }
 
 part proofs/things
