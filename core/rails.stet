@@ -1,20 +1,11 @@
 // Finds the rails on a map. They may be black, and then nothing is seen there on an empty belt.
 
 import ./boxes { Span, ticks_per_mm }
-import ./grids { Grid, Layout, border, cell_ticks }
+import ./grids { Grid, Layout, cell_ticks }
 import ./scans { Belt }
 
-// Takes each row that has any of a rail in it as seen. A gap between rays beside one is then filled
-// in, like any other.
-pub fn excuse_rails(belt: Belt, edit belt_seen: Grid) {
-  if belt.rail_width == 0 { return }
-
-  (rows, columns) = (rows_between_rails(belt_seen.layout, belt), belt_seen.layout.columns)
-  belt_seen.cells[border * columns..rows.low * columns].fill(1)
-  belt_seen.cells[rows.high * columns..belt_seen.cells.size - border * columns].fill(1)
-}
-
-fn rows_between_rails(layout: Layout, belt: Belt) -> Span {
+// The rows that have none of a rail in them.
+pub fn rows_between_rails(layout: Layout, belt: Belt) -> Span {
   face = belt.width * ticks_per_mm / 2
   Span {
     low: (-face - layout.first_y).ceil_div(cell_ticks),

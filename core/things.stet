@@ -2,12 +2,13 @@
 
 import ./blindness { with_stragglers }
 import ./boxes { Span, Spot, ticks_per_mm }
+import ./excuses { excused_for_scan }
 import ./fringes { Fringe, fringe_of }
 import ./grids { Grid, Layout, cell_mm, cell_ticks }
 import ./measurements { shows_only_dust }
 import ./parts { body_of, indexes_split_spots, loose_of, stragglers_among, separate, wide_parts_of }
+import ./patches { patches_of }
 import ./scans { Belt, Scan }
-import ./sight { dark_patches }
 import ./specks { ample_company }
 
 part proofs/things
@@ -113,7 +114,7 @@ fn things_on(marks: [Bool], kind: Kind) -> List<Thing> {
 // The dark patches, and a straggler in each outermost column that has any of a bag.
 fn things_in_cells(bag: Grid, belt_seen: Grid, belt: Belt) -> List<Thing> {
   layout = bag.layout
-  var things = dark_patches(bag, belt_seen, belt).map(patch => Thing {
+  var things = patches_of(bag, excused_for_scan(belt_seen, bag, belt)).map(patch => Thing {
     kind: if patch.is_large { :large_patch } else { :small_patch },
     span: span_of_columns(patch.first_column, patch.last_column, layout, belt),
   })

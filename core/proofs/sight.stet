@@ -46,35 +46,6 @@ proof fn survey_is_complete(sight: Sight, bag: Grid, belt_seen: Grid, runs: [Run
   }
 }
 
-// Beneath the fixtures' boxes.
-
-spec fn only_excuses_covered(belt: Belt, before: Grid, after: Grid) -> Bool {
-  after.layout == before.layout
-    and after.cells.size == before.cells.size
-    and (every cell, count in after.cells {
-      count == before.cells[cell] or (count == 1 and is_covered(belt, after.layout, cell))
-    })
-}
-
-// Says that whatever was blind and touched the bag still is.
-spec fn keeps_trails(bag: Grid, before: Grid, after: Grid) -> Bool {
-  can_survey(bag, after)
-    and (every first: Int, trail: List<Size> {
-      if is_blind_trail(bag, before, first, trail) { is_blind_trail(bag, after, first, trail) }
-    })
-}
-
-proof fn trails_are_kept(bag: Grid, before: Grid, after: Grid, cells: [Size]) {
-  require can_survey(bag, before), can_survey(bag, after), has_trails(cells, bag, before)
-  require every cell in cells { after.at(cell) == before.at(cell) }
-  claim keeps_trails(bag, before, after)
-
-  // A blind cell's whole square is blind, so it's all listed with that cell.
-  prove every cell in cells {
-    if is_blind(bag, before, cell) { is_blind(bag, after, cell) }
-  }
-}
-
 // From the points to the maps.
 
 // Says that nothing is solid in a square that has no spots, and that the stragglers are spots.
@@ -118,17 +89,13 @@ pub spec fn Sight.has_looked_around(
     })
 }
 
-spec fn is_belt_map(belt_seen: Grid, scan: Scan, side: Side) -> Bool {
+spec fn is_belt_map(belt_seen: Grid, scan: Scan) -> Bool {
   belt_seen.layout == scan.layout
     and belt_seen.is_whole()
-    and (every cell, value in belt_seen.cells {
-      value == scan.belt.count_seen(scan.rays, cell)
-        or (value == 1
-          and (not side.has_cell(scan.layout, cell) or is_covered(scan.belt, scan.layout, cell)))
-    })
+    and (every cell, count in belt_seen.cells { count == scan.belt.count_seen(scan.rays, cell) })
 }
 
-proof fn dark_is_blind(
+proof fn dark_is_unexcused(
   scan: Scan,
   side: Side,
   solid: Grid,
@@ -139,9 +106,9 @@ proof fn dark_is_blind(
 ) {
   require are_from(scan, solid, stragglers),
     is_bag_map(bag, solid, stragglers),
-    is_belt_map(belt_seen, scan, side),
+    is_belt_map(belt_seen, scan),
     is_dark(scan, side, cell)
-  claim is_blind(bag, belt_seen, cell) and scan.layout.is_inward(cell, 3)
+  claim is_unexcused(bag, belt_seen, scan.belt, side, cell) and scan.layout.is_inward(cell, 3)
 
   layout = scan.layout
   prove every middle: Int {
@@ -150,7 +117,7 @@ proof fn dark_is_blind(
         and (every other: Int {
           if layout.touches(middle, other) { is_blank(scan, side, other) }
         }) {
-      is_blind(bag, belt_seen, cell) and layout.is_inward(cell, 3)
+      is_unexcused(bag, belt_seen, scan.belt, side, cell) and layout.is_inward(cell, 3)
     }
   } by {
     grids.neighbor_is_inward(layout, middle, cell, 3)
@@ -170,11 +137,14 @@ proof fn map_shows_scan(
   stragglers: [Spot],
   bag: Grid,
   belt_seen: Grid,
+  excused: Grid,
 ) {
   require are_from(scan, solid, stragglers),
     is_bag_map(bag, solid, stragglers),
-    is_belt_map(belt_seen, scan, side)
-  require not can_survey(bag, belt_seen) or sight.has_surveyed(bag, belt_seen)
+    is_belt_map(belt_seen, scan)
+  require not can_survey(bag, belt_seen)
+    or (keeps_unexcused_trails(bag, belt_seen, scan.belt, side, excused)
+      and sight.has_surveyed(bag, excused))
   claim sight.has_looked_around(scan, side, solid, stragglers)
 
   layout = scan.layout
@@ -189,8 +159,10 @@ proof fn map_shows_scan(
       every cell in trail { has_corners(sight.unseen, layout, cell) }
     }
   } by {
-    prove every cell in trail { is_blind(bag, belt_seen, cell) and layout.is_inward(cell, 3) } by {
-      dark_is_blind(scan, side, solid, stragglers, bag, belt_seen, cell)
+    prove every cell in trail {
+      is_unexcused(bag, belt_seen, scan.belt, side, cell) and layout.is_inward(cell, 3)
+    } by {
+      dark_is_unexcused(scan, side, solid, stragglers, bag, belt_seen, cell)
     }
 
     if trail.size > 0 {
