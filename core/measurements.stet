@@ -3,12 +3,12 @@
 import parallel
 import ./boxes { Bounds, Span, Spot }
 import ./decisions { Findings }
-import ./fringes { Fringe, could_be_noise, fringe_of }
-import ./grids { Grid, Run }
+import ./fringes { Fringe, could_be_noise }
+import ./grids { Grid }
 import ./outlines { Outline }
 import ./parts {
   Parts, body_of, half_cell_of, indexes_split_spots, least_shared, loose_of, parts_enclose_body,
-  separate, solid_of, stragglers_among,
+  separate, stragglers_among,
 }
 import ./scans { Belt, Scan }
 import ./shapes { Percent }
@@ -19,6 +19,7 @@ import ./snug
 import ./spacing { is_fine_around }
 import ./specks { company_of, count_lonely }
 import ./trunks { trunk_box }
+import ./views { View, view_of }
 import ./walls
 
 part proofs/measurements
@@ -147,62 +148,46 @@ pub fn measure(scan: Scan, side: Side = Side {}, has_dark_bag: Bool = false) -> 
   claim if result is some(bag) { bag.findings.is_cut_off or bag.is_clear_of_edges(scan) }
   claim is_outcome(scan, side, has_dark_bag, result)
 
-  (heights, belt_seen) = (scan.heights(), scan.belt_seen())
-  fringe = fringe_of(heights, scan.belt)
-  solid = solid_of(heights, belt_seen, fringe, scan.belt)
-  runs = solid.runs()
-  if runs.is_empty() { return none }
+  view = view_of(scan)
+  if view.runs.is_empty() { return none }
 
-  parts = separate(scan.spots, heights, solid, runs)
+  parts = separate(scan.spots, view)
   if parts.loose.size == scan.spots.size { return none }
 
-  proof parts_enclose_body(parts, scan.spots, heights, solid)
-  proof indexes_split_spots(solid, scan.spots, scan.spots.size)
+  proof parts_enclose_body(parts, scan.spots, view.heights, view.solid)
+  proof indexes_split_spots(view.solid, scan.spots, scan.spots.size)
   var body = List<Spot>(), stragglers = List<Spot>()
   stragglers.reserve_exact(parts.loose.size)
   ((box, trunk, roundness), sight) = if scan.spots.size < least_shared {
     body.reserve_exact(scan.spots.size - parts.loose.size)
     parts.list_body(scan.spots, edit body)
     (
-      shape_of(parts.outline, parts.top, heights, belt_seen, solid, runs, scan.belt),
-      look_around(parts, solid, runs, fringe, scan, side, has_dark_bag, edit stragglers),
+      shape_of(parts.outline, parts.top, view, scan.belt),
+      look_around(parts, view, scan, side, has_dark_bag, edit stragglers),
     )
   } else {
     body.reserve_exact(sharing.room_for(scan.spots.size))
     (_, found) = parallel.both_complete(
       () => parts.list_body(scan.spots, edit body),
       () => parallel.both_complete(
-        () => shape_of(parts.outline, parts.top, heights, belt_seen, solid, runs, scan.belt),
-        () => look_around(parts, solid, runs, fringe, scan, side, has_dark_bag, edit stragglers),
+        () => shape_of(parts.outline, parts.top, view, scan.belt),
+        () => look_around(parts, view, scan, side, has_dark_bag, edit stragglers),
       ),
     )
 
     found
   }
 
-  prove body == body_of(solid, scan.spots)
+  prove body == body_of(view.solid, scan.spots)
   prove every spot in body { box.holds(spot) }
   speck_count = parts.loose.size - stragglers.size
   overall_box = box.grown(stragglers)
   proof boxes.larger_box_holds(box, overall_box, body)
-  seen_box = with_faint_parts(
-    overall_box,
-    parts.loose.map(index => scan.spots[index]),
-    fringe,
-    belt_seen,
-    scan.belt,
-  )
-  prove parts.loose.map(index => scan.spots[index]) == loose_of(solid, scan.spots)
-  prove with_faint_parts(overall_box, loose_of(solid, scan.spots), fringe, belt_seen, scan.belt)
-    == seen_box
-  prove has_faint_parts(
-    seen_box,
-    overall_box,
-    loose_of(solid, scan.spots),
-    fringe,
-    belt_seen,
-    scan.belt,
-  )
+  seen_box =
+    with_faint_parts(overall_box, parts.loose.map(index => scan.spots[index]), view, scan.belt)
+  prove parts.loose.map(index => scan.spots[index]) == loose_of(view.solid, scan.spots)
+  prove with_faint_parts(overall_box, loose_of(view.solid, scan.spots), view, scan.belt) == seen_box
+  prove has_faint_parts(seen_box, overall_box, loose_of(view.solid, scan.spots), view, scan.belt)
   possible_box = spread_over(seen_box, sight.unseen)
   findings = findings_of(
     box,
@@ -213,17 +198,17 @@ pub fn measure(scan: Scan, side: Side = Side {}, has_dark_bag: Bool = false) -> 
     sight,
     speck_count,
     scan.spots.size,
-    scan.layout.count_patches(runs),
+    scan.layout.count_patches(view.runs),
     scan.belt,
   )
 
   bag = Measurement { body, box, stragglers, overall_box, possible_box, speck_count, findings }
-  prove bag.is_split_of(scan.spots, solid, grids.area(runs), fringe)
-  prove follows_from(bag, scan, side, has_dark_bag, parts, heights, belt_seen, solid, runs, fringe)
-  proof poor_sight_is_found(bag, scan, side, heights, solid, grids.area(runs), fringe, sight)
-  proof nothing_is_lost(bag, scan.spots, solid, grids.area(runs), fringe)
-  proof faint_parts_are_held(bag, scan, solid, grids.area(runs), fringe, belt_seen, seen_box)
-  proof only_dust_is_outside(bag, scan, solid, grids.area(runs), fringe)
+  prove bag.is_split_of(scan.spots, view.solid, grids.area(view.runs), view.fringe)
+  prove follows_from(bag, scan, side, has_dark_bag, parts, view)
+  proof poor_sight_is_found(bag, scan, side, view, sight)
+  proof nothing_is_lost(bag, scan.spots, view.solid, grids.area(view.runs), view.fringe)
+  proof faint_parts_are_held(bag, scan, view, seen_box)
+  proof only_dust_is_outside(bag, scan, view.solid, grids.area(view.runs), view.fringe)
   bag
 }
 
@@ -233,20 +218,16 @@ pub fn measure(scan: Scan, side: Side = Side {}, has_dark_bag: Bool = false) -> 
 const faint_mm = 40
 const few_specks = 50
 
-fn with_faint_parts(
-  box: Bounds,
-  loose: [Spot],
-  fringe: Fringe,
-  belt_seen: Grid,
-  belt: Belt,
-) -> Bounds {
-  claim result.is_around(box) and has_faint_parts(result, box, loose, fringe, belt_seen, belt)
+fn with_faint_parts(box: Bounds, loose: [Spot], view: View, belt: Belt) -> Bounds {
+  claim result.is_around(box) and has_faint_parts(result, box, loose, view, belt)
 
-  dust_count = loose.count(spot => not fringe.has(spot) and not box.comes_within(faint_mm, spot))
+  dust_count =
+    loose.count(spot => not view.fringe.has(spot) and not box.comes_within(faint_mm, spot))
   if dust_count >= few_specks { return box }
 
-  grown = box.grown(loose.filter(spot => not fringe.has(spot) and box.comes_within(faint_mm, spot)))
-  if grown != box and is_fine_around(box, belt_seen, belt) { box } else { grown }
+  grown =
+    box.grown(loose.filter(spot => not view.fringe.has(spot) and box.comes_within(faint_mm, spot)))
+  if grown != box and is_fine_around(box, view.belt_seen, belt) { box } else { grown }
 }
 
 // Grows a box's sides, and leaves its height alone.
@@ -284,15 +265,7 @@ fn findings_of(
 }
 
 // The body's box, its trunk's box, and its roundness.
-fn shape_of(
-  outline: Outline,
-  top: i16,
-  heights: Grid,
-  belt_seen: Grid,
-  solid: Grid,
-  runs: [Run],
-  belt: Belt,
-) -> (Bounds, Bounds, Percent) {
+fn shape_of(outline: Outline, top: i16, view: View, belt: Belt) -> (Bounds, Bounds, Percent) {
   claim every body: List<Spot> {
     if outline.encloses(body, top) {
       every spot in body { result.0.holds(spot) }
@@ -309,19 +282,13 @@ fn shape_of(
     walls.box_holds_the_rest(box, hull.left + hull.right, body, top)
   }
 
-  (
-    box,
-    trunk_box(solid, runs, belt_seen, box, belt),
-    shapes.roundness(heights, solid, runs, box, belt),
-  )
+  (box, trunk_box(view, box, belt), shapes.roundness(view, box, belt))
 }
 
 // Lists the stragglers, and returns what was seen around them and the body.
 fn look_around(
   parts: Parts,
-  solid: Grid,
-  runs: [Run],
-  fringe: Fringe,
+  view: View,
   scan: Scan,
   side: Side,
   has_dark_bag: Bool,
@@ -332,15 +299,15 @@ fn look_around(
     == old stragglers + stragglers_among(
       parts.loose.map(index => scan.spots[index]),
       scan.spots.size,
-      grids.area(runs),
-      fringe,
+      grids.area(view.runs),
+      view.fringe,
     )
 
-  claim is_sight_of(result, solid, stragglers, scan, side, has_dark_bag)
-  claim if sight.are_from(scan, solid, stragglers) {
-    result.has_looked_around(scan, side, solid, stragglers)
+  claim is_sight_of(result, view, stragglers, scan, side, has_dark_bag)
+  claim if sight.are_from(scan, view, stragglers) {
+    result.has_looked_around(scan, side, view.solid, stragglers)
   }
 
-  stragglers.extend(parts.stragglers(scan.spots, grids.area(runs), fringe))
-  survey(solid, stragglers, scan, side, has_dark_bag)
+  stragglers.extend(parts.stragglers(scan.spots, view))
+  survey(view, stragglers, scan, side, has_dark_bag)
 }

@@ -7,58 +7,11 @@ import ./fringes { Fringe }
 import ./grids { Grid, Layout, Run, cell_ticks }
 import ./outlines { Outline }
 import ./rows { Row, lanes }
-import ./scans { Belt }
 import ./sharing { share_count }
+import ./views { View }
 import ./walls { Wall }
 
 part proofs/parts
-
-// Sensors only see surfaces, and to them a lid is as thin as a strap. So whatever is under the
-// highest point of a cell counts as filled, and the body is the part of that which is wide. This
-// returns the height of the body's top in each cell.
-pub fn solid_of(heights: Grid, take belt_seen: Grid, fringe: Fringe, belt: Belt) -> Grid {
-  claim result.layout == heights.layout and result.cells.size == heights.cells.size
-  claim if heights.is_whole() { result.keeps_holes_of(heights) }
-
-  var solid = wide_parts_of(heights, belt_seen, fringe)
-
-  // What lies flat on the belt is thin however wide it is, unless the whole bag is nearly as flat.
-  solid.clear_up_to(i16(min((belt.clearance + flat_mm) * ticks_per_mm, solid.highest() / 2)))
-  solid
-}
-
-// The same for whatever would be solid with nothing higher beside it.
-pub fn wide_parts_of(heights: Grid, take belt_seen: Grid, fringe: Fringe) -> Grid {
-  claim result.layout == heights.layout and result.cells.size == heights.cells.size
-  claim if heights.is_whole() { result.keeps_holes_of(heights) }
-
-  var wide = without_gaps(heights, belt_seen)
-  wide.remove_thin_parts()
-
-  // The gaps between spots of noise were filled too, which could widen a strap until it's solid.
-  wide.clear_up_to(i16(fringe.belt_top))
-  wide
-}
-
-// The thickness of a strap or a flap. Its noise may add as much as the clearance.
-const flat_mm = 20
-
-// Fills the gaps between rays. There are none where the rays met the belt in a cell and in all
-// eight around it. Filling a dip there would only join a strap to the bag's side, or to dust.
-simd fn without_gaps(heights: Grid, take belt_seen: Grid) -> Grid {
-  require belt_seen.cells.size == heights.cells.size
-  claim result.layout == heights.layout and result.cells.size == heights.cells.size
-  claim if heights.is_whole() { result.keeps_holes_of(heights) }
-
-  var filled = copy heights, in_full_view = belt_seen
-  filled.fill_gaps()
-  in_full_view.shrink()
-  for cell, edit height in filled.cells {
-    height = if in_full_view.cells[cell] == 0 { height } else { heights.cells[cell] }
-  }
-
-  filled
-}
 
 pub data Parts {
   // The indexes of the spots that aren't body, in order.
@@ -95,16 +48,15 @@ pub spec fn Parts.is_of(self, spots: [Spot], heights: Grid, solid: Grid) -> Bool
     and is_top_of(@top, body_of(solid, spots))
 }
 
-// `solid` has to come from `heights`, and `runs` from that.
-internal fn separate(spots: [Spot], heights: Grid, solid: Grid, runs: [Run]) -> Parts {
-  proved require heights.is_map_of(spots)
-  proved require solid.layout == heights.layout and solid.cells.size == heights.cells.size
-  claim result.is_of(spots, heights, solid)
-  claim result.outline.has_range_of(empty_outline(solid.layout, runs))
+internal fn separate(spots: [Spot], view: View) -> Parts {
+  proved require view.heights.is_map_of(spots)
+  proved require view.solid.layout == view.heights.layout and view.solid.is_whole()
+  claim result.is_of(spots, view.heights, view.solid)
+  claim result.outline.has_range_of(empty_outline(view.solid.layout, view.runs))
 
-  limits = limits_of(heights, solid)
-  maps: ProofOnly<Maps> = proof_only(Maps { heights, solid })
-  var parts = Parts { loose: [], outline: empty_outline(solid.layout, runs), top: 0 }
+  limits = limits_of(view.heights, view.solid)
+  maps: ProofOnly<Maps> = proof_only(Maps { heights: view.heights, solid: view.solid })
+  var parts = Parts { loose: [], outline: empty_outline(view.solid.layout, view.runs), top: 0 }
   if spots.size < least_shared {
     parts.sort_out(spots, 0, spots.size, limits, maps)
     return parts
@@ -425,14 +377,21 @@ pub fn Parts.list_body(self, spots: [Spot], edit body: List<Spot>) {
   body.extend(spots[from..])
 }
 
-// Straps, handles and poles, and also the tips of sharp corners. `area` is the body's, in cells.
-internal fn Parts.stragglers(self, spots: [Spot], area: Size, fringe: Fringe) -> List<Spot> {
+// Straps, handles and poles, and also the tips of sharp corners.
+internal fn Parts.stragglers(self, spots: [Spot], view: View) -> List<Spot> {
   proved require every index in @loose { index < spots.size }
-  claim result == stragglers_among(@loose.map(index => spots[index]), spots.size, area, fringe)
+  claim grids.area(view.runs) returns _
+  claim result == stragglers_among(
+    @loose.map(index => spots[index]),
+    spots.size,
+    grids.area(view.runs),
+    view.fringe,
+  )
 
   // Coarse sensors see little of a strap, so as many spots as half a cell of the body has will do.
+  area = grids.area(view.runs)
   body_like = if area == 0 { 0 } else { (spots.size - @loose.size) / (2 * area) }
-  fringe.without_specks(@loose.map(index => spots[index]), body_like)
+  view.fringe.without_specks(@loose.map(index => spots[index]), body_like)
 }
 
 pub spec fn stragglers_among(loose: [Spot], spot_count: Int, area: Int, fringe: Fringe) -> [Spot] {

@@ -1,5 +1,6 @@
 import ../made_up { Rig, Solid, placed }
 import ./plain
+import ./views { view_of }
 
 const suitcase = Solid { length: 600.0, width: 400.0, height: 250.0, radius: 30.0 }
 
@@ -7,10 +8,9 @@ data Sorted { body: List<Spot>, stragglers: List<Spot>, speck_count: Int }
 
 fn parts_of(bag: [Solid], rig: Rig = Rig { dust: 0.0 }) -> Sorted {
   scan = rig.scan(bag)
-  fringe = fringes.fringe_of(scan.heights(), scan.belt)
-  solid = solid_of(scan.heights(), scan.belt_seen(), fringe, scan.belt)
-  parts = separate(scan.spots, scan.heights(), solid, solid.runs())
-  stragglers = parts.stragglers(scan.spots, solid.cells.count(top => top > 0), fringe)
+  view = view_of(scan)
+  parts = separate(scan.spots, view)
+  stragglers = parts.stragglers(scan.spots, view)
   speck_count = parts.loose.size - stragglers.size
   var body = List<Spot>()
   parts.list_body(scan.spots, edit body)

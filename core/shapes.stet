@@ -4,10 +4,11 @@ import cpu/simd512
 import sorted/numbers
 import ./boxes { Bounds, Span, Spot, ticks_per_mm }
 import ./contacts { places_reached }
-import ./grids { Grid, Run, cell_ticks }
+import ./grids { cell_ticks }
 import ./parts { skin_ticks }
 import ./scans { Belt }
 import ./slices { roundness_of_slices }
+import ./views { View }
 
 pub type Percent = Int where 0 <= it <= 100
 
@@ -15,18 +16,16 @@ pub type Percent = Int where 0 <= it <= 100
 // with a sharp upper edge in both views. It's the radius of the shoulders, as a share of the radius
 // that a circle of the body's size would have. So a flat bag with soft edges scores low. If its
 // slices are rounder than that, it's their roundness.
-//
-// `solid` has to come from `heights`, and `runs` from that.
-pub fn roundness(heights: Grid, solid: Grid, runs: [Run], box: Bounds, belt: Belt) -> Percent {
-  require not runs.is_empty()
+pub fn roundness(view: View, box: Bounds, belt: Belt) -> Percent {
+  require not view.runs.is_empty()
 
   // Smoothing takes the crown off a thin roll, and a slice has no box to say how high that was.
-  (tops, crowned) = (tops_of(heights, solid, runs, 0), tops_of(heights, solid, runs, skin_ticks))
+  (tops, crowned) = (tops_of(view, 0), tops_of(view, skin_ticks))
   as_seen = max(roundness_of_whole(tops, box), roundness_of_slices(crowned, box))
 
   // A roll looks square on a side that a mask or a box has cut off, so it's also judged as if it
   // went on there. Coarse rays may miss its last cell.
-  reached = places_reached(solid, runs, belt, near: 2)
+  reached = places_reached(view.solid, view.runs, belt, near: 2)
   if reached.is_empty() { return as_seen }
   max(
     as_seen,
@@ -45,13 +44,13 @@ fn roundness_of_whole(tops: [Spot], box: Bounds) -> Percent {
 // The middle of the body's top in each cell, as high as it was seen there, up to `rise` above
 // `solid`. Filling the gaps between specks raises `solid` too, so a cell whose highest spot isn't
 // body shows nothing, and gets 0.
-simd fn tops_of(heights: Grid, solid: Grid, runs: [Run], rise: u8) -> List<Spot> {
+simd fn tops_of(view: View, rise: u8) -> List<Spot> {
   simd512.enable()
-  var tops = List.filled(grids.area(runs), Spot { x: 0, y: 0, z: 0 }), at = 0
-  for run in runs {
-    first = solid.layout.middle_of(run.start)
-    seen = heights.cells[run.start..run.end]
-    for i, top in solid.cells[run.start..run.end] {
+  var tops = List.filled(grids.area(view.runs), Spot { x: 0, y: 0, z: 0 }), at = 0
+  for run in view.runs {
+    first = view.solid.layout.middle_of(run.start)
+    seen = view.heights.cells[run.start..run.end]
+    for i, top in view.solid.cells[run.start..run.end] {
       z = if seen[i] <= Int(top) + skin_ticks { min(seen[i], top + i16(rise)) } else { i16(0) }
       tops[at + i] = Spot { x: i16(first.x + i * cell_ticks), y: first.y, z }
     }

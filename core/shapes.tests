@@ -1,16 +1,15 @@
 import random
 import ../made_up { Rig, Solid, placed }
-import ./fringes { fringe_of }
-import ./parts { separate, solid_of }
+import ./parts { separate }
 import ./snug
+import ./views { view_of }
 
 fn roundness_of(bag: [Solid]) -> Percent {
   scan = Rig { dust: 0.0 }.scan(placed(bag, each(0.0, 25.0, 100.0), x: 50.0, y: -30.0))
-  fringe = fringe_of(scan.heights(), scan.belt)
-  solid = solid_of(scan.heights(), scan.belt_seen(), fringe, scan.belt)
-  parts = separate(scan.spots, scan.heights(), solid, solid.runs())
+  view = view_of(scan)
+  parts = separate(scan.spots, view)
   box = snug.snug_box(parts.outline.hull(parts.top))
-  roundness(scan.heights(), solid, solid.runs(), box, scan.belt)
+  roundness(view, box, scan.belt)
 }
 
 test "a ball is round" {

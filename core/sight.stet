@@ -18,6 +18,7 @@ import ./rails { rows_clear_of_black_rails }
 import ./scans { Belt, Scan }
 import ./shapes { Percent }
 import ./sides { Side }
+import ./views { View }
 
 part proofs/sight
 
@@ -78,29 +79,27 @@ pub spec fn is_at_edge(layout: Layout, spot: Spot) -> Bool {
   layout.is_inward(layout.cell_of(spot), 0) and not layout.is_inward(layout.cell_of(spot), 1)
 }
 
-// `solid` must have a cell that isn't 0. With `has_dark_bag`, each patch that's large enough to be
-// a bag counts, however far off it is.
+// Something in the view must be solid. With `has_dark_bag`, each patch that's large enough to be a
+// bag counts, however far off it is.
 pub fn survey(
-  solid: Grid,
+  view: View,
   stragglers: [Spot],
   scan: Scan,
   side: Side = Side {},
   has_dark_bag: Bool = false,
 ) -> Sight {
-  claim if are_from(scan, solid, stragglers) {
-    result.has_looked_around(scan, side, solid, stragglers)
+  claim if are_from(scan, view, stragglers) {
+    result.has_looked_around(scan, side, view.solid, stragglers)
   }
 
-  bag = with_stragglers(solid, stragglers)
-  belt_seen = scan.belt_seen()
-  near_rows = rows_clear_of_black_rails(belt_seen, scan.belt)
-  spec seen = belt_seen
-  excused = excused_for_bag(belt_seen, bag, scan.belt, side)
+  bag = with_stragglers(view.solid, stragglers)
+  near_rows = rows_clear_of_black_rails(view.belt_seen, scan.belt)
+  excused = excused_for_bag(view.belt_seen, bag, scan.belt, side)
   dark_bags: List<Size> = if has_dark_bag { dark_bags_on(bag, excused, scan.belt) } else { [] }
   spec surveyed = excused
   sight = survey_map(bag, excused, scan.belt, near_rows, dark_bags)
-  proof if are_from(scan, solid, stragglers) {
-    map_shows_scan(sight, scan, side, solid, stragglers, bag, seen, surveyed)
+  proof if are_from(scan, view, stragglers) {
+    map_shows_scan(sight, scan, side, view, stragglers, bag, surveyed)
   }
 
   sight

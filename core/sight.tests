@@ -1,16 +1,14 @@
 import ../made_up { Rig, Solid, placed }
-import ./fringes { fringe_of }
-import ./parts { separate, solid_of }
+import ./parts { separate }
+import ./views { view_of }
 
 const carton = Solid { length: 600.0, width: 400.0, height: 250.0 }
 const dark = Solid { ..carton, length: 200.0, is_dark: true }
 
 fn sight_of(bag: [Solid]) -> Sight {
   scan = Rig {}.scan(bag)
-  fringe = fringe_of(scan.heights(), scan.belt)
-  solid = solid_of(scan.heights(), scan.belt_seen(), fringe, scan.belt)
-  parts = separate(scan.spots, scan.heights(), solid, solid.runs())
-  survey(solid, parts.stragglers(scan.spots, solid.cells.count(top => top > 0), fringe), scan)
+  view = view_of(scan)
+  survey(view, separate(scan.spots, view).stragglers(scan.spots, view), scan)
 }
 
 test "a carton in the open is seen all around" {

@@ -3,13 +3,13 @@
 import ./blindness { with_stragglers }
 import ./boxes { Span, Spot, ticks_per_mm }
 import ./excuses { excused_for_scan }
-import ./fringes { Fringe, fringe_of }
 import ./grids { Grid, Layout, cell_mm, cell_ticks }
 import ./measurements { shows_only_dust }
-import ./parts { body_of, indexes_split_spots, loose_of, stragglers_among, separate, wide_parts_of }
+import ./parts { body_of, indexes_split_spots, loose_of, stragglers_among, separate }
 import ./patches { patches_of }
 import ./scans { Belt, Scan }
 import ./specks { ample_company }
+import ./views { View, view_of }
 
 part proofs/things
 
@@ -28,49 +28,37 @@ pub fn things_in(scan: Scan) -> List<Thing> {
   claim if result.is_empty() { shows_only_dust(scan) }
   claim are_things_in(scan, result)
 
-  (heights, belt_seen) = (scan.heights(), scan.belt_seen())
-  fringe = fringe_of(heights, scan.belt)
-  solid = wide_parts_of(heights, belt_seen, fringe)
-  (body, stragglers) = body_and_stragglers(scan.spots, heights, solid, fringe)
-  proof if body.is_empty() and stragglers.is_empty() { nothing_is_only_dust(scan, solid, fringe) }
+  view = view_of(scan, flat_parts: :solid)
+  (body, stragglers) = body_and_stragglers(scan.spots, view)
+  proof if body.is_empty() and stragglers.is_empty() { nothing_is_only_dust(scan, view) }
 
-  things_of(body, stragglers, solid, belt_seen, scan.belt)
+  things_of(body, stragglers, view, scan.belt)
 }
 
-fn things_of(
-  body: [Spot],
-  stragglers: [Spot],
-  solid: Grid,
-  belt_seen: Grid,
-  belt: Belt,
-) -> List<Thing> {
+fn things_of(body: [Spot], stragglers: [Spot], view: View, belt: Belt) -> List<Thing> {
   claim if result.is_empty() { body.is_empty() and stragglers.is_empty() }
 
   things_on(marks_of(body), :solid)
     + things_on(marks_of(stragglers), :straggler)
-    + things_in_cells(with_stragglers(solid, stragglers), belt_seen, belt)
+    + things_in_cells(with_stragglers(view.solid, stragglers), view.belt_seen, belt)
 }
 
-fn body_and_stragglers(
-  spots: [Spot],
-  heights: Grid,
-  solid: Grid,
-  fringe: Fringe,
-) -> (List<Spot>, List<Spot>) {
-  proved require heights.is_map_of(spots)
-  proved require solid.layout == heights.layout and solid.cells.size == heights.cells.size
-  claim are_sorted_out(spots, solid, fringe, result.0, result.1)
+fn body_and_stragglers(spots: [Spot], view: View) -> (List<Spot>, List<Spot>) {
+  proved require view.heights.is_map_of(spots)
+  proved require view.solid.layout == view.heights.layout and view.solid.is_whole()
+  claim are_sorted_out(spots, view, result.0, result.1)
 
   // With no body to show that the rays are coarse, dust is allowed all the company it may have.
-  runs = solid.runs()
-  if runs.is_empty() { return ([], fringe.without_specks(spots, ample_company)) }
+  if view.runs.is_empty() {
+    return ([], view.fringe.without_specks(spots, ample_company))
+  }
 
-  parts = separate(spots, heights, solid, runs)
+  parts = separate(spots, view)
   var body = List<Spot>()
   body.reserve_exact(spots.size - parts.loose.size)
   parts.list_body(spots, edit body)
-  proof indexes_split_spots(solid, spots, spots.size)
-  (body, parts.stragglers(spots, grids.area(runs), fringe))
+  proof indexes_split_spots(view.solid, spots, spots.size)
+  (body, parts.stragglers(spots, view))
 }
 
 // There's a mark for each millimeter that a spot could be in. This one's starts at x = 0.

@@ -7,6 +7,7 @@ import ./grids { Grid, Layout, Run, cell_mm }
 import ./parts
 import ./scans { Belt }
 import ./snug
+import ./views { View }
 
 // A part is a strap if it's at most this wide, and the bag is at least that wide.
 const strap_mm = 120
@@ -19,29 +20,28 @@ const bundle_mm = 200
 const stub_mm = 40
 
 // Returns a box around the trunk, which is the body's own `box` if no strap sticks out sideways.
-// `runs` has to come from `solid`.
-pub fn trunk_box(solid: Grid, runs: [Run], belt_seen: Grid, box: Bounds, belt: Belt) -> Bounds {
+pub fn trunk_box(view: View, box: Bounds, belt: Belt) -> Bounds {
   claim result.heading == box.heading
   claim if box.dimensions().width < 300 { result == box }
 
   if box.dimensions().width < bag_mm { return box }
 
   // This only saves time. The trunk is never smaller than `least`, and most bags are no larger.
-  outer = boxes.enclose(ends_of(runs, solid.layout), box.heading)
-  if box_without(bundle_mm, solid, box.heading, belt) is some(least)
+  outer = boxes.enclose(ends_of(view.runs, view.solid.layout), box.heading)
+  if box_without(bundle_mm, view.solid, box.heading, belt) is some(least)
       and outer.reach_past(least) <= stub_mm {
     return box
   }
 
   // The unseen belt between two straps looks like a dark patch, so those are found unfilled.
-  var inner = box_without(strap_mm, solid, box.heading, belt) else return box
-  filled = with_dark_patches(solid, runs, belt_seen)
+  var inner = box_without(strap_mm, view.solid, box.heading, belt) else return box
+  filled = with_dark_patches(view)
   if box_without(bundle_mm, filled, box.heading, belt) is some(other) {
     inner.along = overlap(inner.along, other.along)
     inner.across = overlap(inner.across, other.across)
   }
 
-  if outer.reach_past(inner) <= stub_mm or not is_wide(solid) { return box }
+  if outer.reach_past(inner) <= stub_mm or not is_wide(view.solid) { return box }
   Bounds { ..inner, up: box.up }
 }
 
@@ -56,15 +56,15 @@ fn overlap(a: Span, b: Span) -> Span { Span { low: max(a.low, b.low), high: min(
 
 // A dark patch on the lid leaves a hole or a notch, and the body beside that may be as narrow as a
 // bundle. So this fills each line between two of the body's cells along which no belt was seen.
-fn with_dark_patches(solid: Grid, runs: [Run], belt_seen: Grid) -> Grid {
-  row = solid.layout.columns
-  var filled = copy solid
+fn with_dark_patches(view: View) -> Grid {
+  row = view.solid.layout.columns
+  var filled = copy view.solid
   for step in [1, row - 1, row, row + 1] {
-    for run in runs {
+    for run in view.runs {
       for from in run.start..run.end {
         var to = from + step
-        while is_unseen(to, solid, belt_seen) { to += step }
-        if solid.cells[to] == 0 { continue }
+        while is_unseen(to, view) { to += step }
+        if view.solid.cells[to] == 0 { continue }
         for k in 1..(to - from) / step { filled.cells[from + k * step] = 1 }
       }
     }
@@ -73,8 +73,10 @@ fn with_dark_patches(solid: Grid, runs: [Run], belt_seen: Grid) -> Grid {
   filled
 }
 
-fn is_unseen(cell: Size, solid: Grid, belt_seen: Grid) -> Bool {
-  solid.cells[cell] == 0 and belt_seen.cells[cell] == 0 and solid.layout.cells_from_edge(cell) >= 0
+fn is_unseen(cell: Size, view: View) -> Bool {
+  view.solid.cells[cell] == 0
+    and view.belt_seen.cells[cell] == 0
+    and view.solid.layout.cells_from_edge(cell) >= 0
 }
 
 // An octagon that goes this many cells out from its middle takes in little of a strap's root.

@@ -150,35 +150,28 @@ spec fn has_faint_parts(
   seen_box: Bounds,
   box: Bounds,
   loose: [Spot],
-  fringe: Fringe,
-  belt_seen: Grid,
+  view: View,
   belt: Belt,
 ) -> Bool {
   opaque
-  loose.count(spot => not fringe.has(spot) and not box.comes_within(faint_mm, spot)) >= few_specks
-    or is_found_fine(box, belt_seen, belt)
+  loose.count(spot => not view.fringe.has(spot) and not box.comes_within(faint_mm, spot))
+      >= few_specks
+    or is_found_fine(box, view.belt_seen, belt)
     or (every spot in loose {
-      if not fringe.has(spot) and box.comes_within(faint_mm, spot) { seen_box.holds(spot) }
+      if not view.fringe.has(spot) and box.comes_within(faint_mm, spot) { seen_box.holds(spot) }
     })
 }
 
-proof fn faint_parts_are_held(
-  bag: Measurement,
-  scan: Scan,
-  solid: Grid,
-  area: Int,
-  fringe: Fringe,
-  belt_seen: Grid,
-  seen_box: Bounds,
-) {
-  require scan.belt_seen() returns _, belt_seen == scan.belt_seen()
-  require bag.is_split_of(scan.spots, solid, area, fringe), fringe.is_of(scan)
+proof fn faint_parts_are_held(bag: Measurement, scan: Scan, view: View, seen_box: Bounds) {
+  require grids.area(view.runs) returns _
+  require scan.belt_seen() returns _, view.belt_seen == scan.belt_seen()
+  require bag.is_split_of(scan.spots, view.solid, grids.area(view.runs), view.fringe),
+    view.fringe.is_of(scan)
   require has_faint_parts(
     seen_box,
     bag.overall_box,
-    loose_of(solid, scan.spots),
-    fringe,
-    belt_seen,
+    loose_of(view.solid, scan.spots),
+    view,
     scan.belt,
   )
   require bag.possible_box.is_around(seen_box)
@@ -189,18 +182,18 @@ proof fn faint_parts_are_held(
     if seen_box.holds(spot) { bag.possible_box.holds(spot) }
   }
 
-  prove every spot in spots { box.holds(spot) or not parts.is_body(solid, spot) }
+  prove every spot in spots { box.holds(spot) or not parts.is_body(view.solid, spot) }
 
   // What's outside the box is loose, so the code counts no more dust than the claim does.
-  loose = loose_of(solid, spots)
+  loose = loose_of(view.solid, spots)
   outside = spots.filter(spot => not box.holds(spot) and not could_be_noise(scan, spot))
-  prove outside.size == loose.count(spot => not box.holds(spot) and not fringe.has(spot))
-  prove every spot in outside { loose.has(spot) and not fringe.has(spot) }
-  if outside.size < 50 and not is_found_fine(box, belt_seen, scan.belt) {
+  prove outside.size == loose.count(spot => not box.holds(spot) and not view.fringe.has(spot))
+  prove every spot in outside { loose.has(spot) and not view.fringe.has(spot) }
+  if outside.size < 50 and not is_found_fine(box, view.belt_seen, scan.belt) {
     prove every spot in loose {
-      if not fringe.has(spot) and box.comes_within(faint_mm, spot) { seen_box.holds(spot) }
+      if not view.fringe.has(spot) and box.comes_within(faint_mm, spot) { seen_box.holds(spot) }
     } by {
-      unfold has_faint_parts(seen_box, box, loose, fringe, belt_seen, scan.belt)
+      unfold has_faint_parts(seen_box, box, loose, view, scan.belt)
     }
 
     prove every spot in outside {
@@ -209,44 +202,36 @@ proof fn faint_parts_are_held(
   }
 }
 
-proof fn poor_sight_is_found(
-  bag: Measurement,
-  scan: Scan,
-  side: Side,
-  heights: Grid,
-  solid: Grid,
-  area: Int,
-  fringe: Fringe,
-  seen: Sight,
-) {
-  require heights.is_map_of(scan.spots), heights.layout == scan.layout, solid.layout == scan.layout
-  require solid.keeps_holes_of(heights), bag.is_split_of(scan.spots, solid, area, fringe)
-  require not sight.are_from(scan, solid, bag.stragglers)
-    or seen.has_looked_around(scan, side, solid, bag.stragglers)
+proof fn poor_sight_is_found(bag: Measurement, scan: Scan, side: Side, view: View, seen: Sight) {
+  require grids.area(view.runs) returns _
+  require view.is_of(scan),
+    bag.is_split_of(scan.spots, view.solid, grids.area(view.runs), view.fringe)
+  require not sight.are_from(scan, view, bag.stragglers)
+    or seen.has_looked_around(scan, side, view.solid, bag.stragglers)
   require every spot in seen.unseen { bag.possible_box.is_over(spot.x, spot.y) }
   require bag.findings.is_cut_off
     or (not seen.reaches_edge and bag.overall_box.up.high < scan.belt.ceiling - 20)
   claim allows_for_the_dark_on(bag, scan, side)
   claim bag.findings.is_cut_off or bag.is_clear_of_edges(scan)
 
-  sight.solid_is_from_spots(scan, heights, solid, bag.stragglers)
-  prove every spot in bag.body { sight.is_on_bag(solid, bag.stragglers, spot) }
-  sight.box_is_over_trails(bag.possible_box, seen, scan, side, solid, bag.stragglers)
+  prove every spot in bag.body { sight.is_on_bag(view.solid, bag.stragglers, spot) }
+
+  sight.box_is_over_trails(bag.possible_box, seen, scan, side, view.solid, bag.stragglers)
 }
 
 // The order of the points.
 
 spec fn is_sight_of(
   seen: Sight,
-  solid: Grid,
+  view: View,
   stragglers: [Spot],
   scan: Scan,
   side: Side,
   has_dark_bag: Bool,
 ) -> Bool {
   stragglers.size <= 1 << 48
-    and survey(solid, stragglers, scan, side, has_dark_bag) returns _
-    and survey(solid, stragglers, scan, side, has_dark_bag) == seen
+    and survey(view, stragglers, scan, side, has_dark_bag) returns _
+    and survey(view, stragglers, scan, side, has_dark_bag) == seen
 }
 
 // The steps that `measure` takes once it has the parts.
@@ -256,37 +241,34 @@ spec fn follows_from(
   side: Side,
   has_dark_bag: Bool,
   found: Parts,
-  heights: Grid,
-  belt_seen: Grid,
-  solid: Grid,
-  runs: List<Run>,
-  fringe: Fringe,
+  view: View,
 ) -> Bool {
   opaque
-  if not (grids.area(runs) returns _
-      and shape_of(found.outline, found.top, heights, belt_seen, solid, runs, scan.belt) returns _
+  if not (grids.area(view.runs) returns _
+      and shape_of(found.outline, found.top, view, scan.belt) returns _
       and bag.box.grown(bag.stragglers) returns _
       and with_faint_parts(
         bag.overall_box,
-        loose_of(solid, scan.spots),
-        fringe,
-        belt_seen,
+        loose_of(view.solid, scan.spots),
+        view,
         scan.belt,
       ) returns _
-      and survey(solid, bag.stragglers, scan, side, has_dark_bag) returns _
-      and scan.layout.count_patches(runs) returns _) {
+      and survey(view, bag.stragglers, scan, side, has_dark_bag) returns _
+      and scan.layout.count_patches(view.runs) returns _) {
     return false
   }
 
-  (box, trunk, roundness) =
-    shape_of(found.outline, found.top, heights, belt_seen, solid, runs, scan.belt)
+  (box, trunk, roundness) = shape_of(found.outline, found.top, view, scan.belt)
   (seen, piece_count) =
-    (survey(solid, bag.stragglers, scan, side, has_dark_bag), scan.layout.count_patches(runs))
-  seen_box =
-    with_faint_parts(bag.overall_box, loose_of(solid, scan.spots), fringe, belt_seen, scan.belt)
-  bag.body == body_of(solid, scan.spots)
-    and bag.stragglers
-      == stragglers_among(loose_of(solid, scan.spots), scan.spots.size, grids.area(runs), fringe)
+    (survey(view, bag.stragglers, scan, side, has_dark_bag), scan.layout.count_patches(view.runs))
+  seen_box = with_faint_parts(bag.overall_box, loose_of(view.solid, scan.spots), view, scan.belt)
+  bag.body == body_of(view.solid, scan.spots)
+    and bag.stragglers == stragglers_among(
+      loose_of(view.solid, scan.spots),
+      scan.spots.size,
+      grids.area(view.runs),
+      view.fringe,
+    )
     and bag.speck_count == found.loose.size - bag.stragglers.size
     and bag.box == box
     and bag.overall_box == bag.box.grown(bag.stragglers)
@@ -306,20 +288,13 @@ spec fn follows_from(
 // can then be compared a step at a time.
 pub spec fn is_outcome(scan: Scan, side: Side, has_dark_bag: Bool, outcome: Measurement?) -> Bool {
   opaque
-  if not (scan.heights() returns _ and scan.belt_seen() returns _) { return false }
-  (heights, belt_seen) = (scan.heights(), scan.belt_seen())
-  if not (fringe_of(heights, scan.belt) returns _) { return false }
-  fringe = fringe_of(heights, scan.belt)
-  if not (solid_of(heights, belt_seen, fringe, scan.belt) returns _) { return false }
-  solid = solid_of(heights, belt_seen, fringe, scan.belt)
-  if not (solid.runs() returns _) { return false }
-  runs = solid.runs()
-  if runs.is_empty() { return outcome is none }
-  if not (separate(scan.spots, heights, solid, runs) returns _) { return false }
-  found = separate(scan.spots, heights, solid, runs)
+  if not (view_of(scan) returns _) { return false }
+  view = view_of(scan)
+  if view.runs.is_empty() { return outcome is none }
+  if not (separate(scan.spots, view) returns _) { return false }
+  found = separate(scan.spots, view)
   bag = outcome else return found.loose.size == scan.spots.size
-  found.loose.size != scan.spots.size
-    and follows_from(bag, scan, side, has_dark_bag, found, heights, belt_seen, solid, runs, fringe)
+  found.loose.size != scan.spots.size and follows_from(bag, scan, side, has_dark_bag, found, view)
 }
 
 pub proof fn dark_bag_is_only_unseen(
@@ -332,26 +307,23 @@ pub proof fn dark_bag_is_only_unseen(
   claim saw_the_same(one, other)
 }
 
-proof fn faint_parts_ignore_order(
-  box: Bounds,
-  a: [Spot],
-  b: [Spot],
-  fringe: Fringe,
-  belt_seen: Grid,
-  belt: Belt,
-) {
+proof fn faint_parts_ignore_order(box: Bounds, a: [Spot], b: [Spot], view: View, belt: Belt) {
   require is_permutation(a, b)
-  claim if with_faint_parts(box, a, fringe, belt_seen, belt) returns one
-      and with_faint_parts(box, b, fringe, belt_seen, belt) returns other {
+  claim if with_faint_parts(box, a, view, belt) returns one
+      and with_faint_parts(box, b, view, belt) returns other {
     one == other
   }
 
-  permutation_filter(a, b, spot => not fringe.has(spot) and not box.comes_within(faint_mm, spot))
-  permutation_filter(a, b, spot => not fringe.has(spot) and box.comes_within(faint_mm, spot))
+  permutation_filter(
+    a,
+    b,
+    spot => not view.fringe.has(spot) and not box.comes_within(faint_mm, spot),
+  )
+  permutation_filter(a, b, spot => not view.fringe.has(spot) and box.comes_within(faint_mm, spot))
   boxes.growth_ignores_order(
     box,
-    a.filter(spot => not fringe.has(spot) and box.comes_within(faint_mm, spot)),
-    b.filter(spot => not fringe.has(spot) and box.comes_within(faint_mm, spot)),
+    a.filter(spot => not view.fringe.has(spot) and box.comes_within(faint_mm, spot)),
+    b.filter(spot => not view.fringe.has(spot) and box.comes_within(faint_mm, spot)),
   )
 }
 
@@ -376,65 +348,47 @@ pub proof fn outcome_ignores_order(
 
   scans.scan_ignores_order(a, b)
   permutation_size(a.spots, b.spots)
-  heights = a.heights()
-  prove b.heights() == heights
-  fringe = fringe_of(heights, a.belt)
-  solid = solid_of(heights, a.belt_seen(), fringe, a.belt)
-  runs = solid.runs()
-  if not runs.is_empty() {
-    (first, second) =
-      (separate(a.spots, heights, solid, runs), separate(b.spots, heights, solid, runs))
-    parts.parts_ignore_order(first, second, a.spots, b.spots, heights, solid, 0, fringe)
+  views.view_ignores_order(a, b, :thin)
+  view = view_of(a)
+  if not view.runs.is_empty() {
+    (first, second) = (separate(a.spots, view), separate(b.spots, view))
+    parts.parts_ignore_order(
+      first,
+      second,
+      a.spots,
+      b.spots,
+      view.heights,
+      view.solid,
+      0,
+      view.fringe,
+    )
     if one is some(bag) and other is some(twin) {
-      prove follows_from(
-        bag,
-        a,
-        side,
-        has_dark_bag,
-        first,
-        heights,
-        a.belt_seen(),
-        solid,
-        runs,
-        fringe,
-      )
-        and follows_from(
-          twin,
-          b,
-          side,
-          has_dark_bag,
-          second,
-          heights,
-          a.belt_seen(),
-          solid,
-          runs,
-          fringe,
-        )
+      prove follows_from(bag, a, side, has_dark_bag, first, view)
+        and follows_from(twin, b, side, has_dark_bag, second, view)
       parts.parts_ignore_order(
         first,
         second,
         a.spots,
         b.spots,
-        heights,
-        solid,
-        grids.area(runs),
-        fringe,
+        view.heights,
+        view.solid,
+        grids.area(view.runs),
+        view.fringe,
       )
       prove is_permutation(bag.stragglers, twin.stragglers)
       permutation_size(bag.stragglers, twin.stragglers)
-      permutation_filter(a.spots, b.spots, spot => parts.is_body(solid, spot))
+      permutation_filter(a.spots, b.spots, spot => parts.is_body(view.solid, spot))
       prove bag.box == twin.box
       boxes.growth_ignores_order(bag.box, bag.stragglers, twin.stragglers)
       prove bag.overall_box == twin.overall_box
       faint_parts_ignore_order(
         bag.overall_box,
-        loose_of(solid, a.spots),
-        loose_of(solid, b.spots),
-        fringe,
-        a.belt_seen(),
+        loose_of(view.solid, a.spots),
+        loose_of(view.solid, b.spots),
+        view,
         a.belt,
       )
-      sight.survey_ignores_order(solid, bag.stragglers, twin.stragglers, a, b, side, has_dark_bag)
+      sight.survey_ignores_order(view, bag.stragglers, twin.stragglers, a, b, side, has_dark_bag)
     }
   }
 }

@@ -48,24 +48,9 @@ proof fn survey_is_complete(sight: Sight, bag: Grid, belt_seen: Grid, runs: [Run
 
 // From the points to the maps.
 
-// Says that nothing is solid in a square that has no spots, and that the stragglers are spots.
-pub spec fn are_from(scan: Scan, solid: Grid, stragglers: [Spot]) -> Bool {
-  solid.layout == scan.layout
-    and (every spot in stragglers { scan.spots.has(spot) })
-    and (every middle: Int {
-      if scan.layout.is_inward(middle, 4)
-          and not (any spot in scan.spots {
-            scan.layout.touches(middle, scan.layout.cell_of(spot))
-          }) {
-        solid.is_bare_around(middle)
-      }
-    })
-}
-
-pub proof fn solid_is_from_spots(scan: Scan, heights: Grid, solid: Grid, stragglers: [Spot]) {
-  require heights.is_map_of(scan.spots), heights.layout == scan.layout, solid.layout == scan.layout
-  require solid.keeps_holes_of(heights), every spot in stragglers { scan.spots.has(spot) }
-  claim are_from(scan, solid, stragglers)
+// Says that the view is of the scan, and that the stragglers are among its spots.
+pub spec fn are_from(scan: Scan, view: View, stragglers: [Spot]) -> Bool {
+  view.is_of(scan) and (every spot in stragglers { scan.spots.has(spot) })
 }
 
 pub spec fn is_on_bag(solid: Grid, stragglers: [Spot], spot: Spot) -> Bool {
@@ -89,26 +74,18 @@ pub spec fn Sight.has_looked_around(
     })
 }
 
-spec fn is_belt_map(belt_seen: Grid, scan: Scan) -> Bool {
-  belt_seen.layout == scan.layout
-    and belt_seen.is_whole()
-    and (every cell, count in belt_seen.cells { count == scan.belt.count_seen(scan.rays, cell) })
-}
-
 proof fn dark_is_unexcused(
   scan: Scan,
   side: Side,
-  solid: Grid,
+  view: View,
   stragglers: [Spot],
   bag: Grid,
-  belt_seen: Grid,
   cell: Int,
 ) {
-  require are_from(scan, solid, stragglers),
-    is_bag_map(bag, solid, stragglers),
-    is_belt_map(belt_seen, scan),
+  require are_from(scan, view, stragglers),
+    is_bag_map(bag, view.solid, stragglers),
     is_dark(scan, side, cell)
-  claim is_unexcused(bag, belt_seen, scan.belt, side, cell) and scan.layout.is_inward(cell, 3)
+  claim is_unexcused(bag, view.belt_seen, scan.belt, side, cell) and scan.layout.is_inward(cell, 3)
 
   layout = scan.layout
   prove every middle: Int {
@@ -117,15 +94,15 @@ proof fn dark_is_unexcused(
         and (every other: Int {
           if layout.touches(middle, other) { is_blank(scan, side, other) }
         }) {
-      is_unexcused(bag, belt_seen, scan.belt, side, cell) and layout.is_inward(cell, 3)
+      is_unexcused(bag, view.belt_seen, scan.belt, side, cell) and layout.is_inward(cell, 3)
     }
   } by {
     grids.neighbor_is_inward(layout, middle, cell, 3)
     prove every spot in scan.spots { not layout.touches(middle, layout.cell_of(spot)) }
 
-    prove solid.is_bare_around(middle)
+    prove view.solid.is_bare_around(middle)
     prove bag.is_bare_around(middle)
-    prove belt_seen.is_bare_around(middle)
+    prove view.belt_seen.is_bare_around(middle)
   }
 }
 
@@ -133,36 +110,33 @@ proof fn map_shows_scan(
   sight: Sight,
   scan: Scan,
   side: Side,
-  solid: Grid,
+  view: View,
   stragglers: [Spot],
   bag: Grid,
-  belt_seen: Grid,
   excused: Grid,
 ) {
-  require are_from(scan, solid, stragglers),
-    is_bag_map(bag, solid, stragglers),
-    is_belt_map(belt_seen, scan)
-  require not can_survey(bag, belt_seen)
-    or (keeps_unexcused_trails(bag, belt_seen, scan.belt, side, excused)
+  require are_from(scan, view, stragglers), is_bag_map(bag, view.solid, stragglers)
+  require not can_survey(bag, view.belt_seen)
+    or (keeps_unexcused_trails(bag, view.belt_seen, scan.belt, side, excused)
       and sight.has_surveyed(bag, excused))
-  claim sight.has_looked_around(scan, side, solid, stragglers)
+  claim sight.has_looked_around(scan, side, view.solid, stragglers)
 
   layout = scan.layout
   prove every spot: Spot {
-    if is_on_bag(solid, stragglers, spot) and layout.is_inward(layout.cell_of(spot), 0) {
+    if is_on_bag(view.solid, stragglers, spot) and layout.is_inward(layout.cell_of(spot), 0) {
       bag.at(layout.cell_of(spot)) != 0
     }
   }
 
   prove every spot: Spot, trail: List<Size> {
-    if is_on_bag(solid, stragglers, spot) and is_dark_trail(scan, side, spot, trail) {
+    if is_on_bag(view.solid, stragglers, spot) and is_dark_trail(scan, side, spot, trail) {
       every cell in trail { has_corners(sight.unseen, layout, cell) }
     }
   } by {
     prove every cell in trail {
-      is_unexcused(bag, belt_seen, scan.belt, side, cell) and layout.is_inward(cell, 3)
+      is_unexcused(bag, view.belt_seen, scan.belt, side, cell) and layout.is_inward(cell, 3)
     } by {
-      dark_is_unexcused(scan, side, solid, stragglers, bag, belt_seen, cell)
+      dark_is_unexcused(scan, side, view, stragglers, bag, cell)
     }
 
     if trail.size > 0 {
@@ -191,7 +165,7 @@ pub proof fn box_is_over_trails(
 // The order of the points.
 
 pub proof fn survey_ignores_order(
-  solid: Grid,
+  view: View,
   some_spots: List<Spot>,
   reordered: List<Spot>,
   a: Scan,
@@ -199,15 +173,14 @@ pub proof fn survey_ignores_order(
   side: Side,
   has_dark_bag: Bool,
 ) {
-  require is_permutation(some_spots, reordered), a.belt == b.belt, is_permutation(a.rays, b.rays)
-  claim if survey(solid, some_spots, a, side, has_dark_bag) returns one
-      and survey(solid, reordered, b, side, has_dark_bag) returns other {
+  require is_permutation(some_spots, reordered), a.belt == b.belt
+  claim if survey(view, some_spots, a, side, has_dark_bag) returns one
+      and survey(view, reordered, b, side, has_dark_bag) returns other {
     one == other
   }
 
-  scans.scan_ignores_order(a, b)
-  prove if with_stragglers(solid, some_spots) returns one
-      and with_stragglers(solid, reordered) returns other {
+  prove if with_stragglers(view.solid, some_spots) returns one
+      and with_stragglers(view.solid, reordered) returns other {
     one == other
   }
 }
