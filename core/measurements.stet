@@ -1,11 +1,9 @@
 // Measures a scanned bag.
 
-import parallel
 import ./boxes { Bounds, Span, Spot }
 import ./decisions { Findings }
 import ./fringes { Fringe, could_be_noise }
 import ./grids { Grid }
-import ./outlines { Outline }
 import ./parts {
   Parts, body_of, half_cell_of, indexes_split_spots, least_shared, loose_of, parts_enclose_body,
   separate, stragglers_among,
@@ -135,9 +133,6 @@ pub spec fn saw_the_same(one: Measurement?, other: Measurement?) -> Bool {
     and one?.overall_box == other?.overall_box
 }
 
-// A bag that comes this close to the ceiling may go on above it.
-const headroom_mm = 20
-
 // Returns none if the scan shows nothing solid. For one bag of a stream, pass the scan that's
 // `within` its side, and whether its stretch has a dark patch that's large enough to be a bag.
 pub fn measure(scan: Scan, side: Side = Side {}, has_dark_bag: Bool = false) -> Measurement? {
@@ -156,133 +151,80 @@ pub fn measure(scan: Scan, side: Side = Side {}, has_dark_bag: Bool = false) -> 
 
   proof parts_enclose_body(parts, scan.spots, view.heights, view.solid)
   proof indexes_split_spots(view.solid, scan.spots, scan.spots.size)
+
+  // Listing the body, finding its shape and looking around it are three separate jobs.
+  is_shared = scan.spots.size >= least_shared
   var body = List<Spot>(), stragglers = List<Spot>()
   stragglers.reserve_exact(parts.loose.size)
-  ((box, trunk, roundness), sight) = if scan.spots.size < least_shared {
-    body.reserve_exact(scan.spots.size - parts.loose.size)
-    parts.list_body(scan.spots, edit body)
-    (
-      shape_of(parts.outline, parts.top, view, scan.belt),
-      look_around(parts, view, scan, side, has_dark_bag, edit stragglers),
-    )
-  } else {
-    body.reserve_exact(sharing.room_for(scan.spots.size))
-    (_, found) = parallel.both_complete(
-      () => parts.list_body(scan.spots, edit body),
-      () => parallel.both_complete(
-        () => shape_of(parts.outline, parts.top, view, scan.belt),
-        () => look_around(parts, view, scan, side, has_dark_bag, edit stragglers),
-      ),
-    )
-
-    found
-  }
-
-  prove body == body_of(view.solid, scan.spots)
-  prove every spot in body { box.holds(spot) }
-  speck_count = parts.loose.size - stragglers.size
-  overall_box = box.grown(stragglers)
-  proof boxes.larger_box_holds(box, overall_box, body)
-  seen_box =
-    with_faint_parts(overall_box, parts.loose.map(index => scan.spots[index]), view, scan.belt)
-  prove parts.loose.map(index => scan.spots[index]) == loose_of(view.solid, scan.spots)
-  prove with_faint_parts(overall_box, loose_of(view.solid, scan.spots), view, scan.belt) == seen_box
-  prove has_faint_parts(seen_box, overall_box, loose_of(view.solid, scan.spots), view, scan.belt)
-  possible_box = spread_over(seen_box, sight.unseen)
-  findings = findings_of(
-    box,
-    trunk,
-    overall_box,
-    possible_box,
-    roundness,
-    sight,
-    speck_count,
-    scan.spots.size,
-    scan.layout.count_patches(view.runs),
-    scan.belt,
+  body.reserve_exact(
+    if is_shared { sharing.room_for(scan.spots.size) } else { scan.spots.size - parts.loose.size }
   )
 
-  bag = Measurement { body, box, stragglers, overall_box, possible_box, speck_count, findings }
+  (shape, sight) = sharing.three_jobs(
+    is_shared,
+    edit body,
+    edit stragglers,
+    (edit list) => parts.list_body(scan.spots, edit list),
+    () => shape_of(parts, view, scan.belt),
+    (edit list) => look_around(parts, view, scan, side, has_dark_bag, edit list),
+  )
+
+  prove body == body_of(view.solid, scan.spots)
+  prove every spot in body { shape.box.holds(spot) }
+  loose = parts.loose.map(index => scan.spots[index])
+  prove loose == loose_of(view.solid, scan.spots)
+  prove stragglers == stragglers_among(loose, scan.spots.size, grids.area(view.runs), view.fringe)
+  outer = outer_boxes(shape.box, stragglers, loose, sight, view, scan.belt)
+  proof boxes.larger_box_holds(shape.box, outer.overall, body)
+
+  speck_count = loose.size - stragglers.size
+  speck_percent = (100 * speck_count).ceil_div(scan.spots.size)
+  bag = Measurement {
+    body,
+    box: shape.box,
+    stragglers,
+    overall_box: outer.overall,
+    possible_box: outer.possible,
+    speck_count,
+    findings: findings_of(shape, outer, sight, speck_percent, scan.belt),
+  }
+
   prove bag.is_split_of(scan.spots, view.solid, grids.area(view.runs), view.fringe)
   prove follows_from(bag, scan, side, has_dark_bag, parts, view)
   proof poor_sight_is_found(bag, scan, side, view, sight)
   proof nothing_is_lost(bag, scan.spots, view.solid, grids.area(view.runs), view.fringe)
-  proof faint_parts_are_held(bag, scan, view, seen_box)
+  proof faint_parts_are_held(bag, scan, view)
   proof only_dust_is_outside(bag, scan, view.solid, grids.area(view.runs), view.fringe)
   bag
 }
 
-// Coarse sensors may meet the tip of a wheel with too few rays to tell it from dust. So a speck
-// this near to the bag may be part of it, in air that has fewer than this many specks farther off.
-// Fine sensors would meet a part with many rays, so under those a speck is only dust.
-const faint_mm = 40
-const few_specks = 50
+// What the body shows by itself. Its trunk is all of it but the straps that are wide enough to be
+// body.
+data Shape { box: Bounds, trunk: Bounds, roundness: Percent, piece_count: Int }
 
-fn with_faint_parts(box: Bounds, loose: [Spot], view: View, belt: Belt) -> Bounds {
-  claim result.is_around(box) and has_faint_parts(result, box, loose, view, belt)
-
-  dust_count =
-    loose.count(spot => not view.fringe.has(spot) and not box.comes_within(faint_mm, spot))
-  if dust_count >= few_specks { return box }
-
-  grown =
-    box.grown(loose.filter(spot => not view.fringe.has(spot) and box.comes_within(faint_mm, spot)))
-  if grown != box and is_fine_around(box, view.belt_seen, belt) { box } else { grown }
-}
-
-// Grows a box's sides, and leaves its height alone.
-fn spread_over(box: Bounds, spots: [Spot]) -> Bounds {
-  claim every spot in spots { result.is_over(spot.x, spot.y) }
-  claim result.is_around(box)
-
-  Bounds { ..box.grown(spots), up: box.up }
-}
-
-fn findings_of(
-  box: Bounds,
-  trunk: Bounds,
-  overall_box: Bounds,
-  possible_box: Bounds,
-  roundness: Percent,
-  sight: Sight,
-  speck_count: Size,
-  spot_count: Size,
-  piece_count: Int,
-  belt: Belt,
-) -> Findings {
-  Findings {
-    body: box.dimensions(),
-    overall: overall_box.dimensions(),
-    possible: possible_box.dimensions(),
-    straggler_reach: max(overall_box.reach_past(box), overall_box.reach_past(trunk)),
-    unseen_reach: possible_box.reach_past(overall_box),
-    seen_percent: sight.seen_percent,
-    speck_percent: (100 * speck_count).ceil_div(spot_count),
-    roundness,
-    piece_count,
-    is_cut_off: sight.reaches_edge or overall_box.up.high >= belt.ceiling - headroom_mm,
-  }
-}
-
-// The body's box, its trunk's box, and its roundness.
-fn shape_of(outline: Outline, top: i16, view: View, belt: Belt) -> (Bounds, Bounds, Percent) {
+fn shape_of(parts: Parts, view: View, belt: Belt) -> Shape {
   claim every body: List<Spot> {
-    if outline.encloses(body, top) {
-      every spot in body { result.0.holds(spot) }
+    if parts.outline.encloses(body, parts.top) {
+      every spot in body { result.box.holds(spot) }
     }
   }
 
-  hull = outline.hull(top)
+  hull = parts.outline.hull(parts.top)
   box = snug.snug_box(hull)
   prove every body: List<Spot> {
-    if outline.encloses(body, top) {
+    if parts.outline.encloses(body, parts.top) {
       every spot in body { box.holds(spot) }
     }
   } by {
-    walls.box_holds_the_rest(box, hull.left + hull.right, body, top)
+    walls.box_holds_the_rest(box, hull.left + hull.right, body, parts.top)
   }
 
-  (box, trunk_box(view, box, belt), shapes.roundness(view, box, belt))
+  Shape {
+    box,
+    trunk: trunk_box(view, box, belt),
+    roundness: shapes.roundness(view, box, belt),
+    piece_count: view.solid.layout.count_patches(view.runs),
+  }
 }
 
 // Lists the stragglers, and returns what was seen around them and the body.
@@ -310,4 +252,80 @@ fn look_around(
 
   stragglers.extend(parts.stragglers(scan.spots, view))
   survey(view, stragglers, scan, side, has_dark_bag)
+}
+
+// The body's box, grown over the stragglers, and then over wherever more of the bag could be.
+data OuterBoxes { overall: Bounds, possible: Bounds }
+
+fn outer_boxes(
+  box: Bounds,
+  stragglers: [Spot],
+  loose: [Spot],
+  sight: Sight,
+  view: View,
+  belt: Belt,
+) -> OuterBoxes {
+  claim result.overall.is_around(box) and result.possible.is_around(result.overall)
+  claim every spot in stragglers { result.overall.holds(spot) }
+  claim every spot in sight.unseen { result.possible.is_over(spot.x, spot.y) }
+  claim has_faint_parts(result.possible, result.overall, loose, view, belt)
+
+  overall = box.grown(stragglers)
+  seen = with_faint_parts(overall, loose, view, belt)
+  possible = spread_over(seen, sight.unseen)
+  prove every spot: Spot {
+    if seen.holds(spot) { possible.holds(spot) }
+  }
+
+  OuterBoxes { overall, possible }
+}
+
+// Coarse sensors may meet the tip of a wheel with too few rays to tell it from dust. So a speck
+// this near to the bag may be part of it, in air that has fewer than this many specks farther off.
+// Fine sensors would meet a part with many rays, so under those a speck is only dust.
+const faint_mm = 40
+const few_specks = 50
+
+fn with_faint_parts(box: Bounds, loose: [Spot], view: View, belt: Belt) -> Bounds {
+  claim result.is_around(box) and has_faint_parts(result, box, loose, view, belt)
+
+  fringe = view.fringe
+  dust_count = loose.count(spot => not fringe.has(spot) and not box.comes_within(faint_mm, spot))
+  if dust_count >= few_specks { return box }
+
+  grown = box.grown(loose.filter(spot => not fringe.has(spot) and box.comes_within(faint_mm, spot)))
+  if grown != box and is_fine_around(box, view.belt_seen, belt) { box } else { grown }
+}
+
+// Grows a box's sides, and leaves its height alone.
+fn spread_over(box: Bounds, spots: [Spot]) -> Bounds {
+  claim every spot in spots { result.is_over(spot.x, spot.y) }
+  claim result.is_around(box)
+
+  Bounds { ..box.grown(spots), up: box.up }
+}
+
+// A bag that comes this close to the ceiling may go on above it.
+const headroom_mm = 20
+
+fn findings_of(
+  shape: Shape,
+  outer: OuterBoxes,
+  sight: Sight,
+  speck_percent: Percent,
+  belt: Belt,
+) -> Findings {
+  OuterBoxes { overall, possible } = outer
+  Findings {
+    body: shape.box.dimensions(),
+    overall: overall.dimensions(),
+    possible: possible.dimensions(),
+    straggler_reach: max(overall.reach_past(shape.box), overall.reach_past(shape.trunk)),
+    unseen_reach: possible.reach_past(overall),
+    seen_percent: sight.seen_percent,
+    speck_percent,
+    roundness: shape.roundness,
+    piece_count: shape.piece_count,
+    is_cut_off: sight.reaches_edge or overall.up.high >= belt.ceiling - headroom_mm,
+  }
 }

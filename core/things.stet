@@ -3,6 +3,7 @@
 import ./blindness { with_stragglers }
 import ./boxes { Span, Spot, ticks_per_mm }
 import ./excuses { excused_for_scan }
+import ./fringes
 import ./grids { Grid, Layout, cell_mm, cell_ticks }
 import ./measurements { shows_only_dust }
 import ./parts { body_of, indexes_split_spots, loose_of, stragglers_among, separate }

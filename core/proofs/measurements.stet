@@ -15,6 +15,11 @@ spec fn Measurement.is_split_of(
     and @findings.speck_percent == (100 * @speck_count).ceil_div(spots.size)
 }
 
+spec fn Measurement.is_split_by(self, view: View, spots: [Spot]) -> Bool {
+  grids.area(view.runs) returns _
+    and @is_split_of(spots, view.solid, grids.area(view.runs), view.fringe)
+}
+
 proof fn nothing_is_lost(bag: Measurement, spots: [Spot], solid: Grid, area: Int, fringe: Fringe) {
   require bag.is_split_of(spots, solid, area, fringe)
   claim bag.accounts_for(spots)
@@ -147,7 +152,7 @@ spec fn is_found_fine(box: Bounds, belt_seen: Grid, belt: Belt) -> Bool {
 }
 
 spec fn has_faint_parts(
-  seen_box: Bounds,
+  larger: Bounds,
   box: Bounds,
   loose: [Spot],
   view: View,
@@ -158,30 +163,23 @@ spec fn has_faint_parts(
       >= few_specks
     or is_found_fine(box, view.belt_seen, belt)
     or (every spot in loose {
-      if not view.fringe.has(spot) and box.comes_within(faint_mm, spot) { seen_box.holds(spot) }
+      if not view.fringe.has(spot) and box.comes_within(faint_mm, spot) { larger.holds(spot) }
     })
 }
 
-proof fn faint_parts_are_held(bag: Measurement, scan: Scan, view: View, seen_box: Bounds) {
-  require grids.area(view.runs) returns _
+proof fn faint_parts_are_held(bag: Measurement, scan: Scan, view: View) {
   require scan.belt_seen() returns _, view.belt_seen == scan.belt_seen()
-  require bag.is_split_of(scan.spots, view.solid, grids.area(view.runs), view.fringe),
-    view.fringe.is_of(scan)
+  require bag.is_split_by(view, scan.spots), view.fringe.is_of(scan)
   require has_faint_parts(
-    seen_box,
+    bag.possible_box,
     bag.overall_box,
     loose_of(view.solid, scan.spots),
     view,
     scan.belt,
   )
-  require bag.possible_box.is_around(seen_box)
   claim bag.allows_for_faint_parts(scan)
 
   (box, spots) = (bag.overall_box, scan.spots)
-  prove every spot: Spot {
-    if seen_box.holds(spot) { bag.possible_box.holds(spot) }
-  }
-
   prove every spot in spots { box.holds(spot) or not parts.is_body(view.solid, spot) }
 
   // What's outside the box is loose, so the code counts no more dust than the claim does.
@@ -191,9 +189,11 @@ proof fn faint_parts_are_held(bag: Measurement, scan: Scan, view: View, seen_box
   prove every spot in outside { loose.has(spot) and not view.fringe.has(spot) }
   if outside.size < 50 and not is_found_fine(box, view.belt_seen, scan.belt) {
     prove every spot in loose {
-      if not view.fringe.has(spot) and box.comes_within(faint_mm, spot) { seen_box.holds(spot) }
+      if not view.fringe.has(spot) and box.comes_within(faint_mm, spot) {
+        bag.possible_box.holds(spot)
+      }
     } by {
-      unfold has_faint_parts(seen_box, box, loose, view, scan.belt)
+      unfold has_faint_parts(bag.possible_box, box, loose, view, scan.belt)
     }
 
     prove every spot in outside {
@@ -203,9 +203,7 @@ proof fn faint_parts_are_held(bag: Measurement, scan: Scan, view: View, seen_box
 }
 
 proof fn poor_sight_is_found(bag: Measurement, scan: Scan, side: Side, view: View, seen: Sight) {
-  require grids.area(view.runs) returns _
-  require view.is_of(scan),
-    bag.is_split_of(scan.spots, view.solid, grids.area(view.runs), view.fringe)
+  require view.is_of(scan), bag.is_split_by(view, scan.spots)
   require not sight.are_from(scan, view, bag.stragglers)
     or seen.has_looked_around(scan, side, view.solid, bag.stragglers)
   require every spot in seen.unseen { bag.possible_box.is_over(spot.x, spot.y) }
@@ -244,44 +242,21 @@ spec fn follows_from(
   view: View,
 ) -> Bool {
   opaque
-  if not (grids.area(view.runs) returns _
-      and shape_of(found.outline, found.top, view, scan.belt) returns _
-      and bag.box.grown(bag.stragglers) returns _
-      and with_faint_parts(
-        bag.overall_box,
-        loose_of(view.solid, scan.spots),
-        view,
-        scan.belt,
-      ) returns _
-      and survey(view, bag.stragglers, scan, side, has_dark_bag) returns _
-      and scan.layout.count_patches(view.runs) returns _) {
+  if not (shape_of(found, view, scan.belt) returns _
+      and survey(view, bag.stragglers, scan, side, has_dark_bag) returns _) {
     return false
   }
 
-  (box, trunk, roundness) = shape_of(found.outline, found.top, view, scan.belt)
-  (seen, piece_count) =
-    (survey(view, bag.stragglers, scan, side, has_dark_bag), scan.layout.count_patches(view.runs))
-  seen_box = with_faint_parts(bag.overall_box, loose_of(view.solid, scan.spots), view, scan.belt)
-  bag.body == body_of(view.solid, scan.spots)
-    and bag.stragglers == stragglers_among(
-      loose_of(view.solid, scan.spots),
-      scan.spots.size,
-      grids.area(view.runs),
-      view.fringe,
-    )
-    and bag.speck_count == found.loose.size - bag.stragglers.size
-    and bag.box == box
-    and bag.overall_box == bag.box.grown(bag.stragglers)
-    and spread_over(seen_box, seen.unseen) returns _
-    and bag.possible_box == spread_over(seen_box, seen.unseen)
-    and findings_of(
-      bag.box, trunk, bag.overall_box, bag.possible_box, roundness, seen, bag.speck_count,
-      scan.spots.size, piece_count, scan.belt,
-    ) returns _
-    and bag.findings == findings_of(
-      bag.box, trunk, bag.overall_box, bag.possible_box, roundness, seen, bag.speck_count,
-      scan.spots.size, piece_count, scan.belt,
-    )
+  shape = shape_of(found, view, scan.belt)
+  seen = survey(view, bag.stragglers, scan, side, has_dark_bag)
+  loose = loose_of(view.solid, scan.spots)
+  outer = OuterBoxes { overall: bag.overall_box, possible: bag.possible_box }
+  bag.is_split_by(view, scan.spots)
+    and bag.box == shape.box
+    and outer_boxes(bag.box, bag.stragglers, loose, seen, view, scan.belt) returns _
+    and outer == outer_boxes(bag.box, bag.stragglers, loose, seen, view, scan.belt)
+    and findings_of(shape, outer, seen, bag.findings.speck_percent, scan.belt) returns _
+    and bag.findings == findings_of(shape, outer, seen, bag.findings.speck_percent, scan.belt)
 }
 
 // Says that the outcome is what `measure`'s steps give, and that each of them returns. Two scans
@@ -378,6 +353,7 @@ pub proof fn outcome_ignores_order(
       prove is_permutation(bag.stragglers, twin.stragglers)
       permutation_size(bag.stragglers, twin.stragglers)
       permutation_filter(a.spots, b.spots, spot => parts.is_body(view.solid, spot))
+      permutation_size(loose_of(view.solid, a.spots), loose_of(view.solid, b.spots))
       prove bag.box == twin.box
       boxes.growth_ignores_order(bag.box, bag.stragglers, twin.stragglers)
       prove bag.overall_box == twin.overall_box

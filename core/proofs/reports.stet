@@ -31,6 +31,14 @@ proof fn bag_is_judged_alone(
 ) {
   require is_report_on(report, bags, at, limits), bags[at].is_in(scan)
   claim is_judged_alone(report, scan, limits)
+
+  own = scans.within(scan, report.side)
+  if report.measurement is some(bag) {
+    prove bag.accounts_for(own.spots)
+    prove bag.leaves_out_only_dust(own)
+    prove bag.allows_for_faint_parts(own)
+    prove measurements.allows_for_the_dark_on(bag, own, report.side)
+  }
 }
 
 proof fn one_bag_is_whole_scan(only: BagReport, bags: [streams.Bag], scan: Scan, limits: Limits) {

@@ -1,7 +1,5 @@
 part of things
 
-import ../fringes
-
 spec fn is_in_mark(spot: Spot, at: Int) -> Bool {
   0 <= spot.x - (at - origin_mark) * ticks_per_mm <= ticks_per_mm
 }
