@@ -10,9 +10,9 @@ import ./core/boxes
 import ./core/decisions
 import ./core/fixtures
 import ./core/measurements
+import ./core/percents
 import ./core/poses
 import ./core/scans
-import ./core/shapes
 import ./core/sides
 import ./core/streams
 
@@ -38,7 +38,7 @@ pub type Handling = decisions.Handling
 pub type Heading = boxes.Heading
 pub type HeadingIndex = boxes.HeadingIndex
 pub type Measurement = measurements.Measurement
-pub type Percent = shapes.Percent
+pub type Percent = percents.Percent
 pub type Reason = decisions.Reason
 pub type Side = sides.Side
 pub type Span = boxes.Span

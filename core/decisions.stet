@@ -1,7 +1,7 @@
 // Decides how a bag is handled, from what was measured.
 
 import ./boxes { Dimensions }
-import ./shapes { Percent }
+import ./percents { Percent }
 
 // A site's rules. Lengths are in millimeters, and a bag that's exactly at a limit passes.
 pub data Limits {
@@ -33,7 +33,8 @@ pub data Findings {
   // The farthest that a straggler reaches past a face of the body's box. If part of the body is a
   // strap, it's the farthest that either reaches past a box around the rest.
   straggler_reach: Int,
-  // The farthest that those reach past the body and its stragglers.
+  // The farthest that the unseen areas and specks in `possible` reach past a face of the box around
+  // the body and its stragglers.
   unseen_reach: Int,
   // The bag's floor area, as a share of that and the unseen areas. It's rounded down.
   seen_percent: Percent,

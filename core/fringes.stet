@@ -17,12 +17,12 @@ pub data Fringe {
   rail_top: Int = 0,
   belt_half_width: Int = 0,
   // The company that this scan's noise seldom has by chance.
-  more_than_noise: u8 where it <= ample_company = 0,
+  more_than_noise: u8 where it <= more_than_any_noise = 0,
 }
 
 // Noise averages under 3 spots in a cube, even from four sensors straight above with rays 2.7 mm
 // apart. It has this many in fewer than one such scan in a thousand.
-const ample_company = 16
+const more_than_any_noise = 16
 
 // Each this many lonely cells raise the company that's needed by one. Fewer aren't taken for noise.
 const lonely_step = 10
@@ -61,7 +61,7 @@ pub fn fringe_of(heights: Grid, belt: Belt) -> Fringe {
     belt_top,
     rail_top: belt.rail_height * ticks_per_mm + belt_top,
     belt_half_width: belt.zone().belt_half_width,
-    more_than_noise: u8(min(specks.least_company + steps, ample_company)),
+    more_than_noise: u8(min(specks.least_company + steps, more_than_any_noise)),
   }
 }
 

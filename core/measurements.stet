@@ -5,11 +5,12 @@ import ./decisions { Findings }
 import ./fringes { Fringe, could_be_noise }
 import ./grids { Grid }
 import ./parts {
-  Parts, body_of, half_cell_of, indexes_split_spots, least_shared, loose_of, parts_enclose_body,
-  separate, stragglers_among,
+  Parts, body_of, half_cell_of, indexes_split_spots, least_spots_to_share, loose_of,
+  parts_enclose_body, separate, stragglers_among,
 }
+import ./percents { Percent }
 import ./scans { Belt, Scan }
-import ./shapes { Percent }
+import ./shapes
 import ./sharing
 import ./sides { Side }
 import ./sight { Sight, is_at_edge, is_dark_trail, is_under, survey }
@@ -153,7 +154,7 @@ pub fn measure(scan: Scan, side: Side = Side {}, has_dark_bag: Bool = false) -> 
   proof indexes_split_spots(view.solid, scan.spots, scan.spots.size)
 
   // Listing the body, finding its shape and looking around it are three separate jobs.
-  is_shared = scan.spots.size >= least_shared
+  is_shared = scan.spots.size >= least_spots_to_share
   var body = List<Spot>(), stragglers = List<Spot>()
   stragglers.reserve_exact(parts.loose.size)
   body.reserve_exact(

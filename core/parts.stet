@@ -55,9 +55,9 @@ internal fn separate(spots: [Spot], view: View) -> Parts {
   claim result.outline.has_range_of(empty_outline(view.solid.layout, view.runs))
 
   limits = limits_of(view.heights, view.solid)
-  maps: ProofOnly<Maps> = proof_only(Maps { heights: view.heights, solid: view.solid })
+  maps: ProofOnly<HeightMaps> = proof_only(HeightMaps { heights: view.heights, solid: view.solid })
   var parts = Parts { loose: [], outline: empty_outline(view.solid.layout, view.runs), top: 0 }
-  if spots.size < least_shared {
+  if spots.size < least_spots_to_share {
     parts.sort_out(spots, 0, spots.size, limits, maps)
     return parts
   }
@@ -82,7 +82,12 @@ internal fn separate(spots: [Spot], view: View) -> Parts {
 }
 
 // Sorts out each share of the spots on a core of its own.
-fn sort_shares(empty: Parts, spots: [Spot], limits: Grid, maps: ProofOnly<Maps>) -> List<Parts> {
+fn sort_shares(
+  empty: Parts,
+  spots: [Spot],
+  limits: Grid,
+  maps: ProofOnly<HeightMaps>,
+) -> List<Parts> {
   proved require can_sort(empty, spots, limits, maps)
   claim result.size == share_count
   claim every i, share in result { share.is_share(i, empty, spots, maps) }
@@ -93,7 +98,13 @@ fn sort_shares(empty: Parts, spots: [Spot], limits: Grid, maps: ProofOnly<Maps>)
   sharing.each(shares, (i, edit share) => share.sort_share(i, spots, limits, maps))
 }
 
-fn Parts.sort_share(edit self, index: Int, spots: [Spot], limits: Grid, maps: ProofOnly<Maps>) {
+fn Parts.sort_share(
+  edit self,
+  index: Int,
+  spots: [Spot],
+  limits: Grid,
+  maps: ProofOnly<HeightMaps>,
+) {
   require 0 <= index < share_count
   proved require can_sort(self, spots, limits, maps)
   claim @is_share(index, old self, spots, maps)
@@ -121,7 +132,7 @@ inline fn Parts.join(edit self, other: Parts) {
 const usual_loose_count = 2048
 
 // Fewer spots than this are done sooner on one core.
-pub const least_shared = 16_384
+pub const least_spots_to_share = 16_384
 
 // Has room for any spot in these runs.
 pub fn empty_outline(layout: Layout, runs: [Run]) -> Outline {
@@ -136,7 +147,7 @@ pub fn empty_outline(layout: Layout, runs: [Run]) -> Outline {
 // corner in the cell, which it can't if all four diagonal neighbors have a spot that's body.
 simd fn limits_of(heights: Grid, solid: Grid) -> Grid {
   proved require solid.cells.size == heights.cells.size
-  claim are_limits(result, Maps { heights, solid })
+  claim are_limits(result, HeightMaps { heights, solid })
 
   simd512.enable()
   (size, row) = (solid.cells.size, solid.layout.columns)
@@ -195,7 +206,7 @@ simd fn Parts.sort_out(
   from: Size,
   to: Size,
   limits: Grid,
-  maps: ProofOnly<Maps>,
+  maps: ProofOnly<HeightMaps>,
 ) {
   require from <= to <= spots.size
   proved require can_sort(self, spots, limits, maps)
@@ -232,7 +243,7 @@ inline fn sort_block(
   spots: [Spot],
   start: Size,
   end: Size,
-  maps: ProofOnly<Maps>,
+  maps: ProofOnly<HeightMaps>,
   edit block: Block,
   edit tops: [i32; lanes],
   edit loose: List<Size>,

@@ -25,7 +25,9 @@ pub data Belt {
   // A point this close to the belt or a rail is part of it. This has to be at least three times the
   // standard deviation of the sensors' noise.
   clearance: Int where 0 <= it <= 100 = 6,
-  // What's seen inside these boxes is ignored, and the belt that's hidden beneath them is too.
+  // What's seen inside these boxes is ignored, and so is unseen belt beneath one that comes within
+  // the clearance of the belt. Beneath any other, unseen belt still counts if it touches a bag, or
+  // is part of a dark patch that goes on outside the boxes.
   fixtures: List<Fixture> where it.size <= most_fixtures = [],
 }
 
@@ -134,7 +136,7 @@ const strips_each = 4
 const strip_count = strips_each * share_count
 
 // Fewer points than this are done sooner on one core.
-const least_shared = 32_768
+const least_points_to_share = 32_768
 
 pub fn Scan.new(belt: Belt = Belt {}) -> Scan {
   claim result.belt == belt and result.rays.is_empty()
@@ -148,7 +150,7 @@ pub fn Scan.add(edit self, pose: Pose, points: [Point]) {
   claim @belt == old @belt and identical(@rays, old @rays + rays_of(pose, points))
 
   sieve = Sieve(pose, @belt.zone())
-  if points.size < least_shared {
+  if points.size < least_points_to_share {
     sift_alone(sieve, points, edit @spots, edit @shares)
   } else {
     sift_together(sieve, points, edit @spots, edit @shares)

@@ -39,7 +39,7 @@ test "a point is a fixture's just if it's inside the box, or on a face" {
   (mm, is_inside) = each((99.8, false), (100.0, true), (200.0, true), (200.2, false))
   at[each(0..3)] = F32(mm)
   point = Point { x: at[0], y: at[1], z: at[2] - 2000.0 }
-  scan.add(overhead(), List.filled(each(1, lanes, least_shared), point))
+  scan.add(overhead(), List.filled(each(1, lanes, least_points_to_share), point))
   expect scan.spots.is_empty() == is_inside
 }
 
@@ -150,7 +150,14 @@ test "the belt's points are counted alike, however they run together" (seed: u32
 
 test "points that cores share are kept in order, between batches that they don't" {
   var rng = random.new(1), scan = Scan(), points = List<Point>()
-  for size in [5, least_shared, least_shared - 1, 0, each(least_shared + 1, 50_021), 700] {
+  for size in [
+    5,
+    least_points_to_share,
+    least_points_to_share - 1,
+    0,
+    each(least_points_to_share + 1, 50_021),
+    700,
+  ] {
     batch = List.filled_by(size, _ => Point {
       x: F32((rng.float() - 0.5) * 1700.0),
       y: F32((rng.float() - 0.5) * 1100.0),

@@ -1,16 +1,19 @@
 // Tells a bag that would roll from one that would sit still.
 
 import cpu/simd512
-import sorted/numbers
-import ./boxes { Bounds, Span, Spot, ticks_per_mm }
+import ./boxes { Bounds, Spot }
 import ./contacts { places_reached }
 import ./grids { cell_ticks }
 import ./parts { skin_ticks }
+import ./percents { Percent }
 import ./scans { Belt }
+import ./shoulders { roundness_of_whole }
 import ./slices { roundness_of_slices }
 import ./views { View }
 
-pub type Percent = Int where 0 <= it <= 100
+// A body that's within this many cells of a rail's mask or a fixture's box may lie against it.
+// Coarse rays may miss its last cell.
+const against_cells = 2
 
 // Returns 100 for a body that's a circle when it's seen from the front or the side, and 0 for one
 // with a sharp upper edge in both views. It's the radius of the shoulders, as a share of the radius
@@ -19,26 +22,45 @@ pub type Percent = Int where 0 <= it <= 100
 pub fn roundness(view: View, box: Bounds, belt: Belt) -> Percent {
   require not view.runs.is_empty()
 
-  // Smoothing takes the crown off a thin roll, and a slice has no box to say how high that was.
-  (tops, crowned) = (tops_of(view, 0), tops_of(view, skin_ticks))
-  as_seen = max(roundness_of_whole(tops, box), roundness_of_slices(crowned, box))
+  var surface = Surface(view, box)
+  as_seen = surface.roundness()
 
   // A roll looks square on a side that a mask or a box has cut off, so it's also judged as if it
-  // went on there. Coarse rays may miss its last cell.
-  reached = places_reached(view.solid, view.runs, belt, near: 2)
+  // went on there.
+  reached = places_reached(view.solid, view.runs, belt, near: against_cells)
   if reached.is_empty() { return as_seen }
-  max(
-    as_seen,
-    max(roundness_of_whole(tops, box.grown(reached)), roundness_of_slices(crowned + reached, box)),
-  )
+  surface.extend_to(reached)
+  max(as_seen, surface.roundness())
 }
 
-fn roundness_of_whole(tops: [Spot], box: Bounds) -> Percent {
-  (cosine, sine) = (i32(box.heading.cosine), i32(box.heading.sine))
-  max(
-    roundness_of_view(tops, box, box.along, cosine, sine),
-    roundness_of_view(tops, box, box.across, -sine, cosine),
-  )
+// The body's top, as each of the two measures takes it.
+data Surface {
+  // The whole is measured by its smoothed top, against the edges of its box.
+  smoothed: List<Spot>,
+  whole_box: Bounds,
+  // Smoothing takes the crown off a thin roll, and a slice has no box to say how high that was. The
+  // box as it was seen only says which ways to slice.
+  crowned: List<Spot>,
+  seen_box: Bounds,
+}
+
+fn Surface.new(view: View, box: Bounds) -> Surface {
+  Surface {
+    smoothed: tops_of(view, rise: 0),
+    whole_box: box,
+    crowned: tops_of(view, rise: skin_ticks),
+    seen_box: box,
+  }
+}
+
+fn Surface.roundness(self) -> Percent {
+  max(roundness_of_whole(@smoothed, @whole_box), roundness_of_slices(@crowned, @seen_box))
+}
+
+// Takes the body to go on to these places on the belt.
+fn Surface.extend_to(edit self, places: [Spot]) {
+  @whole_box = @whole_box.grown(places)
+  @crowned.extend(places)
 }
 
 // The middle of the body's top in each cell, as high as it was seen there, up to `rise` above
@@ -59,54 +81,4 @@ simd fn tops_of(view: View, rise: u8) -> List<Spot> {
   }
 
   tops
-}
-
-// A heading's cosine or sine.
-type Fraction = i32 where -(1 << 21) <= it <= 1 << 21
-
-// (x, y) is the direction of `span`, times the heading's scale.
-fn roundness_of_view(tops: [Spot], box: Bounds, span: Span, x: Fraction, y: Fraction) -> Percent {
-  // A gap is the distance from one of the box's upper edges to the body, going level and then down.
-  scale = box.heading.scale
-  toward_low = nearly_greatest(positions(tops, -x, -y, i32(scale)))
-  toward_high = nearly_greatest(positions(tops, x, y, i32(scale)))
-  millimeter = ticks_per_mm * scale
-  gap = box.up.high + min(-span.low - toward_low / millimeter, span.high - toward_high / millimeter)
-  share_of_circle(gap, max(span.size(), box.up.size()))
-}
-
-// A circle's gap is 1 - sqrt(1/2) of its diameter. A ridge has an even larger one.
-pub fn share_of_circle(gap: Int, diameter: Int) -> Percent {
-  (gap * 100_000 / (293 * diameter)).clamp(0, 100)
-}
-
-// How far each spot is in a direction.
-simd fn positions(spots: [Spot], x: Fraction, y: Fraction, z: Fraction) -> List<Int> {
-  simd512.enable()
-  spots.map(spot => Int(spot.x) * Int(x) + Int(spot.y) * Int(y) + Int(spot.z) * Int(z))
-}
-
-// Leaves out the greatest hundredth, or else one speck could square off a shoulder.
-simd fn nearly_greatest(values: [Int]) -> Int {
-  require not values.is_empty()
-
-  simd512.enable()
-  skipped = values.size / 100
-
-  // The values are dealt into piles, and more than `skipped` of those reach `floor`. So the answer
-  // does too, and only the few values above it have to be sorted.
-  pile_count = min((skipped + 1).round_up(32), values.size)
-  var greatest = copy values[..pile_count]
-  for at in pile_count..values.size by pile_count {
-    for pile, value in values[at..min(at + pile_count, values.size)] {
-      greatest[pile] = max(greatest[pile], value)
-    }
-  }
-
-  numbers.sort_ints(edit greatest)
-  floor = greatest[pile_count - 1 - skipped]
-  var above = values.filter(value => value > floor)
-  if above.size <= skipped { return floor }
-  numbers.sort_ints(edit above)
-  above[above.size - 1 - skipped]
 }

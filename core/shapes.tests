@@ -1,4 +1,3 @@
-import random
 import ../made_up { Rig, Solid, placed }
 import ./parts { separate }
 import ./snug
@@ -33,11 +32,4 @@ test "one sharp shoulder is enough to stop a bag rolling" {
   low = Solid { length: 400.0, width: 400.0, height: 100.0 }
   high = Solid { length: 200.0, width: 200.0, height: 400.0, x: 100.0, y: -100.0 }
   expect roundness_of([low, high]) <= 20
-}
-
-test "the nearly greatest value is the one that sorting finds" (seed: u32) {
-  var rng = random.new(seed)
-  spread = 1 << rng.below(20)
-  values = List.filled_by(1 + rng.below(1 << rng.below(14)), _ => rng.below(spread) - spread / 2)
-  expect nearly_greatest(values) == values.sorted()[values.size - 1 - values.size / 100]
 }

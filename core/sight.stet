@@ -14,9 +14,9 @@ import ./excuses {
 }
 import ./grids { Grid, Layout, Run, cell_ticks }
 import ./patches { patches_of }
+import ./percents { Percent }
 import ./rails { rows_clear_of_black_rails }
 import ./scans { Belt, Scan }
-import ./shapes { Percent }
 import ./sides { Side }
 import ./views { View }
 

@@ -6,7 +6,8 @@
 import cpu/simd512
 import ./boxes { Bounds, Span, Spot }
 import ./grids { cell_ticks }
-import ./shapes { Percent, share_of_circle }
+import ./percents { Percent }
+import ./shoulders { share_of_circle }
 
 // Cuts the body into slices that are a cell thick, both along its box and across it. This returns
 // the roundness that a third of the slices reach, one way or the other, or else 0 if that's low.

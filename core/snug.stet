@@ -16,6 +16,7 @@ pub fn snug_box(hull: Hull) -> Bounds {
 // A number for each heading.
 type PerHeading = [Int; heading_count]
 
+// A heading's cosine or sine.
 type Fraction = i32 where 0 <= it <= 1 << 21
 
 // Every heading's numbers, in arrays that a vector loop can read.

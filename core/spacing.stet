@@ -7,7 +7,7 @@ import ./grids { Grid, cell_mm }
 import ./scans { Belt }
 
 // The belt is looked at this far out from each side of a box.
-const strip_mm = 100
+const band_mm = 100
 
 // One sensor with rays 5 mm apart puts 4 points in a cell, and four with rays 12 mm apart put 2.8.
 const coarse_count = 3
@@ -42,9 +42,9 @@ pub fn is_fine_around(box: Bounds, belt_seen: Grid, belt: Belt = Belt {}) -> Boo
     )
 }
 
-fn before(span: Span) -> Span { Span { low: span.low - strip_mm, high: span.low } }
+fn before(span: Span) -> Span { Span { low: span.low - band_mm, high: span.low } }
 
-fn after(span: Span) -> Span { Span { low: span.high, high: span.high + strip_mm } }
+fn after(span: Span) -> Span { Span { low: span.high, high: span.high + band_mm } }
 
 // Steps over a rectangle a cell's width at a time, and lists the cells there that aren't 0.
 fn cells_under(heading: Heading, along: Span, across: Span, grid: Grid) -> List<Size> {

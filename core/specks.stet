@@ -11,7 +11,7 @@ const cube_ticks = 20 * ticks_per_mm
 pub const least_company = 3
 
 // With this much it's never taken for dust, whatever else is in the scan.
-pub const ample_company = 8
+pub const more_than_any_dust = 8
 
 // The company that dust seldom has by chance, in a scan with this many lonely spots.
 table more_than_dust(lonely_count: Size) -> Int {
@@ -20,7 +20,7 @@ table more_than_dust(lonely_count: Size) -> Int {
   150..=449   => 5
   450..=1349  => 6
   1350..=3999 => 7
-  else        => ample_company
+  else        => more_than_any_dust
 }
 
 pub spec fn are_neighbors(a: Spot, b: Spot) -> Bool {
@@ -52,9 +52,9 @@ pub spec fn with_company(spots: [Spot], least: Int) -> [Spot] {
 pub fn without_specks(spots: [Spot], body_like: Int) -> List<Spot> {
   claim result == with_company(spots, needed_company(spots, body_like))
 
-  companies = companies_of(spots, ample_company)
+  companies = companies_of(spots, more_than_any_dust)
   lonely_count = companies.count(company => company < least_company)
-  proof lonely_by_companies(spots, companies, ample_company, spots.size)
+  proof lonely_by_companies(spots, companies, more_than_any_dust, spots.size)
   keep(spots, companies, max(least_company, min(body_like, more_than_dust(lonely_count))))
 }
 

@@ -146,7 +146,7 @@ fn extent_of(things: [Thing], side: Side, belt: Belt) -> Span {
   rear = max(side.rear.ceil_div(ticks_per_mm) + least_strip_mm / 2, span_of(belt).low)
   front = min(side.front.floor_div(ticks_per_mm) - least_strip_mm / 2, span_of(belt).high)
   spans = things.map(thing => match thing.kind {
-    :solid | :straggler => thing.span
+    :solid | :straggler | :bag_at_end => thing.span
     :small_patch | :large_patch => Span {
       low: max(thing.span.low - cell_mm, rear),
       high: min(thing.span.high + cell_mm, front),

@@ -43,7 +43,7 @@ pub fn stretches_of(things: [Thing]) -> List<Stretch> {
 
 pub fn Stretch.is_bag(self, belt: Belt) -> Bool {
   @things.any(thing => match thing.kind {
-    :solid | :large_patch => true
+    :solid | :bag_at_end | :large_patch => true
     :straggler => ends_reached(@span, belt) is not :neither
     :small_patch => false
   })

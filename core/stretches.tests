@@ -46,3 +46,7 @@ test "a straggler at an end is a bag, and a small dark patch there isn't" {
   expect cuts_among([ahead, thing(:straggler, -790, -760)]) == []
   expect cuts_among([ahead, thing(:small_patch, -800, -760)]) == []
 }
+
+test "any of a bag in an outermost column is a bag" {
+  expect cuts_among([ahead, thing(:bag_at_end, -800, -790)]) == [-195]
+}

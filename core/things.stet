@@ -9,12 +9,13 @@ import ./measurements { shows_only_dust }
 import ./parts { body_of, indexes_split_spots, loose_of, stragglers_among, separate }
 import ./patches { patches_of }
 import ./scans { Belt, Scan }
-import ./specks { ample_company }
+import ./specks { more_than_any_dust }
 import ./views { View, view_of }
 
 part proofs/things
 
-pub type Kind = solid | straggler | small_patch | large_patch
+// A `bag_at_end` is the first or last column of cells, if it has anything solid or a straggler.
+pub type Kind = solid | straggler | bag_at_end | small_patch | large_patch
 
 // Its span is along the belt, in millimeters. It goes up to an end of the scan just if the thing is
 // in the outermost cell there.
@@ -51,7 +52,7 @@ fn body_and_stragglers(spots: [Spot], view: View) -> (List<Spot>, List<Spot>) {
 
   // With no body to show that the rays are coarse, dust is allowed all the company it may have.
   if view.runs.is_empty() {
-    return ([], view.fringe.without_specks(spots, ample_company))
+    return ([], view.fringe.without_specks(spots, more_than_any_dust))
   }
 
   parts = separate(spots, view)
@@ -100,7 +101,7 @@ fn things_on(marks: [Bool], kind: Kind) -> List<Thing> {
   things
 }
 
-// The dark patches, and a straggler in each outermost column that has any of a bag.
+// The dark patches, and each outermost column that has any of a bag.
 fn things_in_cells(bag: Grid, belt_seen: Grid, belt: Belt) -> List<Thing> {
   layout = bag.layout
   var things = patches_of(bag, excused_for_scan(belt_seen, bag, belt)).map(patch => Thing {
@@ -110,7 +111,7 @@ fn things_in_cells(bag: Grid, belt_seen: Grid, belt: Belt) -> List<Thing> {
 
   for column in [grids.border, layout.columns - 1 - grids.border] {
     if any row in 0..layout.rows { bag.cells[row * layout.columns + column] != 0 } {
-      things.push(Thing { kind: :straggler, span: span_of_columns(column, column, layout, belt) })
+      things.push(Thing { kind: :bag_at_end, span: span_of_columns(column, column, layout, belt) })
     }
   }
 

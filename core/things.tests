@@ -48,8 +48,8 @@ test "a dark patch is large if it's 150 mm both ways, wherever it lies" {
 
 test "a thing in an outermost cell goes up to that end" {
   odd = Rig { ..fine_rig, belt: Belt { length: 1605 } }
-  expect place_of(:straggler, odd.scan([Solid { ..block, x: -920.0 }])) is some((-803, _))
-  expect place_of(:straggler, odd.scan([Solid { ..block, x: 920.0 }])) is some((_, 803))
+  expect place_of(:bag_at_end, odd.scan([Solid { ..block, x: -920.0 }])) is some((-803, _))
+  expect place_of(:bag_at_end, odd.scan([Solid { ..block, x: 920.0 }])) is some((_, 803))
 }
 
 test "a scan with no points is one dark patch, however small it is" {

@@ -1,6 +1,8 @@
 #!/bin/sh
 # Tests run one lane and one thread at a time. This runs the real vector code on real threads, and
-# expects the answers that the plain version in core/plain.tests gives.
+# expects each build, on any number of cores, to print the checksum that's stored here. That shows
+# that they agree and that no answer has changed. It doesn't run the plain version, which
+# core/measurements.tests compares answers with.
 set -eu
 
 out=$(mktemp -d)

@@ -1,6 +1,7 @@
 part of parts
 
-spec data Maps { heights: Grid, solid: Grid }
+// The top of all that was seen in each cell, and of the body there.
+spec data HeightMaps { heights: Grid, solid: Grid }
 
 spec fn has_body_on_top(heights: Grid, solid: Grid, cell: Int) -> Bool {
   0 < heights.at(cell) <= limit_at(solid, cell)
@@ -26,7 +27,7 @@ spec fn outer_of(heights: Grid, solid: Grid, spots: [Spot]) -> [Spot] {
 
 spec fn places_of(spots: [Spot]) -> [u32] { spots.map(spot => rows.place(spot.x, spot.y)) }
 
-spec fn signed_limit(maps: Maps, cell: Int) -> Int {
+spec fn signed_limit(maps: HeightMaps, cell: Int) -> Int {
   if is_on_rim(maps.heights, maps.solid, cell) {
     -limit_at(maps.solid, cell)
   } else {
@@ -34,7 +35,7 @@ spec fn signed_limit(maps: Maps, cell: Int) -> Int {
   }
 }
 
-spec fn are_limits(limits: Grid, maps: Maps) -> Bool {
+spec fn are_limits(limits: Grid, maps: HeightMaps) -> Bool {
   limits.layout == maps.solid.layout
     and (every cell: Int { limits.at(cell) == signed_limit(maps, cell) })
 }
@@ -80,14 +81,14 @@ spec fn are_tops_of(tops: [i32; lanes], spots: [Spot]) -> Bool {
   have_risen([0; lanes], tops, spots)
 }
 
-spec fn Parts.has_sorted(self, maps: Maps, spots: [Spot], from: Int, to: Int) -> Bool {
+spec fn Parts.has_sorted(self, maps: HeightMaps, spots: [Spot], from: Int, to: Int) -> Bool {
   0 <= from <= to <= spots.size
     and @loose == loose_between(maps.solid, spots, from, to)
     and @outline.is_of(outer_of(maps.heights, maps.solid, spots[from..to]))
     and is_top_of(@top, body_of(maps.solid, spots[from..to]))
 }
 
-spec fn can_sort(empty: Parts, spots: [Spot], limits: Grid, maps: Maps) -> Bool {
+spec fn can_sort(empty: Parts, spots: [Spot], limits: Grid, maps: HeightMaps) -> Bool {
   opaque
   empty.loose.is_empty()
     and empty.outline.is_of([])
@@ -96,7 +97,7 @@ spec fn can_sort(empty: Parts, spots: [Spot], limits: Grid, maps: Maps) -> Bool 
     and (every spot in spots { limits.layout.has_inside(spot) })
 }
 
-spec fn Parts.is_share(self, index: Int, empty: Parts, spots: [Spot], maps: Maps) -> Bool {
+spec fn Parts.is_share(self, index: Int, empty: Parts, spots: [Spot], maps: HeightMaps) -> Bool {
   opaque
   0 <= index < share_count
     and spots.size <= 1 << 48
@@ -112,7 +113,7 @@ spec fn Parts.is_join_of(self, a: Parts, b: Parts) -> Bool {
     })
 }
 
-proof fn stretches_join(maps: Maps, spots: [Spot], from: Int, middle: Int, to: Int) {
+proof fn stretches_join(maps: HeightMaps, spots: [Spot], from: Int, middle: Int, to: Int) {
   require 0 <= from <= middle <= to <= spots.size
 
   spec heights = maps.heights
@@ -126,7 +127,7 @@ proof fn stretches_join(maps: Maps, spots: [Spot], from: Int, middle: Int, to: I
 }
 
 proof fn shares_join(
-  maps: Maps,
+  maps: HeightMaps,
   spots: [Spot],
   middle: Int,
   to: Int,
@@ -145,7 +146,7 @@ proof fn shares_join(
 
 // One row of a block.
 
-spec fn Loaded.is_of(self, maps: Maps, spots: [Spot]) -> Bool {
+spec fn Loaded.is_of(self, maps: HeightMaps, spots: [Spot]) -> Bool {
   spots.size <= block_size
     and (every at, spot in spots {
       @places[at] == rows.place(spot.x, spot.y)
@@ -191,7 +192,7 @@ proof fn no_lanes_between(mask: u16, first: Int, from: Int, to: Int) {
 }
 
 proof fn row_is_sorted(
-  maps: Maps,
+  maps: HeightMaps,
   spots: [Spot],
   start: Int,
   end: Int,
@@ -235,7 +236,7 @@ proof fn loose_lanes(solid: Grid, spots: [Spot], from: Int, to: Int, mask: u16, 
 }
 
 proof fn outer_lanes(
-  maps: Maps,
+  maps: HeightMaps,
   spots: [Spot],
   from: Int,
   to: Int,

@@ -6,7 +6,7 @@ spec fn is_in_mark(spot: Spot, at: Int) -> Bool {
 
 spec fn are_sorted_out(spots: [Spot], view: View, body: [Spot], stragglers: [Spot]) -> Bool {
   if view.runs.is_empty() {
-    return body.is_empty() and stragglers == view.fringe.kept_among(spots, ample_company)
+    return body.is_empty() and stragglers == view.fringe.kept_among(spots, more_than_any_dust)
   }
 
   loose = loose_of(view.solid, spots)
@@ -20,7 +20,7 @@ proof fn nothing_is_only_dust(scan: Scan, view: View) {
   claim shows_only_dust(scan)
 
   if view.runs.is_empty() {
-    measurements.specks_are_only_dust(scan, view.fringe, ample_company)
+    measurements.specks_are_only_dust(scan, view.fringe, more_than_any_dust)
   } else {
     prove loose_of(view.solid, scan.spots) == scan.spots
     measurements.specks_are_only_dust(scan, view.fringe, 0)
@@ -52,7 +52,7 @@ proof fn sorting_ignores_order(
 
   (solid, fringe) = (view.solid, view.fringe)
   if view.runs.is_empty() {
-    fringes.kept_spots_ignore_order(fringe, a, b, ample_company)
+    fringes.kept_spots_ignore_order(fringe, a, b, more_than_any_dust)
   } else {
     body_like = parts.half_cell_of(a.size - loose_of(solid, a).size, grids.area(view.runs))
     fringes.kept_spots_ignore_order(fringe, loose_of(solid, a), loose_of(solid, b), body_like)
