@@ -57,9 +57,7 @@ pub simd fn blind_cells_around(
 
   var blind = blind_cells(bag, belt_seen), cells = List<Size>()
   spec at_first = blind
-  for i, run in runs {
-    invariant every done in runs[..i] { is_bare_beside(blind, done) }
-
+  for run in runs {
     if near_rows is some(rows) { take_patches_near(run, rows, edit blind, edit cells) }
     take_patches_beside(run, edit blind, edit cells)
   }

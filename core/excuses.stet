@@ -74,11 +74,7 @@ fn excuse_overhead_boxes(belt: Belt, bag: Grid, edit map: Grid) {
   for fixture in belt.fixtures { fixture.fill_beneath(edit map, 1) }
   outside = patches_of(bag, with_rails_excused(map, belt)).map(patch => patch.cell)
   suspects = blind_cells_around(bag, bag.runs(), before, near_rows: none, others: outside)
-  for i, cell in suspects {
-    invariant every done in suspects[..i] { map.at(done) == before.at(done) }
-
-    map.cells[cell] = before.cells[cell]
-  }
+  for cell in suspects { map.cells[cell] = before.cells[cell] }
 
   proof if can_survey(bag, before) { trails_are_kept(bag, before, map, suspects) }
 }

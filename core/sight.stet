@@ -128,11 +128,7 @@ simd fn survey_map(
   cells = blind_cells_around(bag, runs, excused, near_rows, dark_bags)
 
   var unseen = places_reached(bag, runs, belt, near: touching_cells)
-  for i, cell in cells {
-    invariant every done in cells[..i] { has_corners(unseen, layout, done) }
-
-    add_corners(layout, cell, edit unseen)
-  }
+  for cell in cells { add_corners(layout, cell, edit unseen) }
 
   // The cells between a run's ends are no nearer to an edge.
   reaches_edge = cells.any(cell => layout.cells_from_edge(cell) == 0)

@@ -340,6 +340,9 @@ pub proof fn outcome_ignores_order(
     if one is some(bag) and other is some(twin) {
       prove follows_from(bag, a, side, has_dark_bag, first, view)
         and follows_from(twin, b, side, has_dark_bag, second, view)
+
+      // So both have the stragglers that the next lemma is about.
+      prove bag.is_split_by(view, a.spots) and twin.is_split_by(view, b.spots)
       parts.parts_ignore_order(
         first,
         second,
