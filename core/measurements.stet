@@ -192,10 +192,13 @@ pub fn measure(scan: Scan, side: Side = Side {}, has_dark_bag: Bool = false) -> 
 
   prove bag.is_split_of(scan.spots, view.solid, grids.area(view.runs), view.fringe)
   prove follows_from(bag, scan, side, has_dark_bag, parts, view)
-  proof poor_sight_is_found(bag, scan, side, view, sight)
-  proof nothing_is_lost(bag, scan.spots, view.solid, grids.area(view.runs), view.fringe)
-  proof faint_parts_are_held(bag, scan, view)
-  proof only_dust_is_outside(bag, scan, view.solid, grids.area(view.runs), view.fringe)
+  proof steps_keep_claims(bag, scan, side, has_dark_bag, parts, view)
+
+  // Without this, the prover is slow to look inside `is_outcome`.
+  prove is_outcome(scan, side, has_dark_bag, bag) by {
+    unfold is_outcome(scan, side, has_dark_bag, bag)
+  }
+
   bag
 }
 
@@ -247,9 +250,6 @@ fn look_around(
     )
 
   claim is_sight_of(result, view, stragglers, scan, side, has_dark_bag)
-  claim if sight.are_from(scan, view, stragglers) {
-    result.has_looked_around(scan, side, view.solid, stragglers)
-  }
 
   stragglers.extend(parts.stragglers(scan.spots, view))
   survey(view, stragglers, scan, side, has_dark_bag)

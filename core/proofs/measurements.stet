@@ -217,7 +217,7 @@ proof fn poor_sight_is_found(bag: Measurement, scan: Scan, side: Side, view: Vie
   sight.box_is_over_trails(bag.possible_box, seen, scan, side, view.solid, bag.stragglers)
 }
 
-// The order of the points.
+// From the steps to the claims.
 
 spec fn is_sight_of(
   seen: Sight,
@@ -259,6 +259,28 @@ spec fn follows_from(
     and bag.findings == findings_of(shape, outer, seen, bag.findings.speck_percent, scan.belt)
 }
 
+proof fn steps_keep_claims(
+  bag: Measurement,
+  scan: Scan,
+  side: Side,
+  has_dark_bag: Bool,
+  found: Parts,
+  view: View,
+) {
+  require view_of(scan) returns _, view == view_of(scan)
+  require follows_from(bag, scan, side, has_dark_bag, found, view)
+  claim bag.accounts_for(scan.spots) and bag.leaves_out_only_dust(scan)
+  claim bag.allows_for_faint_parts(scan) and allows_for_the_dark_on(bag, scan, side)
+  claim bag.findings.is_cut_off or bag.is_clear_of_edges(scan)
+
+  prove bag.is_split_by(view, scan.spots)
+
+  poor_sight_is_found(bag, scan, side, view, survey(view, bag.stragglers, scan, side, has_dark_bag))
+  nothing_is_lost(bag, scan.spots, view.solid, grids.area(view.runs), view.fringe)
+  faint_parts_are_held(bag, scan, view)
+  only_dust_is_outside(bag, scan, view.solid, grids.area(view.runs), view.fringe)
+}
+
 // Says that the outcome is what `measure`'s steps give, and that each of them returns. Two scans
 // can then be compared a step at a time.
 pub spec fn is_outcome(scan: Scan, side: Side, has_dark_bag: Bool, outcome: Measurement?) -> Bool {
@@ -281,6 +303,8 @@ pub proof fn dark_bag_is_only_unseen(
   require is_outcome(scan, Side {}, has_dark_bag, one), is_outcome(scan, Side {}, false, other)
   claim saw_the_same(one, other)
 }
+
+// The order of the points.
 
 proof fn faint_parts_ignore_order(box: Bounds, a: [Spot], b: [Spot], view: View, belt: Belt) {
   require is_permutation(a, b)
