@@ -377,9 +377,7 @@ pub proof fn outcome_ignores_order(
         grids.area(view.runs),
         view.fringe,
       )
-      prove is_permutation(bag.stragglers, twin.stragglers)
       permutation_size(bag.stragglers, twin.stragglers)
-      permutation_filter(a.spots, b.spots, spot => parts.is_body(view.solid, spot))
       permutation_size(loose_of(view.solid, a.spots), loose_of(view.solid, b.spots))
       prove bag.box == twin.box
       boxes.growth_ignores_order(bag.box, bag.stragglers, twin.stragglers)
